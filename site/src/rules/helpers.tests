@@ -1,0 +1,22 @@
+// A small world for the rules' tests. Its times are minutes from the start of 1970.
+import ./legs { Movement, Reading }
+import ./places { Place }
+import ./spans { Minute, Span }
+
+// The farm is 64 minutes from the yard, and the port is 128.
+pub const yard = Place { name: "Yard", latitude: 40.0, longitude: -77.0, is_yard: true }
+pub const farm = Place { name: "Farm", latitude: 41.0, longitude: -77.0 }
+pub const harbor = Place { name: "Port", latitude: 42.0, longitude: -77.0 }
+
+pub fn span(from: Minute, to: Minute) -> Span { Span { from, to } }
+
+pub fn trip(
+  truck: Str,
+  when: Span,
+  start_reading: Reading,
+  end_reading: Reading,
+  origin: Place = yard,
+  destination: Place = yard,
+) -> Movement {
+  Movement { truck, span: when, origin, destination, start_reading, end_reading }
+}

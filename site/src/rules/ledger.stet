@@ -1,0 +1,95 @@
+// Every mile of every truck, and who answers for it. Other files can read a Ledger but can't write
+// it, so its claims hold for whatever the page does.
+import ./legs { Leg, Miles, Movement, Reading, Status }
+import ./places { Place }
+import ./spans { Minute, Span }
+
+// A truck's first and last readings, and when and where the last one was taken.
+pub data Odometer { first: Reading, last: Reading, read_at: Minute, place: Place }
+
+pub type Ledger {
+  pub readonly legs: List<Leg> = [],
+  pub readonly odometers: Map<Text, Odometer> = Map(),
+}
+  // Nobody is ever placed in two trucks at once.
+  claim every i in 0..@legs.size {
+    every j in 0..@legs.size { i == j or not is_clash(@legs[i], @legs[j]) }
+  }
+  // A truck's legs add up to its odometer's change, and every leg has a truck.
+  claim every truck, odometer in @odometers {
+    @legs.sum(leg => miles_in(leg, truck)) == odometer.last - odometer.first
+  }
+  claim every leg in @legs { @odometers.has(leg.movement.truck) }
+
+spec fn is_clash(a: Leg, b: Leg) -> Bool {
+  first = a.assignment() else return false
+  second = b.assignment() else return false
+  first.person == second.person and a.span.from < b.span.to and b.span.from < a.span.to
+}
+
+pub spec fn miles_in(leg: Leg, truck: Str) -> Miles {
+  if leg.movement.truck == truck {
+    leg.movement.end_reading - leg.movement.start_reading
+  } else {
+    0
+  }
+}
+
+pub type Refusal =
+  | in_another_truck(person: Text, truck: Text)
+  | truck_still_moving
+  | odometer_went_back(last: Reading)
+
+pub fn Ledger.new() -> Ledger { Ledger {} }
+
+// The leg that has this person at the wheel during some of `span`, if there is one.
+pub fn Ledger.leg_during(self, person: Str, span: Span) -> Leg? {
+  @legs.first_where(leg => leg.span.overlaps(span) and leg.is_driven_by(person))
+}
+
+// Adds a truck's next movement. If the odometer has gone up since the last one, the miles in
+// between become a gap of their own.
+pub fn Ledger.record(edit self, movement: Movement, driver: Text?) {
+  claim if fails { identical(self, old self) }
+  claim if succeeds { @odometers.get(movement.truck)?.last == movement.end_reading }
+  claim if succeeds {
+    @odometers.get(movement.truck)?.first
+      == ((old @odometers).get(movement.truck)?.first else movement.start_reading)
+  }
+
+  if driver is some(person) and @leg_during(person, movement.span) is some(other) {
+    fail Refusal.in_another_truck(person, other.movement.truck)
+  }
+
+  var first = movement.start_reading
+  if @odometers.get(movement.truck) is some(odometer) {
+    if movement.span.from < odometer.read_at { fail Refusal.truck_still_moving }
+    if movement.start_reading < odometer.last { fail Refusal.odometer_went_back(odometer.last) }
+    if movement.start_reading > odometer.last { @legs.push(jump(odometer, movement)) }
+    first = odometer.first
+  }
+
+  status: Status = if driver is some(person) { :signed_in(person) } else { :open }
+  @legs.push(Leg { movement, span: movement.span, timing: :tracked, status })
+  @odometers[movement.truck] = Odometer {
+    first,
+    last: movement.end_reading,
+    read_at: movement.span.to,
+    place: movement.destination,
+  }
+}
+
+// The miles that went by between a truck's last reading and its next movement.
+fn jump(odometer: Odometer, next: Movement) -> Leg {
+  span = Span { from: odometer.read_at, to: next.span.from }
+  movement = Movement {
+    truck: next.truck,
+    span,
+    origin: odometer.place,
+    destination: next.origin,
+    start_reading: odometer.last,
+    end_reading: next.start_reading,
+  }
+
+  Leg { movement, span, timing: :unknown, status: :open }
+}

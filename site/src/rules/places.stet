@@ -1,0 +1,31 @@
+// The places that trucks and people are recorded at, and how far apart they are.
+
+// This speed is generous on purpose. It's along a straight line, so that the estimate seldom rules
+// out someone who really made the journey.
+pub const travel_mph = 65
+
+const earth_radius_miles = 3958.8
+
+pub data Place { name: Text, latitude: F64, longitude: F64, is_yard: Bool = false }
+
+// The distance along the surface of the earth, by the haversine formula.
+pub fn Place.miles_to(self, other: Place) -> F64 {
+  north = ((other.latitude - @latitude).to_radians() / 2.0).sin()
+  east = ((other.longitude - @longitude).to_radians() / 2.0).sin()
+  narrowing = @latitude.to_radians().cos() * other.latitude.to_radians().cos()
+  half_chord = (north * north + narrowing * east * east).clamp(0.0, 1.0).sqrt()
+  2.0 * earth_radius_miles * half_chord.asin()
+}
+
+// The least time that it takes to get from one place to another.
+pub fn Place.minutes_to(self, other: Place) -> Int {
+  (@miles_to(other) * 60.0 / F64(travel_mph)).ceil().to_int_clamped(0, 100_000)
+}
+
+test "distances agree with published ones" {
+  new_york = Place { name: "JFK", latitude: 40.6413, longitude: -73.7781 }
+  los_angeles = Place { name: "LAX", latitude: 33.9416, longitude: -118.4085 }
+  expect 2465.0 < new_york.miles_to(los_angeles) < 2475.0
+  expect new_york.minutes_to(los_angeles) == 2280
+  expect new_york.minutes_to(new_york) == 0
+}
