@@ -3,6 +3,7 @@
 import ./legs { Leg, Miles, Movement, Reading, Status }
 import ./places { Place }
 import ./spans { Minute, Span }
+import ./steps { Step }
 
 // A truck's first and last readings, and when and where the last one was taken.
 pub data Odometer { first: Reading, last: Reading, read_at: Minute, place: Place }
@@ -20,6 +21,16 @@ pub type Ledger {
     @legs.sum(leg => miles_in(leg, truck)) == odometer.last - odometer.first
   }
   claim every leg in @legs { @odometers.has(leg.movement.truck) }
+  // Miles on the road can't be passed off as a yard move.
+  claim every leg in @legs {
+    if leg.assignment()?.use == :yard_move {
+      leg.movement.origin.is_yard
+        and leg.movement.origin.name == leg.movement.destination.name
+        and leg.movement.end_reading - leg.movement.start_reading <= 3.0
+    }
+  }
+  // Nobody answers for a leg until it's known when the truck moved.
+  claim every leg in @legs { leg.timing != :unknown or leg.assignment() is none }
 
 spec fn is_clash(a: Leg, b: Leg) -> Bool {
   first = a.assignment() else return false
@@ -92,4 +103,33 @@ fn jump(odometer: Odometer, next: Movement) -> Leg {
   }
 
   Leg { movement, span, timing: :unknown, status: :open }
+}
+
+// Takes a step on the leg at `index`.
+pub fn Ledger.apply(edit self, index: Size, step: Step) {
+  require index < @legs.size
+  claim if fails { identical(self, old self) }
+  claim identical(@odometers, old @odometers) and @legs.size == old @legs.size
+  claim every i in 0..@legs.size { i == index or identical(@legs[i], old @legs[i]) }
+  claim if succeeds and step is :propose(assignment) {
+    @legs[index].status == :proposed(assignment)
+  }
+
+  // Being in another truck is the only thing that stops someone being proposed as a driver.
+  spec gap = old @legs[index]
+  claim if step is :propose(assignment) and assignment.use == :driving {
+    succeeds
+      == (gap.is_unexplained()
+        and gap.timing != :unknown
+        and not (old @legs).any(
+          leg => leg.is_driven_by(assignment.person) and leg.span.overlaps(gap.span)
+        ))
+  }
+
+  changed = steps.after_step(@legs[index], step)
+  if step is :propose(assignment) and @leg_during(assignment.person, changed.span) is some(other) {
+    fail Refusal.in_another_truck(assignment.person, other.movement.truck)
+  }
+
+  @legs[index] = changed
 }

@@ -1,4 +1,6 @@
 import ./helpers { farm, span, trip, yard }
+import ./legs { Assignment, Question }
+import ./steps { Dispute, Objection }
 
 test "an odometer that jumps between two movements leaves a gap with no times" {
   var ledger = Ledger()
@@ -19,4 +21,79 @@ test "records that contradict each other are refused" {
   // Ann can take another truck in the minute that she leaves the first.
   ledger.record(trip("B", span(60, 90), 0, 9), "Ann")
   expect ledger.legs.size == 2
+}
+
+const ann_driving = Assignment { person: "Ann", use: :driving }
+
+// Two trucks move at the same time with nobody signed in.
+fn two_gaps() -> Ledger {
+  var ledger = Ledger()
+  ledger.record(trip("A", span(0, 60), 100, 103), none)
+  ledger.record(trip("B", span(30, 90), 200, 203.1), none)
+  ledger
+}
+
+test "a proposal holds its driver until it's disputed or reopened" (undoing: Bool) {
+  var ledger = two_gaps()
+  ledger.apply(0, :propose(ann_driving))
+  expect ledger.apply(1, :propose(ann_driving)) fails Refusal.in_another_truck("Ann", "A")
+  ledger.apply(0, if undoing { :reopen } else { :dispute(Dispute { person: "Ann", reason: "No" }) })
+  ledger.apply(1, :propose(ann_driving))
+  expect ledger.legs.map(leg => leg.status) == [:open, :proposed(ann_driving)]
+}
+
+test "only the person who was named can confirm, dispute or answer, and only once" {
+  var ledger = two_gaps()
+  expect ledger.apply(0, :confirm(ann_driving)) fails Objection.out_of_turn
+  ledger.apply(0, :propose(ann_driving))
+  expect ledger.apply(0, :confirm(Assignment {
+    person: "Bo",
+    use: :driving,
+  })) fails Objection.out_of_turn
+
+  expect ledger.apply(0, :dispute(Dispute {
+    person: "Bo",
+    reason: "No",
+  })) fails Objection.out_of_turn
+
+  ledger.apply(0, :confirm(ann_driving))
+  expect ledger.apply(0, :confirm(ann_driving)) fails Objection.out_of_turn
+
+  ledger.apply(1, :ask(Question { person: "Bo", text: "Who?" }))
+  expect ledger.apply(1, :answer(Question {
+    person: "Ann",
+    text: "Me",
+  })) fails Objection.out_of_turn
+
+  ledger.apply(1, :answer(Question { person: "Bo", text: "Me" }))
+  expect ledger.legs.map(leg => leg.status) == [:confirmed(ann_driving), :open]
+}
+
+test "a yard move is at most three miles" {
+  var ledger = two_gaps()
+  in_yard = Assignment { person: "Bo", use: :yard_move }
+  expect ledger.apply(1, :propose(in_yard)) fails Objection.not_a_yard_move
+  ledger.apply(0, :propose(in_yard))
+}
+
+test "a jump can be assigned once it has believable times" {
+  var ledger = Ledger()
+  ledger.record(trip("A", span(0, 60), 100, 150), "Bo")
+  ledger.record(trip("A", span(300, 360), 190, 200), "Bo")
+  expect ledger.apply(1, :propose(ann_driving)) fails Objection.needs_times
+  expect ledger.apply(1, :enter_times(span(59, 200))) fails Objection.outside_readings
+  expect ledger.apply(1, :enter_times(span(200, 301))) fails Objection.outside_readings
+  expect ledger.apply(1, :enter_times(span(100, 129))) fails Objection.too_fast
+  ledger.apply(1, :enter_times(span(100, 130)))
+  ledger.apply(1, :propose(ann_driving))
+  expect ledger.legs[1].span == span(100, 130)
+  expect ledger.apply(1, :enter_times(span(100, 200))) fails Objection.out_of_turn
+}
+
+test "a jump that's too fast for any times can still have the whole interval" {
+  var ledger = Ledger()
+  ledger.record(trip("A", span(0, 60), 100, 150), "Bo")
+  ledger.record(trip("A", span(60, 90), 150.2, 160), "Bo")
+  ledger.apply(1, :enter_times(span(60, 60)))
+  ledger.apply(1, :propose(Assignment { person: "Bo", use: :driving }))
 }
