@@ -1,0 +1,86 @@
+// Adds up the ledger's miles by who answers for them.
+import ./ledger { Ledger, miles_in }
+import ./legs { Leg, Miles, Status }
+
+pub table Share | label: Str {
+  signed_in     | "Signed in"
+  confirmed     | "Confirmed"
+  proposed      | "Proposed"
+  unexplained   | "Unexplained"
+}
+
+// Asking about miles doesn't explain them.
+pub table share_of(status: Status) -> Share {
+  :signed_in(_)      => :signed_in
+  :confirmed(_)      => :confirmed
+  :proposed(_)       => :proposed
+  :open or :asked(_) => :unexplained
+}
+
+pub data Tally {
+  signed_in: Miles = 0,
+  confirmed: Miles = 0,
+  proposed: Miles = 0,
+  unexplained: Miles = 0,
+}
+
+pub fn Tally.assigned(self) -> Miles { @signed_in + @confirmed + @proposed }
+
+pub fn Tally.miles(self, share: Share) -> Miles {
+  match share {
+    :signed_in => @signed_in
+    :confirmed => @confirmed
+    :proposed => @proposed
+    :unexplained => @unexplained
+  }
+}
+
+pub fn for_truck(book: Ledger, truck: Str) -> Tally {
+  // Assigned and unexplained miles add up to the odometer's change.
+  claim if book.odometers.get(truck) is some(odometer) {
+    result.assigned() + result.unexplained == odometer.last - odometer.first
+  }
+
+  // A mile is never counted as assigned unless someone is named for it.
+  claim result.unexplained
+    == book.legs.sum(leg => if leg.assignment() is none { miles_in(leg, truck) } else { 0 })
+
+  var tally = Tally {}
+  for at, leg in book.legs {
+    invariant tally.assigned() + tally.unexplained == book.legs[..at].sum(it => miles_in(it, truck))
+
+    if leg.movement.truck != truck { continue }
+    miles = leg.movement.miles()
+    match share_of(leg.status) {
+      :signed_in => tally.signed_in += miles
+      :confirmed => tally.confirmed += miles
+      :proposed => tally.proposed += miles
+      :unexplained => tally.unexplained += miles
+    }
+  }
+
+  tally
+}
+
+pub fn for_fleet(book: Ledger) -> Tally {
+  claim result.assigned() + result.unexplained == odometer_change(book)
+
+  var total = Tally {}
+  spec odometers = book.odometers.values()
+  for at, truck in book.odometers.keys() {
+    invariant total.assigned() + total.unexplained == odometers[..at].sum(it => it.last - it.first)
+
+    tally = for_truck(book, truck)
+    total.signed_in += tally.signed_in
+    total.confirmed += tally.confirmed
+    total.proposed += tally.proposed
+    total.unexplained += tally.unexplained
+  }
+
+  total
+}
+
+// This goes by the readings alone, so the page can set it beside the tally as a check.
+pub fn odometer_change(book: Ledger) -> Miles {
+  book.odometers.values().sum(odometer => odometer.last - odometer.first)
+}
