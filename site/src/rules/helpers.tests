@@ -20,3 +20,15 @@ pub fn trip(
 ) -> Movement {
   Movement { truck, span: when, origin, destination, start_reading, end_reading }
 }
+
+// The first six lines of a file of records, with the same places and two people.
+pub const listing = """
+  record,name,truck,start,end,place,end_place,odometer,end_odometer,latitude,longitude
+  yard,Yard,,,,,,,,40,-77
+  place,Farm,,,,,,,,41,-77
+  place,Port,,,,,,,,42,-77
+  driver,Ann,,,,,,,,,
+  mechanic,Bo,,,,,,,,,
+  """
+
+pub fn file(rows: [Text]) -> Text { "{listing}\n{rows.join("\n")}\n" }

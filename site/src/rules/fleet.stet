@@ -1,0 +1,35 @@
+// A company's people and what's on record about each of them.
+import ./ledger { Ledger }
+import ./legs { Leg }
+import ./places { Place }
+import ./spans { Span }
+
+pub type Role = driver | mechanic
+pub data Person { key name: Text, role: Role }
+
+// Time on the clock counts as work. A sighting, such as a gate badge, only says where someone was.
+pub type StayKind = duty | sighting
+pub data Stay { person: Text, kind: StayKind, place: Place, span: Span }
+
+pub data Fleet { people: List<Person>, places: List<Place>, stays: List<Stay>, ledger: Ledger }
+
+// One person's part of the records, including the gaps that they have been assigned.
+pub data Diary { person: Person, legs: List<Leg>, stays: List<Stay> }
+
+pub fn Fleet.diary(self, person: Person) -> Diary {
+  claim every leg in @ledger.legs {
+    if leg.is_driven_by(person.name) { result.legs.any(it => identical(it, leg)) }
+  }
+
+  Diary {
+    person,
+    legs: @ledger.legs.filter(leg => leg.is_driven_by(person.name)),
+    stays: @stays.filter(stay => stay.person == person.name),
+  }
+}
+
+// From the first minute on record to the last.
+pub fn Fleet.period(self) -> Span? {
+  all = @ledger.legs.map(leg => leg.span) + @stays.map(stay => stay.span)
+  Span { from: try all.map(span => span.from).min(), to: try all.map(span => span.to).max() }
+}

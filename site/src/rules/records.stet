@@ -1,0 +1,192 @@
+// Reads a fleet from a CSV file, in which the first column says what kind of record each row is.
+import csv
+import ./fleet { Fleet, Person, Role, Stay, StayKind }
+import ./ledger { Ledger, Refusal }
+import ./legs { Miles, Movement, Reading }
+import ./places { Place }
+import ./spans { Minute, Span }
+
+pub data BadRecord { line: Int, message: Text }
+
+type Kind = yard | place | driver | mechanic | move | duty | seen
+
+data Row { line: Int, cells: Map<Text, Text> }
+data Move { line: Int, movement: Movement, driver: Text? }
+
+// Rows may come in any order. A file with any mistake is refused whole, since a row that was
+// skipped could be the one that clears a driver.
+pub fn read(text: Str) -> Fleet {
+  rows = read_rows(text) catch e {
+    fail BadRecord { line: e.line, message: e.kind.message().text() }
+  }
+
+  var known = Known {}
+  for row in rows { known.learn(row) }
+
+  var stays = List<Stay>(), moves = List<Move>()
+  for row in rows {
+    match row.kind() {
+      :move => moves.push(known.move(row))
+      :duty => stays.push(known.stay(row, :duty, row.span()))
+      :seen => stays.push(known.stay(row, :sighting, row.instant()))
+      :yard | :place | :driver | :mechanic => {}
+    }
+  }
+
+  if moves.is_empty() {
+    fail BadRecord { line: 1, message: "there are no move records" }
+  }
+
+  Fleet {
+    people: known.people.values(),
+    places: known.places.values(),
+    stays,
+    ledger: ledger_of(moves),
+  }
+}
+
+fn read_rows(text: Str) -> List<Row> {
+  var reader = csv.named_reader(text, csv.guess_separator(text))
+  reader.rename_columns(name => name.trim().lower_ascii())
+
+  var rows = List<Row>()
+  while reader.next() {
+    if reader.row.all(cell => cell.is_blank()) { continue }
+    var cells = Map<Text, Text>()
+    for i, name in reader.names { cells[name] = reader.row[i].trim() }
+    rows.push(Row { line: reader.line, cells })
+  }
+
+  rows
+}
+
+fn ledger_of(moves: [Move]) -> Ledger {
+  var book = Ledger()
+  for move in moves.sorted_by(move => move.movement.span.from) {
+    book.record(move.movement, move.driver) catch refusal {
+      fail BadRecord { line: move.line, message: explain(refusal, move.movement.truck) }
+    }
+  }
+
+  book
+}
+
+fn explain(refusal: Refusal, truck: Str) -> Text {
+  match refusal {
+    :in_another_truck(person, other) =>
+      "{person} is already signed in to truck {other} at that time"
+    :truck_still_moving => "truck {truck} hasn't finished its previous move"
+    :odometer_went_back(last) => "truck {truck}'s odometer had already reached {last}"
+  }
+}
+
+// The places and people that the other rows may name.
+data Known { places: Map<Text, Place> = Map(), people: Map<Text, Person> = Map() }
+
+fn Known.learn(edit self, row: Row) {
+  match row.kind() {
+    :yard => @add_place(row, true)
+    :place => @add_place(row, false)
+    :driver => @add_person(row, :driver)
+    :mechanic => @add_person(row, :mechanic)
+    :move | :duty | :seen => {}
+  }
+}
+
+fn Known.add_place(edit self, row: Row, is_yard: Bool) {
+  name = row.text("name")
+  if @places.has(name) { fail row.problem("{name} is listed twice") }
+  @places[name] = Place {
+    name,
+    latitude: row.degrees("latitude", 90.0),
+    longitude: row.degrees("longitude", 180.0),
+    is_yard,
+  }
+}
+
+fn Known.add_person(edit self, row: Row, role: Role) {
+  name = row.text("name")
+  if @people.has(name) { fail row.problem("{name} is listed twice") }
+  @people[name] = Person { name, role }
+}
+
+fn Known.place(self, row: Row, column: Str) -> Place {
+  name = row.text(column)
+  @places.get(name) else fail row.problem("{name} isn't listed as a place or a yard")
+}
+
+fn Known.person(self, row: Row) -> Text {
+  name = row.text("name")
+  if not @people.has(name) {
+    fail row.problem("{name} isn't listed as a driver or a mechanic")
+  }
+
+  name
+}
+
+fn Known.stay(self, row: Row, kind: StayKind, span: Span) -> Stay {
+  Stay { person: @person(row), kind, place: @place(row, "place"), span }
+}
+
+fn Known.move(self, row: Row) -> Move {
+  (start_reading, end_reading) = (row.reading("odometer"), row.reading("end_odometer"))
+  if end_reading < start_reading { fail row.problem("end_odometer is less than odometer") }
+
+  movement = Movement {
+    truck: row.text("truck"),
+    span: row.span(),
+    origin: @place(row, "place"),
+    destination: @place(row, "end_place"),
+    start_reading,
+    end_reading,
+  }
+
+  Move {
+    line: row.line,
+    movement,
+    driver: if row.cell("name").is_empty() { none } else { @person(row) },
+  }
+}
+
+fn Row.problem(self, message: Str) -> BadRecord { BadRecord { line: @line, message } }
+
+fn Row.cell(self, column: Str) -> Text {
+  @cells.get(column) else fail BadRecord { line: 1, message: "there's no column named {column}" }
+}
+
+fn Row.text(self, column: Str) -> Text {
+  cell = @cell(column)
+  if cell.is_empty() { fail @problem("{column} is empty") }
+  cell
+}
+
+fn Row.kind(self) -> Kind {
+  word = @text("record")
+  Kind.from_name(word.lower_ascii()) else fail @problem("{word} isn't a kind of record")
+}
+
+fn Row.minute(self, column: Str) -> Minute {
+  spans.read_minute(@text(column))
+    else fail @problem("{column} isn't a time such as 2027-01-05 14:30")
+}
+
+fn Row.instant(self) -> Span { Span { from: @minute("start"), to: @minute("start") } }
+
+fn Row.span(self) -> Span {
+  (from, to) = (@minute("start"), @minute("end"))
+  if to <= from { fail @problem("end isn't after start") }
+  Span { from, to }
+}
+
+fn Row.reading(self, column: Str) -> Reading {
+  if Miles.read(@text(column)) is some(miles) and Reading.of(miles) is some(reading) {
+    return reading
+  }
+
+  fail @problem("{column} isn't a reading such as 48210.5")
+}
+
+fn Row.degrees(self, column: Str, most: F64) -> F64 {
+  if @text(column).to_float() is some(degrees) and degrees.abs() <= most { return degrees }
+  fail @problem("{column} isn't a number from -{most} to {most}")
+}

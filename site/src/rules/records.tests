@@ -1,0 +1,69 @@
+import ./helpers { farm, file, span, trip, yard }
+
+const morning = "move,Ann,A,1970-01-01 01:00,1970-01-01 02:10,Yard,Farm,100,170.5,,"
+
+test "rows are read in any order, with stray spaces and blank lines" {
+  company = read(file([
+    "Move, ,A,1970-01-01 03:00,1970-01-01 04:10, Farm ,Yard,170.5,241,,",
+    ",,,,,,,,,,",
+    morning,
+    "duty,Bo,,1970-01-01 00:30,1970-01-01 08:00,Yard,,,,,",
+    "seen,Ann,,1970-01-01 05:00,,Farm,,,,,",
+  ]))
+
+  expect company.people
+    == [Person { name: "Ann", role: :driver }, Person { name: "Bo", role: :mechanic }]
+  expect company.ledger.legs.map(leg => (leg.movement, leg.status)) == [
+    (trip("A", span(60, 130), 100, 170.5, yard, farm), :signed_in("Ann")),
+    (trip("A", span(180, 250), 170.5, 241, farm, yard), :open),
+  ]
+  expect company.stays == [
+    Stay { person: "Bo", kind: :duty, place: yard, span: span(30, 480) },
+    Stay { person: "Ann", kind: :sighting, place: farm, span: span(300, 300) },
+  ]
+  expect company.period() == span(30, 480)
+}
+
+// What's wrong with a file whose eighth line is this row.
+fn complaint(row: Str) -> Text {
+  _ = read(file([morning, row])) catch bad { return "{bad.line}: {bad.message}" }
+  "nothing"
+}
+
+test "a mistake is reported with its line" {
+  later = "1970-01-01 03:00,1970-01-01 04:00"
+  expect complaint("move,Cy,A,{later},Farm,Yard,171,180,,")
+    == "8: Cy isn't listed as a driver or a mechanic"
+  expect complaint("move,,A,{later},Farm,Moon,171,180,,")
+    == "8: Moon isn't listed as a place or a yard"
+  expect complaint("move,,,{later},Farm,Yard,171,180,,") == "8: truck is empty"
+  expect complaint("move,,A,{later},Farm,Yard,180,171,,") == "8: end_odometer is less than odometer"
+  expect complaint("move,,A,{later},Farm,Yard,170,180,,")
+    == "8: truck A's odometer had already reached 170.5"
+  expect complaint("move,,A,{later},Farm,Yard,171.25,180,,")
+    == "8: odometer isn't a reading such as 48210.5"
+  expect complaint("duty,Bo,,1970-01-01 03:00,1970-01-01 03:00,Yard,,,,,")
+    == "8: end isn't after start"
+  expect complaint("seen,Bo,,noon,,Yard,,,,,") == "8: start isn't a time such as 2027-01-05 14:30"
+  expect complaint("place,Mill,,,,,,,,91,0") == "8: latitude isn't a number from -90 to 90"
+  expect complaint("place,Mill,,,,,,,,NaN,0") == "8: latitude isn't a number from -90 to 90"
+  expect complaint("driver,Bo,,,,,,,,,") == "8: Bo is listed twice"
+  expect complaint("nap,Bo,,,,,,,,,") == "8: nap isn't a kind of record"
+  expect complaint("driver,Cy").starts_with("8: ")
+}
+
+test "a file that has someone in two trucks at once is refused" {
+  expect complaint("move,Ann,B,1970-01-01 02:00,1970-01-01 04:00,Farm,Yard,0,70,,")
+    == "8: Ann is already signed in to truck A at that time"
+}
+
+expect read("") fails BadRecord { line: 1, .. }
+
+expect read("date,amount\n1,2") fails BadRecord {
+  line: 1,
+  message: "there's no column named record",
+}
+
+expect read(file([])) fails BadRecord { line: 1, message: "there are no move records" }
+
+test "no row makes the reader panic" (cells: List<Text>) { _ = complaint(cells.join(",")) }
