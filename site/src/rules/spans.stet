@@ -24,6 +24,34 @@ pub fn Span.overlaps(self, other: Span) -> Bool {
 
 pub fn Span.covers(self, other: Span) -> Bool { @from <= other.from and other.to <= @to }
 
+pub fn Span.shared_minutes(self, other: Span) -> Int {
+  max(0, min(@to, other.to) - max(@from, other.from))
+}
+
+// Joins spans into runs. Only a pause of at least `pause` minutes ends a run.
+pub fn runs(spans: [Span], pause: Int) -> List<Span> {
+  require pause >= 1
+
+  // No span is left out, so a pause between two runs never has any part of one in it.
+  claim every span in spans { result.any(run => run.covers(span)) }
+  claim every i in 1..result.size { result[i].from - result[i - 1].to >= pause }
+
+  var found = List<Span>()
+  sorted = spans.sorted_by(span => span.from)
+  for at, span in sorted {
+    invariant every done in sorted[..at] { found.any(run => run.covers(done)) }
+    invariant found.is_empty() or (at > 0 and found[found.size - 1].from <= sorted[at - 1].from)
+
+    if found.last() is some(last) and span.from - last.to < pause {
+      found[found.size - 1] = Span { from: last.from, to: max(last.to, span.to) }
+    } else {
+      found.push(span)
+    }
+  }
+
+  found
+}
+
 // Reads a time such as "2027-01-05 14:30". A T may stand in place of the space.
 pub fn read_minute(text: Str) -> Minute? {
   written = text.replace("T", " ")

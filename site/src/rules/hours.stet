@@ -1,0 +1,87 @@
+// Works out a person's shifts, and the totals that the company limits.
+import ./fleet { Diary }
+import ./legs { Use }
+import ./limits { Limits, Measure }
+import ./spans { Span, day, runs }
+
+pub const week_minutes = 7 * day
+
+// When someone drove, and when they were on duty, which includes driving. Each list is in order,
+// and has no minute twice.
+pub type Timesheet { pub readonly driving: List<Span>, pub readonly on_duty: List<Span> }
+
+pub fn Timesheet.new(driving: [Span], other_work: [Span]) -> Timesheet {
+  Timesheet { driving: joined(driving), on_duty: joined(driving + other_work) }
+}
+
+fn joined(spans: [Span]) -> List<Span> { runs(spans.filter(span => span.minutes() > 0), 1) }
+
+// A proposal counts from the moment that it's made, so that the next one is judged with it.
+pub fn timesheet_of(diary: Diary) -> Timesheet {
+  driven = diary.legs.filter(leg => leg.assignment()?.use == :driving).map(leg => leg.span)
+  at_the_wheel = diary.legs.map(leg => leg.span)
+  on_the_clock = diary.stays.filter(stay => stay.kind == :duty).map(stay => stay.span)
+  Timesheet(driven, at_the_wheel + on_the_clock)
+}
+
+pub fn Timesheet.plus(self, span: Span, use: Use) -> Timesheet {
+  match use {
+    :driving => Timesheet(@driving + [span], @on_duty)
+    :yard_move => Timesheet(@driving, @on_duty + [span])
+  }
+}
+
+// The limits are all on driving, so every total is zero for a shift in which nobody drove.
+pub data Shift { span: Span, driving: Int, window: Int, stint: Int, week: Int }
+
+pub fn Shift.total(self, measure: Measure) -> Int {
+  match measure {
+    :driving => @driving
+    :window => @window
+    :stint => @stint
+    :week => @week
+  }
+}
+
+pub fn Shift.breaches(self, limits: Limits) -> List<Measure> {
+  Measure.all.filter(measure => @total(measure) > limits.most(measure))
+}
+
+// A shift goes on until a full rest. So two days' work with too little rest between them is one
+// shift, and their driving adds up.
+pub fn Timesheet.shifts(self, limits: Limits) -> List<Shift> {
+  claim every work in @on_duty { result.any(shift => shift.span.covers(work)) }
+  claim every i in 1..result.size { result[i].span.from - result[i - 1].span.to >= limits.rest }
+
+  runs(@on_duty, limits.rest).map(span => @shift(span, limits))
+}
+
+fn Timesheet.shift(self, span: Span, limits: Limits) -> Shift {
+  drives = @driving.filter(drive => span.covers(drive))
+  Shift {
+    span,
+    driving: minutes_during(drives, span),
+    window: (drives.last()?.to else span.from) - span.from,
+    stint: runs(drives, limits.pause).map(stint => minutes_during(drives, stint)).max() else 0,
+    // The total for seven days can't fall while someone drives, so it peaks as a drive ends.
+    week: drives.map(drive => @week_before(drive)).max() else 0,
+  }
+}
+
+fn Timesheet.week_before(self, drive: Span) -> Int {
+  minutes_during(@on_duty, Span { from: max(0, drive.to - week_minutes), to: drive.to })
+}
+
+fn minutes_during(spans: [Span], period: Span) -> Int {
+  spans.sum(span => span.shared_minutes(period))
+}
+
+// The time off between each stretch of work and the next.
+pub fn Timesheet.time_off(self) -> List<Span> {
+  var found = List<Span>()
+  for i in 1..@on_duty.size {
+    found.push(Span { from: @on_duty[i - 1].to, to: @on_duty[i].from })
+  }
+
+  found
+}
