@@ -28,6 +28,11 @@ pub fn Fleet.diary(self, person: Person) -> Diary {
   }
 }
 
+// A gap is judged as if it hadn't been assigned yet, or it would be evidence for itself.
+pub fn Diary.without(self, gap: Leg) -> Diary {
+  Diary { ..self, legs: @legs.filter(leg => not leg.movement.is_same(gap.movement)) }
+}
+
 // From the first minute on record to the last.
 pub fn Fleet.period(self) -> Span? {
   all = @ledger.legs.map(leg => leg.span) + @stays.map(stay => stay.span)

@@ -21,6 +21,15 @@ pub data Movement {
 
 pub fn Movement.miles(self) -> Miles { @end_reading - @start_reading }
 
+// This stays the same when a newer file has the same movement, and changes if its facts do.
+pub fn Movement.id(self) -> Text {
+  "{@truck} {@span.from}-{@span.to} {@start_reading}-{@end_reading}"
+}
+
+pub fn Movement.is_same(self, other: Movement) -> Bool {
+  @span == other.span and @truck == other.truck
+}
+
 pub fn Movement.stays_in_yard(self) -> Bool {
   @origin.is_yard and @origin.name == @destination.name and @miles() <= longest_yard_move
 }

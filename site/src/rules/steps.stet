@@ -1,6 +1,6 @@
 // What can be done about a gap, and in what order.
 import json { Json }
-import ./legs { Assignment, Leg, Question, Status }
+import ./legs { Assignment, Leg, Movement, Question, Status }
 import ./spans { Span }
 
 // Times that the clerk enters can't squeeze miles into fewer minutes than this speed allows.
@@ -60,10 +60,13 @@ fn next_status(leg: Leg, step: Step) -> Status {
 fn with_times(leg: Leg, span: Span) -> Leg {
   if leg.timing == :tracked or not leg.is_unexplained() { fail Objection.out_of_turn }
   if not leg.movement.span.covers(span) { fail Objection.outside_readings }
-
-  // The whole time between the readings is always allowed, or a faulty odometer would leave miles
-  // that could never be assigned.
-  is_too_fast = leg.movement.miles().units * 60 > top_mph * 10 * span.minutes()
-  if is_too_fast and span != leg.movement.span { fail Objection.too_fast }
+  if span.minutes() < least_minutes(leg.movement) { fail Objection.too_fast }
   Leg { ..leg, span, timing: :entered }
+}
+
+// The least time that a movement can have taken. The whole time between its readings is always
+// enough, or a faulty odometer would leave miles that could never be assigned.
+pub fn least_minutes(movement: Movement) -> Int {
+  tenths = movement.miles().units
+  min((tenths * 60).ceil_div(top_mph * 10), movement.span.minutes())
 }

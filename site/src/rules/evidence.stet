@@ -1,0 +1,120 @@
+// Ranks the people who could have driven a gap. Nothing here can see the company's limits or
+// anyone's totals, so the likeliest driver comes first however far over a limit they would be.
+import ./fleet { Diary, Person }
+import ./legs { Leg }
+import ./places { Place }
+import ./spans { hour }
+import ./whereabouts { Alibi, Fix, Trail, alibi, is_an_end, trail }
+
+pub type Recency = within_an_hour | within_four_hours | within_sixteen_hours
+
+pub type Clue =
+  | on_duty_there(Place)
+  | seen_on_the_way(Fix)
+  | there_before(Fix, Recency)
+  | there_after(Fix, Recency)
+  | drove_it_before
+  | drove_it_next
+
+pub fn Clue.points(self) -> Int {
+  match self {
+    :on_duty_there(_) => 40
+    :seen_on_the_way(_) => 30
+    :there_before(_, recency) | :there_after(_, recency) => points_for(recency)
+    :drove_it_before | :drove_it_next => 10
+  }
+}
+
+table points_for(recency: Recency) -> Int {
+  :within_an_hour       => 30
+  :within_four_hours    => 20
+  :within_sixteen_hours => 10
+}
+
+// Someone who has an alibi isn't a candidate, whatever their clues.
+pub data Suspect { person: Person, trail: Trail, clues: List<Clue>, alibi: Alibi? }
+
+pub fn Suspect.points(self) -> Int { @clues.sum(clue => clue.points()) }
+
+pub data Lineup { candidates: List<Suspect>, ruled_out: List<Suspect> }
+
+// Candidates with equal points are in order of name.
+pub fn lineup(diaries: [Diary], gap: Leg) -> Lineup {
+  by_name = diaries.sorted_by(diary => diary.person.name[..])
+  rank(by_name.map(diary => examine(diary.without(gap), gap)))
+}
+
+fn rank(everyone: [Suspect]) -> Lineup {
+  claim every i in 1..result.candidates.size {
+    result.candidates[i - 1].points() >= result.candidates[i].points()
+  }
+
+  // Nobody is dropped, and only an alibi keeps someone from being a candidate.
+  claim is_permutation(result.candidates, everyone.filter(it => it.alibi is none))
+  claim identical(result.ruled_out, everyone.filter(it => it.alibi is not none))
+
+  Lineup {
+    candidates: everyone.filter(it => it.alibi is none).sorted_by(it => -it.points()),
+    ruled_out: everyone.filter(it => it.alibi is not none),
+  }
+}
+
+// A proposal is only the clerk's guess. It can rule someone out of another gap, but it's no clue
+// until they have confirmed it.
+fn examine(diary: Diary, gap: Leg) -> Suspect {
+  on_record = Diary { ..diary, legs: diary.legs.filter(leg => leg.status is not :proposed(_)) }
+  near = trail(on_record, gap.span)
+  Suspect {
+    person: diary.person,
+    trail: near,
+    clues: clues_of_place(on_record, near, gap) + clues_of_truck(on_record, gap),
+    alibi: alibi(diary, gap),
+  }
+}
+
+fn clues_of_place(diary: Diary, near: Trail, gap: Leg) -> List<Clue> {
+  var clues = List<Clue>()
+  duty = diary.stays.first_where(stay => {
+    stay.kind == :duty and stay.span.overlaps(gap.span) and is_an_end(stay.place, gap.movement)
+  })
+
+  if duty is some(stay) { clues.push(:on_duty_there(stay.place)) }
+
+  // A sighting far from a jump says nothing, since the truck may have been parked at the time.
+  sighting = near.during.first_where(fix => {
+    fix.event == :seen and (gap.timing != :unknown or is_an_end(fix.place, gap.movement))
+  })
+
+  if sighting is some(fix) { clues.push(:seen_on_the_way(fix)) }
+
+  if near.before is some(fix) and fix.place.name == gap.movement.origin.name {
+    if recency(gap.span.from - fix.at) is some(found) { clues.push(:there_before(fix, found)) }
+  }
+
+  if near.after is some(fix) and fix.place.name == gap.movement.destination.name {
+    if recency(fix.at - gap.span.to) is some(found) { clues.push(:there_after(fix, found)) }
+  }
+
+  clues
+}
+
+fn recency(minutes: Int) -> Recency? {
+  if minutes <= hour { return :within_an_hour }
+  if minutes <= 4 * hour { return :within_four_hours }
+  if minutes <= 16 * hour { return :within_sixteen_hours }
+  none
+}
+
+fn clues_of_truck(diary: Diary, gap: Leg) -> List<Clue> {
+  drives = diary.legs.filter(leg => leg.movement.truck == gap.movement.truck)
+  var clues = List<Clue>()
+  if drives.any(leg => leg.movement.end_reading == gap.movement.start_reading) {
+    clues.push(:drove_it_before)
+  }
+
+  if drives.any(leg => leg.movement.start_reading == gap.movement.end_reading) {
+    clues.push(:drove_it_next)
+  }
+
+  clues
+}

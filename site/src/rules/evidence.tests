@@ -1,0 +1,103 @@
+import ./fleet { Fleet }
+import ./helpers { file }
+import ./legs { Assignment }
+import ./records
+
+const today = "1970-01-02"
+
+// Truck A goes from the yard to the farm, which is 64 minutes away, with nobody signed in.
+const gap_row = "move,,A,{today} 10:00,{today} 11:30,Yard,Farm,100,175,,"
+
+fn seen(name: Str, clock: Str, place: Str) -> Text { "seen,{name},,{today} {clock},,{place},,,,," }
+
+fn duty(name: Str, from: Str, to: Str, place: Str) -> Text {
+  "duty,{name},,{today} {from},{today} {to},{place},,,,,"
+}
+
+fn drive(name: Str, truck: Str, from: Str, to: Str, route: Str, readings: Str) -> Text {
+  "move,{name},{truck},{today} {from},{today} {to},{route},{readings},,"
+}
+
+// The candidates for truck A's gap at 100 miles, and their points.
+fn ranking(company: Fleet) -> List<Text> {
+  gap = company.ledger.legs.first_where(leg => leg.movement.start_reading == 100)
+    else panic("no gap")
+  found = lineup(company.people.map(person => company.diary(person)), gap)
+  found.candidates.map(it => "{it.person.name} {it.points()}")
+}
+
+fn ranking_with(rows: [Text]) -> List<Text> { ranking(records.read(file(rows + [gap_row]))) }
+
+expect ranking_with([]) == ["Ann 0", "Bo 0"]
+
+test "someone needs time to get to the truck, and from where it stopped" {
+  expect ranking_with([seen("Ann", "08:56", "Farm"), seen("Bo", "08:57", "Farm")]) == ["Ann 0"]
+  expect ranking_with([seen("Ann", "12:33", "Port"), seen("Bo", "12:34", "Port")]) == ["Bo 0"]
+}
+
+test "a sighting during the move counts for someone only if it's on the way" {
+  expect ranking_with([seen("Ann", "11:00", "Farm"), seen("Bo", "11:10", "Farm")]) == ["Bo 30"]
+  expect ranking_with([seen("Ann", "10:30", "Yard"), seen("Bo", "10:20", "Yard")]) == ["Bo 30"]
+}
+
+test "a record is worth more the nearer it is to the move" {
+  expect ranking_with([seen("Ann", "08:59", "Yard"), seen("Bo", "09:00", "Yard")])
+    == ["Bo 30", "Ann 20"]
+  expect ranking_with([seen("Ann", "15:31", "Farm"), seen("Bo", "15:30", "Farm")])
+    == ["Bo 20", "Ann 10"]
+  expect ranking_with(["seen,Bo,,1970-01-01 17:59,,Yard,,,,,"]) == ["Ann 0", "Bo 0"]
+}
+
+test "only the nearest record on each side is a clue" {
+  expect ranking_with([seen("Bo", "07:00", "Yard"), seen("Bo", "08:30", "Farm")])
+    == ["Ann 0", "Bo 0"]
+}
+
+test "being on duty is a clue at either end of the move, and an alibi anywhere else" {
+  rows = [duty("Ann", "06:00", "16:00", "Port"), duty("Bo", "06:00", "16:00", "Yard")]
+  expect ranking_with(rows) == ["Bo 60"]
+}
+
+test "the truck's last and next drivers get points, and someone in another truck is ruled out" {
+  rows = [
+    drive("Ann", "A", "09:00", "09:50", "Yard,Yard", "90,100"),
+    drive("Ann", "A", "11:40", "12:00", "Farm,Farm", "175,180"),
+    drive("Bo", "B", "09:00", "10:01", "Yard,Yard", "0,5"),
+  ]
+
+  expect ranking_with(rows) == ["Ann 80"]
+}
+
+test "a proposal is no clue until it's confirmed" {
+  var company =
+    records.read(file([drive("", "A", "09:00", "09:50", "Yard,Yard", "90,100"), gap_row]))
+  bo = Assignment { person: "Bo", use: :driving }
+  company.ledger.apply(0, :propose(bo))
+  expect ranking(company) == ["Ann 0", "Bo 0"]
+  company.ledger.apply(0, :confirm(bo))
+  expect ranking(company) == ["Bo 40", "Ann 0"]
+}
+
+test "a proposal too far away rules someone out, and a gap is no evidence for itself" {
+  var company = records.read(file([drive("", "B", "09:00", "09:50", "Port,Port", "0,9"), gap_row]))
+  company.ledger.apply(0, :propose(Assignment { person: "Bo", use: :driving }))
+  ann = Assignment { person: "Ann", use: :driving }
+  company.ledger.apply(1, :propose(ann))
+  company.ledger.apply(1, :confirm(ann))
+  expect ranking(company) == ["Ann 0"]
+}
+
+test "a jump's candidates are those who were free for long enough at some point" {
+  // The jump is 40 miles, which takes at least half an hour, between 10:00 and 14:00.
+  around = [
+    drive("", "A", "09:00", "10:00", "Yard,Yard", "90,100"),
+    drive("", "A", "14:00", "15:00", "Yard,Yard", "140,150"),
+  ]
+
+  busy = [
+    drive("Ann", "B", "09:00", "12:26", "Farm,Farm", "0,90"),
+    drive("Bo", "C", "09:00", "12:27", "Farm,Farm", "0,90"),
+  ]
+
+  expect ranking(records.read(file(around[..] + busy))) == ["Ann 0"]
+}
