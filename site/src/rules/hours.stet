@@ -68,7 +68,8 @@ fn Timesheet.shift(self, span: Span, limits: Limits) -> Shift {
   }
 }
 
-fn Timesheet.week_before(self, drive: Span) -> Int {
+// The time on duty in the seven days up to the end of a drive.
+pub fn Timesheet.week_before(self, drive: Span) -> Int {
   minutes_during(@on_duty, Span { from: max(0, drive.to - week_minutes), to: drive.to })
 }
 
