@@ -1,0 +1,59 @@
+// The steps that the clerk has taken, in order. Only these and the records are saved, and the
+// ledger is rebuilt from them, so nothing that's loaded can get round the ledger's rules.
+import json { Json }
+import ./fleet { Fleet }
+import ./ledger { Ledger }
+import ./steps { Step }
+
+// `gap` is the id of the movement that the step was taken on.
+pub data Entry { gap: Text, step: Step, at: Moment }
+pub Entry is Json
+
+pub data Replay { company: Fleet, accepted: List<Entry> }
+
+// An entry that doesn't fit these records is left out, as when its gap has since been filled in.
+pub fn replay(take company: Fleet, entries: [Entry]) -> Replay {
+  claim identical(result.company.ledger.odometers, old company.ledger.odometers)
+
+  positions = positions_by_id(company.ledger)
+  var accepted = List<Entry>()
+  for entry in entries {
+    index = positions.get(entry.gap) else continue
+    if named_in(entry.step) is some(name) and not company.people.any(it => it.name == name) {
+      continue
+    }
+
+    company.ledger.apply(index, entry.step) catch _ { continue }
+    accepted.push(entry)
+  }
+
+  Replay { company, accepted }
+}
+
+fn positions_by_id(book: Ledger) -> Map<Text, Size> {
+  var positions = Map<Text, Size>()
+  for index, leg in book.legs {
+    if leg.is_gap() { positions[leg.movement.id()] = index }
+  }
+
+  positions
+}
+
+fn named_in(step: Step) -> Text? {
+  match step {
+    :propose(assignment) | :confirm(assignment) => assignment.person
+    :dispute(dispute) => dispute.person
+    :ask(question) | :answer(question) => question.person
+    :enter_times(_) | :reopen => none
+  }
+}
+
+// How many gaps had been dealt with in some way, and don't stand the same way in a newer ledger.
+pub fn decisions_lost(older: Ledger, newer: Ledger) -> Int {
+  positions = positions_by_id(newer)
+  older.legs.count(leg => {
+    if not leg.is_gap() or (leg.status == :open and leg.timing != :entered) { return false }
+    index = positions.get(leg.movement.id()) else return true
+    (newer.legs[index].status, newer.legs[index].span) != (leg.status, leg.span)
+  })
+}

@@ -1,0 +1,73 @@
+import ./helpers { file, span }
+import ./legs { Assignment, Miles, Question, Use }
+import ./records
+import ./steps { Dispute }
+import ./tally
+
+const first_gap = "move,,A,1970-01-01 01:00,1970-01-01 02:00,Yard,Yard,100,102,,"
+const second_gap = "move,,B,1970-01-01 01:30,1970-01-01 03:00,Yard,Farm,0,70,,"
+const ann = Assignment { person: "Ann", use: :driving }
+
+fn entry(company: Fleet, index: Int, step: Step) -> Entry {
+  Entry { gap: company.ledger.legs[index].movement.id(), step, at: Clock.now() }
+}
+
+test "decisions follow their gaps into a newer file" {
+  company = records.read(file([first_gap]))
+  entries = [entry(company, 0, :propose(ann)), entry(company, 0, :confirm(ann))]
+  earlier = "move,Bo,C,1970-01-01 00:00,1970-01-01 00:30,Yard,Yard,0,1,,"
+  newer = replay(records.read(file([earlier, first_gap])), entries)
+  expect newer.company.ledger.legs[1].status == :confirmed(ann) and newer.accepted == entries
+  expect decisions_lost(replay(company, entries).company.ledger, newer.company.ledger) == 0
+}
+
+test "a decision is dropped if the newer file contradicts it" {
+  company = records.read(file([first_gap]))
+  entries = [entry(company, 0, :propose(ann)), entry(company, 0, :confirm(ann))]
+  decided = replay(company, entries).company.ledger
+  for text in [
+    file([first_gap, second_gap.replace("move,,", "move,Ann,")]),
+    file([first_gap.replace("102", "103")]),
+    file([first_gap.replace("move,,", "move,Bo,")]),
+    file([first_gap]).replace("Ann", "Cy"),
+  ] {
+    newer = replay(records.read(text), entries)
+    expect newer.accepted.is_empty() and decisions_lost(decided, newer.company.ledger) == 1
+  }
+}
+
+type Gap = Int where 0 <= it < 4
+type Act = propose(Use) | confirm(Use) | dispute | ask | answer | enter_times | reopen
+
+fn step_for(act: Act, person: Text) -> Step {
+  match act {
+    :propose(use) => :propose(Assignment { person, use })
+    :confirm(use) => :confirm(Assignment { person, use })
+    :dispute => :dispute(Dispute { person, reason: "" })
+    :ask => :ask(Question { person, text: "" })
+    :answer => :answer(Question { person, text: "" })
+    :enter_times => :enter_times(span(150, 200))
+    :reopen => :reopen
+  }
+}
+
+test "any journal leaves everyone in one truck, and every mile counted" (
+  acts: List<(Gap, Act, Bool)>,
+) {
+  after_jump = "move,,A,1970-01-01 04:00,1970-01-01 05:00,Yard,Yard,110,111,,"
+  company = records.read(file([first_gap, second_gap, after_jump]))
+  entries = acts.map(
+    ((gap, act, is_ann)) => entry(company, gap, step_for(act, if is_ann { "Ann" } else { "Bo" }))
+  )
+  replayed = replay(company, entries)
+  book = replayed.company.ledger
+
+  for minute in 0..300 {
+    expect book.legs.count(leg => leg.is_driven_by("Ann") and leg.span.from <= minute < leg.span.to)
+      <= 1
+  }
+
+  total = tally.for_fleet(book)
+  expect total.assigned() + total.unexplained == 81
+  expect replay(company, replayed.accepted).company.ledger.legs == book.legs
+}
