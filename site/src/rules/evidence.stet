@@ -10,6 +10,7 @@ pub type Recency = within_an_hour | within_four_hours | within_sixteen_hours
 
 pub type Clue =
   | on_duty_there(Place)
+  | on_duty_at_one_end(Place)
   | seen_on_the_way(Fix)
   | there_before(Fix, Recency)
   | there_after(Fix, Recency)
@@ -19,6 +20,7 @@ pub type Clue =
 pub fn Clue.points(self) -> Int {
   match self {
     :on_duty_there(_) => 40
+    :on_duty_at_one_end(_) => 20
     :seen_on_the_way(_) => 30
     :there_before(_, recency) | :there_after(_, recency) => points_for(recency)
     :drove_it_before | :drove_it_next => 10
@@ -78,7 +80,12 @@ fn clues_of_place(diary: Diary, near: Trail, gap: Leg) -> List<Clue> {
     stay.kind == :duty and stay.span.overlaps(gap.span) and is_an_end(stay.place, gap.movement)
   })
 
-  if duty is some(stay) { clues.push(:on_duty_there(stay.place)) }
+  if duty is some(stay) {
+    comes_back = gap.movement.origin.name == gap.movement.destination.name
+    clues.push(
+      if comes_back { :on_duty_there(stay.place) } else { :on_duty_at_one_end(stay.place) }
+    )
+  }
 
   // A sighting far from a jump says nothing, since the truck may have been parked at the time.
   sighting = near.during.first_where(fix => {

@@ -55,7 +55,11 @@ test "only the nearest record on each side is a clue" {
 
 test "being on duty is a clue at either end of the move, and an alibi anywhere else" {
   rows = [duty("Ann", "06:00", "16:00", "Port"), duty("Bo", "06:00", "16:00", "Yard")]
-  expect ranking_with(rows) == ["Bo 60"]
+  expect ranking_with(rows) == ["Bo 40"]
+
+  // It counts for more when the truck comes back to where they were working.
+  round_trip = gap_row.replace("Farm", "Yard")
+  expect ranking(records.read(file(rows[..] + [round_trip]))) == ["Bo 70"]
 }
 
 test "the truck's last and next drivers get points, and someone in another truck is ruled out" {
