@@ -1,0 +1,36 @@
+// The clerk's work, which is saved in the browser, and everything that follows from it.
+import json { Json }
+import storage
+import ./rules/fleet { Fleet }
+import ./rules/journal { Entry }
+import ./rules/ledger { Ledger }
+import ./rules/limits { Limits }
+import ./rules/records
+
+pub const sample: Str = embed "sample.csv"
+
+pub data Upload { name: Text, text: Text }
+Upload is Json
+
+// With no upload, the page shows the sample fleet.
+data Saved { upload: Upload? = none, entries: List<Entry> = [], limits: Limits = Limits {} }
+Saved is Json
+
+live store = storage.slot("who-drove-these-miles", Saved {})
+
+pub live upload = @store.value.upload
+pub live entries = @store.value.entries
+pub live company_limits = @store.value.limits
+
+live on_file = read_saved(@upload)
+live replayed = journal.replay(@on_file else no_fleet(), @entries)
+
+pub live company = @replayed.company
+
+fn read_saved(file: Upload?) -> Fleet? {
+  records.read(file?.text else sample) catch _ { return none }
+}
+
+fn no_fleet() -> Fleet {
+  Fleet { people: [], places: [], stays: [], ledger: Ledger() }
+}
