@@ -11,9 +11,15 @@
   --proposed: light-dark(#2f6fd6, #74a7f7);
   --unexplained: light-dark(#eda012, #f5b83d);
   --over: light-dark(#c5301f, #ff8a7a);
+  --driving: light-dark(#35544a, #a9cbbf);
+  --on-duty: light-dark(#b4c7bf, #4c635a);
+  --track: light-dark(#00000010, #ffffff14);
 }
 
 [data-share="signed_in"] { --share: var(--signed-in) }
 [data-share="confirmed"] { --share: var(--confirmed) }
 [data-share="proposed"] { --share: var(--proposed) }
 [data-share="unexplained"] { --share: var(--unexplained) }
+
+.shell > header { padding-inline: 1rem }
+.card h2 { margin: 0; font-size: 1rem }

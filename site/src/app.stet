@@ -1,12 +1,14 @@
 // The page's frame. Its screens share one path, so that any host of plain files can serve it.
 import icons { Icon }
 import ./views/odometers { Odometers }
+import ./views/queue { Queue }
 
 table Screen | label: Str {
+  queue      | "Queue"
   odometers  | "Odometers"
 }
 
-view Page(screen: Screen = :odometers) at "/" {
+view Page(screen: Screen = :queue, gap: Int? = none) at "/" {
   <title>"{screen.label} · Who Drove These Miles"</title>
   <div class="shell">
     <header>
@@ -20,6 +22,7 @@ view Page(screen: Screen = :odometers) at "/" {
       </nav>
     </header>
     match screen {
+      :queue => <Queue asked_for={gap}/>
       :odometers => <Odometers/>
     }
   </div>

@@ -26,6 +26,11 @@ live on_file = read_saved(@upload)
 live replayed = journal.replay(@on_file else no_fleet(), @entries)
 
 pub live company = @replayed.company
+pub live diaries = @company.people.map(person => @company.diary(person))
+
+// A gap's number on the page is its place in this list, counting from 1.
+pub live gaps =
+  @company.ledger.legs.filter(leg => leg.is_gap()).sorted_by(leg => leg.movement.span.from)
 
 fn read_saved(file: Upload?) -> Fleet? {
   records.read(file?.text else sample) catch _ { return none }

@@ -1,6 +1,6 @@
 // How the page writes lengths of time, dates and miles.
 import time
-import ./rules/legs { Miles }
+import ./rules/legs { Leg, Miles, Movement }
 import ./rules/spans { Minute, Span, clock, date_of, day, hour }
 
 const weekdays: [Str] = ["Mon", "Tue", "Wed", "Thu", "Fri", "Sat", "Sun"]
@@ -27,6 +27,16 @@ pub fn period(span: Span) -> Text {
 
 pub fn miles(distance: Miles) -> Text {
   "{(distance.units / 10).with_commas()}.{distance.units % 10}"
+}
+
+pub fn route(movement: Movement) -> Text {
+  if movement.stays_in_yard() { return "Inside {movement.origin.name}" }
+  if movement.origin.name == movement.destination.name { return "{movement.origin.name} and back" }
+  "{movement.origin.name} → {movement.destination.name}"
+}
+
+pub fn when(leg: Leg) -> Text {
+  if leg.timing == :unknown { "Sometime from {period(leg.span)}" } else { period(leg.span) }
 }
 
 expect [0, 59, 60, 546].map(length) == ["0m", "59m", "1h", "9h 06m"]

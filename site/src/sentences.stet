@@ -1,0 +1,54 @@
+// Puts the evidence into words.
+import ./rules/evidence { Clue }
+import ./rules/legs { Leg }
+import ./rules/spans { clock }
+import ./rules/whereabouts { Alibi, Fix }
+import ./words
+
+pub table strength(points: Int) -> Str {
+  ..=0    => "No evidence"
+  1..=29  => "Weak"
+  30..=59 => "Some"
+  else    => "Strong"
+}
+
+pub fn fix(found: Fix) -> Text {
+  event = match found.event {
+    :started(truck) => "Set off in truck {truck} from"
+    :stopped(truck) => "Stopped in truck {truck} at"
+    :clocked_in => "Went on duty at"
+    :clocked_out => "Went off duty at"
+    :seen => "Seen at"
+  }
+
+  "{event} {found.place.name}"
+}
+
+// How long before or after the gap a fix was.
+pub fn offset(found: Fix, gap: Leg) -> Text {
+  if found.at <= gap.span.from { return "{words.length(gap.span.from - found.at)} before" }
+  if found.at >= gap.span.to { return "{words.length(found.at - gap.span.to)} after" }
+  "at {clock(found.at)}"
+}
+
+pub fn clue(found: Clue, gap: Leg) -> Text {
+  match found {
+    :on_duty_there(place) | :on_duty_at_one_end(place) => "On duty at {place.name} at the time"
+    :seen_on_the_way(it) | :there_before(it, _) | :there_after(it, _) =>
+      "{fix(it)}, {offset(it, gap)}"
+    :drove_it_before => "Was the last to drive truck {gap.movement.truck}"
+    :drove_it_next => "Was the next to drive truck {gap.movement.truck}"
+  }
+}
+
+pub fn alibi(found: Alibi, gap: Leg) -> Text {
+  match found {
+    :at_the_wheel(leg) => {
+      how = if leg.status is :proposed(_) { "Proposed for" } else { "Driving" }
+      "{how} truck {leg.movement.truck}, {clock(leg.span.from)}–{clock(leg.span.to)}"
+    }
+    :on_duty_elsewhere(place) => "On duty at {place.name} at the time"
+    :too_far(it) => "Too far away: {it.place.name}, {offset(it, gap)}"
+    :never_free => "Never free and near enough for long enough"
+  }
+}

@@ -1,0 +1,8 @@
+.gap { display: flex; flex-direction: column; gap: 1rem; min-width: 0; margin: 0; padding: 1.25rem 1.5rem 0 }
+.gap > header { display: flex; flex-wrap: wrap; justify-content: space-between; align-items: center; gap: 0.5rem 1rem }
+.facts { display: flex; flex-wrap: wrap; gap: 0 1rem }
+.facts strong { color: var(--foreground) }
+
+@media (max-width: 56rem) {
+  .gap { padding-inline: 0.75rem }
+}

@@ -1,0 +1,8 @@
+// Steps that the page's tests share.
+import test_tabs { BrowserTab, css, open_tab }
+
+pub fn open_gap(number: Int) -> BrowserTab { open_tab("/?gap={number}") }
+
+pub fn candidates(tab: BrowserTab) -> List<Text> { tab.texts(css(".candidate .who strong")) }
+
+pub fn standings(tab: BrowserTab) -> List<Text> { tab.texts(css(".standing")) }

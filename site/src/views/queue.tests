@@ -1,0 +1,24 @@
+import test_tabs { css, open_tab }
+import ./helpers { candidates, open_gap }
+
+with test_tabs
+
+test "the queue has every gap in order of time, including an odometer's jump" {
+  tab = open_tab("/")
+  expect tab.texts(css(".progress")) == ["136.6 miles unexplained, in 8 gaps"]
+  expect tab.texts(css(".gaps li")) == [
+    "Truck 214 32.5 mi Mon, Jan 4, 17:30 Likeliest: Dana Okafor",
+    "Truck 221 9.8 mi Tue, Jan 5, 00:40 Likeliest: Luis Herrera",
+    "Truck 236 0.4 mi Tue, Jan 5, 10:12 Likeliest: Ray Dombrowski",
+    "Truck 236 21.3 mi Wed, Jan 6, 09:20 Likeliest: Ray Dombrowski",
+    "Truck 207 18.5 mi Wed, Jan 6, 09:40 Likeliest: Marcus Tate",
+    "Truck 230 14.6 mi Wed, Jan 6, 14:53 Odometer jumped",
+    "Truck 207 39.2 mi Thu, Jan 7, 07:05 Likeliest: Walt Brennan",
+    "Truck 221 0.3 mi Thu, Jan 7, 11:41 Likeliest: Luis Herrera",
+  ]
+}
+
+test "a number that's out of range opens the nearest gap" {
+  expect open_gap(99).texts(css("h1")) == ["Who drove these 0.3 miles?"]
+  expect open_gap(-1).texts(css("h1")) == ["Who drove these 32.5 miles?"]
+}

@@ -1,0 +1,27 @@
+.strip { position: relative; display: block; height: 1.25rem; border-radius: 3px; background: var(--track) }
+
+[data-kind="duty"] { --ink: var(--on-duty) }
+[data-kind="driving"] { --ink: var(--driving) }
+[data-kind="gap"] { --ink: var(--unexplained) }
+[data-kind="sighting"] { --ink: var(--foreground) }
+
+.block { position: absolute; inset-block: 0; min-width: 2px; background: var(--ink); print-color-adjust: exact }
+.block[data-kind="gap"] { min-width: 3px; inset-block: -3px; border-radius: 2px }
+
+/* The same move, seen behind someone who may have made it. */
+.block[data-kind="shadow"] {
+  inset-block: -0.85rem;
+  border-inline: 1px solid var(--unexplained);
+  background: color-mix(in srgb, var(--unexplained) 18%, transparent);
+}
+
+.block[data-kind="sighting"] { inset-block: calc(50% - 4px); min-width: 8px; margin-left: -4px; rotate: 45deg }
+
+.ruler { position: relative; display: block; height: 1.1rem; font-size: 0.7rem; color: var(--muted-foreground) }
+.ruler span { position: absolute; translate: -50%; font-variant-numeric: tabular-nums }
+.ruler .midnight { font-weight: 700; color: var(--foreground) }
+
+.strip-key { display: flex; flex-wrap: wrap; gap: 0 1rem; margin: 0; padding: 0; list-style: none; font-size: 0.8rem }
+.strip-key li { display: flex; align-items: center; gap: 0.35rem; margin: 0; color: var(--muted-foreground) }
+.strip-key li::before { content: ""; width: 0.6rem; height: 0.6rem; border-radius: 2px; background: var(--ink) }
+.strip-key [data-kind="sighting"]::before { rotate: 45deg; scale: 0.8; border-radius: 0 }
