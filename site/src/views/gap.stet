@@ -3,6 +3,7 @@ import ../desk
 import ../rules/evidence
 import ../rules/legs { Leg }
 import ../words
+import ./clues { CluesCard }
 import ./lineup { LineupCard }
 
 pub view GapDetail(gap: Leg) {
@@ -10,6 +11,7 @@ pub view GapDetail(gap: Leg) {
 
   live found = evidence.lineup(desk.diaries, gap)
   live chosen = @picked else @found.candidates.first()?.person.name
+  live suspect = (@found.candidates + @found.ruled_out).first_where(it => it.person.name == @chosen)
 
   <article class="gap">
     <header>
@@ -23,5 +25,10 @@ pub view GapDetail(gap: Leg) {
       </hgroup>
     </header>
     <LineupCard gap={gap} found={@found} chosen={@chosen} on.choose={@picked = value}/>
+    if @suspect is some(suspect) {
+      <div class="pair">
+        <CluesCard gap={gap} suspect={suspect}/>
+      </div>
+    }
   </article>
 }

@@ -1,0 +1,42 @@
+// Why one person is where they are in the ranking.
+import ../rules/evidence { Suspect }
+import ../rules/legs { Leg }
+import ../rules/whereabouts { Fix }
+import ../sentences
+import ./map { RouteMap }
+
+pub view CluesCard(gap: Leg, suspect: Suspect) {
+  <section class="card evidence">
+    <h2>"The evidence for {suspect.person.name}"</h2>
+    <RouteMap movement={gap.movement} trail={suspect.trail}/>
+    if suspect.alibi is some(alibi) {
+      <p class="alert warning">"Ruled out. {sentences.alibi(alibi, gap)}."</p>
+    } else {
+      <ul class="clues">
+        for place, clue in suspect.clues key place {
+          <li>{sentences.clue(clue, gap)} " " <b>"+{clue.points()}"</b></li>
+        }
+        for place, fix in other_fixes(suspect) key place {
+          <li class="muted">"{sentences.fix(fix)}, {sentences.offset(fix, gap)}"</li>
+        }
+        if suspect.clues.is_empty() {
+          <li class="muted">"Nothing ties them to this truck, and nothing rules them out."</li>
+        }
+      </ul>
+    }
+  </section>
+}
+
+// The records on each side that earned no points, but show that there was time to get there.
+fn other_fixes(suspect: Suspect) -> List<Fix> {
+  var found = List<Fix>()
+  if suspect.trail.before is some(fix) and not suspect.clues.any(it => it is :there_before(_, _)) {
+    found.push(fix)
+  }
+
+  if suspect.trail.after is some(fix) and not suspect.clues.any(it => it is :there_after(_, _)) {
+    found.push(fix)
+  }
+
+  found
+}

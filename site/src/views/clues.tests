@@ -1,0 +1,36 @@
+import test_tabs { BrowserTab, css }
+import ./helpers { open_gap }
+
+with test_tabs
+
+test "the clues add up to the candidate's points" {
+  tab = open_gap(1)
+  expect tab.texts(css(".clues li")) == [
+    "Stopped in truck 214 at York Cold Storage, 9m before +30",
+    "Seen at Carlisle Yard, 6m after +30",
+    "Was the last to drive truck 214 +10",
+    "Was the next to drive truck 214 +10",
+  ]
+
+  tab.click("Ray Dombrowski")
+  expect tab.texts(css(".clues li")) == [
+    "Went on duty at Carlisle Yard, 11h 38m after +10",
+    "Went off duty at Carlisle Yard, 3h before",
+  ]
+}
+
+fn coordinate(tab: BrowserTab, line: Str, name: Str) -> F64 {
+  tab.attribute(css(line), name)?.to_float() else panic("the line has no {name}")
+}
+
+test "the map runs northwest from York to Carlisle, and shows Ray's way to the truck" {
+  tab = open_gap(1)
+  expect coordinate(tab, ".route", "x2") < coordinate(tab, ".route", "x1")
+  expect coordinate(tab, ".route", "y2") < coordinate(tab, ".route", "y1")
+  expect tab.texts(css(".featured text")) == ["York Cold Storage", "Carlisle Yard"]
+  expect tab.count(css(".to-truck")) == 0
+
+  tab.click("Ray Dombrowski")
+  expect coordinate(tab, ".to-truck", "x1") == coordinate(tab, ".route", "x2")
+  expect coordinate(tab, ".to-truck", "x2") == coordinate(tab, ".route", "x1")
+}
