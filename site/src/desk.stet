@@ -1,9 +1,12 @@
 // The clerk's work, which is saved in the browser, and everything that follows from it.
 import json { Json }
 import storage
-import ./rules/fleet { Fleet }
+import ./rules/effects { Effect }
+import ./rules/fleet { Diary, Fleet }
+import ./rules/hours { timesheet_of }
 import ./rules/journal { Entry }
 import ./rules/ledger { Ledger }
+import ./rules/legs { Assignment, Leg }
 import ./rules/limits { Limits }
 import ./rules/records
 
@@ -31,6 +34,16 @@ pub live diaries = @company.people.map(person => @company.diary(person))
 // A gap's number on the page is its place in this list, counting from 1.
 pub live gaps =
   @company.ledger.legs.filter(leg => leg.is_gap()).sorted_by(leg => leg.movement.span.from)
+
+pub fn diary_of(name: Str) -> Diary {
+  @diaries.first_where(diary => diary.person.name == name) else panic("nobody has this name")
+}
+
+// What this assignment would do, or has done, given all the others.
+pub fn effect_of(gap: Leg, assignment: Assignment) -> Effect {
+  sheet = timesheet_of(diary_of(assignment.person).without(gap))
+  effects.effect(sheet, gap.span, assignment.use, @company_limits)
+}
 
 fn read_saved(file: Upload?) -> Fleet? {
   records.read(file?.text else sample) catch _ { return none }

@@ -1,4 +1,5 @@
-// Puts the evidence into words.
+// Puts the evidence and the effects into words.
+import ./rules/effects { Effect }
 import ./rules/evidence { Clue }
 import ./rules/legs { Leg }
 import ./rules/spans { clock }
@@ -50,5 +51,23 @@ pub fn alibi(found: Alibi, gap: Leg) -> Text {
     :on_duty_elsewhere(place) => "On duty at {place.name} at the time"
     :too_far(it) => "Too far away: {it.place.name}, {offset(it, gap)}"
     :never_free => "Never free and near enough for long enough"
+  }
+}
+
+pub fn rest(effect: Effect, full_rest: Int) -> Text {
+  match effect.rest {
+    :already_on_duty => "Already on duty at the time, so no rest is lost."
+    :open_ended =>
+      "No work is on record on one side of this move, so the rest around it can't be measured."
+    :cut(before, after) => {
+      falls = "falls from {words.length(before)} to {words.length(after)}"
+      if effect.loses_full_rest {
+        "Rest {falls}. That's under {words.length(full_rest)}, so the shifts on either side count as one."
+      } else if before >= full_rest {
+        "Rest {falls}, which is still a full rest."
+      } else {
+        "A break in the shift {falls}. No full rest is lost."
+      }
+    }
   }
 }

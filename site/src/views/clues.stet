@@ -8,7 +8,6 @@ import ./map { RouteMap }
 pub view CluesCard(gap: Leg, suspect: Suspect) {
   <section class="card evidence">
     <h2>"The evidence for {suspect.person.name}"</h2>
-    <RouteMap movement={gap.movement} trail={suspect.trail}/>
     if suspect.alibi is some(alibi) {
       <p class="alert warning">"Ruled out. {sentences.alibi(alibi, gap)}."</p>
     } else {
@@ -24,6 +23,7 @@ pub view CluesCard(gap: Leg, suspect: Suspect) {
         }
       </ul>
     }
+    <RouteMap movement={gap.movement} trail={suspect.trail}/>
   </section>
 }
 

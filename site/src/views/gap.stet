@@ -1,13 +1,15 @@
 // One gap: what the truck did, and who could have done it.
 import ../desk
 import ../rules/evidence
-import ../rules/legs { Leg }
+import ../rules/legs { Assignment, Leg, Use }
 import ../words
 import ./clues { CluesCard }
+import ./impact { ImpactCard }
 import ./lineup { LineupCard }
 
 pub view GapDetail(gap: Leg) {
   var picked: Text? = none
+  var use: Use = if gap.movement.stays_in_yard() { :yard_move } else { :driving }
 
   live found = evidence.lineup(desk.diaries, gap)
   live chosen = @picked else @found.candidates.first()?.person.name
@@ -24,10 +26,13 @@ pub view GapDetail(gap: Leg) {
         </p>
       </hgroup>
     </header>
-    <LineupCard gap={gap} found={@found} chosen={@chosen} on.choose={@picked = value}/>
+    <LineupCard gap={gap} found={@found} use={@use} chosen={@chosen} on.choose={@picked = value}/>
     if @suspect is some(suspect) {
       <div class="pair">
         <CluesCard gap={gap} suspect={suspect}/>
+        if gap.timing != :unknown {
+          <ImpactCard gap={gap} assignment={Assignment { person: suspect.person.name, use: @use }}/>
+        }
       </div>
     }
   </article>

@@ -3,15 +3,16 @@ import avatar { Avatar }
 import ../desk
 import ../rules/evidence { Lineup, Suspect }
 import ../rules/hours { Timesheet, timesheet_of }
-import ../rules/legs { Leg }
+import ../rules/legs { Assignment, Leg, Use }
 import ../rules/spans { hour }
 import ../sentences
+import ./impact { Verdict }
 import ./strip { Block, Ruler, Strip, StripKey, frame_around }
 
 const usually_shown = 4
 const margin = 6 * hour
 
-pub view LineupCard(gap: Leg, found: Lineup, chosen: Text?, on.choose: Text) {
+pub view LineupCard(gap: Leg, found: Lineup, use: Use, chosen: Text?, on.choose: Text) {
   var shows_all = false
 
   live rest = [
@@ -33,7 +34,13 @@ pub view LineupCard(gap: Leg, found: Lineup, chosen: Text?, on.choose: Text) {
     for place, suspect in found.candidates + found.ruled_out key suspect.person.name {
       is_leading = place < usually_shown and suspect.alibi is none
       if @shows_all or is_leading or suspect.person.name == chosen {
-        <PersonLane gap={gap} suspect={suspect} chosen={chosen} on.choose={on.choose(value)}/>
+        <PersonLane
+          gap={gap}
+          suspect={suspect}
+          use={use}
+          chosen={chosen}
+          on.choose={on.choose(value)}
+        />
       }
     }
     if not @rest.is_empty() {
@@ -65,10 +72,10 @@ view TruckLane(gap: Leg) {
   </div>
 }
 
-view PersonLane(gap: Leg, suspect: Suspect, chosen: Text?, on.choose: Text) {
+view PersonLane(gap: Leg, suspect: Suspect, use: Use, chosen: Text?, on.choose: Text) {
   live name = suspect.person.name
   live frame = frame_around(gap.span, margin)
-  live diary = desk.company.diary(suspect.person).without(gap)
+  live diary = desk.diary_of(@name).without(gap)
   live sheet = timesheet_of(@diary)
 
   <label class="lane person" class.candidate={suspect.alibi is none}>
@@ -98,6 +105,9 @@ view PersonLane(gap: Leg, suspect: Suspect, chosen: Text?, on.choose: Text) {
         <small>{sentences.strength(suspect.points())} " " <b>"{suspect.points()}"</b></small>
         <span class="gauge"><span style.width="{min(100, suspect.points())}%"></span></span>
       </span>
+      if gap.timing != :unknown {
+        <Verdict effect={desk.effect_of(gap, Assignment { person: @name, use })}/>
+      }
     }
   </label>
 }

@@ -17,6 +17,10 @@
 
 .block[data-kind="sighting"] { inset-block: calc(50% - 4px); min-width: 8px; margin-left: -4px; rotate: 45deg }
 
+/* Time off has no color unless it's too short. */
+.block[data-kind$="rest"] { overflow: hidden; font-size: 0.75rem; line-height: 1.25rem; text-align: center; white-space: nowrap }
+.block[data-kind="short-rest"] { color: var(--over); font-weight: 700; background: color-mix(in srgb, var(--over) 14%, transparent) }
+
 .ruler { position: relative; display: block; height: 1.1rem; font-size: 0.7rem; color: var(--muted-foreground) }
 .ruler span { position: absolute; translate: -50%; font-variant-numeric: tabular-nums }
 .ruler .midnight { font-weight: 700; color: var(--foreground) }
