@@ -23,3 +23,7 @@
 
 .shell > header { padding-inline: 1rem }
 .card h2 { margin: 0; font-size: 1rem }
+.undo { --gap: 0; flex-wrap: nowrap }
+
+/* Notices stay clear of the bar of buttons along the bottom. */
+.toasts { --toasts-inset: auto 1rem 5rem auto }

@@ -1,5 +1,8 @@
 // The page's frame. Its screens share one path, so that any host of plain files can serve it.
 import icons { Icon }
+import widgets/toasts
+import widgets/tooltips
+import ./desk
 import ./views/odometers { Odometers }
 import ./views/queue { Queue }
 
@@ -20,10 +23,36 @@ view Page(screen: Screen = :queue, gap: Int? = none) at "/" {
           </a>
         }
       </nav>
+      <UndoButtons/>
     </header>
     match screen {
       :queue => <Queue asked_for={gap}/>
       :odometers => <Odometers/>
     }
+    <toasts.ToastList/>
+    <tooltips.Tooltips/>
+  </div>
+}
+
+view UndoButtons() {
+  <div class="row undo">
+    <button
+      class="ghost icon"
+      aria-label="Undo"
+      data-tip="Undo"
+      disabled={not desk.can_undo}
+      on.click={desk.undo_last()}
+    >
+      <Icon name={icons.undo_2}/>
+    </button>
+    <button
+      class="ghost icon"
+      aria-label="Redo"
+      data-tip="Redo"
+      disabled={not desk.can_redo}
+      on.click={desk.redo_last()}
+    >
+      <Icon name={icons.redo_2}/>
+    </button>
   </div>
 }

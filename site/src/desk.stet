@@ -1,6 +1,7 @@
 // The clerk's work, which is saved in the browser, and everything that follows from it.
 import json { Json }
 import storage
+import extra/undo
 import ./rules/effects { Effect }
 import ./rules/fleet { Diary, Fleet }
 import ./rules/hours { timesheet_of }
@@ -9,6 +10,7 @@ import ./rules/ledger { Ledger }
 import ./rules/legs { Assignment, Leg }
 import ./rules/limits { Limits }
 import ./rules/records
+import ./rules/steps { Step }
 
 pub const sample: Str = embed "sample.csv"
 
@@ -19,7 +21,13 @@ Upload is Json
 data Saved { upload: Upload? = none, entries: List<Entry> = [], limits: Limits = Limits {} }
 Saved is Json
 
-live store = storage.slot("who-drove-these-miles", Saved {})
+var history = undo.History<Saved>.new(100)
+
+// Undo would erase another tab's work, so its steps are forgotten when that tab saves.
+live store = storage.slot("who-drove-these-miles", Saved {}, on.outside_change: @history.clear())
+
+pub live can_undo = @history.can_undo()
+pub live can_redo = @history.can_redo()
 
 pub live upload = @store.value.upload
 pub live entries = @store.value.entries
@@ -43,6 +51,37 @@ pub fn diary_of(name: Str) -> Diary {
 pub fn effect_of(gap: Leg, assignment: Assignment) -> Effect {
   sheet = timesheet_of(diary_of(assignment.person).without(gap))
   effects.effect(sheet, gap.span, assignment.use, @company_limits)
+}
+
+pub data GapGone {}
+
+// Saves a step if the ledger accepts it, and otherwise fails with the reason.
+pub fn take_step(gap: Leg, step: Step) {
+  @store.read_again()
+  id = gap.movement.id()
+  var trial = copy @company.ledger
+  trial.apply(trial.legs.find_where(leg => leg.movement.id() == id) else fail GapGone {}, step)
+
+  entry = Entry { gap: id, step, at: Clock.now() }
+  @history.record(@store.value)
+  @store.change(saved => saved.entries.push(entry))
+}
+
+pub fn entries_for(gap: Leg) -> List<Entry> {
+  id = gap.movement.id()
+  @replayed.accepted.filter(entry => entry.gap == id)
+}
+
+pub fn undo_last() {
+  @store.read_again()
+  var saved = copy @store.value
+  if @history.undo(edit saved) { @store.set(saved) }
+}
+
+pub fn redo_last() {
+  @store.read_again()
+  var saved = copy @store.value
+  if @history.redo(edit saved) { @store.set(saved) }
 }
 
 fn read_saved(file: Upload?) -> Fleet? {

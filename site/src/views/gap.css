@@ -1,5 +1,4 @@
-.gap { display: flex; flex-direction: column; gap: 1rem; min-width: 0; margin: 0; padding: 1.25rem 1.5rem 0 }
-.gap > header { display: flex; flex-wrap: wrap; justify-content: space-between; align-items: center; gap: 0.5rem 1rem }
+.gap { --gutter: 1.5rem; display: flex; flex-direction: column; gap: 1rem; flex: 1; min-width: 0; margin: 0; padding: 1.25rem var(--gutter) 0 }
 .facts { display: flex; flex-wrap: wrap; gap: 0 1rem }
 .facts strong { color: var(--foreground) }
 
@@ -7,5 +6,5 @@
 .pair > :global(.card) { display: flex; flex-direction: column; gap: 0.6rem; margin: 0; padding: 0.85rem 1rem }
 
 @media (max-width: 56rem) {
-  .gap { padding-inline: 0.75rem }
+  .gap { --gutter: 0.75rem }
 }

@@ -1,32 +1,32 @@
-// One gap: what the truck did, and who could have done it.
+// One gap: what the truck did, who could have done it, and what to do about it.
 import ../desk
 import ../rules/evidence
 import ../rules/legs { Assignment, Leg, Use }
 import ../words
 import ./clues { CluesCard }
+import ./decision { DecisionBar }
 import ./impact { ImpactCard }
 import ./lineup { LineupCard }
 
 pub view GapDetail(gap: Leg) {
-  var picked: Text? = none
-  var use: Use = if gap.movement.stays_in_yard() { :yard_move } else { :driving }
+  var picked: Text? = gap.assignment()?.person
+  var wanted_use = usual_use(gap)
 
+  live use = gap.assignment()?.use else @wanted_use
   live found = evidence.lineup(desk.diaries, gap)
-  live chosen = @picked else @found.candidates.first()?.person.name
-  live suspect = (@found.candidates + @found.ruled_out).first_where(it => it.person.name == @chosen)
+  live everyone = @found.candidates + @found.ruled_out
+  live suspect =
+    @everyone.first_where(it => it.person.name == @picked) else @found.candidates.first()
 
   <article class="gap">
-    <header>
-      <hgroup>
-        <h1>"Who drove these {words.miles(gap.movement.miles())} miles?"</h1>
-        <p class="facts">
-          <strong>"Truck {gap.movement.truck}"</strong>
-          <span>{words.when(gap)}</span>
-          <span>{words.route(gap.movement)}</span>
-        </p>
-      </hgroup>
-    </header>
-    <LineupCard gap={gap} found={@found} use={@use} chosen={@chosen} on.choose={@picked = value}/>
+    <Heading gap={gap}/>
+    <LineupCard
+      gap={gap}
+      found={@found}
+      use={@use}
+      chosen={@suspect?.person.name}
+      on.choose={@picked = value}
+    />
     if @suspect is some(suspect) {
       <div class="pair">
         <CluesCard gap={gap} suspect={suspect}/>
@@ -35,5 +35,21 @@ pub view GapDetail(gap: Leg) {
         }
       </div>
     }
+    <DecisionBar gap={gap} suspect={@suspect} use={edit @wanted_use}/>
   </article>
+}
+
+fn usual_use(gap: Leg) -> Use {
+  if gap.movement.stays_in_yard() { :yard_move } else { :driving }
+}
+
+view Heading(gap: Leg) {
+  <hgroup>
+    <h1>"Who drove these {words.miles(gap.movement.miles())} miles?"</h1>
+    <p class="facts">
+      <strong>"Truck {gap.movement.truck}"</strong>
+      <span>{words.when(gap)}</span>
+      <span>{words.route(gap.movement)}</span>
+    </p>
+  </hgroup>
 }

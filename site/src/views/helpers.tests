@@ -6,3 +6,7 @@ pub fn open_gap(number: Int) -> BrowserTab { open_tab("/?gap={number}") }
 pub fn candidates(tab: BrowserTab) -> List<Text> { tab.texts(css(".candidate .who strong")) }
 
 pub fn standings(tab: BrowserTab) -> List<Text> { tab.texts(css(".standing")) }
+
+pub fn status(tab: BrowserTab) -> Text { tab.texts(css(".decision p")).join("") }
+
+pub fn progress(tab: BrowserTab) -> Text { tab.texts(css(".progress")).join("") }

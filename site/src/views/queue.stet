@@ -25,7 +25,7 @@ pub view Queue(asked_for: Int?) {
         }
       </ol>
     </section>
-    <div class="detail">
+    <div class="detail" key={@number}>
       <a class="back" href="/"><Icon name={icons.arrow_left}/>"All gaps"</a>
       if desk.gaps.get(@number - 1) is some(gap) {
         <GapDetail key={gap.movement.id()} gap={gap}/>
