@@ -1,8 +1,9 @@
-// Puts the evidence and the effects into words.
+// Puts the evidence, the effects and the clerk's steps into words.
 import ./rules/effects { Effect }
 import ./rules/evidence { Clue }
-import ./rules/legs { Leg }
+import ./rules/legs { Assignment, Leg }
 import ./rules/spans { clock }
+import ./rules/steps { Step }
 import ./rules/whereabouts { Alibi, Fix }
 import ./words
 
@@ -69,5 +70,24 @@ pub fn rest(effect: Effect, full_rest: Int) -> Text {
         "A break in the shift {falls}. No full rest is lost."
       }
     }
+  }
+}
+
+pub fn assignment(made: Assignment) -> Text {
+  match made.use {
+    :driving => "{made.person}'s driving"
+    :yard_move => "{made.person}'s yard move"
+  }
+}
+
+pub fn step(taken: Step) -> Text {
+  match taken {
+    :propose(made) => "Proposed as {assignment(made)}."
+    :confirm(made) => "{made.person} confirmed it."
+    :dispute(dispute) => "{dispute.person} disputed it: “{dispute.reason}”"
+    :ask(question) => "Asked {question.person}: “{question.text}”"
+    :answer(reply) => "{reply.person} answered: “{reply.text}”"
+    :enter_times(span) => "Times entered as {words.period(span)}."
+    :reopen => "Put back in the queue."
   }
 }

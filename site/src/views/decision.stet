@@ -3,17 +3,35 @@ import icons { Icon }
 import router
 import ../desk
 import ../rules/evidence { Suspect }
-import ../rules/legs { Assignment, Leg, Use }
+import ../rules/legs { Assignment, Leg, Question, Use }
+import ../rules/steps { Step }
 import ../rules/tally { share_of }
+import ../sentences
 import ./acting { act }
+import ./prompts { AnswerDialog, AskDialog, TimesDialog }
+
+type Prompt = ask | answer(Question) | times
 
 pub view DecisionBar(gap: Leg, suspect: Suspect?, edit use: Use) {
+  var prompt: Prompt? = none
+
   <footer class="decision" data-share={share_of(gap.status).name} tabindex="-1">
-    <p role="status">{status_line(gap, suspect)}</p>
+    <p role="status">{status_line(gap, suspect, desk.entries_for(gap).last()?.step)}</p>
     if gap.is_unexplained() {
-      if gap.movement.stays_in_yard() { <UseChoice use={edit @use}/> }
-      if suspect is some(chosen) and gap.timing != :unknown {
-        <ProposeButton gap={gap} suspect={chosen} use={@use}/>
+      if gap.status is :asked(question) {
+        <button on.click={act(gap, :reopen)}>"Drop the question"</button>
+        <button on.click={@prompt = :answer(question)}>"Record the answer"</button>
+      } else {
+        <button on.click={@prompt = :ask}>"Ask for an explanation"</button>
+      }
+      if gap.timing == :unknown {
+        <button class="primary" on.click={@prompt = :times}>"Enter the times"</button>
+      } else {
+        if gap.timing == :entered {
+          <button on.click={@prompt = :times}>"Change the times"</button>
+        }
+        if gap.movement.stays_in_yard() { <UseChoice use={edit @use}/> }
+        if suspect is some(chosen) { <ProposeButton gap={gap} suspect={chosen} use={@use}/> }
       }
     } else {
       <button on.click={act(gap, :reopen)}>
@@ -22,22 +40,27 @@ pub view DecisionBar(gap: Leg, suspect: Suspect?, edit use: Use) {
       <NextButton gap={gap}/>
     }
   </footer>
-}
-
-fn status_line(gap: Leg, suspect: Suspect?) -> Text {
-  match gap.status {
-    :proposed(assignment) => "Proposed as {describe(assignment)}. It's waiting to be confirmed."
-    :confirmed(assignment) => "Confirmed as {describe(assignment)}."
-    _ if suspect is some(chosen) and chosen.alibi is some(:at_the_wheel(_)) =>
-      "Nobody can be in two trucks at once."
-    else => "Nobody was signed in."
+  match @prompt {
+    some(:ask) => <AskDialog gap={gap} suggested={suspect?.person.name} on.close={@prompt = none}/>
+    some(:answer(question)) => <AnswerDialog
+      gap={gap}
+      question={question}
+      on.close={@prompt = none}
+    />
+    some(:times) => <TimesDialog gap={gap} on.close={@prompt = none}/>
+    none => {}
   }
 }
 
-fn describe(assignment: Assignment) -> Text {
-  match assignment.use {
-    :driving => "{assignment.person}'s driving"
-    :yard_move => "{assignment.person}'s yard move"
+fn status_line(gap: Leg, suspect: Suspect?, latest: Step?) -> Text {
+  match gap.status {
+    :proposed(made) => "Proposed as {sentences.assignment(made)}. It's waiting to be confirmed."
+    :confirmed(made) => "Confirmed as {sentences.assignment(made)}."
+    _ if suspect?.alibi is some(:at_the_wheel(_)) => "Nobody can be in two trucks at once."
+    :asked(question) => "Waiting for {question.person} to explain."
+    _ if latest is some(step) and step is :answer(_) | :dispute(_) => sentences.step(step)
+    _ if gap.timing == :unknown => "The odometer jumped, with no movement on record."
+    else => "Nobody was signed in."
   }
 }
 

@@ -7,6 +7,7 @@ import ./clues { CluesCard }
 import ./decision { DecisionBar }
 import ./impact { ImpactCard }
 import ./lineup { LineupCard }
+import ./story { Story }
 
 pub view GapDetail(gap: Leg) {
   var picked: Text? = gap.assignment()?.person
@@ -32,9 +33,12 @@ pub view GapDetail(gap: Leg) {
         <CluesCard gap={gap} suspect={suspect}/>
         if gap.timing != :unknown {
           <ImpactCard gap={gap} assignment={Assignment { person: suspect.person.name, use: @use }}/>
+        } else {
+          <JumpCard gap={gap}/>
         }
       </div>
     }
+    <Story gap={gap}/>
     <DecisionBar gap={gap} suspect={@suspect} use={edit @wanted_use}/>
   </article>
 }
@@ -52,4 +56,18 @@ view Heading(gap: Leg) {
       <span>{words.route(gap.movement)}</span>
     </p>
   </hgroup>
+}
+
+view JumpCard(gap: Leg) {
+  <section class="card">
+    <h2>"The odometer jumped"</h2>
+    <p>
+      "Truck {gap.movement.truck} was left at {words.miles(gap.movement.start_reading)} miles, "
+      "and next set off at {words.miles(gap.movement.end_reading)}. "
+      "Its tracker recorded nothing in the {words.length(gap.span.minutes())} between."
+    </p>
+    <p>
+      "What this does to anyone's rest depends on when it moved. Ask around, and then enter the times."
+    </p>
+  </section>
 }

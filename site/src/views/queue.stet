@@ -4,6 +4,7 @@ import ../desk
 import ../rules/evidence
 import ../rules/fleet { Diary }
 import ../rules/legs { Leg }
+import ../rules/steps { Step }
 import ../rules/tally { Tally, share_of }
 import ../words
 import ./gap { GapDetail }
@@ -59,13 +60,17 @@ view GapRow(gap: Leg, number: Int, is_open: Bool) {
       <strong>"Truck {gap.movement.truck}"</strong>
       <b>"{words.miles(gap.movement.miles())} mi"</b>
       <small>{words.moment(gap.span.from)}</small>
-      <small class="standing">{standing(gap, desk.diaries)}</small>
+      <small class="standing">
+        {standing(gap, desk.diaries, desk.entries_for(gap).last()?.step)}
+      </small>
     </a>
   </li>
 }
 
-fn standing(gap: Leg, diaries: [Diary]) -> Text {
+fn standing(gap: Leg, diaries: [Diary], latest: Step?) -> Text {
   match gap.status {
+    :open if latest is some(:dispute(dispute)) => "Disputed by {dispute.person}"
+    :open if latest is some(:answer(reply)) => "Answered by {reply.person}"
     :open if gap.timing == :unknown => "Odometer jumped"
     :open => likeliest(evidence.lineup(diaries, gap).candidates)
     :asked(question) => "Asked {question.person}"

@@ -1,0 +1,83 @@
+import test_tabs { BrowserTab, css }
+import ./helpers { candidates, open_gap, progress, standings, status }
+
+with test_tabs
+
+fn problem(tab: BrowserTab) -> List<Text> { tab.texts(css("dialog .alert")) }
+
+test "a question and its answer are kept, and leave the miles unexplained" {
+  tab = open_gap(2)
+  tab.click("Ask for an explanation")
+  expect tab.value("Who to ask") == "Luis Herrera"
+  tab.type("Question", "Did you move it?")
+  tab.click("Save the question")
+  expect standings(tab)[1] == "Asked Luis Herrera"
+  expect progress(tab) == "136.6 miles unexplained, in 8 gaps"
+
+  tab.click("Record the answer")
+  tab.click("Save the answer")
+  expect problem(tab) == ["Write down what they said."]
+  tab.type("What they said", "Security moved me on.")
+  tab.click("Save the answer")
+  expect standings(tab)[1] == "Answered by Luis Herrera"
+  expect status(tab) == "Luis Herrera answered: “Security moved me on.”"
+
+  tab.click("Propose Luis Herrera")
+  expect tab.texts(css(".story li span")) == [
+    "Asked Luis Herrera: “Did you move it?”",
+    "Luis Herrera answered: “Security moved me on.”",
+    "Proposed as Luis Herrera's driving.",
+  ]
+}
+
+test "a question that's blank or canceled saves nothing, and one that's saved can be dropped" {
+  tab = open_gap(2)
+  tab.click("Ask for an explanation")
+  tab.type("Question", "  ")
+  tab.click("Save the question")
+  expect problem(tab) == ["Choose a person, and write a question."]
+  tab.press("escape")
+  expect tab.is_disabled("Undo")
+
+  tab.click("Ask for an explanation")
+  tab.type("Who to ask", "Priya Nair")
+  tab.click("Save the question")
+  expect status(tab) == "Waiting for Priya Nair to explain."
+  tab.click("Drop the question")
+  expect standings(tab)[1] == "Likeliest: Luis Herrera"
+}
+
+test "a question is refused if another tab has assigned the gap meanwhile" {
+  (first, second) = (open_gap(1), open_gap(1))
+  first.click("Ask for an explanation")
+  second.click("Propose Dana Okafor")
+  first.click("Save the question")
+  expect problem(first) == ["This gap has changed since, so that no longer applies."]
+  expect standings(second)[0] == "Proposed: Dana Okafor"
+}
+
+fn save_times(tab: BrowserTab, from: Str, to: Str) {
+  tab.type("Started", "2027-01-06T{from}")
+  tab.type("Stopped", "2027-01-06T{to}")
+  tab.click("Save the times")
+}
+
+test "a jump needs believable times before it can be assigned" {
+  tab = open_gap(6)
+  expect tab.count(css(".verdict")) == 0 and not tab.is_visible("Propose Priya Nair")
+  tab.click("Enter the times")
+  save_times(tab, "22:00", "21:00")
+  expect problem(tab) == ["Give both times, with the start first."]
+  save_times(tab, "14:00", "15:00")
+  expect problem(tab)[0].ends_with("from Wed, Jan 6, 14:53 to Thu, Jan 7, 06:45.")
+  save_times(tab, "21:20", "21:30")
+  expect problem(tab) == ["14.6 miles take at least 11m."]
+
+  // Priya was off from 15:08 until 06:30.
+  save_times(tab, "21:20", "21:50")
+  expect candidates(tab)[..2] == ["Tess Lindqvist", "Priya Nair"]
+  tab.click("Priya Nair")
+  expect tab.texts(css(".rest"))[0].starts_with("Rest falls from 15h 22m to 8h 40m.")
+  tab.click("Propose Priya Nair")
+  expect progress(tab) == "122.0 miles unexplained, in 7 gaps"
+}
