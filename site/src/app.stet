@@ -3,12 +3,14 @@ import icons { Icon }
 import widgets/toasts
 import widgets/tooltips
 import ./desk
+import ./views/corrections { Corrections }
 import ./views/odometers { Odometers }
 import ./views/queue { Queue }
 
-table Screen | label: Str {
-  queue      | "Queue"
-  odometers  | "Odometers"
+table Screen  | label: Str {
+  queue       | "Queue"
+  corrections | "Corrections"
+  odometers   | "Odometers"
 }
 
 view Page(screen: Screen = :queue, gap: Int? = none) at "/" {
@@ -17,21 +19,36 @@ view Page(screen: Screen = :queue, gap: Int? = none) at "/" {
     <header>
       <a class="brand" href="/"><Icon name={icons.truck}/>"Who Drove These Miles"</a>
       <nav>
-        for each in Screen.all {
-          <a href="/?screen={each.name}" aria-current={if each == screen { "page" }}>
-            {each.label}
-          </a>
-        }
+        for each in Screen.all { <NavLink screen={each} is_current={each == screen}/> }
       </nav>
       <UndoButtons/>
     </header>
     match screen {
       :queue => <Queue asked_for={gap}/>
+      :corrections => <Corrections/>
       :odometers => <Odometers/>
     }
     <toasts.ToastList/>
     <tooltips.Tooltips/>
   </div>
+}
+
+view NavLink(screen: Screen, is_current: Bool) {
+  live waiting = match screen {
+    :queue => desk.gaps.count(gap => gap.is_unexplained())
+    :corrections => desk.gaps.count(gap => gap.status is :proposed(_) | :asked(_))
+    else => 0
+  }
+
+  <a href="/?screen={screen.name}" aria-current={if is_current { "page" }}>
+    match screen {
+      :queue => <Icon name={icons.inbox}/>
+      :corrections => <Icon name={icons.clipboard_check}/>
+      :odometers => <Icon name={icons.gauge}/>
+    }
+    {screen.label}
+    if @waiting > 0 { <span class="badge">"{@waiting}"</span> }
+  </a>
 }
 
 view UndoButtons() {

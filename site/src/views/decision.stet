@@ -37,6 +37,9 @@ pub view DecisionBar(gap: Leg, suspect: Suspect?, edit use: Use) {
       <button on.click={act(gap, :reopen)}>
         if gap.status is :proposed(_) { "Take back" } else { "Reopen" }
       </button>
+      if gap.status is :proposed(_) {
+        <a class="button" href="/?screen=corrections">"See the correction"</a>
+      }
       <NextButton gap={gap}/>
     }
   </footer>

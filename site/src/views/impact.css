@@ -8,7 +8,7 @@ p { margin: 0; font-size: 0.9rem }
 .totals > div { display: contents }
 .totals dt, .totals dd { margin: 0; align-self: center; font-weight: 400; color: inherit }
 .totals dd { text-align: right; white-space: nowrap; font-variant-numeric: tabular-nums }
-.totals small { color: var(--muted-foreground) }
+.totals small { display: inline; color: var(--muted-foreground) }
 .totals .over b, .totals .over small { color: var(--over) }
 
 .bar { position: relative; height: 0.5rem; border-radius: 2px; background: var(--track); print-color-adjust: exact }

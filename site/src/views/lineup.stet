@@ -77,6 +77,8 @@ view PersonLane(gap: Leg, suspect: Suspect, use: Use, chosen: Text?, on.choose: 
   live frame = frame_around(gap.span, margin)
   live diary = desk.diary_of(@name).without(gap)
   live sheet = timesheet_of(@diary)
+  live has_disputed = not gap.is_driven_by(@name)
+    and desk.entries_for(gap).any(entry => entry.step is :dispute(it) and it.person == @name)
 
   <label class="lane person" class.candidate={suspect.alibi is none}>
     <span class="who">
@@ -88,7 +90,11 @@ view PersonLane(gap: Leg, suspect: Suspect, use: Use, chosen: Text?, on.choose: 
         on.change={on.choose(@name)}
       />
       <Avatar name={@name} class="wide-only"/>
-      <span><strong>{@name}</strong> <small>{suspect.person.role.name}</small></span>
+      <span>
+        <strong>{@name}</strong> <small>
+          {suspect.person.role.name} if @has_disputed { <b class="warning">", disputes it"</b> }
+        </small>
+      </span>
     </span>
     <span class="when">
       <Strip frame={@frame} sheet={@sheet}>

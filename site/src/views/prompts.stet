@@ -3,7 +3,7 @@ import widgets/dialog
 import ../desk
 import ../rules/legs { Leg, Question }
 import ../rules/spans { Minute, Span, clock, date_of, read_minute }
-import ../rules/steps { Step }
+import ../rules/steps { Dispute, Step }
 import ../words
 import ./acting { attempt }
 
@@ -92,6 +92,28 @@ pub view AnswerDialog(gap: Leg, question: Question, on.close) {
   >
     <blockquote>{question.text}</blockquote>
     <label>"What they said" <textarea value={edit @text}></textarea></label>
+  </StepDialog>
+}
+
+pub view DisputeDialog(gap: Leg, person: Str, on.close) {
+  var reason = ""
+
+  live step: Step? = if @reason.is_blank() {
+    none
+  } else {
+    :dispute(Dispute { person, reason: @reason.trim() })
+  }
+
+  <StepDialog
+    gap={gap}
+    title="{person} disputes this"
+    accept="Save the dispute"
+    step={@step}
+    missing="Give a reason."
+    on.close={on.close()}
+  >
+    <label>"Reason" <textarea value={edit @reason}></textarea></label>
+    <p class="muted">"The miles go back in the queue as unexplained."</p>
   </StepDialog>
 }
 
