@@ -28,14 +28,17 @@ pub fn fix(found: Fix) -> Text {
 
 // How long before or after the gap a fix was.
 pub fn offset(found: Fix, gap: Leg) -> Text {
-  if found.at <= gap.span.from { return "{words.length(gap.span.from - found.at)} before" }
-  if found.at >= gap.span.to { return "{words.length(found.at - gap.span.to)} after" }
+  if found.at == gap.span.from { return "just before" }
+  if found.at == gap.span.to { return "just after" }
+  if found.at < gap.span.from { return "{words.length(gap.span.from - found.at)} before" }
+  if found.at > gap.span.to { return "{words.length(found.at - gap.span.to)} after" }
   "at {clock(found.at)}"
 }
 
 pub fn clue(found: Clue, gap: Leg) -> Text {
   match found {
     :on_duty_there(place) | :on_duty_at_one_end(place) => "On duty at {place.name} at the time"
+    :on_duty_meanwhile(place) => "On duty at {place.name} for part of that time"
     :seen_on_the_way(it) | :there_before(it, _) | :there_after(it, _) =>
       "{fix(it)}, {offset(it, gap)}"
     :drove_it_before => "Was the last to drive truck {gap.movement.truck}"

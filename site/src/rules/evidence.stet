@@ -1,9 +1,10 @@
 // Ranks the people who could have driven a gap. Nothing here can see the company's limits or
 // anyone's totals, so the likeliest driver comes first however far over a limit they would be.
-import ./fleet { Diary, Person }
+import ./fleet { Diary, Person, Stay }
 import ./legs { Leg }
 import ./places { Place }
 import ./spans { hour }
+import ./steps
 import ./whereabouts { Alibi, Fix, Trail, alibi, is_an_end, trail }
 
 pub type Recency = within_an_hour | within_four_hours | within_sixteen_hours
@@ -11,6 +12,7 @@ pub type Recency = within_an_hour | within_four_hours | within_sixteen_hours
 pub type Clue =
   | on_duty_there(Place)
   | on_duty_at_one_end(Place)
+  | on_duty_meanwhile(Place)
   | seen_on_the_way(Fix)
   | there_before(Fix, Recency)
   | there_after(Fix, Recency)
@@ -20,7 +22,7 @@ pub type Clue =
 pub fn Clue.points(self) -> Int {
   match self {
     :on_duty_there(_) => 40
-    :on_duty_at_one_end(_) => 20
+    :on_duty_at_one_end(_) | :on_duty_meanwhile(_) => 20
     :seen_on_the_way(_) => 30
     :there_before(_, recency) | :there_after(_, recency) => points_for(recency)
     :drove_it_before | :drove_it_next => 10
@@ -66,33 +68,32 @@ fn rank(everyone: [Suspect]) -> Lineup {
 fn examine(diary: Diary, gap: Leg) -> Suspect {
   on_record = Diary { ..diary, legs: diary.legs.filter(leg => leg.status is not :proposed(_)) }
   near = trail(on_record, gap.span)
+  placed = if gap.timing == :unknown {
+    clues_of_jump(on_record, near, gap)
+  } else {
+    clues_of_place(on_record, near, gap)
+  }
+
   Suspect {
     person: diary.person,
     trail: near,
-    clues: clues_of_place(on_record, near, gap) + clues_of_truck(on_record, gap),
+    clues: placed + clues_of_truck(on_record, gap),
     alibi: alibi(diary, gap),
   }
 }
 
 fn clues_of_place(diary: Diary, near: Trail, gap: Leg) -> List<Clue> {
   var clues = List<Clue>()
-  duty = diary.stays.first_where(stay => {
-    stay.kind == :duty and stay.span.overlaps(gap.span) and is_an_end(stay.place, gap.movement)
-  })
-
-  if duty is some(stay) {
+  if duty_nearby(diary, gap).first() is some(stay) {
     comes_back = gap.movement.origin.name == gap.movement.destination.name
     clues.push(
       if comes_back { :on_duty_there(stay.place) } else { :on_duty_at_one_end(stay.place) }
     )
   }
 
-  // A sighting far from a jump says nothing, since the truck may have been parked at the time.
-  sighting = near.during.first_where(fix => {
-    fix.event == :seen and (gap.timing != :unknown or is_an_end(fix.place, gap.movement))
-  })
-
-  if sighting is some(fix) { clues.push(:seen_on_the_way(fix)) }
+  if near.during.first_where(fix => fix.event == :seen) is some(fix) {
+    clues.push(:seen_on_the_way(fix))
+  }
 
   if near.before is some(fix) and fix.place.name == gap.movement.origin.name {
     if recency(gap.span.from - fix.at) is some(found) { clues.push(:there_before(fix, found)) }
@@ -103,6 +104,25 @@ fn clues_of_place(diary: Diary, near: Trail, gap: Leg) -> List<Clue> {
   }
 
   clues
+}
+
+// The ends of a jump are only when the odometer was read, so being there just then is no clue.
+fn clues_of_jump(diary: Diary, near: Trail, gap: Leg) -> List<Clue> {
+  var clues = List<Clue>()
+  least = steps.least_minutes(gap.movement)
+  duty = duty_nearby(diary, gap).first_where(stay => stay.span.shared_minutes(gap.span) >= least)
+  if duty is some(stay) { clues.push(:on_duty_meanwhile(stay.place)) }
+
+  sighting =
+    near.during.first_where(fix => fix.event == :seen and is_an_end(fix.place, gap.movement))
+  if sighting is some(fix) { clues.push(:seen_on_the_way(fix)) }
+  clues
+}
+
+fn duty_nearby(diary: Diary, gap: Leg) -> List<Stay> {
+  diary.stays.filter(stay => {
+    stay.kind == :duty and stay.span.overlaps(gap.span) and is_an_end(stay.place, gap.movement)
+  })
 }
 
 fn recency(minutes: Int) -> Recency? {

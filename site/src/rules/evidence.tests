@@ -105,3 +105,16 @@ test "a jump's candidates are those who were free for long enough at some point"
 
   expect ranking(records.read(file(around[..] + busy))) == ["Ann 0"]
 }
+
+test "being near a jump counts only if there was time to make it" {
+  rows = [
+    drive("", "A", "09:00", "10:00", "Yard,Yard", "90,100"),
+    drive("", "A", "14:00", "15:00", "Yard,Yard", "140,150"),
+    duty("Ann", "09:45", "10:29", "Yard"),
+    seen("Ann", "14:00", "Yard"),
+    duty("Bo", "09:45", "10:30", "Yard"),
+    seen("Bo", "12:00", "Yard"),
+  ]
+
+  expect ranking(records.read(file(rows))) == ["Bo 50", "Ann 0"]
+}

@@ -66,7 +66,11 @@ view TruckLane(gap: Leg) {
     <div class="when">
       <Ruler frame={@frame}/>
       <Strip frame={@frame} sheet={Timesheet(@other_legs.map(leg => leg.span), [])}>
-        <Block frame={@frame} span={gap.span} kind="gap"/>
+        <Block
+          frame={@frame}
+          span={gap.span}
+          kind={if gap.timing == :unknown { "sometime" } else { "gap" }}
+        />
       </Strip>
     </div>
   </div>

@@ -7,6 +7,7 @@
 
 .block { position: absolute; inset-block: 0; min-width: 2px; background: var(--ink); print-color-adjust: exact }
 .block[data-kind="gap"] { min-width: 3px; inset-block: -3px; border-radius: 2px }
+.block[data-kind="sometime"] { background: repeating-linear-gradient(135deg, var(--unexplained) 0 3px, transparent 3px 8px) }
 
 /* The same move, seen behind someone who may have made it. */
 .block[data-kind="shadow"] {
