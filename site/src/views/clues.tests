@@ -34,3 +34,11 @@ test "the map runs northwest from York to Carlisle, and shows Ray's way to the t
   expect coordinate(tab, ".to-truck", "x1") == coordinate(tab, ".route", "x2")
   expect coordinate(tab, ".to-truck", "x2") == coordinate(tab, ".route", "x1")
 }
+
+test "a round trip is a ring as wide as the trip was long" {
+  // The ring fills the 118 pixels between the margins, so the 21.3 miles are 5.5 pixels each.
+  tab = open_gap(4)
+  expect coordinate(tab, ".reach", "r") == 59.0 and tab.count(css(".route")) == 0
+  expect tab.texts(css(".scale")) == ["10 mi"]
+  expect tab.attribute(css(".scale path"), "d") == "M0 -3 V0 H55 V-3"
+}

@@ -28,7 +28,11 @@ pub view Impact(gap: Leg, assignment: Assignment) {
     </Strip>
     <small>"With"</small>
     <Strip frame={@frame} sheet={@effect.after}>
-      <TimeOff frame={@frame} sheet={@effect.after}/>
+      <TimeOff
+        frame={@frame}
+        sheet={@effect.after}
+        broken_by={if @effect.loses_full_rest { gap.span } else { none }}
+      />
       <Block frame={@frame} span={gap.span} kind="gap"/>
     </Strip>
   </div>
@@ -43,10 +47,12 @@ pub view Impact(gap: Leg, assignment: Assignment) {
   }
 }
 
-// Labels each stretch of time off that's wide enough to hold its label.
-view TimeOff(frame: Span, sheet: Timesheet) {
+// Labels each stretch of time off that's wide enough to hold its label, and marks the pieces of
+// a full rest that was broken.
+view TimeOff(frame: Span, sheet: Timesheet, broken_by: Span? = none) {
   for off in sheet.time_off() if off.shared_minutes(frame) * 7 >= frame.minutes() key off.from {
-    kind: Literal = if off.minutes() < desk.company_limits.rest { "short-rest" } else { "rest" }
+    is_broken = broken_by is some(move) and (off.to == move.from or off.from == move.to)
+    kind: Literal = if is_broken { "short-rest" } else { "rest" }
     <Block frame={frame} span={off} kind={kind} label={words.length(off.minutes())}/>
   }
 }

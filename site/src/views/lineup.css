@@ -17,6 +17,7 @@ h2 small { font-weight: 400; color: var(--muted-foreground) }
 .person:has(:checked) { background: color-mix(in srgb, var(--primary) 9%, transparent); box-shadow: inset 3px 0 var(--primary) }
 
 .who { display: flex; align-items: center; gap: 0.6rem; line-height: 1.2; overflow-wrap: anywhere }
+.who input { scroll-margin-bottom: 6rem }
 .who small { display: block; color: var(--muted-foreground) }
 
 .points small { display: flex; justify-content: space-between }

@@ -11,8 +11,8 @@
 }
 
 marker path { fill: var(--unexplained) }
-.route { fill: none; stroke: var(--unexplained); stroke-width: 3.5 }
-line.route { marker-end: url(#arrow) }
+.route { stroke: var(--unexplained); stroke-width: 3.5; marker-end: url(#arrow) }
+.reach { fill: var(--unexplained); fill-opacity: 0.15; stroke: var(--unexplained); stroke-width: 2 }
 .to-truck, .from-truck { stroke: var(--primary-text); stroke-width: 1.5; stroke-dasharray: 4 4 }
 
 text { font-size: 10px; fill: var(--muted-foreground); stroke: var(--land); stroke-width: 3; paint-order: stroke }

@@ -9,7 +9,9 @@ import ./sketch { Point, frame_for, height, width }
 pub view RouteMap(movement: Movement, trail: Trail) {
   live visited: List<Place> = [trail.before?.place, trail.after?.place].filter_map(it => it)
   live featured = [movement.origin, movement.destination][..] + @visited
-  live frame = frame_for(@featured)
+  live is_round_trip = movement.origin.name == movement.destination.name
+  live ring_miles = if @is_round_trip { F64(movement.miles().units) / 10.0 } else { 0.0 }
+  live frame = frame_for(@featured, ring_miles: @ring_miles)
   live start = @frame.point(movement.origin)
   live end = @frame.point(movement.destination)
 
@@ -36,9 +38,14 @@ pub view RouteMap(movement: Movement, trail: Trail) {
     if trail.after is some(fix) {
       <Line kind="from-truck" from={@end} to={@frame.point(fix.place)}/>
     }
-    if @start == @end {
-      // Nothing says where a round trip went, so it's drawn as a ring around its start.
-      <circle class="route" cx={@start.x} cy={@start.y} r="10"/>
+    if @is_round_trip {
+      // Nothing says where a round trip went, so a ring shows how far it could have got.
+      <circle
+        class="reach"
+        cx={@start.x}
+        cy={@start.y}
+        r={max(10.0, (@ring_miles / 2.0 * @frame.pixels_per_mile).round())}
+      />
     } else {
       <Line kind="route" from={@start} to={@end}/>
     }

@@ -1,6 +1,6 @@
 .queue { display: grid; grid-template-columns: 18rem minmax(0, 1fr); height: calc(100dvh - var(--look-bars)) }
 .side { margin: 0; border-right: 1px solid var(--border); background: var(--card); overflow-y: auto }
-.detail { display: flex; flex-direction: column; overflow-y: auto; scroll-padding-bottom: 5rem }
+.detail { display: flex; flex-direction: column; overflow-y: auto }
 .back { display: none }
 .empty { margin: 3rem }
 

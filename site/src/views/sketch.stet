@@ -15,13 +15,14 @@ pub data Point { x: F64, y: F64 }
 // A flat projection is close enough over a day's drive.
 pub data Frame { latitude: F64, longitude: F64, pixels_per_mile: F64 }
 
-// The closest view that shows all of these places, of which there has to be at least one.
-pub fn frame_for(places: [Place]) -> Frame {
+// The closest view that shows all of these places, of which there has to be at least one. It's
+// also tall enough for a ring that's `ring_miles` across.
+pub fn frame_for(places: [Place], ring_miles: F64 = 0.0) -> Frame {
   (south, north) = extent(places.map(place => place.latitude))
   (west, east) = extent(places.map(place => place.longitude))
   latitude = (south + north) / 2.0
   wide = max(least_miles_across, (east - west) * miles_per_degree * latitude.to_radians().cos())
-  tall = max(least_miles_across / 2.0, (north - south) * miles_per_degree)
+  tall = max(max(least_miles_across / 2.0, ring_miles), (north - south) * miles_per_degree)
   Frame {
     latitude,
     longitude: (west + east) / 2.0,
