@@ -3,7 +3,7 @@
 /* The green of a highway sign. */
 @palette { color: #0d6b4d; gray: warm }
 
-/* Amber always means miles that nobody answers for, and red always means a limit. */
+/* Amber always means miles that nobody was signed in for, and red always means a limit. */
 :root {
   --radius: 8px;
   --signed-in: light-dark(#7f948c, #64776f);

@@ -4,12 +4,14 @@ import widgets/toasts
 import widgets/tooltips
 import ./desk
 import ./views/corrections { Corrections }
+import ./views/rota { Hours }
 import ./views/odometers { Odometers }
 import ./views/queue { Queue }
 
 table Screen  | label: Str {
   queue       | "Queue"
   corrections | "Corrections"
+  hours       | "Hours"
   odometers   | "Odometers"
 }
 
@@ -26,6 +28,7 @@ view Page(screen: Screen = :queue, gap: Int? = none) at "/" {
     match screen {
       :queue => <Queue asked_for={gap}/>
       :corrections => <Corrections/>
+      :hours => <Hours/>
       :odometers => <Odometers/>
     }
     <toasts.ToastList/>
@@ -44,6 +47,7 @@ view NavLink(screen: Screen, is_current: Bool) {
     match screen {
       :queue => <Icon name={icons.inbox}/>
       :corrections => <Icon name={icons.clipboard_check}/>
+      :hours => <Icon name={icons.bed}/>
       :odometers => <Icon name={icons.gauge}/>
     }
     {screen.label}

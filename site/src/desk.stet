@@ -8,7 +8,7 @@ import ./rules/hours { timesheet_of }
 import ./rules/journal { Entry }
 import ./rules/ledger { Ledger }
 import ./rules/legs { Assignment, Leg }
-import ./rules/limits { Limits }
+import ./rules/limits { Limit, Limits, Setting }
 import ./rules/records
 import ./rules/steps { Step }
 
@@ -63,8 +63,17 @@ pub fn take_step(gap: Leg, step: Step) {
   trial.apply(trial.legs.find_where(leg => leg.movement.id() == id) else fail GapGone {}, step)
 
   entry = Entry { gap: id, step, at: Clock.now() }
+  save(Saved { ..@store.value, entries: @entries + [entry] })
+}
+
+pub fn set_limit(setting: Setting, minutes: Limit) {
+  @store.read_again()
+  save(Saved { ..@store.value, limits: @company_limits.changed(setting, minutes) })
+}
+
+fn save(saved: Saved) {
   @history.record(@store.value)
-  @store.change(saved => saved.entries.push(entry))
+  @store.set(saved)
 }
 
 pub fn entries_for(gap: Leg) -> List<Entry> {

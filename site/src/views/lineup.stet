@@ -7,7 +7,7 @@ import ../rules/legs { Assignment, Leg, Use }
 import ../rules/spans { hour }
 import ../sentences
 import ./impact { Verdict }
-import ./strip { Block, Ruler, Strip, StripKey, frame_around }
+import ./strip { Block, KeyItem, Ruler, Strip, StripKey, frame_around }
 
 const usually_shown = 4
 const margin = 6 * hour
@@ -25,7 +25,10 @@ pub view LineupCard(gap: Leg, found: Lineup, use: Use, chosen: Text?, on.choose:
   <section class="card lineup" aria-label="Who could have been there">
     <header>
       <h2>"Who could have been there " <small>"ranked by evidence alone"</small></h2>
-      <StripKey/>
+      <StripKey>
+        <KeyItem kind="sighting" label="Seen"/>
+        <KeyItem kind="gap" label="This move"/>
+      </StripKey>
     </header>
     <TruckLane gap={gap}/>
     if found.candidates.is_empty() {

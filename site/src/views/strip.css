@@ -3,11 +3,13 @@
 [data-kind="duty"] { --ink: var(--on-duty) }
 [data-kind="driving"] { --ink: var(--driving) }
 [data-kind="gap"] { --ink: var(--unexplained) }
+[data-kind="breach"] { --ink: var(--over) }
 [data-kind="sighting"] { --ink: var(--foreground) }
 
 .block { position: absolute; inset-block: 0; min-width: 2px; background: var(--ink); print-color-adjust: exact }
 .block[data-kind="gap"] { min-width: 3px; inset-block: -3px; border-radius: 2px }
 .block[data-kind="sometime"] { background: repeating-linear-gradient(135deg, var(--unexplained) 0 3px, transparent 3px 8px) }
+.block[data-kind="breach"] { inset-block: auto -7px; height: 3px }
 
 /* The same move, seen behind someone who may have made it. */
 .block[data-kind="shadow"] {

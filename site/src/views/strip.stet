@@ -55,14 +55,15 @@ fn ticks(frame: Span) -> List<Minute> {
   found
 }
 
-pub view StripKey() {
+pub view StripKey(children: view()) {
   <ul class="strip-key" aria-hidden="true">
-    <li data-kind="driving">"Driving"</li>
-    <li data-kind="duty">"On duty"</li>
-    <li data-kind="sighting">"Seen"</li>
-    <li data-kind="gap">"This move"</li>
+    <KeyItem kind="driving" label="Driving"/>
+    <KeyItem kind="duty" label="On duty"/>
+    children()
   </ul>
 }
+
+pub view KeyItem(kind: Literal, label: Str) { <li data-kind={kind}>{label}</li> }
 
 expect ticks(Span { from: 50, to: 12 * hour }) == [120, 240, 360, 480, 600]
 expect ticks(Span { from: 0, to: 9000 * day }).size == 7
