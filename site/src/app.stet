@@ -1,10 +1,12 @@
 // The page's frame. Its screens share one path, so that any host of plain files can serve it.
 import icons { Icon }
+import widgets/dialog
 import widgets/toasts
 import widgets/tooltips
 import ./desk
 import ./views/corrections { Corrections }
 import ./views/rota { Hours }
+import ./views/files { Records }
 import ./views/odometers { Odometers }
 import ./views/queue { Queue }
 
@@ -13,6 +15,7 @@ table Screen  | label: Str {
   corrections | "Corrections"
   hours       | "Hours"
   odometers   | "Odometers"
+  records     | "Records"
 }
 
 view Page(screen: Screen = :queue, gap: Int? = none) at "/" {
@@ -30,7 +33,9 @@ view Page(screen: Screen = :queue, gap: Int? = none) at "/" {
       :corrections => <Corrections/>
       :hours => <Hours/>
       :odometers => <Odometers/>
+      :records => <Records/>
     }
+    <dialog.ConfirmDialog/>
     <toasts.ToastList/>
     <tooltips.Tooltips/>
   </div>
@@ -49,6 +54,7 @@ view NavLink(screen: Screen, is_current: Bool) {
       :corrections => <Icon name={icons.clipboard_check}/>
       :hours => <Icon name={icons.bed}/>
       :odometers => <Icon name={icons.gauge}/>
+      :records => <Icon name={icons.folder_open}/>
     }
     {screen.label}
     if @waiting > 0 { <span class="badge">"{@waiting}"</span> }

@@ -30,12 +30,13 @@ pub live can_undo = @history.can_undo()
 pub live can_redo = @history.can_redo()
 
 pub live upload = @store.value.upload
-pub live entries = @store.value.entries
 pub live company_limits = @store.value.limits
 
 live on_file = read_saved(@upload)
-live replayed = journal.replay(@on_file else no_fleet(), @entries)
+live replayed = journal.replay(@on_file else no_fleet(), @store.value.entries)
 
+pub live is_damaged = @store.is_unreadable or @on_file is none
+pub live entries = @replayed.accepted
 pub live company = @replayed.company
 pub live diaries = @company.people.map(person => @company.diary(person))
 
@@ -71,6 +72,23 @@ pub fn set_limit(setting: Setting, minutes: Limit) {
   save(Saved { ..@store.value, limits: @company_limits.changed(setting, minutes) })
 }
 
+// How many gaps would lose their decisions to this file. It fails if the file can't be read.
+pub fn decisions_lost_to(file: Upload) -> Int {
+  newer = journal.replay(records.read(file.text), @entries)
+  journal.decisions_lost(@company.ledger, newer.company.ledger)
+}
+
+pub fn use_upload(file: Upload) {
+  @store.read_again()
+  accepted = journal.replay(records.read(file.text), @entries).accepted
+  save(Saved { ..@store.value, upload: file, entries: accepted })
+}
+
+pub fn start_over() {
+  @store.read_again()
+  save(Saved { limits: @company_limits })
+}
+
 fn save(saved: Saved) {
   @history.record(@store.value)
   @store.set(saved)
@@ -78,7 +96,7 @@ fn save(saved: Saved) {
 
 pub fn entries_for(gap: Leg) -> List<Entry> {
   id = gap.movement.id()
-  @replayed.accepted.filter(entry => entry.gap == id)
+  @entries.filter(entry => entry.gap == id)
 }
 
 pub fn undo_last() {

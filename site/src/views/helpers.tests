@@ -9,6 +9,6 @@ pub fn standings(tab: BrowserTab) -> List<Text> { tab.texts(css(".standing")) }
 
 pub fn status(tab: BrowserTab) -> Text { tab.texts(css(".decision p")).join("") }
 
-pub fn progress(tab: BrowserTab) -> Text { tab.texts(css(".progress")).join("") }
+pub fn progress(tab: BrowserTab) -> Text { tab.texts(css(".progress > p"))[0] }
 
 pub fn go_to(tab: BrowserTab, screen: Str) { tab.click(css("nav a[href$={screen}]")) }

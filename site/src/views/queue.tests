@@ -1,11 +1,11 @@
 import test_tabs { css, open_tab }
-import ./helpers { candidates, open_gap }
+import ./helpers { open_gap, progress }
 
 with test_tabs
 
 test "the queue has every gap in order of time, including an odometer's jump" {
   tab = open_tab("/")
-  expect tab.texts(css(".progress")) == ["136.6 miles unexplained, in 8 gaps"]
+  expect progress(tab) == "136.6 miles unexplained, in 8 gaps"
   expect tab.texts(css(".gaps li")) == [
     "Truck 214 32.5 mi Mon, Jan 4, 17:30 Likeliest: Dana Okafor",
     "Truck 221 9.8 mi Tue, Jan 5, 00:40 Likeliest: Luis Herrera",

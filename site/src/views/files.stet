@@ -1,0 +1,124 @@
+// The screen on which records come in, and the account of them goes out.
+import browser
+import icons { Icon }
+import uploads
+import widgets/dialog
+import widgets/toasts
+import ../desk { Upload }
+import ../report
+import ../words
+import ./file_guide { FileGuide }
+
+// A browser keeps about five megabytes for a site, and the journal needs some of that.
+const most_bytes = 2_000_000
+
+pub view Records() {
+  var problem: Text? = none
+
+  action open(files: List<File>) {
+    skip if running
+
+    @problem = await load(files)
+  }
+
+  <main class="flow">
+    <header>
+      <hgroup>
+        <h1>"Records"</h1>
+        <p>"Your records and decisions stay in this browser."</p>
+      </hgroup>
+    </header>
+    <div class="columns">
+      <CurrentFile/>
+      <uploads.DropZone class="empty" on.files={open(value)}>
+        <p>"Drop a CSV file here. Decisions are kept for the gaps that it still has."</p>
+        <uploads.FileButton
+          class="primary"
+          accept=".csv,text/csv"
+          multiple={false}
+          on.files={open(value)}
+        >
+          <Icon name={icons.upload}/>
+          "Open a file"
+        </uploads.FileButton>
+      </uploads.DropZone>
+    </div>
+    if @problem is some(message) { <p class="alert danger" role="alert">{message}</p> }
+    <FileGuide/>
+  </main>
+}
+
+// Returns what was wrong, if the file couldn't be used.
+fn load(files: List<File>) -> Text? {
+  [file] = files else return "Open one file at a time."
+  name = Files.name(file)
+  if Files.size(file) > most_bytes { return "{name} is over 2 MB. Split it into shorter periods." }
+  text = await Files.read_text(file) else return "{name} isn't UTF-8 text. Save it as CSV UTF-8."
+  await replace_records(Upload { name, text }) catch bad {
+    return "{name} wasn't opened. Line {bad.line}: {bad.message}."
+  }
+
+  none
+}
+
+fn replace_records(file: Upload) {
+  lost = desk.decisions_lost_to(file)
+  if lost > 0 {
+    is_sure = await dialog.confirm(
+      "Drop the decisions on {lost.with_noun("gap", "gaps")}?",
+      detail: "They don't fit {file.name}. To keep a copy, cancel and download the report first.",
+      accept: "Drop and open",
+      is_destructive: true,
+    )
+
+    if not is_sure { return }
+  }
+
+  desk.use_upload(file)
+  toasts.show("Opened {file.name}, which has {desk.gaps.size.with_noun("gap", "gaps")}.")
+}
+
+action start_over() {
+  skip if running
+
+  is_sure = await dialog.confirm(
+    "Start over with the sample?",
+    detail: "This clears the records and every decision. The company's limits are kept.",
+    accept: "Clear them",
+    is_destructive: true,
+  )
+
+  if is_sure { desk.start_over() }
+}
+
+fn download(name: Str, text: Str) { Files.download(File([text], name)) }
+
+view CurrentFile() {
+  live company = desk.company
+  live name = desk.upload?.name else "sample.csv"
+
+  <div class="card stack current">
+    <h2>{@name}</h2>
+    if @company.period() is some(period) {
+      <p>
+        "{@company.ledger.odometers.size.with_noun("truck", "trucks")} and "
+        "{@company.people.size.with_noun("person", "people")}, {words.period(period)}."
+      </p>
+    }
+    <div class="row">
+      <button
+        on.click={download("every-mile.csv", report.every_mile(@company.ledger, desk.entries))}
+      >
+        <Icon name={icons.download}/>
+        "Download the report"
+      </button>
+      <button on.click={download(@name, desk.upload?.text else desk.sample)}>
+        "Download the records"
+      </button>
+      <button class="ghost" on.click={start_over()}>"Start over"</button>
+    </div>
+    <small class="muted">
+      "The report lists every mile, who answers for it, and what was done."
+    </small>
+  </div>
+}

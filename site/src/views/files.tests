@@ -1,0 +1,100 @@
+import csv
+import test_tabs { BrowserTab, css, open_tab, role }
+import ../rules/helpers as rows
+import ../rules/legs { Miles }
+import ./helpers { go_to, open_gap, progress, standings }
+
+with test_tabs
+
+const signed_in = "move,Ann,A,2027-01-05 06:00,2027-01-05 07:20,Yard,Farm,100,175,,"
+const unsigned = "move,,A,2027-01-05 07:30,2027-01-05 08:50,Farm,Yard,175,250.5,,"
+
+fn open_file(tab: BrowserTab, name: Str, text: Str) {
+  go_to(tab, "records")
+  tab.add_file(name, "text/csv", text.bytes)
+  tab.drop_files(css(".drop-zone"), [name])
+}
+
+test "a file replaces the sample, and is still there after a reload" {
+  tab = open_tab("/")
+  open_file(tab, "week.csv", rows.file([signed_in, unsigned]))
+  expect tab.texts(css(".current p")) == ["1 truck and 2 people, Tue, Jan 5, 06:00–08:50."]
+  tab.reload()
+  go_to(tab, "queue")
+  expect progress(tab) == "75.5 miles unexplained, in 1 gap"
+    and standings(tab) == ["Likeliest: Ann"]
+
+  tab.click("Propose Ann")
+  expect progress(tab) == "Every mile is assigned" and not tab.is_visible("Next gap")
+}
+
+test "a file with a mistake changes nothing, and the mistake is named" {
+  tab = open_tab("/")
+  open_file(tab, "bad.csv", rows.file([signed_in, unsigned.replace("Farm", "Fram")]))
+  expect tab.texts(css("main .alert"))
+    == ["bad.csv wasn't opened. Line 8: Fram isn't listed as a place or a yard."]
+  expect tab.texts(css(".current h2")) == ["sample.csv"]
+
+  open_file(tab, "good.csv", rows.file([signed_in]))
+  expect tab.count(css("main .alert")) == 0
+  go_to(tab, "queue")
+  expect tab.is_visible("There are no gaps. Someone was signed in for every mile.")
+}
+
+test "a newer file keeps the decisions that still fit, and asks before dropping any" {
+  tab = open_tab("/")
+  open_file(tab, "monday.csv", rows.file([unsigned]))
+  go_to(tab, "queue")
+  expect standings(tab) == ["No evidence"]
+  tab.click("Propose Ann")
+
+  open_file(tab, "tuesday.csv", rows.file([signed_in, unsigned]))
+  open_file(tab, "other.csv", rows.file([unsigned.replace("250.5", "251")]))
+  expect tab.is_visible("Drop the decisions on 1 gap?")
+  tab.click("Cancel")
+  expect tab.texts(css(".current h2")) == ["tuesday.csv"]
+
+  open_file(tab, "other.csv", rows.file([unsigned.replace("250.5", "251")]))
+  tab.click("Drop and open")
+  go_to(tab, "queue")
+  expect standings(tab) == ["No evidence"]
+  tab.click("Undo")
+  expect standings(tab) == ["Proposed: Ann"]
+}
+
+test "the report accounts for every mile" {
+  tab = open_gap(1)
+  tab.click("Propose Dana Okafor")
+  go_to(tab, "records")
+  tab.click("Download the report")
+  sheet = csv.rows(tab.downloads()[0].text(), ',')[1..]
+  expect sheet.sum(row => Miles.read(row[8]) else panic("not miles")) == 3864.9
+  expect sheet.count(row => row[9] == "unexplained") == 7
+
+  proposed = sheet.filter(row => row[9] == "proposed")
+  expect proposed.map(row => row[..12].join("|")) == [
+    "214|2027-01-04 17:30|2027-01-04 18:22|tracked|York Cold Storage|Carlisle Yard|286906.2|286938.7|32.5|proposed|Dana Okafor|driving",
+  ]
+  expect proposed[0][12].ends_with(" Proposed as Dana Okafor's driving.")
+}
+
+test "starting over clears the decisions and keeps the limits" {
+  tab = open_gap(1)
+  tab.click("Propose Dana Okafor")
+  go_to(tab, "hours")
+  tab.type("Length of a break", "45m")
+  go_to(tab, "records")
+  tab.click("Start over")
+  tab.click("Clear them")
+  expect tab.texts(css("nav .badge")) == ["8"]
+  go_to(tab, "hours")
+  expect tab.value("Length of a break") == "45"
+}
+
+test "saved work that can't be read is reported" {
+  for saved in ["not JSON", `{"upload":{"name":"x.csv","text":"nonsense"}}`] {
+    tab = open_tab("/")
+    tab.store(:local, "who-drove-these-miles", saved)
+    expect tab.is_visible("The work that was saved in this browser couldn't be read.")
+  }
+}
