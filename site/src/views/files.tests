@@ -1,19 +1,13 @@
 import csv
-import test_tabs { BrowserTab, css, open_tab, role }
+import test_tabs { css, open_tab }
 import ../rules/helpers as rows
 import ../rules/legs { Miles }
-import ./helpers { go_to, open_gap, progress, standings }
+import ./helpers { go_to, open_file, open_gap, progress, standings }
 
 with test_tabs
 
 const signed_in = "move,Ann,A,2027-01-05 06:00,2027-01-05 07:20,Yard,Farm,100,175,,"
 const unsigned = "move,,A,2027-01-05 07:30,2027-01-05 08:50,Farm,Yard,175,250.5,,"
-
-fn open_file(tab: BrowserTab, name: Str, text: Str) {
-  go_to(tab, "records")
-  tab.add_file(name, "text/csv", text.bytes)
-  tab.drop_files(css(".drop-zone"), [name])
-}
 
 test "a file replaces the sample, and is still there after a reload" {
   tab = open_tab("/")

@@ -12,3 +12,9 @@ pub fn status(tab: BrowserTab) -> Text { tab.texts(css(".decision p")).join("") 
 pub fn progress(tab: BrowserTab) -> Text { tab.texts(css(".progress > p"))[0] }
 
 pub fn go_to(tab: BrowserTab, screen: Str) { tab.click(css("nav a[href$={screen}]")) }
+
+pub fn open_file(tab: BrowserTab, name: Str, text: Str) {
+  go_to(tab, "records")
+  tab.add_file(name, "text/csv", text.bytes)
+  tab.drop_files(css(".drop-zone"), [name])
+}

@@ -1,5 +1,5 @@
 .queue { display: grid; grid-template-columns: 18rem minmax(0, 1fr); height: calc(100dvh - var(--look-bars)) }
-.side { margin: 0; border-right: 1px solid var(--border); background: var(--card); overflow-y: auto }
+.side { display: flex; flex-direction: column; min-height: 0; margin: 0; border-right: 1px solid var(--border); background: var(--card) }
 .detail { display: flex; flex-direction: column; overflow-y: auto }
 .back { display: none }
 .empty { margin: 3rem }
@@ -8,7 +8,7 @@
 .progress p { margin: 0; color: var(--muted-foreground) }
 .progress strong { display: block; font-size: 1.9rem; line-height: 1.15; color: var(--foreground) }
 
-.gaps { margin: 0; padding: 0; list-style: none }
+.gaps { margin: 0; padding: 0; list-style: none; overflow-y: auto }
 .gaps li { margin: 0; border-top: 1px solid var(--border) }
 .gaps a { display: grid; grid-template-columns: 1fr auto; padding: 0.6rem 1rem; color: inherit; text-decoration: none; outline-offset: -2px }
 .gaps a:hover { background: color-mix(in srgb, var(--primary) 4%, transparent) }

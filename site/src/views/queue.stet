@@ -17,11 +17,17 @@ pub view Queue(asked_for: Int?) {
 
   live number = (asked_for else @first_to_explain).clamp(1, max(1, desk.gaps.size))
 
+  task keep_in_view {
+    restart on @number
+
+    if desk.gaps.get(@number - 1) is some(gap) { Window.reveal_row("gaps", gap.movement.id()) }
+  }
+
   <main class="queue" class.has-gap={asked_for is not none}>
     <section class="side" aria-label="Gaps">
       <Progress/>
-      <ol class="gaps">
-        for index, gap in desk.gaps key gap.movement.id() {
+      <ol class="gaps" id="gaps">
+        for index, gap in desk.gaps key gap.movement.id() row_height 78 {
           <GapRow gap={gap} number={index + 1} is_open={index + 1 == @number}/>
         }
       </ol>

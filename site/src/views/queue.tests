@@ -1,5 +1,7 @@
 import test_tabs { css, open_tab }
-import ./helpers { open_gap, progress }
+import ../rules/helpers as rows
+import ../rules/spans { write_minute }
+import ./helpers { open_file, open_gap, progress }
 
 with test_tabs
 
@@ -21,4 +23,18 @@ test "the queue has every gap in order of time, including an odometer's jump" {
 test "a number that's out of range opens the nearest gap" {
   expect open_gap(99).texts(css("h1")) == ["Who drove these 0.3 miles?"]
   expect open_gap(-1).texts(css("h1")) == ["Who drove these 32.5 miles?"]
+}
+
+test "a long queue draws only the rows near the gap that's open" {
+  moves = List.filled_by(300, i => {
+    "move,,A,{write_minute(i * 60)},{write_minute(i * 60 + 30)},Yard,Yard,{i * 10},{i * 10 + 10},,"
+  })
+
+  tab = open_tab("/")
+  open_file(tab, "long.csv", rows.file(moves))
+  tab.visit("/?gap=250")
+  expect progress(tab) == "3,000.0 miles unexplained, in 300 gaps"
+  expect tab.texts(css(".gaps [aria-current]"))
+    == ["Truck A 10.0 mi Sun, Jan 11, 09:00 No evidence"]
+  expect tab.count(css(".gaps a")) < 100
 }
