@@ -1,11 +1,13 @@
 // The page's frame. Its screens share one path, so that any host of plain files can serve it.
 import icons { Icon }
 import widgets/dialog
+import widgets/shortcuts
 import widgets/toasts
 import widgets/tooltips
 import ./desk
 import ./views/corrections { Corrections }
 import ./views/rota { Hours }
+import ./views/undoing { UndoButtons }
 import ./views/files { Records }
 import ./views/odometers { Odometers }
 import ./views/queue { Queue }
@@ -19,8 +21,13 @@ table Screen  | label: Str {
 }
 
 view Page(screen: Screen = :queue, gap: Int? = none) at "/" {
+  var listener = shortcuts.Listener()
+
   <title>"{screen.label} · Who Drove These Miles"</title>
-  <div class="shell">
+  <div
+    class="shell"
+    on.keydown={if @listener.press(event, undoing.commands) is some(way) { undoing.travel(way) }}
+  >
     <header>
       <a class="brand" href="/"><Icon name={icons.truck}/>"Who Drove These Miles"</a>
       <nav>
@@ -59,27 +66,4 @@ view NavLink(screen: Screen, is_current: Bool) {
     {screen.label}
     if @waiting > 0 { <span class="badge">"{@waiting}"</span> }
   </a>
-}
-
-view UndoButtons() {
-  <div class="row undo">
-    <button
-      class="ghost icon"
-      aria-label="Undo"
-      data-tip="Undo"
-      disabled={not desk.can_undo}
-      on.click={desk.undo_last()}
-    >
-      <Icon name={icons.undo_2}/>
-    </button>
-    <button
-      class="ghost icon"
-      aria-label="Redo"
-      data-tip="Redo"
-      disabled={not desk.can_redo}
-      on.click={desk.redo_last()}
-    >
-      <Icon name={icons.redo_2}/>
-    </button>
-  </div>
 }

@@ -99,16 +99,34 @@ pub fn entries_for(gap: Leg) -> List<Entry> {
   @entries.filter(entry => entry.gap == id)
 }
 
-pub fn undo_last() {
+pub type Edit = step(Step) | limits | records
+
+// These return what was undone or redone, since it may not be on the screen.
+pub fn undo_last() -> Edit? {
   @store.read_again()
-  var saved = copy @store.value
-  if @history.undo(edit saved) { @store.set(saved) }
+  var older = copy @store.value
+  if not @history.undo(edit older) { return none }
+  undone = edit_between(older, @store.value)
+  @store.set(older)
+  undone
 }
 
-pub fn redo_last() {
+pub fn redo_last() -> Edit? {
   @store.read_again()
-  var saved = copy @store.value
-  if @history.redo(edit saved) { @store.set(saved) }
+  var newer = copy @store.value
+  if not @history.redo(edit newer) { return none }
+  redone = edit_between(@store.value, newer)
+  @store.set(newer)
+  redone
+}
+
+fn edit_between(older: Saved, newer: Saved) -> Edit {
+  if older.limits != newer.limits { return :limits }
+  if newer.entries.size > older.entries.size {
+    return :step(newer.entries[newer.entries.size - 1].step)
+  }
+
+  :records
 }
 
 fn read_saved(file: Upload?) -> Fleet? {

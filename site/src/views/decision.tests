@@ -99,6 +99,20 @@ test "a step can be undone and redone" {
   tab.click("Propose Dana Okafor")
   tab.click("Undo")
   expect standings(tab)[0] == "Likeliest: Dana Okafor"
+  expect tab.is_visible("Undone: Proposed as Dana Okafor's driving.")
   tab.click("Redo")
   expect standings(tab)[0] == "Proposed: Dana Okafor" and tab.is_disabled("Redo")
+}
+
+test "the keys undo and redo too, but not from inside a dialog" {
+  tab = open_gap(1)
+  tab.click("Propose Dana Okafor")
+  tab.press("control+z")
+  expect standings(tab)[0] == "Likeliest: Dana Okafor"
+  tab.press("control+shift+z")
+
+  tab.click("Next gap")
+  tab.click("Ask for an explanation")
+  tab.press("control+z")
+  expect standings(tab)[0] == "Proposed: Dana Okafor"
 }

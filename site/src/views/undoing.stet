@@ -1,0 +1,51 @@
+// Undo and redo, by button or by key.
+import icons { Icon }
+import widgets/shortcuts { Command }
+import widgets/toasts
+import ../desk { Edit }
+import ../sentences
+
+pub type Way = back | forward
+
+pub const commands: List<Command<Way>> = [
+  Command { id: Way.back, label: "Undo", keys: "mod+z" },
+  Command { id: Way.forward, label: "Redo", keys: "mod+shift+z" },
+]
+
+pub fn travel(way: Way) {
+  match way {
+    :back => if desk.undo_last() is some(change) { toasts.show("Undone: {describe(change)}") }
+    :forward => if desk.redo_last() is some(change) { toasts.show("Redone: {describe(change)}") }
+  }
+}
+
+fn describe(change: Edit) -> Text {
+  match change {
+    :step(step) => sentences.step(step)
+    :limits => "Changed a limit."
+    :records => "Replaced the records."
+  }
+}
+
+pub view UndoButtons() {
+  <div class="row undo">
+    <button
+      class="ghost icon"
+      aria-label="Undo"
+      data-tip="Undo"
+      disabled={not desk.can_undo}
+      on.click={travel(:back)}
+    >
+      <Icon name={icons.undo_2}/>
+    </button>
+    <button
+      class="ghost icon"
+      aria-label="Redo"
+      data-tip="Redo"
+      disabled={not desk.can_redo}
+      on.click={travel(:forward)}
+    >
+      <Icon name={icons.redo_2}/>
+    </button>
+  </div>
+}
