@@ -25,5 +25,9 @@
 .card h2 { margin: 0; font-size: 1rem }
 .undo { --gap: 0; flex-wrap: nowrap }
 
+@media print {
+  .undo { display: none }
+}
+
 /* Notices stay clear of the bar of buttons along the bottom. */
 .toasts { --toasts-inset: auto 1rem 5rem auto }

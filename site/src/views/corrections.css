@@ -13,6 +13,7 @@
 }
 .item .stack { --gap: 0.6rem }
 .item h3, .item p, .item blockquote { margin: 0; overflow-wrap: anywhere }
+.effect { container-type: inline-size }
 .facts { display: grid; justify-items: start }
 .signature, .paper-only { display: none; white-space: pre-wrap }
 

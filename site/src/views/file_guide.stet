@@ -16,7 +16,7 @@ pub view FileGuide() {
   <section>
     <h2>"What goes in the file"</h2>
     <p>
-      "Each row is one record, in any order. Write all times on one clock, such as the home terminal's standard time."
+      "Each row is one record, in any order. Write times as 2027-01-05 14:30, all on one clock, such as the home terminal's standard time."
     </p>
     <dl class="kinds">
       <dt><code>"yard"</code> " " <code>"place"</code></dt>

@@ -3,7 +3,7 @@
 .facts strong { color: var(--foreground) }
 
 .pair { display: grid; grid-template-columns: repeat(auto-fit, minmax(min(22rem, 100%), 1fr)); gap: 1rem }
-.pair > :global(.card) { display: flex; flex-direction: column; gap: 0.6rem; margin: 0; padding: 0.85rem 1rem }
+.pair > :global(.card) { display: flex; flex-direction: column; gap: 0.6rem; container-type: inline-size; margin: 0; padding: 0.85rem 1rem }
 
 @media (max-width: 56rem) {
   .gap { --gutter: 0.75rem }

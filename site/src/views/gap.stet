@@ -10,14 +10,15 @@ import ./lineup { LineupCard }
 import ./story { Story }
 
 pub view GapDetail(gap: Leg) {
-  var picked: Text? = gap.assignment()?.person
+  var picked: Text? = none
   var wanted_use = usual_use(gap)
 
   live use = gap.assignment()?.use else @wanted_use
   live found = evidence.lineup(desk.diaries, gap)
   live everyone = @found.candidates + @found.ruled_out
+  live wanted = @picked else gap.assignment()?.person
   live suspect =
-    @everyone.first_where(it => it.person.name == @picked) else @found.candidates.first()
+    @everyone.first_where(it => it.person.name == @wanted) else @found.candidates.first()
 
   <article class="gap">
     <Heading gap={gap}/>

@@ -18,4 +18,10 @@ p { margin: 0; font-size: 0.9rem }
 .after { background: var(--unexplained) }
 .over .after { background: var(--over) }
 
+@container (max-width: 27rem) {
+  .totals { grid-template-columns: 1fr }
+  .totals > div { display: flex; flex-wrap: wrap; justify-content: space-between; gap: 0.2rem 0.5rem }
+  .bar { order: 1; width: 100% }
+}
+
 .verdict { justify-self: start }

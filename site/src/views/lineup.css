@@ -1,6 +1,6 @@
 .lineup { display: block; container-type: inline-size; margin: 0; padding: 0; overflow: hidden }
 .lineup > header { display: flex; flex-wrap: wrap; justify-content: space-between; align-items: baseline; gap: 0.25rem 1rem; padding: 0.85rem 1rem 0 }
-h2 small { font-weight: 400; color: var(--muted-foreground) }
+h2 small { display: inline-block; font-weight: 400; color: var(--muted-foreground) }
 
 .lane {
   display: grid;
@@ -25,11 +25,12 @@ h2 small { font-weight: 400; color: var(--muted-foreground) }
 .gauge span { display: block; height: 100%; border-radius: inherit; background: var(--primary) }
 .alibi { grid-column: span 2; color: var(--muted-foreground); line-height: 1.25 }
 
+.divider { margin: 0; padding: 0.3rem 1rem; border-top: 1px solid var(--border); font-size: 0.8rem; background: var(--track) }
 .nobody { margin: 0; padding: 1rem; border-top: 1px solid var(--border) }
 .lineup > footer { margin: 0; padding: 0.4rem 1rem; border-top: 1px solid var(--border); font-size: 0.85rem }
 
 @container (max-width: 44rem) {
-  .lane { grid-template-columns: minmax(0, 1fr) 6rem; gap: 0.4rem 0.75rem; padding-block: 0.6rem }
-  .when { grid-column: 1 / -1; order: 1; overflow: clip; overflow-clip-margin: 4px }
-  .alibi { grid-column: 1 / -1 }
+  .lane { grid-template-columns: minmax(0, 1fr) 5.75rem 6.25rem; gap: 0.4rem 0.5rem; padding-block: 0.6rem }
+  .when { grid-column: 1 / -1; order: 1 }
+  .person .when { overflow: clip; overflow-clip-margin: 4px }
 }

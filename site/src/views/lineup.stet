@@ -16,7 +16,7 @@ pub view LineupCard(gap: Leg, found: Lineup, use: Use, chosen: Text?, on.choose:
   var shows_all = false
 
   live rest = [
-    (max(0, found.candidates.size - usually_shown), "less likely"),
+    (max(0, found.candidates.size - usually_shown), "more"),
     (found.ruled_out.size, "ruled out"),
   ]
     .filter(((count, _)) => count > 0)
@@ -35,6 +35,7 @@ pub view LineupCard(gap: Leg, found: Lineup, use: Use, chosen: Text?, on.choose:
       <p class="nobody">"The records put everyone somewhere else. Ask for an explanation."</p>
     }
     for place, suspect in found.candidates + found.ruled_out key suspect.person.name {
+      if @shows_all and place == found.candidates.size { <h3 class="divider">"Ruled out"</h3> }
       is_leading = place < usually_shown and suspect.alibi is none
       if @shows_all or is_leading or suspect.person.name == chosen {
         <PersonLane

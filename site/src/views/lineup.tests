@@ -11,14 +11,14 @@ test "candidates are listed by evidence, and the rest have their reasons" {
   expect tab.texts(css(".points")) == ["Strong 80", "Some 30", "Some 30", "Weak 10"]
   expect tab.is_checked("Dana Okafor")
 
-  tab.click("Show 3 less likely and 1 ruled out")
+  tab.click("Show 3 more and 1 ruled out")
   expect candidates(tab)[4..] == ["Walt Brennan", "June Kowalski", "Priya Nair"]
   expect tab.texts(css(".alibi")) == ["On duty at Scranton Depot at the time"]
 }
 
 test "someone who is chosen stays in view when the list is shortened" {
   tab = open_gap(1)
-  tab.click("Show 3 less likely and 1 ruled out")
+  tab.click("Show 3 more and 1 ruled out")
   tab.click("Priya Nair")
   tab.click("Show fewer")
   expect candidates(tab)[4..] == ["Priya Nair"] and tab.is_checked("Priya Nair")

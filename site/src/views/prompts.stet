@@ -131,7 +131,7 @@ pub view TimesDialog(gap: Leg, on.close) {
     missing="Give both times, with the start first."
     on.close={on.close()}
   >
-    <p class="muted">"Its odometer was read on each side of {words.period(gap.movement.span)}."</p>
+    <p class="muted">"It was sometime from {words.period(gap.movement.span)}."</p>
     <label>"Started" <input type="datetime-local" value={edit @from}/></label>
     <label>"Stopped" <input type="datetime-local" value={edit @to}/></label>
   </StepDialog>

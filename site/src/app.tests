@@ -1,0 +1,42 @@
+import test_tabs { css, open_tab }
+import ./views/helpers { go_to, open_gap, standings }
+
+with test_tabs
+
+test "every screen fits a phone" {
+  tab = open_gap(1)
+  tab.resize(360, 740)
+  expect not tab.overflows_horizontally(css(".detail"))
+  tab.click("Propose Dana Okafor")
+  for screen in Screen.all {
+    go_to(tab, screen.name)
+    expect not tab.overflows_horizontally(css("html"))
+  }
+}
+
+test "a phone shows the queue, and then one gap" {
+  tab = open_tab("/")
+  tab.resize(360, 740)
+  expect not tab.is_visible("Who drove these 32.5 miles?")
+  tab.click(css(".gaps a[href$='=1']"))
+  expect tab.is_visible("Who drove these 32.5 miles?") and not tab.is_visible(css(".gaps"))
+  tab.click("All gaps")
+  expect tab.is_visible(css(".gaps"))
+}
+
+test "work goes on when the browser can't save, and the page says so" {
+  tab = open_gap(1)
+  tab.set_storage_full(true)
+  tab.click("Propose Dana Okafor")
+  expect standings(tab)[0] == "Proposed: Dana Okafor"
+  expect tab.screen().contains("Your changes couldn't be saved on this device.")
+}
+
+test "clicking about at random never breaks the page, or loses a mile" {
+  set_time_limit(120s)
+  tab = open_tab("/")
+  tab.run_random_steps(80)
+  tab.visit("/?screen=odometers")
+  tenths = tab.texts(css(".mile-key dd")).map(text => text.replace(",", "").replace(".", ""))
+  expect tenths.sum(digits => digits.to_int() else panic("not a figure")) == 38649
+}
