@@ -11,6 +11,19 @@ pub const week_minutes = 7 * day
 pub type Timesheet { pub readonly driving: List<Span>, pub readonly on_duty: List<Span> }
 
 pub fn Timesheet.new(driving: [Span], other_work: [Span]) -> Timesheet {
+  // No work is ever left out, where it would pass for rest.
+  claim every span in driving {
+    span.minutes() == 0 or result.driving.any(it => it.covers(span))
+  }
+
+  claim every span in driving {
+    span.minutes() == 0 or result.on_duty.any(it => it.covers(span))
+  }
+
+  claim every span in other_work {
+    span.minutes() == 0 or result.on_duty.any(it => it.covers(span))
+  }
+
   Timesheet { driving: joined(driving), on_duty: joined(driving + other_work) }
 }
 

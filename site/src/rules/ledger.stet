@@ -68,6 +68,13 @@ pub fn Ledger.record(edit self, movement: Movement, driver: Text?) {
       == ((old @odometers).get(movement.truck)?.first else movement.start_reading)
   }
 
+  // Only a contradiction is refused.
+  spec is_busy = driver is some(person)
+    and (old @legs).any(leg => leg.is_driven_by(person) and leg.span.overlaps(movement.span))
+  spec goes_back = (old @odometers).get(movement.truck) is some(odometer)
+    and (movement.span.from < odometer.read_at or movement.start_reading < odometer.last)
+  claim fails == (is_busy or goes_back)
+
   if driver is some(person) and @leg_during(person, movement.span) is some(other) {
     fail Refusal.in_another_truck(person, other.movement.truck)
   }
