@@ -97,3 +97,15 @@ test "a jump that's too fast for any times can still have the whole interval" {
   ledger.apply(1, :enter_times(span(60, 60)))
   ledger.apply(1, :propose(Assignment { person: "Bo", use: :driving }))
 }
+
+test "a short move isn't a yard move unless it starts and ends in the same yard" {
+  var ledger = Ledger()
+  ledger.record(trip("A", span(0, 5), 0, 1, yard, farm), none)
+  ledger.record(trip("A", span(5, 9), 1, 2, farm, farm), none)
+  for index in 0..2 {
+    expect ledger.apply(index, :propose(Assignment {
+      person: "Bo",
+      use: :yard_move,
+    })) fails Objection.not_a_yard_move
+  }
+}

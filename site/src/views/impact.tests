@@ -1,5 +1,6 @@
-import test_tabs { css }
-import ./helpers { candidates, open_gap }
+import test_tabs { css, open_tab }
+import ../rules/helpers as rows
+import ./helpers { candidates, go_to, open_file, open_gap }
 
 with test_tabs
 
@@ -39,4 +40,16 @@ test "a mechanic on the clock loses no rest to a road test or a yard move" {
   ]
 
   expect open_gap(3).is_visible("There's no driving in this shift, so no driving limit applies.")
+}
+
+test "a broken rest is flagged even when no driving limit is passed" {
+  tab = open_tab("/")
+  open_file(tab, "shop.csv", rows.file([
+    "duty,Bo,,2027-01-05 10:00,2027-01-05 18:00,Yard,,,,,",
+    "move,,A,2027-01-05 23:55,2027-01-06 00:00,Yard,Yard,0,0.2,,",
+    "duty,Bo,,2027-01-06 06:00,2027-01-06 14:00,Yard,,,,,",
+  ]))
+  go_to(tab, "queue")
+  expect tab.texts(css(".verdict")) == ["Rest cut short", "Within limits"]
+  expect tab.texts(css(".logs [data-kind=short-rest]")) == ["5h 55m", "6h"]
 }

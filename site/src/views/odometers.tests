@@ -17,3 +17,11 @@ test "the sample's miles add up for the fleet and for each truck" {
     "236 340,226.8 340,828.3 601.5 579.8 21.7",
   ]
 }
+
+test "the bar divides in proportion to the miles" {
+  tab = open_tab("/?screen=odometers")
+  expect tab.attribute(css(".card .mile-bar [data-share=signed_in]"), "style")
+    == "flex-grow: 37283;"
+  expect tab.attribute(css(".card .mile-bar [data-share=unexplained]"), "style")
+    == "flex-grow: 1366;"
+}

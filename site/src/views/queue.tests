@@ -1,7 +1,7 @@
 import test_tabs { css, open_tab }
 import ../rules/helpers as rows
 import ../rules/spans { write_minute }
-import ./helpers { open_file, open_gap, progress }
+import ./helpers { open_file, open_gap, progress, standings }
 
 with test_tabs
 
@@ -37,4 +37,21 @@ test "a long queue draws only the rows near the gap that's open" {
   expect tab.texts(css(".gaps [aria-current]"))
     == ["Truck A 10.0 mi Sun, Jan 11, 09:00 No evidence"]
   expect tab.count(css(".gaps a")) < 100
+}
+
+test "nobody is called the likeliest in a tie, or when nobody could have been there" {
+  tab = open_tab("/")
+  open_file(tab, "tie.csv", rows.file([
+    "duty,Ann,,2027-01-05 06:00,2027-01-05 14:00,Yard,,,,,",
+    "duty,Bo,,2027-01-05 06:00,2027-01-05 14:00,Yard,,,,,",
+    "move,,A,2027-01-05 08:00,2027-01-05 08:30,Yard,Yard,0,9,,",
+    "move,,B,2027-01-05 09:00,2027-01-05 09:30,Port,Port,0,9,,",
+  ]))
+  tab.visit("/?gap=2")
+  expect standings(tab) == ["2 equally likely", "Nobody could reach it"]
+  expect tab.is_visible("The records put everyone somewhere else. Ask for an explanation.")
+
+  tab.click("Ask for an explanation")
+  tab.click("Save the question")
+  expect tab.is_visible("Choose a person, and write a question.")
 }

@@ -1,5 +1,6 @@
 import test_tabs { BrowserTab, css, open_tab }
-import ./helpers { candidates, go_to, open_gap }
+import ../rules/helpers as rows
+import ./helpers { candidates, go_to, open_file, open_gap }
 
 with test_tabs
 
@@ -54,4 +55,34 @@ test "the company's limits change the totals, and never the ranking" {
   expect tab.texts(css(".verdict"))[0] == "Within limits" and candidates(tab) == ranking
   tab.click("Undo")
   expect tab.texts(css(".verdict"))[0] == "Over a limit"
+}
+
+test "a yard move isn't counted as driving" {
+  tab = open_gap(3)
+  tab.click("Mark as Ray Dombrowski's yard move")
+  go_to(tab, "hours")
+  tab.type(css(".shifts input[type=search]"), "Ray")
+  expect not tab.texts(css(".shifts tbody")).join("").contains("Ray Dombrowski")
+
+  tab.visit("/?gap=4")
+  tab.click("Propose Ray Dombrowski")
+  go_to(tab, "hours")
+  tab.type(css(".shifts input[type=search]"), "Ray")
+  expect tab.texts(css(".shifts tbody tr"))
+    == ["Ray Dombrowski Wed, Jan 6, 06:00 15h 30m 41m 4h 01m 41m 21h 01m Within limits"]
+}
+
+test "a longer period is shown a week at a time" {
+  tab = open_tab("/")
+  open_file(tab, "two-weeks.csv", rows.file([
+    "move,Ann,A,2027-01-05 06:00,2027-01-05 12:00,Yard,Farm,0,75,,",
+    "move,Ann,A,2027-01-13 12:00,2027-01-13 18:00,Farm,Yard,75,150,,",
+  ]))
+  go_to(tab, "hours")
+  expect tab.texts(css(".week h2")) == ["Tue, Jan 5 to Mon, Jan 11"]
+    and tab.is_disabled("Earlier week")
+  tab.click("Later week")
+  expect tab.texts(css(".week h2")) == ["Tue, Jan 12 to Wed, Jan 13"]
+    and tab.is_disabled("Later week")
+  expect tab.attribute(css(".lanes [data-kind=driving]"), "style") == "left: 75%; width: 12.5%;"
 }
