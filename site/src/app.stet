@@ -6,11 +6,11 @@ import widgets/toasts
 import widgets/tooltips
 import ./desk
 import ./views/corrections { Corrections }
-import ./views/rota { Hours }
-import ./views/undoing { UndoButtons }
 import ./views/files { Records }
 import ./views/odometers { Odometers }
 import ./views/queue { Queue }
+import ./views/rota { Hours }
+import ./views/undoing { UndoButtons }
 
 table Screen  | label: Str {
   queue       | "Queue"

@@ -74,8 +74,7 @@ pub fn set_limit(setting: Setting, minutes: Limit) {
 
 // How many gaps would lose their decisions to this file. It fails if the file can't be read.
 pub fn decisions_lost_to(file: Upload) -> Int {
-  newer = journal.replay(records.read(file.text), @entries)
-  journal.decisions_lost(@company.ledger, newer.company.ledger)
+  journal.gaps_losing_entries(records.read(file.text), @entries)
 }
 
 pub fn use_upload(file: Upload) {

@@ -48,12 +48,10 @@ fn named_in(step: Step) -> Text? {
   }
 }
 
-// How many gaps had been dealt with in some way, and don't stand the same way in a newer ledger.
-pub fn decisions_lost(older: Ledger, newer: Ledger) -> Int {
-  positions = positions_by_id(newer)
-  older.legs.count(leg => {
-    if not leg.is_gap() or (leg.status == :open and leg.timing != :entered) { return false }
-    index = positions.get(leg.movement.id()) else return true
-    (newer.legs[index].status, newer.legs[index].span) != (leg.status, leg.span)
+// How many gaps would lose some of their entries if these were the records.
+pub fn gaps_losing_entries(take company: Fleet, entries: [Entry]) -> Int {
+  accepted = replay(company, entries).accepted
+  Set.of(entries.map(entry => entry.gap)).count(gap => {
+    accepted.count(entry => entry.gap == gap) < entries.count(entry => entry.gap == gap)
   })
 }

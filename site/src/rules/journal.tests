@@ -18,22 +18,29 @@ test "decisions follow their gaps into a newer file" {
   earlier = "move,Bo,C,1970-01-01 00:00,1970-01-01 00:30,Yard,Yard,0,1,,"
   newer = replay(records.read(file([earlier, first_gap])), entries)
   expect newer.company.ledger.legs[1].status == :confirmed(ann) and newer.accepted == entries
-  expect decisions_lost(replay(company, entries).company.ledger, newer.company.ledger) == 0
+  expect gaps_losing_entries(records.read(file([earlier, first_gap])), entries) == 0
 }
 
 test "a decision is dropped if the newer file contradicts it" {
   company = records.read(file([first_gap]))
   entries = [entry(company, 0, :propose(ann)), entry(company, 0, :confirm(ann))]
-  decided = replay(company, entries).company.ledger
   for text in [
     file([first_gap, second_gap.replace("move,,", "move,Ann,")]),
     file([first_gap.replace("102", "103")]),
+    file([first_gap.replace("Yard,Yard", "Yard,Farm")]),
     file([first_gap.replace("move,,", "move,Bo,")]),
     file([first_gap]).replace("Ann", "Cy"),
   ] {
     newer = replay(records.read(text), entries)
-    expect newer.accepted.is_empty() and decisions_lost(decided, newer.company.ledger) == 1
+    expect newer.accepted.is_empty() and gaps_losing_entries(records.read(text), entries) == 1
   }
+}
+
+test "an answer counts as something to lose, though its gap is still unexplained" {
+  company = records.read(file([first_gap]))
+  question = Question { person: "Ann", text: "Who?" }
+  entries = [entry(company, 0, :ask(question)), entry(company, 0, :answer(question))]
+  expect gaps_losing_entries(records.read(file([second_gap])), entries) == 1
 }
 
 type Gap = Int where 0 <= it < 4

@@ -23,7 +23,7 @@ pub fn Movement.miles(self) -> Miles { @end_reading - @start_reading }
 
 // This stays the same when a newer file has the same movement, and changes if its facts do.
 pub fn Movement.id(self) -> Text {
-  "{@truck} {@span.from}-{@span.to} {@start_reading}-{@end_reading}"
+  "{@truck} {@span.from}-{@span.to} {@start_reading}-{@end_reading} {@origin.name}-{@destination.name}"
 }
 
 pub fn Movement.is_same(self, other: Movement) -> Bool {

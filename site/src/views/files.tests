@@ -92,3 +92,14 @@ test "saved work that can't be read is reported" {
     expect tab.is_visible("The work that was saved in this browser couldn't be read.")
   }
 }
+
+test "undo brings back the earlier records while a gap of the newer ones is open" {
+  tab = open_tab("/")
+  open_file(tab, "week.csv", rows.file([signed_in, unsigned]))
+  go_to(tab, "queue")
+  tab.click("Bo")
+  tab.click("Undo")
+  expect tab.is_visible("Undone: Replaced the records.") and tab.is_checked("Dana Okafor")
+  tab.click("Redo")
+  expect tab.is_checked("Ann")
+}
