@@ -2,7 +2,7 @@
   --land: light-dark(#eef2ea, #1a221e);
   --grid: light-dark(#0000000a, #ffffff08);
   width: 100%;
-  max-height: 15rem;
+  max-height: 12.5rem;
   border-radius: var(--radius);
   background:
     linear-gradient(var(--grid) 1px, transparent 0) center / 24px 24px,
