@@ -122,8 +122,13 @@ pub fn Ledger.apply(edit self, index: Size, step: Step) {
     @legs[index].status == :proposed(assignment)
   }
 
-  // Being in another truck is the only thing that stops someone being proposed as a driver.
+  // No step rewrites the records, or confirms anything but what was proposed.
   spec gap = old @legs[index]
+  claim identical(@legs[index].movement, gap.movement)
+  claim if gap.status is :signed_in(_) { fails }
+  claim if succeeds and @legs[index].status is :confirmed(made) { gap.status == :proposed(made) }
+
+  // Being in another truck is the only thing that stops someone being proposed as a driver.
   claim if step is :propose(assignment) and assignment.use == :driving {
     succeeds
       == (gap.is_unexplained()
