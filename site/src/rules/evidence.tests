@@ -1,5 +1,6 @@
 import ./fleet { Fleet }
-import ./helpers { file }
+import ./helpers { file, three_stops }
+import ./ledger { Refusal }
 import ./legs { Assignment }
 import ./records
 
@@ -18,12 +19,19 @@ fn drive(name: Str, truck: Str, from: Str, to: Str, route: Str, readings: Str) -
   "move,{name},{truck},{today} {from},{today} {to},{route},{readings},,"
 }
 
+fn lineup_in(company: Fleet, gap: Leg) -> Lineup {
+  lineup(company.people.map(person => company.diary(person)), gap)
+}
+
+fn scores(company: Fleet, gap: Leg) -> List<Text> {
+  lineup_in(company, gap).candidates.map(it => "{it.person.name} {it.points()}")
+}
+
 // The candidates for truck A's gap at 100 miles, and their points.
 fn ranking(company: Fleet) -> List<Text> {
   gap = company.ledger.legs.first_where(leg => leg.movement.start_reading == 100)
     else panic("no gap")
-  found = lineup(company.people.map(person => company.diary(person)), gap)
-  found.candidates.map(it => "{it.person.name} {it.points()}")
+  scores(company, gap)
 }
 
 fn ranking_with(rows: [Text]) -> List<Text> { ranking(records.read(file(rows + [gap_row]))) }
@@ -117,4 +125,80 @@ test "being near a jump counts only if there was time to make it" {
   ]
 
   expect ranking(records.read(file(rows))) == ["Bo 50", "Ann 0"]
+}
+
+// A line for each gap, in order of time, with its candidates and their points.
+fn rankings(company: Fleet) -> List<Text> {
+  gaps = company.ledger.legs.filter(leg => leg.is_gap()).sorted_by(leg => leg.movement.span.from)
+  gaps.map(gap => scores(company, gap).join(", "))
+}
+
+test "a truck's last and next drivers are found past its other unsigned moves" {
+  expect rankings(records.read(three_stops))
+    == ["Zoe 50, Bo 0, Ed 0", "Zoe 20, Bo 10, Ed 0", "Zoe 50, Bo 0, Ed 0"]
+}
+
+test "a proposal is passed over, and makes a new last driver once it's confirmed" {
+  var company = records.read(three_stops)
+  bo = Assignment { person: "Bo", use: :driving }
+  company.ledger.apply(1, :propose(bo))
+  expect rankings(company) == ["Zoe 50, Bo 0, Ed 0", "Zoe 20, Bo 10, Ed 0", "Zoe 50, Bo 0, Ed 0"]
+  company.ledger.apply(1, :confirm(bo))
+  expect rankings(company) == ["Zoe 50, Bo 0, Ed 0", "Bo 40, Zoe 10, Ed 0", "Zoe 40, Bo 10, Ed 0"]
+}
+
+test "the last and next drivers may be different people" {
+  text = three_stops.replace("Zoe,A,2027-01-05 12:20", "Ed,A,2027-01-05 12:20")
+  expect rankings(records.read(text))[1] == "Bo 10, Ed 10, Zoe 10"
+}
+
+test "with no later move on record, there's only a last driver" {
+  text = three_stops.lines().filter(row => not row.contains("12:20")).join("\n")
+  expect rankings(records.read(text))[2] == "Zoe 10, Bo 0, Ed 0"
+}
+
+test "a jump is passed over, and has last and next drivers of its own" {
+  text = three_stops.replace("1010,1100", "1010,1099.9")
+  expect rankings(records.read(text))[..2] == ["Zoe 20, Bo 0, Ed 0", "Zoe 50, Bo 0, Ed 0"]
+}
+
+test "the points of a last driver who is ruled out don't pass to the one before" {
+  rows = [
+    "move,Ed,A,2027-01-05 04:00,2027-01-05 05:50,Yard,Mill,920,1010,,",
+    "move,Zoe,B,2027-01-05 08:30,2027-01-05 09:30,Yard,Yard,500,540,,",
+  ]
+
+  var company = records.read("{three_stops}\n{rows.join("\n")}")
+  expect rankings(company)[1] == "Bo 10, Ed 0"
+  zoe = Assignment { person: "Zoe", use: :driving }
+  expect company.ledger.apply(3, :propose(zoe)) fails Refusal.in_another_truck("Zoe", "B")
+}
+
+test "moves of no miles share a reading, but there's still one driver on each side at most" {
+  rows = [
+    drive("Ann", "A", "01:00", "02:00", "Port,Port", "90,100"),
+    drive("Bo", "A", "03:00", "04:00", "Port,Port", "100,100"),
+    drive("Bo", "A", "20:00", "21:00", "Port,Port", "175,175"),
+    drive("Ann", "A", "22:00", "23:00", "Port,Port", "175,180"),
+  ]
+
+  expect rankings(records.read(file(rows[..] + [gap_row]))) == ["Bo 20, Ann 0"]
+
+  standing_still = drive("", "A", "10:00", "11:00", "Yard,Yard", "175,175")
+  expect rankings(records.read(file([standing_still, rows[2]]))) == ["Bo 10, Ann 0"]
+}
+
+const sample: Str = embed "../sample.csv"
+
+test "the sample's candidates and their points" {
+  expect rankings(records.read(sample)) == [
+    "Dana Okafor 80, Marcus Tate 30, Tess Lindqvist 30, Ray Dombrowski 10, Walt Brennan 10, June Kowalski 0, Priya Nair 0",
+    "Luis Herrera 60, Dana Okafor 0, June Kowalski 0, Priya Nair 0, Ray Dombrowski 0, Tess Lindqvist 0, Walt Brennan 0",
+    "Ray Dombrowski 60, Marcus Tate 30, Tess Lindqvist 30, Dana Okafor 20, June Kowalski 20",
+    "Ray Dombrowski 70, June Kowalski 40, Marcus Tate 30, Tess Lindqvist 10, Walt Brennan 0",
+    "Marcus Tate 50, Ray Dombrowski 40, Walt Brennan 20, Tess Lindqvist 10, June Kowalski 0",
+    "Priya Nair 70, Tess Lindqvist 20, Dana Okafor 0, June Kowalski 0, Luis Herrera 0, Marcus Tate 0, Ray Dombrowski 0, Walt Brennan 0",
+    "Walt Brennan 80, Marcus Tate 0, Tess Lindqvist 0",
+    "Luis Herrera 70, Priya Nair 30, Tess Lindqvist 30, Marcus Tate 0",
+  ]
 }

@@ -1,7 +1,7 @@
 import test_tabs { css, open_tab }
 import ../rules/helpers as rows
 import ../rules/spans { write_minute }
-import ./helpers { open_file, open_gap, progress, standings }
+import ./helpers { candidates, open_file, open_gap, progress, standings }
 
 with test_tabs
 
@@ -54,4 +54,20 @@ test "nobody is called the likeliest in a tie, or when nobody could have been th
   tab.click("Ask for an explanation")
   tab.click("Save the question")
   expect tab.is_visible("Choose a person, and write a question.")
+}
+
+test "a driver who forgot to sign in for three moves is the likeliest for each" {
+  tab = open_tab("/")
+  open_file(tab, "stops.csv", rows.three_stops)
+  tab.visit("/?gap=2")
+  expect standings(tab) == ["Likeliest: Zoe", "Likeliest: Zoe", "Likeliest: Zoe"]
+  expect candidates(tab) == ["Zoe", "Bo", "Ed"]
+  expect tab.texts(css(".points")) == ["Weak 20", "Weak 10", "No evidence 0"]
+  expect tab.texts(css(".clues li:not(.muted)"))
+    == ["Was the last to drive truck A +10", "Was the next to drive truck A +10"]
+
+  ed_next = rows.three_stops.replace("Zoe,A,2027-01-05 12:20", "Ed,A,2027-01-05 12:20")
+  open_file(tab, "handover.csv", ed_next)
+  tab.visit("/?gap=2")
+  expect standings(tab)[1] == "3 equally likely"
 }
