@@ -44,8 +44,53 @@ pub data Lineup { candidates: List<Suspect>, ruled_out: List<Suspect> }
 
 // Candidates with equal points are in order of name.
 pub fn lineup(diaries: [Diary], gap: Leg) -> Lineup {
+  // The truck's last and next drivers get their clues once each, and nobody else gets them.
+  spec all_legs = diaries.flat_map(diary => diary.legs)
+  claim every it in result.candidates {
+    has_due_clue(it, :earlier, all_legs, gap) and has_due_clue(it, :later, all_legs, gap)
+  }
+
+  claim every diary in diaries {
+    result.candidates.any(it => it.person == diary.person)
+      or result.ruled_out.any(it => it.person == diary.person and it.alibi is not none)
+  }
+
   by_name = diaries.sorted_by(diary => diary.person.name[..])
   rank(by_name.map(diary => examine(diary.without(gap), gap)))
+}
+
+type Side = earlier | later
+
+// Whether a suspect has one side's clue just if they are that side's driver.
+spec fn has_due_clue(suspect: Suspect, side: Side, all_legs: [Leg], gap: Leg) -> Bool {
+  clue: Clue = if side == :earlier { :drove_it_before } else { :drove_it_next }
+  times = suspect.clues.count(it => it == clue)
+  if not all_legs.any(leg => is_known(leg, side, gap)) { return times == 0 }
+
+  every leg in all_legs {
+    if is_nearest(leg, side, all_legs, gap) {
+      times == if leg.is_driven_by(suspect.person.name) { 1 } else { 0 }
+    }
+  }
+}
+
+spec fn is_nearest(leg: Leg, side: Side, all_legs: [Leg], gap: Leg) -> Bool {
+  is_known(leg, side, gap) and every other in all_legs {
+    if is_known(other, side, gap) { identical(other, leg) or is_beyond(other, leg, side) }
+  }
+}
+
+// Whether a leg was signed in for or confirmed, and is on that side of the gap.
+spec fn is_known(leg: Leg, side: Side, gap: Leg) -> Bool {
+  leg.status is :signed_in(_) | :confirmed(_) and is_beyond(leg, gap, side)
+}
+
+// Whether `far` is another leg of the same truck, on that side of `near`.
+spec fn is_beyond(far: Leg, near: Leg, side: Side) -> Bool {
+  (first, second) = if side == :earlier { (far, near) } else { (near, far) }
+  first.movement.truck == second.movement.truck
+    and first.movement.span != second.movement.span
+    and first.movement.span.to <= second.movement.span.from
 }
 
 fn rank(everyone: [Suspect]) -> Lineup {

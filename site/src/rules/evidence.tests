@@ -1,7 +1,7 @@
 import ./fleet { Fleet }
-import ./helpers { file, three_stops }
-import ./ledger { Refusal }
-import ./legs { Assignment }
+import ./helpers { file, span, three_stops, trip }
+import ./ledger { Ledger, Refusal }
+import ./legs { Assignment, Question, Use }
 import ./records
 
 const today = "1970-01-02"
@@ -201,4 +201,115 @@ test "the sample's candidates and their points" {
     "Walt Brennan 80, Marcus Tate 0, Tess Lindqvist 0",
     "Luis Herrera 70, Priya Nair 30, Tess Lindqvist 30, Marcus Tate 0",
   ]
+}
+
+type Name = ann | bo | cy
+type Fate = unexplained | asked(Name) | proposed(Name, Use) | confirmed(Name, Use)
+
+table Pause | minutes: Int {
+  brief     | 0
+  short     | 45
+  long      | 5000
+}
+
+// A truck's next move, and the jump in its odometer before that, if there's one.
+data Outing {
+  is_truck_a: Bool,
+  pause: Pause,
+  jump: Fate?,
+  has_miles: Bool,
+  driver: Name?,
+  fate: Fate,
+}
+
+// Someone who is in the other truck at the time is refused, which leaves the leg unexplained.
+fn fleet_after(outings: [Outing]) -> Fleet {
+  var book = Ledger()
+  for outing in outings {
+    truck = if outing.is_truck_a { "A" } else { "B" }
+    from = (book.odometers.get(truck)?.read_at else 0) + outing.pause.minutes
+    start = (book.odometers.get(truck)?.last else 0) + if outing.jump is none { 0 } else { 0.1 }
+    end = if outing.has_miles { start + 2 } else { start }
+    when = span(from, from + 30)
+    var driver: Text? = none
+    if outing.driver is some(who) and book.leg_during(who.name, when) is none { driver = who.name }
+
+    first_new = book.legs.size
+    book.record(trip(truck, when, start, end), driver)
+    if book.legs[first_new].timing == :unknown and outing.jump is some(fate) {
+      settle(edit book, first_new, fate)
+    }
+
+    if driver is none { settle(edit book, book.legs.size - 1, outing.fate) }
+  }
+
+  people = Name.all.map(it => Person { name: it.name, role: :driver })
+  Fleet { people, places: [], stays: [], ledger: book }
+}
+
+fn settle(edit book: Ledger, index: Size, fate: Fate) {
+  match fate {
+    :unexplained => {}
+    :asked(who) => book.apply(index, :ask(Question { person: who.name, text: "Who?" }))
+    :proposed(who, use) | :confirmed(who, use) => {
+      when = book.legs[index].span
+      if book.leg_during(who.name, when) is not none { return }
+      if book.legs[index].timing == :unknown { book.apply(index, :enter_times(when)) }
+      assignment = Assignment { person: who.name, use }
+      book.apply(index, :propose(assignment))
+      if fate is :confirmed(_, _) { book.apply(index, :confirm(assignment)) }
+    }
+  }
+}
+
+// The first person on record in these legs. This goes by the ledger's order, and not by any times.
+fn first_on_record(walked: [Leg], truck: Str) -> Text? {
+  for leg in walked {
+    if leg.movement.truck != truck { continue }
+    if leg.status is :signed_in(person) { return person }
+    if leg.status is :confirmed(assignment) { return assignment.person }
+  }
+
+  none
+}
+
+test "a gap's last and next drivers are the first on record, walking each way from it" (
+  outings: List<Outing>,
+) {
+  company = fleet_after(outings)
+  all = company.ledger.legs
+  for index, gap in all {
+    if not gap.is_gap() { continue }
+    last = first_on_record(all[..index].reversed(), gap.movement.truck)
+    next = first_on_record(all[index + 1..], gap.movement.truck)
+    for suspect in lineup_in(company, gap).candidates {
+      var due = List<Clue>()
+      if last == suspect.person.name { due.push(:drove_it_before) }
+      if next == suspect.person.name { due.push(:drove_it_next) }
+      expect suspect.clues.filter(clue => clue is :drove_it_before | :drove_it_next) == due
+    }
+  }
+}
+
+test "reopening a gap changes none of its own clues, and taking back a proposal changes no gap's" (
+  outings: List<Outing>,
+  pick: u8,
+) {
+  company = fleet_after(outings)
+  decided = company.ledger.legs.filter(leg => leg.is_gap() and leg.status != :open)
+  if decided.is_empty() { return }
+  chosen = decided[Int(pick) % decided.size]
+  var reopened = copy company
+  reopened.ledger.apply(company.ledger.legs.find(chosen) else panic("no such leg"), :reopen)
+
+  for index, gap in company.ledger.legs {
+    if gap == chosen or (gap.is_gap() and chosen.status is not :confirmed(_)) {
+      expect clues_by_name(reopened, reopened.ledger.legs[index]) == clues_by_name(company, gap)
+    }
+  }
+}
+
+fn clues_by_name(company: Fleet, gap: Leg) -> List<List<Clue>> {
+  found = lineup_in(company, gap)
+  (found.candidates + found.ruled_out).sorted_by(it => it.person.name[..]).map(it => it.clues)
 }
