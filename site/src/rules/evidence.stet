@@ -56,7 +56,11 @@ pub fn lineup(diaries: [Diary], gap: Leg) -> Lineup {
   }
 
   by_name = diaries.sorted_by(diary => diary.person.name[..])
-  rank(by_name.map(diary => examine(diary.without(gap), gap)))
+  drivers = drivers_around(diaries.flat_map(diary => diary.legs), gap)
+  everyone = by_name.map(diary => examine(diary.without(gap), gap, drivers))
+  prove every it in everyone { has_due_clue(it, :earlier, all_legs, gap) }
+  prove every it in everyone { has_due_clue(it, :later, all_legs, gap) }
+  rank(everyone)
 }
 
 type Side = earlier | later
@@ -110,7 +114,13 @@ fn rank(everyone: [Suspect]) -> Lineup {
 
 // A proposal is only the clerk's guess. It can rule someone out of another gap, but it's no clue
 // until they have confirmed it.
-fn examine(diary: Diary, gap: Leg) -> Suspect {
+fn examine(diary: Diary, gap: Leg, drivers: Drivers) -> Suspect {
+  claim result.person == diary.person
+  claim result.clues.count(it => it == :drove_it_before)
+    == if drivers.last == diary.person.name { 1 } else { 0 }
+  claim result.clues.count(it => it == :drove_it_next)
+    == if drivers.next == diary.person.name { 1 } else { 0 }
+
   on_record = Diary { ..diary, legs: diary.legs.filter(leg => leg.status is not :proposed(_)) }
   near = trail(on_record, gap.span)
   placed = if gap.timing == :unknown {
@@ -122,7 +132,7 @@ fn examine(diary: Diary, gap: Leg) -> Suspect {
   Suspect {
     person: diary.person,
     trail: near,
-    clues: placed + clues_of_truck(on_record, gap),
+    clues: placed + clues_of_truck(diary.person, drivers),
     alibi: alibi(diary, gap),
   }
 }
@@ -177,16 +187,37 @@ fn recency(minutes: Int) -> Recency? {
   none
 }
 
-fn clues_of_truck(diary: Diary, gap: Leg) -> List<Clue> {
-  drives = diary.legs.filter(leg => leg.movement.truck == gap.movement.truck)
+// Who is on record in a truck most recently before a gap, and soonest after it.
+data Drivers { last: Text?, next: Text? }
+
+fn drivers_around(all_legs: [Leg], gap: Leg) -> Drivers {
+  claim if not all_legs.any(leg => is_known(leg, :earlier, gap)) { result.last is none }
+  claim if not all_legs.any(leg => is_known(leg, :later, gap)) { result.next is none }
+  claim every leg in all_legs {
+    if is_nearest(leg, :earlier, all_legs, gap) { result.last == leg.assignment()?.person }
+  }
+
+  claim every leg in all_legs {
+    if is_nearest(leg, :later, all_legs, gap) { result.next == leg.assignment()?.person }
+  }
+
+  drives = all_legs.filter(leg => {
+    leg.status is :signed_in(_) | :confirmed(_)
+      and leg.movement.truck == gap.movement.truck
+      and not leg.movement.is_same(gap.movement)
+  })
+
+  last = drives.filter(leg => leg.movement.span.to <= gap.movement.span.from).max_by(order_in_time)
+  next = drives.filter(leg => leg.movement.span.from >= gap.movement.span.to).min_by(order_in_time)
+  Drivers { last: last?.assignment()?.person, next: next?.assignment()?.person }
+}
+
+// A jump can take no time at all, and so start or end in the same minute as the leg beside it.
+fn order_in_time(leg: Leg) -> (Int, Int) { (leg.movement.span.from, leg.movement.span.to) }
+
+fn clues_of_truck(person: Person, drivers: Drivers) -> List<Clue> {
   var clues = List<Clue>()
-  if drives.any(leg => leg.movement.end_reading == gap.movement.start_reading) {
-    clues.push(:drove_it_before)
-  }
-
-  if drives.any(leg => leg.movement.start_reading == gap.movement.end_reading) {
-    clues.push(:drove_it_next)
-  }
-
+  if drivers.last == person.name { clues.push(:drove_it_before) }
+  if drivers.next == person.name { clues.push(:drove_it_next) }
   clues
 }
