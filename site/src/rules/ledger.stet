@@ -3,7 +3,7 @@
 import ./legs { Leg, Miles, Movement, Reading, Status }
 import ./places { Place }
 import ./spans { Minute, Span }
-import ./steps { Step }
+import ./steps { Step, is_believable }
 
 // A truck's first and last readings, and when and where the last one was taken.
 pub data Odometer { first: Reading, last: Reading, read_at: Minute, place: Place }
@@ -21,6 +21,25 @@ pub type Ledger {
     @legs.sum(leg => miles_in(leg, truck)) == odometer.last - odometer.first
   }
   claim every leg in @legs { @odometers.has(leg.movement.truck) }
+  // A truck's legs follow one another in time and on its odometer, so no mile is in two of them.
+  claim every j in 0..@legs.size {
+    every i in 0..j {
+      if @legs[i].movement.truck == @legs[j].movement.truck {
+        comes_before(@legs[i].movement, @legs[j].movement)
+      }
+    }
+  }
+  claim every leg in @legs {
+    if @odometers.get(leg.movement.truck) is some(odometer) { is_within(leg.movement, odometer) }
+  }
+  // A leg has its movement's times, unless it's a jump that the clerk has given believable ones.
+  claim every leg in @legs {
+    if leg.timing == :entered {
+      is_believable(leg.span, leg.movement)
+    } else {
+      leg.span == leg.movement.span
+    }
+  }
   // Miles on the road can't be passed off as a yard move.
   claim every leg in @legs {
     if leg.assignment()?.use == :yard_move {
@@ -36,6 +55,20 @@ spec fn is_clash(a: Leg, b: Leg) -> Bool {
   first = a.assignment() else return false
   second = b.assignment() else return false
   first.person == second.person and a.span.from < b.span.to and b.span.from < a.span.to
+}
+
+// A jump can take no time at all, but two legs in a row never do.
+pub spec fn comes_before(first: Movement, second: Movement) -> Bool {
+  first.span.to <= second.span.from
+    and first.span.from < second.span.to
+    and first.end_reading <= second.start_reading
+}
+
+spec fn is_within(movement: Movement, odometer: Odometer) -> Bool {
+  movement.span.from < odometer.read_at
+    and movement.span.to <= odometer.read_at
+    and odometer.first <= movement.start_reading
+    and movement.end_reading <= odometer.last
 }
 
 pub spec fn miles_in(leg: Leg, truck: Str) -> Miles {
@@ -61,6 +94,7 @@ pub fn Ledger.leg_during(self, person: Str, span: Span) -> Leg? {
 // Adds a truck's next movement. If the odometer has gone up since the last one, the miles in
 // between become a gap of their own.
 pub fn Ledger.record(edit self, movement: Movement, driver: Text?) {
+  proved require movement.span.from < movement.span.to
   claim if fails { identical(self, old self) }
   claim if succeeds { @odometers.get(movement.truck)?.last == movement.end_reading }
   claim if succeeds {
@@ -127,6 +161,16 @@ pub fn Ledger.apply(edit self, index: Size, step: Step) {
   claim identical(@legs[index].movement, gap.movement)
   claim if gap.status is :signed_in(_) { fails }
   claim if succeeds and @legs[index].status is :confirmed(made) { gap.status == :proposed(made) }
+
+  // A jump takes any believable times until someone is named for it, and no other leg takes any.
+  claim if step is :enter_times(span) {
+    succeeds
+      == (gap.timing != :tracked and gap.is_unexplained() and is_believable(span, gap.movement))
+  }
+
+  claim if succeeds {
+    @legs[index].span == if step is :enter_times(span) { span } else { gap.span }
+  }
 
   // Being in another truck is the only thing that stops someone being proposed as a driver.
   claim if step is :propose(assignment) and assignment.use == :driving {

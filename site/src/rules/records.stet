@@ -11,7 +11,9 @@ pub data BadRecord { line: Int, message: Text }
 type Kind = yard | place | driver | mechanic | move | duty | seen
 
 data Row { line: Int, cells: Map<Text, Text> }
-data Move { line: Int, movement: Movement, driver: Text? }
+
+type Move { line: Int, movement: Movement, driver: Text? }
+  claim @movement.span.from < @movement.span.to
 
 // Rows may come in any order. A file with any mistake is refused whole, since a row that was
 // skipped could be the one that clears a driver.

@@ -64,6 +64,14 @@ fn with_times(leg: Leg, span: Span) -> Leg {
   Leg { ..leg, span, timing: :entered }
 }
 
+// Times fall between the readings, and either imply at most 80 mph or take up the whole interval.
+pub spec fn is_believable(span: Span, movement: Movement) -> Bool {
+  tenths = movement.end_reading.units - movement.start_reading.units
+  movement.span.from <= span.from
+    and span.to <= movement.span.to
+    and (tenths * 60 <= 800 * (span.to - span.from) or span == movement.span)
+}
+
 // The least time that a movement can have taken. The whole time between its readings is always
 // enough, or a faulty odometer would leave miles that could never be assigned.
 pub fn least_minutes(movement: Movement) -> Int {
