@@ -38,7 +38,7 @@ live replayed = journal.replay(@on_file else no_fleet(), @store.value.entries)
 pub live is_damaged = @store.is_unreadable or @on_file is none
 pub live entries = @replayed.accepted
 pub live company = @replayed.company
-pub live diaries = @company.people.map(person => @company.diary(person))
+pub live diaries = @company.diaries()
 
 // A gap's number on the page is its place in this list, counting from 1.
 pub live gaps =

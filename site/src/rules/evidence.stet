@@ -1,11 +1,14 @@
 // Ranks the people who could have driven a gap. Nothing here can see the company's limits or
 // anyone's totals, so the likeliest driver comes first however far over a limit they would be.
-import ./fleet { Diary, Person, Stay }
+import ./fleet { Diary, Fleet, Person, Stay, are_driven_legs }
+import ./ledger { Ledger }
 import ./legs { Leg }
 import ./places { Place }
 import ./spans { hour }
 import ./steps
 import ./whereabouts { Alibi, Fix, Trail, alibi, is_an_end, trail }
+
+part proofs/evidence
 
 pub type Recency = within_an_hour | within_four_hours | within_sixteen_hours
 
@@ -42,8 +45,17 @@ pub fn Suspect.points(self) -> Int { @clues.sum(clue => clue.points()) }
 
 pub data Lineup { candidates: List<Suspect>, ruled_out: List<Suspect> }
 
-// Candidates with equal points are in order of name.
 pub fn lineup(diaries: [Diary], gap: Leg) -> Lineup {
+  // The order goes by points, then by name, and by nothing else.
+  claim every j in 0..result.candidates.size {
+    every i in 0..j { may_lead(result.candidates[i], result.candidates[j]) }
+  }
+
+  // Only an alibi rules someone out, and nobody is listed twice.
+  claim every it in result.candidates { it.alibi is none }
+  claim every it in result.ruled_out { it.alibi is not none }
+  claim result.candidates.size + result.ruled_out.size == diaries.size
+
   // The truck's last and next drivers get their clues once each, and nobody else gets them.
   spec all_legs = diaries.flat_map(diary => diary.legs)
   claim every it in result.candidates {
@@ -61,6 +73,48 @@ pub fn lineup(diaries: [Diary], gap: Leg) -> Lineup {
   prove every it in everyone { has_due_clue(it, :earlier, all_legs, gap) }
   prove every it in everyone { has_due_clue(it, :later, all_legs, gap) }
   rank(everyone)
+}
+
+spec fn may_lead(first: Suspect, second: Suspect) -> Bool {
+  first.points() > second.points()
+    or (first.points() == second.points() and first.person.name <= second.person.name)
+}
+
+// In a fleet's own ledger, a gap's last and next drivers are the first on record, walking each way.
+pub proof fn drivers_are_found(company: Fleet, diaries: [Diary], at: Size, suspect: Suspect) {
+  spec legs = company.ledger.legs
+
+  require company.lists_every_driver(), at < legs.size, identical(diaries, company.diaries())
+
+  spec gap = legs[at]
+
+  require lineup(diaries, gap).candidates.any(it => identical(it, suspect))
+
+  claim has_clue_for(
+    suspect,
+    :drove_it_before,
+    legs[..at].last_where(leg => is_on_record(leg, gap)),
+  )
+  claim has_clue_for(
+    suspect,
+    :drove_it_next,
+    legs[at + 1..].first_where(leg => is_on_record(leg, gap)),
+  )
+
+  spec all_legs = diaries.flat_map(diary => diary.legs)
+  prove has_due_clue(suspect, :earlier, all_legs, gap)
+    and has_due_clue(suspect, :later, all_legs, gap)
+  last_is_nearest(company.ledger, all_legs, at, suspect)
+  next_is_nearest(company.ledger, all_legs, at, suspect)
+}
+
+spec fn has_clue_for(suspect: Suspect, clue: Clue, leg: Leg?) -> Bool {
+  is_due = leg is some(driven) and driven.is_driven_by(suspect.person.name)
+  suspect.clues.count(it => it == clue) == if is_due { 1 } else { 0 }
+}
+
+spec fn is_on_record(leg: Leg, gap: Leg) -> Bool {
+  leg.status is :signed_in(_) | :confirmed(_) and leg.movement.truck == gap.movement.truck
 }
 
 type Side = earlier | later
@@ -98,16 +152,18 @@ spec fn is_beyond(far: Leg, near: Leg, side: Side) -> Bool {
 }
 
 fn rank(everyone: [Suspect]) -> Lineup {
-  claim every i in 1..result.candidates.size {
-    result.candidates[i - 1].points() >= result.candidates[i].points()
+  claim every j in 0..result.candidates.size {
+    every i in 0..j { may_lead(result.candidates[i], result.candidates[j]) }
   }
 
   // Nobody is dropped, and only an alibi keeps someone from being a candidate.
   claim is_permutation(result.candidates, everyone.filter(it => it.alibi is none))
   claim identical(result.ruled_out, everyone.filter(it => it.alibi is not none))
+  claim result.candidates.size + result.ruled_out.size == everyone.size
 
+  free = everyone.filter(it => it.alibi is none)
   Lineup {
-    candidates: everyone.filter(it => it.alibi is none).sorted_by(it => -it.points()),
+    candidates: free.sorted_by(it => (-it.points(), it.person.name[..])),
     ruled_out: everyone.filter(it => it.alibi is not none),
   }
 }

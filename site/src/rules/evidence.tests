@@ -1,4 +1,3 @@
-import ./fleet { Fleet }
 import ./helpers { file, span, three_stops, trip }
 import ./ledger { Ledger, Refusal }
 import ./legs { Assignment, Question, Use }
@@ -19,9 +18,7 @@ fn drive(name: Str, truck: Str, from: Str, to: Str, route: Str, readings: Str) -
   "move,{name},{truck},{today} {from},{today} {to},{route},{readings},,"
 }
 
-fn lineup_in(company: Fleet, gap: Leg) -> Lineup {
-  lineup(company.people.map(person => company.diary(person)), gap)
-}
+fn lineup_in(company: Fleet, gap: Leg) -> Lineup { lineup(company.diaries(), gap) }
 
 fn scores(company: Fleet, gap: Leg) -> List<Text> {
   lineup_in(company, gap).candidates.map(it => "{it.person.name} {it.points()}")

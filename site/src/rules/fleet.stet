@@ -13,6 +13,12 @@ pub data Stay { person: Text, kind: StayKind, place: Place, span: Span }
 
 pub data Fleet { people: List<Person>, places: List<Place>, stays: List<Stay>, ledger: Ledger }
 
+pub spec fn Fleet.lists_every_driver(self) -> Bool {
+  every leg in @ledger.legs {
+    if leg.assignment() is some(made) { @people.any(person => person.name == made.person) }
+  }
+}
+
 // One person's part of the records, including the gaps that they have been assigned.
 pub data Diary { person: Person, legs: List<Leg>, stays: List<Stay> }
 
@@ -26,6 +32,21 @@ pub fn Fleet.diary(self, person: Person) -> Diary {
     legs: @ledger.legs.filter(leg => leg.is_driven_by(person.name)),
     stays: @stays.filter(stay => stay.person == person.name),
   }
+}
+
+pub fn Fleet.diaries(self) -> List<Diary> {
+  claim result.map(diary => diary.person) == @people
+  claim if @lists_every_driver() {
+    are_driven_legs(result.flat_map(diary => diary.legs), @ledger)
+  }
+
+  @people.map(person => @diary(person))
+}
+
+// Whether these are all from the ledger, and leave out none that someone is named for.
+pub spec fn are_driven_legs(legs: [Leg], book: Ledger) -> Bool {
+  legs.all(leg => book.legs.any(it => identical(it, leg)))
+    and book.legs.all(leg => leg.assignment() is none or legs.any(it => identical(it, leg)))
 }
 
 // A gap is judged as if it hadn't been assigned yet, or it would be evidence for itself.

@@ -14,6 +14,7 @@ pub data Replay { company: Fleet, accepted: List<Entry> }
 // An entry that doesn't fit these records is left out, as when its gap has since been filled in.
 pub fn replay(take company: Fleet, entries: [Entry]) -> Replay {
   claim identical(result.company.ledger.odometers, old company.ledger.odometers)
+  claim if (old company).lists_every_driver() { result.company.lists_every_driver() }
 
   positions = positions_by_id(company.ledger)
   var accepted = List<Entry>()

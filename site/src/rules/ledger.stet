@@ -86,6 +86,13 @@ pub type Refusal =
 
 pub fn Ledger.new() -> Ledger { Ledger {} }
 
+// The movements that were recorded, each with whoever was signed in for it.
+pub spec fn Ledger.tracked(self) -> [(Movement, Text?)] {
+  @legs.filter(leg => leg.timing == :tracked).map(leg => {
+    (leg.movement, if leg.status is :signed_in(person) { some(person) } else { none })
+  })
+}
+
 // The leg that has this person at the wheel during some of `span`, if there is one.
 pub fn Ledger.leg_during(self, person: Str, span: Span) -> Leg? {
   @legs.first_where(leg => leg.span.overlaps(span) and leg.is_driven_by(person))
@@ -100,6 +107,17 @@ pub fn Ledger.record(edit self, movement: Movement, driver: Text?) {
   claim if succeeds {
     @odometers.get(movement.truck)?.first
       == ((old @odometers).get(movement.truck)?.first else movement.start_reading)
+  }
+
+  // The movement is kept as it was given, and nobody is named for any other miles.
+  claim if succeeds {
+    identical(@tracked(), (old self).tracked() + [(movement, driver)])
+  }
+
+  claim every leg in @legs {
+    leg.status == :open
+      or (old @legs).any(it => identical(it, leg))
+      or (driver is some(person) and leg.status == :signed_in(person))
   }
 
   // Only a contradiction is refused.

@@ -18,6 +18,8 @@ type Move { line: Int, movement: Movement, driver: Text? }
 // Rows may come in any order. A file with any mistake is refused whole, since a row that was
 // skipped could be the one that clears a driver.
 pub fn read(text: Str) -> Fleet {
+  claim if succeeds { result.lists_every_driver() }
+
   rows = read_rows(text) catch e {
     fail BadRecord { line: e.line, message: e.kind.message().text() }
   }
@@ -27,6 +29,10 @@ pub fn read(text: Str) -> Fleet {
 
   var stays = List<Stay>(), moves = List<Move>()
   for row in rows {
+    invariant every move in moves {
+      if move.driver is some(name) { known.people.has(name) }
+    }
+
     match row.kind() {
       :move => moves.push(known.move(row))
       :duty => stays.push(known.stay(row, :duty, row.span()))
@@ -63,6 +69,13 @@ fn read_rows(text: Str) -> List<Row> {
 }
 
 fn ledger_of(moves: [Move]) -> Ledger {
+  claim if succeeds {
+    every leg in result.legs {
+      leg.status == :open
+        or (leg.status is :signed_in(person) and moves.any(move => move.driver == person))
+    }
+  }
+
   var book = Ledger()
   for move in moves.sorted_by(move => move.movement.span.from) {
     book.record(move.movement, move.driver) catch refusal {
@@ -83,7 +96,8 @@ fn explain(refusal: Refusal, truck: Str) -> Text {
 }
 
 // The places and people that the other rows may name.
-data Known { places: Map<Text, Place> = Map(), people: Map<Text, Person> = Map() }
+type Known { places: Map<Text, Place> = Map(), people: Map<Text, Person> = Map() }
+  claim every name, person in @people { person.name == name }
 
 fn Known.learn(edit self, row: Row) {
   match row.kind() {
