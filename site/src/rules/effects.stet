@@ -1,8 +1,8 @@
 // What an assignment does to a person's rest and totals.
 import ./hours { Shift, Timesheet, week_minutes }
 import ./legs { Use }
-import ./limits { Limits, Measure }
-import ./spans { Span }
+import ./limits { Limit, Limits, Measure }
+import ./spans { Span, has_minute, is_run_of }
 
 // `cut` has the time off that the move falls in, and the longest piece of it that's left. With no
 // work on record on one side of the move, nobody can say how long that time off was.
@@ -25,8 +25,24 @@ pub fn Effect.breaks_a_limit(self) -> Bool {
 }
 
 pub fn effect(before: Timesheet, span: Span, use: Use, limits: Limits) -> Effect {
+  // A full rest is reported as lost just if one is, whatever other time off the move cuts into.
+  claim result.loses_full_rest == before.time_off().any(off => is_lost(off, span, limits.rest))
+
+  // The figures are those of some time off that the move cuts into, and of a lost rest if there's
+  // one.
+  claim if result.rest is :cut(whole, left) {
+    before.time_off().any(off => {
+      off.overlaps(span)
+        and whole == off.minutes()
+        and left == longest_piece(off, span)
+        and is_lost(off, span, limits.rest) == result.loses_full_rest
+    })
+  }
+
+  claim identical(result.after, before.plus(span, use))
+
   after = before.plus(span, use)
-  rest = rest_around(before, after, span)
+  rest = rest_around(before, span, limits.rest)
 
   // A move in the middle of a rest can join two shifts into one.
   new_shifts = after.shifts(limits).filter(shift => shift.span.covers(span))
@@ -45,6 +61,45 @@ pub fn effect(before: Timesheet, span: Span, use: Use, limits: Limits) -> Effect
   Effect { before, after, rest, loses_full_rest, changes }
 }
 
+// Nobody's two shifts become one without a warning.
+pub proof fn joined_shifts_are_reported(
+  sheet: Timesheet,
+  move: Span,
+  use: Use,
+  limits: Limits,
+  off: Span,
+) {
+  require sheet.time_off().has(off), off.minutes() >= limits.rest
+
+  spec found = effect(sheet, move, use, limits)
+
+  require found.after.shifts(limits).any(shift => shift.span.covers(off))
+
+  claim found.loses_full_rest and found.breaks_a_limit()
+
+  prove every minute in off.from..off.to { not has_minute(sheet.on_duty, minute) }
+  if found.after.shifts(limits).first_where(shift => shift.span.covers(off)) is some(shift) {
+    prove is_run_of(found.after.on_duty, shift.span, limits.rest)
+    if found.after.on_duty.first_where(
+      work => work.from < off.from + limits.rest and off.from < work.to
+    ) is some(work) {
+      prove has_minute(found.after.on_duty, max(work.from, off.from))
+      prove move.from <= max(work.from, off.from) < move.to
+    }
+
+    if found.after.on_duty.first_where(
+      work => work.from < off.to and off.to - limits.rest < work.to
+    ) is some(work) {
+      prove has_minute(found.after.on_duty, min(work.to, off.to) - 1)
+      prove move.from < min(work.to, off.to) <= move.to
+    }
+
+    prove found.after.on_duty.any(work => work.from < off.from + limits.rest and off.from < work.to)
+    prove found.after.on_duty.any(work => work.from < off.to and off.to - limits.rest < work.to)
+    prove is_lost(off, move, limits.rest)
+  }
+}
+
 fn highest(shifts: [Shift], measure: Measure) -> Int {
   shifts.map(shift => shift.total(measure)).max() else 0
 }
@@ -56,10 +111,44 @@ fn busiest_week(before: Timesheet, after: Timesheet, span: Span) -> (Int, Int) {
   (before.week_before(peak), after.week_before(peak))
 }
 
-fn rest_around(before: Timesheet, after: Timesheet, span: Span) -> Rest {
-  if before.on_duty.any(work => work.covers(span)) { return :already_on_duty }
-  broken = before.time_off().filter(off => off.overlaps(span)).max_by(off => off.minutes())
-    else return :open_ended
-  pieces = after.time_off().filter(off => broken.covers(off))
-  :cut(broken.minutes(), pieces.map(off => off.minutes()).max() else 0)
+// A move can run through a short spell of work, and so cut into the time off on both sides of it.
+// A full rest that's lost then matters more than a longer one that isn't.
+fn rest_around(sheet: Timesheet, span: Span, full: Limit) -> Rest {
+  claim (result is :cut(whole, left) and left < full <= whole)
+    == sheet.time_off().any(off => is_lost(off, span, full))
+
+  if sheet.on_duty.any(work => work.covers(span)) { return :already_on_duty }
+  cut = sheet.time_off().filter(off => off.overlaps(span))
+  lost = cut.filter(off => longest_piece(off, span) < full <= off.minutes())
+  broken =
+    (if lost.is_empty() { cut } else { lost }).max_by(off => off.minutes()) else return :open_ended
+  :cut(broken.minutes(), longest_piece(broken, span))
+}
+
+// What's left of some time off once a move has been made in it.
+fn longest_piece(off: Span, move: Span) -> Int {
+  claim if off.overlaps(move) {
+    (every piece: Span {
+      if is_left_of(off, piece, move) { piece.minutes() <= result }
+    })
+      and (is_left_of(off, Span { from: off.from, to: off.from + result }, move)
+        or is_left_of(off, Span { from: off.to - result, to: off.to }, move))
+  }
+
+  if move.minutes() == 0 { return off.minutes() }
+  max(0, max(move.from - off.from, off.to - move.to))
+}
+
+spec fn is_left_of(off: Span, piece: Span, move: Span) -> Bool {
+  off.from <= piece.from
+    and piece.to <= off.to
+    and max(piece.from, move.from) >= min(piece.to, move.to)
+}
+
+// Whether some time off was a full rest, and no longer has room for one on either side of the move.
+spec fn is_lost(off: Span, move: Span, full: Int) -> Bool {
+  off.to - off.from >= full
+    and move.from < move.to
+    and move.from - off.from < full
+    and off.to - move.to < full
 }

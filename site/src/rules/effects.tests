@@ -69,3 +69,50 @@ test "a move never puts a clean record over a limit without a warning" (
     expect change.is_over() == is_over
   }
 }
+
+test "a full rest is reported as lost even if the move also cuts into a longer one" {
+  // Twelve hours off, an inspection, and ten more hours off.
+  sheet = Timesheet([], [span(0, 60), span(780, 795), span(1395, 1455)])
+  found = effect(sheet, span(770, 825), :driving, Limits {})
+  expect found.rest == :cut(10 * hour, 9 * hour + 30) and found.loses_full_rest
+}
+
+// The stretches of time off between the first hour that was worked and the last.
+fn hours_off(log: [Span]) -> List<Span> {
+  var found = List<Span>(), since: Int? = none
+  for at in 0..24 {
+    if not log.any(work => work.covers(hours(at, at + 1))) { continue }
+    if since is some(from) and from < at { found.push(hours(from, at)) }
+    since = at + 1
+  }
+
+  found
+}
+
+test "the rest that's left agrees with counting the hours, for every move in a small day" {
+  (first_off, second_off, full) = (each(1..=5), each(0..=5), each(2..=4))
+  log: List<Span> = [1, 2 + first_off, 3 + first_off + second_off].map(at => hours(at, at + 1))
+  (sheet, limits) = (Timesheet([], log), Limits { rest: full * hour })
+  for from in 0..16 {
+    for to in from + 1..=16 {
+      move = hours(from, to)
+      pieces = hours_off(log + [move])
+      cuts = hours_off(log).filter(off => not pieces.has(off)).map(off => {
+        (off.minutes(), pieces.filter(it => off.covers(it)).map(it => it.minutes()).max() else 0)
+      })
+
+      // A lost rest is the one to report, and failing that, the longest time off that's cut.
+      lost = cuts.filter(((was, left)) => left < limits.rest <= was)
+      worst = if lost.is_empty() { cuts } else { lost }
+      found = effect(sheet, move, :yard_move, limits)
+      expect found.loses_full_rest == not lost.is_empty()
+      if worst.max_by(cut => cut.0) is some((was, left)) {
+        expect found.rest == :cut(was, left)
+      } else if every at in from..to { log.has(hours(at, at + 1)) } {
+        expect found.rest == :already_on_duty
+      } else {
+        expect found.rest == :open_ended
+      }
+    }
+  }
+}

@@ -2,13 +2,23 @@
 import ./fleet { Diary }
 import ./legs { Use }
 import ./limits { Limits, Measure }
-import ./spans { Span, day, runs }
+import ./spans { Span, day, has_minute, is_run_of, runs }
 
 pub const week_minutes = 7 * day
 
 // When someone drove, and when they were on duty, which includes driving. Each list is in order,
 // and has no minute twice.
 pub type Timesheet { pub readonly driving: List<Span>, pub readonly on_duty: List<Span> }
+  claim is_in_order(@driving) and is_in_order(@on_duty)
+  claim every minute: Int {
+    if has_minute(@driving, minute) { has_minute(@on_duty, minute) }
+  }
+
+spec fn is_in_order(spans: [Span]) -> Bool {
+  spans.all(span => span.from < span.to) and every j in 0..spans.size {
+    every i in 0..j { spans[i].to < spans[j].from }
+  }
+}
 
 pub fn Timesheet.new(driving: [Span], other_work: [Span]) -> Timesheet {
   // No work is ever left out, where it would pass for rest.
@@ -24,13 +34,43 @@ pub fn Timesheet.new(driving: [Span], other_work: [Span]) -> Timesheet {
     span.minutes() == 0 or result.on_duty.any(it => it.covers(span))
   }
 
+  // Nor is any work made up.
+  claim every minute: Int {
+    has_minute(result.driving, minute) == has_minute(driving, minute)
+  }
+
+  claim every minute: Int {
+    has_minute(result.on_duty, minute)
+      == (has_minute(driving, minute) or has_minute(other_work, minute))
+  }
+
   Timesheet { driving: joined(driving), on_duty: joined(driving + other_work) }
 }
 
-fn joined(spans: [Span]) -> List<Span> { runs(spans.filter(span => span.minutes() > 0), 1) }
+fn joined(spans: [Span]) -> List<Span> {
+  claim is_in_order(result)
+  claim every span in spans { span.minutes() == 0 or result.any(it => it.covers(span)) }
+  claim every minute: Int { has_minute(result, minute) == has_minute(spans, minute) }
+
+  runs(spans.filter(span => span.minutes() > 0), 1)
+}
 
 // A proposal counts from the moment that it's made, so that the next one is judged with it.
 pub fn timesheet_of(diary: Diary) -> Timesheet {
+  // Time at the wheel and time on the clock are work, and nothing else is. A yard move isn't
+  // driving.
+  claim every minute: Int {
+    has_minute(result.on_duty, minute)
+      == (diary.legs.any(leg => leg.span.from <= minute < leg.span.to)
+        or diary.stays.any(stay => stay.kind == :duty and stay.span.from <= minute < stay.span.to))
+  }
+
+  claim every minute: Int {
+    has_minute(result.driving, minute) == diary.legs.any(
+      leg => leg.assignment()?.use == :driving and leg.span.from <= minute < leg.span.to
+    )
+  }
+
   driven = diary.legs.filter(leg => leg.assignment()?.use == :driving).map(leg => leg.span)
   at_the_wheel = diary.legs.map(leg => leg.span)
   on_the_clock = diary.stays.filter(stay => stay.kind == :duty).map(stay => stay.span)
@@ -38,6 +78,16 @@ pub fn timesheet_of(diary: Diary) -> Timesheet {
 }
 
 pub fn Timesheet.plus(self, span: Span, use: Use) -> Timesheet {
+  claim every minute: Int {
+    has_minute(result.on_duty, minute)
+      == (has_minute(@on_duty, minute) or span.from <= minute < span.to)
+  }
+
+  claim every minute: Int {
+    has_minute(result.driving, minute)
+      == (has_minute(@driving, minute) or (use == :driving and span.from <= minute < span.to))
+  }
+
   match use {
     :driving => Timesheet(@driving + [span], @on_duty)
     :yard_move => Timesheet(@driving, @on_duty + [span])
@@ -66,6 +116,9 @@ pub fn Timesheet.shifts(self, limits: Limits) -> List<Shift> {
   claim every work in @on_duty { result.any(shift => shift.span.covers(work)) }
   claim every i in 1..result.size { result[i].span.from - result[i - 1].span.to >= limits.rest }
 
+  // No shift has a full rest in it.
+  claim every shift in result { is_run_of(@on_duty, shift.span, limits.rest) }
+
   runs(@on_duty, limits.rest).map(span => @shift(span, limits))
 }
 
@@ -92,6 +145,11 @@ fn minutes_during(spans: [Span], period: Span) -> Int {
 
 // The time off between each stretch of work and the next.
 pub fn Timesheet.time_off(self) -> List<Span> {
+  claim result.size == max(0, @on_duty.size - 1)
+  claim every i, off in result {
+    off.from == @on_duty[i].to and off.to == @on_duty[i + 1].from
+  }
+
   var found = List<Span>()
   for i in 1..@on_duty.size {
     found.push(Span { from: @on_duty[i - 1].to, to: @on_duty[i].from })

@@ -36,10 +36,14 @@ pub fn runs(spans: [Span], pause: Int) -> List<Span> {
   claim every span in spans { result.any(run => run.covers(span)) }
   claim every i in 1..result.size { result[i].from - result[i - 1].to >= pause }
 
+  // Nothing is added: a run starts and ends as some span does, and has no whole pause in it.
+  claim every run in result { is_run_of(spans, run, pause) }
+
   var found = List<Span>()
   sorted = spans.sorted_by(span => span.from)
   for at, span in sorted {
     invariant every done in sorted[..at] { found.any(run => run.covers(done)) }
+    invariant every run in found { is_run_of(spans, run, pause) }
     invariant found.is_empty() or (at > 0 and found[found.size - 1].from <= sorted[at - 1].from)
 
     if found.last() is some(last) and span.from - last.to < pause {
@@ -50,6 +54,19 @@ pub fn runs(spans: [Span], pause: Int) -> List<Span> {
   }
 
   found
+}
+
+pub spec fn is_run_of(spans: [Span], run: Span, pause: Int) -> Bool {
+  spans.any(span => span.from == run.from and span.to <= run.to)
+    and spans.any(span => span.to == run.to)
+    and every from in run.from..=run.to - pause {
+      spans.any(span => span.from < from + pause and from < span.to)
+    }
+}
+
+// Whether a minute is in any of these spans.
+pub spec fn has_minute(spans: [Span], minute: Int) -> Bool {
+  spans.any(span => span.from <= minute < span.to)
 }
 
 // Reads a time such as "2027-01-05 14:30". A T may stand in place of the space.
