@@ -58,6 +58,14 @@ test "only the nearest record on each side is a clue" {
     == ["Ann 0", "Bo 0"]
 }
 
+test "of two records in one minute, the one nearer the truck counts, whichever row is first" {
+  before = [seen("Ann", "09:30", "Farm"), seen("Ann", "09:30", "Yard")]
+  after = [duty("Bo", "11:40", "12:00", "Port"), seen("Bo", "11:40", "Farm")]
+  rows = before[..] + after
+  expect ranking_with(rows) == ["Ann 30", "Bo 30"]
+  expect ranking_with(rows.reversed()) == ["Ann 30", "Bo 30"]
+}
+
 test "being on duty is a clue at either end of the move, and an alibi anywhere else" {
   rows = [duty("Ann", "06:00", "16:00", "Port"), duty("Bo", "06:00", "16:00", "Yard")]
   expect ranking_with(rows) == ["Bo 40"]

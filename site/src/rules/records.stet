@@ -15,8 +15,8 @@ data Row { line: Int, cells: Map<Text, Text> }
 type Move { line: Int, movement: Movement, driver: Text? }
   claim @movement.span.from < @movement.span.to
 
-// Rows may come in any order. A file with any mistake is refused whole, since a row that was
-// skipped could be the one that clears a driver.
+// Rows may come in any order, so they're sorted by what they say. A file with any mistake is
+// refused whole, since a row that was skipped could be the one that clears a driver.
 pub fn read(text: Str) -> Fleet {
   claim if succeeds { result.lists_every_driver() }
 
@@ -48,7 +48,7 @@ pub fn read(text: Str) -> Fleet {
   Fleet {
     people: known.people.values(),
     places: known.places.values(),
-    stays,
+    stays: stays.sorted_by(it => (it.span.from, it.span.to, it.person[..], it.place.name[..])),
     ledger: ledger_of(moves),
   }
 }
@@ -77,7 +77,7 @@ fn ledger_of(moves: [Move]) -> Ledger {
   }
 
   var book = Ledger()
-  for move in moves.sorted_by(move => move.movement.span.from) {
+  for move in moves.sorted_by(it => (it.movement.span.from, it.movement.truck[..])) {
     book.record(move.movement, move.driver) catch refusal {
       fail BadRecord { line: move.line, message: explain(refusal, move.movement.truck) }
     }

@@ -1,4 +1,6 @@
+import ./evidence
 import ./helpers { farm, file, span, trip, yard }
+import ./worlds { World, file_of, shuffled }
 
 const morning = "move,Ann,A,1970-01-01 01:00,1970-01-01 02:10,Yard,Farm,100,170.5,,"
 
@@ -22,6 +24,30 @@ test "rows are read in any order, with stray spaces and blank lines" {
     Stay { person: "Ann", kind: :sighting, place: farm, span: span(300, 300) },
   ]
   expect company.period() == span(30, 480)
+}
+
+test "the order of the rows changes no leg, clue, alibi or ranking" (world: World, seed: u32) {
+  company = read(file_of(world.rows()))
+  for rows in [world.rows().reversed(), shuffled(world.rows(), seed)] {
+    other = read(file_of(rows))
+    expect other.ledger.legs == company.ledger.legs and other.stays == company.stays
+    expect other.ledger.odometers == company.ledger.odometers
+    for gap in company.ledger.legs.filter(leg => leg.is_gap()) {
+      expect evidence.lineup(other.diaries(), gap) == evidence.lineup(company.diaries(), gap)
+    }
+  }
+}
+
+test "in any order, a file is refused just if it has someone in two trucks" (
+  world: World,
+  seed: u32,
+) {
+  text = file_of(shuffled(world.rows(has_clashes: true), seed))
+  if world.moves(has_clashes: true) == world.moves() {
+    expect read(text) succeeds
+  } else {
+    expect read(text) fails BadRecord { .. }
+  }
 }
 
 // What's wrong with a file whose eighth line is this row.

@@ -13,12 +13,27 @@ pub data Fix { at: Minute, place: Place, event: Event }
 // The fixes that bear on a span: the last one before it, any during it, and the first one after.
 pub data Trail { before: Fix?, during: List<Fix>, after: Fix? }
 
-pub fn trail(diary: Diary, span: Span) -> Trail {
+// Records in the same minute may disagree. The one nearest the truck then counts, so that nobody is
+// ruled out by the order of a file's rows.
+pub fn trail(diary: Diary, movement: Movement, span: Span) -> Trail {
   all = fixes(diary)
+  last = all.map(fix => fix.at).filter(at => at <= span.from).max()
+  next = all.map(fix => fix.at).filter(at => at >= span.to).min()
   Trail {
-    before: all.filter(fix => fix.at <= span.from).max_by(fix => fix.at),
+    before: all
+      .filter(fix => fix.at == last)
+      .min_by(
+        fix => (fix.place.minutes_to(movement.origin), fix.place.name != movement.origin.name)
+      ),
     during: all.filter(fix => span.from < fix.at < span.to),
-    after: all.filter(fix => fix.at >= span.to).min_by(fix => fix.at),
+    after: all
+      .filter(fix => fix.at == next)
+      .min_by(
+        fix => (
+          movement.destination.minutes_to(fix.place),
+          fix.place.name != movement.destination.name,
+        )
+      ),
   }
 }
 
@@ -74,7 +89,7 @@ fn alibi_during(diary: Diary, movement: Movement, span: Span) -> Alibi? {
     }
   }
 
-  near = trail(diary, span)
+  near = trail(diary, movement, span)
   if near.before is some(fix) and not can_reach_start(fix, movement, span) { return :too_far(fix) }
   if near.after is some(fix) and not can_follow_end(fix, movement, span) { return :too_far(fix) }
   :too_far(try near.during.first_where(fix => not is_on_the_way(fix, movement, span)))
