@@ -70,8 +70,7 @@ pub fn alibi(diary: Diary, gap: Leg) -> Alibi? {
   }
 
   if gap.timing != :unknown { return alibi_during(diary, gap.movement, gap.span) }
-  chances = earliest_chances(diary, gap.movement)
-  if chances.any(span => alibi_during(diary, gap.movement, span) is none) {
+  if earliest_starts(diary, gap.movement).any(from => can_drive_from(diary, gap.movement, from)) {
     none
   } else {
     :never_free
@@ -112,12 +111,23 @@ fn is_on_the_way(fix: Fix, movement: Movement, span: Span) -> Bool {
     and fix.at + fix.place.minutes_to(movement.destination) <= span.to
 }
 
-// When a jump's times are unknown, these are the quickest drives that someone might have fitted in:
-// one as the truck was left, and one as soon as they could get to it from each of their fixes.
-fn earliest_chances(diary: Diary, movement: Movement) -> List<Span> {
-  length = steps.least_minutes(movement)
+// When a jump's times are unknown, setting off early never hurts. So it's enough to try the minute
+// that the truck was left, and the first that someone could get to it from each of their fixes.
+fn earliest_starts(diary: Diary, movement: Movement) -> List<Int> {
   arrivals = fixes(diary).map(fix => fix.at + fix.place.minutes_to(movement.origin))
-  (arrivals + [movement.span.from])
-    .filter(from => movement.span.from <= from <= movement.span.to - length)
-    .map(from => Span { from, to: from + length })
+  (arrivals + [movement.span.from]).filter(from => movement.span.from <= from <= movement.span.to)
+}
+
+// This tries the quickest drive first. If a fix is too far from its end, they may have been there
+// on the way, so the drive is made long enough for that.
+fn can_drive_from(diary: Diary, movement: Movement, from: Minute) -> Bool {
+  var to = from + steps.least_minutes(movement)
+  while to <= movement.span.to {
+    found = alibi_during(diary, movement, Span { from, to }) else return true
+    :too_far(fix) = found else return false
+    if fix.at <= from or fix.at < from + movement.origin.minutes_to(fix.place) { return false }
+    to = max(to + 1, fix.at + fix.place.minutes_to(movement.destination))
+  }
+
+  false
 }

@@ -1,7 +1,9 @@
 // Generated files of records. Their places are minutes apart and their times are few, so that
 // records often meet, and a test can afford to try every minute.
 import random
-import ./legs { Miles }
+import ./fleet { Fleet }
+import ./legs { Assignment, Miles }
+import ./records
 import ./spans { Span, write_minute }
 
 // These lie on a line, and `mile` is how far along it. The gate is another name for the depot.
@@ -78,6 +80,24 @@ pub fn World.rows(self, has_clashes: Bool = false) -> List<Text> {
   )
   people = Worker.all.map(who => "driver,{who.name},,,,,,,,,")
   sites + people + @moves(has_clashes: has_clashes).map(move_row) + @visits.map(visit_row)
+}
+
+// What the clerk does about one of the gaps. A jump is given its whole interval.
+pub data Decision { gap: u8, who: Worker, is_confirmed: Bool }
+pub type Decisions = List<Decision> where it.size <= 4
+
+// A decision that the ledger refuses is passed over.
+pub fn World.fleet(self, decisions: [Decision]) -> Fleet {
+  var company = records.read(file_of(@rows()))
+  for decision in decisions {
+    index = Int(decision.gap) % company.ledger.legs.size
+    made = Assignment { person: decision.who.name, use: :driving }
+    company.ledger.apply(index, :enter_times(company.ledger.legs[index].span)) catch _ {}
+    company.ledger.apply(index, :propose(made)) catch _ { continue }
+    if decision.is_confirmed { company.ledger.apply(index, :confirm(made)) }
+  }
+
+  company
 }
 
 fn move_row(move: MoveRow) -> Text {

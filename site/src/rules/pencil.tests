@@ -1,0 +1,78 @@
+// The README's rules of reach and evidence, worked out slowly for a generated world. This shares
+// nothing with the code that it checks, and tries every pair of minutes for a jump.
+import ./fleet { Fleet }
+import ./legs { Leg }
+import ./places { Place }
+import ./worlds { Site }
+
+data Mark { at: Int, place: Place }
+
+fn travel(from: Place, to: Place) -> Int {
+  (a, b) = (Site.from_name(from.name), Site.from_name(to.name))
+  miles = (a?.mile else panic("no such site")) - (b?.mile else panic("no such site"))
+  (miles.abs() / 65.0 * 60.0).ceil().to_int_clamped(0, 99)
+}
+
+fn other_legs(company: Fleet, name: Str, gap: Leg) -> List<Leg> {
+  company.ledger.legs.filter(leg => leg != gap and leg.assignment()?.person == name)
+}
+
+fn marks(company: Fleet, name: Str, legs: [Leg]) -> List<Mark> {
+  var found = List<Mark>()
+  for leg in legs {
+    found.push(Mark { at: leg.span.from, place: leg.movement.origin })
+    found.push(Mark { at: leg.span.to, place: leg.movement.destination })
+  }
+
+  for stay in company.stays.filter(stay => stay.person == name) {
+    found.push(Mark { at: stay.span.from, place: stay.place })
+    found.push(Mark { at: stay.span.to, place: stay.place })
+  }
+
+  found
+}
+
+// The records of the latest minute up to `at`, and of the soonest one from it.
+fn latest(all: [Mark], at: Int) -> List<Mark> {
+  all.filter(mark => mark.at <= at and not all.any(it => mark.at < it.at <= at))
+}
+
+fn soonest(all: [Mark], at: Int) -> List<Mark> {
+  all.filter(mark => mark.at >= at and not all.any(it => at <= it.at < mark.at))
+}
+
+fn is_enterable(gap: Leg, from: Int, to: Int) -> Bool {
+  gap.movement.miles().units * 6 <= 80 * (to - from) or to - from == gap.span.to - gap.span.from
+}
+
+pub fn could_drive(company: Fleet, name: Str, gap: Leg) -> Bool {
+  legs = other_legs(company, name, gap)
+  all = marks(company, name, legs)
+  (origin, destination) = (gap.movement.origin, gap.movement.destination)
+  elsewhere = company.stays.filter(
+    stay => stay.person == name
+      and stay.kind == :duty
+      and stay.place != origin
+      and stay.place != destination
+  )
+  busy = legs.map(leg => leg.span) + elsewhere.map(stay => stay.span)
+
+  for from in gap.span.from..=gap.span.to {
+    for to in from..=gap.span.to {
+      is_whole = from == gap.span.from and to == gap.span.to
+      if not (is_whole or (gap.timing == :unknown and is_enterable(gap, from, to))) { continue }
+      if busy.any(span => span.from < to and from < span.to) { continue }
+
+      (last, next) = (latest(all, from), soonest(all, to))
+      arrives = last.is_empty() or last.any(it => travel(it.place, origin) <= from - it.at)
+      goes_on = next.is_empty() or next.any(it => travel(destination, it.place) <= it.at - to)
+      passes = all.filter(it => from < it.at < to).all(it => {
+        travel(origin, it.place) <= it.at - from and travel(it.place, destination) <= to - it.at
+      })
+
+      if arrives and passes and goes_on { return true }
+    }
+  }
+
+  false
+}

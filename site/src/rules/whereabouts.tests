@@ -1,0 +1,33 @@
+import ./helpers { file }
+import ./pencil
+import ./records
+import ./worlds { Decisions, World }
+
+test "someone is ruled out just if no times would do, trying every minute of a jump" (
+  world: World,
+  decisions: Decisions,
+) {
+  company = world.fleet(decisions)
+  for gap in company.ledger.legs.filter(leg => leg.is_gap()) {
+    for diary in company.diaries() {
+      expect (alibi(diary.without(gap), gap) is none)
+        == pencil.could_drive(company, diary.person.name, gap)
+    }
+  }
+}
+
+// Truck A turns up at the port, 140 miles on, between 01:00 and 03:30. The farm is halfway.
+fn alibi_if_seen_at_the_farm(clock: Str) -> Alibi? {
+  company = records.read(file([
+    "move,,A,1970-01-01 00:30,1970-01-01 01:00,Yard,Yard,90,100,,",
+    "move,,A,1970-01-01 03:30,1970-01-01 04:00,Port,Port,240,241,,",
+    "seen,Ann,,1970-01-01 {clock},,Farm,,,,,",
+  ]))
+
+  alibi(company.diaries()[0], company.ledger.legs[1])
+}
+
+test "someone who was seen halfway through a jump isn't ruled out for driving under 80 mph" {
+  expect ["02:03", "02:04", "02:26", "02:27"].map(alibi_if_seen_at_the_farm)
+    == [some(:never_free), none, none, some(:never_free)]
+}
