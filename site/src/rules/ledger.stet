@@ -32,6 +32,9 @@ pub type Ledger {
   claim every leg in @legs {
     if @odometers.get(leg.movement.truck) is some(odometer) { is_within(leg.movement, odometer) }
   }
+  claim every leg in @legs {
+    leg.timing == :tracked or leg.movement.start_reading < leg.movement.end_reading
+  }
   // A leg has its movement's times, unless it's a jump that the clerk has given believable ones.
   claim every leg in @legs {
     if leg.timing == :entered {

@@ -75,6 +75,10 @@ pub spec fn is_believable(span: Span, movement: Movement) -> Bool {
 // The least time that a movement can have taken. The whole time between its readings is always
 // enough, or a faulty odometer would leave miles that could never be assigned.
 pub fn least_minutes(movement: Movement) -> Int {
+  claim every span: Span {
+    is_believable(span, movement) == (movement.span.covers(span) and span.minutes() >= result)
+  }
+
   tenths = movement.miles().units
   min((tenths * 60).ceil_div(top_mph * 10), movement.span.minutes())
 }

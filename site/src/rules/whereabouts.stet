@@ -3,7 +3,9 @@ import ./fleet { Diary }
 import ./legs { Leg, Movement }
 import ./places { Place }
 import ./spans { Minute, Span }
-import ./steps
+import ./steps { is_believable }
+
+part proofs/whereabouts
 
 pub type Event = started(truck: Text) | stopped(truck: Text) | clocked_in | clocked_out | seen
 
@@ -16,6 +18,13 @@ pub data Trail { before: Fix?, during: List<Fix>, after: Fix? }
 // Records in the same minute may disagree. The one nearest the truck then counts, so that nobody is
 // ruled out by the order of a file's rows.
 pub fn trail(diary: Diary, movement: Movement, span: Span) -> Trail {
+  spec known = fixes_of(diary)
+  claim (result.before is none) == not known.any(fix => fix.at <= span.from)
+  claim (result.after is none) == not known.any(fix => fix.at >= span.to)
+  claim if result.before is some(last) { is_last(last, known, span.from, movement.origin) }
+  claim if result.after is some(next) { is_next(next, known, span.to, movement.destination) }
+  claim identical(result.during, known.filter(fix => span.from < fix.at < span.to))
+
   all = fixes(diary)
   last = all.map(fix => fix.at).filter(at => at <= span.from).max()
   next = all.map(fix => fix.at).filter(at => at >= span.to).min()
@@ -38,6 +47,8 @@ pub fn trail(diary: Diary, movement: Movement, span: Span) -> Trail {
 }
 
 fn fixes(diary: Diary) -> List<Fix> {
+  claim identical(result, fixes_of(diary))
+
   var found = List<Fix>()
   for leg in diary.legs {
     movement = leg.movement
@@ -65,19 +76,41 @@ pub type Alibi = at_the_wheel(Leg) | on_duty_elsewhere(Place) | too_far(Fix) | n
 
 // Why this person couldn't have driven the gap, or none if they could have.
 pub fn alibi(diary: Diary, gap: Leg) -> Alibi? {
-  claim if gap.timing != :unknown and diary.legs.any(leg => leg.span.overlaps(gap.span)) {
-    result is some(:at_the_wheel(_))
+  // The ledger has no jump of no miles.
+  claim if gap.timing != :unknown or gap.movement.miles() > 0 {
+    (result is none) == could_drive(diary, gap)
   }
 
+  // The clerk can overrule any alibi but this one.
+  claim (result is some(:at_the_wheel(_)))
+    == (gap.timing != :unknown and diary.legs.any(leg => leg.span.overlaps(gap.span)))
+
   if gap.timing != :unknown { return alibi_during(diary, gap.movement, gap.span) }
-  if earliest_starts(diary, gap.movement).any(from => can_drive_from(diary, gap.movement, from)) {
-    none
-  } else {
-    :never_free
+  starts = earliest_starts(diary, gap.movement)
+  prove every span: Span {
+    if is_drive(diary, gap.movement, span) {
+      starts.any(
+        from => from <= span.to and is_drive(diary, gap.movement, Span { from, to: span.to })
+      )
+    }
+  } by {
+    can_start_early(diary, gap.movement, span, starts)
   }
+
+  if starts.any(from => can_drive_from(diary, gap.movement, from)) { none } else { :never_free }
 }
 
 fn alibi_during(diary: Diary, movement: Movement, span: Span) -> Alibi? {
+  claim (result is none) == is_free(diary, movement, span)
+  claim (result is some(:at_the_wheel(_))) == diary.legs.any(leg => leg.span.overlaps(span))
+  claim if result is some(found) {
+    if found is :too_far(fix) {
+      is_too_far(fix, fixes_of(diary), movement, span)
+    } else {
+      is_busy(diary, movement, span)
+    }
+  }
+
   if diary.legs.first_where(leg => leg.span.overlaps(span)) is some(leg) {
     return :at_the_wheel(leg)
   }
@@ -114,6 +147,8 @@ fn is_on_the_way(fix: Fix, movement: Movement, span: Span) -> Bool {
 // When a jump's times are unknown, setting off early never hurts. So it's enough to try the minute
 // that the truck was left, and the first that someone could get to it from each of their fixes.
 fn earliest_starts(diary: Diary, movement: Movement) -> List<Int> {
+  claim are_earliest_starts(result, fixes_of(diary), movement)
+
   arrivals = fixes(diary).map(fix => fix.at + fix.place.minutes_to(movement.origin))
   (arrivals + [movement.span.from]).filter(from => movement.span.from <= from <= movement.span.to)
 }
@@ -121,13 +156,121 @@ fn earliest_starts(diary: Diary, movement: Movement) -> List<Int> {
 // This tries the quickest drive first. If a fix is too far from its end, they may have been there
 // on the way, so the drive is made long enough for that.
 fn can_drive_from(diary: Diary, movement: Movement, from: Minute) -> Bool {
+  require movement.span.from <= from
+  claim if result {
+    any span: Span { is_drive(diary, movement, span) }
+  }
+
+  claim if not result and movement.miles() > 0 {
+    every span: Span { span.from != from or not is_drive(diary, movement, span) }
+  }
+
   var to = from + steps.least_minutes(movement)
   while to <= movement.span.to {
+    invariant to >= from + steps.least_minutes(movement)
+    invariant if movement.miles() > 0 {
+      every span: Span {
+        span.from != from or span.to >= to or not is_drive(diary, movement, span)
+      }
+    }
+
     found = alibi_during(diary, movement, Span { from, to }) else return true
     :too_far(fix) = found else return false
+    proof stays_too_far(fix, diary, movement, Span { from, to })
     if fix.at <= from or fix.at < from + movement.origin.minutes_to(fix.place) { return false }
     to = max(to + 1, fix.at + fix.place.minutes_to(movement.destination))
   }
 
   false
+}
+
+// The rule of reach, as the claims above state it.
+
+// A jump could have been made at any times that the clerk might enter.
+pub spec fn could_drive(diary: Diary, gap: Leg) -> Bool {
+  if gap.timing != :unknown { return is_free(diary, gap.movement, gap.span) }
+  any span: Span { is_drive(diary, gap.movement, span) }
+}
+
+spec fn is_drive(diary: Diary, jump: Movement, span: Span) -> Bool {
+  is_believable(span, jump) and is_free(diary, jump, span)
+}
+
+// Whether the records let someone have made a movement at just these times.
+pub spec fn is_free(diary: Diary, movement: Movement, span: Span) -> Bool {
+  known = fixes_of(diary)
+  not is_busy(diary, movement, span)
+    and can_arrive(known, movement, span.from)
+    and can_go_on(known, movement, span.to)
+    and can_pass(known, movement, span)
+}
+
+// In another truck, or on duty at a third place.
+spec fn is_busy(diary: Diary, movement: Movement, span: Span) -> Bool {
+  diary.legs.any(leg => leg.span.from < span.to and span.from < leg.span.to)
+    or diary.stays.any(stay => {
+      stay.kind == :duty
+        and stay.span.from < span.to
+        and span.from < stay.span.to
+        and stay.place.name != movement.origin.name
+        and stay.place.name != movement.destination.name
+    })
+}
+
+// There's time to get to the truck from the last record before it moves, if there's one.
+spec fn can_arrive(known: [Fix], movement: Movement, from: Int) -> Bool {
+  known.all(it => it.at > from) or known.any(last => {
+    last.at + last.place.minutes_to(movement.origin) <= from
+      and not known.any(it => last.at < it.at <= from)
+  })
+}
+
+// There's time to get from where it stops to the next record, if there's one.
+spec fn can_go_on(known: [Fix], movement: Movement, to: Int) -> Bool {
+  known.all(it => it.at < to) or known.any(next => {
+    to + movement.destination.minutes_to(next.place) <= next.at
+      and not known.any(it => to <= it.at < next.at)
+  })
+}
+
+// The truck can have passed each record that falls during the move.
+spec fn can_pass(known: [Fix], movement: Movement, span: Span) -> Bool {
+  every it in known {
+    if span.from < it.at < span.to {
+      movement.origin.minutes_to(it.place) <= it.at - span.from
+        and it.place.minutes_to(movement.destination) <= span.to - it.at
+    }
+  }
+}
+
+// Both ends of each leg and each spell of duty, and each sighting.
+pub spec fn fixes_of(diary: Diary) -> [Fix] {
+  diary.legs.flat_map(leg => [
+    Fix { at: leg.span.from, place: leg.movement.origin, event: :started(leg.movement.truck) },
+    Fix { at: leg.span.to, place: leg.movement.destination, event: :stopped(leg.movement.truck) },
+  ])
+    + diary.stays.flat_map(stay => match stay.kind {
+      :sighting => [Fix { at: stay.span.from, place: stay.place, event: :seen }]
+      :duty => [
+        Fix { at: stay.span.from, place: stay.place, event: :clocked_in },
+        Fix { at: stay.span.to, place: stay.place, event: :clocked_out },
+      ]
+    })
+}
+
+spec fn is_last(last: Fix, known: [Fix], from: Int, origin: Place) -> Bool {
+  known.any(it => identical(it, last)) and last.at <= from and every it in known {
+    it.at < last.at
+      or it.at > from
+      or (it.at == last.at and last.place.minutes_to(origin) <= it.place.minutes_to(origin))
+  }
+}
+
+spec fn is_next(next: Fix, known: [Fix], to: Int, destination: Place) -> Bool {
+  known.any(it => identical(it, next)) and next.at >= to and every it in known {
+    it.at > next.at
+      or it.at < to
+      or (it.at == next.at
+        and destination.minutes_to(next.place) <= destination.minutes_to(it.place))
+  }
 }

@@ -1,0 +1,70 @@
+part of whereabouts
+
+spec fn is_too_far(fix: Fix, known: [Fix], movement: Movement, span: Span) -> Bool {
+  (fix.at <= span.from and not can_arrive(known, movement, span.from))
+    or (is_next(fix, known, span.to, movement.destination)
+      and not can_follow_end(fix, movement, span))
+    or (known.any(it => identical(it, fix))
+      and span.from < fix.at < span.to
+      and not is_on_the_way(fix, movement, span))
+}
+
+// A fix that's too far stays so as the drive gets longer, until it can be on the way.
+proof fn stays_too_far(fix: Fix, diary: Diary, movement: Movement, span: Span) {
+  require is_too_far(fix, fixes_of(diary), movement, span)
+  claim every longer: Span {
+    if longer.from == span.from and longer.to >= span.to and is_free(diary, movement, longer) {
+      span.from + movement.origin.minutes_to(fix.place) <= fix.at
+          and span.from < fix.at
+          and fix.at + fix.place.minutes_to(movement.destination) <= longer.to
+        or span.from == span.to
+    }
+  }
+}
+
+spec fn are_earliest_starts(starts: [Int], known: [Fix], movement: Movement) -> Bool {
+  starts.all(from => movement.span.from <= from <= movement.span.to)
+    and starts.has(movement.span.from)
+    and every fix in known {
+      arrival = fix.at + fix.place.minutes_to(movement.origin)
+      if movement.span.from <= arrival <= movement.span.to { starts.any(from => from == arrival) }
+    }
+}
+
+// Any drive could have begun as soon as its driver got to the truck.
+proof fn can_start_early(diary: Diary, movement: Movement, span: Span, starts: [Int]) {
+  require is_drive(diary, movement, span), are_earliest_starts(starts, fixes_of(diary), movement)
+  claim starts.any(
+    from => from <= span.to and is_drive(diary, movement, Span { from, to: span.to })
+  )
+
+  spec known = fixes_of(diary)
+  if known.first_where(
+    last => last.at + last.place.minutes_to(movement.origin) <= span.from
+      and not known.any(it => last.at < it.at <= span.from)
+  ) is some(last) {
+    spec from = max(movement.span.from, last.at + last.place.minutes_to(movement.origin))
+    prove can_arrive(known, movement, from)
+    stays_free(diary, movement, span, Span { from, to: span.to })
+    prove starts.has(from)
+  } else {
+    stays_free(diary, movement, span, Span { from: movement.span.from, to: span.to })
+  }
+}
+
+proof fn stays_free(diary: Diary, movement: Movement, span: Span, longer: Span) {
+  spec known = fixes_of(diary)
+
+  require is_drive(diary, movement, span),
+    movement.span.from <= longer.from <= span.from,
+    longer.to == span.to
+  require can_arrive(known, movement, longer.from),
+    not known.any(it => longer.from < it.at <= span.from)
+
+  claim is_drive(diary, movement, longer)
+
+  prove every leg in diary.legs { known.any(it => it.at == leg.span.to) }
+  prove every stay in diary.stays { stay.kind != :duty or known.any(it => it.at == stay.span.to) }
+  prove not is_busy(diary, movement, longer)
+  prove can_pass(known, movement, longer)
+}
