@@ -6,7 +6,7 @@ import ./legs { Leg }
 import ./places { Place }
 import ./spans { hour }
 import ./steps
-import ./whereabouts { Alibi, Fix, Trail, alibi, is_an_end, trail }
+import ./whereabouts { Alibi, Fix, Trail, alibi, could_drive, fixes_of, is_an_end, is_trail, trail }
 
 part proofs/evidence
 
@@ -56,6 +56,15 @@ pub fn lineup(diaries: [Diary], gap: Leg) -> Lineup {
   claim every it in result.ruled_out { it.alibi is not none }
   claim result.candidates.size + result.ruled_out.size == diaries.size
 
+  // Each person is judged by the rules of reach and evidence.
+  claim every it in result.candidates {
+    diaries.any(diary => is_judged(it, diary.without(gap), gap))
+  }
+
+  claim every it in result.ruled_out {
+    diaries.any(diary => is_judged(it, diary.without(gap), gap))
+  }
+
   // The truck's last and next drivers get their clues once each, and nobody else gets them.
   spec all_legs = diaries.flat_map(diary => diary.legs)
   claim every it in result.candidates {
@@ -72,6 +81,7 @@ pub fn lineup(diaries: [Diary], gap: Leg) -> Lineup {
   everyone = by_name.map(diary => examine(diary.without(gap), gap, drivers))
   prove every it in everyone { has_due_clue(it, :earlier, all_legs, gap) }
   prove every it in everyone { has_due_clue(it, :later, all_legs, gap) }
+  prove every it in everyone { diaries.any(diary => is_judged(it, diary.without(gap), gap)) }
   rank(everyone)
 }
 
@@ -171,7 +181,7 @@ fn rank(everyone: [Suspect]) -> Lineup {
 // A proposal is only the clerk's guess. It can rule someone out of another gap, but it's no clue
 // until they have confirmed it.
 fn examine(diary: Diary, gap: Leg, drivers: Drivers) -> Suspect {
-  claim result.person == diary.person
+  claim is_judged(result, diary, gap)
   claim result.clues.count(it => it == :drove_it_before)
     == if drivers.last == diary.person.name { 1 } else { 0 }
   claim result.clues.count(it => it == :drove_it_next)
@@ -194,6 +204,10 @@ fn examine(diary: Diary, gap: Leg, drivers: Drivers) -> Suspect {
 }
 
 fn clues_of_place(diary: Diary, near: Trail, gap: Leg) -> List<Clue> {
+  proved require is_trail(near, fixes_of(diary), gap.movement, gap.span)
+  claim result.sum(clue => clue.points()) == due_for_move(diary, gap)
+  claim not result.any(clue => clue is :drove_it_before | :drove_it_next)
+
   var clues = List<Clue>()
   if duty_nearby(diary, gap).first() is some(stay) {
     comes_back = gap.movement.origin.name == gap.movement.destination.name
@@ -202,10 +216,14 @@ fn clues_of_place(diary: Diary, near: Trail, gap: Leg) -> List<Clue> {
     )
   }
 
+  prove clues.sum(clue => clue.points()) == due_for_duty(diary, gap)
+  proof sightings_are_fixes(diary, gap, near)
   if near.during.first_where(fix => fix.event == :seen) is some(fix) {
     clues.push(:seen_on_the_way(fix))
   }
 
+  prove clues.sum(clue => clue.points()) == due_for_duty(diary, gap) + due_for_sighting(diary, gap)
+  proof nearest_fixes_are_due(diary, gap, near)
   if near.before is some(fix) and fix.place.name == gap.movement.origin.name {
     if recency(gap.span.from - fix.at) is some(found) { clues.push(:there_before(fix, found)) }
   }
@@ -219,11 +237,17 @@ fn clues_of_place(diary: Diary, near: Trail, gap: Leg) -> List<Clue> {
 
 // The ends of a jump are only when the odometer was read, so being there just then is no clue.
 fn clues_of_jump(diary: Diary, near: Trail, gap: Leg) -> List<Clue> {
+  proved require is_trail(near, fixes_of(diary), gap.movement, gap.span)
+  claim result.sum(clue => clue.points()) == due_for_jump(diary, gap)
+  claim not result.any(clue => clue is :drove_it_before | :drove_it_next)
+
   var clues = List<Clue>()
   least = steps.least_minutes(gap.movement)
   duty = duty_nearby(diary, gap).first_where(stay => stay.span.shared_minutes(gap.span) >= least)
   if duty is some(stay) { clues.push(:on_duty_meanwhile(stay.place)) }
 
+  prove (duty is not none) == diary.stays.any(stay => is_long_duty(stay, gap))
+  proof sightings_are_fixes(diary, gap, near)
   sighting =
     near.during.first_where(fix => fix.event == :seen and is_an_end(fix.place, gap.movement))
   if sighting is some(fix) { clues.push(:seen_on_the_way(fix)) }
@@ -276,4 +300,91 @@ fn clues_of_truck(person: Person, drivers: Drivers) -> List<Clue> {
   if drivers.last == person.name { clues.push(:drove_it_before) }
   if drivers.next == person.name { clues.push(:drove_it_next) }
   clues
+}
+
+// The rule of evidence, as the claims above state it. Nobody's hours come into it.
+
+spec fn is_judged(suspect: Suspect, diary: Diary, gap: Leg) -> Bool {
+  on_record = Diary { ..diary, legs: diary.legs.filter(leg => leg.status is not :proposed(_)) }
+  for_place = if gap.timing == :unknown {
+    due_for_jump(on_record, gap)
+  } else {
+    due_for_move(on_record, gap)
+  }
+
+  for_truck = 10 * suspect.clues.count(it => it == :drove_it_before)
+    + 10 * suspect.clues.count(it => it == :drove_it_next)
+  suspect.person == diary.person
+    and suspect.points() == for_place + for_truck
+    and if gap.timing != :unknown or gap.movement.miles() > 0 {
+      (suspect.alibi is none) == could_drive(diary, gap)
+    }
+}
+
+spec fn due_for_move(diary: Diary, gap: Leg) -> Int {
+  due_for_duty(diary, gap)
+    + due_for_sighting(diary, gap)
+    + due_before(diary, gap)
+    + due_after(diary, gap)
+}
+
+spec fn due_for_duty(diary: Diary, gap: Leg) -> Int {
+  if not diary.stays.any(stay => is_duty_at_an_end(stay, gap)) { return 0 }
+  if gap.movement.origin.name == gap.movement.destination.name { 40 } else { 20 }
+}
+
+spec fn due_for_sighting(diary: Diary, gap: Leg) -> Int {
+  if diary.stays.any(stay => is_seen_during(stay, gap)) { 30 } else { 0 }
+}
+
+spec fn due_before(diary: Diary, gap: Leg) -> Int {
+  (known, from) = (fixes_of(diary), gap.span.from)
+  last = known.first_where(fix => {
+    fix.place.name == gap.movement.origin.name
+      and fix.at <= from
+      and not known.any(it => fix.at < it.at <= from)
+  })
+
+  if last is some(fix) { due_at_minutes(from - fix.at) } else { 0 }
+}
+
+spec fn due_after(diary: Diary, gap: Leg) -> Int {
+  (known, to) = (fixes_of(diary), gap.span.to)
+  next = known.first_where(fix => {
+    fix.place.name == gap.movement.destination.name
+      and fix.at >= to
+      and not known.any(it => to <= it.at < fix.at)
+  })
+
+  if next is some(fix) { due_at_minutes(fix.at - to) } else { 0 }
+}
+
+spec fn due_at_minutes(minutes: Int) -> Int {
+  if minutes > 960 { 0 } else if minutes > 240 { 10 } else if minutes > 60 { 20 } else { 30 }
+}
+
+spec fn due_for_jump(diary: Diary, gap: Leg) -> Int {
+  is_on_duty = diary.stays.any(stay => is_long_duty(stay, gap))
+  is_seen = diary.stays.any(stay => is_seen_during(stay, gap) and is_at_an_end(stay, gap))
+  (if is_on_duty { 20 } else { 0 }) + (if is_seen { 30 } else { 0 })
+}
+
+spec fn is_long_duty(stay: Stay, gap: Leg) -> Bool {
+  shared = min(gap.span.to, stay.span.to) - max(gap.span.from, stay.span.from)
+  is_duty_at_an_end(stay, gap) and shared >= steps.least_minutes(gap.movement)
+}
+
+spec fn is_seen_during(stay: Stay, gap: Leg) -> Bool {
+  stay.kind == :sighting and gap.span.from < stay.span.from < gap.span.to
+}
+
+spec fn is_duty_at_an_end(stay: Stay, gap: Leg) -> Bool {
+  stay.kind == :duty
+    and stay.span.from < gap.span.to
+    and gap.span.from < stay.span.to
+    and is_at_an_end(stay, gap)
+}
+
+spec fn is_at_an_end(stay: Stay, gap: Leg) -> Bool {
+  stay.place.name == gap.movement.origin.name or stay.place.name == gap.movement.destination.name
 }

@@ -27,6 +27,11 @@ pub fn Fleet.diary(self, person: Person) -> Diary {
     if leg.is_driven_by(person.name) { result.legs.any(it => identical(it, leg)) }
   }
 
+  // Nothing of theirs is left out, and nobody else's records get in.
+  claim result.person == person
+  claim every leg in result.legs { leg.assignment()?.person == person.name }
+  claim identical(result.stays, @stays.filter(stay => stay.person == person.name))
+
   Diary {
     person,
     legs: @ledger.legs.filter(leg => leg.is_driven_by(person.name)),
@@ -35,7 +40,8 @@ pub fn Fleet.diary(self, person: Person) -> Diary {
 }
 
 pub fn Fleet.diaries(self) -> List<Diary> {
-  claim result.map(diary => diary.person) == @people
+  claim result.size == @people.size
+  claim every i, person in @people { identical(result[i], @diary(person)) }
   claim if @lists_every_driver() {
     are_driven_legs(result.flat_map(diary => diary.legs), @ledger)
   }
@@ -51,6 +57,14 @@ pub spec fn are_driven_legs(legs: [Leg], book: Ledger) -> Bool {
 
 // A gap is judged as if it hadn't been assigned yet, or it would be evidence for itself.
 pub fn Diary.without(self, gap: Leg) -> Diary {
+  claim result.person == @person and identical(result.stays, @stays)
+  claim identical(
+    result.legs,
+    @legs.filter(
+      leg => leg.movement.truck != gap.movement.truck or leg.movement.span != gap.movement.span
+    ),
+  )
+
   Diary { ..self, legs: @legs.filter(leg => not leg.movement.is_same(gap.movement)) }
 }
 

@@ -19,6 +19,9 @@ pub fn Place.miles_to(self, other: Place) -> F64 {
 
 // The least time that it takes to get from one place to another.
 pub fn Place.minutes_to(self, other: Place) -> Int {
+  claim result >= 0 and if @name == other.name { result == 0 }
+
+  if @name == other.name { return 0 }
   (@miles_to(other) * 60.0 / F64(travel_mph)).ceil().to_int_clamped(0, 100_000)
 }
 

@@ -18,31 +18,17 @@ pub data Trail { before: Fix?, during: List<Fix>, after: Fix? }
 // Records in the same minute may disagree. The one nearest the truck then counts, so that nobody is
 // ruled out by the order of a file's rows.
 pub fn trail(diary: Diary, movement: Movement, span: Span) -> Trail {
-  spec known = fixes_of(diary)
-  claim (result.before is none) == not known.any(fix => fix.at <= span.from)
-  claim (result.after is none) == not known.any(fix => fix.at >= span.to)
-  claim if result.before is some(last) { is_last(last, known, span.from, movement.origin) }
-  claim if result.after is some(next) { is_next(next, known, span.to, movement.destination) }
-  claim identical(result.during, known.filter(fix => span.from < fix.at < span.to))
+  claim is_trail(result, fixes_of(diary), movement, span)
 
   all = fixes(diary)
   last = all.map(fix => fix.at).filter(at => at <= span.from).max()
   next = all.map(fix => fix.at).filter(at => at >= span.to).min()
+  (origin, end) = (movement.origin, movement.destination)
+  (latest, soonest) = (all.filter(fix => fix.at == last), all.filter(fix => fix.at == next))
   Trail {
-    before: all
-      .filter(fix => fix.at == last)
-      .min_by(
-        fix => (fix.place.minutes_to(movement.origin), fix.place.name != movement.origin.name)
-      ),
+    before: latest.min_by(fix => (fix.place.minutes_to(origin), fix.place.name != origin.name)),
     during: all.filter(fix => span.from < fix.at < span.to),
-    after: all
-      .filter(fix => fix.at == next)
-      .min_by(
-        fix => (
-          movement.destination.minutes_to(fix.place),
-          fix.place.name != movement.destination.name,
-        )
-      ),
+    after: soonest.min_by(fix => (end.minutes_to(fix.place), fix.place.name != end.name)),
   }
 }
 
@@ -258,19 +244,39 @@ pub spec fn fixes_of(diary: Diary) -> [Fix] {
     })
 }
 
+pub spec fn is_trail(near: Trail, known: [Fix], movement: Movement, span: Span) -> Bool {
+  starts_well = match near.before {
+    some(last) => is_last(last, known, span.from, movement.origin)
+    none => known.all(fix => fix.at > span.from)
+  }
+
+  ends_well = match near.after {
+    some(next) => is_next(next, known, span.to, movement.destination)
+    none => known.all(fix => fix.at < span.to)
+  }
+
+  starts_well
+    and ends_well
+    and identical(near.during, known.filter(fix => span.from < fix.at < span.to))
+}
+
+// Of the fixes in one minute, the nearest counts, and one at the very place comes before the rest.
 spec fn is_last(last: Fix, known: [Fix], from: Int, origin: Place) -> Bool {
   known.any(it => identical(it, last)) and last.at <= from and every it in known {
     it.at < last.at
       or it.at > from
-      or (it.at == last.at and last.place.minutes_to(origin) <= it.place.minutes_to(origin))
+      or (it.at == last.at
+        and last.place.minutes_to(origin) <= it.place.minutes_to(origin)
+        and (it.place.name != origin.name or last.place.name == origin.name))
   }
 }
 
-spec fn is_next(next: Fix, known: [Fix], to: Int, destination: Place) -> Bool {
+spec fn is_next(next: Fix, known: [Fix], to: Int, end: Place) -> Bool {
   known.any(it => identical(it, next)) and next.at >= to and every it in known {
     it.at > next.at
       or it.at < to
       or (it.at == next.at
-        and destination.minutes_to(next.place) <= destination.minutes_to(it.place))
+        and end.minutes_to(next.place) <= end.minutes_to(it.place)
+        and (it.place.name != end.name or next.place.name == end.name))
   }
 }

@@ -42,3 +42,46 @@ proof fn next_is_nearest(book: Ledger, all_legs: [Leg], at: Size, suspect: Suspe
     prove not all_legs.any(leg => is_known(leg, :later, gap))
   }
 }
+
+proof fn sightings_are_fixes(diary: Diary, gap: Leg, near: Trail) {
+  require is_trail(near, fixes_of(diary), gap.movement, gap.span)
+  claim near.during.any(fix => fix.event == :seen)
+    == diary.stays.any(stay => is_seen_during(stay, gap))
+  claim near.during.any(fix => fix.event == :seen and is_an_end(fix.place, gap.movement))
+    == diary.stays.any(stay => is_seen_during(stay, gap) and is_at_an_end(stay, gap))
+
+  prove every stay in diary.stays {
+    if stay.kind == :sighting {
+      fixes_of(diary).any(
+        fix => fix.event == :seen and fix.at == stay.span.from and fix.place.name == stay.place.name
+      )
+    }
+  }
+
+  prove every fix in fixes_of(diary) {
+    if fix.event == :seen {
+      diary.stays.any(
+        stay => stay.kind == :sighting
+          and fix.at == stay.span.from
+          and fix.place.name == stay.place.name
+      )
+    }
+  }
+}
+
+proof fn nearest_fixes_are_due(diary: Diary, gap: Leg, near: Trail) {
+  require is_trail(near, fixes_of(diary), gap.movement, gap.span)
+  claim due_before(diary, gap)
+    == if near.before is some(fix) and fix.place.name == gap.movement.origin.name {
+      due_at_minutes(gap.span.from - fix.at)
+    } else {
+      0
+    }
+
+  claim due_after(diary, gap)
+    == if near.after is some(fix) and fix.place.name == gap.movement.destination.name {
+      due_at_minutes(fix.at - gap.span.to)
+    } else {
+      0
+    }
+}
