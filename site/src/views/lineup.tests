@@ -1,5 +1,10 @@
-import test_tabs { css }
-import ./helpers { candidates, open_gap }
+import json
+import test_tabs { BrowserTab, css, open_tab }
+import ../desk
+import ../rules/evidence
+import ../rules/limits { Limits, Setting }
+import ../rules/records
+import ./helpers { candidates, open_gap, standings }
 
 with test_tabs
 
@@ -33,4 +38,53 @@ test "the strips put each record at its time" {
   dana = ".person:has(:checked)"
   expect tab.attribute(css("{dana} [data-kind=sighting]"), "style") == "left: 54.15%; width: 0%;"
   expect tab.count(css("{dana} [data-kind=driving]")) == 4
+}
+
+// The page ranks each of the sample's gaps just as the rules do, which are never given any limits.
+// This returns the verdicts that it showed for each gap.
+fn verdicts_when_ranked_under(limits: Limits) -> List<List<Text>> {
+  company = records.read(desk.sample)
+  gaps = company.ledger.legs.filter(leg => leg.is_gap()).sorted_by(leg => leg.movement.span.from)
+  tab = open_tab("/")
+  likeliest = standings(tab)
+  tab.store(:local, "who-drove-these-miles", "\{\"limits\":{json.encode(limits)}}")
+
+  var verdicts = List<List<Text>>()
+  for index, gap in gaps {
+    tab.visit("/?gap={index + 1}")
+    if tab.count(css(".lineup footer button")) > 0 { tab.click(css(".lineup footer button")) }
+    due = evidence.lineup(company.diaries(), gap).candidates
+    expect candidates(tab) == due.map(it => it.person.name)
+    expect tab.texts(css(".points b")) == due.map(it => "{it.points()}")
+    expect tab.is_checked(due[0].person.name) and standings(tab) == likeliest
+    verdicts.push(tab.texts(css(".verdict")))
+  }
+
+  verdicts
+}
+
+// The limits at their loosest, but for these at their strictest.
+fn tightened(settings: [Setting]) -> Limits {
+  var limits = Limits {}
+  for it in Setting.all {
+    is_time_off = it is :rest | :pause
+    limits = limits.changed(it, if settings.has(it) == is_time_off { it.most } else { it.least })
+  }
+
+  limits
+}
+
+test "every gap is ranked alike under the strictest limits and the loosest" {
+  set_time_limit(120s)
+  strict = verdicts_when_ranked_under(tightened(Setting.all))
+  loose = verdicts_when_ranked_under(tightened([]))
+
+  // The limits did bite: someone who would be over one was still ahead of someone who wouldn't.
+  expect strict.count(row => row.first() == "Over a limit" and row.has("Within limits")) >= 3
+  expect loose.all(row => not row.has("Over a limit"))
+}
+
+test "every gap is ranked alike when just one limit is strict" {
+  set_time_limit(120s)
+  _ = verdicts_when_ranked_under(tightened([Setting.all[each(0..6)]]))
 }
