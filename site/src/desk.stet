@@ -72,15 +72,19 @@ pub fn set_limit(setting: Setting, minutes: Limit) {
   save(Saved { ..@store.value, limits: @company_limits.changed(setting, minutes) })
 }
 
-// How many gaps would lose their decisions to this file. It fails if the file can't be read.
-pub fn decisions_lost_to(file: Upload) -> Int {
-  journal.gaps_losing_entries(records.read(file.text), @entries)
-}
-
-pub fn use_upload(file: Upload) {
+// If this file would drop an entry that isn't among those agreed, nothing changes, and this returns
+// all that it would drop. It fails if the file can't be read.
+pub fn use_upload(file: Upload, agreed: [Entry]) -> List<Entry>? {
   @store.read_again()
-  accepted = journal.replay(records.read(file.text), @entries).accepted
-  save(Saved { ..@store.value, upload: file, entries: accepted })
+
+  // This takes every saved entry, since none is accepted while the saved records can't be read.
+  match journal.carry_over(records.read(file.text), @store.value.entries, agreed) {
+    :would_drop(lost) => lost
+    :kept(kept) => {
+      save(Saved { ..@store.value, upload: file, entries: kept })
+      none
+    }
+  }
 }
 
 pub fn start_over() {

@@ -9,26 +9,33 @@ import ./steps { Step }
 pub data Entry { gap: Text, step: Step, at: Moment }
 pub Entry is Json
 
-pub data Replay { company: Fleet, accepted: List<Entry> }
+pub data Replay { company: Fleet, accepted: List<Entry>, dropped: List<Entry> }
 
-// An entry that doesn't fit these records is left out, as when its gap has since been filled in.
+// An entry that doesn't fit these records is dropped, as when its gap has since been filled in.
 pub fn replay(take company: Fleet, entries: [Entry]) -> Replay {
   claim identical(result.company.ledger.odometers, old company.ledger.odometers)
   claim if (old company).lists_every_driver() { result.company.lists_every_driver() }
 
-  positions = positions_by_id(company.ledger)
-  var accepted = List<Entry>()
-  for entry in entries {
-    index = positions.get(entry.gap) else continue
-    if named_in(entry.step) is some(name) and not company.people.any(it => it.name == name) {
-      continue
-    }
+  claim is_permutation(result.accepted + result.dropped, entries)
 
-    company.ledger.apply(index, entry.step) catch _ { continue }
-    accepted.push(entry)
+  positions = positions_by_id(company.ledger)
+  var accepted = List<Entry>(), dropped = List<Entry>()
+  for entry in entries {
+    if positions.get(entry.gap) is some(index) and try_step(edit company, index, entry.step) {
+      accepted.push(entry)
+    } else {
+      dropped.push(entry)
+    }
   }
 
-  Replay { company, accepted }
+  Replay { company, accepted, dropped }
+}
+
+// Returns false if the step names a stranger, or the ledger refuses it.
+fn try_step(edit company: Fleet, index: Size, step: Step) -> Bool {
+  if named_in(step) is some(name) and not company.people.any(it => it.name == name) { return false }
+  company.ledger.apply(index, step) catch _ { return false }
+  true
 }
 
 fn positions_by_id(book: Ledger) -> Map<Text, Size> {
@@ -49,10 +56,26 @@ fn named_in(step: Step) -> Text? {
   }
 }
 
-// How many gaps would lose some of their entries if these were the records.
-pub fn gaps_losing_entries(take company: Fleet, entries: [Entry]) -> Int {
-  accepted = replay(company, entries).accepted
-  Set.of(entries.map(entry => entry.gap)).count(gap => {
-    accepted.count(entry => entry.gap == gap) < entries.count(entry => entry.gap == gap)
-  })
+pub type Carried = kept(List<Entry>) | would_drop(List<Entry>)
+
+// The entries to keep with newer records, if the clerk has agreed to lose all those that don't fit.
+pub fn carry_over(take newer: Fleet, entries: [Entry], agreed: [Entry]) -> Carried {
+  claim if result is :kept(kept) {
+    entries.all(entry => kept.has(entry) or agreed.has(entry))
+      and kept.all(entry => entries.has(entry))
+  }
+
+  // She's only asked about entries that she has, and only if one of them is new to her.
+  claim if result is :would_drop(lost) {
+    lost.all(entry => entries.has(entry)) and lost.any(entry => not agreed.has(entry))
+  }
+
+  found = replay(newer, entries)
+  if found.dropped.all(entry => agreed.has(entry)) {
+    :kept(found.accepted)
+  } else {
+    :would_drop(found.dropped)
+  }
 }
+
+pub fn count_gaps(entries: [Entry]) -> Int { Set.of(entries.map(entry => entry.gap)).size }

@@ -3,6 +3,7 @@ import ./legs { Assignment, Miles, Question, Use }
 import ./records
 import ./steps { Dispute }
 import ./tally
+import ./worlds { Visits, Worker, World, file_of, shuffled }
 
 const first_gap = "move,,A,1970-01-01 01:00,1970-01-01 02:00,Yard,Yard,100,102,,"
 const second_gap = "move,,B,1970-01-01 01:30,1970-01-01 03:00,Yard,Farm,0,70,,"
@@ -10,6 +11,11 @@ const ann = Assignment { person: "Ann", use: :driving }
 
 fn entry(company: Fleet, index: Int, step: Step) -> Entry {
   Entry { gap: company.ledger.legs[index].movement.id(), step, at: Clock.now() }
+}
+
+// How many gaps the clerk would be asked about.
+fn gaps_losing_entries(take company: Fleet, entries: [Entry]) -> Int {
+  if carry_over(company, entries, []) is :would_drop(lost) { count_gaps(lost) } else { 0 }
 }
 
 test "decisions follow their gaps into a newer file" {
@@ -77,4 +83,59 @@ test "any journal leaves everyone in one truck, and every mile counted" (
   total = tally.for_fleet(book)
   expect total.assigned() + total.unexplained == 81
   expect replay(company, replayed.accepted).company.ledger.legs == book.legs
+}
+
+type Acts = List<(u8, Act, Worker)> where it.size <= 24
+
+// The entries that these acts would leave in the journal. A jump is given its whole interval.
+fn journal_of(company: Fleet, acts: Acts) -> List<Entry> {
+  tried = acts.map(((pick, act, who)) => {
+    index = Int(pick) % company.ledger.legs.size
+    whole = company.ledger.legs[index].span
+    entry(
+      company,
+      index,
+      if act == :enter_times { :enter_times(whole) } else { step_for(act, who.name) },
+    )
+  })
+
+  replay(company, tried).accepted
+}
+
+test "a newer file with the same moves keeps every entry without asking" (
+  world: World,
+  acts: Acts,
+  visits: Visits,
+  seed: u32,
+) {
+  entries = journal_of(world.fleet([]), acts)
+  newer = records.read(file_of(shuffled(World { ..world, visits }.rows(), seed)))
+  expect carry_over(newer, entries, []) == :kept(entries)
+}
+
+test "a gap that isn't asked about stands in a newer file just as it did" (
+  world: World,
+  acts: Acts,
+  pick: u8,
+  signer: Worker?,
+  extra_miles: Bool,
+) {
+  company = world.fleet([])
+  entries = journal_of(company, acts)
+  var changed = copy world
+  edit drive = changed.drives[Int(pick) % world.drives.size]
+  drive.who = signer
+  if extra_miles { drive.miles = (drive.miles + 1) % 12 }
+
+  newer = changed.fleet([])
+  lost: List<Entry> = if carry_over(newer, entries, []) is :would_drop(all) { all } else { [] }
+  :kept(kept) = carry_over(newer, entries, lost) else panic("she was asked twice")
+  reloaded = replay(newer, kept)
+  expect reloaded.accepted == kept and kept.size + lost.size == entries.size
+  for gap in replay(company, entries).company.ledger.legs {
+    id = gap.movement.id()
+    if entries.any(it => it.gap == id) and not lost.any(it => it.gap == id) {
+      expect reloaded.company.ledger.legs.has(gap)
+    }
+  }
 }

@@ -6,6 +6,7 @@ import widgets/dialog
 import widgets/toasts
 import ../desk { Upload }
 import ../report
+import ../rules/journal { Entry, count_gaps }
 import ../words
 import ./file_guide { FileGuide }
 
@@ -61,20 +62,21 @@ fn load(files: List<File>) -> Text? {
   none
 }
 
+// Another tab may decide more while the question is open, and then it's asked again.
 fn replace_records(file: Upload) {
-  lost = desk.decisions_lost_to(file)
-  if lost > 0 {
+  var agreed = List<Entry>()
+  while desk.use_upload(file, agreed) is some(lost) {
     is_sure = await dialog.confirm(
-      "Drop the decisions on {lost.with_noun("gap", "gaps")}?",
+      "Drop the decisions on {count_gaps(lost).with_noun("gap", "gaps")}?",
       detail: "They don't fit {file.name}. To keep a copy, cancel and download the report first.",
       accept: "Drop and open",
       is_destructive: true,
     )
 
     if not is_sure { return }
+    agreed = lost
   }
 
-  desk.use_upload(file)
   toasts.show("Opened {file.name}, which has {desk.gaps.size.with_noun("gap", "gaps")}.")
 }
 

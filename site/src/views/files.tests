@@ -56,6 +56,51 @@ test "a newer file keeps the decisions that still fit, and asks before dropping 
   expect standings(tab) == ["Proposed: Ann"]
 }
 
+test "a decision that another tab makes while the question is open is asked about too" {
+  other_truck = "move,,B,2027-01-05 10:00,2027-01-05 10:30,Yard,Yard,0,20,,"
+  tab = open_tab("/")
+  open_file(tab, "monday.csv", rows.file([unsigned, other_truck]))
+  go_to(tab, "queue")
+  tab.click("Propose Ann")
+  open_file(tab, "other.csv", rows.file([signed_in]))
+  expect tab.is_visible("Drop the decisions on 1 gap?")
+
+  other = open_gap(2)
+  other.click("Propose Ann")
+  tab.click("Drop and open")
+  expect tab.is_visible("Drop the decisions on 2 gaps?")
+  tab.click("Cancel")
+  expect standings(other) == ["Proposed: Ann", "Proposed: Ann"]
+}
+
+test "decisions outlast saved records that can't be read" {
+  tab = open_tab("/")
+  open_file(tab, "monday.csv", rows.file([unsigned]))
+  go_to(tab, "queue")
+  tab.click("Propose Ann")
+  saved = tab.stored(:local, "who-drove-these-miles") else panic("nothing was saved")
+  tab.store(:local, "who-drove-these-miles", saved.replace("yard,Yard", "yurt,Yard"))
+  expect tab.is_visible("The work that was saved in this browser couldn't be read.")
+
+  open_file(tab, "other.csv", rows.file([signed_in]))
+  expect tab.is_visible("Drop the decisions on 1 gap?")
+  tab.click("Cancel")
+  open_file(tab, "monday.csv", rows.file([unsigned]))
+  go_to(tab, "queue")
+  expect standings(tab) == ["Proposed: Ann"]
+}
+
+test "a file of 2 MB is opened, and one of a byte more isn't" {
+  set_time_limit(120s)
+  text = rows.file([unsigned]).replace("mechanic,Bo", "mechanic,Bo_")
+  padding = " ".repeat(2_000_001 - text.size)
+  tab = open_tab("/")
+  open_file(tab, "over.csv", text.replace("Bo_", "Bo {padding}"))
+  expect tab.texts(css("main .alert")) == ["over.csv is over 2 MB. Split it into shorter periods."]
+  open_file(tab, "full.csv", text.replace("Bo_", "Bo{padding}"))
+  expect tab.texts(css(".current h2")) == ["full.csv"]
+}
+
 test "the report accounts for every mile" {
   tab = open_gap(1)
   tab.click("Propose Dana Okafor")
