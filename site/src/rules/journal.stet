@@ -14,6 +14,9 @@ pub data Replay { company: Fleet, accepted: List<Entry>, dropped: List<Entry> }
 // An entry that doesn't fit these records is dropped, as when its gap has since been filled in.
 pub fn replay(take company: Fleet, entries: [Entry]) -> Replay {
   claim identical(result.company.ledger.odometers, old company.ledger.odometers)
+  claim identical(result.company.ledger.tracked(), (old company).ledger.tracked())
+  claim identical(result.company.stays, old company.stays)
+    and result.company.people == old company.people
   claim if (old company).lists_every_driver() { result.company.lists_every_driver() }
 
   claim is_permutation(result.accepted + result.dropped, entries)

@@ -35,6 +35,19 @@ pub type Ledger {
   claim every leg in @legs {
     leg.timing == :tracked or leg.movement.start_reading < leg.movement.end_reading
   }
+  // A truck's first and last readings are those of movements that were recorded.
+  claim every truck, odometer in @odometers {
+    @legs.any(
+      leg => leg.timing == :tracked
+        and leg.movement.truck == truck
+        and leg.movement.start_reading == odometer.first
+    )
+      and @legs.any(
+        leg => leg.timing == :tracked
+          and leg.movement.truck == truck
+          and leg.movement.end_reading == odometer.last
+      )
+  }
   // A leg has its movement's times, unless it's a jump that the clerk has given believable ones.
   claim every leg in @legs {
     if leg.timing == :entered {
@@ -180,6 +193,7 @@ pub fn Ledger.apply(edit self, index: Size, step: Step) {
   // No step rewrites the records, or confirms anything but what was proposed.
   spec gap = old @legs[index]
   claim identical(@legs[index].movement, gap.movement)
+  claim identical(@tracked(), (old self).tracked())
   claim if gap.status is :signed_in(_) { fails }
   claim if succeeds and @legs[index].status is :confirmed(made) { gap.status == :proposed(made) }
 

@@ -24,11 +24,45 @@ pub fn read(text: Str) -> Fleet {
     fail BadRecord { line: e.line, message: e.kind.message().text() }
   }
 
+  fleet_of(rows)
+}
+
+fn fleet_of(rows: [Row]) -> Fleet {
+  claim if succeeds { result.lists_every_driver() }
+
+  // Each move's row is one leg, with that row's truck, times, readings and driver.
+  claim if succeeds {
+    result.ledger.tracked().size == rows.count(row => row.is_move())
+  }
+
+  claim if succeeds {
+    every row in rows {
+      if row.is_move() {
+        result.ledger.tracked().any(((movement, driver)) => row.says(movement, driver))
+      }
+    }
+  }
+
+  claim if succeeds {
+    every (movement, driver) in result.ledger.tracked() {
+      rows.any(row => row.is_move() and row.says(movement, driver))
+    }
+  }
+
   var known = Known {}
   for row in rows { known.learn(row) }
 
   var stays = List<Stay>(), moves = List<Move>()
-  for row in rows {
+  for at, row in rows {
+    invariant moves.size == rows[..at].count(it => it.is_move())
+    invariant every done in rows[..at] {
+      not done.is_move() or moves.any(move => done.says(move.movement, move.driver))
+    }
+
+    invariant every move in moves {
+      rows.any(it => it.is_move() and it.says(move.movement, move.driver))
+    }
+
     invariant every move in moves {
       if move.driver is some(name) { known.people.has(name) }
     }
@@ -51,6 +85,23 @@ pub fn read(text: Str) -> Fleet {
     stays: stays.sorted_by(it => (it.span.from, it.span.to, it.person[..], it.place.name[..])),
     ledger: ledger_of(moves),
   }
+}
+
+spec fn Row.is_move(self) -> Bool {
+  @cells.get("record") is some(word) and Kind.from_name(word.lower_ascii()) == :move
+}
+
+spec fn Row.says(self, movement: Movement, driver: Text?) -> Bool {
+  @cells.get("truck") == movement.truck
+    and @cells.get("name") == (driver else "")
+    and @cells.get("start") is some(start)
+    and spans.read_minute(start) == movement.span.from
+    and @cells.get("end") is some(end)
+    and spans.read_minute(end) == movement.span.to
+    and @cells.get("odometer") is some(first)
+    and Miles.read(first) == movement.start_reading
+    and @cells.get("end_odometer") is some(last)
+    and Miles.read(last) == movement.end_reading
 }
 
 fn read_rows(text: Str) -> List<Row> {
@@ -76,8 +127,15 @@ fn ledger_of(moves: [Move]) -> Ledger {
     }
   }
 
+  claim if succeeds {
+    is_permutation(result.tracked(), moves.map(it => (it.movement, it.driver)))
+  }
+
   var book = Ledger()
-  for move in moves.sorted_by(it => (it.movement.span.from, it.movement.truck[..])) {
+  sorted = moves.sorted_by(it => (it.movement.span.from, it.movement.truck[..]))
+  for at, move in sorted {
+    invariant identical(book.tracked(), sorted[..at].map(it => (it.movement, it.driver)))
+
     book.record(move.movement, move.driver) catch refusal {
       fail BadRecord { line: move.line, message: explain(refusal, move.movement.truck) }
     }
@@ -145,6 +203,9 @@ fn Known.stay(self, row: Row, kind: StayKind, span: Span) -> Stay {
 }
 
 fn Known.move(self, row: Row) -> Move {
+  claim if succeeds { row.says(result.movement, result.driver) }
+  claim if succeeds and result.driver is some(name) { @people.has(name) }
+
   (start_reading, end_reading) = (row.reading("odometer"), row.reading("end_odometer"))
   if end_reading < start_reading { fail row.problem("end_odometer is less than odometer") }
 
