@@ -15,15 +15,35 @@ const header: List<Text> = [
 pub fn every_mile(book: Ledger, entries: [Entry]) -> Text {
   var sheet = csv.Writer.for_people(',')
   sheet.write_row(header)
-  for leg in book.legs.sorted_by(leg => leg.movement.truck[..]) {
-    sheet.write_row(cells(leg, entries))
-  }
+  for row in rows(book, entries) { sheet.write_row(row) }
 
   // Excel needs this mark to read the file as UTF-8.
   "\u{feff}{sheet.take_text()}"
 }
 
+fn rows(book: Ledger, entries: [Entry]) -> List<List<Text>> {
+  claim result.size == book.legs.size
+  claim every leg in book.legs { result.any(row => is_row_of(row, leg)) }
+  claim every row in result { book.legs.any(leg => is_row_of(row, leg)) }
+
+  book.legs.sorted_by(leg => leg.movement.truck[..]).map(leg => cells(leg, entries))
+}
+
+// A row has its leg's truck, readings and miles, and is unexplained just if it names nobody.
+spec fn is_row_of(row: [Text], leg: Leg) -> Bool {
+  (start, end) = (leg.movement.start_reading, leg.movement.end_reading)
+  row.size == 13
+    and row[0] == leg.movement.truck
+    and row[6] == "{start}"
+    and row[7] == "{end}"
+    and row[8] == "{leg.movement.miles()}"
+    and (row[9] == "unexplained") == (leg.assignment() is none)
+    and row[10] == (leg.assignment()?.person else "")
+}
+
 fn cells(leg: Leg, entries: [Entry]) -> List<Text> {
+  claim is_row_of(result, leg)
+
   movement = leg.movement
   id = movement.id()
   history =
