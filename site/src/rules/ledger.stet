@@ -207,11 +207,16 @@ pub fn Ledger.apply(edit self, index: Size, step: Step) {
     @legs[index].span == if step is :enter_times(span) { span } else { gap.span }
   }
 
-  // Being in another truck is the only thing that stops someone being proposed as a driver.
-  claim if step is :propose(assignment) and assignment.use == :driving {
+  // Being in another truck is the only thing that stops someone being proposed as a driver, or
+  // for a short move in one yard.
+  spec fits_yard = gap.movement.origin.is_yard
+    and gap.movement.origin.name == gap.movement.destination.name
+    and gap.movement.end_reading - gap.movement.start_reading <= 3.0
+  claim if step is :propose(assignment) {
     succeeds
       == (gap.is_unexplained()
         and gap.timing != :unknown
+        and (assignment.use == :driving or fits_yard)
         and not (old @legs).any(
           leg => leg.is_driven_by(assignment.person) and leg.span.overlaps(gap.span)
         ))

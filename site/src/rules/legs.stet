@@ -65,6 +65,8 @@ pub fn Leg.assignment(self) -> Assignment? {
 }
 
 pub fn Leg.is_driven_by(self, person: Str) -> Bool {
+  claim result == (@assignment()?.person == person)
+
   match @status {
     :signed_in(driver) => driver == person
     :proposed(assignment) | :confirmed(assignment) => assignment.person == person
