@@ -21,15 +21,32 @@ pub fn trail(diary: Diary, movement: Movement, span: Span) -> Trail {
   claim is_trail(result, fixes_of(diary), movement, span)
 
   all = fixes(diary)
-  last = all.map(fix => fix.at).filter(at => at <= span.from).max()
-  next = all.map(fix => fix.at).filter(at => at >= span.to).min()
   (origin, end) = (movement.origin, movement.destination)
-  (latest, soonest) = (all.filter(fix => fix.at == last), all.filter(fix => fix.at == next))
-  Trail {
-    before: latest.min_by(fix => (fix.place.minutes_to(origin), fix.place.name != origin.name)),
-    during: all.filter(fix => span.from < fix.at < span.to),
-    after: soonest.min_by(fix => (end.minutes_to(fix.place), fix.place.name != end.name)),
+  var near = Trail { before: none, during: [], after: none }
+  for at, fix in all {
+    invariant is_trail(near, all[..at], movement, span)
+
+    if span.from < fix.at < span.to { near.during.push(fix) }
+    if fix.at <= span.from and is_better_start(fix, near.before, origin) { near.before = fix }
+    if fix.at >= span.to and is_better_end(fix, near.after, end) { near.after = fix }
   }
+
+  near
+}
+
+fn is_better_start(fix: Fix, so_far: Fix?, origin: Place) -> Bool {
+  best = so_far else return true
+  if fix.at != best.at { return fix.at > best.at }
+  best.place.name != origin.name
+    and (fix.place.name == origin.name
+      or fix.place.minutes_to(origin) < best.place.minutes_to(origin))
+}
+
+fn is_better_end(fix: Fix, so_far: Fix?, end: Place) -> Bool {
+  best = so_far else return true
+  if fix.at != best.at { return fix.at < best.at }
+  best.place.name != end.name
+    and (fix.place.name == end.name or end.minutes_to(fix.place) < end.minutes_to(best.place))
 }
 
 fn fixes(diary: Diary) -> List<Fix> {
