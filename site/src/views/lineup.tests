@@ -2,9 +2,10 @@ import json
 import test_tabs { BrowserTab, css, open_tab }
 import ../desk
 import ../rules/evidence
+import ../rules/helpers as rows
 import ../rules/limits { Limits, Setting }
 import ../rules/records
-import ./helpers { candidates, open_gap, standings }
+import ./helpers { candidates, open_file, open_gap, standings }
 
 with test_tabs
 
@@ -19,6 +20,28 @@ test "candidates are listed by evidence, and the rest have their reasons" {
   tab.click("Show 3 more and 1 ruled out")
   expect candidates(tab)[4..] == ["Walt Brennan", "June Kowalski", "Priya Nair"]
   expect tab.texts(css(".alibi")) == ["On duty at Scranton Depot at the time"]
+}
+
+test "a jump keeps someone who was seen on the way, until its times leave them too far off" {
+  tab = open_tab("/")
+  open_file(tab, "jump.csv", rows.file([
+    "move,Bo,A,2027-01-05 00:30,2027-01-05 01:00,Yard,Yard,90,100,,",
+    "move,,A,2027-01-05 03:30,2027-01-05 04:00,Port,Port,240,241,,",
+    "seen,Ann,,2027-01-05 02:15,,Farm,,,,,",
+    "seen,Bo,,2027-01-05 02:15,,Yard,,,,,",
+  ]))
+
+  tab.visit("/?gap=1")
+  tab.click("Show 1 ruled out")
+  expect candidates(tab) == ["Ann"]
+  expect tab.texts(css(".alibi")) == ["Never free and near enough for long enough"]
+
+  tab.click("Enter the times")
+  tab.type("Stopped", "2027-01-05T03:00")
+  tab.click("Save the times")
+  expect candidates(tab).is_empty()
+  expect tab.texts(css(".alibi"))
+    == ["Too far away: Farm, at 02:15", "Too far away: Yard, at 02:15"]
 }
 
 test "someone who is chosen stays in view when the list is shortened" {
