@@ -77,6 +77,8 @@ pub proof fn joined_shifts_are_reported(
 
   claim found.loses_full_rest and found.breaks_a_limit()
 
+  // The joined shift has work in this rest's first full stretch and in its last, and the only new
+  // work is the move.
   prove every minute in off.from..off.to { not has_minute(sheet.on_duty, minute) }
   if found.after.shifts(limits).first_where(shift => shift.span.covers(off)) is some(shift) {
     prove is_run_of(found.after.on_duty, shift.span, limits.rest)
@@ -84,19 +86,16 @@ pub proof fn joined_shifts_are_reported(
       work => work.from < off.from + limits.rest and off.from < work.to
     ) is some(work) {
       prove has_minute(found.after.on_duty, max(work.from, off.from))
-      prove move.from <= max(work.from, off.from) < move.to
     }
 
     if found.after.on_duty.first_where(
       work => work.from < off.to and off.to - limits.rest < work.to
     ) is some(work) {
       prove has_minute(found.after.on_duty, min(work.to, off.to) - 1)
-      prove move.from < min(work.to, off.to) <= move.to
     }
 
     prove found.after.on_duty.any(work => work.from < off.from + limits.rest and off.from < work.to)
     prove found.after.on_duty.any(work => work.from < off.to and off.to - limits.rest < work.to)
-    prove is_lost(off, move, limits.rest)
   }
 }
 

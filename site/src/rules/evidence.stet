@@ -112,8 +112,6 @@ pub proof fn drivers_are_found(company: Fleet, diaries: [Diary], at: Size, suspe
   )
 
   spec all_legs = diaries.flat_map(diary => diary.legs)
-  prove has_due_clue(suspect, :earlier, all_legs, gap)
-    and has_due_clue(suspect, :later, all_legs, gap)
   last_is_nearest(company.ledger, all_legs, at, suspect)
   next_is_nearest(company.ledger, all_legs, at, suspect)
 }

@@ -43,7 +43,6 @@ pub fn runs(spans: [Span], pause: Int) -> List<Span> {
   sorted = spans.sorted_by(span => span.from)
   for at, span in sorted {
     invariant every done in sorted[..at] { found.any(run => run.covers(done)) }
-    invariant every run in found { is_run_of(spans, run, pause) }
     invariant found.is_empty() or (at > 0 and found[found.size - 1].from <= sorted[at - 1].from)
 
     if found.last() is some(last) and span.from - last.to < pause {

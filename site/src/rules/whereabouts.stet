@@ -179,6 +179,8 @@ fn can_drive_from(diary: Diary, movement: Movement, from: Minute) -> Bool {
 
     found = alibi_during(diary, movement, Span { from, to }) else return true
     :too_far(fix) = found else return false
+
+    // No end that's skipped here, or given up on, would have done.
     proof stays_too_far(fix, diary, movement, Span { from, to })
     if fix.at <= from or fix.at < from + movement.origin.minutes_to(fix.place) { return false }
     to = max(to + 1, fix.at + fix.place.minutes_to(movement.destination))

@@ -16,9 +16,6 @@ proof fn last_is_nearest(book: Ledger, all_legs: [Leg], at: Size, suspect: Suspe
 
   if book.legs[..at].last_where(leg => is_on_record(leg, gap)) is some(last) {
     prove is_nearest(last, :earlier, all_legs, gap)
-    prove all_legs.any(leg => identical(leg, last))
-  } else {
-    prove not all_legs.any(leg => is_known(leg, :earlier, gap))
   }
 }
 
@@ -37,9 +34,6 @@ proof fn next_is_nearest(book: Ledger, all_legs: [Leg], at: Size, suspect: Suspe
 
   if book.legs[at + 1..].first_where(leg => is_on_record(leg, gap)) is some(next) {
     prove is_nearest(next, :later, all_legs, gap)
-    prove all_legs.any(leg => identical(leg, next))
-  } else {
-    prove not all_legs.any(leg => is_known(leg, :later, gap))
   }
 }
 

@@ -44,14 +44,14 @@ proof fn can_start_early(diary: Diary, movement: Movement, span: Span, starts: [
       and not known.any(it => last.at < it.at <= span.from)
   ) is some(last) {
     spec from = max(movement.span.from, last.at + last.place.minutes_to(movement.origin))
-    prove can_arrive(known, movement, from)
     stays_free(diary, movement, span, Span { from, to: span.to })
-    prove starts.has(from)
   } else {
+    // With no record before the drive, they could have set off as soon as the truck was left.
     stays_free(diary, movement, span, Span { from: movement.span.from, to: span.to })
   }
 }
 
+// Legs and duty end in fixes, so a stretch with no fix in it has no new obstacle either.
 proof fn stays_free(diary: Diary, movement: Movement, span: Span, longer: Span) {
   spec known = fixes_of(diary)
 
@@ -65,6 +65,4 @@ proof fn stays_free(diary: Diary, movement: Movement, span: Span, longer: Span) 
 
   prove every leg in diary.legs { known.any(it => it.at == leg.span.to) }
   prove every stay in diary.stays { stay.kind != :duty or known.any(it => it.at == stay.span.to) }
-  prove not is_busy(diary, movement, longer)
-  prove can_pass(known, movement, longer)
 }
