@@ -56,6 +56,32 @@ test "a newer file keeps the decisions that still fit, and asks before dropping 
   expect standings(tab) == ["Proposed: Ann"]
 }
 
+test "a confirmed half hour doesn't become twelve when a newer file fills in its jump" {
+  around: List<Text> = [
+    "move,Ann,A,2027-01-05 05:00,2027-01-05 06:00,Yard,Yard,0,50,,",
+    "move,Ann,A,2027-01-05 18:00,2027-01-05 19:00,Yard,Yard,70,100,,",
+  ]
+
+  tab = open_tab("/")
+  open_file(tab, "jump.csv", rows.file(around))
+  go_to(tab, "queue")
+  tab.click("Enter the times")
+  tab.type("Stopped", "2027-01-05T06:30")
+  tab.click("Save the times")
+  tab.click("Propose Ann")
+  go_to(tab, "corrections")
+  tab.click("Confirm truck A on Tue, Jan 5, 06:00")
+  expect tab.texts(css(".slip h3, .slip .status")) == ["Add 30m of driving", "Confirmed"]
+
+  filling = "move,,A,2027-01-05 06:00,2027-01-05 18:00,Yard,Yard,50,70,,"
+  open_file(tab, "filled.csv", rows.file(around + [filling]))
+  tab.click("Drop and open")
+  go_to(tab, "corrections")
+  expect tab.texts(css(".slip h3, .slip .status")) == []
+  go_to(tab, "queue")
+  expect progress(tab) == "20.0 miles unexplained, in 1 gap"
+}
+
 test "a decision that another tab makes while the question is open is asked about too" {
   other_truck = "move,,B,2027-01-05 10:00,2027-01-05 10:30,Yard,Yard,0,20,,"
   tab = open_tab("/")
