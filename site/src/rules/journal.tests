@@ -1,6 +1,7 @@
 import ./helpers { file, span }
-import ./legs { Assignment, Miles, Question, Use }
+import ./legs { Assignment, Leg, Miles, Question, Use }
 import ./records
+import ./spans { Span, write_minute }
 import ./steps { Dispute }
 import ./tally
 import ./worlds { Visits, Worker, World, file_of, shuffled }
@@ -136,6 +137,57 @@ test "a gap that isn't asked about stands in a newer file just as it did" (
     id = gap.movement.id()
     if entries.any(it => it.gap == id) and not lost.any(it => it.gap == id) {
       expect reloaded.company.ledger.legs.has(gap)
+    }
+  }
+}
+
+// What the clerk does about one leg, and what a newer file then has in its place. A jump is given
+// times that start `late`.
+data Outcome { who: Worker, late: Lateness, is_confirmed: Bool, revision: Revision }
+type Lateness = Int where 0 <= it <= 3
+type Revision = unchanged | left_out | unsigned_move | signed_move(Worker)
+
+fn revised_row(leg: Leg, revision: Revision) -> Text? {
+  driver: Text = match revision {
+    :left_out => return none
+    :unchanged if leg.timing != :tracked => return none
+    :unchanged => leg.assignment()?.person else ""
+    :unsigned_move => ""
+    :signed_move(who) => who.name
+  }
+
+  if leg.span.minutes() == 0 { return none }
+  it = leg.movement
+  times = "{write_minute(it.span.from)},{write_minute(it.span.to)}"
+  route = "{it.origin.name},{it.destination.name}"
+  "move,{driver},{it.truck},{times},{route},{it.start_reading},{it.end_reading},,"
+}
+
+test "whatever a newer file changes, each correction in it is one that was made, for the same times" (
+  world: World,
+  outcomes: [Outcome; 16],
+) {
+  company = world.fleet([])
+  var tried = List<Entry>(), rows = world.rows().filter(row => not row.starts_with("move,"))
+  for index, leg in company.ledger.legs {
+    outcome = outcomes[index]
+    times = Span { from: min(leg.span.from + outcome.late, leg.span.to), to: leg.span.to }
+    made = Assignment { person: outcome.who.name, use: :driving }
+    if leg.timing == :unknown { tried.push(entry(company, index, :enter_times(times))) }
+    tried.push(entry(company, index, :propose(made)))
+    if outcome.is_confirmed { tried.push(entry(company, index, :confirm(made))) }
+    if revised_row(leg, outcome.revision) is some(row) { rows.push(row) }
+  }
+
+  // A file with no moves, or with someone in two trucks, is refused.
+  newer = records.read(file_of(rows)) catch _ { return }
+  older = replay(company, tried)
+  :kept(kept) = carry_over(newer, older.accepted, older.accepted) else panic("she agreed to all")
+  for gap in replay(newer, kept).company.ledger.legs {
+    if gap.is_gap() and not gap.is_unexplained() {
+      expect older.company.ledger.legs.any(
+        it => it.movement == gap.movement and it.span == gap.span and it.status == gap.status
+      )
     }
   }
 }
