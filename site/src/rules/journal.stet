@@ -3,6 +3,7 @@
 import json { Json }
 import ./fleet { Fleet }
 import ./ledger { Ledger }
+import ./legs { Leg }
 import ./steps { Step }
 
 // `gap` is the id of the movement that the step was taken on.
@@ -23,8 +24,10 @@ pub fn replay(take company: Fleet, entries: [Entry]) -> Replay {
 
   positions = positions_by_id(company.ledger)
   var accepted = List<Entry>(), dropped = List<Entry>()
-  for entry in entries {
-    if positions.get(entry.gap) is some(index) and try_step(edit company, index, entry.step) {
+  for at, entry in entries {
+    if positions.get(entry.gap) is some(index)
+        and fits_times(entry, entries[..at], company.ledger.legs[index])
+        and try_step(edit company, index, entry.step) {
       accepted.push(entry)
     } else {
       dropped.push(entry)
@@ -32,6 +35,14 @@ pub fn replay(take company: Fleet, entries: [Entry]) -> Replay {
   }
 
   Replay { company, accepted, dropped }
+}
+
+// A correction is for the times that were last entered. A move that fills a jump in a newer file
+// has the jump's id, but times of its own.
+fn fits_times(entry: Entry, earlier: [Entry], gap: Leg) -> Bool {
+  if entry.step is not :propose(_) | :confirm(_) { return true }
+  timed = earlier.last_where(it => it.step is :enter_times(_) and it.gap == entry.gap)
+  timed is none or timed?.step == :enter_times(gap.span)
 }
 
 // Returns false if the step names a stranger, or the ledger refuses it.

@@ -1,5 +1,5 @@
 import ./helpers { file, span }
-import ./legs { Assignment, Leg, Miles, Question, Use }
+import ./legs { Assignment, Miles, Question, Use }
 import ./records
 import ./spans { Span, write_minute }
 import ./steps { Dispute }
@@ -41,6 +41,15 @@ test "a decision is dropped if the newer file contradicts it" {
     newer = replay(records.read(text), entries)
     expect newer.accepted.is_empty() and gaps_losing_entries(records.read(text), entries) == 1
   }
+}
+
+test "a correction for a jump's whole interval still fits the move that fills it" {
+  around: List<Text> = [first_gap, "move,,A,1970-01-01 04:00,1970-01-01 05:00,Yard,Yard,110,111,,"]
+  company = records.read(file(around))
+  steps: List<Step> = [:enter_times(span(120, 240)), :propose(ann), :confirm(ann)]
+  filling = "move,,A,1970-01-01 02:00,1970-01-01 04:00,Yard,Yard,102,110,,"
+  newer = replay(records.read(file(around + [filling])), steps.map(it => entry(company, 1, it)))
+  expect newer.company.ledger.legs[1].status == :confirmed(ann)
 }
 
 test "an answer counts as something to lose, though its gap is still unexplained" {
