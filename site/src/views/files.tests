@@ -116,6 +116,20 @@ test "decisions outlast saved records that can't be read" {
   expect standings(tab) == ["Proposed: Ann"]
 }
 
+test "a saved step that the rules now refuse is shown, and outlasts the next step" {
+  tab = open_gap(1)
+  tab.click("Propose Dana Okafor")
+  saved = tab.stored(:local, "who-drove-these-miles") else panic("nothing was saved")
+  tab.store(:local, "who-drove-these-miles", saved.replace("Dana Okafor", "Dana Obi"))
+  tab.click("Marcus Tate")
+  tab.click("Propose Marcus Tate")
+  tab.reload()
+  expect tab.texts(css(".story li span")) == [
+    "No longer fits the records: Proposed as Dana Obi's driving.",
+    "Proposed as Marcus Tate's driving.",
+  ]
+}
+
 test "a file of 2 MB is opened, and one of a byte more isn't" {
   set_time_limit(120s)
   text = rows.file([unsigned]).replace("mechanic,Bo", "mechanic,Bo_")

@@ -1,5 +1,6 @@
-import test_tabs { BrowserTab, css }
-import ./helpers { candidates, open_gap, progress, standings, status }
+import test_tabs { BrowserTab, css, open_tab }
+import ../rules/helpers as rows
+import ./helpers { candidates, open_file, open_gap, progress, standings, status }
 
 with test_tabs
 
@@ -54,6 +55,19 @@ test "a question is refused if another tab has assigned the gap meanwhile" {
   first.click("Save the question")
   expect problem(first) == ["This gap has changed since, so that no longer applies."]
   expect standings(second)[0] == "Proposed: Dana Okafor"
+}
+
+test "a question is refused if another tab has opened a file without that person" {
+  text = rows.file(["move,,A,2027-01-05 10:00,2027-01-05 10:30,Yard,Yard,100,104,,"])
+  tab = open_tab("/")
+  open_file(tab, "monday.csv", text)
+  tab.visit("/?gap=1")
+  tab.click("Ask for an explanation")
+  tab.type("Question", "Did you move it?")
+  open_file(open_tab("/"), "tuesday.csv", text.replace("Ann", "Cy"))
+  tab.click("Save the question")
+  expect problem(tab) == ["Ann is no longer in the records."]
+  expect tab.value("Question") == "Did you move it?"
 }
 
 fn save_times(tab: BrowserTab, from: Str, to: Str) {
