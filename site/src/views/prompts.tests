@@ -95,3 +95,40 @@ test "a jump needs believable times before it can be assigned" {
   tab.click("Propose Priya Nair")
   expect progress(tab) == "122.0 miles unexplained, in 7 gaps"
 }
+
+type Form = question | answer | times
+
+// What another tab's file changes, while a form is open on a jump.
+table Revision | old_text: Str              | new_text: Str {
+  other_person | "Bo"                       | "Cy"
+  this_person  | "Ann"                      | "Cy"
+  the_yard     | "yard,Yard"                | "place,Yard"
+  filled_in    | "place,Port,,,,,,,,42,-77" | "move,,A,2027-01-05 06:00,2027-01-05 18:00,Yard,Yard,50,70,,"
+}
+
+test "whatever file another tab has opened, a form either adds to the story or says why not" {
+  set_time_limit(120s)
+  (form, revision) = (Form.all[each(0..3)], Revision.all[each(0..4)])
+  text = rows.file([
+    "move,Ann,A,2027-01-05 05:00,2027-01-05 06:00,Yard,Yard,0,50,,",
+    "move,Ann,A,2027-01-05 18:00,2027-01-05 19:00,Yard,Yard,70,100,,",
+  ])
+
+  (tab, other) = (open_gap(1), open_tab("/"))
+  open_file(other, "monday.csv", text)
+  tab.click(if form == :times { "Enter the times" } else { "Ask for an explanation" })
+  if form == :answer {
+    tab.click("Save the question")
+    tab.click("Record the answer")
+    tab.type("What they said", "It was me.")
+  }
+
+  open_file(other, "tuesday.csv", text.replace(revision.old_text, revision.new_text))
+  if other.is_visible("Drop and open") { other.click("Drop and open") }
+  told = tab.count(css(".story li"))
+  tab.click("Save the {form.name}")
+  is_refused = not problem(tab).is_empty()
+  tab.reload()
+  expect tab.count(css(".story li")) == if is_refused { told } else { told + 1 }
+  if revision is :other_person | :the_yard { expect not is_refused }
+}
