@@ -54,17 +54,12 @@ pub fn effect_of(gap: Leg, assignment: Assignment) -> Effect {
   effects.effect(sheet, gap.span, assignment.use, @company_limits)
 }
 
-pub data GapGone {}
-
-// Saves a step if the ledger accepts it, and otherwise fails with the reason.
+// Saves a step if the journal accepts it, and otherwise fails with the reason.
 pub fn take_step(gap: Leg, step: Step) {
   @store.read_again()
-  id = gap.movement.id()
-  var trial = copy @company.ledger
-  trial.apply(trial.legs.find_where(leg => leg.movement.id() == id) else fail GapGone {}, step)
-
-  entry = Entry { gap: id, step, at: Clock.now() }
-  save(Saved { ..@store.value, entries: @entries + [entry] })
+  entry = Entry { gap: gap.movement.id(), step, at: Clock.now() }
+  journal.check_next(@company, @store.value.entries, entry)
+  save(Saved { ..@store.value, entries: @store.value.entries + [entry] })
 }
 
 pub fn set_limit(setting: Setting, minutes: Limit) {
@@ -100,6 +95,12 @@ fn save(saved: Saved) {
 pub fn entries_for(gap: Leg) -> List<Entry> {
   id = gap.movement.id()
   @entries.filter(entry => entry.gap == id)
+}
+
+// Saved entries that the rules refuse, as they may if an older version of the page made them.
+pub fn misfits_for(gap: Leg) -> List<Entry> {
+  id = gap.movement.id()
+  @replayed.dropped.filter(entry => entry.gap == id)
 }
 
 pub type Edit = step(Step) | limits | records

@@ -25,16 +25,34 @@ pub fn replay(take company: Fleet, entries: [Entry]) -> Replay {
   positions = positions_by_id(company.ledger)
   var accepted = List<Entry>(), dropped = List<Entry>()
   for at, entry in entries {
-    if positions.get(entry.gap) is some(index)
-        and fits_times(entry, entries[..at], company.ledger.legs[index])
-        and try_step(edit company, index, entry.step) {
-      accepted.push(entry)
-    } else {
+    follow(edit company, positions, entries[..at], entry) catch _ {
       dropped.push(entry)
+      continue
     }
+
+    accepted.push(entry)
   }
 
   Replay { company, accepted, dropped }
+}
+
+// Fails with the reason, if a replay would drop this entry after the earlier ones. `company` is
+// what those left.
+pub fn check_next(take company: Fleet, earlier: [Entry], entry: Entry) {
+  positions = positions_by_id(company.ledger)
+  follow(edit company, positions, earlier, entry)
+}
+
+pub type Misfit = gap_gone | stranger(Text) | other_times
+
+fn follow(edit company: Fleet, positions: Map<Text, Size>, earlier: [Entry], entry: Entry) {
+  index = positions.get(entry.gap) else fail Misfit.gap_gone
+  if named_in(entry.step) is some(name) and not company.people.any(it => it.name == name) {
+    fail Misfit.stranger(name)
+  }
+
+  if not fits_times(entry, earlier, company.ledger.legs[index]) { fail Misfit.other_times }
+  company.ledger.apply(index, entry.step)
 }
 
 // A correction is for the times that were last entered. A move that fills a jump in a newer file
@@ -43,13 +61,6 @@ fn fits_times(entry: Entry, earlier: [Entry], gap: Leg) -> Bool {
   if entry.step is not :propose(_) | :confirm(_) { return true }
   timed = earlier.last_where(it => it.step is :enter_times(_) and it.gap == entry.gap)
   timed is none or timed?.step == :enter_times(gap.span)
-}
-
-// Returns false if the step names a stranger, or the ledger refuses it.
-fn try_step(edit company: Fleet, index: Size, step: Step) -> Bool {
-  if named_in(step) is some(name) and not company.people.any(it => it.name == name) { return false }
-  company.ledger.apply(index, step) catch _ { return false }
-  true
 }
 
 fn positions_by_id(book: Ledger) -> Map<Text, Size> {

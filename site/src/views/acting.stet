@@ -1,6 +1,7 @@
 // Taking a step from the page, and saying why if it's refused.
 import widgets/toasts
-import ../desk { GapGone }
+import ../desk
+import ../rules/journal { Misfit }
 import ../rules/ledger { Refusal }
 import ../rules/legs { Leg }
 import ../rules/steps { Objection, Step }
@@ -12,7 +13,9 @@ pub fn attempt(gap: Leg, step: Step) -> Text? {
     return match reason {
       Objection(objection) => explain(objection, gap)
       Refusal(_) => "They're in another truck at that time."
-      GapGone(_) => "This gap is no longer in the records."
+      Misfit(:stranger(name)) => "{name} is no longer in the records."
+      Misfit(:gap_gone) => "This gap is no longer in the records."
+      Misfit(:other_times) => "This gap no longer has the times that were entered."
     }
   }
 

@@ -1,6 +1,6 @@
 import test_tabs { BrowserTab, css, open_tab }
 import ../rules/helpers as rows
-import ./helpers { candidates, open_file, open_gap, progress, standings, status }
+import ./helpers { candidates, go_to, open_file, open_gap, progress, standings, status }
 
 with test_tabs
 
@@ -106,6 +106,10 @@ table Revision | old_text: Str              | new_text: Str {
   filled_in    | "place,Port,,,,,,,,42,-77" | "move,,A,2027-01-05 06:00,2027-01-05 18:00,Yard,Yard,50,70,,"
 }
 
+fn steps_that_count(tab: BrowserTab) -> Int {
+  tab.texts(css(".story li")).count(line => not line.starts_with("No longer fits"))
+}
+
 test "whatever file another tab has opened, a form either adds to the story or says why not" {
   set_time_limit(120s)
   (form, revision) = (Form.all[each(0..3)], Revision.all[each(0..4)])
@@ -114,8 +118,9 @@ test "whatever file another tab has opened, a form either adds to the story or s
     "move,Ann,A,2027-01-05 18:00,2027-01-05 19:00,Yard,Yard,70,100,,",
   ])
 
-  (tab, other) = (open_gap(1), open_tab("/"))
-  open_file(other, "monday.csv", text)
+  tab = open_tab("/")
+  open_file(tab, "monday.csv", text)
+  go_to(tab, "queue")
   tab.click(if form == :times { "Enter the times" } else { "Ask for an explanation" })
   if form == :answer {
     tab.click("Save the question")
@@ -123,12 +128,13 @@ test "whatever file another tab has opened, a form either adds to the story or s
     tab.type("What they said", "It was me.")
   }
 
+  other = open_tab("/?screen=records")
   open_file(other, "tuesday.csv", text.replace(revision.old_text, revision.new_text))
   if other.is_visible("Drop and open") { other.click("Drop and open") }
-  told = tab.count(css(".story li"))
+  told = steps_that_count(tab)
   tab.click("Save the {form.name}")
   is_refused = not problem(tab).is_empty()
   tab.reload()
-  expect tab.count(css(".story li")) == if is_refused { told } else { told + 1 }
+  expect steps_that_count(tab) == if is_refused { told } else { told + 1 }
   if revision is :other_person | :the_yard { expect not is_refused }
 }
