@@ -98,6 +98,18 @@ test "a jump that's too fast for any times can still have the whole interval" {
   ledger.apply(1, :propose(Assignment { person: "Bo", use: :driving }))
 }
 
+test "nobody can have two trucks' jumps in the same minute" {
+  var ledger = Ledger()
+  for truck in ["A", "B"] {
+    ledger.record(trip(truck, span(0, 60), 100, 150), none)
+    ledger.record(trip(truck, span(60, 90), 150.2, 160), none)
+  }
+
+  for index in [1, 4] { ledger.apply(index, :enter_times(span(60, 60))) }
+  ledger.apply(1, :propose(ann_driving))
+  expect ledger.apply(4, :propose(ann_driving)) fails Refusal.in_another_truck("Ann", "A")
+}
+
 test "a short move isn't a yard move unless it starts and ends in the same yard" {
   var ledger = Ledger()
   ledger.record(trip("A", span(0, 5), 0, 1, yard, farm), none)

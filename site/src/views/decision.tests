@@ -1,5 +1,6 @@
 import test_tabs { css, open_tab }
-import ./helpers { candidates, open_gap, progress, standings, status }
+import ../rules/helpers as rows
+import ./helpers { candidates, open_file, open_gap, progress, standings, status }
 
 with test_tabs
 
@@ -41,6 +42,28 @@ test "someone proposed for one truck can't be proposed for another at the same t
   expect tab.is_visible("Ruled out. Proposed for truck 236, 09:20–10:01.")
   expect tab.is_disabled("Propose Ray Dombrowski")
   expect status(tab) == "Nobody can be in two trucks at once."
+}
+
+test "someone who drove one truck right through a minute can't have another's jump in it" {
+  // Both trackers start a new record on the hour, and truck B's odometer jumps just then.
+  tab = open_tab("/")
+  open_file(tab, "hourly.csv", rows.file([
+    "move,Ann,A,2027-01-05 09:00,2027-01-05 10:00,Yard,Yard,0,50,,",
+    "move,Ann,A,2027-01-05 10:00,2027-01-05 11:00,Yard,Yard,50,100,,",
+    "move,Bo,B,2027-01-05 09:00,2027-01-05 10:00,Yard,Yard,0,50,,",
+    "move,Bo,B,2027-01-05 10:00,2027-01-05 11:00,Yard,Yard,54,100,,",
+  ]))
+
+  tab.visit("/?gap=1")
+  expect candidates(tab) == ["Bo"]
+  tab.click("Enter the times")
+  tab.click("Save the times")
+  tab.click("Show 1 ruled out")
+  tab.click("Ann")
+  expect tab.is_disabled("Propose Ann") and status(tab) == "Nobody can be in two trucks at once."
+  tab.click("Bo")
+  tab.click("Propose Bo")
+  expect standings(tab) == ["Proposed: Bo"]
 }
 
 test "two tabs can't put one person in two trucks, or undo each other's work" {
