@@ -70,8 +70,17 @@ pub type Ledger {
 spec fn is_clash(a: Leg, b: Leg) -> Bool {
   first = a.assignment() else return false
   second = b.assignment() else return false
-  first.person == second.person and a.span.from < b.span.to and b.span.from < a.span.to
+  first.person == second.person and is_at_once(a, b.movement.truck, b.span)
 }
+
+// Whether a leg's driver would be in two trucks, if they also had this one for `span`. Even a jump
+// that takes no time keeps them from every other truck in its minute.
+pub spec fn is_at_once(leg: Leg, truck: Str, span: Span) -> Bool {
+  if leg.movement.truck == truck { return leg.span.from < span.to and span.from < leg.span.to }
+  max(leg.span.from, span.from) <= min(last_minute(leg.span), last_minute(span))
+}
+
+spec fn last_minute(span: Span) -> Int { max(span.from, span.to - 1) }
 
 // A jump can take no time at all, but two legs in a row never do.
 pub spec fn comes_before(first: Movement, second: Movement) -> Bool {
