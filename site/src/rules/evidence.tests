@@ -237,7 +237,7 @@ fn fleet_after(outings: [Outing]) -> Fleet {
     end = if outing.has_miles { start + 2 } else { start }
     when = span(from, from + 30)
     var driver: Text? = none
-    if outing.driver is some(who) and book.leg_during(who.name, when) is none { driver = who.name }
+    if outing.driver is some(who) and book.clash(who.name, truck, when) is none { driver = who.name }
 
     first_new = book.legs.size
     book.record(trip(truck, when, start, end), driver)
@@ -258,7 +258,7 @@ fn settle(edit book: Ledger, index: Size, fate: Fate) {
     :asked(who) => book.apply(index, :ask(Question { person: who.name, text: "Who?" }))
     :proposed(who, use) | :confirmed(who, use) => {
       when = book.legs[index].span
-      if book.leg_during(who.name, when) is not none { return }
+      if book.clash(who.name, book.legs[index].movement.truck, when) is not none { return }
       if book.legs[index].timing == :unknown { book.apply(index, :enter_times(when)) }
       assignment = Assignment { person: who.name, use }
       book.apply(index, :propose(assignment))

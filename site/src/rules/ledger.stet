@@ -118,9 +118,9 @@ pub spec fn Ledger.tracked(self) -> [(Movement, Text?)] {
   })
 }
 
-// The leg that has this person at the wheel during some of `span`, if there is one.
-pub fn Ledger.leg_during(self, person: Str, span: Span) -> Leg? {
-  @legs.first_where(leg => leg.span.overlaps(span) and leg.is_driven_by(person))
+// The leg that stops this person having that truck for `span`, if there is one.
+pub fn Ledger.clash(self, person: Str, truck: Str, span: Span) -> Leg? {
+  @legs.first_where(leg => leg.clashes_with(truck, span) and leg.is_driven_by(person))
 }
 
 // Adds a truck's next movement. If the odometer has gone up since the last one, the miles in
@@ -147,12 +147,14 @@ pub fn Ledger.record(edit self, movement: Movement, driver: Text?) {
 
   // Only a contradiction is refused.
   spec is_busy = driver is some(person)
-    and (old @legs).any(leg => leg.is_driven_by(person) and leg.span.overlaps(movement.span))
+    and (old @legs).any(
+      leg => leg.is_driven_by(person) and is_at_once(leg, movement.truck, movement.span)
+    )
   spec goes_back = (old @odometers).get(movement.truck) is some(odometer)
     and (movement.span.from < odometer.read_at or movement.start_reading < odometer.last)
   claim fails == (is_busy or goes_back)
 
-  if driver is some(person) and @leg_during(person, movement.span) is some(other) {
+  if driver is some(person) and @clash(person, movement.truck, movement.span) is some(other) {
     fail Refusal.in_another_truck(person, other.movement.truck)
   }
 
@@ -227,12 +229,14 @@ pub fn Ledger.apply(edit self, index: Size, step: Step) {
         and gap.timing != :unknown
         and (assignment.use == :driving or fits_yard)
         and not (old @legs).any(
-          leg => leg.is_driven_by(assignment.person) and leg.span.overlaps(gap.span)
+          leg => leg.is_driven_by(assignment.person)
+            and is_at_once(leg, gap.movement.truck, gap.span)
         ))
   }
 
   changed = steps.after_step(@legs[index], step)
-  if step is :propose(assignment) and @leg_during(assignment.person, changed.span) is some(other) {
+  if step is :propose(assignment)
+      and @clash(assignment.person, changed.movement.truck, changed.span) is some(other) {
     fail Refusal.in_another_truck(assignment.person, other.movement.truck)
   }
 

@@ -74,6 +74,12 @@ pub fn Leg.is_driven_by(self, person: Str) -> Bool {
   }
 }
 
+// Whether its driver is too busy to have that truck for `span`. A jump can take no time, and so
+// overlap nothing, but it still can't share its minute with another truck's leg.
+pub fn Leg.clashes_with(self, truck: Str, span: Span) -> Bool {
+  @span.overlaps(span) or (@span.from == span.from and @movement.truck != truck)
+}
+
 // A gap is a leg that nobody was signed in for, whatever has been decided about it since.
 pub fn Leg.is_gap(self) -> Bool { @status is not :signed_in(_) }
 

@@ -56,12 +56,14 @@ pub fn could_drive(company: Fleet, name: Str, gap: Leg) -> Bool {
       and stay.place != destination
   )
   busy = legs.map(leg => leg.span) + elsewhere.map(stay => stay.span)
+  other_trucks = legs.filter(leg => leg.movement.truck != gap.movement.truck)
 
   for from in gap.span.from..=gap.span.to {
     for to in from..=gap.span.to {
       is_whole = from == gap.span.from and to == gap.span.to
       if not (is_whole or (gap.timing == :unknown and is_enterable(gap, from, to))) { continue }
       if busy.any(span => span.from < to and from < span.to) { continue }
+      if other_trucks.any(leg => leg.span.from == from) { continue }
 
       (last, next) = (latest(all, from), soonest(all, to))
       arrives = last.is_empty() or last.any(it => travel(it.place, origin) <= from - it.at)

@@ -1,5 +1,6 @@
 // Where the records put a person, and whether that lets them have driven a gap.
 import ./fleet { Diary }
+import ./ledger { is_at_once }
 import ./legs { Leg, Movement }
 import ./places { Place }
 import ./spans { Minute, Span }
@@ -86,7 +87,7 @@ pub fn alibi(diary: Diary, gap: Leg) -> Alibi? {
 
   // The clerk can overrule any alibi but this one.
   claim (result is some(:at_the_wheel(_)))
-    == (gap.timing != :unknown and diary.legs.any(leg => leg.span.overlaps(gap.span)))
+    == (gap.timing != :unknown and diary.legs.any(leg => is_at_once(leg, gap.movement.truck, gap.span)))
 
   if gap.timing != :unknown { return alibi_during(diary, gap.movement, gap.span) }
   starts = earliest_starts(diary, gap.movement)
@@ -105,7 +106,7 @@ pub fn alibi(diary: Diary, gap: Leg) -> Alibi? {
 
 fn alibi_during(diary: Diary, movement: Movement, span: Span) -> Alibi? {
   claim (result is none) == is_free(diary, movement, span)
-  claim (result is some(:at_the_wheel(_))) == diary.legs.any(leg => leg.span.overlaps(span))
+  claim (result is some(:at_the_wheel(_))) == diary.legs.any(leg => is_at_once(leg, movement.truck, span))
   claim if result is some(found) {
     if found is :too_far(fix) {
       is_too_far(fix, fixes_of(diary), movement, span)
@@ -114,7 +115,7 @@ fn alibi_during(diary: Diary, movement: Movement, span: Span) -> Alibi? {
     }
   }
 
-  if diary.legs.first_where(leg => leg.span.overlaps(span)) is some(leg) {
+  if diary.legs.first_where(leg => leg.clashes_with(movement.truck, span)) is some(leg) {
     return :at_the_wheel(leg)
   }
 
@@ -148,12 +149,14 @@ fn is_on_the_way(fix: Fix, movement: Movement, span: Span) -> Bool {
 }
 
 // When a jump's times are unknown, setting off early never hurts. So it's enough to try the minute
-// that the truck was left, and the first that someone could get to it from each of their fixes.
+// that the truck was left, the first that someone could get to it from each of their fixes, and
+// the one after each leg of theirs that takes no time.
 fn earliest_starts(diary: Diary, movement: Movement) -> List<Int> {
-  claim are_earliest_starts(result, fixes_of(diary), movement)
+  claim are_earliest_starts(result, diary, movement)
 
   arrivals = fixes(diary).map(fix => fix.at + fix.place.minutes_to(movement.origin))
-  (arrivals + [movement.span.from]).filter(from => movement.span.from <= from <= movement.span.to)
+  releases = diary.legs.filter(leg => leg.span.minutes() == 0).map(leg => leg.span.to + 1)
+  (arrivals + releases + [movement.span.from]).filter(from => movement.span.from <= from <= movement.span.to)
 }
 
 // This tries the quickest drive first. If a fix is too far from its end, they may have been there
@@ -212,7 +215,7 @@ pub spec fn is_free(diary: Diary, movement: Movement, span: Span) -> Bool {
 
 // In another truck, or on duty at a third place.
 spec fn is_busy(diary: Diary, movement: Movement, span: Span) -> Bool {
-  diary.legs.any(leg => leg.span.from < span.to and span.from < leg.span.to)
+  diary.legs.any(leg => is_at_once(leg, movement.truck, span))
     or diary.stays.any(stay => {
       stay.kind == :duty
         and stay.span.from < span.to

@@ -1,4 +1,5 @@
 import ./helpers { file }
+import ./legs { Assignment }
 import ./pencil
 import ./records
 import ./worlds { Decisions, World }
@@ -25,6 +26,21 @@ fn alibi_if_seen_at_the_farm(clock: Str) -> Alibi? {
   ]))
 
   alibi(company.diaries()[0], company.ledger.legs[1])
+}
+
+test "someone who has another truck's jump of no minutes is free from the minute after" {
+  var company = records.read(file([
+    "move,,A,1970-01-01 00:30,1970-01-01 01:00,Yard,Yard,90,100,,",
+    "move,,A,1970-01-01 01:{each(30, 31)},1970-01-01 02:00,Yard,Yard,140,141,,",
+    "move,,B,1970-01-01 00:40,1970-01-01 01:00,Yard,Yard,0,1,,",
+    "move,,B,1970-01-01 01:00,1970-01-01 01:10,Yard,Yard,2,3,,",
+  ]))
+
+  // Truck A's 40 miles take half an hour.
+  (instant, jump) = (company.ledger.legs[2], company.ledger.legs[4])
+  company.ledger.apply(2, :enter_times(instant.span))
+  company.ledger.apply(2, :propose(Assignment { person: "Ann", use: :driving }))
+  expect (alibi(company.diaries()[0], jump) is none) == (jump.span.minutes() == 31)
 }
 
 test "someone who was seen halfway through a jump isn't ruled out for driving under 80 mph" {
