@@ -104,6 +104,22 @@ test "a proposal too far away rules someone out, and a gap is no evidence for it
   expect ranking(company) == ["Ann 0"]
 }
 
+test "overruling an alibi doesn't make a candidate for the next gap, until it's confirmed" {
+  var company = records.read(file([
+    drive("Ann", "A", "06:00", "07:00", "Yard,Yard", "80,90"),
+    seen("Ann", "09:35", "Port"),
+    drive("", "A", "09:40", "09:50", "Yard,Yard", "90,100"),
+    gap_row,
+  ]))
+
+  expect ranking(company) == ["Bo 0"]
+  ann = Assignment { person: "Ann", use: :driving }
+  company.ledger.apply(1, :propose(ann))
+  expect ranking(company) == ["Bo 0"]
+  company.ledger.apply(1, :confirm(ann))
+  expect ranking(company) == ["Ann 40", "Bo 0"]
+}
+
 test "a jump's candidates are those who were free for long enough at some point" {
   // The jump is 40 miles, which takes at least half an hour, between 10:00 and 14:00.
   around = [
@@ -237,7 +253,9 @@ fn fleet_after(outings: [Outing]) -> Fleet {
     end = if outing.has_miles { start + 2 } else { start }
     when = span(from, from + 30)
     var driver: Text? = none
-    if outing.driver is some(who) and book.clash(who.name, truck, when) is none { driver = who.name }
+    if outing.driver is some(who) and book.clash(who.name, truck, when) is none {
+      driver = who.name
+    }
 
     first_new = book.legs.size
     book.record(trip(truck, when, start, end), driver)
