@@ -315,7 +315,7 @@ spec fn is_judged(suspect: Suspect, diary: Diary, gap: Leg) -> Bool {
   suspect.person == diary.person
     and suspect.points() == for_place + for_truck
     and if gap.timing != :unknown or gap.movement.miles() > 0 {
-      (suspect.alibi is none) == could_drive(diary, gap)
+      (suspect.alibi is none) == (could_drive(on_record, gap) and could_drive(diary, gap))
     }
 }
 

@@ -2,6 +2,7 @@ import ./helpers { file, span, three_stops, trip }
 import ./ledger { Ledger, Refusal }
 import ./legs { Assignment, Question, Use }
 import ./records
+import ./worlds { Decisions, World }
 
 const today = "1970-01-02"
 
@@ -335,4 +336,17 @@ test "reopening a gap changes none of its own clues, and taking back a proposal 
 fn clues_by_name(company: Fleet, gap: Leg) -> List<List<Clue>> {
   found = lineup_in(company, gap)
   (found.candidates + found.ruled_out).sorted_by(it => it.person.name[..]).map(it => it.clues)
+}
+
+test "proposals can only take candidates out of a ranking" (world: World, decisions: Decisions) {
+  company = world.fleet(decisions)
+  var on_record = copy company
+  for index, leg in company.ledger.legs {
+    if leg.status is :proposed(_) { on_record.ledger.apply(index, :reopen) }
+  }
+
+  for gap in company.ledger.legs.filter(leg => leg.is_gap()) {
+    due = scores(on_record, gap)
+    expect scores(company, gap) == due.filter(it => scores(company, gap).has(it))
+  }
 }
