@@ -87,7 +87,8 @@ pub fn alibi(diary: Diary, gap: Leg) -> Alibi? {
 
   // The clerk can overrule any alibi but this one.
   claim (result is some(:at_the_wheel(_)))
-    == (gap.timing != :unknown and diary.legs.any(leg => is_at_once(leg, gap.movement.truck, gap.span)))
+    == (gap.timing != :unknown
+      and diary.legs.any(leg => is_at_once(leg, gap.movement.truck, gap.span)))
 
   if gap.timing != :unknown { return alibi_during(diary, gap.movement, gap.span) }
   starts = earliest_starts(diary, gap.movement)
@@ -106,7 +107,8 @@ pub fn alibi(diary: Diary, gap: Leg) -> Alibi? {
 
 fn alibi_during(diary: Diary, movement: Movement, span: Span) -> Alibi? {
   claim (result is none) == is_free(diary, movement, span)
-  claim (result is some(:at_the_wheel(_))) == diary.legs.any(leg => is_at_once(leg, movement.truck, span))
+  claim (result is some(:at_the_wheel(_)))
+    == diary.legs.any(leg => is_at_once(leg, movement.truck, span))
   claim if result is some(found) {
     if found is :too_far(fix) {
       is_too_far(fix, fixes_of(diary), movement, span)
@@ -156,7 +158,9 @@ fn earliest_starts(diary: Diary, movement: Movement) -> List<Int> {
 
   arrivals = fixes(diary).map(fix => fix.at + fix.place.minutes_to(movement.origin))
   releases = diary.legs.filter(leg => leg.span.minutes() == 0).map(leg => leg.span.to + 1)
-  (arrivals + releases + [movement.span.from]).filter(from => movement.span.from <= from <= movement.span.to)
+  (arrivals + releases + [movement.span.from]).filter(
+    from => movement.span.from <= from <= movement.span.to
+  )
 }
 
 // This tries the quickest drive first. If a fix is too far from its end, they may have been there
@@ -215,14 +219,13 @@ pub spec fn is_free(diary: Diary, movement: Movement, span: Span) -> Bool {
 
 // In another truck, or on duty at a third place.
 spec fn is_busy(diary: Diary, movement: Movement, span: Span) -> Bool {
-  diary.legs.any(leg => is_at_once(leg, movement.truck, span))
-    or diary.stays.any(stay => {
-      stay.kind == :duty
-        and stay.span.from < span.to
-        and span.from < stay.span.to
-        and stay.place.name != movement.origin.name
-        and stay.place.name != movement.destination.name
-    })
+  diary.legs.any(leg => is_at_once(leg, movement.truck, span)) or diary.stays.any(stay => {
+    stay.kind == :duty
+      and stay.span.from < span.to
+      and span.from < stay.span.to
+      and stay.place.name != movement.origin.name
+      and stay.place.name != movement.destination.name
+  })
 }
 
 // There's time to get to the truck from the last record before it moves, if there's one.
