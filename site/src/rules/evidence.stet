@@ -176,8 +176,8 @@ fn rank(everyone: [Suspect]) -> Lineup {
   }
 }
 
-// A proposal is only the clerk's guess. It can rule someone out of another gap, but it's no clue
-// until they have confirmed it.
+// A proposal is only the clerk's guess. It can rule someone out of another gap, but it's no clue,
+// and brings them no nearer, until they have confirmed it.
 fn examine(diary: Diary, gap: Leg, drivers: Drivers) -> Suspect {
   claim is_judged(result, diary, gap)
   claim result.clues.count(it => it == :drove_it_before)
@@ -197,7 +197,7 @@ fn examine(diary: Diary, gap: Leg, drivers: Drivers) -> Suspect {
     person: diary.person,
     trail: near,
     clues: placed + clues_of_truck(diary.person, drivers),
-    alibi: alibi(diary, gap),
+    alibi: alibi(diary, gap) else alibi(on_record, gap),
   }
 }
 
@@ -294,6 +294,10 @@ fn drivers_around(all_legs: [Leg], gap: Leg) -> Drivers {
 fn order_in_time(leg: Leg) -> (Int, Int) { (leg.movement.span.from, leg.movement.span.to) }
 
 fn clues_of_truck(person: Person, drivers: Drivers) -> List<Clue> {
+  claim result.sum(clue => clue.points())
+    == 10 * result.count(it => it == :drove_it_before)
+      + 10 * result.count(it => it == :drove_it_next)
+
   var clues = List<Clue>()
   if drivers.last == person.name { clues.push(:drove_it_before) }
   if drivers.next == person.name { clues.push(:drove_it_next) }
