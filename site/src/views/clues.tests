@@ -1,5 +1,6 @@
-import test_tabs { BrowserTab, css }
-import ./helpers { open_gap }
+import test_tabs { BrowserTab, css, open_tab }
+import ../rules/helpers as rows
+import ./helpers { candidates, open_file, open_gap }
 
 with test_tabs
 
@@ -17,6 +18,20 @@ test "the clues add up to the candidate's points" {
     "Went on duty at Carlisle Yard, 11h 38m after +10",
     "Went off duty at Carlisle Yard, 3h before",
   ]
+}
+
+test "being seen 69 miles from a truck that went only four is no evidence of driving it" {
+  tab = open_tab("/")
+  open_file(tab, "errand.csv", rows.file([
+    "move,,A,2027-01-05 10:00,2027-01-05 12:30,Yard,Yard,100,104,,",
+    "seen,Ann,,2027-01-05 11:15,,Farm,,,,,",
+    "seen,Bo,,2027-01-05 08:30,,Yard,,,,,",
+  ]))
+
+  tab.visit("/?gap=1")
+  expect candidates(tab) == ["Bo", "Ann"]
+  tab.click("Ann")
+  expect tab.texts(css(".clues li"))[0] == "Seen at Farm, at 11:15"
 }
 
 fn coordinate(tab: BrowserTab, line: Str, name: Str) -> F64 {
