@@ -1,6 +1,7 @@
 import ./helpers { file, span, three_stops, trip }
 import ./ledger { Ledger, Refusal }
 import ./legs { Assignment, Question, Use }
+import ./pencil
 import ./records
 import ./worlds { Decisions, World }
 
@@ -348,5 +349,19 @@ test "proposals can only take candidates out of a ranking" (world: World, decisi
   for gap in company.ledger.legs.filter(leg => leg.is_gap()) {
     due = scores(on_record, gap)
     expect scores(company, gap) == due.filter(it => scores(company, gap).has(it))
+  }
+}
+
+test "a sighting earns points just if the truck could have passed there" (
+  world: World,
+  decisions: Decisions,
+) {
+  company = world.fleet(decisions)
+  for gap in company.ledger.legs.filter(leg => leg.is_gap()) {
+    found = lineup_in(company, gap)
+    for suspect in found.candidates + found.ruled_out {
+      expect suspect.clues.any(clue => clue is :seen_on_the_way(_))
+        == pencil.was_seen_on_the_way(company, suspect.person.name, gap)
+    }
   }
 }

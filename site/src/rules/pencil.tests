@@ -7,10 +7,26 @@ import ./worlds { Site }
 
 data Mark { at: Int, place: Place }
 
-fn travel(from: Place, to: Place) -> Int {
+fn distance(from: Place, to: Place) -> F64 {
   (a, b) = (Site.from_name(from.name), Site.from_name(to.name))
-  miles = (a?.mile else panic("no such site")) - (b?.mile else panic("no such site"))
-  (miles.abs() / 65.0 * 60.0).ceil().to_int_clamped(0, 99)
+  ((a?.mile else panic("no such site")) - (b?.mile else panic("no such site"))).abs()
+}
+
+fn travel(from: Place, to: Place) -> Int {
+  (distance(from, to) / 65.0 * 60.0).ceil().to_int_clamped(0, 99)
+}
+
+// Whether they were seen during a move, somewhere that the truck had the miles to pass.
+pub fn was_seen_on_the_way(company: Fleet, name: Str, gap: Leg) -> Bool {
+  (origin, destination) = (gap.movement.origin, gap.movement.destination)
+  company.stays.any(stay => {
+    is_end = stay.place == origin or stay.place == destination
+    way = distance(origin, stay.place).floor() + distance(stay.place, destination).floor()
+    stay.person == name
+      and stay.kind == :sighting
+      and gap.span.from < stay.span.from < gap.span.to
+      and (is_end or (gap.timing != :unknown and way * 10.0 <= F64(gap.movement.miles().units)))
+  })
 }
 
 fn other_legs(company: Fleet, name: Str, gap: Leg) -> List<Leg> {
