@@ -193,10 +193,22 @@ fn examine(diary: Diary, gap: Leg, drivers: Drivers) -> Suspect {
     clues_of_place(on_record, near, gap)
   }
 
+  // Without these steps, the proof takes a long search.
+  spec for_place = placed.sum(clue => clue.points())
+  of_truck = clues_of_truck(diary.person, drivers)
+  spec for_truck = of_truck.sum(clue => clue.points())
+  spec before = of_truck.count(it => it == :drove_it_before)
+  spec next = of_truck.count(it => it == :drove_it_next)
+  prove placed.count(it => it == :drove_it_before) == 0
+  prove placed.count(it => it == :drove_it_next) == 0
+  clues = placed + of_truck
+  prove clues.sum(clue => clue.points()) == for_place + for_truck
+  prove clues.count(it => it == :drove_it_before) == before
+  prove clues.count(it => it == :drove_it_next) == next
   Suspect {
     person: diary.person,
     trail: near,
-    clues: placed + clues_of_truck(diary.person, drivers),
+    clues,
     alibi: alibi(diary, gap) else alibi(on_record, gap),
   }
 }
@@ -216,9 +228,8 @@ fn clues_of_place(diary: Diary, near: Trail, gap: Leg) -> List<Clue> {
 
   prove clues.sum(clue => clue.points()) == due_for_duty(diary, gap)
   proof sightings_are_fixes(diary, gap, near)
-  if near.during.first_where(fix => fix.event == :seen) is some(fix) {
-    clues.push(:seen_on_the_way(fix))
-  }
+  sighting = near.during.first_where(fix => fix.event == :seen and could_pass(gap, fix.place))
+  if sighting is some(fix) { clues.push(:seen_on_the_way(fix)) }
 
   prove clues.sum(clue => clue.points()) == due_for_duty(diary, gap) + due_for_sighting(diary, gap)
   proof nearest_fixes_are_due(diary, gap, near)
@@ -231,6 +242,13 @@ fn clues_of_place(diary: Diary, near: Trail, gap: Leg) -> List<Clue> {
   }
 
   clues
+}
+
+// Having the time to go by a place isn't enough. The odometer has to show the miles too.
+fn could_pass(gap: Leg, place: Place) -> Bool {
+  movement = gap.movement
+  way = movement.origin.whole_miles_to(place) + place.whole_miles_to(movement.destination)
+  is_an_end(place, movement) or way * 10 <= movement.miles().units
 }
 
 // The ends of a jump are only when the odometer was read, so being there just then is no clue.
@@ -336,7 +354,11 @@ spec fn due_for_duty(diary: Diary, gap: Leg) -> Int {
 }
 
 spec fn due_for_sighting(diary: Diary, gap: Leg) -> Int {
-  if diary.stays.any(stay => is_seen_during(stay, gap)) { 30 } else { 0 }
+  if diary.stays.any(stay => is_seen_during(stay, gap) and is_by_the_way(stay, gap)) {
+    30
+  } else {
+    0
+  }
 }
 
 spec fn due_before(diary: Diary, gap: Leg) -> Int {
@@ -389,4 +411,11 @@ spec fn is_duty_at_an_end(stay: Stay, gap: Leg) -> Bool {
 
 spec fn is_at_an_end(stay: Stay, gap: Leg) -> Bool {
   stay.place.name == gap.movement.origin.name or stay.place.name == gap.movement.destination.name
+}
+
+spec fn is_by_the_way(stay: Stay, gap: Leg) -> Bool {
+  there = gap.movement.origin.whole_miles_to(stay.place)
+  onward = stay.place.whole_miles_to(gap.movement.destination)
+  tenths = gap.movement.end_reading.units - gap.movement.start_reading.units
+  is_at_an_end(stay, gap) or 10 * (there + onward) <= tenths
 }

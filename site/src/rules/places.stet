@@ -17,6 +17,11 @@ pub fn Place.miles_to(self, other: Place) -> F64 {
   2.0 * earth_radius_miles * half_chord.asin()
 }
 
+// This is rounded down, since a place is larger than the point that stands for it.
+pub fn Place.whole_miles_to(self, other: Place) -> Int {
+  @miles_to(other).floor().to_int_clamped(0, 100_000)
+}
+
 // The least time that it takes to get from one place to another.
 pub fn Place.minutes_to(self, other: Place) -> Int {
   claim result >= 0 and if @name == other.name { result == 0 }

@@ -15,7 +15,7 @@ pub view CluesCard(gap: Leg, suspect: Suspect) {
         for place, clue in suspect.clues key place {
           <li>{sentences.clue(clue, gap)} " " <b>"+{clue.points()}"</b></li>
         }
-        for place, fix in other_fixes(suspect) key place {
+        for place, fix in other_fixes(suspect, gap) key place {
           <li class="muted">"{sentences.fix(fix)}, {sentences.offset(fix, gap)}"</li>
         }
         if suspect.clues.is_empty() {
@@ -27,11 +27,16 @@ pub view CluesCard(gap: Leg, suspect: Suspect) {
   </section>
 }
 
-// The records on each side that earned no points, but show that there was time to get there.
-fn other_fixes(suspect: Suspect) -> List<Fix> {
+// The records that earned no points. Those on each side show that there was time to get there, and
+// a sighting in between is somewhere that the truck can't have been.
+fn other_fixes(suspect: Suspect, gap: Leg) -> List<Fix> {
   var found = List<Fix>()
   if suspect.trail.before is some(fix) and not suspect.clues.any(it => it is :there_before(_, _)) {
     found.push(fix)
+  }
+
+  if gap.timing != :unknown and not suspect.clues.any(it => it is :seen_on_the_way(_)) {
+    found.extend(suspect.trail.during.filter(fix => fix.event == :seen))
   }
 
   if suspect.trail.after is some(fix) and not suspect.clues.any(it => it is :there_after(_, _)) {

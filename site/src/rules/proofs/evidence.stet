@@ -39,15 +39,15 @@ proof fn next_is_nearest(book: Ledger, all_legs: [Leg], at: Size, suspect: Suspe
 
 proof fn sightings_are_fixes(diary: Diary, gap: Leg, near: Trail) {
   require is_trail(near, fixes_of(diary), gap.movement, gap.span)
-  claim near.during.any(fix => fix.event == :seen)
-    == diary.stays.any(stay => is_seen_during(stay, gap))
+  claim near.during.any(fix => fix.event == :seen and could_pass(gap, fix.place))
+    == diary.stays.any(stay => is_seen_during(stay, gap) and is_by_the_way(stay, gap))
   claim near.during.any(fix => fix.event == :seen and is_an_end(fix.place, gap.movement))
     == diary.stays.any(stay => is_seen_during(stay, gap) and is_at_an_end(stay, gap))
 
   prove every stay in diary.stays {
     if stay.kind == :sighting {
       fixes_of(diary).any(
-        fix => fix.event == :seen and fix.at == stay.span.from and fix.place.name == stay.place.name
+        fix => fix.event == :seen and fix.at == stay.span.from and identical(fix.place, stay.place)
       )
     }
   }
@@ -57,7 +57,7 @@ proof fn sightings_are_fixes(diary: Diary, gap: Leg, near: Trail) {
       diary.stays.any(
         stay => stay.kind == :sighting
           and fix.at == stay.span.from
-          and fix.place.name == stay.place.name
+          and identical(fix.place, stay.place)
       )
     }
   }
