@@ -178,6 +178,13 @@ test "saved work that can't be read is reported" {
   }
 }
 
+test "records that can't be read aren't taken for a fleet with nothing to explain" {
+  tab = open_tab("/")
+  tab.store(:local, "who-drove-these-miles", `{"upload":{"name":"x.csv","text":"nonsense"}}`)
+  expect not tab.screen().contains("Every mile is assigned")
+  expect not tab.is_visible("There are no gaps. Someone was signed in for every mile.")
+}
+
 test "undo brings back the earlier records while a gap of the newer ones is open" {
   tab = open_tab("/")
   open_file(tab, "week.csv", rows.file([signed_in, unsigned]))
