@@ -32,6 +32,22 @@ test "work goes on when the browser can't save, and the page says so" {
   expect tab.screen().contains("Your changes couldn't be saved on this device.")
 }
 
+test "while saved work can't be read, every screen says so, and accounts for no miles" {
+  tab = open_tab("/")
+  saved = each("not JSON", `{"upload":{"name":"x.csv","text":"nonsense"}}`)
+  tab.store(:local, "who-drove-these-miles", saved)
+  for screen in Screen.all {
+    go_to(tab, screen.name)
+    expect tab.is_visible("The work that was saved in this browser couldn't be read.")
+    expect tab.count(css("nav .badge")) == 0 and not tab.is_visible("Download the report")
+    if screen != :records { expect not tab.texts(css("main"))[0].contains("mile") }
+  }
+
+  tab.click("Start over")
+  tab.click("Clear them")
+  expect tab.texts(css("nav .badge")) == ["8"] and tab.is_visible("Download the report")
+}
+
 test "clicking about at random never breaks the page, or loses a mile" {
   set_time_limit(120s)
   tab = open_tab("/")
