@@ -6,7 +6,7 @@ import widgets/toasts
 import widgets/tooltips
 import ./desk
 import ./views/corrections { Corrections }
-import ./views/files { Records }
+import ./views/files { Damaged, Records }
 import ./views/odometers { Odometers }
 import ./views/queue { Queue }
 import ./views/rota { Hours }
@@ -40,11 +40,12 @@ view Page(screen: Screen = :queue, gap: Int? = none) at "/" {
       <UndoButtons/>
     </header>
     match screen {
+      :records => <Records/>
+      _ if desk.is_damaged => <Damaged/>
       :queue => <Queue asked_for={gap}/>
       :corrections => <Corrections/>
       :hours => <Hours/>
       :odometers => <Odometers/>
-      :records => <Records/>
     }
     <dialog.ConfirmDialog/>
     <toasts.ToastList/>

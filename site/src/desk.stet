@@ -14,6 +14,8 @@ import ./rules/steps { Step }
 
 pub const sample: Str = embed "sample.csv"
 
+const storage_key = "who-drove-these-miles"
+
 pub data Upload { name: Text, text: Text }
 Upload is Json
 
@@ -24,7 +26,7 @@ Saved is Json
 var history = undo.History<Saved>.new(100)
 
 // Undo would erase another tab's work, so its steps are forgotten when that tab saves.
-live store = storage.slot("who-drove-these-miles", Saved {}, on.outside_change: @history.clear())
+live store = storage.slot(storage_key, Saved {}, on.outside_change: @history.clear())
 
 pub live can_undo = @history.can_undo()
 pub live can_redo = @history.can_redo()
@@ -32,10 +34,12 @@ pub live can_redo = @history.can_redo()
 pub live upload = @store.value.upload
 pub live company_limits = @store.value.limits
 
-live on_file = read_saved(@upload)
+live on_file = if @store.is_unreadable { none } else { read_saved(@upload) }
 live replayed = journal.replay(@on_file else no_fleet(), @store.value.entries)
 
-pub live is_damaged = @store.is_unreadable or @on_file is none
+// The fleet is then empty, which no screen may show as if it had nothing to explain.
+pub live is_damaged = @on_file is none
+
 pub live entries = @replayed.accepted
 pub live company = @replayed.company
 pub live diaries = @company.diaries()
@@ -84,7 +88,13 @@ pub fn use_upload(file: Upload, agreed: [Entry]) -> List<Entry>? {
 
 pub fn start_over() {
   @store.read_again()
-  save(Saved { limits: @company_limits })
+
+  // A slot that can't be read already shows the default, and so wouldn't save that over it.
+  if @store.is_unreadable {
+    _ = Storage.set(:local, storage_key, none)
+  } else {
+    save(Saved { limits: @company_limits })
+  }
 }
 
 fn save(saved: Saved) {

@@ -13,6 +13,8 @@ import ./file_guide { FileGuide }
 // A browser keeps about five megabytes for a site, and the journal needs some of that.
 const most_bytes = 2_000_000
 
+const damage = "The work that was saved in this browser couldn't be read."
+
 pub view Records() {
   var problem: Text? = none
 
@@ -30,7 +32,7 @@ pub view Records() {
       </hgroup>
     </header>
     <div class="columns">
-      <CurrentFile/>
+      if desk.is_damaged { <DamagedFile/> } else { <CurrentFile/> }
       <uploads.DropZone class="empty" on.files={open(value)}>
         <p>"Drop a CSV file here. Decisions are kept for the gaps that it still has."</p>
         <uploads.FileButton
@@ -123,4 +125,24 @@ view CurrentFile() {
       "The report lists every mile, who answers for it, and what was done."
     </small>
   </div>
+}
+
+view DamagedFile() {
+  <div class="card stack current">
+    <p class="alert danger">{damage}</p>
+    <div class="row">
+      if desk.upload is some(file) {
+        <button on.click={download(file.name, file.text)}>"Download the records"</button>
+      }
+      <button class="ghost" on.click={start_over()}>"Start over"</button>
+    </div>
+  </div>
+}
+
+// This stands in for the other screens.
+pub view Damaged() {
+  <main class="flow">
+    <p class="alert danger">{damage}</p>
+    <p><a class="button" href="/?screen=records">"Open a file, or start over"</a></p>
+  </main>
 }

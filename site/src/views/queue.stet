@@ -57,9 +57,7 @@ view Progress() {
       </p>
     }
     <MileBar miles={Tally { ..@miles, signed_in: 0 }}/>
-    if desk.is_damaged {
-      <p class="alert danger">"The work that was saved in this browser couldn't be read."</p>
-    } else if desk.upload is none {
+    if desk.upload is none {
       <small class="muted">
         "This is a sample fleet. " <a href="/?screen=records">"Use your own"</a>
       </small>
