@@ -24,6 +24,13 @@ test "a phone shows the queue, and then one gap" {
   expect tab.is_visible(css(".gaps"))
 }
 
+// A test can't kill the browser, so this looks at where the work is kept.
+test "work is saved where it outlasts a crash" {
+  tab = open_gap(1)
+  tab.click("Propose Dana Okafor")
+  expect tab.stored(:unsent, "who-drove-these-miles")?.contains("Dana Okafor") == true
+}
+
 test "work goes on when the browser can't save, and the page says so" {
   tab = open_gap(1)
   tab.set_storage_full(true)
