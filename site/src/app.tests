@@ -31,6 +31,33 @@ test "work is saved where it outlasts a crash" {
   expect tab.stored(:unsent, "who-drove-these-miles")?.contains("Dana Okafor") == true
 }
 
+test "work that an earlier version saved is still there, and never replaces newer work" {
+  tab = open_gap(1)
+  tab.click("Propose Dana Okafor")
+  older = tab.stored(:unsent, "who-drove-these-miles") else panic("nothing was saved")
+
+  upgraded = open_tab("/", browser: "upgraded")
+  upgraded.store(:local, "who-drove-these-miles", older)
+  upgraded.reload()
+  expect standings(upgraded)[..2] == ["Proposed: Dana Okafor", "Likeliest: Luis Herrera"]
+  expect upgraded.stored(:local, "who-drove-these-miles") is none
+
+  upgraded.click("Propose Luis Herrera")
+  upgraded.store(:local, "who-drove-these-miles", older)
+  upgraded.reload()
+  expect standings(upgraded)[..2] == ["Proposed: Dana Okafor", "Proposed: Luis Herrera"]
+}
+
+test "work that an earlier version saved is used where it is, if there's no room to move it" {
+  tab = open_tab("/")
+  tab.store(:local, "who-drove-these-miles", `{"limits":{"pause":45}}`)
+  tab.set_storage_full(true)
+  tab.visit("/?screen=hours")
+  tab.reload()
+  expect tab.value("Length of a break") == "45"
+  expect tab.stored(:local, "who-drove-these-miles") is not none
+}
+
 test "work goes on when the browser can't save, and the page says so" {
   tab = open_gap(1)
   tab.set_storage_full(true)
@@ -42,7 +69,7 @@ test "work goes on when the browser can't save, and the page says so" {
 test "while saved work can't be read, every screen says so, and accounts for no miles" {
   tab = open_tab("/")
   saved = each("not JSON", `{"upload":{"name":"x.csv","text":"nonsense"}}`)
-  tab.store(:local, "who-drove-these-miles", saved)
+  tab.store(:unsent, "who-drove-these-miles", saved)
   for screen in Screen.all {
     go_to(tab, screen.name)
     expect tab.is_visible("The work that was saved in this browser couldn't be read.")

@@ -1,5 +1,6 @@
 // The clerk's work, which is saved in the browser, and everything that follows from it.
 import json { Json }
+import page
 import storage
 import extra/undo
 import ./rules/effects { Effect }
@@ -24,9 +25,10 @@ data Saved { upload: Upload? = none, entries: List<Entry> = [], limits: Limits =
 Saved is Json
 
 var history = undo.History<Saved>.new(100)
+var area = settle_area()
 
 // Undo would erase another tab's work, so its steps are forgotten when that tab saves.
-live store = storage.slot(storage_key, Saved {}, on.outside_change: @history.clear())
+live store = storage.slot(storage_key, Saved {}, area: @area, on.outside_change: @history.clear())
 
 pub live can_undo = @history.can_undo()
 pub live can_redo = @history.can_redo()
@@ -91,7 +93,7 @@ pub fn start_over() {
 
   // A slot that can't be read already shows the default, and so wouldn't save that over it.
   if @store.is_unreadable {
-    _ = Storage.set(:local, storage_key, none)
+    _ = Storage.set(@area, storage_key, none)
   } else {
     save(Saved { limits: @company_limits })
   }
@@ -141,6 +143,16 @@ fn edit_between(older: Saved, newer: Saved) -> Edit {
   }
 
   :records
+}
+
+// A crash loses the latest work in :local, where earlier versions saved. So that's moved to
+// :unsent, or left in use if it can't be.
+fn settle_area() -> page.StorageArea {
+  older = Storage.get(:local, storage_key) else return :unsent
+  if Storage.get(:unsent, storage_key) is not none { return :unsent }
+  if not Storage.set(:unsent, storage_key, older) { return :local }
+  _ = Storage.set(:local, storage_key, none)
+  :unsent
 }
 
 fn read_saved(file: Upload?) -> Fleet? {

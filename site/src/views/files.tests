@@ -104,8 +104,8 @@ test "decisions outlast saved records that can't be read" {
   open_file(tab, "monday.csv", rows.file([unsigned]))
   go_to(tab, "queue")
   tab.click("Propose Ann")
-  saved = tab.stored(:local, "who-drove-these-miles") else panic("nothing was saved")
-  tab.store(:local, "who-drove-these-miles", saved.replace("yard,Yard", "yurt,Yard"))
+  saved = tab.stored(:unsent, "who-drove-these-miles") else panic("nothing was saved")
+  tab.store(:unsent, "who-drove-these-miles", saved.replace("yard,Yard", "yurt,Yard"))
   expect tab.is_visible("The work that was saved in this browser couldn't be read.")
 
   open_file(tab, "other.csv", rows.file([signed_in]))
@@ -119,8 +119,8 @@ test "decisions outlast saved records that can't be read" {
 test "a saved step that the rules now refuse is shown, and outlasts the next step" {
   tab = open_gap(1)
   tab.click("Propose Dana Okafor")
-  saved = tab.stored(:local, "who-drove-these-miles") else panic("nothing was saved")
-  tab.store(:local, "who-drove-these-miles", saved.replace("Dana Okafor", "Dana Obi"))
+  saved = tab.stored(:unsent, "who-drove-these-miles") else panic("nothing was saved")
+  tab.store(:unsent, "who-drove-these-miles", saved.replace("Dana Okafor", "Dana Obi"))
   tab.click("Marcus Tate")
   tab.click("Propose Marcus Tate")
   tab.reload()
@@ -173,14 +173,14 @@ test "starting over clears the decisions and keeps the limits" {
 test "saved work that can't be read is reported" {
   for saved in ["not JSON", `{"upload":{"name":"x.csv","text":"nonsense"}}`] {
     tab = open_tab("/")
-    tab.store(:local, "who-drove-these-miles", saved)
+    tab.store(:unsent, "who-drove-these-miles", saved)
     expect tab.is_visible("The work that was saved in this browser couldn't be read.")
   }
 }
 
 test "records that can't be read aren't taken for a fleet with nothing to explain" {
   tab = open_tab("/")
-  tab.store(:local, "who-drove-these-miles", `{"upload":{"name":"x.csv","text":"nonsense"}}`)
+  tab.store(:unsent, "who-drove-these-miles", `{"upload":{"name":"x.csv","text":"nonsense"}}`)
   expect not tab.screen().contains("Every mile is assigned")
   expect not tab.is_visible("There are no gaps. Someone was signed in for every mile.")
 }

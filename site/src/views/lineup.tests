@@ -70,7 +70,7 @@ fn verdicts_when_ranked_under(limits: Limits) -> List<List<Text>> {
   gaps = company.ledger.legs.filter(leg => leg.is_gap()).sorted_by(leg => leg.movement.span.from)
   tab = open_tab("/")
   likeliest = standings(tab)
-  tab.store(:local, "who-drove-these-miles", "\{\"limits\":{json.encode(limits)}}")
+  tab.store(:unsent, "who-drove-these-miles", "\{\"limits\":{json.encode(limits)}}")
 
   var verdicts = List<List<Text>>()
   for index, gap in gaps {
