@@ -1,7 +1,7 @@
 // Ranks the people who could have driven a gap. Nothing here can see the company's limits or
 // anyone's totals, so the likeliest driver comes first however far over a limit they would be.
 import ./fleet { Diary, Fleet, Person, Stay, are_driven_legs }
-import ./ledger { Ledger }
+import ./ledger { Ledger, is_at_once }
 import ./legs { Leg }
 import ./places { Place }
 import ./spans { hour }
@@ -334,7 +334,10 @@ spec fn is_judged(suspect: Suspect, diary: Diary, gap: Leg) -> Bool {
 
   for_truck = 10 * suspect.clues.count(it => it == :drove_it_before)
     + 10 * suspect.clues.count(it => it == :drove_it_next)
+  is_in_a_truck =
+    gap.timing != :unknown and diary.legs.any(leg => is_at_once(leg, gap.movement.truck, gap.span))
   suspect.person == diary.person
+    and (suspect.alibi is some(:at_the_wheel(_))) == is_in_a_truck
     and suspect.points() == for_place + for_truck
     and if gap.timing != :unknown or gap.movement.miles() > 0 {
       (suspect.alibi is none) == (could_drive(on_record, gap) and could_drive(diary, gap))

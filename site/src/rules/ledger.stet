@@ -208,6 +208,11 @@ pub fn Ledger.apply(edit self, index: Size, step: Step) {
   claim if gap.status is :signed_in(_) { fails }
   claim if succeeds and @legs[index].status is :confirmed(made) { gap.status == :proposed(made) }
 
+  // Nobody is left named for miles by a dispute, or by any step but their proposal or confirmation.
+  claim if succeeds and @legs[index].assignment() is some(made) {
+    step == :propose(made) or (step == :confirm(made) and @legs[index].status == :confirmed(made))
+  }
+
   // A jump takes any believable times until someone is named for it, and no other leg takes any.
   claim if step is :enter_times(span) {
     succeeds

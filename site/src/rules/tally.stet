@@ -45,6 +45,10 @@ pub fn for_truck(book: Ledger, truck: Str) -> Tally {
   claim result.unexplained
     == book.legs.sum(leg => if leg.assignment() is none { miles_in(leg, truck) } else { 0 })
 
+  // Nor is a mile counted as confirmed, or as signed in for, on the clerk's word alone.
+  claim result.proposed
+    == book.legs.sum(leg => if leg.status is :proposed(_) { miles_in(leg, truck) } else { 0 })
+
   var tally = Tally {}
   for at, leg in book.legs {
     invariant tally.assigned() + tally.unexplained == book.legs[..at].sum(it => miles_in(it, truck))
