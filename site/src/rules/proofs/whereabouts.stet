@@ -50,6 +50,8 @@ proof fn can_start_early(diary: Diary, movement: Movement, span: Span, starts: [
   ) is some(last) {
     spec from = max(movement.span.from, last.at + last.place.minutes_to(movement.origin))
     prove every leg in diary.legs { known.any(it => it.at == leg.span.to) }
+
+    // A leg that takes no time holds them until the next minute.
     if from < span.from and has_instant_leg(diary, from) {
       stays_free(diary, movement, span, Span { from: from + 1, to: span.to })
     } else {
