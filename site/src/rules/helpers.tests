@@ -33,6 +33,19 @@ pub const listing = """
 
 pub fn file(rows: [Text]) -> Text { "{listing}\n{rows.join("\n")}\n" }
 
+// The mill is 65 minutes from this yard, and the shop is 2.
+const mill_listing = """
+  record,name,truck,start,end,place,end_place,odometer,end_odometer,latitude,longitude
+  yard,Yard,,,,,,,,40.23,-77.12
+  place,Mill,,,,,,,,40.49,-78.40
+  place,Shop,,,,,,,,40.25,-77.15
+  driver,Ann,,,,,,,,,
+  driver,Bo,,,,,,,,,
+  mechanic,Ed,,,,,,,,,
+  """
+
+pub fn mill_file(rows: [Text]) -> Text { "{mill_listing}\n{rows.join("\n")}\n" }
+
 // Zoe parks truck A at 07:50 and drives it off at 12:20, and it moves three times in between.
 pub const three_stops = """
   record,name,truck,start,end,place,end_place,odometer,end_odometer,latitude,longitude

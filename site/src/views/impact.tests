@@ -1,8 +1,10 @@
-import test_tabs { css, open_tab }
+import test_tabs { BrowserTab, css, open_tab }
 import ../rules/helpers as rows
-import ./helpers { candidates, go_to, open_file, open_gap }
+import ./helpers { candidates, go_to, open_file, open_gap, open_rows, scores, verdicts }
 
 with test_tabs
+
+const no_driving = "There's no driving in this shift, so no driving limit applies."
 
 test "the likeliest driver stays first though she would be over a limit" {
   tab = open_gap(1)
@@ -39,7 +41,7 @@ test "a mechanic on the clock loses no rest to a road test or a yard move" {
     "On duty in 7 days 21h 01m of 60h",
   ]
 
-  expect open_gap(3).is_visible("There's no driving in this shift, so no driving limit applies.")
+  expect open_gap(3).is_visible(no_driving)
 }
 
 test "a broken rest is flagged even when no driving limit is passed" {
@@ -52,4 +54,108 @@ test "a broken rest is flagged even when no driving limit is passed" {
   go_to(tab, "queue")
   expect tab.texts(css(".verdict")) == ["Rest cut short", "Within limits"]
   expect tab.texts(css(".logs [data-kind=short-rest]")) == ["5h 55m", "6h"]
+}
+
+const too_fast = "These miles can't have been driven in this time. Check the odometer."
+
+// Truck A's odometer jumps at 08:00, from 100 to the first of these readings.
+fn jump_to(readings: Str) -> List<Text> {
+  [
+    "move,Ann,A,2027-01-05 06:00,2027-01-05 08:00,Mill,Yard,10,100,,",
+    "move,Ann,A,2027-01-05 08:00,2027-01-05 11:00,Yard,Mill,{readings},,",
+  ]
+}
+
+fn enter_whole_interval(tab: BrowserTab) {
+  tab.click("Enter the times")
+  tab.click("Save the times")
+}
+
+fn shifts(tab: BrowserTab) -> List<Text> {
+  go_to(tab, "hours")
+  tab.texts(css(".shifts tbody tr"))
+}
+
+test "700 miles in no time have a warning, and nobody is within limits for them" {
+  tab = open_rows(jump_to("800,890"))
+  expect tab.is_visible(too_fast)
+  enter_whole_interval(tab)
+  expect tab.is_visible(too_fast) and scores(tab) == ["Ann 80", "Bo 0", "Ed 0"]
+  expect verdicts(tab) == ["Can't tell", "Can't tell", "Can't tell"]
+
+  tab.click("Propose Ann")
+  go_to(tab, "corrections")
+  expect tab.is_visible(too_fast)
+  go_to(tab, "odometers")
+  expect tab.texts(css(".trucks tbody tr")) == ["A 10.0 890.0 880.0 880.0 0.0"]
+  expect shifts(tab) == ["Ann Tue, Jan 5, 06:00 – 5h 5h 5h 5h Can't tell"]
+
+  tab.type("Driving in a shift", "4h")
+  expect shifts(tab) == ["Ann Tue, Jan 5, 06:00 – 5h 5h 5h 5h Over a limit"]
+  go_to(tab, "queue")
+  expect verdicts(tab) == ["Over a limit", "Can't tell", "Can't tell"]
+
+  go_to(tab, "hours")
+  tab.type("Driving in a shift", "10h")
+  go_to(tab, "queue")
+  tab.click("Take back")
+  expect shifts(tab) == ["Ann Tue, Jan 5, 06:00 – 5h 5h 5h 5h Within limits"]
+}
+
+test "a jump of no minutes may have three miles, and no more" {
+  expect not open_rows(jump_to("103,193")).is_visible(too_fast)
+  expect open_rows(jump_to("103.1,193"), browser: "other").is_visible(too_fast)
+}
+
+test "a move of half an hour may have 43 miles, and no more" {
+  move = "move,,A,2027-01-05 10:00,2027-01-05 10:30,Yard,Shop,100,143,,"
+  tab = open_rows([move])
+  expect not tab.is_visible(too_fast)
+  expect verdicts(tab) == ["Within limits", "Within limits", "Within limits"]
+  tab.click("Propose Ann")
+  go_to(tab, "corrections")
+  expect not tab.is_visible(too_fast)
+
+  faster = open_rows([move.replace("143", "143.1")], browser: "other")
+  expect faster.is_visible(too_fast)
+  expect verdicts(faster) == ["Can't tell", "Can't tell", "Can't tell"]
+}
+
+test "impossible miles put their shift in doubt in other gaps' rankings, and no other shift" {
+  tab = open_rows(
+    jump_to("800,890") + [
+      "move,,A,2027-01-05 11:10,2027-01-05 12:40,Mill,Yard,890,980,,",
+      "move,,A,2027-01-06 06:00,2027-01-06 07:30,Yard,Mill,980,1070,,",
+    ]
+  )
+
+  enter_whole_interval(tab)
+  tab.click("Propose Ann")
+  tab.visit("/?gap=2")
+  expect candidates(tab) == ["Ann", "Bo", "Ed"] and not tab.is_visible(too_fast)
+  expect verdicts(tab) == ["Can't tell", "Within limits", "Within limits"]
+  tab.visit("/?gap=3")
+  expect verdicts(tab) == ["Within limits", "Within limits", "Within limits"]
+}
+
+test "a shift whose only driving is impossible is listed, after those that are over a limit" {
+  tab = open_rows(
+    jump_to("800,890") + [
+      "duty,Ed,,2027-01-05 07:00,2027-01-05 08:00,Yard,,,,,",
+      "move,Bo,B,2027-01-05 06:00,2027-01-05 14:00,Yard,Yard,0,400,,",
+    ]
+  )
+
+  enter_whole_interval(tab)
+  tab.click("Ed")
+  expect not tab.is_visible(no_driving)
+  tab.click("Propose Ed")
+  expect shifts(tab) == [
+    "Bo Tue, Jan 5, 06:00 – 8h 8h 8h 8h Over a limit",
+    "Ed Tue, Jan 5, 07:00 – 0m 0m 0m 0m Can't tell",
+    "Ann Tue, Jan 5, 06:00 – 5h 5h 5h 5h Within limits",
+  ]
+
+  tab.type(css(".shifts input[type=search]"), "Can't tell")
+  expect tab.texts(css(".shifts tbody tr")) == ["Ed Tue, Jan 5, 07:00 – 0m 0m 0m 0m Can't tell"]
 }
