@@ -1,8 +1,10 @@
 // What an assignment does to a person's rest and totals.
-import ./hours { Shift, Timesheet, week_minutes }
-import ./legs { Use }
+import ./fleet { Diary }
+import ./hours { Shift, Timesheet, Verdict, meets_impossible_miles, week_minutes }
+import ./legs { Leg, Use }
 import ./limits { Limit, Limits, Measure }
 import ./spans { Span, has_minute, is_run_of }
+import ./steps { is_too_fast }
 
 // `cut` has the time off that the move falls in, and the longest piece of it that's left. With no
 // work on record on one side of the move, nobody can say how long that time off was.
@@ -12,9 +14,11 @@ pub data Change { key measure: Measure, before: Int, after: Int, limit: Int }
 
 pub fn Change.is_over(self) -> Bool { @after > @limit }
 
+// `shifts` has the one that the move would be in. A move of no minutes may be in none.
 pub data Effect {
   before: Timesheet,
   after: Timesheet,
+  shifts: List<Shift>,
   rest: Rest,
   loses_full_rest: Bool,
   changes: List<Change>,
@@ -22,6 +26,19 @@ pub data Effect {
 
 pub fn Effect.breaks_a_limit(self) -> Bool {
   @loses_full_rest or @changes.any(change => change.is_over())
+}
+
+// `gap` is the move whose effect this is, and `diary` is that of the person who would have made it.
+pub fn Effect.verdict(self, gap: Leg, diary: Diary) -> Verdict {
+  spec is_unsound = is_too_fast(gap) or @shifts.any(it => meets_impossible_miles(it.span, diary))
+  claim (result == :within_limits) == (not @breaks_a_limit() and not is_unsound)
+
+  // Doubt never hides a limit that's broken.
+  claim (result == :cant_tell) == (not @breaks_a_limit() and is_unsound)
+  claim (result == :over_a_limit) == @changes.any(change => change.after > change.limit)
+
+  if @changes.any(change => change.is_over()) { return :over_a_limit }
+  if @loses_full_rest { :rest_cut_short } else { :within_limits }
 }
 
 pub fn effect(before: Timesheet, span: Span, use: Use, limits: Limits) -> Effect {
@@ -40,6 +57,7 @@ pub fn effect(before: Timesheet, span: Span, use: Use, limits: Limits) -> Effect
   }
 
   claim identical(result.after, before.plus(span, use))
+  claim identical(result.shifts, result.after.shifts(limits).filter(it => it.span.covers(span)))
 
   after = before.plus(span, use)
   rest = rest_around(before, span, limits.rest)
@@ -58,7 +76,7 @@ pub fn effect(before: Timesheet, span: Span, use: Use, limits: Limits) -> Effect
   })
 
   loses_full_rest = rest is :cut(whole, left) and left < limits.rest <= whole
-  Effect { before, after, rest, loses_full_rest, changes }
+  Effect { before, after, shifts: new_shifts, rest, loses_full_rest, changes }
 }
 
 // Nobody's two shifts become one without a warning.

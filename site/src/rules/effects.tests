@@ -1,5 +1,8 @@
 import ./helpers { span }
+import ./hours { timesheet_of }
+import ./pencil
 import ./spans { hour }
+import ./worlds { Decisions, World }
 
 fn hours(from: Int, to: Int) -> Span { span(from * hour, to * hour) }
 
@@ -113,6 +116,42 @@ test "the rest that's left agrees with counting the hours, for every move in a s
       } else {
         expect found.rest == :open_ended
       }
+    }
+  }
+}
+
+// A generated world lasts an hour or two, and under these limits it has several shifts.
+const brief_limits = Limits { rest: 10, pause: 3, driving: 12 }
+
+fn shares_an_instant(shift: Span, legs: [Leg]) -> Bool {
+  legs.any(leg => any at in shift.from..=shift.to { leg.span.from <= at <= leg.span.to })
+}
+
+test "a shift or a candidate under every limit is in doubt just if it meets impossible miles" (
+  world: World,
+  decisions: Decisions,
+) {
+  company = world.fleet(decisions)
+  for diary in company.diaries() {
+    name = diary.person.name
+    for shift in timesheet_of(diary).shifts(brief_limits) {
+      if not shift.breaches(brief_limits).is_empty() { continue }
+      is_in_doubt = shares_an_instant(shift.span, pencil.impossible_legs(company, name))
+      expect shift.verdict(diary, brief_limits)
+        == if is_in_doubt { :cant_tell } else { :within_limits }
+    }
+
+    for gap in company.ledger.legs.filter(leg => leg.is_gap() and leg.timing != :unknown) {
+      found = effect(timesheet_of(diary.without(gap)), gap.span, :driving, brief_limits)
+      if found.breaks_a_limit() { continue }
+      impossible = pencil.impossible_legs(company, name, with_gap: gap)
+      is_in_doubt = impossible.has(gap)
+        or found.after.shifts(brief_limits).any(
+          shift => shares_an_instant(shift.span, [gap])
+            and shares_an_instant(shift.span, impossible)
+        )
+
+      expect found.verdict(gap, diary) == if is_in_doubt { :cant_tell } else { :within_limits }
     }
   }
 }

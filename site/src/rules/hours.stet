@@ -3,6 +3,7 @@ import ./fleet { Diary }
 import ./legs { Use }
 import ./limits { Limits, Measure }
 import ./spans { Span, day, has_minute, is_run_of, runs }
+import ./steps { is_too_fast }
 
 pub const week_minutes = 7 * day
 
@@ -108,6 +109,31 @@ pub fn Shift.total(self, measure: Measure) -> Int {
 
 pub fn Shift.breaches(self, limits: Limits) -> List<Measure> {
   Measure.all.filter(measure => @total(measure) > limits.most(measure))
+}
+
+// The worst comes first. Only a move can cut a rest short, so no shift has that verdict.
+pub table Verdict | label: Str {
+  over_a_limit    | "Over a limit"
+  rest_cut_short  | "Rest cut short"
+  cant_tell       | "Can't tell"
+  within_limits   | "Within limits"
+}
+
+// `diary` is that of the person whose shift it is.
+pub fn Shift.verdict(self, diary: Diary, limits: Limits) -> Verdict {
+  spec is_over = any measure: Measure { @total(measure) > limits.most(measure) }
+  claim (result == :over_a_limit) == is_over
+  claim (result == :cant_tell) == (not is_over and meets_impossible_miles(@span, diary))
+  claim (result == :within_limits) == (not is_over and not meets_impossible_miles(@span, diary))
+
+  if @breaches(limits).is_empty() { :within_limits } else { :over_a_limit }
+}
+
+// Whether a shift holds or touches a gap of this person's that's too fast.
+pub spec fn meets_impossible_miles(shift: Span, diary: Diary) -> Bool {
+  any leg in diary.legs {
+    is_too_fast(leg) and max(leg.span.from, shift.from) <= min(leg.span.to, shift.to)
+  }
 }
 
 // A shift goes on until a full rest. So two days' work with too little rest between them is one

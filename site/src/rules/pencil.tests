@@ -1,4 +1,4 @@
-// The README's rules of reach and evidence, worked out slowly for a generated world. This shares
+// The README's rules of reach, evidence and speed, worked out slowly for a generated world. This shares
 // nothing with the code that it checks, and tries every pair of minutes for a jump.
 import ./fleet { Fleet }
 import ./legs { Leg }
@@ -93,4 +93,13 @@ pub fn could_drive(company: Fleet, name: Str, gap: Leg) -> Bool {
   }
 
   false
+}
+
+// The gaps that someone is named for, or would be, with over three miles more than 80 mph covers.
+pub fn impossible_legs(company: Fleet, name: Str, with_gap: Leg? = none) -> List<Leg> {
+  company.ledger.legs.filter(leg => {
+    is_theirs = leg == with_gap or (leg.is_gap() and leg.assignment()?.person == name)
+    minutes = leg.movement.span.to - leg.movement.span.from
+    is_theirs and leg.movement.miles().units > 30 + 800 * minutes / 60
+  })
 }

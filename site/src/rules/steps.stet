@@ -1,10 +1,13 @@
 // What can be done about a gap, and in what order.
 import json { Json }
-import ./legs { Assignment, Leg, Movement, Question, Status }
+import ./legs { Assignment, Leg, Miles, Movement, Question, Status }
 import ./spans { Span }
 
 // Times that the clerk enters can't squeeze miles into fewer minutes than this speed allows.
 pub const top_mph = 80
+
+// Readings and times are never exact, so a gap may have this many miles more than that speed allows.
+const spare_miles: Miles = 3.0
 
 pub data Dispute { person: Text, reason: Text }
 pub Dispute is Json
@@ -81,4 +84,10 @@ pub fn least_minutes(movement: Movement) -> Int {
 
   tenths = movement.miles().units
   min((tenths * 60).ceil_div(top_mph * 10), movement.span.minutes())
+}
+
+// Whether a gap has miles that can't have been driven in all the time between its readings.
+pub fn is_too_fast(leg: Leg) -> Bool {
+  tenths = leg.movement.miles().units - spare_miles.units
+  leg.is_gap() and tenths * 60 > top_mph * 10 * leg.movement.span.minutes()
 }

@@ -1,7 +1,7 @@
 // What an assignment does to someone's rest and totals.
 import ../desk
-import ../rules/effects { Change, Effect }
-import ../rules/hours { Timesheet }
+import ../rules/effects { Change }
+import ../rules/hours { Timesheet, Verdict }
 import ../rules/legs { Assignment, Leg }
 import ../rules/spans { Span, hour }
 import ../sentences
@@ -77,12 +77,12 @@ view Total(change: Change) {
   </div>
 }
 
-pub view Verdict(effect: Effect) {
-  if effect.changes.any(change => change.is_over()) {
-    <span class="badge danger verdict">"Over a limit"</span>
-  } else if effect.loses_full_rest {
-    <span class="badge danger verdict">"Rest cut short"</span>
-  } else {
-    <span class="badge verdict">"Within limits"</span>
-  }
+pub view VerdictBadge(verdict: Verdict) {
+  <span
+    class="badge verdict"
+    class.danger={verdict is :over_a_limit | :rest_cut_short}
+    class.warning={verdict == :cant_tell}
+  >
+    {verdict.label}
+  </span>
 }

@@ -6,7 +6,7 @@ import ../rules/hours { Timesheet, timesheet_of }
 import ../rules/legs { Assignment, Leg, Use }
 import ../rules/spans { hour }
 import ../sentences
-import ./impact { Verdict }
+import ./impact { VerdictBadge }
 import ./strip { Block, KeyItem, Ruler, Strip, StripKey, frame_around }
 
 const usually_shown = 4
@@ -120,7 +120,8 @@ view PersonLane(gap: Leg, suspect: Suspect, use: Use, chosen: Text?, on.choose: 
         <span class="gauge"><span style.width="{min(100, suspect.points())}%"></span></span>
       </span>
       if gap.timing != :unknown {
-        <Verdict effect={desk.effect_of(gap, Assignment { person: @name, use })}/>
+        effect = desk.effect_of(gap, Assignment { person: @name, use })
+        <VerdictBadge verdict={effect.verdict(gap, @diary)}/>
       }
     }
   </label>

@@ -1,9 +1,9 @@
 // A table of every shift that has driving in it.
 import fields
-import extra/data_table { DataTable }
+import extra/data_table { DataTable, FilterOption }
 import ../desk
 import ../rules/fleet { Diary }
-import ../rules/hours { timesheet_of }
+import ../rules/hours { Verdict, timesheet_of }
 import ../rules/limits { Limits, Measure }
 import ../rules/spans { Minute }
 import ../words
@@ -16,7 +16,7 @@ data ShiftRow {
   window: Int,
   stint: Int,
   week: Int,
-  verdict: Text,
+  verdict: Verdict,
 }
 
 ShiftRow is fields.Fields
@@ -34,7 +34,7 @@ fn rows_for(diary: Diary, limits: Limits) -> List<ShiftRow> {
       window: shift.window,
       stint: shift.stint,
       week: shift.week,
-      verdict: if shift.breaches(limits).is_empty() { "Within limits" } else { "Over a limit" },
+      verdict: shift.verdict(diary, limits),
     })
   }
 
@@ -42,6 +42,11 @@ fn rows_for(diary: Diary, limits: Limits) -> List<ShiftRow> {
 }
 
 pub view ShiftTable() {
+  live rows = desk.diaries.flat_map(diary => rows_for(diary, desk.company_limits))
+  live verdicts = Verdict.all
+    .filter(verdict => @rows.any(row => row.verdict == verdict))
+    .map(verdict => FilterOption { value: verdict.name, label: verdict.label })
+
   live columns = [
     data_table.column("person", "Person", filter: true),
     data_table.column("start", "Shift began", searchable: false),
@@ -50,12 +55,10 @@ pub view ShiftTable() {
     length_column("window", "To last drive"),
     length_column("stint", "Without a break"),
     length_column("week", "In 7 days"),
-    data_table.column("verdict", "Standing", filter: true),
+    data_table.column("verdict", "Standing", options: @verdicts),
   ]
 
-  live rows = desk.diaries.flat_map(diary => rows_for(diary, desk.company_limits))
-
-  // "Over a limit" sorts before "Within limits", so those shifts come first.
+  // Verdicts sort in the order of their cases, so the worst shifts come first.
   live table =
     data_table.table(@rows, row => "{row.start} {row.person}", @columns, default_sort: "verdict")
 
@@ -71,7 +74,7 @@ pub view ShiftTable() {
           "window" => <Total minutes={row.window} measure={:window}/>
           "stint" => <Total minutes={row.stint} measure={:stint}/>
           "week" => <Total minutes={row.week} measure={:week}/>
-          else => "{row.verdict}"
+          else => "{row.verdict.label}"
         }
       }
     </DataTable>
