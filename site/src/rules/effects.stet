@@ -38,7 +38,12 @@ pub fn Effect.verdict(self, gap: Leg, diary: Diary) -> Verdict {
   claim (result == :over_a_limit) == @changes.any(change => change.after > change.limit)
 
   if @changes.any(change => change.is_over()) { return :over_a_limit }
-  if @loses_full_rest { :rest_cut_short } else { :within_limits }
+  if @loses_full_rest { return :rest_cut_short }
+  if @is_in_doubt(gap, diary) { :cant_tell } else { :within_limits }
+}
+
+pub fn Effect.is_in_doubt(self, gap: Leg, diary: Diary) -> Bool {
+  is_too_fast(gap) or @shifts.any(shift => shift.is_in_doubt(diary))
 }
 
 pub fn effect(before: Timesheet, span: Span, use: Use, limits: Limits) -> Effect {

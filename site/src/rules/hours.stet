@@ -126,7 +126,14 @@ pub fn Shift.verdict(self, diary: Diary, limits: Limits) -> Verdict {
   claim (result == :cant_tell) == (not is_over and meets_impossible_miles(@span, diary))
   claim (result == :within_limits) == (not is_over and not meets_impossible_miles(@span, diary))
 
-  if @breaches(limits).is_empty() { :within_limits } else { :over_a_limit }
+  if not @breaches(limits).is_empty() { return :over_a_limit }
+  if @is_in_doubt(diary) { :cant_tell } else { :within_limits }
+}
+
+// Miles that are too fast may have taken far longer than the minutes that count for them. A jump
+// can have no minutes at all, so touching one is enough.
+pub fn Shift.is_in_doubt(self, diary: Diary) -> Bool {
+  diary.legs.any(leg => leg.span.from <= @span.to and @span.from <= leg.span.to and is_too_fast(leg))
 }
 
 // Whether a shift holds or touches a gap of this person's that's too fast.

@@ -6,7 +6,7 @@ import ../rules/fleet { Person }
 import ../rules/legs { Assignment, Leg, Question }
 import ../words
 import ./acting { act }
-import ./impact { Impact }
+import ./impact { Impact, SpeedWarning }
 import ./prompts { AnswerDialog, DisputeDialog }
 
 fn concerns(gap: Leg, name: Str) -> Bool {
@@ -83,6 +83,7 @@ view Correction(gap: Leg, number: Int, assignment: Assignment) {
         }
       </h3>
       <Facts gap={gap} number={number}/>
+      <SpeedWarning gap={gap}/>
       if gap.status is :confirmed(_) {
         <p class="status success">"Confirmed"</p>
       } else {

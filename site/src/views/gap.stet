@@ -5,7 +5,7 @@ import ../rules/legs { Assignment, Leg, Use }
 import ../words
 import ./clues { CluesCard }
 import ./decision { DecisionBar }
-import ./impact { ImpactCard }
+import ./impact { ImpactCard, SpeedWarning }
 import ./lineup { LineupCard }
 import ./story { Story }
 
@@ -22,6 +22,7 @@ pub view GapDetail(gap: Leg) {
 
   <article class="gap">
     <Heading gap={gap}/>
+    <SpeedWarning gap={gap}/>
     <LineupCard
       gap={gap}
       found={@found}

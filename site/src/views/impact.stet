@@ -4,6 +4,7 @@ import ../rules/effects { Change }
 import ../rules/hours { Timesheet, Verdict }
 import ../rules/legs { Assignment, Leg }
 import ../rules/spans { Span, hour }
+import ../rules/steps { is_too_fast }
 import ../sentences
 import ../words
 import ./strip { Block, Ruler, Strip, frame_around }
@@ -17,6 +18,7 @@ pub view ImpactCard(gap: Leg, assignment: Assignment) {
 
 pub view Impact(gap: Leg, assignment: Assignment) {
   live effect = desk.effect_of(gap, assignment)
+  live is_in_doubt = @effect.is_in_doubt(gap, desk.diary_of(assignment.person))
   live frame = frame_around(gap.span, 15 * hour)
 
   <div class="logs">
@@ -42,7 +44,7 @@ pub view Impact(gap: Leg, assignment: Assignment) {
   <dl class="totals">
     for change in @effect.changes if change.after > 0 { <Total change={change}/> }
   </dl>
-  if @effect.changes.all(change => change.after == 0) {
+  if @effect.changes.all(change => change.after == 0) and not @is_in_doubt {
     <p class="muted">"There's no driving in this shift, so no driving limit applies."</p>
   }
 }
@@ -75,6 +77,14 @@ view Total(change: Change) {
       </small>
     </dd>
   </div>
+}
+
+pub view SpeedWarning(gap: Leg) {
+  if is_too_fast(gap) {
+    <p class="alert warning">
+      "These miles can't have been driven in this time. Check the odometer."
+    </p>
+  }
 }
 
 pub view VerdictBadge(verdict: Verdict) {

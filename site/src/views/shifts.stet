@@ -1,4 +1,4 @@
-// A table of every shift that has driving in it.
+// A table of every shift that has driving in it, or miles that are too fast to count as any.
 import fields
 import extra/data_table { DataTable, FilterOption }
 import ../desk
@@ -25,7 +25,7 @@ fn rows_for(diary: Diary, limits: Limits) -> List<ShiftRow> {
   shifts = timesheet_of(diary).shifts(limits)
   var rows = List<ShiftRow>()
   for i, shift in shifts {
-    if shift.driving == 0 { continue }
+    if shift.driving == 0 and not shift.is_in_doubt(diary) { continue }
     rows.push(ShiftRow {
       person: diary.person.name,
       start: shift.span.from,
