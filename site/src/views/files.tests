@@ -1,8 +1,8 @@
 import csv
-import test_tabs { css, open_tab }
+import test_tabs { BrowserTab, css, open_tab }
 import ../rules/helpers as rows
 import ../rules/legs { Miles }
-import ./helpers { go_to, open_file, open_gap, progress, standings }
+import ./helpers { go_to, open_file, open_gap, open_rows, progress, standings }
 
 with test_tabs
 
@@ -97,6 +97,80 @@ test "a decision that another tab makes while the question is open is asked abou
   expect tab.is_visible("Drop the decisions on 2 gaps?")
   tab.click("Cancel")
   expect standings(other) == ["Proposed: Ann", "Proposed: Ann"]
+}
+
+const first_week: List<Text> = [
+  "move,Ann,A,2027-01-04 06:00,2027-01-04 08:00,Yard,Mill,100,190,,",
+  "move,,A,2027-01-04 09:00,2027-01-04 11:00,Mill,Yard,190,280,,",
+]
+
+const second_week = "move,Ann,A,2027-01-11 06:00,2027-01-11 08:00,Yard,Mill,400,490,,"
+
+fn question(tab: BrowserTab) -> Text { tab.texts(css("dialog")).join("") }
+
+fn current_file(tab: BrowserTab) -> Text { tab.texts(css(".current h2")).join("") }
+
+test "a file that would leave miles behind asks first, and cancelling changes nothing" {
+  tab = open_rows(first_week)
+  expect progress(tab) == "90.0 miles unexplained, in 1 gap"
+  saved = tab.stored(:unsent, "who-drove-these-miles")
+
+  open_file(tab, "next.csv", rows.mill_file([second_week]))
+  expect question(tab)
+    == "Drop these unexplained miles? next.csv leaves these unexplained miles behind: Truck A: 210.0 miles To keep a copy, cancel and download the report first. Cancel Drop and open"
+  tab.click("Cancel")
+  expect current_file(tab) == "week.csv" and tab.stored(:unsent, "who-drove-these-miles") == saved
+
+  open_file(tab, "next.csv", rows.mill_file([second_week]))
+  tab.click("Drop and open")
+  expect current_file(tab) == "next.csv" and question(tab).is_empty()
+}
+
+test "one question covers the decisions and the miles" {
+  tab = open_rows(first_week)
+  tab.click("Propose Ann")
+  open_file(tab, "next.csv", rows.mill_file([second_week]))
+  expect tab.is_visible("Drop the decisions on 1 gap?")
+  expect question(tab).contains("behind: Truck A: 120.0 miles To keep")
+  tab.click("Drop and open")
+  expect current_file(tab) == "next.csv" and question(tab).is_empty()
+}
+
+test "unexplained miles are left behind by a file that follows on, or lacks their truck" {
+  tab = open_rows(first_week)
+  for row in [second_week.replace("400,490", "280,370"), second_week.replace(",A,", ",B,")] {
+    open_file(tab, "next.csv", rows.mill_file([row]))
+    expect question(tab).contains("behind: Truck A: 90.0 miles To keep")
+    tab.click("Cancel")
+  }
+
+  open_file(tab, "both.csv", rows.mill_file(first_week + [second_week]))
+  expect current_file(tab) == "both.csv" and question(tab).is_empty()
+}
+
+test "each truck that loses miles is listed, by name" {
+  tab = open_rows(
+    first_week + [
+      "move,,C,2027-01-04 01:00,2027-01-04 02:00,Yard,Yard,0,1200.5,,",
+      "move,Bo,B,2027-01-04 01:00,2027-01-04 02:00,Yard,Yard,0,10,,",
+    ]
+  )
+
+  open_file(tab, "next.csv", rows.mill_file([second_week]))
+  expect question(tab).contains("behind: Truck A: 210.0 miles Truck C: 1,200.5 miles To keep")
+}
+
+test "miles that another tab brings in while the question is open are asked about too" {
+  tab = open_rows(first_week)
+  open_file(tab, "next.csv", rows.mill_file([second_week]))
+  expect question(tab).contains("Truck A: 210.0 miles")
+
+  earlier = "move,,A,2027-01-03 06:00,2027-01-03 07:00,Yard,Yard,95,100,,"
+  open_file(open_tab("/"), "longer.csv", rows.mill_file(first_week + [earlier]))
+  tab.click("Drop and open")
+  expect question(tab).contains("Truck A: 215.0 miles")
+  tab.click("Cancel")
+  expect current_file(tab) == "longer.csv"
 }
 
 test "decisions outlast saved records that can't be read" {
