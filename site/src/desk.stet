@@ -6,7 +6,7 @@ import extra/undo
 import ./rules/effects { Effect }
 import ./rules/fleet { Diary, Fleet }
 import ./rules/hours { timesheet_of }
-import ./rules/journal { Entry }
+import ./rules/journal { Entry, Loss }
 import ./rules/ledger { Ledger }
 import ./rules/legs { Assignment, Leg }
 import ./rules/limits { Limit, Limits, Setting }
@@ -73,13 +73,16 @@ pub fn set_limit(setting: Setting, minutes: Limit) {
   save(Saved { ..@store.value, limits: @company_limits.changed(setting, minutes) })
 }
 
-// If this file would drop an entry that isn't among those agreed, nothing changes, and this returns
-// all that it would drop. It fails if the file can't be read.
-pub fn use_upload(file: Upload, agreed: [Entry]) -> List<Entry>? {
+// If this file would drop entries or miles that aren't among those agreed, nothing changes, and this
+// returns all that it would drop. It fails if the file can't be read.
+pub fn use_upload(file: Upload, agreed: Loss) -> Loss? {
   @store.read_again()
 
+  // The sample's miles are nobody's to explain.
+  own = if @upload is none { Ledger() } else { @company.ledger }
+
   // This takes every saved entry, since none is accepted while the saved records can't be read.
-  match journal.carry_over(records.read(file.text), @store.value.entries, agreed) {
+  match journal.carry_over(own, records.read(file.text), @store.value.entries, agreed) {
     :would_drop(lost) => lost
     :kept(kept) => {
       save(Saved { ..@store.value, upload: file, entries: kept })

@@ -5,6 +5,7 @@ import ./fleet { Fleet }
 import ./ledger { Ledger }
 import ./legs { Leg }
 import ./steps { Step }
+import ./tally { TruckMiles, leaves_a_mile }
 
 // `gap` is the id of the movement that the step was taken on.
 pub data Entry { gap: Text, step: Step, at: Moment }
@@ -81,25 +82,42 @@ fn named_in(step: Step) -> Text? {
   }
 }
 
-pub type Carried = kept(List<Entry>) | would_drop(List<Entry>)
+// What the clerk stands to lose by opening a file.
+pub data Loss { entries: List<Entry> = [], miles: List<TruckMiles> = [] }
 
-// The entries to keep with newer records, if the clerk has agreed to lose all those that don't fit.
-pub fn carry_over(take newer: Fleet, entries: [Entry], agreed: [Entry]) -> Carried {
+pub fn Loss.is_empty(self) -> Bool { @entries.is_empty() and @miles.is_empty() }
+
+pub type Carried = kept(List<Entry>) | would_drop(Loss)
+
+// The entries to keep with newer records, if the clerk has agreed to lose all those that don't fit,
+// and any miles of `older` that would be left behind.
+pub fn carry_over(older: Ledger, take newer: Fleet, entries: [Entry], agreed: Loss) -> Carried {
   claim if result is :kept(kept) {
-    entries.all(entry => kept.has(entry) or agreed.has(entry))
+    entries.all(entry => kept.has(entry) or agreed.entries.has(entry))
       and kept.all(entry => entries.has(entry))
   }
 
-  // She's only asked about entries that she has, and only if one of them is new to her.
+  // No mile goes without a word about its truck, and she's told of no other truck.
+  claim every truck, _ in older.odometers {
+    is_short = leaves_a_mile(older, (old newer).ledger, truck)
+    match result {
+      :kept(_) => not is_short or agreed.miles.any(it => it.truck == truck)
+      :would_drop(lost) => is_short == lost.miles.any(it => it.truck == truck)
+    }
+  }
+
+  // She's only asked about entries that she has, and only if some of the loss is new to her.
   claim if result is :would_drop(lost) {
-    lost.all(entry => entries.has(entry)) and lost.any(entry => not agreed.has(entry))
+    lost.entries.all(entry => entries.has(entry))
+      and (lost.entries.any(entry => not agreed.entries.has(entry))
+        or lost.miles.any(it => not agreed.miles.has(it)))
   }
 
   found = replay(newer, entries)
-  if found.dropped.all(entry => agreed.has(entry)) {
+  if found.dropped.all(entry => agreed.entries.has(entry)) {
     :kept(found.accepted)
   } else {
-    :would_drop(found.dropped)
+    :would_drop(Loss { entries: found.dropped })
   }
 }
 

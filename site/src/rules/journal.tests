@@ -1,10 +1,11 @@
 import ./helpers { file, span }
 import ./legs { Assignment, Miles, Question, Use }
+import ./pencil
 import ./records
 import ./spans { Span, write_minute }
 import ./steps { Dispute }
 import ./tally
-import ./worlds { Visits, Worker, World, file_of, shuffled }
+import ./worlds { Decisions, Truck, Visits, Worker, World, file_of, shuffled }
 
 const first_gap = "move,,A,1970-01-01 01:00,1970-01-01 02:00,Yard,Yard,100,102,,"
 const second_gap = "move,,B,1970-01-01 01:30,1970-01-01 03:00,Yard,Farm,0,70,,"
@@ -14,9 +15,14 @@ fn entry(company: Fleet, index: Int, step: Step) -> Entry {
   Entry { gap: company.ledger.legs[index].movement.id(), step, at: Clock.now() }
 }
 
+// What the clerk would be asked about.
+fn loss_of(older: Ledger, take newer: Fleet, entries: [Entry]) -> Loss {
+  if carry_over(older, newer, entries, Loss {}) is :would_drop(lost) { lost } else { Loss {} }
+}
+
 // How many gaps the clerk would be asked about.
 fn gaps_losing_entries(take company: Fleet, entries: [Entry]) -> Int {
-  if carry_over(company, entries, []) is :would_drop(lost) { count_gaps(lost) } else { 0 }
+  count_gaps(loss_of(Ledger(), company, entries).entries)
 }
 
 test "decisions follow their gaps into a newer file" {
@@ -120,7 +126,8 @@ test "a newer file with the same moves keeps every entry without asking" (
 ) {
   entries = journal_of(world.fleet([]), acts)
   newer = records.read(file_of(shuffled(World { ..world, visits }.rows(), seed)))
-  expect carry_over(newer, entries, []) == :kept(entries)
+  older = replay(world.fleet([]), entries).company.ledger
+  expect carry_over(older, newer, entries, Loss {}) == :kept(entries)
 }
 
 test "a gap that isn't asked about stands in a newer file just as it did" (
@@ -138,13 +145,14 @@ test "a gap that isn't asked about stands in a newer file just as it did" (
   if extra_miles { drive.miles = (drive.miles + 1) % 12 }
 
   newer = changed.fleet([])
-  lost: List<Entry> = if carry_over(newer, entries, []) is :would_drop(all) { all } else { [] }
-  :kept(kept) = carry_over(newer, entries, lost) else panic("she was asked twice")
+  older = replay(company, entries).company.ledger
+  lost = loss_of(older, newer, entries)
+  :kept(kept) = carry_over(older, newer, entries, lost) else panic("she was asked twice")
   reloaded = replay(newer, kept)
-  expect reloaded.accepted == kept and kept.size + lost.size == entries.size
-  for gap in replay(company, entries).company.ledger.legs {
+  expect reloaded.accepted == kept and kept.size + lost.entries.size == entries.size
+  for gap in older.legs {
     id = gap.movement.id()
-    if entries.any(it => it.gap == id) and not lost.any(it => it.gap == id) {
+    if entries.any(it => it.gap == id) and not lost.entries.any(it => it.gap == id) {
       expect reloaded.company.ledger.legs.has(gap)
     }
   }
@@ -191,7 +199,9 @@ test "whatever a newer file changes, each correction in it is one that was made,
   // A file with no moves, or with someone in two trucks, is refused.
   newer = records.read(file_of(rows)) catch _ { return }
   older = replay(company, tried)
-  :kept(kept) = carry_over(newer, older.accepted, older.accepted) else panic("she agreed to all")
+  agreed = Loss { ..loss_of(older.company.ledger, newer, older.accepted), entries: older.accepted }
+  :kept(kept) =
+    carry_over(older.company.ledger, newer, older.accepted, agreed) else panic("she agreed to all")
   for gap in replay(newer, kept).company.ledger.legs {
     if gap.is_gap() and not gap.is_unexplained() {
       expect older.company.ledger.legs.any(
@@ -199,4 +209,39 @@ test "whatever a newer file changes, each correction in it is one that was made,
       )
     }
   }
+}
+
+// A file with just some of a world's moves, as when one week's follows another's.
+fn excerpt(world: World, chosen: [Bool]) -> Fleet? {
+  var rows = world.rows().filter(row => not row.starts_with("move,"))
+  for i, row in world.rows().filter(row => row.starts_with("move,")) {
+    if chosen[i] { rows.push(row) }
+  }
+
+  if not chosen[..world.drives.size].has(true) { return none }
+  records.read(file_of(rows))
+}
+
+test "the miles that she's asked about are those that would go, counting them a tenth at a time" (
+  world: World,
+  in_older: [Bool; 8],
+  in_newer: [Bool; 8],
+  decisions: Decisions,
+) {
+  older = worlds.decided(excerpt(world, in_older) else return, decisions).ledger
+  newer = excerpt(world, in_newer) else return
+  due = Truck.all
+    .map(it => TruckMiles {
+      truck: it.name,
+      miles: pencil.left_behind(older, newer.ledger, it.name),
+    })
+    .filter(it => it.miles > 0)
+    .sorted_by(it => it.truck[..])
+
+  expect loss_of(older, newer, []).miles == due
+  expect carry_over(older, newer, [], Loss { miles: due }) == :kept([])
+
+  // A yes to fewer miles isn't a yes to these.
+  fewer = due.map(it => TruckMiles { ..it, miles: it.miles - 0.1 })
+  expect due.is_empty() or carry_over(older, newer, [], Loss { miles: fewer }) is :would_drop(_)
 }

@@ -1,7 +1,8 @@
-// The README's rules of reach, evidence and speed, worked out slowly for a generated world. This shares
-// nothing with the code that it checks, and tries every pair of minutes for a jump.
+// The README's rules, worked out slowly for a generated world. This shares nothing with the code
+// that it checks, and tries every pair of minutes for a jump.
 import ./fleet { Fleet }
-import ./legs { Leg }
+import ./ledger { Ledger }
+import ./legs { Leg, Miles }
 import ./places { Place }
 import ./worlds { Site }
 
@@ -102,4 +103,26 @@ pub fn impossible_legs(company: Fleet, name: Str, with_gap: Leg? = none) -> List
     minutes = leg.movement.span.to - leg.movement.span.from
     is_theirs and leg.movement.miles().units > 30 + 800 * minutes / 60
   })
+}
+
+// A generated truck's readings are all from 500 to 700 miles.
+pub fn left_behind(older: Ledger, newer: Ledger, truck: Str) -> Miles {
+  was = older.legs.filter(leg => leg.movement.truck == truck)
+  now = newer.legs.filter(leg => leg.movement.truck == truck)
+
+  var tenths = 0
+  for tenth in 5000..7000 {
+    is_open = was.any(leg => has_tenth(leg, tenth) and leg.assignment() is none)
+    is_between = not was.is_empty()
+      and not now.is_empty()
+      and was.all(leg => leg.movement.end_reading.units <= tenth)
+      and now.all(leg => tenth < leg.movement.start_reading.units)
+    if is_between or (is_open and not now.any(leg => has_tenth(leg, tenth))) { tenths += 1 }
+  }
+
+  Miles.units(tenths)
+}
+
+fn has_tenth(leg: Leg, tenth: Int) -> Bool {
+  leg.movement.start_reading.units <= tenth < leg.movement.end_reading.units
 }

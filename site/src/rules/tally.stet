@@ -88,3 +88,13 @@ pub fn for_fleet(book: Ledger) -> Tally {
 pub fn odometer_change(book: Ledger) -> Miles {
   book.odometers.values().sum(odometer => odometer.last - odometer.first)
 }
+
+pub data TruckMiles { truck: Text, miles: Miles }
+
+// Whether a newer file lacks some of a truck's unexplained miles, or starts above its last reading.
+pub spec fn leaves_a_mile(older: Ledger, newer: Ledger, truck: Str) -> Bool {
+  open = older.legs.filter(leg => leg.assignment() is none and miles_in(leg, truck) > 0)
+  next = newer.odometers.get(truck) else return not open.is_empty()
+  (older.odometers.get(truck) is some(odometer) and odometer.last < next.first)
+    or open.any(leg => leg.movement.start_reading < next.first or next.last < leg.movement.end_reading)
+}

@@ -86,9 +86,12 @@ pub fn World.rows(self, has_clashes: Bool = false) -> List<Text> {
 pub data Decision { gap: u8, who: Worker, is_confirmed: Bool }
 pub type Decisions = List<Decision> where it.size <= 4
 
-// A decision that the ledger refuses is passed over.
 pub fn World.fleet(self, decisions: [Decision]) -> Fleet {
-  var company = records.read(file_of(@rows()))
+  decided(records.read(file_of(@rows())), decisions)
+}
+
+// A decision that the ledger refuses is passed over.
+pub fn decided(take company: Fleet, decisions: [Decision]) -> Fleet {
   for decision in decisions {
     index = Int(decision.gap) % company.ledger.legs.size
     made = Assignment { person: decision.who.name, use: :driving }

@@ -6,7 +6,7 @@ import widgets/dialog
 import widgets/toasts
 import ../desk { Upload }
 import ../report
-import ../rules/journal { Entry, count_gaps }
+import ../rules/journal { Loss, count_gaps }
 import ../words
 import ./file_guide { FileGuide }
 
@@ -66,10 +66,10 @@ fn load(files: List<File>) -> Text? {
 
 // Another tab may decide more while the question is open, and then it's asked again.
 fn replace_records(file: Upload) {
-  var agreed = List<Entry>()
+  var agreed = Loss {}
   while desk.use_upload(file, agreed) is some(lost) {
     is_sure = await dialog.confirm(
-      "Drop the decisions on {count_gaps(lost).with_noun("gap", "gaps")}?",
+      "Drop the decisions on {count_gaps(lost.entries).with_noun("gap", "gaps")}?",
       detail: "They don't fit {file.name}. To keep a copy, cancel and download the report first.",
       accept: "Drop and open",
       is_destructive: true,
