@@ -31,3 +31,6 @@
 
 /* Notices stay clear of the bar of buttons along the bottom. */
 .toasts { --toasts-inset: auto 1rem 5rem auto }
+
+/* The question before a file is opened has a line for each truck. Its title stays in view. */
+dialog p { max-height: 55dvh; overflow-y: auto; white-space: pre-line }

@@ -106,6 +106,13 @@ pub fn carry_over(older: Ledger, take newer: Fleet, entries: [Entry], agreed: Lo
     }
   }
 
+  // What she agrees to is each truck's whole sum.
+  spec sums = tally.left_behind(older, (old newer).ledger)
+  claim match result {
+    :kept(_) => sums.all(it => agreed.miles.has(it))
+    :would_drop(lost) => lost.miles == sums
+  }
+
   // She's only asked about entries that she has, and only if some of the loss is new to her.
   claim if result is :would_drop(lost) {
     lost.entries.all(entry => entries.has(entry))
@@ -113,11 +120,12 @@ pub fn carry_over(older: Ledger, take newer: Fleet, entries: [Entry], agreed: Lo
         or lost.miles.any(it => not agreed.miles.has(it)))
   }
 
+  miles = tally.left_behind(older, newer.ledger)
   found = replay(newer, entries)
-  if found.dropped.all(entry => agreed.entries.has(entry)) {
+  if found.dropped.all(entry => agreed.entries.has(entry)) and miles.all(it => agreed.miles.has(it)) {
     :kept(found.accepted)
   } else {
-    :would_drop(Loss { entries: found.dropped })
+    :would_drop(Loss { entries: found.dropped, miles })
   }
 }
 

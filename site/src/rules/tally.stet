@@ -1,6 +1,6 @@
 // Adds up the ledger's miles by who answers for them.
-import ./ledger { Ledger, miles_in }
-import ./legs { Leg, Miles, Status }
+import ./ledger { Ledger, Odometer, miles_in }
+import ./legs { Leg, Miles, Movement, Status }
 
 pub table Share | label: Str {
   signed_in     | "Signed in"
@@ -90,6 +90,34 @@ pub fn odometer_change(book: Ledger) -> Miles {
 }
 
 pub data TruckMiles { truck: Text, miles: Miles }
+
+// Each truck that has miles which nobody would account for, if a newer file replaced the older.
+pub fn left_behind(older: Ledger, newer: Ledger) -> List<TruckMiles> {
+  claim every truck, _ in older.odometers {
+    result.any(it => it.truck == truck) == leaves_a_mile(older, newer, truck)
+  }
+
+  older.odometers
+    .keys()
+    .map(truck => TruckMiles { truck, miles: miles_left(older, newer, truck) })
+    .filter(it => it.miles > 0)
+    .sorted_by(it => it.truck[..])
+}
+
+fn miles_left(older: Ledger, newer: Ledger, truck: Str) -> Miles {
+  require older.odometers.has(truck)
+  claim (result > 0) == leaves_a_mile(older, newer, truck)
+
+  open = older.legs.filter(leg => leg.is_unexplained() and leg.movement.truck == truck)
+  next = newer.odometers.get(truck) else return open.sum(leg => leg.movement.miles())
+  between = max(0, next.first - older.odometers[truck].last)
+  between + open.sum(leg => miles_outside(leg.movement, next))
+}
+
+fn miles_outside(movement: Movement, odometer: Odometer) -> Miles {
+  shared = min(movement.end_reading, odometer.last) - max(movement.start_reading, odometer.first)
+  movement.miles() - max(0, shared)
+}
 
 // Whether a newer file lacks some of a truck's unexplained miles, or starts above its last reading.
 pub spec fn leaves_a_mile(older: Ledger, newer: Ledger, truck: Str) -> Bool {

@@ -69,8 +69,8 @@ fn replace_records(file: Upload) {
   var agreed = Loss {}
   while desk.use_upload(file, agreed) is some(lost) {
     is_sure = await dialog.confirm(
-      "Drop the decisions on {count_gaps(lost.entries).with_noun("gap", "gaps")}?",
-      detail: "They don't fit {file.name}. To keep a copy, cancel and download the report first.",
+      loss_title(lost),
+      detail: loss_detail(lost, file.name),
       accept: "Drop and open",
       is_destructive: true,
     )
@@ -80,6 +80,24 @@ fn replace_records(file: Upload) {
   }
 
   toasts.show("Opened {file.name}, which has {desk.gaps.size.with_noun("gap", "gaps")}.")
+}
+
+fn loss_title(lost: Loss) -> Text {
+  if lost.entries.is_empty() { return "Drop these unexplained miles?" }
+  "Drop the decisions on {count_gaps(lost.entries).with_noun("gap", "gaps")}?"
+}
+
+fn loss_detail(lost: Loss, name: Str) -> Text {
+  advice = "To keep a copy, cancel and download the report first."
+  if lost.miles.is_empty() { return "They don't fit {name}. {advice}" }
+  cause = if lost.entries.is_empty() {
+    "{name} leaves"
+  } else {
+    "They don't fit {name}. It also leaves"
+  }
+
+  trucks = lost.miles.map(it => "Truck {it.truck}: {words.miles(it.miles)} miles")
+  "{cause} these unexplained miles behind:\n\n{trucks.join("\n")}\n\n{advice}"
 }
 
 action start_over() {

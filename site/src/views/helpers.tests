@@ -26,8 +26,8 @@ pub fn open_file(tab: BrowserTab, name: Str, text: Str) {
   tab.drop_files(css(".drop-zone"), [name])
 }
 
-// A new browser's tab, on the first gap of a file with these rows.
-pub fn open_rows(rows: [Text], browser: Str = "desk") -> BrowserTab {
+// A tab on the first gap of a file with these rows. The default browser is that of `open_tab`.
+pub fn open_rows(rows: [Text], browser: Str = "tab") -> BrowserTab {
   tab = open_tab("/", browser: browser)
   open_file(tab, "week.csv", mill_file(rows))
   tab.visit("/?gap=1")
