@@ -1,5 +1,6 @@
 // Reads a fleet from a CSV file, in which the first column says what kind of record each row is.
 import csv
+import unicode
 import ./fleet { Fleet, Person, Role, Stay, StayKind }
 import ./ledger { Ledger, Refusal }
 import ./legs { Miles, Movement, Reading }
@@ -20,11 +21,23 @@ type Move { line: Int, movement: Movement, driver: Text? }
 pub fn read(text: Str) -> Fleet {
   claim if succeeds { result.lists_every_driver() }
 
+  // No truck's miles are counted under two spellings, and nobody is two people.
+  claim if succeeds { has_one_spelling_each(result.ledger.odometers.keys()) }
+  claim if succeeds {
+    has_one_spelling_each(result.people.map(person => person.name))
+  }
+
   rows = read_rows(text) catch e {
     fail BadRecord { line: e.line, message: e.kind.message().text() }
   }
 
   fleet_of(rows)
+}
+
+spec fn has_one_spelling_each(names: [Text]) -> Bool {
+  every a in names {
+    every b in names { a == b or unicode.name_key(a) != unicode.name_key(b) }
+  }
 }
 
 fn fleet_of(rows: [Row]) -> Fleet {

@@ -50,6 +50,44 @@ test "in any order, a file is refused just if it has someone in two trucks" (
   }
 }
 
+// Spellings with the same number differ only in case.
+table Spelling | text: Str  | number: Int {
+  plain        | "Emile"    | 1
+  shouted      | "EMILE"    | 1
+  accented     | "Émile"    | 2
+  small        | "émile"    | 2
+  greek        | "Οδυσσεύς" | 3
+  greek_caps   | "ΟΔΥΣΣΕΎΣ" | 3
+  longer       | "Emile B"  | 4
+}
+
+fn twins_in(names: [Spelling]) -> List<(Spelling, Spelling)> {
+  names.flat_map(a => names.filter(b => a != b and a.number == b.number).map(b => (a, b)))
+}
+
+test "in any order, a file is refused just if two trucks or two people differ only in case" (
+  trucks: [Spelling; 3],
+  first: Spelling,
+  second: Spelling,
+  seed: u32,
+) {
+  // A truck may share its name with a person, and places aren't compared.
+  var rows: List<Text> = ["yard,Yard,,,,,,,,40,-77", "place,YARD,,,,,,,,41,-77"]
+  rows.push("driver,{first.text},,,,,,,,,")
+  if second != first { rows.push("Mechanic,{second.text},,,,,,,,,") }
+  for i, truck in trucks {
+    rows.push("move,,{truck.text},1970-01-01 0{i}:00,1970-01-01 0{i}:30,Yard,Yard,{i}0,{i}5,,")
+  }
+
+  twins = twins_in(trucks) + twins_in([first, second])
+  _ = read(file_of(shuffled(rows, seed))) catch bad {
+    expect twins.any(((a, b)) => bad.message.contains("\"{a.text}\" and \"{b.text}\""))
+    return
+  }
+
+  expect twins.is_empty()
+}
+
 // What's wrong with a file whose eighth line is this row.
 fn complaint(row: Str) -> Text {
   _ = read(file([morning, row])) catch bad { return "{bad.line}: {bad.message}" }
@@ -76,6 +114,11 @@ test "a mistake is reported with its line" {
   expect complaint("driver,Bo,,,,,,,,,") == "8: Bo is listed twice"
   expect complaint("nap,Bo,,,,,,,,,") == "8: nap isn't a kind of record"
   expect complaint("driver,Cy").starts_with("8: ")
+}
+
+test "a move that's there twice, under two spellings of its truck, is reported as that" {
+  expect complaint(morning.replace(",A,", ",a,"))
+    == `8: trucks "A" and "a" differ only in upper and lower case`
 }
 
 test "a file that has someone in two trucks at once is refused" {
