@@ -133,7 +133,9 @@ pub fn Shift.verdict(self, diary: Diary, limits: Limits) -> Verdict {
 // Miles that are too fast may have taken far longer than the minutes that count for them. A jump
 // can have no minutes at all, so touching one is enough.
 pub fn Shift.is_in_doubt(self, diary: Diary) -> Bool {
-  diary.legs.any(leg => leg.span.from <= @span.to and @span.from <= leg.span.to and is_too_fast(leg))
+  diary.legs.any(
+    leg => leg.span.from <= @span.to and @span.from <= leg.span.to and is_too_fast(leg)
+  )
 }
 
 // Whether a shift holds or touches a gap of this person's that's too fast.

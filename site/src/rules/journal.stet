@@ -122,7 +122,8 @@ pub fn carry_over(older: Ledger, take newer: Fleet, entries: [Entry], agreed: Lo
 
   miles = tally.left_behind(older, newer.ledger)
   found = replay(newer, entries)
-  if found.dropped.all(entry => agreed.entries.has(entry)) and miles.all(it => agreed.miles.has(it)) {
+  if found.dropped.all(entry => agreed.entries.has(entry))
+      and miles.all(it => agreed.miles.has(it)) {
     :kept(found.accepted)
   } else {
     :would_drop(Loss { entries: found.dropped, miles })

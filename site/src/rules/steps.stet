@@ -6,7 +6,8 @@ import ./spans { Span }
 // Times that the clerk enters can't squeeze miles into fewer minutes than this speed allows.
 pub const top_mph = 80
 
-// Readings and times are never exact, so a gap may have this many miles more than that speed allows.
+// Readings and times are never exact, so a gap may have this many miles more than that speed
+// allows.
 const spare_miles: Miles = 3.0
 
 pub data Dispute { person: Text, reason: Text }

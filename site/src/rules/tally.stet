@@ -97,8 +97,7 @@ pub fn left_behind(older: Ledger, newer: Ledger) -> List<TruckMiles> {
     result.any(it => it.truck == truck) == leaves_a_mile(older, newer, truck)
   }
 
-  older.odometers
-    .keys()
+  older.odometers.keys()
     .map(truck => TruckMiles { truck, miles: miles_left(older, newer, truck) })
     .filter(it => it.miles > 0)
     .sorted_by(it => it.truck[..])
@@ -124,5 +123,7 @@ pub spec fn leaves_a_mile(older: Ledger, newer: Ledger, truck: Str) -> Bool {
   open = older.legs.filter(leg => leg.assignment() is none and miles_in(leg, truck) > 0)
   next = newer.odometers.get(truck) else return not open.is_empty()
   (older.odometers.get(truck) is some(odometer) and odometer.last < next.first)
-    or open.any(leg => leg.movement.start_reading < next.first or next.last < leg.movement.end_reading)
+    or open.any(
+      leg => leg.movement.start_reading < next.first or next.last < leg.movement.end_reading
+    )
 }
