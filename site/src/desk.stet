@@ -73,8 +73,8 @@ pub fn set_limit(setting: Setting, minutes: Limit) {
   save(Saved { ..@store.value, limits: @company_limits.changed(setting, minutes) })
 }
 
-// If this file would drop entries or miles that aren't among those agreed, nothing changes, and this
-// returns all that it would drop. It fails if the file can't be read.
+// If this file would drop entries or miles that aren't among those agreed, nothing changes, and
+// this returns all that it would drop. It fails if the file can't be read.
 pub fn use_upload(file: Upload, agreed: Loss) -> Loss? {
   @store.read_again()
 
@@ -159,7 +159,7 @@ fn settle_area() -> page.StorageArea {
 }
 
 fn read_saved(file: Upload?) -> Fleet? {
-  records.read(file?.text else sample) catch _ { return none }
+  records.read_saved(file?.text else sample) catch _ { return none }
 }
 
 fn no_fleet() -> Fleet {

@@ -27,11 +27,58 @@ pub fn read(text: Str) -> Fleet {
     has_one_spelling_each(result.people.map(person => person.name))
   }
 
-  rows = read_rows(text) catch e {
-    fail BadRecord { line: e.line, message: e.kind.message().text() }
+  // These come first, since a second spelling can look like some other mistake.
+  rows = rows_of(text)
+  check_spellings(rows, [:move], "truck", "trucks ")
+  check_spellings(rows, [:driver, :mechanic], "name", "")
+  company = fleet_of(rows)
+  prove every truck, _ in company.ledger.odometers {
+    company.ledger.tracked().any(((movement, _)) => movement.truck == truck)
   }
 
-  fleet_of(rows)
+  prove every truck, _ in company.ledger.odometers {
+    rows.any(row => row.name_in([:move], "truck") == truck)
+  }
+
+  company
+}
+
+// Earlier versions of the page took names that differ only in case, and their work still opens.
+pub fn read_saved(text: Str) -> Fleet {
+  claim if succeeds { result.lists_every_driver() }
+
+  fleet_of(rows_of(text))
+}
+
+// Fails if two rows of these kinds have names in `column` that differ only in case.
+fn check_spellings(rows: [Row], kinds: [Kind], column: Str, prefix: Str) {
+  claim if succeeds {
+    every a in rows {
+      every b in rows {
+        if a.name_in(kinds, column) is some(one) and b.name_in(kinds, column) is some(other) {
+          one == other or unicode.name_key(one) != unicode.name_key(other)
+        }
+      }
+    }
+  }
+
+  var spellings = Map<Text, Text>()
+  for at, row in rows {
+    invariant every done in rows[..at] {
+      if done.name_in(kinds, column) is some(it) { spellings.get(unicode.name_key(it)) == it }
+    }
+
+    name = row.name_in(kinds, column) else continue
+    first = spellings.get_or_insert(unicode.name_key(name), name)
+    if first != name {
+      fail row.problem("{prefix}\"{first}\" and \"{name}\" differ only in upper and lower case")
+    }
+  }
+}
+
+fn Row.name_in(self, kinds: [Kind], column: Str) -> Text? {
+  kind = try Kind.from_name((try @cells.get("record")).lower_ascii())
+  if kinds.has(kind) { try @cells.get(column) } else { none }
 }
 
 spec fn has_one_spelling_each(names: [Text]) -> Bool {
@@ -62,8 +109,21 @@ fn fleet_of(rows: [Row]) -> Fleet {
     }
   }
 
+  // Each person has a row that lists them.
+  claim if succeeds {
+    every person in result.people {
+      rows.any(row => row.name_in([:driver, :mechanic], "name") == person.name)
+    }
+  }
+
   var known = Known {}
-  for row in rows { known.learn(row) }
+  for row in rows {
+    invariant every name, _ in known.people {
+      rows.any(it => it.name_in([:driver, :mechanic], "name") == name)
+    }
+
+    known.learn(row)
+  }
 
   var stays = List<Stay>(), moves = List<Move>()
   for at, row in rows {
@@ -115,6 +175,12 @@ spec fn Row.says(self, movement: Movement, driver: Text?) -> Bool {
     and Miles.read(first) == movement.start_reading
     and @cells.get("end_odometer") is some(last)
     and Miles.read(last) == movement.end_reading
+}
+
+fn rows_of(text: Str) -> List<Row> {
+  read_rows(text) catch e {
+    fail BadRecord { line: e.line, message: e.kind.message().text() }
+  }
 }
 
 fn read_rows(text: Str) -> List<Row> {
