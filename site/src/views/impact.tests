@@ -159,3 +159,24 @@ test "a shift whose only driving is impossible is listed, after those that are o
   tab.type(css(".shifts input[type=search]"), "Can't tell")
   expect tab.texts(css(".shifts tbody tr")) == ["Ed Tue, Jan 5, 07:00 – 0m 0m 0m 0m Can't tell"]
 }
+
+fn begin_notes(tab: BrowserTab) -> List<Text> {
+  tab.texts(css("main p")).filter(text => text.starts_with("Records begin"))
+}
+
+test "totals say where the records begin, if that's less than a week before the gap" {
+  note = "Records begin Mon, Jan 4, 06:00. Earlier work isn't counted."
+  start = each("05:59", "06:00")
+  tab = open_rows([
+    "duty,Bo,,2027-01-04 06:00,2027-01-04 07:00,Yard,,,,,",
+    "move,,A,2027-01-11 {start},2027-01-11 06:30,Yard,Shop,100,110,,",
+  ])
+
+  due: List<Text> = if start == "05:59" { [note] } else { [] }
+  expect tab.is_checked("Ann") and verdicts(tab)[0] == "Within limits" and begin_notes(tab) == due
+  tab.click("Propose Ann")
+  go_to(tab, "corrections")
+  expect begin_notes(tab) == due
+  go_to(tab, "hours")
+  expect begin_notes(tab) == [note]
+}
