@@ -1,5 +1,6 @@
 import test_tabs { BrowserTab, css, open_tab }
 import ../rules/helpers as rows
+import ../rules/spans { write_minute }
 import ./helpers { candidates, go_to, open_file, open_gap, open_rows, scores, verdicts }
 
 with test_tabs
@@ -179,4 +180,39 @@ test "totals say where the records begin, if that's less than a week before the 
   expect begin_notes(tab) == due
   go_to(tab, "hours")
   expect begin_notes(tab) == [note]
+}
+
+// A row for each kind of record, which can be the first in a file.
+const first_records = [
+  "seen,Bo,,1970-01-01 01:00,,Yard,,,,,",
+  "duty,Bo,,1970-01-01 01:00,1970-01-01 09:00,Yard,,,,,",
+  "move,Bo,B,1970-01-01 01:00,1970-01-01 02:00,Yard,Yard,0,9,,",
+  "move,,B,1970-01-01 01:00,1970-01-01 02:00,Yard,Yard,0,9,,",
+]
+
+test "whatever the first record is, every gap's totals have the note just in its first 168 hours" {
+  set_time_limit(120s)
+  note = "Records begin Thu, Jan 1, 01:00. Earlier work isn't counted."
+  (first, early) = (first_records[each(0..4)], each(0, 1))
+  start = (1 + 168) * 60 - early
+  (from, to) = (write_minute(start), write_minute(start + 10))
+
+  // Truck A has a move at those times, truck C a yard move, and truck D a jump that's given them.
+  tab = open_rows([
+    "move,,A,{from},{to},Yard,Shop,0,5,,",
+    "move,,C,{from},{to},Yard,Yard,0,1,,",
+    "move,Bo,D,1970-01-02 01:00,1970-01-02 02:00,Yard,Yard,0,9,,",
+    "move,Bo,D,1970-01-09 01:00,1970-01-09 02:00,Yard,Yard,14,20,,",
+    first,
+  ])
+
+  jump = if first.starts_with("move,,") { 2 } else { 1 }
+  tab.visit("/?gap={jump}")
+  tab.click("Enter the times")
+  tab.type("Started", from.replace(" ", "T"))
+  tab.click("Save the times")
+  for number in 1..=jump + 2 {
+    tab.visit("/?gap={number}")
+    expect begin_notes(tab) == if early == 1 or number < jump { [note] } else { [] }
+  }
 }
