@@ -45,6 +45,7 @@ pub live is_damaged = @on_file is none
 pub live entries = @replayed.accepted
 pub live company = @replayed.company
 pub live diaries = @company.diaries()
+pub live period = @company.period()
 
 // A gap's number on the page is its place in this list, counting from 1.
 pub live gaps =

@@ -2,7 +2,7 @@
 import ./rules/effects { Effect }
 import ./rules/evidence { Clue }
 import ./rules/legs { Assignment, Leg }
-import ./rules/spans { clock }
+import ./rules/spans { Minute, clock }
 import ./rules/steps { Step }
 import ./rules/whereabouts { Alibi, Fix }
 import ./words
@@ -74,6 +74,10 @@ pub fn rest(effect: Effect, full_rest: Int) -> Text {
       }
     }
   }
+}
+
+pub fn records_begin(first: Minute) -> Text {
+  "Records begin {words.moment(first)}. Earlier work isn't counted."
 }
 
 pub fn assignment(made: Assignment) -> Text {

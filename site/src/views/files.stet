@@ -121,7 +121,7 @@ view CurrentFile() {
 
   <div class="card stack current">
     <h2>{@name}</h2>
-    if @company.period() is some(period) {
+    if desk.period is some(period) {
       <p>
         "{@company.ledger.odometers.size.with_noun("truck", "trucks")} and "
         "{@company.people.size.with_noun("person", "people")}, {words.period(period)}."

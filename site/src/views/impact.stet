@@ -1,7 +1,7 @@
 // What an assignment does to someone's rest and totals.
 import ../desk
 import ../rules/effects { Change }
-import ../rules/hours { Timesheet, Verdict }
+import ../rules/hours { Timesheet, Verdict, week_minutes }
 import ../rules/legs { Assignment, Leg }
 import ../rules/spans { Span, hour }
 import ../rules/steps { is_too_fast }
@@ -46,6 +46,9 @@ pub view Impact(gap: Leg, assignment: Assignment) {
   </dl>
   if @effect.changes.all(change => change.after == 0) and not @is_in_doubt {
     <p class="muted">"There's no driving in this shift, so no driving limit applies."</p>
+  }
+  if desk.period is some(period) and gap.span.from - period.from < week_minutes {
+    <p class="muted">{sentences.records_begin(period.from)}</p>
   }
 }
 

@@ -5,6 +5,7 @@ import ../rules/fleet { Diary }
 import ../rules/hours { timesheet_of, week_minutes }
 import ../rules/limits { Limit, Setting }
 import ../rules/spans { Minute, Span, day }
+import ../sentences
 import ../words
 import ./shifts { ShiftTable }
 import ./strip { Block, KeyItem, Ruler, Strip, StripKey }
@@ -15,10 +16,11 @@ pub view Hours() {
       <hgroup>
         <h1>"Hours"</h1>
         <p>"Totals include what's proposed as well as what's confirmed."</p>
+        if desk.period is some(period) { <p>{sentences.records_begin(period.from)}</p> }
       </hgroup>
     </header>
     <LimitsCard/>
-    if desk.company.period() is some(period) { <WeekCard key={period.from} period={period}/> }
+    if desk.period is some(period) { <WeekCard key={period.from} period={period}/> }
     <ShiftTable/>
   </main>
 }
