@@ -1,6 +1,6 @@
 import test_tabs { BrowserTab, css, open_tab }
 import ../rules/helpers as rows
-import ./helpers { candidates, open_file, open_gap }
+import ./helpers { candidates, open_file, open_gap, open_rows, scores, standings }
 
 with test_tabs
 
@@ -32,6 +32,40 @@ test "being seen 69 miles from a truck that went only four is no evidence of dri
   expect candidates(tab) == ["Bo", "Ann"]
   tab.click("Ann")
   expect tab.texts(css(".clues li"))[0] == "Seen at Farm, at 11:15"
+}
+
+// The candidates whose lanes have the mark.
+fn marked(tab: BrowserTab) -> List<Text> {
+  lanes = tab.texts(css(".candidate"))
+  var names = List<Text>()
+  for i, name in candidates(tab) {
+    if lanes[i].contains("Records disagree") { names.push(name) }
+  }
+
+  names
+}
+
+fn open_with_stop_at(clock: Str) -> BrowserTab {
+  open_rows([
+    "move,Ann,B,2027-01-05 07:00,2027-01-05 {clock},Yard,Mill,500,590,,",
+    "seen,Ann,,2027-01-05 09:59,,Yard,,,,,",
+    "move,,A,2027-01-05 10:00,2027-01-05 10:30,Yard,Shop,100,110,,",
+  ])
+}
+
+test "a badge at the yard doesn't hide that she stopped 70 miles off a minute before" {
+  tab = open_with_stop_at("09:58")
+  expect scores(tab) == ["Ann 30", "Bo 0", "Ed 0"] and marked(tab) == ["Ann"]
+  expect tab.texts(css(".clues li"))
+    == ["Seen at Yard, 1m before +30", "Stopped in truck B at Mill, 2m before Out of reach"]
+
+  tab.click("Propose Ann")
+  expect standings(tab) == ["Proposed: Ann"] and marked(tab) == ["Ann"]
+}
+
+test "records disagree only if there wasn't time to come from there" {
+  expect marked(open_with_stop_at("08:56")) == ["Ann"]
+  expect marked(open_with_stop_at("08:55")) == []
 }
 
 fn coordinate(tab: BrowserTab, line: Str, name: Str) -> F64 {
