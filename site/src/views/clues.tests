@@ -1,6 +1,7 @@
 import test_tabs { BrowserTab, css, open_tab }
 import ../rules/helpers as rows
-import ./helpers { candidates, open_file, open_gap, open_rows, scores, standings }
+import ../rules/spans { write_minute }
+import ./helpers { candidates, go_to, open_file, open_gap, open_rows, scores, standings }
 
 with test_tabs
 
@@ -66,6 +67,52 @@ test "a badge at the yard doesn't hide that she stopped 70 miles off a minute be
 test "records disagree only if there wasn't time to come from there" {
   expect marked(open_with_stop_at("08:56")) == ["Ann"]
   expect marked(open_with_stop_at("08:55")) == []
+}
+
+type Kind = sighting | duty | signed_in | confirmed | proposed
+
+// A record at the mill, which is 65 minutes from the yard. It ends or starts `minutes` from a gap
+// that lasts from 10:00 to 10:30.
+fn mill_record(name: Str, kind: Kind, is_before: Bool, minutes: Int) -> Text {
+  near = if is_before { 600 - minutes } else { 630 + minutes }
+  times = if is_before { [near - 30, near] } else { [near, near + 30] }
+  both = times.map(it => write_minute(it)).join(",")
+  match kind {
+    :sighting => "seen,{name},,{write_minute(near)},,Mill,,,,,"
+    :duty => "duty,{name},,{both},Mill,,,,,"
+    :signed_in => "move,{name},{name},{both},Mill,Mill,0,9,,"
+    :confirmed | :proposed => "move,,{name},{both},Mill,Mill,0,9,,"
+  }
+}
+
+test "any record but a proposal is marked just if it's out of reach, on either side of a gap" {
+  set_time_limit(120s)
+  (kind, is_before) = (Kind.all[each(0..5)], each(true, false))
+  var file: List<Text> = ["move,,A,1970-01-01 10:00,1970-01-01 10:30,Yard,Yard,100,110,,"]
+  for (name, minutes) in [("Ann", 65), ("Bo", 64)] {
+    file.push(mill_record(name, kind, is_before, minutes))
+    file.push("seen,{name},,1970-01-01 09:59,,Yard,,,,,")
+    file.push("seen,{name},,1970-01-01 10:31,,Yard,,,,,")
+  }
+
+  tab = open_rows(file)
+  if kind is :confirmed | :proposed {
+    tab.click(css(".gaps a", text: "Truck Bo"))
+    if tab.is_visible(css(".lineup footer button")) { tab.click(css(".lineup footer button")) }
+    tab.click("Bo")
+    tab.click(css(".decision .primary"))
+    if kind == :confirmed {
+      go_to(tab, "corrections")
+      tab.click(css(".slip .primary"))
+    }
+
+    tab.visit("/?gap={if is_before { 3 } else { 1 }}")
+  }
+
+  due: List<Text> = if kind == :proposed { [] } else { ["Bo"] }
+  expect scores(tab) == ["Ann 60", "Bo 60", "Ed 0"] and marked(tab) == due
+  tab.click("Bo")
+  expect tab.texts(css(".clues li")).count(line => line.contains("Mill, 1h 04m")) == due.size
 }
 
 fn coordinate(tab: BrowserTab, line: Str, name: Str) -> F64 {
