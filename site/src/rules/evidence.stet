@@ -185,7 +185,7 @@ fn examine(diary: Diary, gap: Leg, drivers: Drivers) -> Suspect {
   claim result.clues.count(it => it == :drove_it_next)
     == if drivers.next == diary.person.name { 1 } else { 0 }
 
-  on_record = Diary { ..diary, legs: diary.legs.filter(leg => leg.status is not :proposed(_)) }
+  on_record = diary.on_record()
   near = trail(on_record, gap.movement, gap.span)
   placed = if gap.timing == :unknown {
     clues_of_jump(on_record, near, gap)

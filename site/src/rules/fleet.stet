@@ -68,6 +68,11 @@ pub fn Diary.without(self, gap: Leg) -> Diary {
   Diary { ..self, legs: @legs.filter(leg => not leg.movement.is_same(gap.movement)) }
 }
 
+// A proposal is only the clerk's guess, and not a record.
+pub fn Diary.on_record(self) -> Diary {
+  Diary { ..self, legs: @legs.filter(leg => leg.status is not :proposed(_)) }
+}
+
 // From the first minute on record to the last.
 pub fn Fleet.period(self) -> Span? {
   all = @ledger.legs.map(leg => leg.span) + @stays.map(stay => stay.span)

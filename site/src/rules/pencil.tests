@@ -96,6 +96,28 @@ pub fn could_drive(company: Fleet, name: Str, gap: Leg) -> Bool {
   false
 }
 
+// The minute of the record that's out of reach, looking a minute further each way at a time.
+pub fn disagreement_at(company: Fleet, name: Str, gap: Leg) -> Int? {
+  if gap.timing == :unknown { return none }
+  all = marks(
+    company,
+    name,
+    other_legs(company, name, gap).filter(it => it.status is not :proposed(_)),
+  )
+  for off in 0..99 {
+    (before, after) = (gap.span.from - off, gap.span.to + off)
+    if all.any(it => it.at == before and travel(it.place, gap.movement.origin) > off) {
+      return before
+    }
+
+    if all.any(it => it.at == after and travel(gap.movement.destination, it.place) > off) {
+      return after
+    }
+  }
+
+  none
+}
+
 // The gaps that someone is named for, or would be, with over three miles more than 80 mph covers.
 pub fn impossible_legs(company: Fleet, name: Str, with_gap: Leg? = none) -> List<Leg> {
   company.ledger.legs.filter(leg => {

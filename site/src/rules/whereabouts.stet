@@ -150,6 +150,33 @@ fn is_on_the_way(fix: Fix, movement: Movement, span: Span) -> Bool {
     and fix.at + fix.place.minutes_to(movement.destination) <= span.to
 }
 
+// An alibi goes by the nearest record on each side, which can hide one that's out of reach. This
+// finds such a record for the page to show, and the ranking never sees it.
+pub fn disagreement(diary: Diary, gap: Leg) -> Fix? {
+  spec known = fixes_of(diary.without(gap).on_record())
+  claim (result is none)
+    == (gap.timing == :unknown or not known.any(it => is_out_of_reach(it, gap)))
+
+  // It's the nearest in time of those, and the earlier in a tie.
+  claim if result is some(found) {
+    known.any(it => identical(it, found)) and is_out_of_reach(found, gap) and every it in known {
+      if is_out_of_reach(it, gap) {
+        minutes_off(found, gap.span) < minutes_off(it, gap.span)
+          or (minutes_off(found, gap.span) == minutes_off(it, gap.span) and found.at <= it.at)
+      }
+    }
+  }
+
+  if gap.timing == :unknown { return none }
+  (movement, span) = (gap.movement, gap.span)
+  too_far = fixes(diary.without(gap).on_record()).filter(fix => {
+    (fix.at <= span.from and not can_reach_start(fix, movement, span))
+      or (fix.at >= span.to and not can_follow_end(fix, movement, span))
+  })
+
+  too_far.min_by(fix => (max(span.from - fix.at, fix.at - span.to), fix.at))
+}
+
 // When a jump's times are unknown, setting off early never hurts. So it's enough to try the minute
 // that the truck was left, the first that someone could get to it from each of their fixes, and
 // the one after each leg of theirs that takes no time.
@@ -252,6 +279,16 @@ spec fn can_pass(known: [Fix], movement: Movement, span: Span) -> Bool {
         and it.place.minutes_to(movement.destination) <= span.to - it.at
     }
   }
+}
+
+// There's less time between a record and the move than the journey between them takes.
+spec fn is_out_of_reach(fix: Fix, gap: Leg) -> Bool {
+  (0 <= gap.span.from - fix.at < fix.place.minutes_to(gap.movement.origin))
+    or (0 <= fix.at - gap.span.to < gap.movement.destination.minutes_to(fix.place))
+}
+
+spec fn minutes_off(fix: Fix, span: Span) -> Int {
+  if fix.at <= span.from { span.from - fix.at } else { fix.at - span.to }
 }
 
 // Both ends of each leg and each spell of duty, and each sighting.

@@ -17,6 +17,31 @@ test "someone is ruled out just if no times would do, trying every minute of a j
   }
 }
 
+test "the record that disagrees is the first that's out of reach, looking outward from the gap" (
+  world: World,
+  decisions: Decisions,
+) {
+  company = world.fleet(decisions)
+  for gap in company.ledger.legs.filter(leg => leg.is_gap()) {
+    for diary in company.diaries() {
+      due = pencil.disagreement_at(company, diary.person.name, gap)
+      expect disagreement(diary, gap).map(fix => Int(fix.at)) == due
+    }
+  }
+}
+
+test "of two records that are out of reach by as long, the earlier is shown" {
+  (after, shown) = each(("10:35", "Port"), ("10:34", "Farm"))
+  company = records.read(file([
+    "seen,Ann,,1970-01-01 09:50,,Farm,,,,,",
+    "seen,Ann,,1970-01-01 09:55,,Port,,,,,",
+    "move,,A,1970-01-01 10:00,1970-01-01 10:30,Yard,Yard,0,9,,",
+    "seen,Ann,,1970-01-01 {after},,Farm,,,,,",
+  ]))
+
+  expect disagreement(company.diaries()[0], company.ledger.legs[0])?.place.name == shown
+}
+
 // Truck A turns up at the port, 140 miles on, between 01:00 and 03:30. The farm is halfway.
 fn alibi_if_seen_at_the_farm(clock: Str) -> Alibi? {
   company = records.read(file([

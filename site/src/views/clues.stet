@@ -1,7 +1,8 @@
 // Why one person is where they are in the ranking.
+import ../desk
 import ../rules/evidence { Suspect }
 import ../rules/legs { Leg }
-import ../rules/whereabouts { Fix }
+import ../rules/whereabouts { Fix, disagreement }
 import ../sentences
 import ./map { RouteMap }
 
@@ -17,6 +18,12 @@ pub view CluesCard(gap: Leg, suspect: Suspect) {
         }
         for place, fix in other_fixes(suspect, gap) key place {
           <li class="muted">"{sentences.fix(fix)}, {sentences.offset(fix, gap)}"</li>
+        }
+        if disagreement(desk.diary_of(suspect.person.name), gap) is some(fix) {
+          <li>
+            <span>"{sentences.fix(fix)}, {sentences.offset(fix, gap)}"</span> " "
+            <strong class="warning">"Out of reach"</strong>
+          </li>
         }
         if suspect.clues.is_empty() {
           <li class="muted">"Nothing ties them to this truck, and nothing rules them out."</li>

@@ -97,7 +97,7 @@ test "any record but a proposal is marked just if it's out of reach, on either s
 
   tab = open_rows(file)
   if kind is :confirmed | :proposed {
-    tab.click(css(".gaps a", text: "Truck Bo"))
+    tab.click(css(".gaps a", showing: "Truck Bo"))
     if tab.is_visible(css(".lineup footer button")) { tab.click(css(".lineup footer button")) }
     tab.click("Bo")
     tab.click(css(".decision .primary"))

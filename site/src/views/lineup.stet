@@ -5,6 +5,7 @@ import ../rules/evidence { Lineup, Suspect }
 import ../rules/hours { Timesheet, timesheet_of }
 import ../rules/legs { Assignment, Leg, Use }
 import ../rules/spans { hour }
+import ../rules/whereabouts { disagreement }
 import ../sentences
 import ./impact { VerdictBadge }
 import ./strip { Block, KeyItem, Ruler, Strip, StripKey, frame_around }
@@ -102,6 +103,9 @@ view PersonLane(gap: Leg, suspect: Suspect, use: Use, chosen: Text?, on.choose: 
         <strong>{@name}</strong> <small>
           {suspect.person.role.name} if @has_disputed { <b class="warning">", disputes it"</b> }
         </small>
+        if suspect.alibi is none and disagreement(@diary, gap) is not none {
+          <small><b class="warning">"Records disagree"</b></small>
+        }
       </span>
     </span>
     <span class="when">
