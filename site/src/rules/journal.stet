@@ -59,9 +59,22 @@ fn follow(edit company: Fleet, positions: Map<Text, Size>, earlier: [Entry], ent
 // A correction is for the times that were last entered. A move that fills a jump in a newer file
 // has the jump's id, but times of its own.
 fn fits_times(entry: Entry, earlier: [Entry], gap: Leg) -> Bool {
+  spec is_correction = entry.step is :propose(_) | :confirm(_)
+  claim if not is_correction or not earlier.any(it => is_timing(it, entry.gap)) { result }
+  claim every at, timed in earlier {
+    is_latest = is_timing(timed, entry.gap)
+      and every later in at + 1..earlier.size { not is_timing(earlier[later], entry.gap) }
+
+    if is_correction and is_latest { result == (timed.step == :enter_times(gap.span)) }
+  }
+
   if entry.step is not :propose(_) | :confirm(_) { return true }
   timed = earlier.last_where(it => it.step is :enter_times(_) and it.gap == entry.gap)
   timed is none or timed?.step == :enter_times(gap.span)
+}
+
+spec fn is_timing(entry: Entry, gap: Str) -> Bool {
+  entry.gap == gap and entry.step is :enter_times(_)
 }
 
 fn positions_by_id(book: Ledger) -> Map<Text, Size> {

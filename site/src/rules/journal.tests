@@ -101,6 +101,36 @@ test "any journal leaves everyone in one truck, and every mile counted" (
   expect replay(company, replayed.accepted).company.ledger.legs == book.legs
 }
 
+// The times that the clerk gives one of two jumps, and how far its correction then gets.
+data Attempt { is_first_jump: Bool, late: Lateness, is_proposed: Bool, is_confirmed: Bool }
+
+test "however often a jump's times change, the journal takes every step that the ledger would" (
+  attempts: List<Attempt>,
+) {
+  fresh = records.read(file([
+    first_gap,
+    "move,,A,1970-01-01 04:00,1970-01-01 05:00,Yard,Yard,110,111,,",
+    "move,,A,1970-01-01 07:00,1970-01-01 08:00,Yard,Yard,120,121,,",
+  ]))
+
+  var company = copy fresh, entries = List<Entry>()
+  for attempt in attempts {
+    index = if attempt.is_first_jump { 1 } else { 3 }
+    whole = company.ledger.legs[index].movement.span
+    var steps: List<Step> = [:reopen, :enter_times(span(whole.from + attempt.late, whole.to))]
+    if attempt.is_proposed { steps.push(:propose(ann)) }
+    if attempt.is_confirmed { steps.push(:confirm(ann)) }
+
+    for step in steps {
+      company.ledger.apply(index, step) catch _ { continue }
+      entries.push(entry(company, index, step))
+    }
+  }
+
+  replayed = replay(fresh, entries)
+  expect replayed.dropped.is_empty() and replayed.company.ledger.legs == company.ledger.legs
+}
+
 type Acts = List<(u8, Act, Worker)> where it.size <= 24
 
 // The entries that these acts would leave in the journal. A jump is given its whole interval.

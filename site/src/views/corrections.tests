@@ -1,5 +1,5 @@
 import test_tabs { BrowserTab, css, open_tab }
-import ./helpers { candidates, go_to, open_gap, progress, standings, status }
+import ./helpers { candidates, go_to, open_gap, open_rows, progress, standings, status }
 
 with test_tabs
 
@@ -36,6 +36,27 @@ test "a driver sees her new totals, and confirms" {
   expect status(tab) == "Confirmed as Dana Okafor's driving."
   tab.click("Reopen")
   expect progress(tab) == "136.6 miles unexplained, in 8 gaps"
+}
+
+test "a correction is for the times that were last entered" {
+  tab = open_rows([
+    "move,Ann,A,2027-01-05 06:00,2027-01-05 08:00,Mill,Yard,10,100,,",
+    "move,Ann,A,2027-01-05 12:00,2027-01-05 14:00,Yard,Mill,110,200,,",
+  ])
+
+  for (button, from, to) in [("Enter", "09:00", "09:30"), ("Change", "10:00", "10:45")] {
+    tab.click("{button} the times")
+    tab.type("Started", "2027-01-05T{from}")
+    tab.type("Stopped", "2027-01-05T{to}")
+    tab.click("Save the times")
+  }
+
+  tab.click("Propose Ann")
+  go_to(tab, "corrections")
+  expect tab.texts(css(".slip h3")) == ["Add 45m of driving"]
+  tab.click("Confirm truck A on Tue, Jan 5, 10:00")
+  tab.reload()
+  expect tab.texts(css(".slip h3, .slip .status")) == ["Add 45m of driving", "Confirmed"]
 }
 
 test "a dispute puts the miles back in the queue, and doesn't change the ranking" {
