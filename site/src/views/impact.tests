@@ -216,3 +216,19 @@ test "whatever the first record is, every gap's totals have the note just in its
     expect begin_notes(tab) == if early == 1 or number < jump { [note] } else { [] }
   }
 }
+
+test "the sample has no doubts about any gap, except that its records are short" {
+  set_time_limit(120s)
+  note = "Records begin Mon, Jan 4, 05:30. Earlier work isn't counted."
+
+  // The first letter of each candidate's verdict. The jump has no times, and so no verdicts.
+  due = ["OWWWWWW", "OOOWWWW", "WWWWW", "WWWWW", "WWWWW", "", "WWO", "WWWW"]
+  tab = open_tab("/")
+  for index, letters in due {
+    tab.visit("/?gap={index + 1}")
+    tab.click(css(".lineup footer button"))
+    expect verdicts(tab).map(it => it.first_bytes(1)).join("") == letters
+    expect not tab.is_visible(too_fast) and not tab.screen().contains("Records disagree")
+    expect begin_notes(tab) == if letters.is_empty() { [] } else { [note] }
+  }
+}
