@@ -33,6 +33,15 @@ test "shifts that are over a limit are listed first" {
   expect first_shift(tab).starts_with("Luis Herrera Mon, Jan 4, 08:30")
 }
 
+test "shifts can be filtered by their standing" {
+  tab = open_gap(2)
+  tab.click("Propose Luis Herrera")
+  go_to(tab, "hours")
+  tab.click(css(".shifts button:not(th *)", showing: "Standing"))
+  tab.click(css(".shifts label", showing: "Over a limit"))
+  expect tab.count(css(".shifts tbody tr")) == 1 and first_shift(tab).ends_with("Over a limit")
+}
+
 test "the company's limits change the totals, and never the ranking" {
   tab = open_gap(1)
   ranking = candidates(tab)
