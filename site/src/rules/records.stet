@@ -32,6 +32,8 @@ pub fn read(text: Str) -> Fleet {
   check_spellings(rows, [:move], "truck", "trucks ")
   check_spellings(rows, [:driver, :mechanic], "name", "")
   company = fleet_of(rows)
+
+  // Each truck is named in a row that was checked.
   prove every truck, _ in company.ledger.odometers {
     company.ledger.tracked().any(((movement, _)) => movement.truck == truck)
   }
