@@ -64,6 +64,11 @@ pub fn Leg.assignment(self) -> Assignment? {
   }
 }
 
+// Whom the records themselves put at the wheel.
+pub fn Leg.signed_in(self) -> Text? {
+  if @status is :signed_in(person) { person } else { none }
+}
+
 pub fn Leg.is_driven_by(self, person: Str) -> Bool {
   claim result == (@assignment()?.person == person)
 

@@ -186,7 +186,14 @@ fn rows_of(text: Str) -> List<Row> {
 }
 
 fn read_rows(text: Str) -> List<Row> {
-  var reader = csv.named_reader(text, csv.guess_separator(text))
+  // Tabs and line breaks in names can fool the guess, and what the page writes has to read back.
+  separator: csv.Separator = if text.starts_with("record,") {
+    ','
+  } else {
+    csv.guess_separator(text)
+  }
+
+  var reader = csv.named_reader(text, separator)
   reader.rename_columns(name => name.trim().lower_ascii())
 
   var rows = List<Row>()

@@ -136,3 +136,10 @@ expect read("date,amount\n1,2") fails BadRecord {
 expect read(file([])) fails BadRecord { line: 1, message: "there are no move records" }
 
 test "no row makes the reader panic" (cells: List<Text>) { _ = complaint(cells.join(",")) }
+
+test "tabs and line breaks in a name aren't taken for the file's separator" {
+  name = "\"\t\n\t\t\n\tx\""
+  move = "move,{name},{name},1970-01-01 01:00,1970-01-01 02:00,{name},{name},0,1,,"
+  company = read(file(["yard,{name},,,,,,,,0,0", "driver,{name},,,,,,,,,", move]))
+  expect company.ledger.odometers.keys() == ["x"]
+}
