@@ -26,6 +26,27 @@ pub fn Movement.id(self) -> Text {
   "{@truck} {@span.from}-{@span.to} {@start_reading}-{@end_reading} {@origin.name}-{@destination.name}"
 }
 
+// Two rows are of one move just if they agree in all of this.
+pub data MoveKey {
+  truck: Text,
+  span: Span,
+  origin: Text,
+  destination: Text,
+  start_reading: Reading,
+  end_reading: Reading,
+}
+
+pub fn Movement.key(self) -> MoveKey {
+  MoveKey {
+    truck: @truck,
+    span: @span,
+    origin: @origin.name,
+    destination: @destination.name,
+    start_reading: @start_reading,
+    end_reading: @end_reading,
+  }
+}
+
 pub fn Movement.is_same(self, other: Movement) -> Bool {
   @span == other.span and @truck == other.truck
 }

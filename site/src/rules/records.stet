@@ -3,7 +3,7 @@ import csv
 import unicode
 import ./fleet { Fleet, Person, Role, Stay, StayKind }
 import ./ledger { Ledger, Refusal }
-import ./legs { Miles, Movement, Reading }
+import ./legs { Miles, MoveKey, Movement, Reading }
 import ./places { Place }
 import ./spans { Minute, Span }
 
@@ -13,8 +13,8 @@ type Kind = yard | place | driver | mechanic | move | duty | seen
 
 data Row { line: Int, cells: Map<Text, Text> }
 
-type Move { line: Int, movement: Movement, driver: Text? }
-  claim @movement.span.from < @movement.span.to
+pub data Move { line: Int, movement: Movement, driver: Text? }
+  where movement.span.from < movement.span.to
 
 // Rows may come in any order, so they're sorted by what they say. A file with any mistake is
 // refused whole, since a row that was skipped could be the one that clears a driver.
@@ -52,6 +52,44 @@ pub fn read_saved(text: Str) -> Fleet {
   fleet_of(rows_of(text))
 }
 
+// What a file that's being added says, including what's on record already.
+pub data Batch { people: List<Person>, places: List<Place>, stays: List<Stay>, moves: List<Move> }
+
+// Reads a file that may name the company's people and places without listing them. Whether its
+// moves fit the company's is for the merge to say.
+pub fn read_added(text: Str, company: Fleet) -> Batch {
+  rows = rows_of(text)
+  check_spellings(rows, [:move], "truck", "trucks ")
+  check_spellings(rows, [:driver, :mechanic], "name", "")
+  check_new_spellings(rows, [:move], "truck", "trucks ", company.ledger.odometers.keys())
+  check_new_spellings(rows, [:driver, :mechanic], "name", "", company.people.map(it => it.name))
+
+  var known = Known {
+    places: Map.of(company.places, place => (place.name, place)),
+    people: Map.of(company.people, person => (person.name, person)),
+  }
+
+  var listed = Known {}
+  for row in rows {
+    listed.learn(row)
+    known.learn_again(row)
+  }
+
+  (stays, moves) = known.events(rows)
+
+  // The merge would take the second for a repeat.
+  var met = Set<MoveKey>()
+  for move in moves {
+    if met.has(move.movement.key()) {
+      fail BadRecord { line: move.line, message: "this move is listed twice" }
+    }
+
+    met.add(move.movement.key())
+  }
+
+  Batch { people: listed.people.values(), places: listed.places.values(), stays, moves }
+}
+
 // Fails if two rows of these kinds have names in `column` that differ only in case.
 fn check_spellings(rows: [Row], kinds: [Kind], column: Str, prefix: Str) {
   claim if succeeds {
@@ -72,10 +110,25 @@ fn check_spellings(rows: [Row], kinds: [Kind], column: Str, prefix: Str) {
 
     name = row.name_in(kinds, column) else continue
     first = spellings.get_or_insert(unicode.name_key(name), name)
-    if first != name {
-      fail row.problem("{prefix}\"{first}\" and \"{name}\" differ only in upper and lower case")
+    if first != name { fail row.two_spellings(prefix, first, name) }
+  }
+}
+
+// Fails if a row brings another spelling of a name on record. Work that an earlier version saved
+// may have two already, and either of those will do.
+fn check_new_spellings(rows: [Row], kinds: [Kind], column: Str, prefix: Str, on_record: [Text]) {
+  names = Set.of(on_record)
+  spellings = Map.of(on_record, name => (unicode.name_key(name), name))
+  for row in rows {
+    name = row.name_in(kinds, column) else continue
+    if not names.has(name) and spellings.get(unicode.name_key(name)) is some(first) {
+      fail row.two_spellings(prefix, first, name)
     }
   }
+}
+
+fn Row.two_spellings(self, prefix: Str, first: Str, second: Str) -> BadRecord {
+  @problem("{prefix}\"{first}\" and \"{second}\" differ only in upper and lower case")
 }
 
 fn Row.name_in(self, kinds: [Kind], column: Str) -> Text? {
@@ -127,29 +180,7 @@ fn fleet_of(rows: [Row]) -> Fleet {
     known.learn(row)
   }
 
-  var stays = List<Stay>(), moves = List<Move>()
-  for at, row in rows {
-    invariant moves.size == rows[..at].count(it => it.is_move())
-    invariant every done in rows[..at] {
-      not done.is_move() or moves.any(move => done.says(move.movement, move.driver))
-    }
-
-    invariant every move in moves {
-      rows.any(it => it.is_move() and it.says(move.movement, move.driver))
-    }
-
-    invariant every move in moves {
-      if move.driver is some(name) { known.people.has(name) }
-    }
-
-    match row.kind() {
-      :move => moves.push(known.move(row))
-      :duty => stays.push(known.stay(row, :duty, row.span()))
-      :seen => stays.push(known.stay(row, :sighting, row.instant()))
-      :yard | :place | :driver | :mechanic => {}
-    }
-  }
-
+  (stays, moves) = known.events(rows)
   if moves.is_empty() {
     fail BadRecord { line: 1, message: "there are no move records" }
   }
@@ -253,6 +284,59 @@ fn Known.learn(edit self, row: Row) {
     :mechanic => @add_person(row, :mechanic)
     :move | :duty | :seen => {}
   }
+}
+
+// An added file may list a place or a person that's on record, if it says the same of them.
+fn Known.learn_again(edit self, row: Row) {
+  var listed = Known {}
+  listed.learn(row)
+  for name, place in listed.places {
+    known = @places.get_or_insert(name, place)
+    if known.is_yard != place.is_yard {
+      fail row.problem(
+        "{name} is already on record as a {if known.is_yard { "yard" } else { "place" }}"
+      )
+    }
+
+    if known != place {
+      fail row.problem("{name} is already on record at {known.latitude}, {known.longitude}")
+    }
+  }
+
+  for name, person in listed.people {
+    known = @people.get_or_insert(name, person)
+    if known != person {
+      fail row.problem("{name} is already on record as a {known.role.name}")
+    }
+  }
+}
+
+// The duty, sightings and moves among these rows.
+fn Known.events(self, rows: [Row]) -> (List<Stay>, List<Move>) {
+  var stays = List<Stay>(), moves = List<Move>()
+  for at, row in rows {
+    invariant moves.size == rows[..at].count(it => it.is_move())
+    invariant every done in rows[..at] {
+      not done.is_move() or moves.any(move => done.says(move.movement, move.driver))
+    }
+
+    invariant every move in moves {
+      rows.any(it => it.is_move() and it.says(move.movement, move.driver))
+    }
+
+    invariant every move in moves {
+      if move.driver is some(name) { @people.has(name) }
+    }
+
+    match row.kind() {
+      :move => moves.push(@move(row))
+      :duty => stays.push(@stay(row, :duty, row.span()))
+      :seen => stays.push(@stay(row, :sighting, row.instant()))
+      :yard | :place | :driver | :mechanic => {}
+    }
+  }
+
+  (stays, moves)
 }
 
 fn Known.add_place(edit self, row: Row, is_yard: Bool) {

@@ -143,3 +143,67 @@ test "tabs and line breaks in a name aren't taken for the file's separator" {
   company = read(file(["yard,{name},,,,,,,,0,0", "driver,{name},,,,,,,,,", move]))
   expect company.ledger.odometers.keys() == ["x"]
 }
+
+test "an added file needs no move, no listing and no column that it doesn't use" {
+  company = read(file([morning]))
+  batch = read_added("Place;start;name;record\nFarm;1970-01-01T5:00;Bo;seen\n", company)
+  expect batch.stays == [Stay { person: "Bo", kind: :sighting, place: farm, span: span(300, 300) }]
+  expect batch.moves.is_empty() and batch.people.is_empty() and batch.places.is_empty()
+}
+
+// What's wrong with adding these rows, of which the first is on line 2.
+fn complaint_on_adding(rows: [Text], on_record: Str = file([morning])) -> Text {
+  _ = read_added(file_of(rows), read_saved(on_record)) catch bad {
+    return "{bad.line}: {bad.message}"
+  }
+
+  "nothing"
+}
+
+test "an added file may list people and places again, but only as they are" {
+  expect complaint_on_adding(["yard,Yard,,,,,,,,40.0,-77.00", "Mechanic,Bo,,,,,,,,,"]) == "nothing"
+  expect complaint_on_adding(["place,Yard,,,,,,,,40,-77"])
+    == "2: Yard is already on record as a yard"
+  expect complaint_on_adding(["yard,Farm,,,,,,,,41,-77"])
+    == "2: Farm is already on record as a place"
+  for position in ["41.01,-77", "41,-77.01"] {
+    expect complaint_on_adding(["place,Farm,,,,,,,,{position}"])
+      == "2: Farm is already on record at 41, -77"
+  }
+
+  expect complaint_on_adding(["driver,Bo,,,,,,,,,"]) == "2: Bo is already on record as a mechanic"
+  expect complaint_on_adding(["place,Zero,,,,,,,,-0.0,0"], on_record: file([
+    morning,
+    "place,Zero,,,,,,,,0,-0",
+  ])) == "nothing"
+}
+
+test "an added file's own mistakes count, even in rows that are on record" {
+  expect complaint_on_adding(["driver,Ann,,,,,,,,,", "driver,Ann,,,,,,,,,"])
+    == "3: Ann is listed twice"
+  expect complaint_on_adding([morning, morning]) == "3: this move is listed twice"
+  expect complaint_on_adding([morning, morning.replace("Ann", "")])
+    == "3: this move is listed twice"
+  expect complaint_on_adding([morning.replace("Ann", "Cy")])
+    == "2: Cy isn't listed as a driver or a mechanic"
+  expect complaint_on_adding(["driver,Cy,,,,,,,,,", "driver,CY,,,,,,,,,"])
+    == `3: "Cy" and "CY" differ only in upper and lower case`
+}
+
+test "an added file brings no new spelling, but may use either of two that were saved" {
+  expect complaint_on_adding(["driver,ANN,,,,,,,,,"])
+    == `2: "Ann" and "ANN" differ only in upper and lower case`
+  expect complaint_on_adding([morning.replace(",A,", ",a,")])
+    == `2: trucks "A" and "a" differ only in upper and lower case`
+
+  on_record = file([morning, "driver,ANN,,,,,,,,,"])
+  for name in ["Ann", "ANN"] {
+    expect complaint_on_adding(["driver,{name},,,,,,,,,"], on_record: on_record) == "nothing"
+  }
+
+  expect complaint_on_adding(["driver,ann,,,,,,,,,"], on_record: on_record).starts_with("2: ")
+}
+
+test "no row makes the reader of added files panic" (cells: List<Text>) {
+  _ = complaint_on_adding([cells.join(",")])
+}
