@@ -11,6 +11,9 @@ pub data Person { key name: Text, role: Role }
 pub type StayKind = duty | sighting
 pub data Stay { person: Text, kind: StayKind, place: Place, span: Span }
 
+// Two rows are of one stay just if they agree in all of this.
+pub fn Stay.key(self) -> (Text, StayKind, Text, Span) { (@person, @kind, @place.name, @span) }
+
 pub data Fleet { people: List<Person>, places: List<Place>, stays: List<Stay>, ledger: Ledger }
 
 pub spec fn Fleet.lists_every_driver(self) -> Bool {

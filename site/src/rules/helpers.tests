@@ -1,4 +1,5 @@
 // A small world for the rules' tests. Its times are minutes from the start of 1970.
+import ./fleet { Fleet }
 import ./legs { Movement, Reading }
 import ./places { Place }
 import ./spans { Minute, Span }
@@ -19,6 +20,13 @@ pub fn trip(
   destination: Place = yard,
 ) -> Movement {
   Movement { truck, span: when, origin, destination, start_reading, end_reading }
+}
+
+pub fn is_same_fleet(one: Fleet, other: Fleet) -> Bool {
+  one.people == other.people
+    and one.places == other.places
+    and one.stays == other.stays
+    and one.ledger.legs == other.ledger.legs
 }
 
 // The first six lines of a file of records, with the same places and two people.

@@ -13,7 +13,8 @@ type Kind = yard | place | driver | mechanic | move | duty | seen
 
 data Row { line: Int, cells: Map<Text, Text> }
 
-pub data Move { line: Int, movement: Movement, driver: Text? }
+// A move that's on record already has no line, so no message can give one of an earlier file.
+pub data Move { line: Int?, movement: Movement, driver: Text? }
   where movement.span.from < movement.span.to
 
 // Rows may come in any order, so they're sorted by what they say. A file with any mistake is
@@ -80,10 +81,7 @@ pub fn read_added(text: Str, company: Fleet) -> Batch {
   // The merge would take the second for a repeat.
   var met = Set<MoveKey>()
   for move in moves {
-    if met.has(move.movement.key()) {
-      fail BadRecord { line: move.line, message: "this move is listed twice" }
-    }
-
+    if met.has(move.movement.key()) { fail move.problem("this move is listed twice") }
     met.add(move.movement.key())
   }
 
@@ -188,7 +186,7 @@ fn fleet_of(rows: [Row]) -> Fleet {
   Fleet {
     people: known.people.values(),
     places: known.places.values(),
-    stays: stays.sorted_by(it => (it.span.from, it.span.to, it.person[..], it.place.name[..])),
+    stays: in_order(stays),
     ledger: ledger_of(moves),
   }
 }
@@ -238,7 +236,7 @@ fn read_rows(text: Str) -> List<Row> {
   rows
 }
 
-fn ledger_of(moves: [Move]) -> Ledger {
+pub fn ledger_of(moves: [Move]) -> Ledger {
   claim if succeeds {
     every leg in result.legs {
       leg.status == :open
@@ -256,7 +254,8 @@ fn ledger_of(moves: [Move]) -> Ledger {
     invariant identical(book.tracked(), sorted[..at].map(it => (it.movement, it.driver)))
 
     book.record(move.movement, move.driver) catch refusal {
-      fail BadRecord { line: move.line, message: explain(refusal, move.movement.truck) }
+      if move.line is none { fail blame_earlier(refusal, move, sorted[..at]) }
+      fail move.problem(explain(refusal, move.movement.truck))
     }
   }
 
@@ -270,6 +269,35 @@ fn explain(refusal: Refusal, truck: Str) -> Text {
     :truck_still_moving => "truck {truck} hasn't finished its previous move"
     :odometer_went_back(last) => "truck {truck}'s odometer had already reached {last}"
   }
+}
+
+// The moves on record agree with each other. So if one is refused, the fault is with the added
+// move before it that it ran into.
+fn blame_earlier(refusal: Refusal, refused: Move, earlier: [Move]) -> BadRecord {
+  movement = refused.movement
+  found = if refusal is :in_another_truck(person, _) {
+    earlier.last_where(it => it.driver == person and it.movement.span.overlaps(movement.span))
+  } else {
+    earlier.last_where(it => it.movement.truck == movement.truck)
+  }
+
+  culprit = found else panic("a move was refused for nothing")
+  culprit.problem(match refusal {
+    :in_another_truck(person, _) =>
+      explain(:in_another_truck(person, movement.truck), movement.truck)
+    :truck_still_moving => "truck {movement.truck} starts its next move before this one ends"
+    :odometer_went_back(_) =>
+      "truck {movement.truck}'s odometer reads only {movement.start_reading} at its next move"
+  })
+}
+
+pub fn Move.problem(self, message: Str) -> BadRecord {
+  BadRecord { line: @line else panic("the moves on record contradict each other"), message }
+}
+
+// This order doesn't depend on that of the rows, or of the files.
+pub fn in_order(stays: [Stay]) -> List<Stay> {
+  stays.sorted_by(it => (it.span.from, it.span.to, it.person[..], it.place.name[..]))
 }
 
 // The places and people that the other rows may name.

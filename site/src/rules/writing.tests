@@ -1,13 +1,6 @@
-import ./helpers { mill_file }
+import ./helpers { is_same_fleet, mill_file }
 import ./records
 import ./worlds { Decisions, World }
-
-fn is_same_fleet(one: Fleet, other: Fleet) -> Bool {
-  one.people == other.people
-    and one.places == other.places
-    and one.stays == other.stays
-    and one.ledger.legs == other.ledger.legs
-}
 
 test "each record is one row, in its shortest form" {
   company = records.read(mill_file([
