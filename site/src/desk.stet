@@ -10,13 +10,19 @@ import ./rules/journal { Entry, Loss }
 import ./rules/ledger { Ledger }
 import ./rules/legs { Assignment, Leg }
 import ./rules/limits { Limit, Limits, Setting }
+import ./rules/merging
 import ./rules/records
 import ./rules/steps { Step }
+import ./rules/writing
 
 pub const sample: Str = embed "sample.csv"
 
 const storage_key = "who-drove-these-miles"
 
+// A browser keeps about five megabytes for a site, and the journal needs some of that.
+pub const most_bytes = 2_000_000
+
+// An add puts one file with all the records in place of the one that was opened.
 pub data Upload { name: Text, text: Text }
 Upload is Json
 
@@ -41,6 +47,8 @@ live replayed = journal.replay(@on_file else no_fleet(), @store.value.entries)
 
 // The fleet is then empty, which no screen may show as if it had nothing to explain.
 pub live is_damaged = @on_file is none
+
+pub live can_add = @upload is not none and not @is_damaged
 
 pub live entries = @replayed.accepted
 pub live company = @replayed.company
@@ -88,6 +96,34 @@ pub fn use_upload(file: Upload, agreed: Loss) -> Loss? {
     :kept(kept) => {
       save(Saved { ..@store.value, upload: file, entries: kept })
       none
+    }
+  }
+}
+
+pub type Addition =
+  | added(records: Int, repeats: Int)
+  | would_drop(Loss)
+  | nothing_new
+  | too_large
+  | nothing_to_add_to
+
+// Nothing changes unless this returns :added. It fails if the file has a mistake, or contradicts
+// the records.
+pub fn add_upload(file: Upload, agreed: Loss) -> Addition {
+  @store.read_again()
+  if not @can_add { return :nothing_to_add_to }
+  batch = records.read_added(file.text, @company)
+  merged = merging.merge(@company, batch)
+  if not merged.has_news { return :nothing_new }
+  all = Upload { name: "all-records.csv", text: writing.text_of(merged.company) }
+  if all.text.size > most_bytes { return :too_large }
+
+  // An add leaves no miles behind, so there are none to compare.
+  match journal.carry_over(Ledger(), merged.company, @store.value.entries, agreed) {
+    :would_drop(lost) => :would_drop(lost)
+    :kept(kept) => {
+      save(Saved { ..@store.value, upload: all, entries: kept })
+      :added(merged.added, merged.repeats)
     }
   }
 }

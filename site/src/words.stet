@@ -35,6 +35,9 @@ pub fn route(movement: Movement) -> Text {
   "{movement.origin.name} → {movement.destination.name}"
 }
 
+// A gap as the queue has it.
+pub fn gap(leg: Leg) -> Text { "Truck {leg.movement.truck}, {moment(leg.span.from)}" }
+
 pub fn when(leg: Leg) -> Text {
   if leg.timing == :unknown { "Sometime from {period(leg.span)}" } else { period(leg.span) }
 }

@@ -4,24 +4,26 @@ import icons { Icon }
 import uploads
 import widgets/dialog
 import widgets/toasts
-import ../desk { Upload }
+import ../desk { Upload, most_bytes }
 import ../report
-import ../rules/journal { Loss, count_gaps }
+import ../rules/journal { Entry, Loss, count_gaps }
+import ../sentences
 import ../words
 import ./file_guide { FileGuide }
 
-// A browser keeps about five megabytes for a site, and the journal needs some of that.
-const most_bytes = 2_000_000
-
 const damage = "The work that was saved in this browser couldn't be read."
+const keep_a_copy = "To keep a copy, cancel and download the report first."
+const make_room = "Download the report, and open a file that starts later."
+
+type Purpose = replace | add
 
 pub view Records() {
   var problem: Text? = none
 
-  action open(files: List<File>) {
+  action use(files: List<File>, purpose: Purpose) {
     skip if running
 
-    @problem = await load(files)
+    @problem = await load(files, purpose)
   }
 
   <main class="flow">
@@ -32,14 +34,16 @@ pub view Records() {
       </hgroup>
     </header>
     <div class="columns">
-      if desk.is_damaged { <DamagedFile/> } else { <CurrentFile/> }
-      <uploads.DropZone class="empty" on.files={open(value)}>
-        <p>"Drop a CSV file here. Decisions are kept for the gaps that it still has."</p>
+      if desk.is_damaged { <DamagedFile/> } else { <CurrentFile on.add={use(value, :add)}/> }
+      <uploads.DropZone class="empty" on.files={use(value, :replace)}>
+        <p>
+          "Drop a CSV file here to replace the records. Decisions are kept for the gaps that it still has."
+        </p>
         <uploads.FileButton
           class="primary"
           accept=".csv,text/csv"
           multiple={false}
-          on.files={open(value)}
+          on.files={use(value, :replace)}
         >
           <Icon name={icons.upload}/>
           "Open a file"
@@ -52,11 +56,23 @@ pub view Records() {
 }
 
 // Returns what was wrong, if the file couldn't be used.
-fn load(files: List<File>) -> Text? {
+fn load(files: List<File>, purpose: Purpose) -> Text? {
   [file] = files else return "Open one file at a time."
   name = Files.name(file)
-  if Files.size(file) > most_bytes { return "{name} is over 2 MB. Split it into shorter periods." }
+  if Files.size(file) > most_bytes {
+    return match purpose {
+      :replace => "{name} is over 2 MB. Split it into shorter periods."
+      :add => "{name} wasn't added. It's over 2 MB. {make_room}"
+    }
+  }
+
   text = await Files.read_text(file) else return "{name} isn't UTF-8 text. Save it as CSV UTF-8."
+  if purpose == :add {
+    return await add_records(Upload { name, text }) catch bad {
+      "{name} wasn't added. Line {bad.line}: {bad.message}."
+    }
+  }
+
   await replace_records(Upload { name, text }) catch bad {
     return "{name} wasn't opened. Line {bad.line}: {bad.message}."
   }
@@ -82,14 +98,64 @@ fn replace_records(file: Upload) {
   toasts.show("Opened {file.name}, which has {desk.gaps.size.with_noun("gap", "gaps")}.")
 }
 
+// Returns why the file wasn't added, if it's refused though it has no mistake.
+fn add_records(file: Upload) -> Text? {
+  var agreed = Loss {}
+  loop {
+    match desk.add_upload(file, agreed) {
+      :added(count, repeats) => {
+        toasts.show(
+          "Added {count.with_noun("record", "records")}, and skipped {repeats.with_noun("repeat", "repeats")}."
+        )
+        return none
+      }
+      :nothing_new => {
+        toasts.show("Nothing new in {file.name}.")
+        return none
+      }
+      :too_large =>
+        return "{file.name} wasn't added. It would take the records over 2 MB. {make_room}"
+      :nothing_to_add_to =>
+        return "{file.name} wasn't added. The records that it was for are no longer open."
+      :would_drop(lost) => {
+        is_sure = await dialog.confirm(
+          loss_title(lost),
+          detail: "These don't fit {file.name}:\n\n{steps_by_gap(lost.entries).join("\n")}\n\n{keep_a_copy}",
+          accept: "Drop and add",
+          is_destructive: true,
+        )
+
+        if not is_sure { return none }
+        agreed = lost
+      }
+    }
+  }
+}
+
+// A line for each gap, in the queue's order. It has the steps too, since the gap's others may stay.
+fn steps_by_gap(entries: [Entry]) -> List<Text> {
+  var steps = Map<Text, Text>()
+  for entry in entries {
+    steps.get_or_insert(entry.gap, "").add(" {sentences.step(entry.step)}")
+  }
+
+  var lines = List<Text>()
+  for gap in desk.gaps {
+    if steps.swap_remove(gap.movement.id()) is some(taken) {
+      lines.push("{words.gap(gap)}:{taken}")
+    }
+  }
+
+  lines + steps.map((_, taken) => "A gap that's no longer in the records:{taken}")
+}
+
 fn loss_title(lost: Loss) -> Text {
   if lost.entries.is_empty() { return "Drop these unexplained miles?" }
   "Drop the decisions on {count_gaps(lost.entries).with_noun("gap", "gaps")}?"
 }
 
 fn loss_detail(lost: Loss, name: Str) -> Text {
-  advice = "To keep a copy, cancel and download the report first."
-  if lost.miles.is_empty() { return "They don't fit {name}. {advice}" }
+  if lost.miles.is_empty() { return "They don't fit {name}. {keep_a_copy}" }
   cause = if lost.entries.is_empty() {
     "{name} leaves"
   } else {
@@ -97,7 +163,7 @@ fn loss_detail(lost: Loss, name: Str) -> Text {
   }
 
   trucks = lost.miles.map(it => "Truck {it.truck}: {words.miles(it.miles)} miles")
-  "{cause} these unexplained miles behind:\n\n{trucks.join("\n")}\n\n{advice}"
+  "{cause} these unexplained miles behind:\n\n{trucks.join("\n")}\n\n{keep_a_copy}"
 }
 
 action start_over() {
@@ -115,7 +181,7 @@ action start_over() {
 
 fn download(name: Str, text: Str) { Files.download(File([text], name)) }
 
-view CurrentFile() {
+view CurrentFile(on.add: List<File>) {
   live company = desk.company
   live name = desk.upload?.name else "sample.csv"
 
@@ -128,6 +194,12 @@ view CurrentFile() {
       </p>
     }
     <div class="row">
+      if desk.can_add {
+        <uploads.FileButton accept=".csv,text/csv" multiple={false} on.files={on.add(value)}>
+          <Icon name={icons.plus}/>
+          "Add a file"
+        </uploads.FileButton>
+      }
       <button
         on.click={download("every-mile.csv", report.every_mile(@company.ledger, desk.entries))}
       >

@@ -4,7 +4,7 @@ import test_tabs { BrowserTab, css, open_tab }
 import ../desk { Upload }
 import ../rules/helpers as rows
 import ../rules/legs { Miles }
-import ./helpers { go_to, open_file, open_gap, open_rows, progress, standings }
+import ./helpers { go_to, open_file, open_gap, open_rows, progress, question, standings }
 
 with test_tabs
 
@@ -107,8 +107,6 @@ const first_week: List<Text> = [
 ]
 
 const second_week = "move,Ann,A,2027-01-11 06:00,2027-01-11 08:00,Yard,Mill,400,490,,"
-
-fn question(tab: BrowserTab) -> Text { tab.texts(css("dialog")).join("") }
 
 fn current_file(tab: BrowserTab) -> Text { tab.texts(css(".current h2")).join("") }
 

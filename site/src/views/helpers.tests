@@ -1,6 +1,7 @@
 // Steps that the page's tests share.
 import test_tabs { BrowserTab, css, open_tab }
 import ../rules/helpers { mill_file }
+import ../rules/worlds { file_of }
 
 pub fn open_gap(number: Int) -> BrowserTab { open_tab("/?gap={number}") }
 
@@ -32,4 +33,61 @@ pub fn open_rows(rows: [Text], browser: Str = "tab") -> BrowserTab {
   open_file(tab, "week.csv", mill_file(rows))
   tab.visit("/?gap=1")
   tab
+}
+
+pub fn add_file(tab: BrowserTab, name: Str, text: Str) {
+  go_to(tab, "records")
+  tab.add_file(name, "text/csv", text.bytes)
+  tab.type(css(".current input[type=file]"), name)
+}
+
+pub fn add_rows(tab: BrowserTab, name: Str, rows: [Text]) { add_file(tab, name, file_of(rows)) }
+
+pub fn question(tab: BrowserTab) -> Text { tab.texts(css("dialog")).join("") }
+
+pub fn saved_work(tab: BrowserTab) -> Text {
+  tab.stored(:unsent, "who-drove-these-miles") else panic("nothing was saved")
+}
+
+// Two weeks' exports, which overlap in Sunday evening's gap.
+pub const week1: List<Text> = [
+  "move,Ann,A,2027-01-10 12:00,2027-01-10 14:00,Yard,Mill,100,190,,",
+  "move,,A,2027-01-10 20:00,2027-01-10 22:00,Mill,Yard,190,280,,",
+]
+
+pub const week2: List<Text> = [
+  "move,,A,2027-01-10 20:00,2027-01-10 22:00,Mill,Yard,190.0,280.0,,",
+  "move,Ann,A,2027-01-11 05:00,2027-01-11 07:00,Yard,Mill,300,390,,",
+]
+
+pub fn open_week1() -> BrowserTab {
+  tab = open_tab("/")
+  open_file(tab, "week1.csv", mill_file(week1))
+  tab
+}
+
+pub fn confirm_ann(tab: BrowserTab) {
+  tab.visit("/?gap=1")
+  tab.click("Propose Ann")
+  go_to(tab, "corrections")
+  tab.click("Confirm truck A on Sun, Jan 10, 20:00")
+}
+
+// Ann is confirmed for the first week's gap, and then the second week is added.
+pub fn open_both_weeks() -> BrowserTab {
+  tab = open_week1()
+  confirm_ann(tab)
+  add_rows(tab, "week2.csv", week2)
+  tab
+}
+
+// Gives the jump between the two weeks its times, and proposes Bo for it.
+pub fn propose_bo_for_jump(tab: BrowserTab) {
+  tab.visit("/?gap=2")
+  tab.click("Enter the times")
+  tab.type("Started", "2027-01-10T23:00")
+  tab.type("Stopped", "2027-01-10T23:30")
+  tab.click("Save the times")
+  tab.click("Bo")
+  tab.click("Propose Bo")
 }
