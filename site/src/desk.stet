@@ -12,6 +12,7 @@ import ./rules/legs { Assignment, Leg }
 import ./rules/limits { Limit, Limits, Setting }
 import ./rules/merging
 import ./rules/records
+import ./rules/spans { Span }
 import ./rules/steps { Step }
 import ./rules/writing
 
@@ -26,8 +27,18 @@ pub const most_bytes = 2_000_000
 pub data Upload { name: Text, text: Text }
 Upload is Json
 
-// With no upload, the page shows the sample fleet.
-data Saved { upload: Upload? = none, entries: List<Entry> = [], limits: Limits = Limits {} }
+// A file that was taken, with the times of its first and last records.
+pub data Source { name: Text, period: Span? }
+Source is Json
+
+// With no upload, the page shows the sample fleet. There are no sources until a file is added.
+data Saved {
+  upload: Upload? = none,
+  sources: List<Source> = [],
+  entries: List<Entry> = [],
+  limits: Limits = Limits {},
+}
+
 Saved is Json
 
 var history = undo.History<Saved>.new(100)
@@ -54,6 +65,12 @@ pub live entries = @replayed.accepted
 pub live company = @replayed.company
 pub live diaries = @company.diaries()
 pub live period = @company.period()
+
+pub live sources: List<Source> = if @store.value.sources.is_empty() and @upload is some(file) {
+  [Source { name: file.name, period: @period }]
+} else {
+  @store.value.sources
+}
 
 // A gap's number on the page is its place in this list, counting from 1.
 pub live gaps =
@@ -94,7 +111,7 @@ pub fn use_upload(file: Upload, agreed: Loss) -> Loss? {
   match journal.carry_over(own, records.read(file.text), @store.value.entries, agreed) {
     :would_drop(lost) => lost
     :kept(kept) => {
-      save(Saved { ..@store.value, upload: file, entries: kept })
+      save(Saved { upload: file, entries: kept, limits: @company_limits })
       none
     }
   }
@@ -122,7 +139,8 @@ pub fn add_upload(file: Upload, agreed: Loss) -> Addition {
   match journal.carry_over(Ledger(), merged.company, @store.value.entries, agreed) {
     :would_drop(lost) => :would_drop(lost)
     :kept(kept) => {
-      save(Saved { ..@store.value, upload: all, entries: kept })
+      taken = @sources + [Source { name: file.name, period: batch.period() }]
+      save(Saved { ..@store.value, upload: all, sources: taken, entries: kept })
       :added(merged.added, merged.repeats)
     }
   }
@@ -155,7 +173,7 @@ pub fn misfits_for(gap: Leg) -> List<Entry> {
   @replayed.dropped.filter(entry => entry.gap == id)
 }
 
-pub type Edit = step(Step) | limits | records
+pub type Edit = step(Step) | limits | records | addition(name: Text)
 
 // These return what was undone or redone, since it may not be on the screen.
 pub fn undo_last() -> Edit? {
@@ -178,6 +196,10 @@ pub fn redo_last() -> Edit? {
 
 fn edit_between(older: Saved, newer: Saved) -> Edit {
   if older.limits != newer.limits { return :limits }
+  if newer.sources.size > older.sources.size {
+    return :addition(newer.sources[newer.sources.size - 1].name)
+  }
+
   if newer.entries.size > older.entries.size {
     return :step(newer.entries[newer.entries.size - 1].step)
   }

@@ -78,6 +78,5 @@ pub fn Diary.on_record(self) -> Diary {
 
 // From the first minute on record to the last.
 pub fn Fleet.period(self) -> Span? {
-  all = @ledger.legs.map(leg => leg.span) + @stays.map(stay => stay.span)
-  Span { from: try all.map(span => span.from).min(), to: try all.map(span => span.to).max() }
+  spans.extent(@ledger.legs.map(leg => leg.span) + @stays.map(stay => stay.span))
 }

@@ -56,6 +56,10 @@ pub fn read_saved(text: Str) -> Fleet {
 // What a file that's being added says, including what's on record already.
 pub data Batch { people: List<Person>, places: List<Place>, stays: List<Stay>, moves: List<Move> }
 
+pub fn Batch.period(self) -> Span? {
+  spans.extent(@moves.map(move => move.movement.span) + @stays.map(stay => stay.span))
+}
+
 // Reads a file that may name the company's people and places without listing them. Whether its
 // moves fit the company's is for the merge to say.
 pub fn read_added(text: Str, company: Fleet) -> Batch {

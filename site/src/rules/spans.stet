@@ -28,6 +28,11 @@ pub fn Span.shared_minutes(self, other: Span) -> Int {
   max(0, min(@to, other.to) - max(@from, other.from))
 }
 
+// From the first minute of any of these to the last.
+pub fn extent(spans: [Span]) -> Span? {
+  Span { from: try spans.map(span => span.from).min(), to: try spans.map(span => span.to).max() }
+}
+
 // Joins spans into runs. Only a pause of at least `pause` minutes ends a run.
 pub fn runs(spans: [Span], pause: Int) -> List<Span> {
   require pause >= 1

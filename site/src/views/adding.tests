@@ -19,6 +19,11 @@ fn shifts(tab: BrowserTab) -> List<Text> { texts_on(tab, "hours", ".shifts tbody
 
 fn queue(tab: BrowserTab) -> List<Text> { texts_on(tab, "queue", ".gaps li") }
 
+fn files(tab: BrowserTab) -> List<Text> { texts_on(tab, "records", ".sources li") }
+
+const week1_listed = "week1.csv Sun, Jan 10, 12:00–22:00"
+const week2_listed = "week2.csv Sun, Jan 10, 20:00 to Mon, Jan 11, 07:00"
+
 fn alert(tab: BrowserTab) -> Text { tab.texts(css("main .alert")).join("") }
 
 fn downloaded(tab: BrowserTab, button: Str) -> Text {
@@ -28,6 +33,7 @@ fn downloaded(tab: BrowserTab, button: Str) -> Text {
 }
 
 fn expect_both_weeks(tab: BrowserTab) {
+  expect files(tab) == [week1_listed, week2_listed]
   expect texts_on(tab, "odometers", ".trucks tbody tr") == ["A 100.0 390.0 290.0 270.0 20.0"]
   expect queue(tab) == [
     "Truck A 90.0 mi Sun, Jan 10, 20:00 Confirmed by Ann",
@@ -57,7 +63,8 @@ test "undo takes an add back whole" {
   before = saved_work(tab)
   add_rows(tab, "week2.csv", week2)
   tab.click("Undo")
-  expect saved_work(tab) == before
+  expect tab.is_visible("Undone: Added week2.csv.")
+  expect saved_work(tab) == before and files(tab) == [week1_listed]
   expect queue(tab) == ["Truck A 90.0 mi Sun, Jan 10, 20:00 Confirmed by Ann"]
   tab.click("Redo")
   expect_both_weeks(tab)
@@ -78,6 +85,7 @@ test "an earlier week can be added, and the downloaded records open to the same 
   before = saved_work(tab)
   add_rows(tab, "week2.csv", week2)
   expect tab.is_visible("Nothing new in week2.csv.") and saved_work(tab) == before
+  expect files(tab) == [week2_listed, week1_listed]
 
   report = downloaded(tab, "Download the report")
   open_file(tab, "again.csv", downloaded(tab, "Download the records"))
@@ -176,7 +184,22 @@ test "a truck that skips a file is remembered, until a file is opened" {
   open_file(tab, "week1.csv", rows.mill_file(week1))
   expect question(tab).contains("behind: Truck A: 120.0 miles To keep")
   tab.click("Drop and open")
+  expect files(tab) == [week1_listed]
   expect downloaded(tab, "Download the records") == rows.mill_file(week1)
+}
+
+test "a file of fuel cards, or of people alone, is added and listed" {
+  tab = open_week1()
+  cards = "record,name,start,place\nseen,Bo,2027-01-12 09:00,Mill\nseen,Bo,2027-01-10 19:30,Mill\n"
+  add_file(tab, "cards.csv", cards)
+  expect tab.is_visible("Added 2 records, and skipped 0 repeats.")
+  add_rows(tab, "people.csv", ["driver,Cy,,,,,,,,,"])
+  expect tab.is_visible("Added 0 records, and skipped 0 repeats.")
+  expect files(tab)
+    == [week1_listed, "cards.csv Sun, Jan 10, 19:30 to Tue, Jan 12, 09:00", "people.csv"]
+  expect tab.texts(css(".current h2")) == ["Records from 3 files"]
+  tab.visit("/?gap=1")
+  expect scores(tab) == ["Bo 30", "Ann 20", "Cy 0", "Ed 0"]
 }
 
 test "an add may take the records to 2 MB but no further, and repeats take no room" {
@@ -203,7 +226,7 @@ test "an add may take the records to 2 MB but no further, and repeats take no ro
 
 test "neither the sample nor work that can't be read can be added to" {
   tab = open_tab("/?screen=records")
-  expect not tab.is_visible("Add a file")
+  expect not tab.is_visible("Add a file") and files(tab).is_empty()
   open_file(tab, "week1.csv", rows.mill_file(week1))
   expect tab.is_visible("Add a file")
   for saved in ["not JSON", `{"upload":{"name":"x.csv","text":"nonsense"}}`] {

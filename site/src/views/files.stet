@@ -51,6 +51,7 @@ pub view Records() {
       </uploads.DropZone>
     </div>
     if @problem is some(message) { <p class="alert danger" role="alert">{message}</p> }
+    if desk.can_add { <Sources/> }
     <FileGuide/>
   </main>
 }
@@ -186,7 +187,9 @@ view CurrentFile(on.add: List<File>) {
   live name = desk.upload?.name else "sample.csv"
 
   <div class="card stack current">
-    <h2>{@name}</h2>
+    <h2>
+      if desk.sources.size > 1 { "Records from {desk.sources.size} files" } else { {@name} }
+    </h2>
     if desk.period is some(period) {
       <p>
         "{@company.ledger.odometers.size.with_noun("truck", "trucks")} and "
@@ -215,6 +218,22 @@ view CurrentFile(on.add: List<File>) {
       "The report lists every mile, who answers for it, and what was done."
     </small>
   </div>
+}
+
+view Sources() {
+  <section class="sources">
+    <h2>"The files"</h2>
+    <ol class="list">
+      for place, source in desk.sources key place {
+        <li>
+          <div>
+            {source.name}
+            if source.period is some(period) { <small>{words.period(period)}</small> }
+          </div>
+        </li>
+      }
+    </ol>
+  </section>
 }
 
 view DamagedFile() {

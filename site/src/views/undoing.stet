@@ -24,6 +24,7 @@ fn describe(change: Edit) -> Text {
     :step(step) => sentences.step(step)
     :limits => "Changed a limit."
     :records => "Replaced the records."
+    :addition(name) => "Added {name}."
   }
 }
 
