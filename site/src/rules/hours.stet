@@ -1,4 +1,5 @@
 // Works out a person's shifts, and the totals that the company limits.
+import json { Json }
 import ./fleet { Diary }
 import ./legs { Use }
 import ./limits { Limits, Measure }
@@ -118,6 +119,8 @@ pub table Verdict | label: Str {
   cant_tell       | "Can't tell"
   within_limits   | "Within limits"
 }
+
+pub Verdict is Json
 
 // `diary` is that of the person whose shift it is.
 pub fn Shift.verdict(self, diary: Diary, limits: Limits) -> Verdict {
