@@ -11,6 +11,7 @@ import ./rules/ledger { Ledger }
 import ./rules/legs { Assignment, Leg }
 import ./rules/limits { Limit, Limits, Setting }
 import ./rules/merging
+import ./rules/notices { Notice }
 import ./rules/records
 import ./rules/spans { Span }
 import ./rules/steps { Step }
@@ -36,6 +37,7 @@ data Saved {
   upload: Upload? = none,
   sources: List<Source> = [],
   entries: List<Entry> = [],
+  notices: List<Notice> = [],
   limits: Limits = Limits {},
 }
 
@@ -91,7 +93,21 @@ pub fn take_step(gap: Leg, step: Step) {
   @store.read_again()
   entry = Entry { gap: gap.movement.id(), step, at: Clock.now() }
   journal.check_next(@company, @store.value.entries, entry)
-  save(Saved { ..@store.value, entries: @store.value.entries + [entry] })
+  save(Saved {
+    ..@store.value,
+    entries: @store.value.entries + [entry],
+    notices: notices.after_step(@store.value.notices, entry),
+  })
+}
+
+// The line that a gap has under "Look again", if it has one.
+pub fn notice_for(gap: Leg) -> Notice? { @store.value.notices.first_where(it => it.is_about(gap)) }
+
+// If another tab has since given the gap a newer line, that one stays.
+pub fn dismiss(notice: Notice) {
+  @store.read_again()
+  if not @store.value.notices.has(notice) { return }
+  save(Saved { ..@store.value, notices: @store.value.notices.filter(it => it != notice) })
 }
 
 pub fn set_limit(setting: Setting, minutes: Limit) {
@@ -139,8 +155,15 @@ pub fn add_upload(file: Upload, agreed: Loss) -> Addition {
   match journal.carry_over(Ledger(), merged.company, @store.value.entries, agreed) {
     :would_drop(lost) => :would_drop(lost)
     :kept(kept) => {
-      taken = @sources + [Source { name: file.name, period: batch.period() }]
-      save(Saved { ..@store.value, upload: all, sources: taken, entries: kept })
+      newer = journal.replay(merged.company, kept).company
+      save(Saved {
+        upload: all,
+        sources: @sources + [Source { name: file.name, period: batch.period() }],
+        entries: kept,
+        notices: notices.after_add(@store.value.notices, @company, newer, @company_limits),
+        limits: @company_limits,
+      })
+
       :added(merged.added, merged.repeats)
     }
   }
@@ -173,7 +196,7 @@ pub fn misfits_for(gap: Leg) -> List<Entry> {
   @replayed.dropped.filter(entry => entry.gap == id)
 }
 
-pub type Edit = step(Step) | limits | records | addition(name: Text)
+pub type Edit = step(Step) | limits | records | addition(name: Text) | dismissal
 
 // These return what was undone or redone, since it may not be on the screen.
 pub fn undo_last() -> Edit? {
@@ -204,7 +227,8 @@ fn edit_between(older: Saved, newer: Saved) -> Edit {
     return :step(newer.entries[newer.entries.size - 1].step)
   }
 
-  :records
+  // Opening a file clears the notices too, but takes the sources with them.
+  if newer.notices != older.notices and newer.sources == older.sources { :dismissal } else { :records }
 }
 
 // A crash loses the latest work in :local, where earlier versions saved. So that's moved to

@@ -34,6 +34,8 @@ fn downloaded(tab: BrowserTab, button: Str) -> Text {
 
 fn expect_both_weeks(tab: BrowserTab) {
   expect files(tab) == [week1_listed, week2_listed]
+  expect tab.texts(css(".look-again a"))
+    == ["Truck A, Sun, Jan 10, 20:00: Ann, from Within limits to Over a limit"]
   expect texts_on(tab, "odometers", ".trucks tbody tr") == ["A 100.0 390.0 290.0 270.0 20.0"]
   expect queue(tab) == [
     "Truck A 90.0 mi Sun, Jan 10, 20:00 Confirmed by Ann",

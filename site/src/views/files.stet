@@ -10,6 +10,7 @@ import ../rules/journal { Entry, Loss, count_gaps }
 import ../sentences
 import ../words
 import ./file_guide { FileGuide }
+import ./look_again { LookAgain }
 
 const damage = "The work that was saved in this browser couldn't be read."
 const keep_a_copy = "To keep a copy, cancel and download the report first."
@@ -51,6 +52,7 @@ pub view Records() {
       </uploads.DropZone>
     </div>
     if @problem is some(message) { <p class="alert danger" role="alert">{message}</p> }
+    <LookAgain/>
     if desk.can_add { <Sources/> }
     <FileGuide/>
   </main>
