@@ -18,6 +18,9 @@ pub view FileGuide() {
     <p>
       "Each row is one record, in any order. Write times as 2027-01-05 14:30, all on one clock, such as the home terminal's standard time."
     </p>
+    <p>
+      "A file that you add needn't list people and places again, and rows that are already on record are skipped."
+    </p>
     <dl class="kinds">
       <dt><code>"yard"</code> " " <code>"place"</code></dt>
       <dd>"A name, with its latitude and longitude."</dd>

@@ -38,6 +38,7 @@ pub fn open_rows(rows: [Text], browser: Str = "tab") -> BrowserTab {
 pub fn add_file(tab: BrowserTab, name: Str, text: Str) {
   go_to(tab, "records")
   tab.add_file(name, "text/csv", text.bytes)
+  tab.click("Add a file")
   tab.type(css(".current input[type=file]"), name)
 }
 

@@ -105,3 +105,10 @@ test "lines are in the queue's order, follow their gaps' numbers, and are done o
   tab.click(ann_over)
   expect tab.address().ends_with("gap=2") and tab.is_visible("Confirmed as Ann's driving.")
 }
+
+test "the lines and the files fit a phone, however long a file's name is" {
+  tab = open_both_weeks()
+  add_rows(tab, "{"fuel_cards_".repeat(8)}.csv", [ann_at_the_mill])
+  tab.resize(360, 740)
+  expect lines(tab).size == 1 and not tab.overflows_horizontally(css("html"))
+}
