@@ -228,7 +228,11 @@ fn edit_between(older: Saved, newer: Saved) -> Edit {
   }
 
   // Opening a file clears the notices too, but takes the sources with them.
-  if newer.notices != older.notices and newer.sources == older.sources { :dismissal } else { :records }
+  if newer.notices != older.notices and newer.sources == older.sources {
+    :dismissal
+  } else {
+    :records
+  }
 }
 
 // A crash loses the latest work in :local, where earlier versions saved. So that's moved to

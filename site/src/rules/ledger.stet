@@ -35,6 +35,9 @@ pub type Ledger {
   claim every leg in @legs {
     leg.timing == :tracked or leg.movement.start_reading < leg.movement.end_reading
   }
+  claim every leg in @legs {
+    leg.timing != :tracked or leg.movement.span.from < leg.movement.span.to
+  }
   // A truck's first and last readings are those of movements that were recorded.
   claim every truck, odometer in @odometers {
     @legs.any(

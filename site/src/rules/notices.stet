@@ -29,6 +29,10 @@ pub fn Notice.is_about(self, gap: Leg) -> Bool {
 
 // The notices that stand once an add has turned `older` into `newer`. Both have their decisions.
 pub fn after_add(notices: [Notice], older: Fleet, newer: Fleet, limits: Limits) -> List<Notice> {
+  // No line is left for someone who's off its gap, and none is made for a verdict that's as it was.
+  claim every notice in result { is_named_for(notice.person, notice.gap, newer.ledger.legs) }
+  claim every notice in result { notices.has(notice) or notice.was != notice.now }
+
   earlier = findings(older, limits)
   findings(newer, limits).filter_map(now => {
     was = try earlier.first_where(it => it.gap == now.gap and it.person == now.person)
@@ -49,13 +53,35 @@ data Judged { gap: Text, person: Text, finding: Finding }
 
 // One for each proposal and confirmation.
 fn findings(company: Fleet, limits: Limits) -> List<Judged> {
-  company.diaries().flat_map(diary => {
-    diary.legs.filter(leg => leg.is_gap()).map(gap => Judged {
-      gap: gap.movement.id(),
-      person: diary.person.name,
-      finding: finding(diary, gap, limits),
-    })
-  })
+  claim every it in result { is_named_for(it.person, it.gap, company.ledger.legs) }
+
+  var found = List<Judged>()
+  for person in company.people {
+    invariant every it in found { is_named_for(it.person, it.gap, company.ledger.legs) }
+
+    diary = company.diary(person)
+    for gap in diary.legs {
+      invariant every it in found { is_named_for(it.person, it.gap, company.ledger.legs) }
+
+      if not gap.is_gap() { continue }
+      found.push(Judged {
+        gap: gap.movement.id(),
+        person: person.name,
+        finding: finding(diary, gap, limits),
+      })
+    }
+  }
+
+  found
+}
+
+spec fn is_named_for(person: Str, gap: Str, legs: [Leg]) -> Bool {
+  any leg in legs {
+    leg.is_gap()
+      and leg.is_driven_by(person)
+      and leg.movement.id() returns _
+      and leg.movement.id() == gap
+  }
 }
 
 fn finding(diary: Diary, gap: Leg, limits: Limits) -> Finding {

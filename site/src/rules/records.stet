@@ -55,6 +55,7 @@ pub fn read_saved(text: Str) -> Fleet {
 
 // What a file that's being added says, including what's on record already.
 pub data Batch { people: List<Person>, places: List<Place>, stays: List<Stay>, moves: List<Move> }
+  where moves.all(move => move.line is not none)
 
 pub fn Batch.period(self) -> Span? {
   spans.extent(@moves.map(move => move.movement.span) + @stays.map(stay => stay.span))
@@ -63,6 +64,8 @@ pub fn Batch.period(self) -> Span? {
 // Reads a file that may name the company's people and places without listing them. Whether its
 // moves fit the company's is for the merge to say.
 pub fn read_added(text: Str, company: Fleet) -> Batch {
+  claim if succeeds { are_moves_of(result.moves, rows_of(text)) }
+
   rows = rows_of(text)
   check_spellings(rows, [:move], "truck", "trucks ")
   check_spellings(rows, [:driver, :mechanic], "name", "")
@@ -193,6 +196,16 @@ fn fleet_of(rows: [Row]) -> Fleet {
     stays: in_order(stays),
     ledger: ledger_of(moves),
   }
+}
+
+// Whether there's a move for each move's row, which says what that row does, and no other.
+spec fn are_moves_of(moves: [Move], rows: [Row]) -> Bool {
+  moves.size == rows.count(row => row.is_move())
+    and rows.all(
+      row => not row.is_move() or moves.any(move => row.says(move.movement, move.driver))
+    )
+    and moves.all(move => move.line is not none)
+    and moves.all(move => rows.any(row => row.is_move() and row.says(move.movement, move.driver)))
 }
 
 spec fn Row.is_move(self) -> Bool {
@@ -345,9 +358,17 @@ fn Known.learn_again(edit self, row: Row) {
 
 // The duty, sightings and moves among these rows.
 fn Known.events(self, rows: [Row]) -> (List<Stay>, List<Move>) {
+  claim if succeeds { are_moves_of(result.1, rows) }
+  claim if succeeds {
+    every move in result.1 {
+      if move.driver is some(name) { @people.has(name) }
+    }
+  }
+
   var stays = List<Stay>(), moves = List<Move>()
   for at, row in rows {
     invariant moves.size == rows[..at].count(it => it.is_move())
+    invariant every move in moves { move.line is not none }
     invariant every done in rows[..at] {
       not done.is_move() or moves.any(move => done.says(move.movement, move.driver))
     }
@@ -407,7 +428,10 @@ fn Known.stay(self, row: Row, kind: StayKind, span: Span) -> Stay {
 }
 
 fn Known.move(self, row: Row) -> Move {
-  claim if succeeds { row.says(result.movement, result.driver) }
+  claim if succeeds {
+    row.says(result.movement, result.driver) and result.line == row.line
+  }
+
   claim if succeeds and result.driver is some(name) { @people.has(name) }
 
   (start_reading, end_reading) = (row.reading("odometer"), row.reading("end_odometer"))
