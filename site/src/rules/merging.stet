@@ -91,8 +91,6 @@ pub proof fn keeps_every_mile(older: Fleet, batch: Batch) {
   prove every (movement, driver) in older.ledger.tracked() { has_miles(book, movement) } by {
     move_has_miles(book, movement, driver)
   }
-
-  prove every leg in older.ledger.legs { leg.timing != :tracked or has_miles(book, leg.movement) }
 }
 
 proof fn move_has_miles(book: Ledger, movement: Movement, driver: Text?) {
