@@ -51,7 +51,7 @@ pub fn merge(older: Fleet, batch: Batch) -> Merged {
       and batch.stays.all(stay => has_stay(older.stays, stay))
   }
 
-  moves = each_move_once(moves_of(older.ledger) + batch.moves)
+  moves = each_move_once(records.moves_of(older.ledger) + batch.moves)
   stays = each_stay_once(older.stays + batch.stays)
   people = Map.of(older.people + batch.people, person => (person.name, person)).values()
   places = Map.of(older.places + batch.places, place => (place.name, place)).values()
@@ -111,15 +111,6 @@ spec fn has_move(book: Ledger, movement: Movement, driver: Text?) -> Bool {
 }
 
 spec fn has_stay(stays: [Stay], stay: Stay) -> Bool { stays.any(it => it.key() == stay.key()) }
-
-fn moves_of(book: Ledger) -> List<Move> {
-  claim identical(result.map(it => (it.movement, it.driver)), book.tracked())
-  claim every move in result { move.line is none }
-
-  book.legs
-    .filter(leg => leg.timing == :tracked)
-    .map(leg => Move { line: none, movement: leg.movement, driver: leg.signed_in() })
-}
 
 // The first row of each move stands, unless a later one brings its missing name.
 fn each_move_once(moves: [Move]) -> List<Move> {

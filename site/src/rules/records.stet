@@ -14,8 +14,12 @@ type Kind = yard | place | driver | mechanic | move | duty | seen
 data Row { line: Int, cells: Map<Text, Text> }
 
 // A move that's on record already has no line, so no message can give one of an earlier file.
-pub data Move { line: Int?, movement: Movement, driver: Text? }
-  where movement.span.from < movement.span.to
+pub type Move {
+  pub readonly line: Int?,
+  pub readonly movement: Movement,
+  pub readonly driver: Text?,
+}
+  claim @movement.span.from < @movement.span.to
 
 // Rows may come in any order, so they're sorted by what they say. A file with any mistake is
 // refused whole, since a row that was skipped could be the one that clears a driver.
@@ -251,6 +255,15 @@ fn read_rows(text: Str) -> List<Row> {
   }
 
   rows
+}
+
+pub fn moves_of(book: Ledger) -> List<Move> {
+  claim identical(result.map(it => (it.movement, it.driver)), book.tracked())
+  claim every move in result { move.line is none }
+
+  book.legs
+    .filter(leg => leg.timing == :tracked)
+    .map(leg => Move { line: none, movement: leg.movement, driver: leg.signed_in() })
 }
 
 pub fn ledger_of(moves: [Move]) -> Ledger {
