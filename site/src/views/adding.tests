@@ -204,6 +204,20 @@ test "a file of fuel cards, or of people alone, is added and listed" {
   expect scores(tab) == ["Bo 30", "Ann 20", "Cy 0", "Ed 0"]
 }
 
+test "a file whose records are all in one minute is listed with that time once" {
+  tab = open_week1()
+  add_rows(tab, "gate.csv", ["Ann", "Bo"].map(name => "seen,{name},,2027-01-10 22:10,,Yard,,,,,"))
+  add_rows(tab, "duty.csv", ["duty,Ed,,2027-01-10 22:10,2027-01-10 22:11,Yard,,,,,"])
+  expect files(tab)[1..] == ["gate.csv Sun, Jan 10, 22:10", "duty.csv Sun, Jan 10, 22:10–22:11"]
+}
+
+test "opening a file stands out until there are records to add to, and then adding does" {
+  tab = open_tab("/?screen=records")
+  expect tab.texts(css("main .primary")) == ["Open a file"]
+  open_file(tab, "week1.csv", rows.mill_file(week1))
+  expect tab.texts(css("main .primary")) == ["Add a file"]
+}
+
 test "an add may take the records to 2 MB but no further, and repeats take no room" {
   set_time_limit(120s)
   tab = open_week1()

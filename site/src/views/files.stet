@@ -7,6 +7,7 @@ import widgets/toasts
 import ../desk { Upload, most_bytes }
 import ../report
 import ../rules/journal { Entry, Loss, count_gaps }
+import ../rules/spans { Span }
 import ../sentences
 import ../words
 import ./file_guide { FileGuide }
@@ -41,7 +42,7 @@ pub view Records() {
           "Drop a CSV file here to replace the records. Decisions are kept for the gaps that it still has."
         </p>
         <uploads.FileButton
-          class="primary"
+          class={if desk.can_add { "" } else { "primary" }}
           accept=".csv,text/csv"
           multiple={false}
           on.files={use(value, :replace)}
@@ -200,7 +201,12 @@ view CurrentFile(on.add: List<File>) {
     }
     <div class="row">
       if desk.can_add {
-        <uploads.FileButton accept=".csv,text/csv" multiple={false} on.files={on.add(value)}>
+        <uploads.FileButton
+          class="primary"
+          accept=".csv,text/csv"
+          multiple={false}
+          on.files={on.add(value)}
+        >
           <Icon name={icons.plus}/>
           "Add a file"
         </uploads.FileButton>
@@ -222,6 +228,10 @@ view CurrentFile(on.add: List<File>) {
   </div>
 }
 
+fn times_of(period: Span) -> Text {
+  if period.minutes() == 0 { words.moment(period.from) } else { words.period(period) }
+}
+
 view Sources() {
   <section class="sources">
     <h2>"The files"</h2>
@@ -230,7 +240,7 @@ view Sources() {
         <li>
           <div>
             {source.name}
-            if source.period is some(period) { <small>{words.period(period)}</small> }
+            if source.period is some(period) { <small>{times_of(period)}</small> }
           </div>
         </li>
       }
