@@ -43,7 +43,13 @@ data Saved {
 
 Saved is Json
 
-var history = undo.History<Saved>.new(100)
+pub type Edit = step(Step) | limits | records | addition(name: Text) | dismissal
+
+// What Undo and Redo go between. The work that the page began with was made by no edit.
+data Version { saved: Saved, made_by: Edit? }
+
+var history = undo.History<Version>.new(100)
+var latest_edit: Edit? = none
 var area = settle_area()
 
 // Undo would erase another tab's work, so its steps are forgotten when that tab saves.
@@ -93,7 +99,7 @@ pub fn take_step(gap: Leg, step: Step) {
   @store.read_again()
   entry = Entry { gap: gap.movement.id(), step, at: Clock.now() }
   journal.check_next(@company, @store.value.entries, entry)
-  save(Saved {
+  save(:step(step), Saved {
     ..@store.value,
     entries: @store.value.entries + [entry],
     notices: notices.after_step(@store.value.notices, entry),
@@ -107,12 +113,13 @@ pub fn notice_for(gap: Leg) -> Notice? { @store.value.notices.first_where(it => 
 pub fn dismiss(notice: Notice) {
   @store.read_again()
   if not @store.value.notices.has(notice) { return }
-  save(Saved { ..@store.value, notices: @store.value.notices.filter(it => it != notice) })
+  left = @store.value.notices.filter(it => it != notice)
+  save(:dismissal, Saved { ..@store.value, notices: left })
 }
 
 pub fn set_limit(setting: Setting, minutes: Limit) {
   @store.read_again()
-  save(Saved { ..@store.value, limits: @company_limits.changed(setting, minutes) })
+  save(:limits, Saved { ..@store.value, limits: @company_limits.changed(setting, minutes) })
 }
 
 // If this file would drop entries or miles that aren't among those agreed, nothing changes, and
@@ -127,7 +134,7 @@ pub fn use_upload(file: Upload, agreed: Loss) -> Loss? {
   match journal.carry_over(own, records.read(file.text), @store.value.entries, agreed) {
     :would_drop(lost) => lost
     :kept(kept) => {
-      save(Saved { upload: file, entries: kept, limits: @company_limits })
+      save(:records, Saved { upload: file, entries: kept, limits: @company_limits })
       none
     }
   }
@@ -156,7 +163,7 @@ pub fn add_upload(file: Upload, agreed: Loss) -> Addition {
     :would_drop(lost) => :would_drop(lost)
     :kept(kept) => {
       newer = journal.replay(merged.company, kept).company
-      save(Saved {
+      save(:addition(file.name), Saved {
         upload: all,
         sources: @sources + [Source { name: file.name, period: batch.period() }],
         entries: kept,
@@ -176,13 +183,20 @@ pub fn start_over() {
   if @store.is_unreadable {
     _ = Storage.set(@area, storage_key, none)
   } else {
-    save(Saved { limits: @company_limits })
+    save(:records, Saved { limits: @company_limits })
   }
 }
 
-fn save(saved: Saved) {
-  @history.record(@store.value)
-  @store.set(saved)
+fn save(change: Edit, saved: Saved) {
+  @history.record(current_version())
+  set_version(Version { saved, made_by: change })
+}
+
+fn current_version() -> Version { Version { saved: @store.value, made_by: @latest_edit } }
+
+fn set_version(version: Version) {
+  @store.set(version.saved)
+  @latest_edit = version.made_by
 }
 
 pub fn entries_for(gap: Leg) -> List<Entry> {
@@ -196,43 +210,22 @@ pub fn misfits_for(gap: Leg) -> List<Entry> {
   @replayed.dropped.filter(entry => entry.gap == id)
 }
 
-pub type Edit = step(Step) | limits | records | addition(name: Text) | dismissal
-
 // These return what was undone or redone, since it may not be on the screen.
 pub fn undo_last() -> Edit? {
   @store.read_again()
-  var older = copy @store.value
+  var older = current_version()
   if not @history.undo(edit older) { return none }
-  undone = edit_between(older, @store.value)
-  @store.set(older)
+  undone = copy @latest_edit
+  set_version(older)
   undone
 }
 
 pub fn redo_last() -> Edit? {
   @store.read_again()
-  var newer = copy @store.value
+  var newer = current_version()
   if not @history.redo(edit newer) { return none }
-  redone = edit_between(@store.value, newer)
-  @store.set(newer)
-  redone
-}
-
-fn edit_between(older: Saved, newer: Saved) -> Edit {
-  if older.limits != newer.limits { return :limits }
-  if newer.sources.size > older.sources.size {
-    return :addition(newer.sources[newer.sources.size - 1].name)
-  }
-
-  if newer.entries.size > older.entries.size {
-    return :step(newer.entries[newer.entries.size - 1].step)
-  }
-
-  // Opening a file clears the notices too, but takes the sources with them.
-  if newer.notices != older.notices and newer.sources == older.sources {
-    :dismissal
-  } else {
-    :records
-  }
+  set_version(newer)
+  newer.made_by
 }
 
 // A crash loses the latest work in :local, where earlier versions saved. So that's moved to

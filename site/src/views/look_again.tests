@@ -50,6 +50,21 @@ test "a line outlasts a later add, until it's done" {
   expect lines(tab) == [] and first_standing(tab) == "Confirmed by Ann"
 }
 
+test "undo and redo name each edit, going back over several and forward again" {
+  tab = open_both_weeks()
+  tab.click("Done")
+  edits = ["Ann confirmed it.", "Added week2.csv.", "Took a line off “Look again”."]
+  for change in edits.reversed() {
+    tab.click("Undo")
+    expect tab.is_visible("Undone: {change}")
+  }
+
+  for change in edits {
+    tab.click("Redo")
+    expect tab.is_visible("Redone: {change}")
+  }
+}
+
 test "a gap has only its newest line, and being ruled out is a verdict" {
   tab = open_both_weeks()
   add_rows(tab, "cards.csv", [ann_at_the_mill])
