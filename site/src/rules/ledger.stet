@@ -250,3 +250,19 @@ pub fn Ledger.apply(edit self, index: Size, step: Step) {
 
   @legs[index] = changed
 }
+
+// Two legs that one person can't both have driven.
+pub data TwoTrucks { one: Leg, other: Leg }
+
+// Signs `to` in for every move that `from` was signed in for.
+pub fn Ledger.rename(edit self, from: Str, to: Str) {
+  require from != to
+
+  for leg in @legs {
+    if leg.signed_in() == from and @clash(to, leg.movement.truck, leg.span) is some(other) {
+      fail TwoTrucks { one: leg, other }
+    }
+  }
+
+  @legs = @legs.map(leg => if leg.signed_in() == from { Leg { ..leg, status: :signed_in(to) } } else { leg })
+}

@@ -158,7 +158,7 @@ fn count_new(stays: [Stay], on_record: [Stay]) -> Size {
   stays.count(stay => not known.has(stay.key()))
 }
 
-fn each_stay_once(stays: [Stay]) -> List<Stay> {
+pub fn each_stay_once(stays: [Stay]) -> List<Stay> {
   claim every stay in stays { has_stay(result, stay) }
   claim every stay in result { has_stay(stays, stay) }
   claim result.all_distinct(stay => stay.key())
