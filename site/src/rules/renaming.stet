@@ -1,8 +1,11 @@
 // Gives a person another name, or makes them one with the person who has it.
 import unicode
 import ./fleet { Fleet, Person, Stay }
+import ./journal { Entry }
+import ./legs { Assignment, Question }
 import ./merging
 import ./records
+import ./steps { Dispute, Step }
 import ./writing
 
 // `joins` is whether someone else is called `to` already.
@@ -56,4 +59,73 @@ pub fn Renaming.rewrite(self, older: Fleet, most_bytes: Int) -> (Fleet, Text) {
   text = writing.text_of(newer)
   if text.size > most_bytes { fail Obstacle.too_large }
   (newer, text)
+}
+
+// Words that somebody typed stay as they are.
+pub fn Renaming.entry(self, entry: Entry) -> Entry {
+  step: Step = match entry.step {
+    :propose(it) => :propose(Assignment { ..it, person: @name(it.person) })
+    :confirm(it) => :confirm(Assignment { ..it, person: @name(it.person) })
+    :dispute(it) => :dispute(Dispute { ..it, person: @name(it.person) })
+    :ask(it) => :ask(Question { ..it, person: @name(it.person) })
+    :answer(it) => :answer(Question { ..it, person: @name(it.person) })
+    :enter_times(_) | :reopen => entry.step
+  }
+
+  Entry { ..entry, step }
+}
+
+// What a rename needs a yes to: whom the person becomes one with, and the entries that go. Those
+// have the names that they had before it.
+pub data Consent { partner: Text? = none, entries: List<Entry> = [] }
+
+pub fn Consent.is_empty(self) -> Bool { @partner is none and @entries.is_empty() }
+
+pub type Followed = kept(List<Entry>) | needs(Consent)
+
+// The entries to keep with the renamed records, if the clerk has agreed to all that it takes.
+// `misfits` are those of the entries that already count for nothing.
+pub fn Renaming.carry_over(
+  self,
+  newer: Fleet,
+  entries: [Entry],
+  misfits: [Entry],
+  agreed: Consent,
+) -> Followed {
+  (kept, dropped) = refit(newer, entries.map(it => @entry(it)), misfits.map(it => @entry(it)))
+  lost = entries.filter(it => dropped.has(@entry(it)))
+  partner: Text? = if @joins { @to } else { none }
+  if partner == agreed.partner and lost.all(it => agreed.entries.has(it)) {
+    :kept(kept)
+  } else {
+    :needs(Consent { partner, entries: lost })
+  }
+}
+
+// The entries that stay, and those that go. If the same ones count as before, they all stay.
+fn refit(company: Fleet, entries: [Entry], misfits: [Entry]) -> (List<Entry>, List<Entry>) {
+  if journal.replay(company, entries).dropped == misfits { return (entries, []) }
+  found = journal.replay(company, standing_last(entries))
+  (found.accepted, found.dropped)
+}
+
+// Two people who are now one may have been proposed for two trucks at once, until one proposal was
+// taken back. That mustn't cost the other gap its decision. So each gap's past is replayed by
+// itself, and then the proposals and confirmations that stand. No gap's own steps change order.
+fn standing_last(entries: [Entry]) -> List<Entry> {
+  var last_unassigned = Map<Text, Int>()
+  for at, entry in entries {
+    if entry.step is not :propose(_) | :confirm(_) { last_unassigned[entry.gap] = at }
+  }
+
+  var past = List<Entry>(), standing = List<Entry>()
+  for at, entry in entries {
+    if last_unassigned.get(entry.gap) is some(last) and at <= last {
+      past.push(entry)
+    } else {
+      standing.push(entry)
+    }
+  }
+
+  past.sorted_by(entry => entry.gap[..]) + standing
 }

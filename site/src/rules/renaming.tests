@@ -1,4 +1,5 @@
 import ./helpers { is_same_fleet, mill_file }
+import ./legs { Leg }
 import ./ledger { TwoTrucks }
 import ./records { BadRecord }
 import ./spans
@@ -92,4 +93,132 @@ test "the records are those of a file that always had the name, or are refused a
   }
 
   expect is_same_fleet(newer, records.read(always)) and is_same_fleet(newer, records.read(text))
+}
+
+// What the clerk does about one of the gaps.
+type Deed = propose | confirm | dispute | ask | answer | enter_times | reopen
+data Act { gap: u8, deed: Deed, who: Worker }
+type Acts = List<Act> where it.size <= 40
+
+fn step_for(deed: Deed, person: Str, gap: Leg) -> Step {
+  made = gap.assignment() else Assignment { person, use: :driving }
+  match deed {
+    :propose => :propose(made)
+    :confirm => :confirm(made)
+    :dispute => :dispute(Dispute { person: made.person, reason: "{made.person} was at lunch" })
+    :ask => :ask(Question { person, text: "Was it {person}?" })
+    :answer => :answer(Question { person, text: "Not {person}" })
+    :enter_times => :enter_times(gap.span)
+    :reopen => :reopen
+  }
+}
+
+// An act that the rules refuse is passed over.
+fn journal_of(take company: Fleet, acts: [Act]) -> List<Entry> {
+  var entries = List<Entry>()
+  for at, act in acts {
+    gaps = company.ledger.legs.filter(leg => leg.is_gap())
+    if gaps.is_empty() { break }
+    gap = gaps[Int(act.gap) % gaps.size]
+    step = step_for(act.deed, act.who.name, gap)
+    index = company.ledger.legs.find(gap) else panic("a gap isn't a leg")
+    company.ledger.apply(index, step) catch _ { continue }
+    entries.push(Entry { gap: gap.movement.id(), step, at: Clock.now() + 1s * at })
+  }
+
+  entries
+}
+
+// Makes Ann one with Bo after these acts, and gives who has each gap, and the steps that went. The
+// gaps of trucks A and B overlap, and Bo is signed in to truck D during truck C's.
+fn joined_after(acts: [(u8, Deed, Worker)]) -> Text {
+  older = records.read(
+    mill_file([
+      "move,,A,2027-01-10 08:00,2027-01-10 09:00,Yard,Yard,0,5,,",
+      "move,,B,2027-01-10 08:30,2027-01-10 09:30,Yard,Yard,0,5,,",
+      "move,,C,2027-01-10 12:00,2027-01-10 13:00,Yard,Yard,0,5,,",
+      "move,Bo,D,2027-01-10 12:30,2027-01-10 13:30,Yard,Yard,0,5,,",
+    ])
+      .replace("Ann", "ann")
+      .replace("Bo", "bo")
+      .replace("Ed", "cy")
+  )
+
+  entries = journal_of(older, acts.map(((gap, deed, who)) => Act { gap, deed, who }))
+  expect entries.size == acts.size
+  (kept, lost) = agree_to(plan(older.people, "ann", "bo"), older, entries)
+  legs = journal.replay(renamed(older, "ann", "bo").0, kept).company.ledger.legs
+  drivers = legs[..3].map(leg => leg.assignment()?.person else "-")
+  "{drivers.join(" ")}, lost [{lost.map(it => "{entries.find(it) else -1}").join(" ")}]"
+}
+
+// The entries that are kept once she has said yes, and those that she was told would go.
+fn agree_to(change: Renaming, older: Fleet, entries: [Entry]) -> (List<Entry>, List<Entry>) {
+  newer = change.fleet(older)
+  asked = match change.carry_over(newer, entries, [], Consent {}) {
+    :kept(_) => Consent {}
+    :needs(consent) => consent
+  }
+
+  expect (asked.partner == change.to) == change.joins
+  :kept(kept) = change.carry_over(newer, entries, [], asked) else panic("she was asked twice")
+  (kept, asked.entries)
+}
+
+test "of two decisions that put one person in two trucks, the later goes" {
+  expect joined_after([(0, :propose, :ann), (1, :propose, :bo), (1, :confirm, :bo)])
+    == "bo - -, lost [1 2]"
+  expect joined_after([(1, :propose, :bo), (0, :propose, :ann)]) == "- bo -, lost [1]"
+}
+
+test "a proposal that was disputed or taken back costs no other gap its decision" {
+  undoing = each(Deed.dispute, :reopen)
+  expect joined_after([(0, :propose, :ann), (1, :propose, :bo), (0, undoing, :ann)])
+    == "- bo -, lost []"
+  expect joined_after([(0, :propose, :ann), (1, :propose, :bo), (1, undoing, :bo)])
+    == "bo - -, lost []"
+}
+
+test "steps that the other person's moves contradict go, and the gap's later ones stay" {
+  expect joined_after([(2, :propose, :ann), (2, :confirm, :ann)]) == "- - -, lost [0 1]"
+  expect joined_after([(2, :propose, :ann), (2, :dispute, :ann), (2, :propose, :cy)])
+    == "- - cy, lost [0 1]"
+}
+
+test "a step that already counts for nothing is kept, and follows its person" {
+  older = records.read(mill_file([signed]))
+  misfit = Entry {
+    gap: "gone",
+    step: :ask(Question { person: "Bo", text: "Bo?" }),
+    at: Clock.now(),
+  }
+
+  change = plan(older.people, "Bo", "Zed")
+  expect change.carry_over(change.fleet(older), [misfit], [misfit], Consent {})
+    == :kept([Entry { ..misfit, step: :ask(Question { person: "Zed", text: "Bo?" }) }])
+}
+
+test "every gap keeps its history and its driver, but for steps that she's told of" (
+  world: World,
+  acts: Acts,
+  who: Worker,
+  other: Worker?,
+) {
+  older = world.fleet([])
+  entries = journal_of(older, acts)
+  change = plan(older.people, who.name, if other == who { "Zed" } else { other?.name else "Al" })
+  newer = change.fleet(older) catch _ { return }
+  (kept, lost) = agree_to(change, older, entries)
+  (before, after) = (journal.replay(older, entries).company, journal.replay(newer, kept))
+  expect after.dropped.is_empty() and (change.joins or lost.is_empty())
+  for i, leg in before.ledger.legs {
+    id = leg.movement.id()
+    expect kept.filter(it => it.gap == id)
+      == entries.filter(it => it.gap == id and not lost.has(it)).map(it => change.entry(it))
+
+    // A driver only comes off a gap if they'd be in another truck.
+    driver = change.name(leg.assignment()?.person else continue)
+    expect after.company.ledger.legs[i].is_driven_by(driver)
+      or after.company.ledger.clash(driver, leg.movement.truck, leg.span) is not none
+  }
 }
