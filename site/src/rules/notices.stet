@@ -1,4 +1,4 @@
-// The corrections to look at again, because added records changed their person's verdict.
+// The corrections to look at again, because an add or a rename changed their person's verdict.
 import json { Json }
 import ./effects
 import ./evidence
@@ -7,6 +7,7 @@ import ./hours { Verdict, timesheet_of }
 import ./journal { Entry }
 import ./legs { Assignment, Leg }
 import ./limits { Limits }
+import ./renaming { Renaming }
 
 // What a gap's ranking shows beside a person.
 pub type Finding = ruled_out | candidate(Verdict)
@@ -33,7 +34,28 @@ pub fn after_add(notices: [Notice], older: Fleet, newer: Fleet, limits: Limits) 
   claim every notice in result { is_named_for(notice.person, notice.gap, newer.ledger.legs) }
   claim every notice in result { notices.has(notice) or notice.was != notice.now }
 
-  earlier = findings(older, limits)
+  compare(notices, findings(older, limits), newer, limits)
+}
+
+// The same for a rename, in which each line and each earlier verdict follows its person.
+pub fn after_rename(
+  notices: [Notice],
+  change: Renaming,
+  older: Fleet,
+  newer: Fleet,
+  limits: Limits,
+) -> List<Notice> {
+  claim every notice in result { is_named_for(notice.person, notice.gap, newer.ledger.legs) }
+
+  compare(
+    notices.map(it => Notice { ..it, person: change.name(it.person) }),
+    findings(older, limits).map(it => Judged { ..it, person: change.name(it.person) }),
+    newer,
+    limits,
+  )
+}
+
+fn compare(notices: [Notice], earlier: [Judged], newer: Fleet, limits: Limits) -> List<Notice> {
   findings(newer, limits).filter_map(now => {
     was = try earlier.first_where(it => it.gap == now.gap and it.person == now.person)
     if was.finding == now.finding {

@@ -1,8 +1,9 @@
 import ./helpers { mill_file }
 import ./merging
 import ./records
+import ./renaming
 import ./steps { Dispute, Step }
-import ./worlds { Decisions, Visits, World, file_of }
+import ./worlds { Decisions, Visits, Worker, World, file_of }
 
 const sunday: List<Text> = [
   "move,Ann,A,2027-01-10 12:00,2027-01-10 14:00,Yard,Mill,100,190,,",
@@ -107,5 +108,43 @@ test "there's a line just for each correction whose ranking shows another verdic
 
   lines =
     after_add([], older, newer, limits).map(it => "{it.gap}: {it.was.label()} to {it.now.label()}")
+  expect lines.sorted() == due.sorted()
+}
+
+test "after a rename, a gap has a new line just if its verdict changed, and otherwise its old one" (
+  world: World,
+  decisions: Decisions,
+  who: Worker,
+  other: Worker?,
+) {
+  limits = Limits { rest: 12, pause: 3, driving: 14, window: 25, stint: 9, week: 40 }
+  (fresh, older) = (world.fleet([]), world.fleet(decisions))
+  change =
+    renaming.plan(fresh.people, who.name, if other == who { "Zed" } else { other?.name else "Al" })
+  var newer = change.fleet(fresh) catch _ { return }
+
+  var notices = List<Notice>()
+  for index, gap in older.ledger.legs {
+    if not gap.is_gap() { continue }
+    person = gap.assignment()?.person else continue
+    notices.push(Notice { gap: gap.movement.id(), person, was: :ruled_out, now: :ruled_out })
+    made = Assignment { person: change.name(person), use: :driving }
+    newer.ledger.apply(index, :enter_times(gap.span)) catch _ {}
+    newer.ledger.apply(index, :propose(made)) catch _ { continue }
+    if gap.status is :confirmed(_) { newer.ledger.apply(index, :confirm(made)) }
+  }
+
+  var due = List<Text>()
+  for index, gap in newer.ledger.legs {
+    if not gap.is_gap() { continue }
+    person = gap.assignment()?.person else continue
+    (was, now) = (shown(older, older.ledger.legs[index], limits), shown(newer, gap, limits))
+    expect change.joins or was == now
+    verdicts = if was == now { "Ruled out to Ruled out" } else { "{was} to {now}" }
+    due.push("{gap.movement.id()}: {person}, {verdicts}")
+  }
+
+  lines = after_rename(notices, change, older, newer, limits)
+    .map(it => "{it.gap}: {it.person}, {it.was.label()} to {it.now.label()}")
   expect lines.sorted() == due.sorted()
 }
