@@ -12,9 +12,10 @@ import ./views/queue { Queue }
 import ./views/rota { Hours }
 import ./views/undoing { UndoButtons }
 
-// No screen lets a file drop decisions or miles, or clears them, until the clerk has said yes.
+// No screen drops decisions or miles, or makes two people one, until the clerk has said yes.
 claim before desk.use_upload(_, agreed) { agreed.is_empty() or dialog.confirm returned true }
 claim before desk.add_upload(_, agreed) { agreed.is_empty() or dialog.confirm returned true }
+claim before desk.rename(_, _, agreed) { agreed.is_empty() or dialog.confirm returned true }
 claim before desk.start_over() { dialog.confirm returned true }
 
 table Screen  | label: Str {

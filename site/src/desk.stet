@@ -13,6 +13,7 @@ import ./rules/limits { Limit, Limits, Setting }
 import ./rules/merging
 import ./rules/notices { Notice }
 import ./rules/records
+import ./rules/renaming { Consent, Obstacle, Renaming }
 import ./rules/spans { Span }
 import ./rules/steps { Step }
 import ./rules/writing
@@ -24,7 +25,7 @@ const storage_key = "who-drove-these-miles"
 // A browser keeps about five megabytes for a site, and the journal needs some of that.
 pub const most_bytes = 2_000_000
 
-// An add puts one file with all the records in place of the one that was opened.
+// An add or a rename puts one file with all the records in place of the one that was opened.
 pub data Upload { name: Text, text: Text }
 Upload is Json
 
@@ -43,7 +44,7 @@ data Saved {
 
 Saved is Json
 
-pub type Edit = step(Step) | limits | records | addition(name: Text) | dismissal
+pub type Edit = step(Step) | limits | records | addition(name: Text) | rename(Renaming) | dismissal
 
 // What Undo and Redo go between. The work that the page began with was made by no edit.
 data Version { saved: Saved, made_by: Edit? }
@@ -172,6 +173,36 @@ pub fn add_upload(file: Upload, agreed: Loss) -> Addition {
       })
 
       :added(merged.added, merged.repeats)
+    }
+  }
+}
+
+pub type RenameOutcome = renamed(Renaming) | needs(Consent) | nobody_to_rename
+
+// Nothing changes unless this returns :renamed. It fails with the reason, if it's refused.
+pub fn rename(person: Str, typed: Str, agreed: Consent) -> RenameOutcome {
+  @store.read_again()
+  (some(file), some(older)) = (@upload, @on_file) else return :nobody_to_rename
+  change = renaming.plan(older.people, person, typed)
+
+  // Another tab may have taken away the one whom she agreed to join them with.
+  if agreed.partner is some(partner) and not older.people.any(it => it.name == partner) {
+    fail Obstacle.stranger(partner)
+  }
+
+  (renamed, text) = change.rewrite(older, most_bytes)
+  match change.carry_over(renamed, @store.value.entries, @replayed.dropped, agreed) {
+    :needs(consent) => :needs(consent)
+    :kept(kept) => {
+      newer = journal.replay(renamed, kept).company
+      save(:rename(change), Saved {
+        ..@store.value,
+        upload: Upload { name: file.name, text },
+        entries: kept,
+        notices: notices.after_rename(@store.value.notices, change, @company, newer, @company_limits),
+      })
+
+      :renamed(change)
     }
   }
 }

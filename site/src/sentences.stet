@@ -2,6 +2,7 @@
 import ./rules/effects { Effect }
 import ./rules/evidence { Clue }
 import ./rules/legs { Assignment, Leg }
+import ./rules/renaming { Renaming }
 import ./rules/spans { Minute, clock }
 import ./rules/steps { Step }
 import ./rules/whereabouts { Alibi, Fix }
@@ -86,6 +87,8 @@ pub fn assignment(made: Assignment) -> Text {
     :yard_move => "{made.person}'s yard move"
   }
 }
+
+pub fn rename(change: Renaming) -> Text { "Renamed {change.from} to {change.to}." }
 
 pub fn step(taken: Step) -> Text {
   match taken {

@@ -11,11 +11,11 @@ import ./writing
 // `joins` is whether someone else is called `to` already.
 pub data Renaming { from: Text, to: Text, joins: Bool } where from != to
 
-pub type Obstacle = stranger | empty_name | same_name | too_large
+pub type Obstacle = stranger(Text) | empty_name | same_name | too_large
 
 // What the clerk means by typing this as a person's name.
 pub fn plan(people: [Person], person: Str, typed: Str) -> Renaming {
-  if not people.any(it => it.name == person) { fail Obstacle.stranger }
+  if not people.any(it => it.name == person) { fail Obstacle.stranger(person) }
   name = unicode.trim(typed)
   if name.is_blank() { fail Obstacle.empty_name }
   if name == person { fail Obstacle.same_name }

@@ -27,7 +27,7 @@ test people_after {
 test "an empty name, the very name that they have, and a stranger are refused" {
   expect people_after("Bo", each("", "  ", "\u{a0}\t", "\u{200b}")) fails Obstacle.empty_name
   expect people_after("Bo", each("Bo", " Bo ")) fails Obstacle.same_name
-  expect people_after("bo", "Zed") fails Obstacle.stranger
+  expect people_after("bo", "Zed") fails Obstacle.stranger("bo")
 }
 
 test "case goes by Unicode's rules, as it does in a file" {

@@ -4,33 +4,17 @@ import test_tabs { BrowserTab, css, open_tab }
 import ../desk { Upload }
 import ../rules/helpers as rows
 import ./helpers {
-  add_file, add_rows, confirm_ann, go_to, open_both_weeks, open_file, open_week1, progress,
-  propose_bo_for_jump, question, saved_work, scores, standings, verdicts, week1, week2,
+  add_file, add_rows, confirm_ann, downloaded, files, go_to, open_both_weeks, open_file, open_week1,
+  progress, propose_bo_for_jump, question, queue, saved_work, scores, shifts, standings, texts_on,
+  verdicts, week1, week2,
 }
 
 with test_tabs
-
-fn texts_on(tab: BrowserTab, screen: Str, selector: Str) -> List<Text> {
-  go_to(tab, screen)
-  tab.texts(css(selector))
-}
-
-fn shifts(tab: BrowserTab) -> List<Text> { texts_on(tab, "hours", ".shifts tbody tr") }
-
-fn queue(tab: BrowserTab) -> List<Text> { texts_on(tab, "queue", ".gaps li") }
-
-fn files(tab: BrowserTab) -> List<Text> { texts_on(tab, "records", ".sources li") }
 
 const week1_listed = "week1.csv Sun, Jan 10, 12:00–22:00"
 const week2_listed = "week2.csv Sun, Jan 10, 20:00 to Mon, Jan 11, 07:00"
 
 fn alert(tab: BrowserTab) -> Text { tab.texts(css("main .alert")).join("") }
-
-fn downloaded(tab: BrowserTab, button: Str) -> Text {
-  go_to(tab, "records")
-  tab.click(button)
-  tab.downloads().last()?.text() else panic("nothing was downloaded")
-}
 
 fn expect_both_weeks(tab: BrowserTab) {
   expect files(tab) == [week1_listed, week2_listed]

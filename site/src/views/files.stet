@@ -6,15 +6,15 @@ import widgets/dialog
 import widgets/toasts
 import ../desk { Upload, most_bytes }
 import ../report
-import ../rules/journal { Entry, Loss, count_gaps }
+import ../rules/journal { Loss }
 import ../rules/spans { Span }
-import ../sentences
 import ../words
 import ./file_guide { FileGuide }
 import ./look_again { LookAgain }
+import ./losses { keep_a_copy, loss_detail, loss_title, steps_by_gap }
+import ./rename { RenameButton }
 
 const damage = "The work that was saved in this browser couldn't be read."
-const keep_a_copy = "To keep a copy, cancel and download the report first."
 const make_room = "Download the report, and open a file that starts later."
 
 type Purpose = replace | add
@@ -136,40 +136,6 @@ fn add_records(file: Upload) -> Text? {
   }
 }
 
-// A line for each gap, in the queue's order. It has the steps too, since the gap's others may stay.
-fn steps_by_gap(entries: [Entry]) -> List<Text> {
-  var steps = Map<Text, Text>()
-  for entry in entries {
-    steps.get_or_insert(entry.gap, "").add(" {sentences.step(entry.step)}")
-  }
-
-  var lines = List<Text>()
-  for gap in desk.gaps {
-    if steps.swap_remove(gap.movement.id()) is some(taken) {
-      lines.push("{words.gap(gap)}:{taken}")
-    }
-  }
-
-  lines + steps.map((_, taken) => "A gap that's no longer in the records:{taken}")
-}
-
-fn loss_title(lost: Loss) -> Text {
-  if lost.entries.is_empty() { return "Drop these unexplained miles?" }
-  "Drop the decisions on {count_gaps(lost.entries).with_noun("gap", "gaps")}?"
-}
-
-fn loss_detail(lost: Loss, name: Str) -> Text {
-  if lost.miles.is_empty() { return "They don't fit {name}. {keep_a_copy}" }
-  cause = if lost.entries.is_empty() {
-    "{name} leaves"
-  } else {
-    "They don't fit {name}. It also leaves"
-  }
-
-  trucks = lost.miles.map(it => "Truck {it.truck}: {words.miles(it.miles)} miles")
-  "{cause} these unexplained miles behind:\n\n{trucks.join("\n")}\n\n{keep_a_copy}"
-}
-
 action start_over() {
   skip if running
 
@@ -210,6 +176,7 @@ view CurrentFile(on.add: List<File>) {
           <Icon name={icons.plus}/>
           "Add a file"
         </uploads.FileButton>
+        <RenameButton/>
       }
       <button
         on.click={download("every-mile.csv", report.every_mile(@company.ledger, desk.entries))}

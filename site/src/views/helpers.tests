@@ -21,6 +21,23 @@ pub fn progress(tab: BrowserTab) -> Text { tab.texts(css(".progress > p"))[0] }
 
 pub fn go_to(tab: BrowserTab, screen: Str) { tab.click(css("nav a[href$={screen}]")) }
 
+pub fn texts_on(tab: BrowserTab, screen: Str, selector: Str) -> List<Text> {
+  go_to(tab, screen)
+  tab.texts(css(selector))
+}
+
+pub fn shifts(tab: BrowserTab) -> List<Text> { texts_on(tab, "hours", ".shifts tbody tr") }
+
+pub fn queue(tab: BrowserTab) -> List<Text> { texts_on(tab, "queue", ".gaps li") }
+
+pub fn files(tab: BrowserTab) -> List<Text> { texts_on(tab, "records", ".sources li") }
+
+pub fn downloaded(tab: BrowserTab, button: Str) -> Text {
+  go_to(tab, "records")
+  tab.click(button)
+  tab.downloads().last()?.text() else panic("nothing was downloaded")
+}
+
 pub fn open_file(tab: BrowserTab, name: Str, text: Str) {
   go_to(tab, "records")
   tab.add_file(name, "text/csv", text.bytes)

@@ -1,4 +1,4 @@
-// The corrections whose verdict was changed by a file that was added.
+// The corrections whose verdict was changed by a file that was added, or by a rename.
 import ../desk
 import ../rules/legs { Leg }
 import ../rules/notices { Notice }
@@ -23,7 +23,7 @@ pub view LookAgain() {
     <section class="look-again">
       <hgroup>
         <h2>"Look again"</h2>
-        <p>"Added records changed these verdicts. The decisions still stand."</p>
+        <p>"These verdicts changed with the records. The decisions still stand."</p>
       </hgroup>
       <ol class="list">
         for line in @lines {

@@ -25,6 +25,7 @@ fn describe(change: Edit) -> Text {
     :limits => "Changed a limit."
     :records => "Replaced the records."
     :addition(name) => "Added {name}."
+    :rename(it) => sentences.rename(it)
     :dismissal => "Took a line off “Look again”."
   }
 }

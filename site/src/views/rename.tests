@@ -1,0 +1,223 @@
+// Renaming a person, from the Records screen.
+import csv
+import test_tabs { BrowserTab, css, open_tab }
+import ../rules/spans { write_minute }
+import ../rules/worlds { file_of }
+import ./helpers {
+  add_rows, downloaded, files, go_to, open_file, question, queue, saved_work, scores, shifts,
+  texts_on, verdicts,
+}
+
+with test_tabs
+
+// The logs say "Ann", and payroll says "Ann Lee".
+const two_anns: List<Text> = [
+  "yard,Yard,,,,,,,,40.23,-77.12",
+  "place,Mill,,,,,,,,40.49,-78.40",
+  "driver,Ann,,,,,,,,,",
+  "driver,Ann Lee,,,,,,,,,",
+  "driver,Bo,,,,,,,,,",
+  "mechanic,Ed,,,,,,,,,",
+  "move,Ann,A,2027-01-10 06:00,2027-01-10 08:00,Yard,Mill,100,190,,",
+  "seen,Ann,,2027-01-10 08:30,,Mill,,,,,",
+  "seen,Ann Lee,,2027-01-10 08:30,,Mill,,,,,",
+  "move,,A,2027-01-10 09:00,2027-01-10 11:00,Mill,Yard,190,280,,",
+  "duty,Ann Lee,,2027-01-10 11:00,2027-01-10 18:00,Yard,,,,,",
+  "move,Ann Lee,B,2027-01-10 18:00,2027-01-10 20:00,Yard,Mill,500,590,,",
+]
+
+fn open_two_anns(more: [Text] = []) -> BrowserTab {
+  tab = open_tab("/")
+  open_file(tab, "week.csv", file_of(two_anns + more))
+  tab
+}
+
+fn ask_to_rename(tab: BrowserTab, person: Str, typed: Str) {
+  go_to(tab, "records")
+  tab.click("Rename a person")
+  tab.type("Person", person)
+  tab.type("New name", typed)
+  tab.click("Rename")
+}
+
+fn join(tab: BrowserTab, person: Str, typed: Str) {
+  ask_to_rename(tab, person, typed)
+  tab.click("Make them one")
+}
+
+fn refusal(tab: BrowserTab) -> Text { tab.texts(css("dialog .alert")).join("") }
+
+fn ranking(tab: BrowserTab) -> List<Text> {
+  go_to(tab, "queue")
+  scores(tab)
+}
+
+fn lines(tab: BrowserTab) -> List<Text> { texts_on(tab, "records", ".look-again a") }
+
+fn propose(tab: BrowserTab, person: Str, gap: Int = 1) {
+  tab.visit("/?gap={gap}")
+  tab.click(person)
+  tab.click("Propose {person}")
+}
+
+fn confirm(tab: BrowserTab) {
+  go_to(tab, "corrections")
+  tab.click("Confirm truck A on Sun, Jan 10, 09:00")
+}
+
+test "a new name needs no question, and outlasts a reload, unless it's undone" {
+  tab = open_two_anns()
+  before = saved_work(tab)
+  expect ranking(tab) == ["Ann Lee 60", "Ann 40", "Bo 0", "Ed 0"]
+  expect verdicts(tab) == List.filled(4, "Within limits")
+  expect shifts(tab).map(row => row.ends_with("Within limits")) == [true, true]
+
+  ask_to_rename(tab, "Bo", " Zed ")
+  expect question(tab).is_empty() and tab.is_visible("Renamed Bo to Zed.")
+  expect ranking(tab) == ["Ann Lee 60", "Ann 40", "Ed 0", "Zed 0"]
+  tab.click("Undo")
+  expect tab.is_visible("Undone: Renamed Bo to Zed.") and saved_work(tab) == before
+  expect ranking(tab) == ["Ann Lee 60", "Ann 40", "Bo 0", "Ed 0"]
+  tab.click("Redo")
+  tab.reload()
+  expect ranking(tab) == ["Ann Lee 60", "Ann 40", "Ed 0", "Zed 0"]
+}
+
+test "a gap's history follows the person, but not the words that were typed" {
+  tab = open_two_anns()
+  propose(tab, "Ann")
+  go_to(tab, "corrections")
+  tab.click("Dispute truck A on Sun, Jan 10, 09:00")
+  tab.type("Reason", "Ann was at lunch")
+  tab.click("Save the dispute")
+  propose(tab, "Ann")
+  confirm(tab)
+  ask_to_rename(tab, "Ann", "Annie")
+  expect lines(tab) == []
+  expect queue(tab) == ["Truck A 90.0 mi Sun, Jan 10, 09:00 Confirmed by Annie"]
+
+  history: List<Text> = [
+    "Proposed as Annie's driving.",
+    "Annie disputed it: “Ann was at lunch”",
+    "Proposed as Annie's driving.",
+    "Annie confirmed it.",
+  ]
+
+  expect tab.texts(css(".story li span")) == history
+  sheet = csv.rows(downloaded(tab, "Download the report"), ',')[1..]
+  expect sheet.map(row => row[10]) == ["Annie", "Annie", "Ann Lee"]
+  expect sheet[1][12].lines().map(line => Text(line.cut(' ').1 else "")) == history
+}
+
+test "two people become one after a yes, as if the file had always had the one name" {
+  tab = open_two_anns()
+  before = saved_work(tab)
+  ask_to_rename(tab, "Ann", "ann lee")
+  expect question(tab).starts_with("Make Ann and Ann Lee one person?")
+  tab.click("Cancel")
+  expect question(tab).is_empty() and saved_work(tab) == before
+
+  join(tab, "Ann", "ann lee")
+  expect tab.is_visible("Renamed Ann to Ann Lee.")
+  expect tab.texts(css(".current h2, .current p"))
+    == ["week.csv", "2 trucks and 3 people, Sun, Jan 10, 06:00–20:00."]
+  expect files(tab) == ["week.csv Sun, Jan 10, 06:00–20:00"]
+  expect ranking(tab) == ["Ann Lee 70", "Bo 0", "Ed 0"] and verdicts(tab)[0] == "Over a limit"
+  expect shifts(tab) == ["Ann Lee Sun, Jan 10, 06:00 – 4h 14h 2h 11h Over a limit"]
+  expect downloaded(tab, "Download the records").lines().filter(row => row.starts_with("seen"))
+    == ["seen,Ann Lee,,2027-01-10 08:30,,Mill,,,,,"]
+}
+
+fn line_for(person: Str) -> Text {
+  "Truck A, Sun, Jan 10, 09:00: {person}, from Within limits to Over a limit"
+}
+
+test "a correction that a join spoils is to be looked at again, whichever name stays" {
+  (from, to) = each(("Ann", "Ann Lee"), ("Ann Lee", "Ann"))
+  tab = open_two_anns()
+  propose(tab, "Ann")
+  confirm(tab)
+  before = saved_work(tab)
+  join(tab, from, to)
+  expect lines(tab) == [line_for(to)]
+  expect queue(tab) == ["Truck A 90.0 mi Sun, Jan 10, 09:00 Confirmed by {to}"]
+  expect shifts(tab) == ["{to} Sun, Jan 10, 06:00 – 6h 14h 2h 13h Over a limit"]
+
+  tab.click("Undo")
+  expect saved_work(tab) == before and lines(tab) == []
+  expect ranking(tab) == ["Ann Lee 60", "Ann 40", "Bo 0", "Ed 0"]
+  expect queue(tab) == ["Truck A 90.0 mi Sun, Jan 10, 09:00 Confirmed by Ann"]
+}
+
+test "a line follows its person, and the downloaded records open to the same report" {
+  tab = open_two_anns()
+  propose(tab, "Ann")
+  confirm(tab)
+  join(tab, "Ann", "Ann Lee")
+  ask_to_rename(tab, "Ann Lee", "Lee, Ann")
+  expect lines(tab) == [line_for("Lee, Ann")]
+
+  report = downloaded(tab, "Download the report")
+  open_file(tab, "again.csv", downloaded(tab, "Download the records"))
+  expect question(tab).is_empty() and tab.is_visible("Opened again.csv, which has 1 gap.")
+  expect downloaded(tab, "Download the report") == report
+}
+
+test "a refusal says why, keeps what was typed, and changes nothing" {
+  sightings = List.filled_by(1000, minute => "seen,Bo,,{write_minute(minute)},,Yard,,,,,")
+  tab = open_two_anns(
+    more: sightings + ["move,Bo,C,2027-01-10 07:30,2027-01-10 08:30,Yard,Yard,0,5,,"]
+  )
+  before = saved_work(tab)
+  tab.click("Rename a person")
+  tab.click("Rename")
+  expect refusal(tab) == "Choose a person."
+  tab.type("Person", "Bo")
+  for (typed, reason) in [
+    ("", "Type the new name."),
+    ("  ", "Type the new name."),
+    ("Bo", "Bo already has that name."),
+    (
+      "ann",
+      "Bo and Ann can't be one person. On Sun, Jan 10, 07:30, Bo was in truck C and Ann was in truck A.",
+    ),
+    ("x".repeat(2000), "That name would take the records over 2 MB."),
+  ] {
+    tab.type("New name", typed)
+    tab.click("Rename")
+    expect refusal(tab) == reason and tab.value("New name") == typed and saved_work(tab) == before
+    expect tab.is_focused("Rename")
+  }
+}
+
+test "another case needs no question, and a join takes the other person's role" {
+  tab = open_two_anns()
+  ask_to_rename(tab, "Bo", "BO")
+  expect question(tab).is_empty() and tab.is_visible("Renamed Bo to BO.")
+  tab.click("Undo")
+  join(tab, "Bo", "Ed")
+  expect texts_on(tab, "queue", ".candidate .who strong, .candidate .who small")
+    == ["Ann Lee", "driver", "Ann", "driver", "Ed", "mechanic"]
+}
+
+test "nobody can be renamed in the sample, or in work that can't be read" {
+  tab = open_tab("/?screen=records")
+  expect not tab.is_visible("Rename a person")
+  open_file(tab, "week.csv", file_of(two_anns))
+  expect tab.is_visible("Rename a person")
+  tab.store(:unsent, "who-drove-these-miles", `{"upload":{"name":"x.csv","text":"nonsense"}}`)
+  expect not tab.is_visible("Rename a person")
+}
+
+test "a later file is read as it's written" {
+  tab = open_two_anns()
+  join(tab, "Ann", "ann lee")
+  add_rows(tab, "old.csv", ["seen,Ann,,2027-01-10 20:10,,Mill,,,,,"])
+  expect tab.texts(css("main .alert"))
+    == ["old.csv wasn't added. Line 2: Ann isn't listed as a driver or a mechanic."]
+  add_rows(tab, "new.csv", ["seen,Ann Lee,,2027-01-10 20:10,,Mill,,,,,"])
+  listed: List<Text> = ["week.csv Sun, Jan 10, 06:00–20:00", "new.csv Sun, Jan 10, 20:10"]
+  expect files(tab) == listed
+  ask_to_rename(tab, "Bo", "Zed")
+  expect tab.is_visible("Renamed Bo to Zed.") and files(tab) == listed
+}
