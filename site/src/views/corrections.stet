@@ -14,8 +14,10 @@ fn concerns(gap: Leg, name: Str) -> Bool {
 }
 
 pub view Corrections() {
-  var only = ""
+  var chosen = ""
 
+  // Undo or another tab may take away the name that was chosen.
+  live only = if desk.company.people.any(person => person.name == @chosen) { @chosen } else { "" }
   live people =
     desk.company.people.filter(person => desk.gaps.any(gap => concerns(gap, person.name)))
 
@@ -26,7 +28,7 @@ pub view Corrections() {
         <p>"Hand the screen to each person, or print their slip. Nothing is sent from here."</p>
       </hgroup>
       <div class="row screen-only">
-        <select aria-label="Whose slip" value={edit @only}>
+        <select aria-label="Whose slip" value={@only} on.change={@chosen = value}>
           <option value="">"Everyone"</option>
           for person in desk.company.people { <option value={person.name}>{person.name}</option> }
         </select>

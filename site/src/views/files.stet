@@ -176,8 +176,8 @@ view CurrentFile(on.add: List<File>) {
           <Icon name={icons.plus}/>
           "Add a file"
         </uploads.FileButton>
-        <RenameButton/>
       }
+      <RenameButton/>
       <button
         on.click={download("every-mile.csv", report.every_mile(@company.ledger, desk.entries))}
       >

@@ -32,7 +32,10 @@ pub view RenameButton() {
     @is_open = @problem is not none
   }
 
-  <button on.click={open()}><Icon name={icons.pencil}/>"Rename a person"</button>
+  // The form outlasts its button, to say so if another tab has started over.
+  if desk.can_add {
+    <button on.click={open()}><Icon name={icons.pencil}/>"Rename a person"</button>
+  }
   if @is_open {
     <dialog.AlertDialog aria-label="Rename a person" on.close={@is_open = false}>
       <form on.submit={submit()}>
@@ -76,7 +79,7 @@ fn rename(person: Text, typed: Text) -> Text? {
         toasts.show(sentences.rename(change))
         return none
       }
-      :nobody_to_rename => return "These records are no longer open."
+      :nobody_to_rename => return "The records that this was for are no longer open."
       :needs(consent) => {
         is_sure = await dialog.confirm(
           title(consent, person),

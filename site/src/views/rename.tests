@@ -1,11 +1,13 @@
 // Renaming a person, from the Records screen.
 import csv
+import json
 import test_tabs { BrowserTab, css, open_tab }
+import ../desk { Upload }
 import ../rules/spans { write_minute }
 import ../rules/worlds { file_of }
 import ./helpers {
   add_rows, downloaded, files, go_to, open_file, question, queue, saved_work, scores, shifts,
-  texts_on, verdicts,
+  standings, texts_on, verdicts,
 }
 
 with test_tabs
@@ -183,7 +185,8 @@ test "a refusal says why, keeps what was typed, and changes nothing" {
     ),
     ("x".repeat(2000), "That name would take the records over 2 MB."),
   ] {
-    tab.type("New name", typed)
+    tab.type("New name", "")
+    tab.paste("New name", typed)
     tab.click("Rename")
     expect refusal(tab) == reason and tab.value("New name") == typed and saved_work(tab) == before
     expect tab.is_focused("Rename")
@@ -220,4 +223,120 @@ test "a later file is read as it's written" {
   expect files(tab) == listed
   ask_to_rename(tab, "Bo", "Zed")
   expect tab.is_visible("Renamed Bo to Zed.") and files(tab) == listed
+}
+
+const ann_lee_elsewhere = "move,Ann Lee,C,2027-01-10 10:00,2027-01-10 10:30,Yard,Yard,0,5,,"
+
+// Ann can reach the gap, which falls during a move of Ann Lee's.
+test "the one question lists the decisions that a join would drop" {
+  tab = open_two_anns(more: [ann_lee_elsewhere])
+  propose(tab, "Ann")
+  confirm(tab)
+  before = saved_work(tab)
+  ask_to_rename(tab, "Ann", "Ann Lee")
+  expect question(tab)
+    == "Make Ann and Ann Lee one person? Their records and hours are put together, under Ann Lee's name and role. These decisions would no longer fit, and would be dropped: Truck A, Sun, Jan 10, 09:00: Proposed as Ann's driving. Ann confirmed it. To keep a copy, cancel and download the report first. Cancel Drop and rename"
+  tab.click("Cancel")
+  expect saved_work(tab) == before
+
+  ask_to_rename(tab, "Ann", "Ann Lee")
+  tab.click("Drop and rename")
+  expect tab.is_visible("Renamed Ann to Ann Lee.") and lines(tab) == []
+  expect queue(tab) == ["Truck A 90.0 mi Sun, Jan 10, 09:00 No evidence"]
+  expect tab.count(css(".story li")) == 0
+  tab.click("Undo")
+  expect saved_work(tab) == before
+}
+
+test "of two proposals at once, she can keep the later by taking back the earlier" {
+  tab = open_two_anns(more: [ann_lee_elsewhere.replace("Ann Lee", "").replace("0,5", "0,15")])
+  propose(tab, "Ann")
+  propose(tab, "Ann Lee", gap: 2)
+  ask_to_rename(tab, "Ann", "Ann Lee")
+  expect question(tab)
+    .contains("dropped: Truck C, Sun, Jan 10, 10:00: Proposed as Ann Lee's driving. To")
+  tab.click("Cancel")
+
+  tab.visit("/?gap=1")
+  tab.click("Take back")
+  join(tab, "Ann", "Ann Lee")
+  tab.visit("/?gap=1")
+  expect standings(tab) == ["No evidence", "Proposed: Ann Lee"]
+  expect tab.texts(css(".story li span"))
+    == ["Proposed as Ann Lee's driving.", "Put back in the queue."]
+}
+
+test "a decision that another tab makes while the question is open is asked about too" {
+  tab = open_two_anns(more: [ann_lee_elsewhere])
+  ask_to_rename(tab, "Ann", "Ann Lee")
+  other = open_tab("/")
+  propose(other, "Ann")
+  tab.click("Make them one")
+  expect question(tab).contains("dropped: Truck A, Sun, Jan 10, 09:00: Proposed as Ann's driving.")
+  tab.click("Cancel")
+  expect standings(other) == ["Proposed: Ann"]
+}
+
+test "a yes does nothing once another tab has renamed either of the two" {
+  gone = each("Ann", "Ann Lee")
+  tab = open_two_anns()
+  ask_to_rename(tab, "Ann", "ann lee")
+  ask_to_rename(open_tab("/"), gone, "Zed")
+  before = saved_work(tab)
+  tab.click("Make them one")
+  expect refusal(tab) == "{gone} is no longer in the records." and saved_work(tab) == before
+}
+
+test "nobody is renamed if another tab starts over while the question is open" {
+  tab = open_two_anns()
+  ask_to_rename(tab, "Ann", "Ann Lee")
+  other = open_tab("/?screen=records")
+  other.click("Start over")
+  other.click("Clear them")
+  tab.click("Make them one")
+  expect refusal(tab) == "The records that this was for are no longer open."
+  expect other.texts(css(".current h2")) == ["sample.csv"]
+}
+
+test "a saved step that counts for nothing outlasts a rename, and displaces nothing unasked" {
+  tab = open_two_anns()
+  propose(tab, "Ann")
+  tab.store(:unsent, "who-drove-these-miles", saved_work(tab).replace(`"Ann"`, `"Zed"`))
+  propose(tab, "Ann Lee")
+  ask_to_rename(tab, "Ann Lee", "Lee")
+  expect texts_on(tab, "queue", ".story li span")
+    == ["No longer fits the records: Proposed as Zed's driving.", "Proposed as Lee's driving."]
+
+  ask_to_rename(tab, "Bo", "Zed")
+  expect question(tab).starts_with("Drop the decisions on 1 gap?")
+  expect question(tab).contains("Proposed as Lee's driving.")
+}
+
+test "saved work with one name in two cases is mended by a rename, and its records then open" {
+  upload = json.encode(Upload { name: "old.csv", text: file_of(two_anns + ["driver,BO,,,,,,,,,"]) })
+  tab = open_tab("/")
+  tab.store(:unsent, "who-drove-these-miles", "\{\"upload\":{upload}}")
+  join(tab, "BO", "Bo")
+  open_file(tab, "mended.csv", downloaded(tab, "Download the records"))
+  expect tab.is_visible("Opened mended.csv, which has 1 gap.")
+}
+
+test "whichever screen is open follows a rename that's made or undone" {
+  screen = each("queue", "corrections", "hours")
+  tab = open_two_anns()
+  propose(tab, "Ann")
+  ask_to_rename(tab, "Ann", "Zed")
+  go_to(tab, screen)
+  if screen == "queue" { tab.click("Zed") }
+  if screen == "corrections" { tab.type("Whose slip", "Zed") }
+  shown = tab.texts(css("main"))[0]
+  expect shown.contains("Zed")
+  tab.click("Undo")
+  expect not tab.texts(css("main"))[0].contains("Zed")
+  if screen == "corrections" {
+    expect tab.texts(css(".slip h2 > span:last-child")) == ["Ann"]
+  }
+
+  tab.click("Redo")
+  expect tab.texts(css("main"))[0] == shown
 }
