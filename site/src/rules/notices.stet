@@ -45,14 +45,23 @@ pub fn after_rename(
   newer: Fleet,
   limits: Limits,
 ) -> List<Notice> {
-  claim every notice in result { is_named_for(notice.person, notice.gap, newer.ledger.legs) }
+  // No line is made for someone who's off its gap, or passed on to them.
+  claim every notice in result {
+    notices.has(notice) or is_named_for(notice.person, notice.gap, newer.ledger.legs)
+  }
 
-  compare(
-    notices.map(it => Notice { ..it, person: change.name(it.person) }),
-    findings(older, limits).map(it => Judged { ..it, person: change.name(it.person) }),
-    newer,
-    limits,
-  )
+  // Judging every correction again takes seconds, and most people's diaries are as they were.
+  settled = newer.people.filter(it => older.diary(it) == newer.diary(it)).map(it => it.name)
+  earlier = findings(leaving_out(settled, older), limits)
+    .map(it => Judged { ..it, person: change.name(it.person) })
+
+  followed = notices.map(it => Notice { ..it, person: change.name(it.person) })
+  notices.filter(it => settled.has(it.person))
+    + compare(followed, earlier, leaving_out(settled, newer), limits)
+}
+
+fn leaving_out(names: [Text], company: Fleet) -> Fleet {
+  Fleet { ..company, people: company.people.filter(person => not names.has(person.name)) }
 }
 
 fn compare(notices: [Notice], earlier: [Judged], newer: Fleet, limits: Limits) -> List<Notice> {

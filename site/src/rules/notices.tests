@@ -148,3 +148,21 @@ test "after a rename, a gap has a new line just if its verdict changed, and othe
     .map(it => "{it.gap}: {it.person}, {it.was.label()} to {it.now.label()}")
   expect lines.sorted() == due.sorted()
 }
+
+test "a line goes with the decision that a rename drops" {
+  fresh = records.read(mill_file([sunday[1], sunday[1].replace(",A,", ",B,")]))
+  var older = copy fresh
+  older.ledger.apply(0, :propose(ann))
+  older.ledger.apply(1, :propose(Assignment { ..ann, person: "Bo" }))
+  notices = [(0, "Ann"), (1, "Bo")].map(((index, person)) => Notice {
+    gap: older.ledger.legs[index].movement.id(),
+    person,
+    was: :candidate(:within_limits),
+    now: :ruled_out,
+  })
+
+  change = renaming.plan(fresh.people, "Bo", "Ann")
+  var newer = change.fleet(fresh)
+  newer.ledger.apply(0, :propose(ann))
+  expect after_rename(notices, change, older, newer, Limits {}) == notices[..1]
+}
