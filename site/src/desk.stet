@@ -199,7 +199,9 @@ pub fn rename(person: Str, typed: Str, agreed: Consent) -> RenameOutcome {
         ..@store.value,
         upload: Upload { name: file.name, text },
         entries: kept,
-        notices: notices.after_rename(@store.value.notices, change, @company, newer, @company_limits),
+        notices: notices.after_rename(
+          @store.value.notices, change, @company, newer, @company_limits,
+        ),
       })
 
       :renamed(change)

@@ -257,6 +257,25 @@ pub data TwoTrucks { one: Leg, other: Leg }
 // Signs `to` in for every move that `from` was signed in for.
 pub fn Ledger.rename(edit self, from: Str, to: Str) {
   require from != to
+  claim if fails { identical(self, old self) }
+  claim identical(@odometers, old @odometers) and @legs.size == old @legs.size
+
+  // Nothing about a leg changes but that name.
+  claim every i, leg in old @legs {
+    if succeeds and leg.status == :signed_in(from) {
+      identical(@legs[i], Leg { ..leg, status: :signed_in(to) })
+    } else {
+      identical(@legs[i], leg)
+    }
+  }
+
+  // It's refused just if it would put `to` in two trucks.
+  claim fails == (old @legs).any(
+    one => one.status == :signed_in(from)
+      and (old @legs).any(
+        other => other.is_driven_by(to) and is_at_once(other, one.movement.truck, one.span)
+      )
+  )
 
   for leg in @legs {
     if leg.signed_in() == from and @clash(to, leg.movement.truck, leg.span) is some(other) {
@@ -264,5 +283,9 @@ pub fn Ledger.rename(edit self, from: Str, to: Str) {
     }
   }
 
-  @legs = @legs.map(leg => if leg.signed_in() == from { Leg { ..leg, status: :signed_in(to) } } else { leg })
+  @legs = @legs.map(leg => if leg.signed_in() == from {
+    Leg { ..leg, status: :signed_in(to) }
+  } else {
+    leg
+  })
 }

@@ -110,7 +110,7 @@ spec fn has_move(book: Ledger, movement: Movement, driver: Text?) -> Bool {
     .any(((it, name)) => it.key() == movement.key() and (driver is none or name == driver))
 }
 
-spec fn has_stay(stays: [Stay], stay: Stay) -> Bool { stays.any(it => it.key() == stay.key()) }
+pub spec fn has_stay(stays: [Stay], stay: Stay) -> Bool { stays.any(it => it.key() == stay.key()) }
 
 // The first row of each move stands, unless a later one brings its missing name.
 fn each_move_once(moves: [Move]) -> List<Move> {

@@ -3,7 +3,7 @@ import unicode
 import ./fleet { Fleet, Person, Stay }
 import ./journal { Entry }
 import ./legs { Assignment, Question }
-import ./merging
+import ./merging { has_stay }
 import ./records
 import ./steps { Dispute, Step }
 import ./writing
@@ -15,6 +15,24 @@ pub type Obstacle = stranger(Text) | empty_name | same_name | too_large
 
 // What the clerk means by typing this as a person's name.
 pub fn plan(people: [Person], person: Str, typed: Str) -> Renaming {
+  spec wanted = unicode.trim(typed)
+  claim succeeds
+    == (people.any(it => it.name == person) and not wanted.is_blank() and wanted != person)
+
+  // It's a join just if someone else has the name in any case, and then it takes their spelling.
+  claim if succeeds {
+    result.from == person
+      and result.joins == people.any(
+        it => it.name != person and unicode.name_key(it.name) == unicode.name_key(wanted)
+      )
+      and if result.joins {
+        people.any(it => it.name == result.to)
+          and unicode.name_key(result.to) == unicode.name_key(wanted)
+      } else {
+        result.to == wanted
+      }
+  }
+
   if not people.any(it => it.name == person) { fail Obstacle.stranger(person) }
   name = unicode.trim(typed)
   if name.is_blank() { fail Obstacle.empty_name }
@@ -34,6 +52,34 @@ pub fn Renaming.name(self, person: Str) -> Text {
 // `older` has no decisions, which are the journal's to replay. This fails if the two people were
 // in two trucks at once.
 pub fn Renaming.fleet(self, older: Fleet) -> Fleet {
+  // No move's truck, times or miles change, and whoever was signed in for it still is.
+  claim if succeeds {
+    identical(result.ledger.odometers, older.ledger.odometers)
+      and result.ledger.legs.size == older.ledger.legs.size
+      and every i, leg in older.ledger.legs {
+        now = result.ledger.legs[i]
+        identical(now.movement, leg.movement)
+          and now.span == leg.span
+          and now.signed_in() == if leg.signed_in() == @from { some(@to) } else { leg.signed_in() }
+      }
+  }
+
+  // Nobody's duty or sighting is lost, made up or there twice.
+  spec due = older.stays.map(stay => Stay {
+    ..stay,
+    person: if stay.person == @from { @to } else { stay.person },
+  })
+
+  claim if succeeds { due.all(stay => has_stay(result.stays, stay)) }
+  claim if succeeds { result.stays.all(stay => has_stay(due, stay)) }
+  claim if succeeds { result.stays.all_distinct(stay => stay.key()) }
+
+  // The old name goes, and everyone else keeps their name and role.
+  claim if succeeds {
+    result.people.all(person => person.name != @from)
+      and older.people.all(person => person.name == @from or result.people.has(person))
+  }
+
   people = older.people
     .filter(person => not @joins or person.name != @from)
     .map(person => Person { ..person, name: @name(person.name) })
@@ -50,6 +96,10 @@ pub fn Renaming.fleet(self, older: Fleet) -> Fleet {
 
 // The renamed records, and the file that holds them.
 pub fn Renaming.rewrite(self, older: Fleet, most_bytes: Int) -> (Fleet, Text) {
+  claim if succeeds {
+    identical(result.0, @fleet(older)) and result.1.size <= most_bytes
+  }
+
   // A huge name on thousands of rows would fill the memory before its file could be measured.
   rows = older.ledger.legs.count(leg => leg.is_driven_by(@from))
     + Set.of(older.stays.filter(stay => stay.person == @from).map(stay => stay.key())).size
@@ -92,6 +142,13 @@ pub fn Renaming.carry_over(
   misfits: [Entry],
   agreed: Consent,
 ) -> Followed {
+  // No entry goes, and no two people become one, unless she has agreed to that very thing.
+  claim if result is :kept(kept) {
+    entries.all(entry => kept.has(@entry(entry)) or agreed.entries.has(entry))
+      and kept.all(it => entries.any(entry => @entry(entry) == it))
+      and (not @joins or agreed.partner == @to)
+  }
+
   (kept, dropped) = refit(newer, entries.map(it => @entry(it)), misfits.map(it => @entry(it)))
   lost = entries.filter(it => dropped.has(@entry(it)))
   partner: Text? = if @joins { @to } else { none }
@@ -104,6 +161,8 @@ pub fn Renaming.carry_over(
 
 // The entries that stay, and those that go. If the same ones count as before, they all stay.
 fn refit(company: Fleet, entries: [Entry], misfits: [Entry]) -> (List<Entry>, List<Entry>) {
+  claim is_permutation(result.0 + result.1, entries)
+
   if journal.replay(company, entries).dropped == misfits { return (entries, []) }
   found = journal.replay(company, standing_last(entries))
   (found.accepted, found.dropped)
@@ -113,6 +172,8 @@ fn refit(company: Fleet, entries: [Entry], misfits: [Entry]) -> (List<Entry>, Li
 // taken back. That mustn't cost the other gap its decision. So each gap's past is replayed by
 // itself, and then the proposals and confirmations that stand. No gap's own steps change order.
 fn standing_last(entries: [Entry]) -> List<Entry> {
+  claim is_permutation(result, entries)
+
   var last_unassigned = Map<Text, Int>()
   for at, entry in entries {
     if entry.step is not :propose(_) | :confirm(_) { last_unassigned[entry.gap] = at }
@@ -120,6 +181,8 @@ fn standing_last(entries: [Entry]) -> List<Entry> {
 
   var past = List<Entry>(), standing = List<Entry>()
   for at, entry in entries {
+    invariant is_permutation(past + standing, entries[..at])
+
     if last_unassigned.get(entry.gap) is some(last) and at <= last {
       past.push(entry)
     } else {
