@@ -185,6 +185,26 @@ test "steps that the other person's moves contradict go, and the gap's later one
     == "- - cy, lost [0 1]"
 }
 
+fn each_step(person: Str) -> List<Entry> {
+  made = Assignment { person, use: :yard_move }
+  taken: List<Step> = [
+    :propose(made),
+    :confirm(made),
+    :dispute(Dispute { person, reason: "Ann" }),
+    :ask(Question { person, text: "Ann" }),
+    :answer(Question { person, text: "Ann" }),
+    :reopen,
+  ]
+
+  taken.map(step => Entry { gap: "Ann", step, at: Clock.now() })
+}
+
+test "a step changes only in its person's name, and someone else's not at all" {
+  change = Renaming { from: "Ann", to: "Zed", joins: false }
+  expect each_step("Ann").map(it => change.entry(it)) == each_step("Zed")
+  expect each_step("Ann Lee").map(it => change.entry(it)) == each_step("Ann Lee")
+}
+
 test "a step that already counts for nothing is kept, and follows its person" {
   older = records.read(mill_file([signed]))
   misfit = Entry {
