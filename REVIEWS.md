@@ -46,3 +46,41 @@ None of these breaks a written rule, and most are in README.md. I saw each, and 
 - **A gap can be "Within limits" in a shift that's "Over a limit".** Give Ann duty from 06:00 to 16:00 on January 3 to 8, a move from 04:00 to 06:00 on the 10th, and that day's gap from 10:00 to 12:00. The gap shows 58h of 60h in 7 days, and Hours shows 62h for its shift, which is the total at the earlier move.
 - **A join can drop a confirmed decision and keep a mere proposal,** if the confirmed one was proposed later. The question lists it.
 - **A rename drops a file's extra columns** with no warning, and the download still has the original's name.
+
+## 2027-01-09, at ea5e4c5, where the review above didn't look
+
+The code is the same, so the two bugs above are still there. I drove the built page in Chromium. I tried a second tab while the first is busy, a killed browser, blocked storage, printed slips, a held Enter, Ctrl+Z in dialogs, odd addresses, large text and Hours' Standing filter. I tried files with no header, repeated columns, other encodings and other forms of number, and ones with 24,000 jumps, 20,000 places or a jump that lasts two years. The slowest of those opened in 14 s. I also took 20 random fleets through an add and about 45 random steps each, with jumps, entered times and yard moves. Undo, Redo and a reload gave the same screens each time, and no report had a missing mile or anyone in two trucks. I found two more bugs.
+
+### Bug 3. Adding or opening a file erases what another tab decides meanwhile
+
+**Input.** Open a file of bug 1's fleet, with 60 drivers and 4 weeks (1.4 MB), and no decisions. Propose the first gap's driver. Open a second tab at Corrections. In the first tab, add the fifth week's file. A second later, while that's still going on, press Confirm in the second tab.
+
+**Right answer.** The week is added and the gap is confirmed, since no record contradicts it. Or else one tab says that its change wasn't made. Rule 7 in README.md is "No add or rename drops a decision unless she was told and agreed". README.md allows the loss of one step, and only if two tabs save "within a few milliseconds".
+
+**What it did.** The second tab showed "Confirmed". A few seconds later the first said "Added 4,800 records, and skipped 0 repeats.", and the gap was only proposed again, in the second tab and after a reload. Neither tab gave a warning. The confirmation isn't in the gap's history, and the second tab's Undo is disabled. That happened in all five tries, on two fleets, with the Confirm 0.7 to 2.3 s into the add. A Confirm before or after the add is kept.
+
+- A dispute is lost in the same way, with its typed reason.
+- "Open a file", with all five weeks in one file, loses the Confirm too.
+- More than one step can go. With 6 drivers, 52 weeks and all but six gaps confirmed, an add froze the first tab for 71 s. I proposed four gaps in the second, from 4 to 16 s into it, and all four were erased.
+- A rename can be what's lost. With the Confirm 0.15 s after Rename, the page said "Renamed D5 to Zed.", but the saved records had no Zed. At 0.3, 0.5 and 1 s, both were kept.
+
+### Bug 4. A one-line file with a new move is called "Nothing new"
+
+**Input.** Open the ticket's file. Add late.csv, which has only this line, and no header:
+
+    move,,A,2027-01-11 09:00,2027-01-11 11:00,Yard,Mill,280,370,,
+
+**Right answer.** It's refused for its missing header, as it is with a second row: "Line 1: there's no column named record." README.md says "A file isn't passed over as nothing new while it has a move, a move's name, duty or a sighting that isn't on record".
+
+**What it did.** It said "Nothing new in late.csv.", as it does for a file whose rows are all on record. The queue stays at 90.0 unexplained miles, where the same row under a header makes it 180.0. A failed export gets the same answer, such as an empty file or the one line `Error: session expired`.
+
+### For the owner to decide
+
+None of these breaks a written rule. I saw each, and each could hurt a user. All but the second begin with the ticket's file.
+
+- **Opening a newer file lists nothing under "Look again".** Confirm Ann Lee, and open the file again with `duty,Ann Lee,,2027-01-10 03:00,2027-01-10 08:00,Mill,,,,,` in it. Her confirmation stays, and goes from "Within limits" to "Over a limit" with no word. Adding that row does list it.
+- **An added move of no miles costs a jump its confirmed driver.** A truck jumps 40 miles between Sunday 08:00 and Monday 06:00. Enter Sunday 09:00–10:00, and confirm Ann. Add a move of 0 miles on Monday at 05:50. Those times still fit, but the file can only be added by dropping them and her confirmation. The page does ask.
+- **Records, shifts and printed slips are dated without a year.** Add that duty row with 2026 for 2027, an easy slip in January. It's listed as "Sat, Jan 10, 03:00–08:00", and Ann Lee stays "Within limits". The gap also loses its "Earlier work isn't counted", since the records now begin a year before.
+- **A proposal ends an open question without saying so.** Ask Bo, and propose Ann Lee. Bo's slip goes, and taking the proposal back doesn't return it. His answer can't be recorded until he's asked again.
+- **Overruling an alibi leaves no mark on the slip or in the report.** With `seen,Bo,,2027-01-10 08:55,,Yard,,,,,` in the file, press "Propose Bo anyway". Neither says that the records put him too far away.
+- **Places that differ only in case are two, unlike trucks and people.** Add a file that lists YARD at Yard's position, with Ed on duty there during a move inside Yard. He's ruled out, as "On duty at YARD at the time".
