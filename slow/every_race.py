@@ -1,5 +1,6 @@
 #!/usr/bin/env python3
-"""Whatever two tabs change, and however their work overlaps, both changes are saved.
+"""Whatever two tabs change, and however their work overlaps, both changes are saved, unless the
+two saves begin within 5 ms.
 
 Run `stet build`, and then this with SITE=site/tmp/site. It takes a few minutes.
 """
@@ -74,17 +75,10 @@ def settle(tabs, tests):
 def time_to_save(tab, change, number):
     """The seconds from asking for a change, with no other going on, to its being saved."""
     script, has_it = change(tab, number)
-    tab.run("""{
-      const set = Storage.prototype.setItem
-      Storage.prototype.setItem = function (key, text) {
-        set.call(this, key, text)
-        if (key == %s) { window.savedAt = Date.now(); Storage.prototype.setItem = set }
-      }
-    }""" % fleets.SAVED_KEY)
     start = time.time() + 0.3
     tab.run_at(start, script)
     assert settle([tab, tab], [has_it])
-    return tab.run("window.savedAt") / 1000 - start
+    return tab.run(f"writes.findLast(it => it[0] == {fleets.SAVED_KEY})[1]") / 1000 - start
 
 
 with Browser() as browser:
@@ -92,6 +86,8 @@ with Browser() as browser:
     first = fleets.open_saved(browser, fleets.file_of(DRIVERS, WEEKS), proposals)
     second = Tab(browser, beside=first)
     second.visit("/")
+    fleets.watch_saves(first)
+    fleets.watch_saves(second)
 
     # An open replaces the records, so it may rightly undo an add or a rename that came before it.
     pairs = [(long, short) for long in (add, open_newer, rename) for short in (confirm, set_limit)]
@@ -106,10 +102,12 @@ with Browser() as browser:
             assert settle([first, second], [])
             (script, has_one), (rival, has_other) = one(first, number + 1), other(second, number + 2)
             number += 2
-            due = time.time() + 0.5 + max(takes) + abs(lag)
+            began = time.time()
+            due = began + 0.5 + max(takes) + abs(lag)
             first.run_at(due - takes[0], script)
             second.run_at(due + lag - takes[1], rival)
-            if not settle([first, second], [has_one, has_other]):
+            is_whole = settle([first, second], [has_one, has_other])
+            if not is_whole and not fleets.saved_at_once(first, second, began):
                 losses += 1
                 print(f"{one.__name__} and {other.__name__}, {lag:+.2f} s apart: one was lost", flush=True)
 

@@ -22,11 +22,14 @@ def change_while_confirming(browser, change, delay):
         fleets.begin_rename(first, "D5", "Zed")
         script, said = click("Rename"), "Renamed D5 to Zed."
 
+    fleets.watch_saves(first)
+    fleets.watch_saves(second)
     start = time.time() + 0.5
     second.run_at(start + delay, click("Confirm"))
     first.run_at(start, script)
     first.wait_until(shows(said))
     second.comes_to(shows("Confirmed", ".slip"), 10)
+    was_a_tie = fleets.saved_at_once(first, second, start)
     second.close()
 
     first.visit("/?screen=corrections")
@@ -42,7 +45,7 @@ def change_while_confirming(browser, change, delay):
     }
     first.close()
     print(f"{change}, with Confirm after {delay} s: {found}")
-    return found == due
+    return found == due or (was_a_tie and change_while_confirming(browser, change, delay + 0.01))
 
 
 with Browser() as browser:

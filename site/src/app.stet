@@ -5,6 +5,7 @@ import widgets/shortcuts
 import widgets/toasts
 import widgets/tooltips
 import ./desk
+import ./turns
 import ./views/corrections { Corrections }
 import ./views/files { Damaged, Records }
 import ./views/odometers { Odometers }
@@ -17,6 +18,9 @@ claim before desk.use_upload(_, agreed) { agreed.is_empty() or dialog.confirm re
 claim before desk.add_upload(_, agreed) { agreed.is_empty() or dialog.confirm returned true }
 claim before desk.rename(_, _, agreed) { agreed.is_empty() or dialog.confirm returned true }
 claim before desk.start_over() { dialog.confirm returned true }
+
+// Nothing is saved until this tab has waited to hear of the others' saves.
+claim before desk.set_version(_) { turns.wait_for_others returned _ }
 
 table Screen  | label: Str {
   queue       | "Queue"

@@ -17,6 +17,7 @@ import ./rules/renaming { Consent, Obstacle, Renaming }
 import ./rules/spans { Span }
 import ./rules/steps { Step }
 import ./rules/writing
+import ./turns
 
 pub const sample: Str = embed "sample.csv"
 
@@ -97,14 +98,18 @@ pub fn effect_of(gap: Leg, assignment: Assignment) -> Effect {
 
 // Saves a step if the journal accepts it, and otherwise fails with the reason.
 pub fn take_step(gap: Leg, step: Step) {
-  @store.read_again()
-  entry = Entry { gap: gap.movement.id(), step, at: Clock.now() }
-  journal.check_next(@company, @store.value.entries, entry)
-  save(:step(step), Saved {
-    ..@store.value,
-    entries: @store.value.entries + [entry],
-    notices: notices.after_step(@store.value.notices, entry),
-  })
+  loop {
+    @store.read_again()
+    entry = Entry { gap: gap.movement.id(), step, at: Clock.now() }
+    journal.check_next(@company, @store.value.entries, entry)
+    saved = Saved {
+      ..@store.value,
+      entries: @store.value.entries + [entry],
+      notices: notices.after_step(@store.value.notices, entry),
+    }
+
+    if await save_unless_overtaken(:step(step), saved) { return }
+  }
 }
 
 // The line that a gap has under "Look again", if it has one.
@@ -112,31 +117,36 @@ pub fn notice_for(gap: Leg) -> Notice? { @store.value.notices.first_where(it => 
 
 // If another tab has since given the gap a newer line, that one stays.
 pub fn dismiss(notice: Notice) {
-  @store.read_again()
-  if not @store.value.notices.has(notice) { return }
-  left = @store.value.notices.filter(it => it != notice)
-  save(:dismissal, Saved { ..@store.value, notices: left })
+  await in_turn(() => {
+    if not @store.value.notices.has(notice) { return }
+    left = @store.value.notices.filter(it => it != notice)
+    save(:dismissal, Saved { ..@store.value, notices: left })
+  })
 }
 
 pub fn set_limit(setting: Setting, minutes: Limit) {
-  @store.read_again()
-  save(:limits, Saved { ..@store.value, limits: @company_limits.changed(setting, minutes) })
+  await in_turn(() => {
+    changed = @company_limits.changed(setting, minutes)
+    save(:limits, Saved { ..@store.value, limits: changed })
+  })
 }
 
 // If this file would drop entries or miles that aren't among those agreed, nothing changes, and
 // this returns all that it would drop. It fails if the file can't be read.
 pub fn use_upload(file: Upload, agreed: Loss) -> Loss? {
-  @store.read_again()
+  loop {
+    @store.read_again()
 
-  // The sample's miles are nobody's to explain.
-  own = if @upload is none { Ledger() } else { @company.ledger }
+    // The sample's miles are nobody's to explain.
+    own = if @upload is none { Ledger() } else { @company.ledger }
 
-  // This takes every saved entry, since none is accepted while the saved records can't be read.
-  match journal.carry_over(own, records.read(file.text), @store.value.entries, agreed) {
-    :would_drop(lost) => lost
-    :kept(kept) => {
-      save(:records, Saved { upload: file, entries: kept, limits: @company_limits })
-      none
+    // This takes every saved entry, since none is accepted while the saved records can't be read.
+    match journal.carry_over(own, records.read(file.text), @store.value.entries, agreed) {
+      :would_drop(lost) => return lost
+      :kept(kept) => {
+        saved = Saved { upload: file, entries: kept, limits: @company_limits }
+        if await save_unless_overtaken(:records, saved) { return none }
+      }
     }
   }
 }
@@ -151,28 +161,32 @@ pub type Addition =
 // Nothing changes unless this returns :added. It fails if the file has a mistake, or contradicts
 // the records.
 pub fn add_upload(file: Upload, agreed: Loss) -> Addition {
-  @store.read_again()
-  if not @can_add { return :nothing_to_add_to }
-  batch = records.read_added(file.text, @company)
-  merged = merging.merge(@company, batch)
-  if not merged.has_news { return :nothing_new }
-  all = Upload { name: "all-records.csv", text: writing.text_of(merged.company) }
-  if all.text.size > most_bytes { return :too_large }
+  loop {
+    @store.read_again()
+    if not @can_add { return :nothing_to_add_to }
+    batch = records.read_added(file.text, @company)
+    merged = merging.merge(@company, batch)
+    if not merged.has_news { return :nothing_new }
+    all = Upload { name: "all-records.csv", text: writing.text_of(merged.company) }
+    if all.text.size > most_bytes { return :too_large }
 
-  // An add leaves no miles behind, so there are none to compare.
-  match journal.carry_over(Ledger(), merged.company, @store.value.entries, agreed) {
-    :would_drop(lost) => :would_drop(lost)
-    :kept(kept) => {
-      newer = journal.replay(merged.company, kept).company
-      save(:addition(file.name), Saved {
-        upload: all,
-        sources: @sources + [Source { name: file.name, period: batch.period() }],
-        entries: kept,
-        notices: notices.after_add(@store.value.notices, @company, newer, @company_limits),
-        limits: @company_limits,
-      })
+    // An add leaves no miles behind, so there are none to compare.
+    kept = match journal.carry_over(Ledger(), merged.company, @store.value.entries, agreed) {
+      :would_drop(lost) => return :would_drop(lost)
+      :kept(kept) => kept
+    }
 
-      :added(merged.added, merged.repeats)
+    newer = journal.replay(merged.company, kept).company
+    saved = Saved {
+      upload: all,
+      sources: @sources + [Source { name: file.name, period: batch.period() }],
+      entries: kept,
+      notices: notices.after_add(@store.value.notices, @company, newer, @company_limits),
+      limits: @company_limits,
+    }
+
+    if await save_unless_overtaken(:addition(file.name), saved) {
+      return :added(merged.added, merged.repeats)
     }
   }
 }
@@ -181,43 +195,62 @@ pub type RenameOutcome = renamed(Renaming) | needs(Consent) | nobody_to_rename
 
 // Nothing changes unless this returns :renamed. It fails with the reason, if it's refused.
 pub fn rename(person: Str, typed: Str, agreed: Consent) -> RenameOutcome {
-  @store.read_again()
-  (some(file), some(older)) = (@upload, @on_file) else return :nobody_to_rename
-  change = renaming.plan(older.people, person, typed)
+  loop {
+    @store.read_again()
+    (some(file), some(older)) = (@upload, @on_file) else return :nobody_to_rename
+    change = renaming.plan(older.people, person, typed)
 
-  // Another tab may have taken away the one whom she agreed to join them with.
-  if agreed.partner is some(partner) and not older.people.any(it => it.name == partner) {
-    fail Obstacle.stranger(partner)
-  }
-
-  (renamed, text) = change.rewrite(older, most_bytes)
-  match change.carry_over(renamed, @store.value.entries, @replayed.dropped, agreed) {
-    :needs(consent) => :needs(consent)
-    :kept(kept) => {
-      newer = journal.replay(renamed, kept).company
-      save(:rename(change), Saved {
-        ..@store.value,
-        upload: Upload { name: file.name, text },
-        entries: kept,
-        notices: notices.after_rename(
-          @store.value.notices, change, @company, newer, @company_limits,
-        ),
-      })
-
-      :renamed(change)
+    // Another tab may have taken away the one whom she agreed to join them with.
+    if agreed.partner is some(partner) and not older.people.any(it => it.name == partner) {
+      fail Obstacle.stranger(partner)
     }
+
+    (renamed, text) = change.rewrite(older, most_bytes)
+    kept = match change.carry_over(renamed, @store.value.entries, @replayed.dropped, agreed) {
+      :needs(consent) => return :needs(consent)
+      :kept(kept) => kept
+    }
+
+    newer = journal.replay(renamed, kept).company
+    saved = Saved {
+      ..@store.value,
+      upload: Upload { name: file.name, text },
+      entries: kept,
+      notices: notices.after_rename(@store.value.notices, change, @company, newer, @company_limits),
+    }
+
+    if await save_unless_overtaken(:rename(change), saved) { return :renamed(change) }
   }
 }
 
 pub fn start_over() {
-  @store.read_again()
+  await in_turn(() => {
+    // A slot that can't be read already shows the default, and so wouldn't save that over it.
+    if @store.is_unreadable {
+      _ = Storage.set(@area, storage_key, none)
+    } else {
+      save(:records, Saved { limits: @company_limits })
+    }
+  })
+}
 
-  // A slot that can't be read already shows the default, and so wouldn't save that over it.
-  if @store.is_unreadable {
-    _ = Storage.set(@area, storage_key, none)
-  } else {
-    save(:records, Saved { limits: @company_limits })
-  }
+// This is for a change that takes too long to work out in a turn. It saves nothing, and returns
+// false, if the work that `saved` was made from is no longer the newest. The change then has to be
+// worked out again.
+fn save_unless_overtaken(change: Edit, saved: Saved) -> Bool {
+  made_from = copy @store.value
+  await in_turn(() => {
+    if @store.value != made_from { return false }
+    save(change, saved)
+    true
+  })
+}
+
+fn in_turn<R: Owned>(work: fn() -> R) -> R {
+  await turns.take_turn(() => {
+    @store.read_again()
+    work()
+  })
 }
 
 fn save(change: Edit, saved: Saved) {
@@ -227,8 +260,10 @@ fn save(change: Edit, saved: Saved) {
 
 fn current_version() -> Version { Version { saved: @store.value, made_by: @latest_edit } }
 
+// After a save that failed, the slot doesn't take another tab's work. `set` would erase that, where
+// `change` fails again.
 fn set_version(version: Version) {
-  @store.set(version.saved)
+  @store.change(it => it = copy version.saved)
   @latest_edit = version.made_by
 }
 
@@ -245,20 +280,22 @@ pub fn misfits_for(gap: Leg) -> List<Entry> {
 
 // These return what was undone or redone, since it may not be on the screen.
 pub fn undo_last() -> Edit? {
-  @store.read_again()
-  var older = current_version()
-  if not @history.undo(edit older) { return none }
-  undone = copy @latest_edit
-  set_version(older)
-  undone
+  await in_turn(() => {
+    var older = current_version()
+    if not @history.undo(edit older) { return none }
+    undone = copy @latest_edit
+    set_version(older)
+    undone
+  })
 }
 
 pub fn redo_last() -> Edit? {
-  @store.read_again()
-  var newer = current_version()
-  if not @history.redo(edit newer) { return none }
-  set_version(newer)
-  newer.made_by
+  await in_turn(() => {
+    var newer = current_version()
+    if not @history.redo(edit newer) { return none }
+    set_version(newer)
+    newer.made_by
+  })
 }
 
 // A crash loses the latest work in :local, where earlier versions saved. So that's moved to

@@ -62,6 +62,25 @@ def open_saved(browser, text, entries):
     return tab
 
 
+def watch_saves(tab):
+    """Has the tab keep in `writes` each key that it stores, with the time in milliseconds."""
+    tab.run("""{
+      const set = Storage.prototype.setItem
+      window.writes = []
+      Storage.prototype.setItem = function (key, text) {
+        writes.push([key, Date.now()])
+        set.call(this, key, text)
+      }
+    }""")
+
+
+def saved_at_once(one, other, since):
+    """Whether two tabs began to save within 5 ms of each other, which README.md says may clash."""
+    ones, others = (tab.run("writes.filter(it => it[0].endsWith('-saving')).map(it => it[1])")
+                    for tab in (one, other))
+    return any(abs(mine - theirs) <= 5 for mine in ones for theirs in others if mine >= since * 1000)
+
+
 def open_file(name, text):
     return choose_file(".drop-zone", name, text)
 

@@ -9,7 +9,7 @@ import ../words
 
 // Returns why the step was refused, or none if it was taken.
 pub fn attempt(gap: Leg, step: Step) -> Text? {
-  desk.take_step(gap, step) catch reason {
+  await desk.take_step(gap, step) catch reason {
     return match reason {
       Objection(objection) => explain(objection, gap)
       Refusal(_) => "They're in another truck at that time."
@@ -23,7 +23,7 @@ pub fn attempt(gap: Leg, step: Step) -> Text? {
 }
 
 pub fn act(gap: Leg, step: Step) {
-  if attempt(gap, step) is some(problem) { toasts.show(problem, kind: :error) }
+  if await attempt(gap, step) is some(problem) { toasts.show(problem, kind: :error) }
 }
 
 fn explain(objection: Objection, gap: Leg) -> Text {

@@ -50,20 +50,22 @@ pub view Corrections() {
 view Slip(person: Person) {
   <section class="card slip" aria-label={person.name} tabindex="-1">
     <h2><Avatar name={person.name} aria-hidden="true"/><span>{person.name}</span></h2>
-    for index, gap in desk.gaps if concerns(gap, person.name) key gap.movement.id() {
+    for gap in desk.gaps if concerns(gap, person.name) key gap.movement.id() {
       if gap.status is :asked(question) {
-        <QuestionItem gap={gap} number={index + 1} question={question}/>
+        <QuestionItem gap={gap} question={question}/>
       } else if gap.assignment() is some(assignment) {
-        <Correction gap={gap} number={index + 1} assignment={assignment}/>
+        <Correction gap={gap} assignment={assignment}/>
       }
     }
     <p class="signature">"Signed and dated"</p>
   </section>
 }
 
-view Facts(gap: Leg, number: Int) {
+view Facts(gap: Leg) {
+  index = desk.gaps.find_where(it => it.movement.is_same(gap.movement)) else return
+
   <p class="muted facts">
-    <a href="/?gap={number}">
+    <a href="/?gap={index + 1}">
       "Truck {gap.movement.truck}, {words.miles(gap.movement.miles())} miles"
     </a>
     <span>{words.when(gap)}</span>
@@ -71,7 +73,7 @@ view Facts(gap: Leg, number: Int) {
   </p>
 }
 
-view Correction(gap: Leg, number: Int, assignment: Assignment) {
+view Correction(gap: Leg, assignment: Assignment) {
   var is_disputing = false
 
   live what = "truck {gap.movement.truck} on {words.moment(gap.span.from)}"
@@ -84,7 +86,7 @@ view Correction(gap: Leg, number: Int, assignment: Assignment) {
           :yard_move => "Add a {words.length(gap.span.minutes())} yard move"
         }
       </h3>
-      <Facts gap={gap} number={number}/>
+      <Facts gap={gap}/>
       <SpeedWarning gap={gap}/>
       if gap.status is :confirmed(_) {
         <p class="status success">"Confirmed"</p>
@@ -93,7 +95,7 @@ view Correction(gap: Leg, number: Int, assignment: Assignment) {
           <button
             class="primary"
             aria-label="Confirm {@what}"
-            on.click={act(gap, :confirm(assignment))}
+            on.click={await act(gap, :confirm(assignment))}
           >
             "Confirm"
           </button>
@@ -109,13 +111,13 @@ view Correction(gap: Leg, number: Int, assignment: Assignment) {
   </article>
 }
 
-view QuestionItem(gap: Leg, number: Int, question: Question) {
+view QuestionItem(gap: Leg, question: Question) {
   var is_answering = false
 
   <article class="item">
     <div class="stack">
       <h3>"Please explain"</h3>
-      <Facts gap={gap} number={number}/>
+      <Facts gap={gap}/>
       <div class="row screen-only">
         <button
           aria-label="Answer about truck {gap.movement.truck} on {words.moment(gap.span.from)}"

@@ -19,7 +19,7 @@ pub view DecisionBar(gap: Leg, suspect: Suspect?, edit use: Use) {
     <p role="status">{status_line(gap, suspect, desk.entries_for(gap).last()?.step)}</p>
     if gap.is_unexplained() {
       if gap.status is :asked(question) {
-        <button on.click={act(gap, :reopen)}>"Drop the question"</button>
+        <button on.click={await act(gap, :reopen)}>"Drop the question"</button>
         <button on.click={@prompt = :answer(question)}>"Record the answer"</button>
       } else {
         <button on.click={@prompt = :ask}>"Ask for an explanation"</button>
@@ -34,7 +34,7 @@ pub view DecisionBar(gap: Leg, suspect: Suspect?, edit use: Use) {
         if suspect is some(chosen) { <ProposeButton gap={gap} suspect={chosen} use={@use}/> }
       }
     } else {
-      <button on.click={act(gap, :reopen)}>
+      <button on.click={await act(gap, :reopen)}>
         if gap.status is :proposed(_) { "Take back" } else { "Reopen" }
       </button>
       if gap.status is :proposed(_) {
@@ -83,7 +83,7 @@ view ProposeButton(gap: Leg, suspect: Suspect, use: Use) {
   <button
     class="primary"
     disabled={@is_impossible}
-    on.click={act(gap, :propose(Assignment { person: @name, use }))}
+    on.click={await act(gap, :propose(Assignment { person: @name, use }))}
   >
     match use {
       :driving => "Propose {@name}{@anyway}"

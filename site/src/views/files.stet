@@ -87,7 +87,7 @@ fn load(files: List<File>, purpose: Purpose) -> Text? {
 // Another tab may decide more while the question is open, and then it's asked again.
 fn replace_records(file: Upload) {
   var agreed = Loss {}
-  while desk.use_upload(file, agreed) is some(lost) {
+  while await desk.use_upload(file, agreed) is some(lost) {
     is_sure = await dialog.confirm(
       loss_title(lost),
       detail: loss_detail(lost, file.name),
@@ -106,7 +106,7 @@ fn replace_records(file: Upload) {
 fn add_records(file: Upload) -> Text? {
   var agreed = Loss {}
   loop {
-    match desk.add_upload(file, agreed) {
+    match await desk.add_upload(file, agreed) {
       :added(count, repeats) => {
         toasts.show(
           "Added {count.with_noun("record", "records")}, and skipped {repeats.with_noun("repeat", "repeats")}."
@@ -146,7 +146,7 @@ action start_over() {
     is_destructive: true,
   )
 
-  if is_sure { desk.start_over() }
+  if is_sure { await desk.start_over() }
 }
 
 fn download(name: Str, text: Str) { Files.download(File([text], name)) }

@@ -32,7 +32,7 @@ pub view LookAgain() {
             <a id="line-{line.number}" href="/?gap={line.number}">
               "{words.gap(line.gap)}: {notice.person}, from {notice.was.label()} to {notice.now.label()}"
             </a>
-            <button aria-describedby="line-{line.number}" on.click={desk.dismiss(notice)}>
+            <button aria-describedby="line-{line.number}" on.click={await desk.dismiss(notice)}>
               "Done"
             </button>
           </li>

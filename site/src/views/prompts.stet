@@ -21,12 +21,12 @@ view StepDialog(
   var problem: Text? = none
 
   fn submit() {
-    @problem = if step is some(ready) { attempt(gap, ready) } else { missing }
-    if @problem is none { on.close() }
+    @problem = if step is some(ready) { await attempt(gap, ready) } else { missing }
+    if @problem is none { await on.close() }
   }
 
   <dialog.AlertDialog aria-label={title} on.close={on.close()}>
-    <form on.submit={submit()}>
+    <form on.submit={await submit()}>
       <h2>{title}</h2>
       children()
       if @problem is some(message) { <p class="alert danger" role="alert">{message}</p> }

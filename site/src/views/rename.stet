@@ -67,7 +67,7 @@ fn rename(person: Text, typed: Text) -> Text? {
   if person.is_empty() { return "Choose a person." }
   var agreed = Consent {}
   loop {
-    outcome = desk.rename(person, typed, agreed) catch reason {
+    outcome = await desk.rename(person, typed, agreed) catch reason {
       return match reason {
         Obstacle(obstacle) => explain(obstacle, person)
         TwoTrucks(clash) => explain_clash(clash, person)

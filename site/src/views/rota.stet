@@ -34,7 +34,9 @@ view LimitsCard() {
           {setting.label}
           <select
             value={Int(desk.company_limits.get(setting))}
-            on.change={if Limit.of(value) is some(minutes) { desk.set_limit(setting, minutes) }}
+            on.change={
+              if Limit.of(value) is some(minutes) { await desk.set_limit(setting, minutes) }
+            }
           >
             for minutes in setting.choices() {
               <option value={minutes}>{words.length(minutes)}</option>

@@ -12,10 +12,14 @@ pub const commands: List<Command<Way>> = [
   Command { id: Way.forward, label: "Redo", keys: "mod+shift+z" },
 ]
 
-pub fn travel(way: Way) {
+pub action travel(way: Way) {
+  queue if running
+
   match way {
-    :back => if desk.undo_last() is some(change) { toasts.show("Undone: {describe(change)}") }
-    :forward => if desk.redo_last() is some(change) { toasts.show("Redone: {describe(change)}") }
+    :back => if await desk.undo_last() is some(change) { toasts.show("Undone: {describe(change)}") }
+    :forward => if await desk.redo_last() is some(change) {
+      toasts.show("Redone: {describe(change)}")
+    }
   }
 }
 
