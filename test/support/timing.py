@@ -5,11 +5,11 @@ from . import fleets
 from .chromium import click, control, matches, shows
 
 
-def time_chores(browser, drivers, weeks):
+def time_chores(browser, drivers, weeks, more_rows=""):
     """Gives each chore's name, and the seconds until its result is drawn."""
     gaps = drivers * weeks
     entries = fleets.journal_of(drivers, range(weeks), confirmed=gaps - 1)
-    tab = fleets.open_saved(browser, fleets.file_of(drivers, range(weeks)), entries)
+    tab = fleets.open_saved(browser, fleets.file_of(drivers, range(weeks)) + more_rows, entries)
 
     def timed(script, is_done):
         start = time.time()
@@ -22,6 +22,10 @@ def time_chores(browser, drivers, weeks):
     yield "Corrections", timed(click("Corrections"), control("Confirm"))
     yield "Confirm", timed(click("Confirm"), f"{confirmed} == {gaps}")
     yield "Undo", timed(click("Undo"), f"{confirmed} == {gaps - 1}")
+
+    yield "Hours", timed(click("Hours"), shows("Shifts with driving"))
+    yield "Odometers", timed(click("Odometers"), shows("Odometers", "h1"))
+    yield "Queue", timed(click("Queue"), shows("Who drove these"))
 
     tab.click("Records")
     fleets.begin_rename(tab, "D0", "Z0")
