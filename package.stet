@@ -5,6 +5,6 @@ limits site
   may connect to self
 
   // The ranking can't call anything that works out hours or limits.
-  only site/src/desk, site/src/views/, site/src/rules/effects, site/src/rules/hours, site/src/rules/notices may use site/src/rules/effects.stet, site/src/rules/hours.stet, site/src/rules/limits.stet
+  only site/src/desk, site/src/views/, site/src/rules/effects, site/src/rules/hours, site/src/rules/logbooks, site/src/rules/notices may use site/src/rules/effects.stet, site/src/rules/hours.stet, site/src/rules/limits.stet, site/src/rules/logbooks.stet
 
 ui site/

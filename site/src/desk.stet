@@ -10,6 +10,7 @@ import ./rules/journal { Entry, Loss }
 import ./rules/ledger { Ledger }
 import ./rules/legs { Assignment, Leg }
 import ./rules/limits { Limit, Limits, Setting }
+import ./rules/logbooks { Logbook }
 import ./rules/merging
 import ./rules/notices { Notice }
 import ./rules/records
@@ -74,6 +75,7 @@ pub live can_add = @upload is not none and not @is_damaged
 pub live entries = @replayed.accepted
 pub live company = @replayed.company
 pub live diaries = @company.diaries()
+live logbooks = Map.of(@diaries, diary => (diary.person.name, Logbook(diary, @company_limits)))
 pub live period = @company.period()
 
 pub live sources: List<Source> = if @store.value.sources.is_empty() and @upload is some(file) {
@@ -92,7 +94,7 @@ pub fn diary_of(name: Str) -> Diary {
 
 // What this assignment would do, or has done, given all the others.
 pub fn effect_of(gap: Leg, assignment: Assignment) -> Effect {
-  sheet = timesheet_of(diary_of(assignment.person).without(gap))
+  sheet = timesheet_of(@logbooks[assignment.person].around(gap))
   effects.effect(sheet, gap.span, assignment.use, @company_limits)
 }
 

@@ -122,6 +122,37 @@ pub proof fn joined_shifts_are_reported(
   }
 }
 
+// Whether a move costs a full rest depends only on the work within that long of it.
+pub proof fn loses_same_rest(one: Timesheet, other: Timesheet, move: Span, full: Limit) {
+  require every minute in move.from - full..move.to + full {
+    has_minute(one.on_duty, minute) == has_minute(other.on_duty, minute)
+  }
+
+  claim if one.time_off().any(off => is_lost(off, move, full)) {
+    other.time_off().any(off => is_lost(off, move, full))
+  }
+
+  if one.time_off().first_where(off => is_lost(off, move, full)) is some(off) {
+    prove has_minute(one.on_duty, off.from - 1) and has_minute(one.on_duty, off.to)
+    prove every minute in off.from..off.to { not has_minute(one.on_duty, minute) }
+    is_time_off(other, off)
+  }
+}
+
+proof fn is_time_off(sheet: Timesheet, off: Span) {
+  require off.from < off.to
+  require has_minute(sheet.on_duty, off.from - 1), has_minute(sheet.on_duty, off.to)
+  require every minute in off.from..off.to { not has_minute(sheet.on_duty, minute) }
+  claim sheet.time_off().has(off)
+
+  if sheet.on_duty.find_where(work => work.from <= off.from - 1 < work.to) is some(at) {
+    prove not has_minute(sheet.on_duty, off.from)
+    prove sheet.on_duty[at].to == off.from and at + 1 < sheet.on_duty.size
+    prove has_minute(sheet.on_duty, sheet.on_duty[at + 1].from)
+    prove sheet.time_off()[at] == off
+  }
+}
+
 fn highest(shifts: [Shift], measure: Measure) -> Int {
   shifts.map(shift => shift.total(measure)).max() else 0
 }

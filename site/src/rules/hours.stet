@@ -161,7 +161,7 @@ pub fn Timesheet.shifts(self, limits: Limits) -> List<Shift> {
 }
 
 fn Timesheet.shift(self, span: Span, limits: Limits) -> Shift {
-  drives = @driving.filter(drive => span.covers(drive))
+  drives = overlapping(@driving, span)
   Shift {
     span,
     driving: minutes_during(drives, span),
@@ -178,7 +178,14 @@ pub fn Timesheet.week_before(self, drive: Span) -> Int {
 }
 
 fn minutes_during(spans: [Span], period: Span) -> Int {
-  spans.sum(span => span.shared_minutes(period))
+  overlapping(spans, period).sum(span => span.shared_minutes(period))
+}
+
+// The spans have to be in order, as a timesheet's are. It may hold years, so this doesn't look at
+// them all.
+fn overlapping(spans: [Span], period: Span) -> [Span] {
+  later = spans[spans.partition_point(span => span.to <= period.from)..]
+  later[..later.partition_point(span => span.from < period.to)]
 }
 
 // The time off between each stretch of work and the next.

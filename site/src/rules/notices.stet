@@ -2,11 +2,12 @@
 import json { Json }
 import ./effects
 import ./evidence
-import ./fleet { Diary, Fleet }
+import ./fleet { Fleet }
 import ./hours { Verdict, timesheet_of }
 import ./journal { Entry }
 import ./legs { Assignment, Leg }
 import ./limits { Limits }
+import ./logbooks { Logbook }
 import ./renaming { Renaming }
 
 // What a gap's ranking shows beside a person.
@@ -90,15 +91,15 @@ fn findings(company: Fleet, limits: Limits) -> List<Judged> {
   for person in company.people {
     invariant every it in found { is_named_for(it.person, it.gap, company.ledger.legs) }
 
-    diary = company.diary(person)
-    for gap in diary.legs {
+    logbook = Logbook(company.diary(person), limits)
+    for gap in logbook.diary.legs {
       invariant every it in found { is_named_for(it.person, it.gap, company.ledger.legs) }
 
       if not gap.is_gap() { continue }
       found.push(Judged {
         gap: gap.movement.id(),
         person: person.name,
-        finding: finding(diary, gap, limits),
+        finding: finding(logbook, gap, limits),
       })
     }
   }
@@ -115,9 +116,9 @@ spec fn is_named_for(person: Str, gap: Str, legs: [Leg]) -> Bool {
   }
 }
 
-fn finding(diary: Diary, gap: Leg, limits: Limits) -> Finding {
-  if evidence.lineup([diary], gap).candidates.is_empty() { return :ruled_out }
+fn finding(logbook: Logbook, gap: Leg, limits: Limits) -> Finding {
+  others = logbook.around(gap)
+  if evidence.lineup([others], gap).candidates.is_empty() { return :ruled_out }
   made = gap.assignment() else panic("a diary has a gap that's nobody's")
-  others = diary.without(gap)
   :candidate(effects.effect(timesheet_of(others), gap.span, made.use, limits).verdict(gap, others))
 }

@@ -4,6 +4,9 @@
 // out someone who really made the journey.
 pub const travel_mph = 65
 
+// No place on earth is this many minutes from another.
+pub const longest_journey = 8 * 24 * 60
+
 const earth_radius_miles = 3958.8
 
 pub data Place { name: Text, latitude: F64, longitude: F64, is_yard: Bool = false }
@@ -36,4 +39,9 @@ test "distances agree with published ones" {
   expect 2465.0 < new_york.miles_to(los_angeles) < 2475.0
   expect new_york.minutes_to(los_angeles) == 2280
   expect new_york.minutes_to(new_york) == 0
+}
+
+test "no journey is longer than the one to the far side of the earth" {
+  pole = Place { name: "North", latitude: 90.0, longitude: 0.0 }
+  expect pole.minutes_to(Place { name: "South", latitude: -90.0, longitude: 0.0 }) < longest_journey
 }
