@@ -4,9 +4,9 @@ import test_tabs { BrowserTab, css, open_tab }
 import ../desk { Upload }
 import ../rules/helpers as rows
 import ./helpers {
-  add_file, add_rows, confirm_ann, downloaded, files, go_to, open_both_weeks, open_file, open_week1,
-  progress, propose_bo_for_jump, question, queue, saved_work, scores, shifts, standings, texts_on,
-  verdicts, week1, week2,
+  add_file, add_rows, confirm_ann, downloaded, files, go_to, open_both_weeks, open_file,
+  open_two_anns, open_week1, progress, propose_bo_for_jump, question, queue, saved_work, scores,
+  shifts, standings, texts_on, verdicts, week1, week2,
 }
 
 with test_tabs
@@ -154,6 +154,26 @@ test "a contradiction is refused at its own line, and changes nothing" {
     add_rows(tab, "bad{i}.csv", [row])
     expect alert(tab).starts_with("bad{i}.csv wasn't added. Line 2: ") and saved_work(tab) == before
   }
+}
+
+test "a failed export is refused for having no header, and isn't called nothing new" {
+  late = "move,,A,2027-01-11 09:00,2027-01-11 11:00,Yard,Mill,280,370,,"
+  reason = "Line 1: there's no column named record."
+  tab = open_two_anns()
+  for i, text in [late, "", "Error: session expired"] {
+    add_file(tab, "{i}.csv", text)
+    expect alert(tab) == "{i}.csv wasn't added. {reason}"
+    open_file(tab, "{i}.csv", text)
+    expect alert(tab) == "{i}.csv wasn't opened. {reason}"
+  }
+
+  add_rows(tab, "header.csv", [])
+  expect tab.is_visible("Nothing new in header.csv.") and alert(tab).is_empty()
+  go_to(tab, "queue")
+  expect progress(tab) == "90.0 miles unexplained, in 1 gap"
+  add_rows(tab, "late.csv", [late])
+  go_to(tab, "queue")
+  expect progress(tab) == "180.0 miles unexplained, in 2 gaps"
 }
 
 test "a truck that skips a file is remembered, until a file is opened" {

@@ -109,3 +109,39 @@ pub fn propose_bo_for_jump(tab: BrowserTab) {
   tab.click("Bo")
   tab.click("Propose Bo")
 }
+
+// The logs say "Ann", and payroll says "Ann Lee".
+pub const two_anns: List<Text> = [
+  "yard,Yard,,,,,,,,40.23,-77.12",
+  "place,Mill,,,,,,,,40.49,-78.40",
+  "driver,Ann,,,,,,,,,",
+  "driver,Ann Lee,,,,,,,,,",
+  "driver,Bo,,,,,,,,,",
+  "mechanic,Ed,,,,,,,,,",
+  "move,Ann,A,2027-01-10 06:00,2027-01-10 08:00,Yard,Mill,100,190,,",
+  "seen,Ann,,2027-01-10 08:30,,Mill,,,,,",
+  "seen,Ann Lee,,2027-01-10 08:30,,Mill,,,,,",
+  "move,,A,2027-01-10 09:00,2027-01-10 11:00,Mill,Yard,190,280,,",
+  "duty,Ann Lee,,2027-01-10 11:00,2027-01-10 18:00,Yard,,,,,",
+  "move,Ann Lee,B,2027-01-10 18:00,2027-01-10 20:00,Yard,Mill,500,590,,",
+]
+
+pub fn open_two_anns(more: [Text] = []) -> BrowserTab {
+  tab = open_tab("/")
+  open_file(tab, "week.csv", file_of(two_anns + more))
+  tab
+}
+
+pub fn ask_to_rename(tab: BrowserTab, person: Str, typed: Str) {
+  go_to(tab, "records")
+  tab.click("Rename a person")
+  tab.type("Person", person)
+  tab.type("New name", typed)
+  tab.click("Rename")
+}
+
+pub fn propose(tab: BrowserTab, person: Str, gap: Int = 1) {
+  tab.visit("/?gap={gap}")
+  tab.click(person)
+  tab.click("Propose {person}")
+}

@@ -6,41 +6,11 @@ import ../desk { Upload }
 import ../rules/spans { write_minute }
 import ../rules/worlds { file_of }
 import ./helpers {
-  add_rows, downloaded, files, go_to, open_file, question, queue, saved_work, scores, shifts,
-  standings, texts_on, verdicts,
+  add_rows, ask_to_rename, downloaded, files, go_to, open_file, open_two_anns, propose, question, queue, saved_work, scores, shifts,
+  standings, texts_on, two_anns, verdicts,
 }
 
 with test_tabs
-
-// The logs say "Ann", and payroll says "Ann Lee".
-const two_anns: List<Text> = [
-  "yard,Yard,,,,,,,,40.23,-77.12",
-  "place,Mill,,,,,,,,40.49,-78.40",
-  "driver,Ann,,,,,,,,,",
-  "driver,Ann Lee,,,,,,,,,",
-  "driver,Bo,,,,,,,,,",
-  "mechanic,Ed,,,,,,,,,",
-  "move,Ann,A,2027-01-10 06:00,2027-01-10 08:00,Yard,Mill,100,190,,",
-  "seen,Ann,,2027-01-10 08:30,,Mill,,,,,",
-  "seen,Ann Lee,,2027-01-10 08:30,,Mill,,,,,",
-  "move,,A,2027-01-10 09:00,2027-01-10 11:00,Mill,Yard,190,280,,",
-  "duty,Ann Lee,,2027-01-10 11:00,2027-01-10 18:00,Yard,,,,,",
-  "move,Ann Lee,B,2027-01-10 18:00,2027-01-10 20:00,Yard,Mill,500,590,,",
-]
-
-fn open_two_anns(more: [Text] = []) -> BrowserTab {
-  tab = open_tab("/")
-  open_file(tab, "week.csv", file_of(two_anns + more))
-  tab
-}
-
-fn ask_to_rename(tab: BrowserTab, person: Str, typed: Str) {
-  go_to(tab, "records")
-  tab.click("Rename a person")
-  tab.type("Person", person)
-  tab.type("New name", typed)
-  tab.click("Rename")
-}
 
 fn join(tab: BrowserTab, person: Str, typed: Str) {
   ask_to_rename(tab, person, typed)
@@ -55,12 +25,6 @@ fn ranking(tab: BrowserTab) -> List<Text> {
 }
 
 fn lines(tab: BrowserTab) -> List<Text> { texts_on(tab, "records", ".look-again a") }
-
-fn propose(tab: BrowserTab, person: Str, gap: Int = 1) {
-  tab.visit("/?gap={gap}")
-  tab.click(person)
-  tab.click("Propose {person}")
-}
 
 fn confirm(tab: BrowserTab) {
   go_to(tab, "corrections")
