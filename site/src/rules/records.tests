@@ -151,6 +151,37 @@ test "an added file needs no move, no listing and no column that it doesn't use"
   expect batch.moves.is_empty() and batch.people.is_empty() and batch.places.is_empty()
 }
 
+const no_header = BadRecord { line: 1, message: "there's no column named record" }
+
+test "a file with no header is refused as that, opened or added, however short and whatever it has" (
+  world: World,
+  seed: u32,
+  count: u8,
+  noise: Text?,
+) {
+  rows = shuffled(world.rows(), seed)[..Int(count % 4)].list()
+  text = (if noise is some(line) { [line][..] + rows } else { rows }).join("\n")
+  if text.lower_ascii().contains("record") { return }
+  expect read(text) fails no_header
+  expect read_added(text, world.fleet([])) fails no_header
+}
+
+test "a header that can't be read is reported with its own mistake" {
+  for (text, message) in [
+    ("record,\"name", "a quote isn't closed"),
+    ("name,Record,NAME", "two columns have the same name"),
+    ("\"record\",name\rdriver,Ann\r", "a CR isn't followed by an LF"),
+  ] {
+    expect read(text) fails BadRecord { line: 1, message }
+  }
+}
+
+test "a header is found past a byte order mark, a blank line, or a line break in another column" {
+  for header in ["\u{feff}record,name", "\n\n Record ;name", "\"my\nnotes\",\"record\""] {
+    expect read_added(header, read(file([morning]))).period() is none
+  }
+}
+
 // What's wrong with adding these rows, of which the first is on line 2.
 fn complaint_on_adding(rows: [Text], on_record: Str = file([morning])) -> Text {
   _ = read_added(file_of(rows), read_saved(on_record)) catch bad {
