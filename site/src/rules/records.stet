@@ -230,12 +230,6 @@ spec fn Row.says(self, movement: Movement, driver: Text?) -> Bool {
 }
 
 fn rows_of(text: Str) -> List<Row> {
-  read_rows(text) catch e {
-    fail BadRecord { line: e.line, message: e.kind.message().text() }
-  }
-}
-
-fn read_rows(text: Str) -> List<Row> {
   // Tabs and line breaks in names can fool the guess, and what the page writes has to read back.
   separator: csv.Separator = if text.starts_with("record,") {
     ','
@@ -243,8 +237,37 @@ fn read_rows(text: Str) -> List<Row> {
     csv.guess_separator(text)
   }
 
+  // Otherwise a first row that's no header would be taken for one, and passed over.
+  if not first_cells(text, separator).any(cell => column_name(cell) == "record") {
+    fail no_column("record")
+  }
+
+  read_rows(text, separator) catch e {
+    fail BadRecord { line: e.line, message: e.kind.message().text() }
+  }
+}
+
+// A row that can't be read is split without regard to its quotes, so that a header with a mistake
+// can be told from a line that's no header at all.
+fn first_cells(text: Str, separator: csv.Separator) -> List<Text> {
+  var reader = csv.reader(text, separator)
+  _ = reader.next() catch _ {
+    line = unicode.trim(text).cut('\n').0
+    return line.replace("\"", "").split(separator).list().map(cell => Text(cell))
+  }
+
+  reader.row
+}
+
+fn column_name(cell: Str) -> Text { cell.trim().lower_ascii() }
+
+fn no_column(name: Str) -> BadRecord {
+  BadRecord { line: 1, message: "there's no column named {name}" }
+}
+
+fn read_rows(text: Str, separator: csv.Separator) -> List<Row> {
   var reader = csv.named_reader(text, separator)
-  reader.rename_columns(name => name.trim().lower_ascii())
+  reader.rename_columns(column_name)
 
   var rows = List<Row>()
   while reader.next() {
@@ -468,9 +491,7 @@ fn Known.move(self, row: Row) -> Move {
 
 fn Row.problem(self, message: Str) -> BadRecord { BadRecord { line: @line, message } }
 
-fn Row.cell(self, column: Str) -> Text {
-  @cells.get(column) else fail BadRecord { line: 1, message: "there's no column named {column}" }
-}
+fn Row.cell(self, column: Str) -> Text { @cells.get(column) else fail no_column(column) }
 
 fn Row.text(self, column: Str) -> Text {
   cell = @cell(column)
