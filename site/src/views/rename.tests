@@ -6,8 +6,8 @@ import ../desk { Upload }
 import ../rules/spans { write_minute }
 import ../rules/worlds { file_of }
 import ./helpers {
-  add_rows, ask_to_rename, downloaded, files, go_to, open_file, open_two_anns, propose, question, queue, saved_work, scores, shifts,
-  standings, texts_on, two_anns, verdicts,
+  add_rows, ask_to_rename, downloaded, files, go_to, open_file, open_two_anns, propose, question,
+  queue, saved_work, scores, shifts, standings, texts_on, two_anns, verdicts,
 }
 
 with test_tabs
@@ -165,6 +165,49 @@ test "another case needs no question, and a join takes the other person's role" 
   join(tab, "Bo", "Ed")
   expect texts_on(tab, "queue", ".candidate .who strong, .candidate .who small")
     == ["Ann Lee", "driver", "Ann", "driver", "Ed", "mechanic"]
+}
+
+const one_shift = "Ann Lee Sun, Jan 10, 06:00 – 4h 14h 2h 11h Over a limit"
+
+test "a name that differs from someone's only in its spacing is theirs" {
+  tab = open_two_anns()
+  ask_to_rename(tab, "Ann", each("Ann  Lee", "Ann\u{a0}Lee"))
+  expect question(tab).starts_with("Make Ann and Ann Lee one person?")
+  tab.click("Make them one")
+  expect shifts(tab) == [one_shift]
+}
+
+test "another spacing of their own name needs no question" {
+  tab = open_two_anns()
+  ask_to_rename(tab, "Ann Lee", "Ann  Lee")
+  expect question(tab).is_empty()
+  expect downloaded(tab, "Download the records").contains("\ndriver,Ann  Lee,")
+}
+
+test "a file with one name in two spacings is refused, opened or added" {
+  tab = open_two_anns()
+  before = saved_work(tab)
+  add_rows(tab, "more.csv", ["driver,Ann  Lee,,,,,,,,,"])
+  expect tab.texts(css("main .alert"))
+    == [`more.csv wasn't added. Line 2: "Ann Lee" and "Ann Lee" differ only in spacing.`]
+  open_file(tab, "people.csv", file_of(two_anns).replace(",Ann,", ",Ann  Lee,"))
+  expect tab.texts(css("main .alert"))
+    == [`people.csv wasn't opened. Line 5: "Ann Lee" and "Ann Lee" differ only in spacing.`]
+  trucks = file_of(two_anns).replace("Ann,A,", "Ann,Unit 7,").replace(",A,", ",Unit  7,")
+  open_file(tab, "trucks.csv", trucks)
+  expect tab.texts(css("main .alert"))
+    == [`trucks.csv wasn't opened. Line 11: trucks "Unit 7" and "Unit 7" differ only in spacing.`]
+  expect saved_work(tab) == before
+}
+
+test "saved work with one name in two spacings opens as two people, whom a rename makes one" {
+  text = file_of(two_anns).replace(",Ann,", ",Ann  Lee,")
+  tab = open_tab("/")
+  upload = json.encode(Upload { name: "old.csv", text })
+  tab.store(:unsent, "who-drove-these-miles", "\{\"upload\":{upload}}")
+  expect shifts(tab).map(row => row.ends_with("Within limits")) == [true, true]
+  join(tab, "Ann  Lee", "Ann Lee")
+  expect shifts(tab) == [one_shift]
 }
 
 test "nobody can be renamed in the sample, or in work that can't be read" {
