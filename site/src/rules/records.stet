@@ -4,6 +4,7 @@ import unicode
 import ./fleet { Fleet, Person, Role, Stay, StayKind }
 import ./ledger { Ledger, Refusal }
 import ./legs { Miles, MoveKey, Movement, Reading }
+import ./names
 import ./places { Place }
 import ./spans { Minute, Span }
 
@@ -105,7 +106,7 @@ fn check_spellings(rows: [Row], kinds: [Kind], column: Str, prefix: Str) {
     every a in rows {
       every b in rows {
         if a.name_in(kinds, column) is some(one) and b.name_in(kinds, column) is some(other) {
-          one == other or unicode.name_key(one) != unicode.name_key(other)
+          one == other or names.key(one) != names.key(other)
         }
       }
     }
@@ -126,11 +127,11 @@ fn check_spellings(rows: [Row], kinds: [Kind], column: Str, prefix: Str) {
 // Fails if a row brings another spelling of a name on record. Work that an earlier version saved
 // may have two already, and either of those will do.
 fn check_new_spellings(rows: [Row], kinds: [Kind], column: Str, prefix: Str, on_record: [Text]) {
-  names = Set.of(on_record)
+  exact = Set.of(on_record)
   spellings = Map.of(on_record, name => (unicode.name_key(name), name))
   for row in rows {
     name = row.name_in(kinds, column) else continue
-    if not names.has(name) and spellings.get(unicode.name_key(name)) is some(first) {
+    if not exact.has(name) and spellings.get(unicode.name_key(name)) is some(first) {
       fail row.two_spellings(prefix, first, name)
     }
   }
@@ -145,9 +146,9 @@ fn Row.name_in(self, kinds: [Kind], column: Str) -> Text? {
   if kinds.has(kind) { try @cells.get(column) } else { none }
 }
 
-spec fn has_one_spelling_each(names: [Text]) -> Bool {
-  every a in names {
-    every b in names { a == b or unicode.name_key(a) != unicode.name_key(b) }
+spec fn has_one_spelling_each(spellings: [Text]) -> Bool {
+  every a in spellings {
+    every b in spellings { a == b or names.key(a) != names.key(b) }
   }
 }
 

@@ -50,22 +50,25 @@ test "in any order, a file is refused just if it has someone in two trucks" (
   }
 }
 
-// Spellings with the same number differ only in case.
-table Spelling | text: Str  | number: Int {
-  plain        | "Emile"    | 1
-  shouted      | "EMILE"    | 1
-  accented     | "Émile"    | 2
-  small        | "émile"    | 2
-  greek        | "Οδυσσεύς" | 3
-  greek_caps   | "ΟΔΥΣΣΕΎΣ" | 3
-  longer       | "Emile B"  | 4
+// Spellings with the same number differ only in case or spacing.
+table Spelling | text: Str      | number: Int {
+  plain        | "Emile"        | 1
+  shouted      | "EMILE"        | 1
+  accented     | "Émile"        | 2
+  small        | "émile"        | 2
+  greek        | "Οδυσσεύς"     | 3
+  greek_caps   | "ΟΔΥΣΣΕΎΣ"     | 3
+  longer       | "Emile B"      | 4
+  spaced       | "Emile  B"     | 4
+  unbroken     | "EMILE\u{a0}B" | 4
+  unspaced     | "EmileB"       | 5
 }
 
 fn twins_in(names: [Spelling]) -> List<(Spelling, Spelling)> {
   names.flat_map(a => names.filter(b => a != b and a.number == b.number).map(b => (a, b)))
 }
 
-test "in any order, a file is refused just if two trucks or two people differ only in case" (
+test "in any order, a file is refused just if two trucks or two people have one name" (
   trucks: [Spelling; 3],
   first: Spelling,
   second: Spelling,

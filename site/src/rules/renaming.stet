@@ -4,6 +4,7 @@ import ./fleet { Fleet, Person, Stay }
 import ./journal { Entry }
 import ./legs { Assignment, Question }
 import ./merging { has_stay }
+import ./names
 import ./records
 import ./steps { Dispute, Step }
 import ./writing
@@ -19,15 +20,16 @@ pub fn plan(people: [Person], person: Str, typed: Str) -> Renaming {
   claim succeeds
     == (people.any(it => it.name == person) and not wanted.is_blank() and wanted != person)
 
-  // It's a join just if someone else has the name in any case, and then it takes their spelling.
+  // It's a join just if someone else has the name in any case or spacing, and then it takes their
+  // spelling.
   claim if succeeds {
     result.from == person
       and result.joins == people.any(
-        it => it.name != person and unicode.name_key(it.name) == unicode.name_key(wanted)
+        it => it.name != person and names.key(it.name) == names.key(wanted)
       )
       and if result.joins {
         people.any(it => it.name == result.to)
-          and unicode.name_key(result.to) == unicode.name_key(wanted)
+          and names.key(result.to) == names.key(wanted)
       } else {
         result.to == wanted
       }
