@@ -4,6 +4,20 @@ import unicode
 // Two names have one key just if they differ only in upper and lower case, and in spacing.
 pub fn key(name: Str) -> Text { unicode.name_key(single_spaced(name)) }
 
+pub table Difference | label: Str {
+  case               | "upper and lower case"
+  spacing            | "spacing"
+  both               | "spacing and in upper and lower case"
+}
+
+// How two spellings with one key differ.
+pub fn difference(one: Str, other: Str) -> Difference {
+  if single_spaced(one) == single_spaced(other) { return :spacing }
+
+  // The quotes keep any spaces at the ends from being trimmed.
+  if unicode.name_key("'{one}'") == unicode.name_key("'{other}'") { :case } else { :both }
+}
+
 fn single_spaced(name: Str) -> Text {
   unicode
     .split_where(unicode.trim(name), c => c.is_space())
@@ -26,4 +40,12 @@ test "any run of white space is one space, and nothing else is" {
   ] {
     expect key(other) != key("Ann Lee")
   }
+}
+
+test difference {
+  "Ann  Lee", "ANN  LEE"    => :case
+  "Ann Lee", "Ann\u{a0}Lee" => :spacing
+  "Ann", "Ann\u{a0}"        => :spacing
+  "Ann", "ANN\u{a0}"        => :both
+  "Ann Lee", "ann  lee"     => :both
 }

@@ -51,7 +51,8 @@ pub fn read(text: Str) -> Fleet {
   company
 }
 
-// Earlier versions of the page took names that differ only in case, and their work still opens.
+// Earlier versions of the page took names that differ only in case or spacing, and their work
+// still opens.
 pub fn read_saved(text: Str) -> Fleet {
   claim if succeeds { result.lists_every_driver() }
 
@@ -100,7 +101,7 @@ pub fn read_added(text: Str, company: Fleet) -> Batch {
   Batch { people: listed.people.values(), places: listed.places.values(), stays, moves }
 }
 
-// Fails if two rows of these kinds have names in `column` that differ only in case.
+// Fails if two rows of these kinds have names in `column` that differ only in case or spacing.
 fn check_spellings(rows: [Row], kinds: [Kind], column: Str, prefix: Str) {
   claim if succeeds {
     every a in rows {
@@ -115,11 +116,11 @@ fn check_spellings(rows: [Row], kinds: [Kind], column: Str, prefix: Str) {
   var spellings = Map<Text, Text>()
   for at, row in rows {
     invariant every done in rows[..at] {
-      if done.name_in(kinds, column) is some(it) { spellings.get(unicode.name_key(it)) == it }
+      if done.name_in(kinds, column) is some(it) { spellings.get(names.key(it)) == it }
     }
 
     name = row.name_in(kinds, column) else continue
-    first = spellings.get_or_insert(unicode.name_key(name), name)
+    first = spellings.get_or_insert(names.key(name), name)
     if first != name { fail row.two_spellings(prefix, first, name) }
   }
 }
@@ -128,17 +129,19 @@ fn check_spellings(rows: [Row], kinds: [Kind], column: Str, prefix: Str) {
 // may have two already, and either of those will do.
 fn check_new_spellings(rows: [Row], kinds: [Kind], column: Str, prefix: Str, on_record: [Text]) {
   exact = Set.of(on_record)
-  spellings = Map.of(on_record, name => (unicode.name_key(name), name))
+  spellings = Map.of(on_record, name => (names.key(name), name))
   for row in rows {
     name = row.name_in(kinds, column) else continue
-    if not exact.has(name) and spellings.get(unicode.name_key(name)) is some(first) {
+    if not exact.has(name) and spellings.get(names.key(name)) is some(first) {
       fail row.two_spellings(prefix, first, name)
     }
   }
 }
 
 fn Row.two_spellings(self, prefix: Str, first: Str, second: Str) -> BadRecord {
-  @problem("{prefix}\"{first}\" and \"{second}\" differ only in upper and lower case")
+  @problem(
+    "{prefix}\"{first}\" and \"{second}\" differ only in {names.difference(first, second).label}"
+  )
 }
 
 fn Row.name_in(self, kinds: [Kind], column: Str) -> Text? {
@@ -454,6 +457,13 @@ fn Known.place(self, row: Row, column: Str) -> Place {
 fn Known.person(self, row: Row) -> Text {
   name = row.text("name")
   if not @people.has(name) {
+    // Spacing doesn't show on the page, where the name would seem to be listed after all.
+    for listed, _ in @people {
+      if names.key(listed) == names.key(name) and names.difference(listed, name) != :case {
+        fail row.two_spellings("", listed, name)
+      }
+    }
+
     fail row.problem("{name} isn't listed as a driver or a mechanic")
   }
 

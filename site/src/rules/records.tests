@@ -124,6 +124,16 @@ test "a move that's there twice, under two spellings of its truck, is reported a
     == `8: trucks "A" and "a" differ only in upper and lower case`
 }
 
+test "a row that spaces a listed person's name differently is reported as that" {
+  listed = "driver,Cy Lee,,,,,,,,,"
+  seen = "seen,Cy  Lee,,1970-01-01 05:00,,Farm,,,,,"
+  reason = `"Cy Lee" and "Cy  Lee" differ only in spacing`
+  expect complaint("{listed}\n{seen}") == "9: {reason}"
+  expect complaint_on_adding([seen], on_record: file([morning, listed])) == "2: {reason}"
+  expect complaint("{listed}\n{seen.replace("Cy", "CY")}")
+    == `9: "Cy Lee" and "CY  Lee" differ only in spacing and in upper and lower case`
+}
+
 test "a file that has someone in two trucks at once is refused" {
   expect complaint("move,Ann,B,1970-01-01 02:00,1970-01-01 04:00,Farm,Yard,0,70,,")
     == "8: Ann is already signed in to truck A at that time"

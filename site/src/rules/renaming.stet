@@ -24,12 +24,10 @@ pub fn plan(people: [Person], person: Str, typed: Str) -> Renaming {
   // spelling.
   claim if succeeds {
     result.from == person
-      and result.joins == people.any(
-        it => it.name != person and names.key(it.name) == names.key(wanted)
-      )
+      and result.joins
+        == people.any(it => it.name != person and names.key(it.name) == names.key(wanted))
       and if result.joins {
-        people.any(it => it.name == result.to)
-          and names.key(result.to) == names.key(wanted)
+        people.any(it => it.name == result.to) and names.key(result.to) == names.key(wanted)
       } else {
         result.to == wanted
       }
@@ -41,8 +39,8 @@ pub fn plan(people: [Person], person: Str, typed: Str) -> Renaming {
   if name == person { fail Obstacle.same_name }
 
   // Work that an earlier version saved may have two of these.
-  key = unicode.name_key(name)
-  namesakes = people.filter(it => it.name != person and unicode.name_key(it.name) == key)
+  key = names.key(name)
+  namesakes = people.filter(it => it.name != person and names.key(it.name) == key)
   other = namesakes.first_where(it => it.name == name) else namesakes.first()
   Renaming { from: person, to: other?.name else name, joins: other is not none }
 }
