@@ -22,6 +22,7 @@ pub fn replay(take company: Fleet, entries: [Entry]) -> Replay {
   claim if (old company).lists_every_driver() { result.company.lists_every_driver() }
 
   claim is_permutation(result.accepted + result.dropped, entries)
+  claim every entry in result.dropped { not is_exchange_on_record(entry, old company) }
 
   positions = positions_by_id(company.ledger)
   var accepted = List<Entry>(), dropped = List<Entry>()
@@ -35,6 +36,17 @@ pub fn replay(take company: Fleet, entries: [Entry]) -> Replay {
   }
 
   Replay { company, accepted, dropped }
+}
+
+// Whether this is a question or an answer, and both its gap and its person are in the records.
+pub spec fn is_exchange_on_record(entry: Entry, company: Fleet) -> Bool {
+  entry.step is :ask(said) | :answer(said)
+    and company.people.any(person => person.name == said.person)
+    and company.ledger.legs.any(leg => is_gap_called(leg, entry.gap))
+}
+
+spec fn is_gap_called(leg: Leg, id: Str) -> Bool {
+  leg.is_gap() and leg.movement.id() returns _ and leg.movement.id() == id
 }
 
 // Fails with the reason, if a replay would drop this entry after the earlier ones. `company` is
@@ -131,6 +143,11 @@ pub fn carry_over(older: Ledger, take newer: Fleet, entries: [Entry], agreed: Lo
     lost.entries.all(entry => entries.has(entry))
       and (lost.entries.any(entry => not agreed.entries.has(entry))
         or lost.miles.any(it => not agreed.miles.has(it)))
+  }
+
+  // She's never asked to drop a question or an answer while its gap and its person are on record.
+  claim if result is :would_drop(lost) {
+    every entry in lost.entries { not is_exchange_on_record(entry, old newer) }
   }
 
   miles = tally.left_behind(older, newer.ledger)

@@ -134,18 +134,41 @@ test "however often a jump's times change, the journal takes every step that the
 type Acts = List<(u8, Act, Worker)> where it.size <= 24
 
 // The entries that these acts would leave in the journal. A jump is given its whole interval.
-fn journal_of(company: Fleet, acts: Acts) -> List<Entry> {
-  tried = acts.map(((pick, act, who)) => {
+fn journal_of(take company: Fleet, acts: Acts) -> List<Entry> {
+  var entries = List<Entry>()
+  for (pick, act, who) in acts {
     index = Int(pick) % company.ledger.legs.size
     whole = company.ledger.legs[index].span
-    entry(
-      company,
-      index,
-      if act == :enter_times { :enter_times(whole) } else { step_for(act, who.name) },
-    )
-  })
+    step: Step = if act == :enter_times { :enter_times(whole) } else { step_for(act, who.name) }
+    company.ledger.apply(index, step) catch _ { continue }
+    entries.push(entry(company, index, step))
+  }
 
-  replay(company, tried).accepted
+  entries
+}
+
+type Turns = List<(Act, Bool)> where it.size <= 60
+
+test "when Ann turns up in another truck, every question and answer stays, and the latest counts" (
+  turns: Turns,
+) {
+  var company = records.read(file([first_gap])), entries = List<Entry>()
+  for (act, is_ann) in turns {
+    step = step_for(act, if is_ann { "Ann" } else { "Bo" })
+    company.ledger.apply(0, step) catch _ { continue }
+    entries.push(entry(company, 0, step))
+  }
+
+  newer = records.read(file([first_gap, second_gap.replace("move,,", "move,Ann,")]))
+  found = replay(newer, entries)
+  expect not found.dropped.any(it => it.step is :ask(_) | :answer(_))
+  expect not found.dropped.any(it => named_in(it.step) == "Bo")
+  expect replay(newer, found.accepted).company.ledger.legs == found.company.ledger.legs
+  match found.accepted.last()?.step {
+    some(:ask(question)) => expect found.company.ledger.legs[0].status == :asked(question)
+    some(:answer(_)) => expect found.company.ledger.legs[0].status == :open
+    else => {}
+  }
 }
 
 test "a newer file with the same moves keeps every entry without asking" (

@@ -1,7 +1,7 @@
 // Gives a person another name, or makes them one with the person who has it.
 import unicode
 import ./fleet { Fleet, Person, Stay }
-import ./journal { Entry }
+import ./journal { Entry, is_exchange_on_record }
 import ./legs { Assignment, Question }
 import ./merging { has_stay }
 import ./names
@@ -147,6 +147,11 @@ pub fn Renaming.carry_over(
     entries.all(entry => kept.has(@entry(entry)) or agreed.entries.has(entry))
       and kept.all(it => entries.any(entry => @entry(entry) == it))
       and (not @joins or agreed.partner == @to)
+  }
+
+  // She's never asked to drop a question or an answer while its gap and its person are on record.
+  claim if result is :needs(consent) {
+    every entry in consent.entries { not is_exchange_on_record(@entry(entry), newer) }
   }
 
   (kept, dropped) = refit(newer, entries.map(it => @entry(it)), misfits.map(it => @entry(it)))
