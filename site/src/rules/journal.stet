@@ -27,6 +27,9 @@ pub fn replay(take company: Fleet, entries: [Entry]) -> Replay {
   positions = positions_by_id(company.ledger)
   var accepted = List<Entry>(), dropped = List<Entry>()
   for at, entry in entries {
+    invariant are_gaps(positions, company.ledger)
+    invariant every it in dropped { not is_exchange_on_record(it, old company) }
+
     follow(edit company, positions, entries[..at], entry) catch _ {
       dropped.push(entry)
       continue
@@ -49,23 +52,43 @@ spec fn is_gap_called(leg: Leg, id: Str) -> Bool {
   leg.is_gap() and leg.movement.id() returns _ and leg.movement.id() == id
 }
 
-// Fails with the reason, if a replay would drop this entry after the earlier ones. `company` is
-// what those left.
+// Fails with the reason, if this entry doesn't fit the records or is out of turn after the earlier
+// ones. `company` is what those left.
 pub fn check_next(take company: Fleet, earlier: [Entry], entry: Entry) {
-  positions = positions_by_id(company.ledger)
-  follow(edit company, positions, earlier, entry)
+  index = find_gap(company, positions_by_id(company.ledger), earlier, entry)
+  company.ledger.apply(index, entry.step)
 }
 
 pub type Misfit = gap_gone | stranger(Text) | other_times
 
 fn follow(edit company: Fleet, positions: Map<Text, Size>, earlier: [Entry], entry: Entry) {
+  proved require are_gaps(positions, company.ledger)
+  claim are_gaps(positions, company.ledger)
+  claim if entry.step is :ask(said) | :answer(said) {
+    succeeds == (positions.has(entry.gap) and company.people.any(it => it.name == said.person))
+  }
+
+  index = find_gap(company, positions, earlier, entry)
+
+  // A question or an answer was in turn when it was saved, but the steps that made it so may have
+  // been dropped since. So it ends whatever came before it, and only a question leaves more to do.
+  if entry.step is :ask(_) | :answer(_) {
+    if company.ledger.legs[index].status != :open { company.ledger.apply(index, :reopen) }
+    if entry.step is :answer(_) { return }
+  }
+
+  company.ledger.apply(index, entry.step)
+}
+
+// Where an entry's gap is in the ledger. This fails if the entry isn't about these records.
+fn find_gap(company: Fleet, positions: Map<Text, Size>, earlier: [Entry], entry: Entry) -> Size {
   index = positions.get(entry.gap) else fail Misfit.gap_gone
   if named_in(entry.step) is some(name) and not company.people.any(it => it.name == name) {
     fail Misfit.stranger(name)
   }
 
   if not fits_times(entry, earlier, company.ledger.legs[index]) { fail Misfit.other_times }
-  company.ledger.apply(index, entry.step)
+  index
 }
 
 // A correction is for the times that were last entered. A move that fills a jump in a newer file
@@ -90,12 +113,26 @@ spec fn is_timing(entry: Entry, gap: Str) -> Bool {
 }
 
 fn positions_by_id(book: Ledger) -> Map<Text, Size> {
+  claim are_gaps(result, book)
+  claim every id: Text {
+    if book.legs.any(leg => is_gap_called(leg, id)) { result.has(id) }
+  }
+
   var positions = Map<Text, Size>()
   for index, leg in book.legs {
+    invariant are_gaps(positions, book)
+    invariant every id: Text {
+      if book.legs[..index].any(it => is_gap_called(it, id)) { positions.has(id) }
+    }
+
     if leg.is_gap() { positions[leg.movement.id()] = index }
   }
 
   positions
+}
+
+spec fn are_gaps(positions: Map<Text, Size>, book: Ledger) -> Bool {
+  every _, index in positions { index < book.legs.size and book.legs[index].is_gap() }
 }
 
 fn named_in(step: Step) -> Text? {

@@ -1,6 +1,6 @@
 // What becomes of a gap's questions when new records put someone who was proposed in another truck.
 import csv
-import test_tabs { BrowserTab, css }
+import test_tabs { BrowserTab, css, open_tab }
 import ../rules/worlds { file_of }
 import ./helpers {
   add_rows, ask_to_rename, downloaded, go_to, open_file, open_two_anns, propose, question, queue,
@@ -77,4 +77,14 @@ test "the latest question that's left is the one that's open" {
   tab = contradict_ann(:add, eds_steps)
   expect queue(tab) == ["Truck A 90.0 mi Sun, Jan 10, 09:00 Asked {asked}"]
   expect slips(tab) == [asked]
+}
+
+test "a second question is still refused while the first is open" {
+  tab = open_two_anns()
+  go_to(tab, "queue")
+  tab.click("Ask for an explanation")
+  ask(open_tab("/"), "Bo")
+  tab.click("Save the question")
+  expect tab.texts(css("dialog .alert"))
+    == ["This gap has changed since, so that no longer applies."]
 }
