@@ -1,7 +1,9 @@
 import test_tabs { BrowserTab, css, open_tab }
 import ../rules/helpers as rows
 import ../rules/spans { write_minute }
-import ./helpers { candidates, go_to, open_file, open_gap, open_rows, scores, standings }
+import ./helpers {
+  add_rows, candidates, go_to, open_file, open_gap, open_rows, open_two_anns, scores, standings,
+}
 
 with test_tabs
 
@@ -33,6 +35,19 @@ test "being seen 69 miles from a truck that went only four is no evidence of dri
   expect candidates(tab) == ["Bo", "Ann"]
   tab.click("Ann")
   expect tab.texts(css(".clues li"))[0] == "Seen at Farm, at 11:15"
+}
+
+test "for a jump of no minutes, she stopped just before it and set off just after" {
+  tab = open_two_anns()
+  add_rows(tab, "b.csv", ["move,Ann Lee,B,2027-01-10 20:00,2027-01-10 22:00,Mill,Yard,592,682,,"])
+  tab.visit("/?gap=2")
+  tab.click("Enter the times")
+  tab.click("Save the times")
+  expect scores(tab)[0] == "Ann Lee 80"
+  expect tab.texts(css(".clues li"))[..2] == [
+    "Stopped in truck B at Mill, just before +30",
+    "Set off in truck B from Mill, just after +30",
+  ]
 }
 
 // The candidates whose lanes have the mark.
