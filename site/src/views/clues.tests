@@ -50,6 +50,36 @@ test "for a jump of no minutes, she stopped just before it and set off just afte
   ]
 }
 
+// Ann's records that end at the mill at 20:00, or begin there then.
+table Meeting | row: Str                                | line: Str {
+  stopped     | "move,Ann,B,2027-01-10 19:00,2027-01-10 20:00,Mill,Mill,0,9,," | "Stopped in truck B at"
+  off_duty    | "duty,Ann,,2027-01-10 19:00,2027-01-10 20:00,Mill,,,,," | "Went off duty at"
+  seen        | "seen,Ann,,2027-01-10 20:00,,Mill,,,,," | "Seen at"
+  on_duty     | "duty,Ann,,2027-01-10 20:00,2027-01-10 21:00,Mill,,,,," | "Went on duty at"
+  set_off     | "move,Ann,B,2027-01-10 20:00,2027-01-10 21:00,Mill,Mill,11,20,," | "Set off in truck B from"
+}
+
+test "whatever meets in a jump's one minute, what ends is before it and what begins is after" {
+  set_time_limit(120s)
+  (before, after) = (Meeting.all[each(0..3)], Meeting.all[each(2..5)])
+  var file = List<Text>()
+  for meeting in Meeting.all {
+    if meeting == before or meeting == after {
+      file.push(meeting.row)
+    } else if meeting is :stopped | :set_off {
+      file.push(meeting.row.replace("Ann", "Bo"))
+    }
+  }
+
+  tab = open_rows(file)
+  lines: List<Text> = ["{before.line} Mill, just before", "{after.line} Mill, just after"]
+  tab.click("Ann")
+  expect tab.texts(css(".clues .muted"))[..2] == lines
+  tab.click("Enter the times")
+  tab.click("Save the times")
+  expect tab.texts(css(".clues li"))[..2] == lines.map(line => "{line} +30")
+}
+
 // The candidates whose lanes have the mark.
 fn marked(tab: BrowserTab) -> List<Text> {
   lanes = tab.texts(css(".candidate"))
