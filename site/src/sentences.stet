@@ -36,12 +36,17 @@ pub fn offset(found: Fix, gap: Leg) -> Text {
   "at {clock(found.at)}"
 }
 
+// The same for the next fix after the gap, which may be in the minute that the gap starts too.
+pub fn offset_after(found: Fix, gap: Leg) -> Text {
+  if found.at == gap.span.to { "just after" } else { offset(found, gap) }
+}
+
 pub fn clue(found: Clue, gap: Leg) -> Text {
   match found {
     :on_duty_there(place) | :on_duty_at_one_end(place) => "On duty at {place.name} at the time"
     :on_duty_meanwhile(place) => "On duty at {place.name} for part of that time"
-    :seen_on_the_way(it) | :there_before(it, _) | :there_after(it, _) =>
-      "{fix(it)}, {offset(it, gap)}"
+    :seen_on_the_way(it) | :there_before(it, _) => "{fix(it)}, {offset(it, gap)}"
+    :there_after(it, _) => "{fix(it)}, {offset_after(it, gap)}"
     :drove_it_before => "Was the last to drive truck {gap.movement.truck}"
     :drove_it_next => "Was the next to drive truck {gap.movement.truck}"
   }

@@ -30,9 +30,30 @@ pub fn trail(diary: Diary, movement: Movement, span: Span) -> Trail {
     if span.from < fix.at < span.to { near.during.push(fix) }
     if fix.at <= span.from and is_better_start(fix, near.before, origin) { near.before = fix }
     if fix.at >= span.to and is_better_end(fix, near.after, end) { near.after = fix }
+
+    // A jump of no minutes comes after what ends in its minute, and before what begins.
+    if span.from == fix.at and fix.at == span.to {
+      if near.before is some(best) and leads_to(fix, best, origin, end) { near.before = fix }
+      if near.after is some(best) and leads_to(best, fix, origin, end) { near.after = fix }
+    }
   }
 
   near
+}
+
+// Whether two fixes are alike, but that the first is the sooner within their minute.
+fn leads_to(first: Fix, second: Fix, origin: Place, end: Place) -> Bool {
+  first.at == second.at
+    and first.place.name == second.place.name
+    and first.place.minutes_to(origin) == second.place.minutes_to(origin)
+    and end.minutes_to(first.place) == end.minutes_to(second.place)
+    and order_in_minute(first.event) < order_in_minute(second.event)
+}
+
+table order_in_minute(event: Event) -> Int {
+  :stopped(_) or :clocked_out => 0
+  :seen                       => 1
+  :started(_) or :clocked_in  => 2
 }
 
 fn is_better_start(fix: Fix, so_far: Fix?, origin: Place) -> Bool {

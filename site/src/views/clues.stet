@@ -16,8 +16,8 @@ pub view CluesCard(gap: Leg, suspect: Suspect) {
         for place, clue in suspect.clues key place {
           <li>{sentences.clue(clue, gap)} " " <b>"+{clue.points()}"</b></li>
         }
-        for place, fix in other_fixes(suspect, gap) key place {
-          <li class="muted">"{sentences.fix(fix)}, {sentences.offset(fix, gap)}"</li>
+        for place, (fix, offset) in other_fixes(suspect, gap) key place {
+          <li class="muted">"{sentences.fix(fix)}, {offset}"</li>
         }
         if disagreement(desk.diary_of(suspect.person.name), gap) is some(fix) {
           <li>
@@ -34,20 +34,21 @@ pub view CluesCard(gap: Leg, suspect: Suspect) {
   </section>
 }
 
-// The records that earned no points. Those on each side show that there was time to get there, and
-// a sighting in between is somewhere that the truck can't have been.
-fn other_fixes(suspect: Suspect, gap: Leg) -> List<Fix> {
-  var found = List<Fix>()
+// The records that earned no points, and when each was. Those on each side show that there was time
+// to get there, and a sighting in between is somewhere that the truck can't have been.
+fn other_fixes(suspect: Suspect, gap: Leg) -> List<(Fix, Text)> {
+  var found = List<(Fix, Text)>()
   if suspect.trail.before is some(fix) and not suspect.clues.any(it => it is :there_before(_, _)) {
-    found.push(fix)
+    found.push((fix, sentences.offset(fix, gap)))
   }
 
   if gap.timing != :unknown and not suspect.clues.any(it => it is :seen_on_the_way(_)) {
-    found.extend(suspect.trail.during.filter(fix => fix.event == :seen))
+    sightings = suspect.trail.during.filter(fix => fix.event == :seen)
+    found.extend(sightings.map(fix => (fix, sentences.offset(fix, gap))))
   }
 
   if suspect.trail.after is some(fix) and not suspect.clues.any(it => it is :there_after(_, _)) {
-    found.push(fix)
+    found.push((fix, sentences.offset_after(fix, gap)))
   }
 
   found
