@@ -183,3 +183,13 @@ test "a round trip is a ring as wide as the trip was long" {
   expect tab.texts(css(".scale")) == ["10 mi"]
   expect tab.attribute(css(".scale path"), "d") == "M0 -3 V0 H55 V-3"
 }
+
+test "no name is drawn over the map's scale" {
+  tab = open_two_anns()
+  add_rows(tab, "depot.csv", ["place,Depot,,,,,,,,40.12,-78.66"])
+  tab.visit("/?gap=1")
+  expect tab.is_checked("Ann Lee") and tab.texts(css(".scale")) == ["20 mi"]
+  expect tab.texts(css(".pin text")) == ["Mill", "Yard", "Depot"]
+  scale = tab.bounding_box(css(".scale"))
+  expect not tab.bounding_boxes(css(".pin text")).any(name => name.overlaps(scale))
+}
