@@ -97,3 +97,27 @@ test "places on the same spot get a name above and below, and then none" {
   places = ["A", "B", "C", "A"].map(name => Place { name, latitude: 40.0, longitude: -77.0 })
   expect frame_for(places).pins(places).map(pin => pin.label?.y) == [116.0, 82.0, none]
 }
+
+type Hundredths = Int where -300 <= it <= 300
+type Letters = Int where 1 <= it <= 30
+
+// The scale's bar starts at (10, 181), with up to 40 pixels of text above it. A letter is about 6
+// pixels wide, and at most 11.
+test "wherever places are, their names keep clear of the scale" (
+  spots: List<(Hundredths, Hundredths, Letters)>,
+) {
+  places = spots.map(((north, east, letters)) => Place {
+    name: "x".repeat(letters),
+    latitude: 40.0 + F64(north) / 100.0,
+    longitude: -77.0 + F64(east) / 100.0,
+  })
+
+  if places.size < 2 { return }
+  frame = frame_for(places[..2])
+  bar = F64(frame.scale_miles()) * frame.pixels_per_mile
+  for pin in frame.pins(places) {
+    spot = pin.label else continue
+    letters = F64(pin.name.size)
+    expect spot.y < 163.0 or (spot.x - letters * 3.0 > 10.0 + bar and spot.x - letters * 5.5 > 50.0)
+  }
+}
