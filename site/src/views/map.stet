@@ -4,7 +4,7 @@ import ../rules/legs { Movement }
 import ../rules/places { Place }
 import ../rules/whereabouts { Trail }
 import ../words
-import ./sketch { Point, frame_for, height, width }
+import ./sketch { Point, frame_for, height, scale_start, width }
 
 pub view RouteMap(movement: Movement, trail: Trail) {
   live visited: List<Place> = [trail.before?.place, trail.after?.place].filter_map(it => it)
@@ -55,8 +55,8 @@ pub view RouteMap(movement: Movement, trail: Trail) {
         if pin.label is some(spot) { <text x={spot.x} y={spot.y}>{pin.name}</text> }
       </g>
     }
-    <g class="scale" transform="translate(10 {height - 9.0})">
-      <path d="M0 -3 V0 H{(F64(@frame.scale_miles()) * @frame.pixels_per_mile).round()} V-3"/>
+    <g class="scale" transform="translate({scale_start.x} {scale_start.y})">
+      <path d="M0 -3 V0 H{@frame.scale_pixels()} V-3"/>
       <text y="-6">"{@frame.scale_miles()} mi"</text>
     </g>
   </svg>

@@ -9,6 +9,7 @@ const least_miles_across = 14.0
 const side_margin = 80.0
 const top_margin = 36.0
 const letter_width = 6.2
+const widest_letter = 11.0
 
 pub data Point { x: F64, y: F64 }
 
@@ -53,6 +54,19 @@ pub fn Frame.scale_miles(self) -> Int {
   ) else 1
 }
 
+// The left end of the scale's bar, whose distance is written above it.
+pub const scale_start = Point { x: 10.0, y: height - 9.0 }
+
+pub fn Frame.scale_pixels(self) -> F64 { (F64(@scale_miles()) * @pixels_per_mile).round() }
+
+// The scale's text has to stay readable even beside a name that's all wide letters.
+fn Frame.covers_scale(self, name: Str, spot: Point) -> Bool {
+  at_widest = F64(name.char_count()) * widest_letter / 2.0
+  spot.y > scale_start.y - 19.0
+    and (spot.x - half_width(name) <= scale_start.x + @scale_pixels() + 1.0
+      or spot.x - at_widest <= scale_start.x + 40.0)
+}
+
 pub data Pin { key name: Text, at: Point, label: Point? }
 
 // Earlier places get the first choice of where their names go. A name goes on the side of its pin
@@ -68,8 +82,12 @@ pub fn Frame.pins(self, places: [Place]) -> List<Pin> {
     x = min(max(at.x, half), width - half)
     (above, below) = (Point { x, y: at.y - 13.0 }, Point { x, y: at.y + 21.0 })
     choices = if at.y < height / 2.0 { [above, below] } else { [below, above] }
-    label =
-      choices.first_where(spot => spot.y > 10.0 and not pins.any(pin => pin.crowds(spot, half)))
+    label = choices.first_where(spot => {
+      spot.y > 10.0
+        and not @covers_scale(place.name, spot)
+        and not pins.any(pin => pin.crowds(spot, half))
+    })
+
     pins.push(Pin { name: place.name, at, label })
   }
 
