@@ -2,7 +2,8 @@
 import test_tabs { BrowserTab, css, open_tab, wait }
 import ./rules/helpers as rows
 import ./views/helpers {
-  add_rows, go_to, open_both_weeks, open_file, question, saved_work, standings, week1, week2,
+  add_rows, candidates, go_to, open_both_weeks, open_file, question, saved_work, standings, week1,
+  week2,
 }
 
 with test_tabs
@@ -87,7 +88,7 @@ test "a step that another tab's save overtakes, and rules out, says that it wasn
   expect tab.is_visible("This gap is no longer in the records.")
 }
 
-test "Undo doesn't erase a save that's on its way" {
+test "Undo doesn't erase a save that's on its way, and says that it did nothing" {
   tab = open_both_weeks()
   newer = with_question(saved_work(tab))
   tab.store(:local, notice_key, "")
@@ -96,6 +97,7 @@ test "Undo doesn't erase a save that's on its way" {
   tab.store(:local, notice_key, none)
   wait(100ms)
   expect saved_work(tab) == newer and tab.is_disabled("Undo")
+  expect tab.is_visible("Nothing was undone, since another tab has just saved.")
 }
 
 test "a tab that crashed while saving holds up one change, for three seconds" {
@@ -117,4 +119,25 @@ test "a tab whose save failed doesn't go on to erase what another has decided" {
   make(tab, each(Change.add, :open, :rename))
   expect saved_work(tab).contains("Who?")
   expect tab.screen().contains("Your changes couldn't be saved on this device.")
+}
+
+test "a tab that's alone keeps its work while it can't save, and saves it all once it can" {
+  tab = open_both_weeks()
+  tab.set_storage_full(true)
+  make(tab, :rename)
+  make(tab, :add)
+  make(tab, :step)
+  tab.click("Undo")
+  tab.set_storage_full(false)
+  make(tab, :limit)
+  tab.visit("/?gap=1")
+  expect standings(tab)[0] == "Confirmed by Ann" and candidates(tab) == ["Ann", "Cy", "Ed", "Zed"]
+}
+
+test "a file can be opened over saved work that can't be read" {
+  tab = open_tab("/")
+  tab.store(:unsent, work_key, "not JSON")
+  make(tab, :open)
+  tab.visit("/")
+  expect standings(tab) == ["Likeliest: Ann", "Odometer jumped"]
 }

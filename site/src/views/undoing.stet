@@ -15,11 +15,16 @@ pub const commands: List<Command<Way>> = [
 pub action travel(way: Way) {
   queue if running
 
-  match way {
-    :back => if await desk.undo_last() is some(change) { toasts.show("Undone: {describe(change)}") }
-    :forward => if await desk.redo_last() is some(change) {
-      toasts.show("Redone: {describe(change)}")
-    }
+  (was_offered, done) = match way {
+    :back => (desk.can_undo, "Undone")
+    :forward => (desk.can_redo, "Redone")
+  }
+
+  made = if way == :back { await desk.undo_last() } else { await desk.redo_last() }
+  if made is some(change) {
+    toasts.show("{done}: {describe(change)}")
+  } else if was_offered {
+    toasts.show("Nothing was {done.lower_ascii()}, since another tab has just saved.", kind: :error)
   }
 }
 
