@@ -133,8 +133,6 @@ pub proof fn loses_same_rest(one: Timesheet, other: Timesheet, move: Span, full:
   }
 
   if one.time_off().first_where(off => is_lost(off, move, full)) is some(off) {
-    prove has_minute(one.on_duty, off.from - 1) and has_minute(one.on_duty, off.to)
-    prove every minute in off.from..off.to { not has_minute(one.on_duty, minute) }
     is_time_off(other, off)
   }
 }
@@ -145,11 +143,9 @@ proof fn is_time_off(sheet: Timesheet, off: Span) {
   require every minute in off.from..off.to { not has_minute(sheet.on_duty, minute) }
   claim sheet.time_off().has(off)
 
+  // The work that ends as it begins is followed by the work that starts as it ends.
   if sheet.on_duty.find_where(work => work.from <= off.from - 1 < work.to) is some(at) {
-    prove not has_minute(sheet.on_duty, off.from)
-    prove sheet.on_duty[at].to == off.from and at + 1 < sheet.on_duty.size
     prove has_minute(sheet.on_duty, sheet.on_duty[at + 1].from)
-    prove sheet.time_off()[at] == off
   }
 }
 

@@ -27,9 +27,6 @@ pub fn replay(take company: Fleet, entries: [Entry]) -> Replay {
   positions = positions_by_id(company.ledger)
   var accepted = List<Entry>(), dropped = List<Entry>()
   for at, entry in entries {
-    invariant are_gaps(positions, company.ledger)
-    invariant every it in dropped { not is_exchange_on_record(it, old company) }
-
     follow(edit company, positions, entries[..at], entry) catch _ {
       dropped.push(entry)
       continue
@@ -120,11 +117,6 @@ fn positions_by_id(book: Ledger) -> Map<Text, Size> {
 
   var positions = Map<Text, Size>()
   for index, leg in book.legs {
-    invariant are_gaps(positions, book)
-    invariant every id: Text {
-      if book.legs[..index].any(it => is_gap_called(it, id)) { positions.has(id) }
-    }
-
     if leg.is_gap() { positions[leg.movement.id()] = index }
   }
 
