@@ -6,7 +6,7 @@ sys.dont_write_bytecode = True
 from support.chromium import Browser
 from support.timing import time_chores
 
-# Each takes a second or two on an idle machine, but this may be run beside all the other tests.
+# Each takes a second or two on an idle machine, but the gate runs scripts side by side.
 MOST_SECONDS = 15
 
 with Browser() as browser:
