@@ -1,3 +1,4 @@
+import ./rules/example_files { bare_file }
 import ./rules/journal
 import ./rules/legs { Assignment, Miles }
 import ./rules/records
@@ -60,7 +61,7 @@ fn facts_of_move(move: MoveRow) -> Text {
 }
 
 test "a jump's row has its entered times and its own history, and odd names stay in their cells" {
-  company = records.read(worlds.file_of([
+  company = records.read(bare_file([
     `yard,"Yard, north",,,,,,,,40,-77`,
     `mechanic,"Bo ""B"" Lee",,,,,,,,,`,
     `move,,=1+1,1970-01-01 01:00,1970-01-01 02:00,"Yard, north","Yard, north",0,10,,`,

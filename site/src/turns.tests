@@ -1,6 +1,6 @@
 // A test plays the other tab, whose save is on its way while this one makes a change.
 import test_tabs { BrowserTab, css, open_tab, wait }
-import ./rules/helpers as rows
+import ./rules/example_files { mill_file }
 import ./views/helpers {
   add_rows, candidates, go_to, open_both_weeks, open_file, question, saved_work, standings, week1,
   week2,
@@ -25,7 +25,7 @@ fn make(tab: BrowserTab, change: Change) {
     }
     :dismissal => tab.click("Done")
     :add => add_rows(tab, "cy.csv", ["driver,Cy,,,,,,,,,"])
-    :open => open_file(tab, "both.csv", rows.mill_file(week1 + week2[1..]))
+    :open => open_file(tab, "both.csv", mill_file(week1 + week2[1..]))
     :rename => {
       tab.click("Rename a person")
       tab.type("Person", "Bo")

@@ -1,51 +1,49 @@
-import ./helpers { span }
+import ./helpers { hour_span, span }
 import ./hours { timesheet_of }
 import ./pencil
 import ./spans { hour }
 import ./worlds { Decisions, World }
-
-fn hours(from: Int, to: Int) -> Span { span(from * hour, to * hour) }
 
 fn in_hours(found: Effect) -> List<(Int, Int)> {
   found.changes.map(change => (change.before / hour, change.after / hour))
 }
 
 // Six hours of driving, twelve of rest, and five more of driving.
-const two_days = Timesheet([hours(0, 6), hours(18, 23)], [])
+const two_days = Timesheet([hour_span(0, 6), hour_span(18, 23)], [])
 
 test "a move in the middle of the night joins two shifts" {
-  found = effect(two_days, hours(10, 11), :driving, Limits {})
+  found = effect(two_days, hour_span(10, 11), :driving, Limits {})
   expect found.rest == :cut(12 * hour, 7 * hour) and found.loses_full_rest
   expect in_hours(found) == [(6, 12), (6, 23), (6, 6), (11, 12)]
   expect found.changes.map(change => change.is_over()) == [true, true, false, false]
 }
 
 test "a move that leaves exactly a full rest breaks nothing" {
-  found = effect(two_days, hours(7, 8), :driving, Limits {})
+  found = effect(two_days, hour_span(7, 8), :driving, Limits {})
   expect found.rest == :cut(12 * hour, 10 * hour) and not found.breaks_a_limit()
   expect in_hours(found) == [(6, 7), (6, 8), (6, 6), (11, 12)]
 }
 
 test "a yard move adds no driving, but it does interrupt a rest" {
-  found = effect(two_days, hours(10, 11), :yard_move, Limits {})
+  found = effect(two_days, hour_span(10, 11), :yard_move, Limits {})
   expect found.loses_full_rest and in_hours(found) == [(6, 11), (6, 23), (6, 6), (11, 12)]
 }
 
 test "a move takes no rest from someone on the clock" {
-  found = effect(Timesheet([], [hours(0, 8)]), hours(2, 3), :driving, Limits {})
+  found = effect(Timesheet([], [hour_span(0, 8)]), hour_span(2, 3), :driving, Limits {})
   expect found.rest == :already_on_duty and in_hours(found) == [(0, 1), (0, 3), (0, 1), (3, 3)]
 }
 
 test "a lunch hour was never a full rest, and the time after the last record has no length" {
-  sheet = Timesheet([], [hours(0, 4), hours(5, 8)])
-  lunch = effect(sheet, hours(4, 5), :driving, Limits {})
+  sheet = Timesheet([], [hour_span(0, 4), hour_span(5, 8)])
+  lunch = effect(sheet, hour_span(4, 5), :driving, Limits {})
   expect lunch.rest == :cut(hour, 0) and not lunch.loses_full_rest
-  expect effect(sheet, hours(9, 10), :driving, Limits {}).rest == :open_ended
+  expect effect(sheet, hour_span(9, 10), :driving, Limits {}).rest == :open_ended
 }
 
 test "a move can put a later day over the weekly limit" {
-  sheet = Timesheet([hours(100, 105)], [hours(20, 30)])
-  found = effect(sheet, hours(0, 1), :yard_move, Limits { week: 15 * hour })
+  sheet = Timesheet([hour_span(100, 105)], [hour_span(20, 30)])
+  found = effect(sheet, hour_span(0, 1), :yard_move, Limits { week: 15 * hour })
   expect found.changes.filter(change => change.is_over()).map(change => change.measure) == [:week]
 }
 
@@ -53,7 +51,7 @@ type Hour = Int where 0 <= it < 200
 type Length = Int where 1 <= it <= 8
 data Work { start: Hour, length: Length, use: Use }
 
-fn Work.span(self) -> Span { hours(@start, @start + @length) }
+fn Work.span(self) -> Span { hour_span(@start, @start + @length) }
 
 test "a move never puts a clean record over a limit without a warning" (
   log: List<Work>,
@@ -84,8 +82,8 @@ test "a full rest is reported as lost even if the move also cuts into a longer o
 fn hours_off(log: [Span]) -> List<Span> {
   var found = List<Span>(), since: Int? = none
   for at in 0..24 {
-    if not log.any(work => work.covers(hours(at, at + 1))) { continue }
-    if since is some(from) and from < at { found.push(hours(from, at)) }
+    if not log.any(work => work.covers(hour_span(at, at + 1))) { continue }
+    if since is some(from) and from < at { found.push(hour_span(from, at)) }
     since = at + 1
   }
 
@@ -94,11 +92,11 @@ fn hours_off(log: [Span]) -> List<Span> {
 
 test "the rest that's left agrees with counting the hours, for every move in a small day" {
   (first_off, second_off, full) = (each(1..=5), each(0..=5), each(2..=4))
-  log: List<Span> = [1, 2 + first_off, 3 + first_off + second_off].map(at => hours(at, at + 1))
+  log: List<Span> = [1, 2 + first_off, 3 + first_off + second_off].map(at => hour_span(at, at + 1))
   (sheet, limits) = (Timesheet([], log), Limits { rest: full * hour })
   for from in 0..16 {
     for to in from + 1..=16 {
-      move = hours(from, to)
+      move = hour_span(from, to)
       pieces = hours_off(log + [move])
       cuts = hours_off(log).filter(off => not pieces.has(off)).map(off => {
         (off.minutes(), pieces.filter(it => off.covers(it)).map(it => it.minutes()).max() else 0)
@@ -111,7 +109,7 @@ test "the rest that's left agrees with counting the hours, for every move in a s
       expect found.loses_full_rest == not lost.is_empty()
       if worst.max_by(cut => cut.0) is some((was, left)) {
         expect found.rest == :cut(was, left)
-      } else if every at in from..to { log.has(hours(at, at + 1)) } {
+      } else if every at in from..to { log.has(hour_span(at, at + 1)) } {
         expect found.rest == :already_on_duty
       } else {
         expect found.rest == :open_ended

@@ -1,4 +1,5 @@
-import ./helpers { file, span, three_stops, trip }
+import ./example_files { farm_file, three_stops }
+import ./helpers { span, trip }
 import ./ledger { Ledger, Refusal }
 import ./legs { Assignment, Question, Use }
 import ./pencil
@@ -33,7 +34,7 @@ fn ranking(company: Fleet) -> List<Text> {
   scores(company, gap)
 }
 
-fn ranking_with(rows: [Text]) -> List<Text> { ranking(records.read(file(rows + [gap_row]))) }
+fn ranking_with(rows: [Text]) -> List<Text> { ranking(records.read(farm_file(rows + [gap_row]))) }
 
 expect ranking_with([]) == ["Ann 0", "Bo 0"]
 
@@ -74,7 +75,7 @@ test "being on duty is a clue at either end of the move, and an alibi anywhere e
 
   // It counts for more when the truck comes back to where they were working.
   round_trip = gap_row.replace("Farm", "Yard")
-  expect ranking(records.read(file(rows[..] + [round_trip]))) == ["Bo 70"]
+  expect ranking(records.read(farm_file(rows[..] + [round_trip]))) == ["Bo 70"]
 }
 
 test "the truck's last and next drivers get points, and someone in another truck is ruled out" {
@@ -89,7 +90,7 @@ test "the truck's last and next drivers get points, and someone in another truck
 
 test "a proposal is no clue until it's confirmed" {
   var company =
-    records.read(file([drive("", "A", "09:00", "09:50", "Yard,Yard", "90,100"), gap_row]))
+    records.read(farm_file([drive("", "A", "09:00", "09:50", "Yard,Yard", "90,100"), gap_row]))
   bo = Assignment { person: "Bo", use: :driving }
   company.ledger.apply(0, :propose(bo))
   expect ranking(company) == ["Ann 0", "Bo 0"]
@@ -98,7 +99,8 @@ test "a proposal is no clue until it's confirmed" {
 }
 
 test "a proposal too far away rules someone out, and a gap is no evidence for itself" {
-  var company = records.read(file([drive("", "B", "09:00", "09:50", "Port,Port", "0,9"), gap_row]))
+  var company =
+    records.read(farm_file([drive("", "B", "09:00", "09:50", "Port,Port", "0,9"), gap_row]))
   company.ledger.apply(0, :propose(Assignment { person: "Bo", use: :driving }))
   ann = Assignment { person: "Ann", use: :driving }
   company.ledger.apply(1, :propose(ann))
@@ -107,7 +109,7 @@ test "a proposal too far away rules someone out, and a gap is no evidence for it
 }
 
 test "overruling an alibi doesn't make a candidate for the next gap, until it's confirmed" {
-  var company = records.read(file([
+  var company = records.read(farm_file([
     drive("Ann", "A", "06:00", "07:00", "Yard,Yard", "80,90"),
     seen("Ann", "09:35", "Port"),
     drive("", "A", "09:40", "09:50", "Yard,Yard", "90,100"),
@@ -134,7 +136,7 @@ test "a jump's candidates are those who were free for long enough at some point"
     drive("Bo", "C", "09:00", "12:27", "Farm,Farm", "0,90"),
   ]
 
-  expect ranking(records.read(file(around[..] + busy))) == ["Ann 0"]
+  expect ranking(records.read(farm_file(around[..] + busy))) == ["Ann 0"]
 }
 
 test "being near a jump counts only if there was time to make it" {
@@ -147,7 +149,7 @@ test "being near a jump counts only if there was time to make it" {
     seen("Bo", "12:00", "Yard"),
   ]
 
-  expect ranking(records.read(file(rows))) == ["Bo 50", "Ann 0"]
+  expect ranking(records.read(farm_file(rows))) == ["Bo 50", "Ann 0"]
 }
 
 // A line for each gap, in order of time, with its candidates and their points.
@@ -205,10 +207,10 @@ test "moves of no miles share a reading, but there's still one driver on each si
     drive("Ann", "A", "22:00", "23:00", "Port,Port", "175,180"),
   ]
 
-  expect rankings(records.read(file(rows[..] + [gap_row]))) == ["Bo 20, Ann 0"]
+  expect rankings(records.read(farm_file(rows[..] + [gap_row]))) == ["Bo 20, Ann 0"]
 
   standing_still = drive("", "A", "10:00", "11:00", "Yard,Yard", "175,175")
-  expect rankings(records.read(file([standing_still, rows[2]]))) == ["Bo 10, Ann 0"]
+  expect rankings(records.read(farm_file([standing_still, rows[2]]))) == ["Bo 10, Ann 0"]
 }
 
 const sample: Str = embed "../sample.csv"

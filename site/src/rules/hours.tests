@@ -1,26 +1,25 @@
-import ./helpers { span }
+import ./helpers { hour_span, span }
 import ./spans { hour }
 
-fn hours(from: Int, to: Int) -> Span { span(from * hour, to * hour) }
-
 test "a full rest starts a new shift, and a minute less doesn't" {
-  rested = Timesheet([hours(0, 6), hours(16, 21)], []).shifts(Limits {})
+  rested = Timesheet([hour_span(0, 6), hour_span(16, 21)], []).shifts(Limits {})
   expect rested.map(shift => shift.driving) == [6 * hour, 5 * hour]
 
-  tired = Timesheet([hours(0, 6), hours(16, 21)], [span(6 * hour, 6 * hour + 1)]).shifts(Limits {})
+  tired = Timesheet([hour_span(0, 6), hour_span(16, 21)], [span(6 * hour, 6 * hour + 1)])
+    .shifts(Limits {})
   expect tired.map(shift => (shift.driving, shift.window)) == [(11 * hour, 21 * hour)]
   expect tired[0].breaches(Limits {}) == [:driving, :window]
 }
 
 test "a total that's exactly at its limit isn't over it" {
-  sheet = Timesheet([hours(0, 7), hours(10, 13)], [])
+  sheet = Timesheet([hour_span(0, 7), hour_span(10, 13)], [])
   expect sheet.shifts(Limits {})[0].breaches(Limits {}).is_empty()
   over = sheet.plus(span(7 * hour, 7 * hour + 1), :driving)
   expect over.shifts(Limits {})[0].breaches(Limits {}) == [:driving, :stint]
 }
 
 test "work from more than seven days ago drops out of the week" {
-  sheet = Timesheet([hours(170, 172)], [hours(0, 10)])
+  sheet = Timesheet([hour_span(170, 172)], [hour_span(0, 10)])
   expect sheet.shifts(Limits {}).map(shift => shift.week) == [0, 8 * hour]
 }
 

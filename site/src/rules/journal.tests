@@ -1,11 +1,12 @@
-import ./helpers { file, span }
+import ./example_files { bare_file, farm_file }
+import ./helpers { span }
 import ./legs { Assignment, Miles, Question, Use }
 import ./pencil
 import ./records
 import ./spans { Span, write_minute }
 import ./steps { Dispute }
 import ./tally
-import ./worlds { Decisions, Truck, Visits, Worker, World, file_of, shuffled }
+import ./worlds { Decisions, Truck, Visits, Worker, World, shuffled }
 
 const first_gap = "move,,A,1970-01-01 01:00,1970-01-01 02:00,Yard,Yard,100,102,,"
 const second_gap = "move,,B,1970-01-01 01:30,1970-01-01 03:00,Yard,Farm,0,70,,"
@@ -26,23 +27,23 @@ fn gaps_losing_entries(take company: Fleet, entries: [Entry]) -> Int {
 }
 
 test "decisions follow their gaps into a newer file" {
-  company = records.read(file([first_gap]))
+  company = records.read(farm_file([first_gap]))
   entries = [entry(company, 0, :propose(ann)), entry(company, 0, :confirm(ann))]
   earlier = "move,Bo,C,1970-01-01 00:00,1970-01-01 00:30,Yard,Yard,0,1,,"
-  newer = replay(records.read(file([earlier, first_gap])), entries)
+  newer = replay(records.read(farm_file([earlier, first_gap])), entries)
   expect newer.company.ledger.legs[1].status == :confirmed(ann) and newer.accepted == entries
-  expect gaps_losing_entries(records.read(file([earlier, first_gap])), entries) == 0
+  expect gaps_losing_entries(records.read(farm_file([earlier, first_gap])), entries) == 0
 }
 
 test "a decision is dropped if the newer file contradicts it" {
-  company = records.read(file([first_gap]))
+  company = records.read(farm_file([first_gap]))
   entries = [entry(company, 0, :propose(ann)), entry(company, 0, :confirm(ann))]
   for text in [
-    file([first_gap, second_gap.replace("move,,", "move,Ann,")]),
-    file([first_gap.replace("102", "103")]),
-    file([first_gap.replace("Yard,Yard", "Yard,Farm")]),
-    file([first_gap.replace("move,,", "move,Bo,")]),
-    file([first_gap]).replace("Ann", "Cy"),
+    farm_file([first_gap, second_gap.replace("move,,", "move,Ann,")]),
+    farm_file([first_gap.replace("102", "103")]),
+    farm_file([first_gap.replace("Yard,Yard", "Yard,Farm")]),
+    farm_file([first_gap.replace("move,,", "move,Bo,")]),
+    farm_file([first_gap]).replace("Ann", "Cy"),
   ] {
     newer = replay(records.read(text), entries)
     expect newer.accepted.is_empty() and gaps_losing_entries(records.read(text), entries) == 1
@@ -51,18 +52,19 @@ test "a decision is dropped if the newer file contradicts it" {
 
 test "a correction for a jump's whole interval still fits the move that fills it" {
   around: List<Text> = [first_gap, "move,,A,1970-01-01 04:00,1970-01-01 05:00,Yard,Yard,110,111,,"]
-  company = records.read(file(around))
+  company = records.read(farm_file(around))
   steps: List<Step> = [:enter_times(span(120, 240)), :propose(ann), :confirm(ann)]
   filling = "move,,A,1970-01-01 02:00,1970-01-01 04:00,Yard,Yard,102,110,,"
-  newer = replay(records.read(file(around + [filling])), steps.map(it => entry(company, 1, it)))
+  newer =
+    replay(records.read(farm_file(around + [filling])), steps.map(it => entry(company, 1, it)))
   expect newer.company.ledger.legs[1].status == :confirmed(ann)
 }
 
 test "an answer counts as something to lose, though its gap is still unexplained" {
-  company = records.read(file([first_gap]))
+  company = records.read(farm_file([first_gap]))
   question = Question { person: "Ann", text: "Who?" }
   entries = [entry(company, 0, :ask(question)), entry(company, 0, :answer(question))]
-  expect gaps_losing_entries(records.read(file([second_gap])), entries) == 1
+  expect gaps_losing_entries(records.read(farm_file([second_gap])), entries) == 1
 }
 
 type Gap = Int where 0 <= it < 4
@@ -84,7 +86,7 @@ test "any journal leaves everyone in one truck, and every mile counted" (
   acts: List<(Gap, Act, Bool)>,
 ) {
   after_jump = "move,,A,1970-01-01 04:00,1970-01-01 05:00,Yard,Yard,110,111,,"
-  company = records.read(file([first_gap, second_gap, after_jump]))
+  company = records.read(farm_file([first_gap, second_gap, after_jump]))
   entries = acts.map(
     ((gap, act, is_ann)) => entry(company, gap, step_for(act, if is_ann { "Ann" } else { "Bo" }))
   )
@@ -107,7 +109,7 @@ data Attempt { is_first_jump: Bool, late: Lateness, is_proposed: Bool, is_confir
 test "however often a jump's times change, the journal takes every step that the ledger would" (
   attempts: List<Attempt>,
 ) {
-  fresh = records.read(file([
+  fresh = records.read(farm_file([
     first_gap,
     "move,,A,1970-01-01 04:00,1970-01-01 05:00,Yard,Yard,110,111,,",
     "move,,A,1970-01-01 07:00,1970-01-01 08:00,Yard,Yard,120,121,,",
@@ -152,14 +154,14 @@ type Turns = List<(Act, Bool)> where it.size <= 60
 test "when Ann turns up in another truck, every question and answer stays, and the latest counts" (
   turns: Turns,
 ) {
-  var company = records.read(file([first_gap])), entries = List<Entry>()
+  var company = records.read(farm_file([first_gap])), entries = List<Entry>()
   for (act, is_ann) in turns {
     step = step_for(act, if is_ann { "Ann" } else { "Bo" })
     company.ledger.apply(0, step) catch _ { continue }
     entries.push(entry(company, 0, step))
   }
 
-  newer = records.read(file([first_gap, second_gap.replace("move,,", "move,Ann,")]))
+  newer = records.read(farm_file([first_gap, second_gap.replace("move,,", "move,Ann,")]))
   found = replay(newer, entries)
   expect not found.dropped.any(it => it.step is :ask(_) | :answer(_))
   expect not found.dropped.any(it => named_in(it.step) == "Bo")
@@ -178,7 +180,7 @@ test "a newer file with the same moves keeps every entry without asking" (
   seed: u32,
 ) {
   entries = journal_of(world.fleet([]), acts)
-  newer = records.read(file_of(shuffled(World { ..world, visits }.rows(), seed)))
+  newer = records.read(bare_file(shuffled(World { ..world, visits }.rows(), seed)))
   older = replay(world.fleet([]), entries).company.ledger
   expect carry_over(older, newer, entries, Loss {}) == :kept(entries)
 }
@@ -250,7 +252,7 @@ test "whatever a newer file changes, each correction in it is one that was made,
   }
 
   // A file with no moves, or with someone in two trucks, is refused.
-  newer = records.read(file_of(rows)) catch _ { return }
+  newer = records.read(bare_file(rows)) catch _ { return }
   older = replay(company, tried)
   agreed = Loss { ..loss_of(older.company.ledger, newer, older.accepted), entries: older.accepted }
   :kept(kept) =
@@ -272,7 +274,7 @@ fn excerpt(world: World, chosen: [Bool]) -> Fleet? {
   }
 
   if not chosen[..world.drives.size].has(true) { return none }
-  records.read(file_of(rows))
+  records.read(bare_file(rows))
 }
 
 test "the miles that she's asked about are those that would go, counting them a tenth at a time" (

@@ -1,7 +1,8 @@
-import ./helpers { is_same_fleet, mill_file }
+import ./example_files { bare_file, mill_file }
+import ./helpers { is_same_fleet }
 import ./records { BadRecord }
 import ./tally
-import ./worlds { World, file_of, shuffled }
+import ./worlds { World, shuffled }
 import ./writing
 
 const signed = "move,Ann,A,2027-01-10 12:00,2027-01-10 14:00,Yard,Mill,100,190,,"
@@ -12,7 +13,7 @@ fn add(company: Fleet, text: Str) -> Merged { merge(company, records.read_added(
 
 // What comes of adding these rows, of which the first is on line 2.
 fn outcome(rows: [Text], on_record: [Text] = [signed, unsigned, sighting]) -> Text {
-  merged = add(records.read(mill_file(on_record)), file_of(rows)) catch bad {
+  merged = add(records.read(mill_file(on_record)), bare_file(rows)) catch bad {
     return "{bad.line}: {bad.message}"
   }
 
@@ -126,12 +127,12 @@ test "files added in any order give the books of one file with each record once"
 
   // Each file has the first move, so that any of them can be the one that's opened.
   files = presences.map(it => excerpt(events, [:whole] + it[1..]))
-  whole = records.read(file_of(listing + one_file(files.flat_map(rows => rows))))
+  whole = records.read(bare_file(listing + one_file(files.flat_map(rows => rows))))
   for order in [[0, 1, 2], [0, 2, 1], [1, 0, 2], [1, 2, 0], [2, 0, 1], [2, 1, 0]] {
     var so_far = copy files[order[0]]
-    var company = records.read(file_of(listing + so_far))
+    var company = records.read(bare_file(listing + so_far))
     for index in order[1..] {
-      merged = add(company, file_of(shuffled(files[index], seed)))
+      merged = add(company, bare_file(shuffled(files[index], seed)))
       fresh = one_file(so_far + files[index]).count(row => not so_far.has(row))
       expect merged.added == fresh and merged.repeats == files[index].size - fresh
       expect merged.has_news == (fresh > 0)
@@ -158,17 +159,17 @@ test "a file is refused just if one with all the records is, and at a line that 
   older = listing + excerpt(world.rows().filter(is_event), [:whole] + presences[0][1..])
   added = excerpt(other.rows(has_clashes: true).filter(is_event), presences[1])
 
-  merged = add(records.read(file_of(older)), file_of(added)) catch bad {
-    expect records.read(file_of(one_file(older + added))) fails BadRecord { .. }
+  merged = add(records.read(bare_file(older)), bare_file(added)) catch bad {
+    expect records.read(bare_file(one_file(older + added))) fails BadRecord { .. }
 
     // Unless the file has a mistake of its own, that line can't be added even by itself.
     row = added[bad.line - 2]
-    if records.read(file_of(listing + added)) succeeds {
-      expect records.read(file_of(one_file(older + [row]))) fails BadRecord { .. }
+    if records.read(bare_file(listing + added)) succeeds {
+      expect records.read(bare_file(one_file(older + [row]))) fails BadRecord { .. }
     }
 
     return
   }
 
-  expect is_same_fleet(merged.company, records.read(file_of(one_file(older + added))))
+  expect is_same_fleet(merged.company, records.read(bare_file(one_file(older + added))))
 }

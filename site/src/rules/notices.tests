@@ -1,9 +1,9 @@
-import ./helpers { mill_file }
+import ./example_files { bare_file, mill_file }
 import ./merging
 import ./records
 import ./renaming
 import ./steps { Dispute, Step }
-import ./worlds { Decisions, Visits, Worker, World, file_of }
+import ./worlds { Decisions, Visits, Worker, World }
 
 const sunday: List<Text> = [
   "move,Ann,A,2027-01-10 12:00,2027-01-10 14:00,Yard,Mill,100,190,,",
@@ -25,7 +25,7 @@ fn lines_after(
   entries = [Entry { gap: gap.movement.id(), step: :propose(made), at: Clock.now() }]
   var company = journal.replay(fresh, entries).company, notices = List<Notice>()
   for row in added {
-    merged = merging.merge(company, records.read_added(file_of([row]), company))
+    merged = merging.merge(company, records.read_added(bare_file([row]), company))
     newer = journal.replay(merged.company, entries).company
     notices = after_add(notices, company, newer, limits)
     company = newer

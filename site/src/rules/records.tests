@@ -1,11 +1,12 @@
 import ./evidence
-import ./helpers { farm, file, span, trip, yard }
-import ./worlds { World, file_of, shuffled }
+import ./example_files { bare_file, farm_file }
+import ./helpers { farm, span, trip, yard }
+import ./worlds { World, shuffled }
 
 const morning = "move,Ann,A,1970-01-01 01:00,1970-01-01 02:10,Yard,Farm,100,170.5,,"
 
 test "rows are read in any order, with stray spaces and blank lines" {
-  company = read(file([
+  company = read(farm_file([
     "Move, ,A,1970-01-01 03:00,1970-01-01 04:10, Farm ,Yard,170.5,241,,",
     ",,,,,,,,,,",
     morning,
@@ -27,9 +28,9 @@ test "rows are read in any order, with stray spaces and blank lines" {
 }
 
 test "the order of the rows changes no leg, clue, alibi or ranking" (world: World, seed: u32) {
-  company = read(file_of(world.rows()))
+  company = read(bare_file(world.rows()))
   for rows in [world.rows().reversed(), shuffled(world.rows(), seed)] {
-    other = read(file_of(rows))
+    other = read(bare_file(rows))
     expect other.ledger.legs == company.ledger.legs and other.stays == company.stays
     expect other.ledger.odometers == company.ledger.odometers
     for gap in company.ledger.legs.filter(leg => leg.is_gap()) {
@@ -42,7 +43,7 @@ test "in any order, a file is refused just if it has someone in two trucks" (
   world: World,
   seed: u32,
 ) {
-  text = file_of(shuffled(world.rows(has_clashes: true), seed))
+  text = bare_file(shuffled(world.rows(has_clashes: true), seed))
   if world.moves(has_clashes: true) == world.moves() {
     expect read(text) succeeds
   } else {
@@ -83,7 +84,7 @@ test "in any order, a file is refused just if two trucks or two people have one 
   }
 
   twins = twins_in(trucks) + twins_in([first, second])
-  _ = read(file_of(shuffled(rows, seed))) catch bad {
+  _ = read(bare_file(shuffled(rows, seed))) catch bad {
     expect twins.any(((a, b)) => bad.message.contains("\"{a.text}\" and \"{b.text}\""))
     return
   }
@@ -93,7 +94,7 @@ test "in any order, a file is refused just if two trucks or two people have one 
 
 // What's wrong with a file whose eighth line is this row.
 fn complaint(row: Str) -> Text {
-  _ = read(file([morning, row])) catch bad { return "{bad.line}: {bad.message}" }
+  _ = read(farm_file([morning, row])) catch bad { return "{bad.line}: {bad.message}" }
   "nothing"
 }
 
@@ -129,7 +130,7 @@ test "a row that spaces a listed person's name differently is reported as that" 
   seen = "seen,Cy  Lee,,1970-01-01 05:00,,Farm,,,,,"
   reason = `"Cy Lee" and "Cy  Lee" differ only in spacing`
   expect complaint("{listed}\n{seen}") == "9: {reason}"
-  expect complaint_on_adding([seen], on_record: file([morning, listed])) == "2: {reason}"
+  expect complaint_on_adding([seen], on_record: farm_file([morning, listed])) == "2: {reason}"
   expect complaint("{listed}\n{seen.replace("Cy", "CY")}")
     == `9: "Cy Lee" and "CY  Lee" differ only in spacing and in upper and lower case`
 }
@@ -146,19 +147,19 @@ expect read("date,amount\n1,2") fails BadRecord {
   message: "there's no column named record",
 }
 
-expect read(file([])) fails BadRecord { line: 1, message: "there are no move records" }
+expect read(farm_file([])) fails BadRecord { line: 1, message: "there are no move records" }
 
 test "no row makes the reader panic" (cells: List<Text>) { _ = complaint(cells.join(",")) }
 
 test "tabs and line breaks in a name aren't taken for the file's separator" {
   name = "\"\t\n\t\t\n\tx\""
   move = "move,{name},{name},1970-01-01 01:00,1970-01-01 02:00,{name},{name},0,1,,"
-  company = read(file(["yard,{name},,,,,,,,0,0", "driver,{name},,,,,,,,,", move]))
+  company = read(farm_file(["yard,{name},,,,,,,,0,0", "driver,{name},,,,,,,,,", move]))
   expect company.ledger.odometers.keys() == ["x"]
 }
 
 test "an added file needs no move, no listing and no column that it doesn't use" {
-  company = read(file([morning]))
+  company = read(farm_file([morning]))
   batch = read_added("Place;start;name;record\nFarm;1970-01-01T5:00;Bo;seen\n", company)
   expect batch.stays == [Stay { person: "Bo", kind: :sighting, place: farm, span: span(300, 300) }]
   expect batch.moves.is_empty() and batch.people.is_empty() and batch.places.is_empty()
@@ -191,13 +192,13 @@ test "a header that can't be read is reported with its own mistake" {
 
 test "a header is found past a byte order mark, a blank line, or a line break in another column" {
   for header in ["\u{feff}record,name", "\n\n Record ;name", "\"my\nnotes\",\"record\""] {
-    expect read_added(header, read(file([morning]))).period() is none
+    expect read_added(header, read(farm_file([morning]))).period() is none
   }
 }
 
 // What's wrong with adding these rows, of which the first is on line 2.
-fn complaint_on_adding(rows: [Text], on_record: Str = file([morning])) -> Text {
-  _ = read_added(file_of(rows), read_saved(on_record)) catch bad {
+fn complaint_on_adding(rows: [Text], on_record: Str = farm_file([morning])) -> Text {
+  _ = read_added(bare_file(rows), read_saved(on_record)) catch bad {
     return "{bad.line}: {bad.message}"
   }
 
@@ -216,7 +217,7 @@ test "an added file may list people and places again, but only as they are" {
   }
 
   expect complaint_on_adding(["driver,Bo,,,,,,,,,"]) == "2: Bo is already on record as a mechanic"
-  expect complaint_on_adding(["place,Zero,,,,,,,,-0.0,0"], on_record: file([
+  expect complaint_on_adding(["place,Zero,,,,,,,,-0.0,0"], on_record: farm_file([
     morning,
     "place,Zero,,,,,,,,0,-0",
   ])) == "nothing"
@@ -240,7 +241,7 @@ test "an added file brings no new spelling, but may use either of two that were 
   expect complaint_on_adding([morning.replace(",A,", ",a,")])
     == `2: trucks "A" and "a" differ only in upper and lower case`
 
-  on_record = file([morning, "driver,ANN,,,,,,,,,"])
+  on_record = farm_file([morning, "driver,ANN,,,,,,,,,"])
   for name in ["Ann", "ANN"] {
     expect complaint_on_adding(["driver,{name},,,,,,,,,"], on_record: on_record) == "nothing"
   }

@@ -1,9 +1,10 @@
-import ./helpers { is_same_fleet, mill_file }
+import ./example_files { bare_file, mill_file }
+import ./helpers { is_same_fleet }
 import ./legs { Leg }
 import ./ledger { TwoTrucks }
 import ./records { BadRecord }
 import ./spans
-import ./worlds { Worker, World, file_of }
+import ./worlds { Worker, World }
 
 const signed = "move,Ann,A,2027-01-10 12:00,2027-01-10 14:00,Yard,Mill,100,190,,"
 
@@ -86,7 +87,7 @@ test "the records are those of a file that always had the name, or are refused a
   other: Worker?,
 ) {
   to = if other == who { "Zed" } else { other?.name else "Al" }
-  always = file_of(rows_with(world.rows(), who.name, to))
+  always = bare_file(rows_with(world.rows(), who.name, to))
   (newer, text) = renamed(world.fleet([]), who.name, to) catch _ {
     expect records.read(always) fails BadRecord { .. }
     return

@@ -1,4 +1,4 @@
-import ./helpers { file }
+import ./example_files { farm_file }
 import ./legs { Assignment }
 import ./pencil
 import ./records
@@ -32,7 +32,7 @@ test "the record that disagrees is the first that's out of reach, looking outwar
 
 test "of two records that are out of reach by as long, the earlier is shown" {
   (after, shown) = each(("10:35", "Port"), ("10:34", "Farm"))
-  company = records.read(file([
+  company = records.read(farm_file([
     "seen,Ann,,1970-01-01 09:50,,Farm,,,,,",
     "seen,Ann,,1970-01-01 09:55,,Port,,,,,",
     "move,,A,1970-01-01 10:00,1970-01-01 10:30,Yard,Yard,0,9,,",
@@ -44,7 +44,7 @@ test "of two records that are out of reach by as long, the earlier is shown" {
 
 // Truck A turns up at the port, 140 miles on, between 01:00 and 03:30. The farm is halfway.
 fn alibi_if_seen_at_the_farm(clock: Str) -> Alibi? {
-  company = records.read(file([
+  company = records.read(farm_file([
     "move,,A,1970-01-01 00:30,1970-01-01 01:00,Yard,Yard,90,100,,",
     "move,,A,1970-01-01 03:30,1970-01-01 04:00,Port,Port,240,241,,",
     "seen,Ann,,1970-01-01 {clock},,Farm,,,,,",
@@ -54,7 +54,7 @@ fn alibi_if_seen_at_the_farm(clock: Str) -> Alibi? {
 }
 
 test "someone who has another truck's jump of no minutes is free from the minute after" {
-  var company = records.read(file([
+  var company = records.read(farm_file([
     "move,,A,1970-01-01 00:30,1970-01-01 01:00,Yard,Yard,90,100,,",
     "move,,A,1970-01-01 01:{each(30, 31)},1970-01-01 02:00,Yard,Yard,140,141,,",
     "move,,B,1970-01-01 00:40,1970-01-01 01:00,Yard,Yard,0,1,,",

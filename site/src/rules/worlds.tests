@@ -1,6 +1,7 @@
 // Generated files of records. Their places are minutes apart and their times are few, so that
 // records often meet, and a test can afford to try every minute.
 import random
+import ./example_files { bare_file }
 import ./fleet { Fleet }
 import ./legs { Assignment, Miles }
 import ./records
@@ -87,7 +88,7 @@ pub data Decision { gap: u8, who: Worker, is_confirmed: Bool }
 pub type Decisions = List<Decision> where it.size <= 4
 
 pub fn World.fleet(self, decisions: [Decision]) -> Fleet {
-  decided(records.read(file_of(@rows())), decisions)
+  decided(records.read(bare_file(@rows())), decisions)
 }
 
 // A decision that the ledger refuses is passed over.
@@ -113,10 +114,6 @@ fn visit_row(visit: Visit) -> Text {
   start = "{visit.who.name},,{write_minute(visit.start)}"
   length = visit.length else return "seen,{start},,{visit.site.name},,,,,"
   "duty,{start},{write_minute(visit.start + length)},{visit.site.name},,,,,"
-}
-
-pub fn file_of(rows: [Text]) -> Text {
-  "record,name,truck,start,end,place,end_place,odometer,end_odometer,latitude,longitude\n{rows.join("\n")}\n"
 }
 
 pub fn shuffled(rows: [Text], seed: u32) -> List<Text> {

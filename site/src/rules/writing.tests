@@ -1,4 +1,5 @@
-import ./helpers { is_same_fleet, mill_file }
+import ./example_files { mill_file }
+import ./helpers { is_same_fleet }
 import ./records
 import ./worlds { Decisions, World }
 

@@ -2,7 +2,7 @@
 import json
 import test_tabs { BrowserTab, css, open_tab }
 import ../desk { Upload }
-import ../rules/helpers as rows
+import ../rules/example_files { mill_file }
 import ./helpers {
   add_file, add_rows, confirm_ann, downloaded, files, go_to, open_both_weeks, open_file,
   open_two_anns, open_week1, progress, propose_bo_for_jump, question, queue, saved_work, scores,
@@ -58,8 +58,8 @@ test "undo takes an add back whole" {
 
 test "an earlier week can be added, and the downloaded records open to the same books" {
   tab = open_tab("/")
-  open_file(tab, "week2.csv", rows.mill_file(week2))
-  add_file(tab, "week1.csv", rows.mill_file(week1))
+  open_file(tab, "week2.csv", mill_file(week2))
+  add_file(tab, "week1.csv", mill_file(week1))
   expect tab.is_visible("Added 1 record, and skipped 1 repeat.")
   tab.visit("/?gap=1")
   expect progress(tab) == "110.0 miles unexplained, in 2 gaps"
@@ -104,7 +104,7 @@ test "a name for a decided gap asks first, and then stands" {
   ]
 
   after = saved_work(tab)
-  add_file(tab, "week1.csv", rows.mill_file(week1))
+  add_file(tab, "week1.csv", mill_file(week1))
   expect tab.is_visible("Nothing new in week1.csv.")
   add_rows(tab, "ed.csv", [bo_signed_in.replace("Bo", "Ed")])
   expect alert(tab) == "ed.csv wasn't added. Line 2: this move is already on record as Bo's."
@@ -187,11 +187,11 @@ test "a truck that skips a file is remembered, until a file is opened" {
   expect tab.is_visible("Who drove these 120.0 miles?")
   expect tab.is_visible("Sometime from Sun, Jan 10, 22:00 to Tue, Jan 19, 06:00")
 
-  open_file(tab, "week1.csv", rows.mill_file(week1))
+  open_file(tab, "week1.csv", mill_file(week1))
   expect question(tab).contains("behind: Truck A: 120.0 miles To keep")
   tab.click("Drop and open")
   expect files(tab) == [week1_listed]
-  expect downloaded(tab, "Download the records") == rows.mill_file(week1)
+  expect downloaded(tab, "Download the records") == mill_file(week1)
 }
 
 test "a file of fuel cards, or of people alone, is added and listed" {
@@ -218,7 +218,7 @@ test "a file whose records are all in one minute is listed with that time once" 
 test "opening a file stands out until there are records to add to, and then adding does" {
   tab = open_tab("/?screen=records")
   expect tab.texts(css("main .primary")) == ["Open a file"]
-  open_file(tab, "week1.csv", rows.mill_file(week1))
+  open_file(tab, "week1.csv", mill_file(week1))
   expect tab.texts(css("main .primary")) == ["Add a file"]
 }
 
@@ -226,8 +226,8 @@ test "an add may take the records to 2 MB but no further, and repeats take no ro
   set_time_limit(120s)
   tab = open_week1()
   long = "driver,{"x".repeat(1_500_000)},,,,,,,,,"
-  open_file(tab, "long.csv", rows.mill_file(week1 + [long]))
-  add_file(tab, "longer.csv", rows.mill_file(week1 + [long, week2[1]]))
+  open_file(tab, "long.csv", mill_file(week1 + [long]))
+  add_file(tab, "longer.csv", mill_file(week1 + [long, week2[1]]))
   expect tab.is_visible("Added 1 record, and skipped 2 repeats.")
 
   // The rest of a driver's row is 17 bytes, and an accented letter is two.
@@ -247,7 +247,7 @@ test "an add may take the records to 2 MB but no further, and repeats take no ro
 test "neither the sample nor work that can't be read can be added to" {
   tab = open_tab("/?screen=records")
   expect not tab.is_visible("Add a file") and files(tab).is_empty()
-  open_file(tab, "week1.csv", rows.mill_file(week1))
+  open_file(tab, "week1.csv", mill_file(week1))
   expect tab.is_visible("Add a file")
   for saved in ["not JSON", `{"upload":{"name":"x.csv","text":"nonsense"}}`] {
     tab.store(:unsent, "who-drove-these-miles", saved)
@@ -256,7 +256,7 @@ test "neither the sample nor work that can't be read can be added to" {
 }
 
 test "work that was saved before files could be added can be added to" {
-  text = rows.mill_file(week1 + each(List<Text>(), ["mechanic,BO,,,,,,,,,"]))
+  text = mill_file(week1 + each(List<Text>(), ["mechanic,BO,,,,,,,,,"]))
   entry = `{"gap":"A 29993520-29993640 190.0-280.0 Mill-Yard","step":{"STEP":{"person":"Ann","use":"driving"}},"at":"2027-01-11T09:00:00Z"}`
   entries = "{entry.replace("STEP", "propose")},{entry.replace("STEP", "confirm")}"
   upload = json.encode(Upload { name: "week1.csv", text })

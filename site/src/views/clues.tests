@@ -1,5 +1,5 @@
 import test_tabs { BrowserTab, css, open_tab }
-import ../rules/helpers as rows
+import ../rules/example_files { farm_file }
 import ../rules/spans { write_minute }
 import ./helpers {
   add_rows, candidates, go_to, open_file, open_gap, open_rows, open_two_anns, scores, standings,
@@ -25,7 +25,7 @@ test "the clues add up to the candidate's points" {
 
 test "being seen 69 miles from a truck that went only four is no evidence of driving it" {
   tab = open_tab("/")
-  open_file(tab, "errand.csv", rows.file([
+  open_file(tab, "errand.csv", farm_file([
     "move,,A,2027-01-05 10:00,2027-01-05 12:30,Yard,Yard,100,104,,",
     "seen,Ann,,2027-01-05 11:15,,Farm,,,,,",
     "seen,Bo,,2027-01-05 08:30,,Yard,,,,,",

@@ -1,5 +1,5 @@
 import test_tabs { css, open_tab }
-import ../rules/helpers as rows
+import ../rules/example_files { farm_file }
 import ./helpers { candidates, open_file, open_gap, progress, standings, status }
 
 with test_tabs
@@ -47,7 +47,7 @@ test "someone proposed for one truck can't be proposed for another at the same t
 test "someone who drove one truck right through a minute can't have another's jump in it" {
   // Both trackers start a new record on the hour, and truck B's odometer jumps just then.
   tab = open_tab("/")
-  open_file(tab, "hourly.csv", rows.file([
+  open_file(tab, "hourly.csv", farm_file([
     "move,Ann,A,2027-01-05 09:00,2027-01-05 10:00,Yard,Yard,0,50,,",
     "move,Ann,A,2027-01-05 10:00,2027-01-05 11:00,Yard,Yard,50,100,,",
     "move,Bo,B,2027-01-05 09:00,2027-01-05 10:00,Yard,Yard,0,50,,",

@@ -2,7 +2,7 @@ import csv
 import json
 import test_tabs { BrowserTab, css, open_tab }
 import ../desk { Upload }
-import ../rules/helpers as rows
+import ../rules/example_files { farm_file, mill_file }
 import ../rules/legs { Miles }
 import ./helpers { go_to, open_file, open_gap, open_rows, progress, question, standings }
 
@@ -13,7 +13,7 @@ const unsigned = "move,,A,2027-01-05 07:30,2027-01-05 08:50,Farm,Yard,175,250.5,
 
 test "a file replaces the sample, and is still there after a reload" {
   tab = open_tab("/")
-  open_file(tab, "week.csv", rows.file([signed_in, unsigned]))
+  open_file(tab, "week.csv", farm_file([signed_in, unsigned]))
   expect tab.texts(css(".current p")) == ["1 truck and 2 people, Tue, Jan 5, 06:00–08:50."]
   tab.reload()
   go_to(tab, "queue")
@@ -26,12 +26,12 @@ test "a file replaces the sample, and is still there after a reload" {
 
 test "a file with a mistake changes nothing, and the mistake is named" {
   tab = open_tab("/")
-  open_file(tab, "bad.csv", rows.file([signed_in, unsigned.replace("Farm", "Fram")]))
+  open_file(tab, "bad.csv", farm_file([signed_in, unsigned.replace("Farm", "Fram")]))
   expect tab.texts(css("main .alert"))
     == ["bad.csv wasn't opened. Line 8: Fram isn't listed as a place or a yard."]
   expect tab.texts(css(".current h2")) == ["sample.csv"]
 
-  open_file(tab, "good.csv", rows.file([signed_in]))
+  open_file(tab, "good.csv", farm_file([signed_in]))
   expect tab.count(css("main .alert")) == 0
   go_to(tab, "queue")
   expect tab.is_visible("There are no gaps. Someone was signed in for every mile.")
@@ -39,18 +39,18 @@ test "a file with a mistake changes nothing, and the mistake is named" {
 
 test "a newer file keeps the decisions that still fit, and asks before dropping any" {
   tab = open_tab("/")
-  open_file(tab, "monday.csv", rows.file([unsigned]))
+  open_file(tab, "monday.csv", farm_file([unsigned]))
   go_to(tab, "queue")
   expect standings(tab) == ["No evidence"]
   tab.click("Propose Ann")
 
-  open_file(tab, "tuesday.csv", rows.file([signed_in, unsigned]))
-  open_file(tab, "other.csv", rows.file([unsigned.replace("250.5", "251")]))
+  open_file(tab, "tuesday.csv", farm_file([signed_in, unsigned]))
+  open_file(tab, "other.csv", farm_file([unsigned.replace("250.5", "251")]))
   expect tab.is_visible("Drop the decisions on 1 gap?")
   tab.click("Cancel")
   expect tab.texts(css(".current h2")) == ["tuesday.csv"]
 
-  open_file(tab, "other.csv", rows.file([unsigned.replace("250.5", "251")]))
+  open_file(tab, "other.csv", farm_file([unsigned.replace("250.5", "251")]))
   tab.click("Drop and open")
   go_to(tab, "queue")
   expect standings(tab) == ["No evidence"]
@@ -65,7 +65,7 @@ test "a confirmed half hour doesn't become twelve when a newer file fills in its
   ]
 
   tab = open_tab("/")
-  open_file(tab, "jump.csv", rows.file(around))
+  open_file(tab, "jump.csv", farm_file(around))
   go_to(tab, "queue")
   tab.click("Enter the times")
   tab.type("Stopped", "2027-01-05T06:30")
@@ -76,7 +76,7 @@ test "a confirmed half hour doesn't become twelve when a newer file fills in its
   expect tab.texts(css(".slip h3, .slip .status")) == ["Add 30m of driving", "Confirmed"]
 
   filling = "move,,A,2027-01-05 06:00,2027-01-05 18:00,Yard,Yard,50,70,,"
-  open_file(tab, "filled.csv", rows.file(around + [filling]))
+  open_file(tab, "filled.csv", farm_file(around + [filling]))
   tab.click("Drop and open")
   go_to(tab, "corrections")
   expect tab.texts(css(".slip h3, .slip .status")) == []
@@ -87,10 +87,10 @@ test "a confirmed half hour doesn't become twelve when a newer file fills in its
 test "a decision that another tab makes while the question is open is asked about too" {
   other_truck = "move,,B,2027-01-05 10:00,2027-01-05 10:30,Yard,Yard,0,20,,"
   tab = open_tab("/")
-  open_file(tab, "monday.csv", rows.file([unsigned, other_truck]))
+  open_file(tab, "monday.csv", farm_file([unsigned, other_truck]))
   go_to(tab, "queue")
   tab.click("Propose Ann")
-  open_file(tab, "other.csv", rows.file([signed_in]))
+  open_file(tab, "other.csv", farm_file([signed_in]))
   expect tab.is_visible("Drop the decisions on 1 gap?")
 
   other = open_gap(2)
@@ -115,13 +115,13 @@ test "a file that would leave miles behind asks first, and cancelling changes no
   expect progress(tab) == "90.0 miles unexplained, in 1 gap"
   saved = tab.stored(:unsent, "who-drove-these-miles")
 
-  open_file(tab, "next.csv", rows.mill_file([second_week]))
+  open_file(tab, "next.csv", mill_file([second_week]))
   expect question(tab)
     == "Drop these unexplained miles? next.csv leaves these unexplained miles behind: Truck A: 210.0 miles To keep a copy, cancel and download the report first. Cancel Drop and open"
   tab.click("Cancel")
   expect current_file(tab) == "week.csv" and tab.stored(:unsent, "who-drove-these-miles") == saved
 
-  open_file(tab, "next.csv", rows.mill_file([second_week]))
+  open_file(tab, "next.csv", mill_file([second_week]))
   tab.click("Drop and open")
   expect current_file(tab) == "next.csv" and question(tab).is_empty()
 }
@@ -129,7 +129,7 @@ test "a file that would leave miles behind asks first, and cancelling changes no
 test "one question covers the decisions and the miles" {
   tab = open_rows(first_week)
   tab.click("Propose Ann")
-  open_file(tab, "next.csv", rows.mill_file([second_week]))
+  open_file(tab, "next.csv", mill_file([second_week]))
   expect tab.is_visible("Drop the decisions on 1 gap?")
   expect question(tab).contains("behind: Truck A: 120.0 miles To keep")
   tab.click("Drop and open")
@@ -139,12 +139,12 @@ test "one question covers the decisions and the miles" {
 test "unexplained miles are left behind by a file that follows on, or lacks their truck" {
   tab = open_rows(first_week)
   for row in [second_week.replace("400,490", "280,370"), second_week.replace(",A,", ",B,")] {
-    open_file(tab, "next.csv", rows.mill_file([row]))
+    open_file(tab, "next.csv", mill_file([row]))
     expect question(tab).contains("behind: Truck A: 90.0 miles To keep")
     tab.click("Cancel")
   }
 
-  open_file(tab, "both.csv", rows.mill_file(first_week + [second_week]))
+  open_file(tab, "both.csv", mill_file(first_week + [second_week]))
   expect current_file(tab) == "both.csv" and question(tab).is_empty()
 }
 
@@ -156,17 +156,17 @@ test "each truck that loses miles is listed, by name" {
     ]
   )
 
-  open_file(tab, "next.csv", rows.mill_file([second_week]))
+  open_file(tab, "next.csv", mill_file([second_week]))
   expect question(tab).contains("behind: Truck A: 210.0 miles Truck C: 1,200.5 miles To keep")
 }
 
 test "miles that another tab brings in while the question is open are asked about too" {
   tab = open_rows(first_week)
-  open_file(tab, "next.csv", rows.mill_file([second_week]))
+  open_file(tab, "next.csv", mill_file([second_week]))
   expect question(tab).contains("Truck A: 210.0 miles")
 
   earlier = "move,,A,2027-01-03 06:00,2027-01-03 07:00,Yard,Yard,95,100,,"
-  open_file(open_tab("/"), "longer.csv", rows.mill_file(first_week + [earlier]))
+  open_file(open_tab("/"), "longer.csv", mill_file(first_week + [earlier]))
   tab.click("Drop and open")
   expect question(tab).contains("Truck A: 215.0 miles")
   tab.click("Cancel")
@@ -174,13 +174,13 @@ test "miles that another tab brings in while the question is open are asked abou
 }
 
 // Truck A's second move is written as truck "a"'s, so its miles are in A's jump as well.
-const truck_twice = rows.mill_file([
+const truck_twice = mill_file([
   "move,Ann,A,2027-01-05 06:00,2027-01-05 08:00,Mill,Yard,10,100,,",
   "move,Ann,a,2027-01-05 08:10,2027-01-05 10:00,Yard,Mill,100,190,,",
   "move,Ann,A,2027-01-05 10:10,2027-01-05 12:00,Mill,Yard,190,280,,",
 ])
 
-const person_twice = rows.mill_file([
+const person_twice = mill_file([
   "move,,A,2027-01-05 10:00,2027-01-05 10:30,Yard,Shop,100,143,,",
   "mechanic,ANN,,,,,,,,,",
 ])
@@ -219,17 +219,17 @@ test "a file that was saved with one name in two cases still opens, with its dec
 
 test "decisions outlast saved records that can't be read" {
   tab = open_tab("/")
-  open_file(tab, "monday.csv", rows.file([unsigned]))
+  open_file(tab, "monday.csv", farm_file([unsigned]))
   go_to(tab, "queue")
   tab.click("Propose Ann")
   saved = tab.stored(:unsent, "who-drove-these-miles") else panic("nothing was saved")
   tab.store(:unsent, "who-drove-these-miles", saved.replace("yard,Yard", "yurt,Yard"))
   expect tab.is_visible("The work that was saved in this browser couldn't be read.")
 
-  open_file(tab, "other.csv", rows.file([signed_in]))
+  open_file(tab, "other.csv", farm_file([signed_in]))
   expect tab.is_visible("Drop the decisions on 1 gap?")
   tab.click("Cancel")
-  open_file(tab, "monday.csv", rows.file([unsigned]))
+  open_file(tab, "monday.csv", farm_file([unsigned]))
   go_to(tab, "queue")
   expect standings(tab) == ["Proposed: Ann"]
 }
@@ -250,7 +250,7 @@ test "a saved step that the rules now refuse is shown, and outlasts the next ste
 
 test "a file of 2 MB is opened, and one of a byte more isn't" {
   set_time_limit(120s)
-  text = rows.file([unsigned]).replace("mechanic,Bo", "mechanic,Bo_")
+  text = farm_file([unsigned]).replace("mechanic,Bo", "mechanic,Bo_")
   padding = " ".repeat(2_000_001 - text.size)
   tab = open_tab("/")
   open_file(tab, "over.csv", text.replace("Bo_", "Bo {padding}"))
@@ -305,7 +305,7 @@ test "records that can't be read aren't taken for a fleet with nothing to explai
 
 test "undo brings back the earlier records while a gap of the newer ones is open" {
   tab = open_tab("/")
-  open_file(tab, "week.csv", rows.file([signed_in, unsigned]))
+  open_file(tab, "week.csv", farm_file([signed_in, unsigned]))
   go_to(tab, "queue")
   tab.click("Bo")
   tab.click("Undo")

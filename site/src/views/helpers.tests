@@ -1,7 +1,6 @@
 // Steps that the page's tests share.
 import test_tabs { BrowserTab, css, open_tab }
-import ../rules/helpers { mill_file }
-import ../rules/worlds { file_of }
+import ../rules/example_files { bare_file, mill_file }
 
 pub fn open_gap(number: Int) -> BrowserTab { open_tab("/?gap={number}") }
 
@@ -59,7 +58,7 @@ pub fn add_file(tab: BrowserTab, name: Str, text: Str) {
   tab.type(css(".current input[type=file]"), name)
 }
 
-pub fn add_rows(tab: BrowserTab, name: Str, rows: [Text]) { add_file(tab, name, file_of(rows)) }
+pub fn add_rows(tab: BrowserTab, name: Str, rows: [Text]) { add_file(tab, name, bare_file(rows)) }
 
 pub fn question(tab: BrowserTab) -> Text { tab.texts(css("dialog")).join("") }
 
@@ -128,7 +127,7 @@ pub const two_anns: List<Text> = [
 
 pub fn open_two_anns(more: [Text] = []) -> BrowserTab {
   tab = open_tab("/")
-  open_file(tab, "week.csv", file_of(two_anns + more))
+  open_file(tab, "week.csv", bare_file(two_anns + more))
   tab
 }
 

@@ -1,5 +1,5 @@
 import test_tabs { BrowserTab, css, open_tab }
-import ../rules/helpers as rows
+import ../rules/example_files { farm_file }
 import ../rules/spans { write_minute }
 import ./helpers { candidates, go_to, open_file, open_gap, open_rows, scores, verdicts }
 
@@ -47,7 +47,7 @@ test "a mechanic on the clock loses no rest to a road test or a yard move" {
 
 test "a broken rest is flagged even when no driving limit is passed" {
   tab = open_tab("/")
-  open_file(tab, "shop.csv", rows.file([
+  open_file(tab, "shop.csv", farm_file([
     "duty,Bo,,2027-01-05 10:00,2027-01-05 18:00,Yard,,,,,",
     "move,,A,2027-01-05 23:55,2027-01-06 00:00,Yard,Yard,0,0.2,,",
     "duty,Bo,,2027-01-06 06:00,2027-01-06 14:00,Yard,,,,,",

@@ -2,7 +2,7 @@ import json
 import test_tabs { BrowserTab, css, open_tab }
 import ../desk
 import ../rules/evidence
-import ../rules/helpers as rows
+import ../rules/example_files { farm_file }
 import ../rules/limits { Limits, Setting }
 import ../rules/records
 import ./helpers { candidates, open_file, open_gap, standings }
@@ -24,7 +24,7 @@ test "candidates are listed by evidence, and the rest have their reasons" {
 
 test "a jump keeps someone who was seen on the way, until its times leave them too far off" {
   tab = open_tab("/")
-  open_file(tab, "jump.csv", rows.file([
+  open_file(tab, "jump.csv", farm_file([
     "move,Bo,A,2027-01-05 00:30,2027-01-05 01:00,Yard,Yard,90,100,,",
     "move,,A,2027-01-05 03:30,2027-01-05 04:00,Port,Port,240,241,,",
     "seen,Ann,,2027-01-05 02:15,,Farm,,,,,",

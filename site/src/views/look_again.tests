@@ -1,5 +1,5 @@
 import test_tabs { BrowserTab, css, in_row, open_tab }
-import ../rules/helpers as rows
+import ../rules/example_files { mill_file }
 import ./helpers {
   add_rows, confirm_ann, go_to, open_both_weeks, open_file, open_week1, propose_bo_for_jump,
   question, standings, week1, week2,
@@ -98,7 +98,7 @@ test "a line outlasts confirming, but not taking its person off, even if they're
 
 test "opening a file clears the lines, though it keeps the decisions" {
   tab = open_both_weeks()
-  open_file(tab, "both.csv", rows.mill_file(week1 + week2[1..]))
+  open_file(tab, "both.csv", mill_file(week1 + week2[1..]))
   expect lines(tab) == [] and first_standing(tab) == "Confirmed by Ann"
   tab.click("Undo")
   expect tab.is_visible("Undone: Replaced the records.") and lines(tab) == [ann_over]

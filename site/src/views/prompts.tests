@@ -1,5 +1,5 @@
 import test_tabs { BrowserTab, css, open_tab }
-import ../rules/helpers as rows
+import ../rules/example_files { farm_file }
 import ./helpers { candidates, go_to, open_file, open_gap, progress, standings, status }
 
 with test_tabs
@@ -58,7 +58,7 @@ test "a question is refused if another tab has assigned the gap meanwhile" {
 }
 
 test "a question is refused if another tab has opened a file without that person" {
-  text = rows.file(["move,,A,2027-01-05 10:00,2027-01-05 10:30,Yard,Yard,100,104,,"])
+  text = farm_file(["move,,A,2027-01-05 10:00,2027-01-05 10:30,Yard,Yard,100,104,,"])
   tab = open_tab("/")
   open_file(tab, "monday.csv", text)
   tab.visit("/?gap=1")
@@ -113,7 +113,7 @@ fn steps_that_count(tab: BrowserTab) -> Int {
 test "whatever file another tab has opened, a form either adds to the story or says why not" {
   set_time_limit(120s)
   (form, revision) = (Form.all[each(0..3)], Revision.all[each(0..4)])
-  text = rows.file([
+  text = farm_file([
     "move,Ann,A,2027-01-05 05:00,2027-01-05 06:00,Yard,Yard,0,50,,",
     "move,Ann,A,2027-01-05 18:00,2027-01-05 19:00,Yard,Yard,70,100,,",
   ])

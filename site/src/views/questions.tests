@@ -1,7 +1,7 @@
 // What becomes of a gap's questions when new records put someone who was proposed in another truck.
 import csv
 import test_tabs { BrowserTab, css, open_tab }
-import ../rules/worlds { file_of }
+import ../rules/example_files { bare_file }
 import ./helpers {
   add_rows, ask_to_rename, downloaded, go_to, open_file, open_two_anns, propose, question, queue,
   texts_on, two_anns,
@@ -42,7 +42,7 @@ fn contradict_ann(way: Way, eds_steps: Int) -> BrowserTab {
 
   match way {
     :add => add_rows(tab, "c.csv", [ann_elsewhere])
-    :open => open_file(tab, "c.csv", file_of(two_anns + [ann_elsewhere]))
+    :open => open_file(tab, "c.csv", bare_file(two_anns + [ann_elsewhere]))
     :join => ask_to_rename(tab, "Ann", "Ann Lee")
   }
 

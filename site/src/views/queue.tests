@@ -1,5 +1,5 @@
 import test_tabs { css, open_tab }
-import ../rules/helpers as rows
+import ../rules/example_files { farm_file, three_stops }
 import ../rules/spans { write_minute }
 import ./helpers { candidates, open_file, open_gap, progress, standings }
 
@@ -31,7 +31,7 @@ test "a long queue draws only the rows near the gap that's open" {
   })
 
   tab = open_tab("/")
-  open_file(tab, "long.csv", rows.file(moves))
+  open_file(tab, "long.csv", farm_file(moves))
   tab.visit("/?gap=250")
   expect progress(tab) == "3,000.0 miles unexplained, in 300 gaps"
   expect tab.texts(css(".gaps [aria-current]"))
@@ -41,7 +41,7 @@ test "a long queue draws only the rows near the gap that's open" {
 
 test "nobody is called the likeliest in a tie, or when nobody could have been there" {
   tab = open_tab("/")
-  open_file(tab, "tie.csv", rows.file([
+  open_file(tab, "tie.csv", farm_file([
     "duty,Ann,,2027-01-05 06:00,2027-01-05 14:00,Yard,,,,,",
     "duty,Bo,,2027-01-05 06:00,2027-01-05 14:00,Yard,,,,,",
     "move,,A,2027-01-05 08:00,2027-01-05 08:30,Yard,Yard,0,9,,",
@@ -58,7 +58,7 @@ test "nobody is called the likeliest in a tie, or when nobody could have been th
 
 test "a driver who forgot to sign in for three moves is the likeliest for each" {
   tab = open_tab("/")
-  open_file(tab, "stops.csv", rows.three_stops)
+  open_file(tab, "stops.csv", three_stops)
   tab.visit("/?gap=2")
   expect standings(tab) == ["Likeliest: Zoe", "Likeliest: Zoe", "Likeliest: Zoe"]
   expect candidates(tab) == ["Zoe", "Bo", "Ed"]
@@ -66,7 +66,7 @@ test "a driver who forgot to sign in for three moves is the likeliest for each" 
   expect tab.texts(css(".clues li:not(.muted)"))
     == ["Was the last to drive truck A +10", "Was the next to drive truck A +10"]
 
-  ed_next = rows.three_stops.replace("Zoe,A,2027-01-05 12:20", "Ed,A,2027-01-05 12:20")
+  ed_next = three_stops.replace("Zoe,A,2027-01-05 12:20", "Ed,A,2027-01-05 12:20")
   open_file(tab, "handover.csv", ed_next)
   tab.visit("/?gap=2")
   expect standings(tab)[1] == "3 equally likely"

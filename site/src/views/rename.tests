@@ -3,8 +3,8 @@ import csv
 import json
 import test_tabs { BrowserTab, css, open_tab }
 import ../desk { Upload }
+import ../rules/example_files { bare_file }
 import ../rules/spans { write_minute }
-import ../rules/worlds { file_of }
 import ./helpers {
   add_rows, ask_to_rename, downloaded, files, go_to, open_file, open_two_anns, propose, question,
   queue, saved_work, scores, shifts, standings, texts_on, two_anns, verdicts,
@@ -190,10 +190,10 @@ test "a file with one name in two spacings is refused, opened or added" {
   add_rows(tab, "more.csv", ["driver,Ann  Lee,,,,,,,,,"])
   expect tab.texts(css("main .alert"))
     == [`more.csv wasn't added. Line 2: "Ann Lee" and "Ann Lee" differ only in spacing.`]
-  open_file(tab, "people.csv", file_of(two_anns).replace(",Ann,", ",Ann  Lee,"))
+  open_file(tab, "people.csv", bare_file(two_anns).replace(",Ann,", ",Ann  Lee,"))
   expect tab.texts(css("main .alert"))
     == [`people.csv wasn't opened. Line 5: "Ann Lee" and "Ann Lee" differ only in spacing.`]
-  trucks = file_of(two_anns).replace("Ann,A,", "Ann,Unit 7,").replace(",A,", ",Unit  7,")
+  trucks = bare_file(two_anns).replace("Ann,A,", "Ann,Unit 7,").replace(",A,", ",Unit  7,")
   open_file(tab, "trucks.csv", trucks)
   expect tab.texts(css("main .alert"))
     == [`trucks.csv wasn't opened. Line 11: trucks "Unit 7" and "Unit 7" differ only in spacing.`]
@@ -201,7 +201,7 @@ test "a file with one name in two spacings is refused, opened or added" {
 }
 
 test "saved work with one name in two spacings opens as two people, whom a rename makes one" {
-  text = file_of(two_anns).replace(",Ann,", ",Ann  Lee,")
+  text = bare_file(two_anns).replace(",Ann,", ",Ann  Lee,")
   tab = open_tab("/")
   upload = json.encode(Upload { name: "old.csv", text })
   tab.store(:unsent, "who-drove-these-miles", "\{\"upload\":{upload}}")
@@ -213,7 +213,7 @@ test "saved work with one name in two spacings opens as two people, whom a renam
 test "nobody can be renamed in the sample, or in work that can't be read" {
   tab = open_tab("/?screen=records")
   expect not tab.is_visible("Rename a person")
-  open_file(tab, "week.csv", file_of(two_anns))
+  open_file(tab, "week.csv", bare_file(two_anns))
   expect tab.is_visible("Rename a person")
   tab.store(:unsent, "who-drove-these-miles", `{"upload":{"name":"x.csv","text":"nonsense"}}`)
   expect not tab.is_visible("Rename a person")
@@ -320,7 +320,8 @@ test "a saved step that counts for nothing outlasts a rename, and displaces noth
 }
 
 test "saved work with one name in two cases is mended by a rename, and its records then open" {
-  upload = json.encode(Upload { name: "old.csv", text: file_of(two_anns + ["driver,BO,,,,,,,,,"]) })
+  upload =
+    json.encode(Upload { name: "old.csv", text: bare_file(two_anns + ["driver,BO,,,,,,,,,"]) })
   tab = open_tab("/")
   tab.store(:unsent, "who-drove-these-miles", "\{\"upload\":{upload}}")
   join(tab, "BO", "Bo")

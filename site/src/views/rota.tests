@@ -1,5 +1,5 @@
 import test_tabs { BrowserTab, css, open_tab }
-import ../rules/helpers as rows
+import ../rules/example_files { farm_file }
 import ./helpers { candidates, go_to, open_file, open_gap }
 
 with test_tabs
@@ -83,7 +83,7 @@ test "a yard move isn't counted as driving" {
 
 test "a longer period is shown a week at a time" {
   tab = open_tab("/")
-  open_file(tab, "two-weeks.csv", rows.file([
+  open_file(tab, "two-weeks.csv", farm_file([
     "move,Ann,A,2027-01-05 06:00,2027-01-05 12:00,Yard,Farm,0,75,,",
     "move,Ann,A,2027-01-13 12:00,2027-01-13 18:00,Farm,Yard,75,150,,",
   ]))
