@@ -1,3 +1,4 @@
+import ./acts { Acts, Deed, journal_of, step_for }
 import ./example_files { bare_file, farm_file }
 import ./helpers { span }
 import ./legs { Assignment, Miles, Question, Use }
@@ -68,28 +69,19 @@ test "an answer counts as something to lose, though its gap is still unexplained
 }
 
 type Gap = Int where 0 <= it < 4
-type Act = propose(Use) | confirm(Use) | dispute | ask | answer | enter_times | reopen
 
-fn step_for(act: Act, person: Text) -> Step {
-  match act {
-    :propose(use) => :propose(Assignment { person, use })
-    :confirm(use) => :confirm(Assignment { person, use })
-    :dispute => :dispute(Dispute { person, reason: "" })
-    :ask => :ask(Question { person, text: "" })
-    :answer => :answer(Question { person, text: "" })
-    :enter_times => :enter_times(span(150, 200))
-    :reopen => :reopen
-  }
+// A step by Ann or Bo, which may be out of turn, or for someone else's proposal.
+data Turn { deed: Deed, use: Use, is_ann: Bool }
+
+fn Turn.step(self) -> Step {
+  person = if @is_ann { "Ann" } else { "Bo" }
+  step_for(@deed, Assignment { person, use: @use }, span(150, 200))
 }
 
-test "any journal leaves everyone in one truck, and every mile counted" (
-  acts: List<(Gap, Act, Bool)>,
-) {
+test "any journal leaves everyone in one truck, and every mile counted" (turns: List<(Gap, Turn)>) {
   after_jump = "move,,A,1970-01-01 04:00,1970-01-01 05:00,Yard,Yard,110,111,,"
   company = records.read(farm_file([first_gap, second_gap, after_jump]))
-  entries = acts.map(
-    ((gap, act, is_ann)) => entry(company, gap, step_for(act, if is_ann { "Ann" } else { "Bo" }))
-  )
+  entries = turns.map(((gap, turn)) => entry(company, gap, turn.step()))
   replayed = replay(company, entries)
   book = replayed.company.ledger
 
@@ -133,30 +125,14 @@ test "however often a jump's times change, the journal takes every step that the
   expect replayed.dropped.is_empty() and replayed.company.ledger.legs == company.ledger.legs
 }
 
-type Acts = List<(u8, Act, Worker)> where it.size <= 24
-
-// The entries that these acts would leave in the journal. A jump is given its whole interval.
-fn journal_of(take company: Fleet, acts: Acts) -> List<Entry> {
-  var entries = List<Entry>()
-  for (pick, act, who) in acts {
-    index = Int(pick) % company.ledger.legs.size
-    whole = company.ledger.legs[index].span
-    step: Step = if act == :enter_times { :enter_times(whole) } else { step_for(act, who.name) }
-    company.ledger.apply(index, step) catch _ { continue }
-    entries.push(entry(company, index, step))
-  }
-
-  entries
-}
-
-type Turns = List<(Act, Bool)> where it.size <= 60
+type Turns = List<Turn> where it.size <= 60
 
 test "when Ann turns up in another truck, every question and answer stays, and the latest counts" (
   turns: Turns,
 ) {
   var company = records.read(farm_file([first_gap])), entries = List<Entry>()
-  for (act, is_ann) in turns {
-    step = step_for(act, if is_ann { "Ann" } else { "Bo" })
+  for turn in turns {
+    step = turn.step()
     company.ledger.apply(0, step) catch _ { continue }
     entries.push(entry(company, 0, step))
   }

@@ -1,6 +1,6 @@
+import ./acts { Act, Acts, Deed, journal_of }
 import ./example_files { bare_file, mill_file }
 import ./helpers { is_same_fleet }
-import ./legs { Leg }
 import ./ledger { TwoTrucks }
 import ./records { BadRecord }
 import ./spans
@@ -96,40 +96,6 @@ test "the records are those of a file that always had the name, or are refused a
   expect is_same_fleet(newer, records.read(always)) and is_same_fleet(newer, records.read(text))
 }
 
-// What the clerk does about one of the gaps.
-type Deed = propose | confirm | dispute | ask | answer | enter_times | reopen
-data Act { gap: u8, deed: Deed, who: Worker }
-type Acts = List<Act> where it.size <= 40
-
-fn step_for(deed: Deed, person: Str, gap: Leg) -> Step {
-  made = gap.assignment() else Assignment { person, use: :driving }
-  match deed {
-    :propose => :propose(made)
-    :confirm => :confirm(made)
-    :dispute => :dispute(Dispute { person: made.person, reason: "{made.person} was at lunch" })
-    :ask => :ask(Question { person, text: "Was it {person}?" })
-    :answer => :answer(Question { person, text: "Not {person}" })
-    :enter_times => :enter_times(gap.span)
-    :reopen => :reopen
-  }
-}
-
-// An act that the rules refuse is passed over.
-fn journal_of(take company: Fleet, acts: [Act]) -> List<Entry> {
-  var entries = List<Entry>()
-  for at, act in acts {
-    gaps = company.ledger.legs.filter(leg => leg.is_gap())
-    if gaps.is_empty() { break }
-    gap = gaps[Int(act.gap) % gaps.size]
-    step = step_for(act.deed, act.who.name, gap)
-    index = company.ledger.legs.find(gap) else panic("a gap isn't a leg")
-    company.ledger.apply(index, step) catch _ { continue }
-    entries.push(Entry { gap: gap.movement.id(), step, at: Clock.now() + 1s * at })
-  }
-
-  entries
-}
-
 // Makes Ann one with Bo after these acts, and gives who has each gap, and the steps that went. The
 // gaps of trucks A and B overlap, and Bo is signed in to truck D during truck C's.
 fn joined_after(acts: [(u8, Deed, Worker)]) -> Text {
@@ -145,7 +111,7 @@ fn joined_after(acts: [(u8, Deed, Worker)]) -> Text {
       .replace("Ed", "cy")
   )
 
-  entries = journal_of(older, acts.map(((gap, deed, who)) => Act { gap, deed, who }))
+  entries = journal_of(older, acts.map(((gap, deed, who)) => Act { gap, deed, who }), apart: 1s)
   expect entries.size == acts.size
   (kept, lost) = agree_to(plan(older.people, "ann", "bo"), older, entries)
   legs = journal.replay(renamed(older, "ann", "bo").0, kept).company.ledger.legs
@@ -226,7 +192,7 @@ test "every gap keeps its history and its driver, but for steps that she's told 
   other: Worker?,
 ) {
   older = world.fleet([])
-  entries = journal_of(older, acts)
+  entries = journal_of(older, acts, apart: 1s)
   change = plan(older.people, who.name, if other == who { "Zed" } else { other?.name else "Al" })
   newer = change.fleet(older) catch _ { return }
   (kept, lost) = agree_to(change, older, entries)
