@@ -1,5 +1,7 @@
 import test_tabs { css, open_tab }
-import ./views/helpers { go_to, open_gap, standings }
+import ./views/helpers {
+  go_to, open_gap, saved_work, standings, store_work, unreadable_records, work_key,
+}
 
 with test_tabs
 
@@ -28,34 +30,34 @@ test "a phone shows the queue, and then one gap" {
 test "work is saved where it outlasts a crash" {
   tab = open_gap(1)
   tab.click("Propose Dana Okafor")
-  expect tab.stored(:unsent, "who-drove-these-miles")?.contains("Dana Okafor") == true
+  expect tab.stored(:unsent, work_key)?.contains("Dana Okafor") == true
 }
 
 test "work that an earlier version saved is still there, and never replaces newer work" {
   tab = open_gap(1)
   tab.click("Propose Dana Okafor")
-  older = tab.stored(:unsent, "who-drove-these-miles") else panic("nothing was saved")
+  older = saved_work(tab)
 
   upgraded = open_tab("/", browser: "upgraded")
-  upgraded.store(:local, "who-drove-these-miles", older)
+  upgraded.store(:local, work_key, older)
   upgraded.reload()
   expect standings(upgraded)[..2] == ["Proposed: Dana Okafor", "Likeliest: Luis Herrera"]
-  expect upgraded.stored(:local, "who-drove-these-miles") is none
+  expect upgraded.stored(:local, work_key) is none
 
   upgraded.click("Propose Luis Herrera")
-  upgraded.store(:local, "who-drove-these-miles", older)
+  upgraded.store(:local, work_key, older)
   upgraded.reload()
   expect standings(upgraded)[..2] == ["Proposed: Dana Okafor", "Proposed: Luis Herrera"]
 }
 
 test "work that an earlier version saved is used where it is, if there's no room to move it" {
   tab = open_tab("/")
-  tab.store(:local, "who-drove-these-miles", `{"limits":{"pause":45}}`)
+  tab.store(:local, work_key, `{"limits":{"pause":45}}`)
   tab.set_storage_full(true)
   tab.visit("/?screen=hours")
   tab.reload()
   expect tab.value("Length of a break") == "45"
-  expect tab.stored(:local, "who-drove-these-miles") is not none
+  expect tab.stored(:local, work_key) is not none
 }
 
 test "work goes on when the browser can't save, and the page says so" {
@@ -68,8 +70,8 @@ test "work goes on when the browser can't save, and the page says so" {
 
 test "while saved work can't be read, every screen says so, and accounts for no miles" {
   tab = open_tab("/")
-  saved = each("not JSON", `{"upload":{"name":"x.csv","text":"nonsense"}}`)
-  tab.store(:unsent, "who-drove-these-miles", saved)
+  saved = each("not JSON", unreadable_records)
+  store_work(tab, saved)
   for screen in Screen.all {
     go_to(tab, screen.name)
     expect tab.is_visible("The work that was saved in this browser couldn't be read.")

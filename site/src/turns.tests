@@ -2,13 +2,11 @@
 import test_tabs { BrowserTab, css, open_tab, wait }
 import ./rules/example_files { mill_file }
 import ./views/helpers {
-  add_rows, candidates, go_to, open_both_weeks, open_file, question, saved_work, standings, week1,
-  week2,
+  add_rows, candidates, go_to, open_both_weeks, open_file, question, saved_work, standings,
+  store_work, week1, week2, work_key,
 }
 
 with test_tabs
-
-const work_key = "who-drove-these-miles"
 
 type Change = step | limit | dismissal | add | open | rename
 
@@ -53,7 +51,7 @@ test "any change waits for another tab's save, and is then as if it had come aft
   before = saved_work(tab)
 
   in_order = open_tab("/?screen=records", browser: "in order")
-  in_order.store(:unsent, work_key, with_question(before))
+  store_work(in_order, with_question(before))
   make(in_order, change)
   expect saved_work(in_order).contains("Who?") and saved_work(in_order) != with_question(before)
 
@@ -72,7 +70,7 @@ test "a decision that comes in during an add, and doesn't fit it, is asked about
   tab.store(:local, notice_key, "")
   add_rows(tab, "ed.csv", ["move,Ed,A,2027-01-11 01:00,2027-01-11 01:20,Yard,Yard,285,295,,"])
   expect question(tab).is_empty()
-  tab.store(:unsent, work_key, with_question(saved_work(tab)))
+  store_work(tab, with_question(saved_work(tab)))
   tab.store(:local, notice_key, none)
   wait(100ms)
   expect question(tab).contains("Asked Bo: “Who?”")
@@ -82,7 +80,7 @@ test "a step that another tab's save overtakes, and rules out, says that it wasn
   tab = open_both_weeks()
   tab.store(:local, notice_key, "")
   make(tab, :step)
-  tab.store(:unsent, work_key, saved_work(tab).replace("move,,A", "move,Bo,A"))
+  store_work(tab, saved_work(tab).replace("move,,A", "move,Bo,A"))
   tab.store(:local, notice_key, none)
   wait(100ms)
   expect tab.is_visible("This gap is no longer in the records.")
@@ -93,7 +91,7 @@ test "Undo doesn't erase a save that's on its way, and says that it did nothing"
   newer = with_question(saved_work(tab))
   tab.store(:local, notice_key, "")
   tab.click("Undo")
-  tab.store(:unsent, work_key, newer)
+  store_work(tab, newer)
   tab.store(:local, notice_key, none)
   wait(100ms)
   expect saved_work(tab) == newer and tab.is_disabled("Undo")
@@ -115,7 +113,7 @@ test "a tab whose save failed doesn't go on to erase what another has decided" {
   tab.set_storage_full(true)
   tab.click("Done")
   tab.set_storage_full(false)
-  tab.store(:unsent, work_key, with_question(saved_work(tab)))
+  store_work(tab, with_question(saved_work(tab)))
   make(tab, each(Change.add, :open, :rename))
   expect saved_work(tab).contains("Who?")
   expect tab.screen().contains("Your changes couldn't be saved on this device.")
@@ -136,7 +134,7 @@ test "a tab that's alone keeps its work while it can't save, and saves it all on
 
 test "a file can be opened over saved work that can't be read" {
   tab = open_tab("/")
-  tab.store(:unsent, work_key, "not JSON")
+  store_work(tab, "not JSON")
   make(tab, :open)
   tab.visit("/")
   expect standings(tab) == ["Likeliest: Ann", "Odometer jumped"]

@@ -4,17 +4,15 @@ import test_tabs { BrowserTab, css, open_tab }
 import ../desk { Upload }
 import ../rules/example_files { mill_file }
 import ./helpers {
-  add_file, add_rows, confirm_ann, downloaded, files, go_to, open_both_weeks, open_file,
+  add_file, add_rows, alert, confirm_ann, downloaded, files, go_to, open_both_weeks, open_file,
   open_two_anns, open_week1, progress, propose_bo_for_jump, question, queue, saved_work, scores,
-  shifts, standings, texts_on, verdicts, week1, week2,
+  shifts, store_work, texts_on, unreadable_records, verdicts, week1, week2,
 }
 
 with test_tabs
 
 const week1_listed = "week1.csv Sun, Jan 10, 12:00–22:00"
 const week2_listed = "week2.csv Sun, Jan 10, 20:00 to Mon, Jan 11, 07:00"
-
-fn alert(tab: BrowserTab) -> Text { tab.texts(css("main .alert")).join("") }
 
 fn expect_both_weeks(tab: BrowserTab) {
   expect files(tab) == [week1_listed, week2_listed]
@@ -249,8 +247,8 @@ test "neither the sample nor work that can't be read can be added to" {
   expect not tab.is_visible("Add a file") and files(tab).is_empty()
   open_file(tab, "week1.csv", mill_file(week1))
   expect tab.is_visible("Add a file")
-  for saved in ["not JSON", `{"upload":{"name":"x.csv","text":"nonsense"}}`] {
-    tab.store(:unsent, "who-drove-these-miles", saved)
+  for saved in ["not JSON", unreadable_records] {
+    store_work(tab, saved)
     expect not tab.is_visible("Add a file")
   }
 }
@@ -261,7 +259,7 @@ test "work that was saved before files could be added can be added to" {
   entries = "{entry.replace("STEP", "propose")},{entry.replace("STEP", "confirm")}"
   upload = json.encode(Upload { name: "week1.csv", text })
   tab = open_tab("/")
-  tab.store(:unsent, "who-drove-these-miles", "\{\"upload\":{upload},\"entries\":[{entries}]}")
+  store_work(tab, "\{\"upload\":{upload},\"entries\":[{entries}]}")
   tab.reload()
   add_rows(tab, "week2.csv", week2)
   expect question(tab).is_empty() and tab.is_visible("Added 1 record, and skipped 1 repeat.")
@@ -271,7 +269,7 @@ test "work that was saved before files could be added can be added to" {
 test "a saved step whose gap is gone is asked about too" {
   tab = open_week1()
   confirm_ann(tab)
-  tab.store(:unsent, "who-drove-these-miles", saved_work(tab).replace("Mill-Yard", "Mill-Shop"))
+  store_work(tab, saved_work(tab).replace("Mill-Yard", "Mill-Shop"))
   add_rows(tab, "week2.csv", week2)
   expect question(tab).contains("A gap that's no longer in the records: Proposed as Ann's driving.")
 }

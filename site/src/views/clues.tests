@@ -2,7 +2,8 @@ import test_tabs { BrowserTab, css, open_tab }
 import ../rules/example_files { farm_file }
 import ../rules/spans { write_minute }
 import ./helpers {
-  add_rows, candidates, go_to, open_file, open_gap, open_rows, open_two_anns, scores, standings,
+  add_rows, candidates, enter_times, go_to, open_file, open_gap, open_rows, open_two_anns, scores,
+  standings,
 }
 
 with test_tabs
@@ -41,8 +42,7 @@ test "for a jump of no minutes, she stopped just before it and set off just afte
   tab = open_two_anns()
   add_rows(tab, "b.csv", ["move,Ann Lee,B,2027-01-10 20:00,2027-01-10 22:00,Mill,Yard,592,682,,"])
   tab.visit("/?gap=2")
-  tab.click("Enter the times")
-  tab.click("Save the times")
+  enter_times(tab)
   expect scores(tab)[0] == "Ann Lee 80"
   expect tab.texts(css(".clues li"))[..2] == [
     "Stopped in truck B at Mill, just before +30",
@@ -75,8 +75,7 @@ test "whatever meets in a jump's one minute, what ends is before it and what beg
   lines: List<Text> = ["{before.line} Mill, just before", "{after.line} Mill, just after"]
   tab.click("Ann")
   expect tab.texts(css(".clues .muted"))[..2] == lines
-  tab.click("Enter the times")
-  tab.click("Save the times")
+  enter_times(tab)
   expect tab.texts(css(".clues li"))[..2] == lines.map(line => "{line} +30")
 }
 

@@ -1,5 +1,5 @@
 import test_tabs { BrowserTab, css, open_tab }
-import ./helpers { candidates, go_to, open_gap, open_rows, progress, standings, status }
+import ./helpers { candidates, go_to, open_gap, open_rows, progress, save_times, standings, status }
 
 with test_tabs
 
@@ -46,9 +46,7 @@ test "a correction is for the times that were last entered" {
 
   for (button, from, to) in [("Enter", "09:00", "09:30"), ("Change", "10:00", "10:45")] {
     tab.click("{button} the times")
-    tab.type("Started", "2027-01-05T{from}")
-    tab.type("Stopped", "2027-01-05T{to}")
-    tab.click("Save the times")
+    save_times(tab, from: "2027-01-05T{from}", to: "2027-01-05T{to}")
   }
 
   tab.click("Propose Ann")

@@ -1,6 +1,6 @@
 import test_tabs { css, open_tab }
 import ../rules/example_files { farm_file }
-import ./helpers { candidates, open_file, open_gap, progress, standings, status }
+import ./helpers { candidates, enter_times, open_file, open_gap, progress, standings, status }
 
 with test_tabs
 
@@ -56,8 +56,7 @@ test "someone who drove one truck right through a minute can't have another's ju
 
   tab.visit("/?gap=1")
   expect candidates(tab) == ["Bo"]
-  tab.click("Enter the times")
-  tab.click("Save the times")
+  enter_times(tab)
   tab.click("Show 1 ruled out")
   tab.click("Ann")
   expect tab.is_disabled("Propose Ann") and status(tab) == "Nobody can be in two trucks at once."

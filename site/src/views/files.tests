@@ -4,7 +4,10 @@ import test_tabs { BrowserTab, css, open_tab }
 import ../desk { Upload }
 import ../rules/example_files { farm_file, mill_file }
 import ../rules/legs { Miles }
-import ./helpers { go_to, open_file, open_gap, open_rows, progress, question, standings }
+import ./helpers {
+  alert, enter_times, go_to, open_file, open_gap, open_rows, progress, question, saved_work,
+  standings, store_work, unreadable_records,
+}
 
 with test_tabs
 
@@ -27,8 +30,7 @@ test "a file replaces the sample, and is still there after a reload" {
 test "a file with a mistake changes nothing, and the mistake is named" {
   tab = open_tab("/")
   open_file(tab, "bad.csv", farm_file([signed_in, unsigned.replace("Farm", "Fram")]))
-  expect tab.texts(css("main .alert"))
-    == ["bad.csv wasn't opened. Line 8: Fram isn't listed as a place or a yard."]
+  expect alert(tab) == "bad.csv wasn't opened. Line 8: Fram isn't listed as a place or a yard."
   expect tab.texts(css(".current h2")) == ["sample.csv"]
 
   open_file(tab, "good.csv", farm_file([signed_in]))
@@ -67,9 +69,7 @@ test "a confirmed half hour doesn't become twelve when a newer file fills in its
   tab = open_tab("/")
   open_file(tab, "jump.csv", farm_file(around))
   go_to(tab, "queue")
-  tab.click("Enter the times")
-  tab.type("Stopped", "2027-01-05T06:30")
-  tab.click("Save the times")
+  enter_times(tab, to: "2027-01-05T06:30")
   tab.click("Propose Ann")
   go_to(tab, "corrections")
   tab.click("Confirm truck A on Tue, Jan 5, 06:00")
@@ -113,13 +113,13 @@ fn current_file(tab: BrowserTab) -> Text { tab.texts(css(".current h2")).join(""
 test "a file that would leave miles behind asks first, and cancelling changes nothing" {
   tab = open_rows(first_week)
   expect progress(tab) == "90.0 miles unexplained, in 1 gap"
-  saved = tab.stored(:unsent, "who-drove-these-miles")
+  saved = saved_work(tab)
 
   open_file(tab, "next.csv", mill_file([second_week]))
   expect question(tab)
     == "Drop these unexplained miles? next.csv leaves these unexplained miles behind: Truck A: 210.0 miles To keep a copy, cancel and download the report first. Cancel Drop and open"
   tab.click("Cancel")
-  expect current_file(tab) == "week.csv" and tab.stored(:unsent, "who-drove-these-miles") == saved
+  expect current_file(tab) == "week.csv" and saved_work(tab) == saved
 
   open_file(tab, "next.csv", mill_file([second_week]))
   tab.click("Drop and open")
@@ -188,11 +188,11 @@ const person_twice = mill_file([
 test "a file that has one name in two cases is refused, with both spellings" {
   tab = open_rows(first_week)
   open_file(tab, "trucks.csv", truck_twice)
-  expect tab.texts(css("main .alert"))
-    == [`trucks.csv wasn't opened. Line 9: trucks "A" and "a" differ only in upper and lower case.`]
+  expect alert(tab)
+    == `trucks.csv wasn't opened. Line 9: trucks "A" and "a" differ only in upper and lower case.`
   open_file(tab, "people.csv", person_twice)
-  expect tab.texts(css("main .alert"))
-    == [`people.csv wasn't opened. Line 9: "Ann" and "ANN" differ only in upper and lower case.`]
+  expect alert(tab)
+    == `people.csv wasn't opened. Line 9: "Ann" and "ANN" differ only in upper and lower case.`
   expect current_file(tab) == "week.csv" and question(tab).is_empty()
 }
 
@@ -205,11 +205,7 @@ test "a file that was saved with one name in two cases still opens, with its dec
   upload = json.encode(Upload { name: "old.csv", text })
   entry = `{"gap":"GAP","step":{"ask":{"person":"Bo","text":"Who?"}},"at":"2027-01-06T09:00:00Z"}`
   tab = open_tab("/")
-  tab.store(
-    :unsent,
-    "who-drove-these-miles",
-    "\{\"upload\":{upload},\"entries\":[{entry.replace("GAP", gap)}]}",
-  )
+  store_work(tab, "\{\"upload\":{upload},\"entries\":[{entry.replace("GAP", gap)}]}")
   tab.reload()
   expect standings(tab) == ["Asked Bo"]
   tab.click("Drop the question")
@@ -222,8 +218,8 @@ test "decisions outlast saved records that can't be read" {
   open_file(tab, "monday.csv", farm_file([unsigned]))
   go_to(tab, "queue")
   tab.click("Propose Ann")
-  saved = tab.stored(:unsent, "who-drove-these-miles") else panic("nothing was saved")
-  tab.store(:unsent, "who-drove-these-miles", saved.replace("yard,Yard", "yurt,Yard"))
+  saved = saved_work(tab)
+  store_work(tab, saved.replace("yard,Yard", "yurt,Yard"))
   expect tab.is_visible("The work that was saved in this browser couldn't be read.")
 
   open_file(tab, "other.csv", farm_file([signed_in]))
@@ -237,8 +233,8 @@ test "decisions outlast saved records that can't be read" {
 test "a saved step that the rules now refuse is shown, and outlasts the next step" {
   tab = open_gap(1)
   tab.click("Propose Dana Okafor")
-  saved = tab.stored(:unsent, "who-drove-these-miles") else panic("nothing was saved")
-  tab.store(:unsent, "who-drove-these-miles", saved.replace("Dana Okafor", "Dana Obi"))
+  saved = saved_work(tab)
+  store_work(tab, saved.replace("Dana Okafor", "Dana Obi"))
   tab.click("Marcus Tate")
   tab.click("Propose Marcus Tate")
   tab.reload()
@@ -254,7 +250,7 @@ test "a file of 2 MB is opened, and one of a byte more isn't" {
   padding = " ".repeat(2_000_001 - text.size)
   tab = open_tab("/")
   open_file(tab, "over.csv", text.replace("Bo_", "Bo {padding}"))
-  expect tab.texts(css("main .alert")) == ["over.csv is over 2 MB. Split it into shorter periods."]
+  expect alert(tab) == "over.csv is over 2 MB. Split it into shorter periods."
   open_file(tab, "full.csv", text.replace("Bo_", "Bo{padding}"))
   expect tab.texts(css(".current h2")) == ["full.csv"]
 }
@@ -289,16 +285,16 @@ test "starting over clears the decisions and keeps the limits" {
 }
 
 test "saved work that can't be read is reported" {
-  for saved in ["not JSON", `{"upload":{"name":"x.csv","text":"nonsense"}}`] {
+  for saved in ["not JSON", unreadable_records] {
     tab = open_tab("/")
-    tab.store(:unsent, "who-drove-these-miles", saved)
+    store_work(tab, saved)
     expect tab.is_visible("The work that was saved in this browser couldn't be read.")
   }
 }
 
 test "records that can't be read aren't taken for a fleet with nothing to explain" {
   tab = open_tab("/")
-  tab.store(:unsent, "who-drove-these-miles", `{"upload":{"name":"x.csv","text":"nonsense"}}`)
+  store_work(tab, unreadable_records)
   expect not tab.screen().contains("Every mile is assigned")
   expect not tab.is_visible("There are no gaps. Someone was signed in for every mile.")
 }

@@ -1,5 +1,7 @@
 // Steps that the page's tests share.
+import json
 import test_tabs { BrowserTab, css, open_tab }
+import ../desk { Upload }
 import ../rules/example_files { bare_file, mill_file }
 
 pub fn open_gap(number: Int) -> BrowserTab { open_tab("/?gap={number}") }
@@ -30,6 +32,8 @@ pub fn shifts(tab: BrowserTab) -> List<Text> { texts_on(tab, "hours", ".shifts t
 pub fn queue(tab: BrowserTab) -> List<Text> { texts_on(tab, "queue", ".gaps li") }
 
 pub fn files(tab: BrowserTab) -> List<Text> { texts_on(tab, "records", ".sources li") }
+
+pub fn look_again(tab: BrowserTab) -> List<Text> { texts_on(tab, "records", ".look-again a") }
 
 pub fn downloaded(tab: BrowserTab, button: Str) -> Text {
   go_to(tab, "records")
@@ -62,8 +66,39 @@ pub fn add_rows(tab: BrowserTab, name: Str, rows: [Text]) { add_file(tab, name, 
 
 pub fn question(tab: BrowserTab) -> Text { tab.texts(css("dialog")).join("") }
 
+// Why a file was refused.
+pub fn alert(tab: BrowserTab) -> Text { tab.texts(css("main .alert")).join("") }
+
+// Why the form that's open was refused.
+pub fn refusal(tab: BrowserTab) -> Text { tab.texts(css("dialog .alert")).join("") }
+
+// This isn't taken from the page's code, so that the tests notice if that changes.
+pub const work_key = "who-drove-these-miles"
+
+pub const unreadable_records = `{"upload":{"name":"x.csv","text":"nonsense"}}`
+
 pub fn saved_work(tab: BrowserTab) -> Text {
-  tab.stored(:unsent, "who-drove-these-miles") else panic("nothing was saved")
+  tab.stored(:unsent, work_key) else panic("nothing was saved")
+}
+
+// Saves this as another tab would.
+pub fn store_work(tab: BrowserTab, work: Str) { tab.store(:unsent, work_key, work) }
+
+// Saves a file without its being checked, as an earlier version may have.
+pub fn store_file(tab: BrowserTab, name: Str, text: Str) {
+  store_work(tab, "\{\"upload\":{json.encode(Upload { name, text })}}")
+}
+
+// Fills in the open form for a jump's times. One that isn't given is left as it's offered.
+pub fn save_times(tab: BrowserTab, from: Str? = none, to: Str? = none) {
+  if from is some(time) { tab.type("Started", time) }
+  if to is some(time) { tab.type("Stopped", time) }
+  tab.click("Save the times")
+}
+
+pub fn enter_times(tab: BrowserTab, from: Str? = none, to: Str? = none) {
+  tab.click("Enter the times")
+  save_times(tab, from: from, to: to)
 }
 
 // Two weeks' exports, which overlap in Sunday evening's gap.
@@ -101,10 +136,7 @@ pub fn open_both_weeks() -> BrowserTab {
 // Gives the jump between the two weeks its times, and proposes Bo for it.
 pub fn propose_bo_for_jump(tab: BrowserTab) {
   tab.visit("/?gap=2")
-  tab.click("Enter the times")
-  tab.type("Started", "2027-01-10T23:00")
-  tab.type("Stopped", "2027-01-10T23:30")
-  tab.click("Save the times")
+  enter_times(tab, from: "2027-01-10T23:00", to: "2027-01-10T23:30")
   tab.click("Bo")
   tab.click("Propose Bo")
 }

@@ -1,7 +1,9 @@
 import test_tabs { BrowserTab, css, open_tab }
 import ../rules/example_files { farm_file }
 import ../rules/spans { write_minute }
-import ./helpers { candidates, go_to, open_file, open_gap, open_rows, scores, verdicts }
+import ./helpers {
+  candidates, enter_times, go_to, open_file, open_gap, open_rows, scores, shifts, verdicts,
+}
 
 with test_tabs
 
@@ -67,20 +69,10 @@ fn jump_to(readings: Str) -> List<Text> {
   ]
 }
 
-fn enter_whole_interval(tab: BrowserTab) {
-  tab.click("Enter the times")
-  tab.click("Save the times")
-}
-
-fn shifts(tab: BrowserTab) -> List<Text> {
-  go_to(tab, "hours")
-  tab.texts(css(".shifts tbody tr"))
-}
-
 test "700 miles in no time have a warning, and nobody is within limits for them" {
   tab = open_rows(jump_to("800,890"))
   expect tab.is_visible(too_fast)
-  enter_whole_interval(tab)
+  enter_times(tab)
   expect tab.is_visible(too_fast) and scores(tab) == ["Ann 80", "Bo 0", "Ed 0"]
   expect verdicts(tab) == ["Can't tell", "Can't tell", "Can't tell"]
 
@@ -130,7 +122,7 @@ test "impossible miles put their shift in doubt in other gaps' rankings, and no 
     ]
   )
 
-  enter_whole_interval(tab)
+  enter_times(tab)
   tab.click("Propose Ann")
   tab.visit("/?gap=2")
   expect candidates(tab) == ["Ann", "Bo", "Ed"] and not tab.is_visible(too_fast)
@@ -147,7 +139,7 @@ test "a shift whose only driving is impossible is listed, after those that are o
     ]
   )
 
-  enter_whole_interval(tab)
+  enter_times(tab)
   tab.click("Ed")
   expect not tab.is_visible(no_driving)
   tab.click("Propose Ed")
@@ -208,9 +200,7 @@ test "whatever the first record is, every gap's totals have the note just in its
 
   jump = if first.starts_with("move,,") { 2 } else { 1 }
   tab.visit("/?gap={jump}")
-  tab.click("Enter the times")
-  tab.type("Started", from.replace(" ", "T"))
-  tab.click("Save the times")
+  enter_times(tab, from: from.replace(" ", "T"))
   for number in 1..=jump + 2 {
     tab.visit("/?gap={number}")
     expect begin_notes(tab) == if early == 1 or number < jump { [note] } else { [] }

@@ -1,11 +1,11 @@
 import json
-import test_tabs { BrowserTab, css, open_tab }
+import test_tabs { css, open_tab }
 import ../desk
 import ../rules/evidence
 import ../rules/example_files { farm_file }
 import ../rules/limits { Limits, Setting }
 import ../rules/records
-import ./helpers { candidates, open_file, open_gap, standings }
+import ./helpers { candidates, enter_times, open_file, open_gap, standings, store_work }
 
 with test_tabs
 
@@ -36,9 +36,7 @@ test "a jump keeps someone who was seen on the way, until its times leave them t
   expect candidates(tab) == ["Ann"]
   expect tab.texts(css(".alibi")) == ["Never free and near enough for long enough"]
 
-  tab.click("Enter the times")
-  tab.type("Stopped", "2027-01-05T03:00")
-  tab.click("Save the times")
+  enter_times(tab, to: "2027-01-05T03:00")
   expect candidates(tab).is_empty()
   expect tab.texts(css(".alibi"))
     == ["Too far away: Farm, at 02:15", "Too far away: Yard, at 02:15"]
@@ -70,7 +68,7 @@ fn verdicts_when_ranked_under(limits: Limits) -> List<List<Text>> {
   gaps = company.ledger.legs.filter(leg => leg.is_gap()).sorted_by(leg => leg.movement.span.from)
   tab = open_tab("/")
   likeliest = standings(tab)
-  tab.store(:unsent, "who-drove-these-miles", "\{\"limits\":{json.encode(limits)}}")
+  store_work(tab, "\{\"limits\":{json.encode(limits)}}")
 
   var verdicts = List<List<Text>>()
   for index, gap in gaps {

@@ -1,19 +1,14 @@
 import test_tabs { BrowserTab, css, in_row, open_tab }
 import ../rules/example_files { mill_file }
 import ./helpers {
-  add_rows, confirm_ann, go_to, open_both_weeks, open_file, open_week1, propose_bo_for_jump,
-  question, standings, week1, week2,
+  add_rows, confirm_ann, go_to, look_again, open_both_weeks, open_file, open_week1,
+  propose_bo_for_jump, question, standings, week1, week2,
 }
 
 with test_tabs
 
 const ann_over = "Truck A, Sun, Jan 10, 20:00: Ann, from Within limits to Over a limit"
 const ann_at_the_mill = "seen,Ann,,2027-01-10 22:10,,Mill,,,,,"
-
-fn lines(tab: BrowserTab) -> List<Text> {
-  go_to(tab, "records")
-  tab.texts(css(".look-again a"))
-}
 
 fn first_standing(tab: BrowserTab) -> Text {
   go_to(tab, "queue")
@@ -22,7 +17,7 @@ fn first_standing(tab: BrowserTab) -> Text {
 
 test "a spoiled correction is listed, links to its gap, and outlasts a reload" {
   tab = open_both_weeks()
-  expect lines(tab) == [ann_over] and tab.is_visible("Look again")
+  expect look_again(tab) == [ann_over] and tab.is_visible("Look again")
   tab.reload()
   tab.click(ann_over)
   expect tab.address().ends_with("gap=1") and tab.is_visible("Confirmed as Ann's driving.")
@@ -31,7 +26,7 @@ test "a spoiled correction is listed, links to its gap, and outlasts a reload" {
 test "undoing the add leaves nothing to look at again" {
   tab = open_both_weeks()
   tab.click("Undo")
-  expect lines(tab) == [] and not tab.is_visible("Look again")
+  expect look_again(tab) == [] and not tab.is_visible("Look again")
   expect first_standing(tab) == "Confirmed by Ann"
 }
 
@@ -40,14 +35,14 @@ test "a line outlasts a later add, until it's done" {
   propose_bo_for_jump(tab)
   add_rows(tab, "ed.csv", ["move,Ed,A,2027-01-11 01:00,2027-01-11 01:20,Yard,Yard,285,295,,"])
   tab.click("Drop and add")
-  expect lines(tab) == [ann_over]
+  expect look_again(tab) == [ann_over]
   tab.click("Done")
-  expect lines(tab) == []
+  expect look_again(tab) == []
   tab.click("Undo")
-  expect tab.is_visible("Undone: Took a line off “Look again”.") and lines(tab) == [ann_over]
+  expect tab.is_visible("Undone: Took a line off “Look again”.") and look_again(tab) == [ann_over]
   tab.click("Redo")
   tab.reload()
-  expect lines(tab) == [] and first_standing(tab) == "Confirmed by Ann"
+  expect look_again(tab) == [] and first_standing(tab) == "Confirmed by Ann"
 }
 
 test "undo and redo name each edit, going back over several and forward again" {
@@ -69,7 +64,7 @@ test "a gap has only its newest line, and being ruled out is a verdict" {
   tab = open_both_weeks()
   add_rows(tab, "cards.csv", [ann_at_the_mill])
   expect question(tab).is_empty()
-  expect lines(tab) == ["Truck A, Sun, Jan 10, 20:00: Ann, from Over a limit to Ruled out"]
+  expect look_again(tab) == ["Truck A, Sun, Jan 10, 20:00: Ann, from Over a limit to Ruled out"]
   expect first_standing(tab) == "Confirmed by Ann"
 }
 
@@ -77,7 +72,7 @@ test "a line goes with the decision that an add drops" {
   tab = open_both_weeks()
   add_rows(tab, "bo.csv", [week1[1].replace("move,,", "move,Bo,")])
   tab.click("Drop and add")
-  expect lines(tab) == []
+  expect look_again(tab) == []
 }
 
 test "a line outlasts confirming, but not taking its person off, even if they're put back" {
@@ -87,21 +82,21 @@ test "a line outlasts confirming, but not taking its person off, even if they're
   add_rows(tab, "week2.csv", week2)
   go_to(tab, "corrections")
   tab.click("Confirm truck A on Sun, Jan 10, 20:00")
-  expect lines(tab) == [ann_over]
+  expect look_again(tab) == [ann_over]
 
   tab.click(ann_over)
   tab.click("Reopen")
-  expect lines(tab) == []
+  expect look_again(tab) == []
   confirm_ann(tab)
-  expect lines(tab) == [] and first_standing(tab) == "Confirmed by Ann"
+  expect look_again(tab) == [] and first_standing(tab) == "Confirmed by Ann"
 }
 
 test "opening a file clears the lines, though it keeps the decisions" {
   tab = open_both_weeks()
   open_file(tab, "both.csv", mill_file(week1 + week2[1..]))
-  expect lines(tab) == [] and first_standing(tab) == "Confirmed by Ann"
+  expect look_again(tab) == [] and first_standing(tab) == "Confirmed by Ann"
   tab.click("Undo")
-  expect tab.is_visible("Undone: Replaced the records.") and lines(tab) == [ann_over]
+  expect tab.is_visible("Undone: Replaced the records.") and look_again(tab) == [ann_over]
 }
 
 test "lines are in the queue's order, follow their gaps' numbers, and are done one at a time" {
@@ -112,11 +107,11 @@ test "lines are in the queue's order, follow their gaps' numbers, and are done o
   tab.click("Propose Bo")
   add_rows(tab, "cards.csv", ["seen,Bo,,2027-01-09 07:50,,Mill,,,,,"])
   bo_out = "Truck B, Sat, Jan 9, 08:00: Bo, from Within limits to Ruled out"
-  expect lines(tab) == [bo_out, ann_over]
+  expect look_again(tab) == [bo_out, ann_over]
 
   other = open_tab("/?screen=records")
   other.click(in_row(bo_out, "Done"))
-  expect lines(tab) == [ann_over]
+  expect look_again(tab) == [ann_over]
   tab.click(ann_over)
   expect tab.address().ends_with("gap=2") and tab.is_visible("Confirmed as Ann's driving.")
 }
@@ -125,5 +120,5 @@ test "the lines and the files fit a phone, however long a file's name is" {
   tab = open_both_weeks()
   add_rows(tab, "{"fuel_cards_".repeat(8)}.csv", [ann_at_the_mill])
   tab.resize(360, 740)
-  expect lines(tab).size == 1 and not tab.overflows_horizontally(css("html"))
+  expect look_again(tab).size == 1 and not tab.overflows_horizontally(css("html"))
 }

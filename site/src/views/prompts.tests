@@ -1,10 +1,10 @@
 import test_tabs { BrowserTab, css, open_tab }
 import ../rules/example_files { farm_file }
-import ./helpers { candidates, go_to, open_file, open_gap, progress, standings, status }
+import ./helpers {
+  candidates, go_to, open_file, open_gap, progress, refusal, save_times, standings, status,
+}
 
 with test_tabs
-
-fn problem(tab: BrowserTab) -> List<Text> { tab.texts(css("dialog .alert")) }
 
 test "a question and its answer are kept, and leave the miles unexplained" {
   tab = open_gap(2)
@@ -17,7 +17,7 @@ test "a question and its answer are kept, and leave the miles unexplained" {
 
   tab.click("Record the answer")
   tab.click("Save the answer")
-  expect problem(tab) == ["Write down what they said."]
+  expect refusal(tab) == "Write down what they said."
   tab.type("What they said", "Security moved me on.")
   tab.click("Save the answer")
   expect standings(tab)[1] == "Answered by Luis Herrera"
@@ -36,7 +36,7 @@ test "a question that's blank or canceled saves nothing, and one that's saved ca
   tab.click("Ask for an explanation")
   tab.type("Question", "  ")
   tab.click("Save the question")
-  expect problem(tab) == ["Choose a person, and write a question."]
+  expect refusal(tab) == "Choose a person, and write a question."
   tab.press("escape")
   expect tab.is_disabled("Undo")
 
@@ -53,7 +53,7 @@ test "a question is refused if another tab has assigned the gap meanwhile" {
   first.click("Ask for an explanation")
   second.click("Propose Dana Okafor")
   first.click("Save the question")
-  expect problem(first) == ["This gap has changed since, so that no longer applies."]
+  expect refusal(first) == "This gap has changed since, so that no longer applies."
   expect standings(second)[0] == "Proposed: Dana Okafor"
 }
 
@@ -66,29 +66,23 @@ test "a question is refused if another tab has opened a file without that person
   tab.type("Question", "Did you move it?")
   open_file(open_tab("/"), "tuesday.csv", text.replace("Ann", "Cy"))
   tab.click("Save the question")
-  expect problem(tab) == ["Ann is no longer in the records."]
+  expect refusal(tab) == "Ann is no longer in the records."
   expect tab.value("Question") == "Did you move it?"
-}
-
-fn save_times(tab: BrowserTab, from: Str, to: Str) {
-  tab.type("Started", "2027-01-06T{from}")
-  tab.type("Stopped", "2027-01-06T{to}")
-  tab.click("Save the times")
 }
 
 test "a jump needs believable times before it can be assigned" {
   tab = open_gap(6)
   expect tab.count(css(".verdict")) == 0 and not tab.is_visible("Propose Priya Nair")
   tab.click("Enter the times")
-  save_times(tab, "22:00", "21:00")
-  expect problem(tab) == ["Give both times, with the start first."]
-  save_times(tab, "14:00", "15:00")
-  expect problem(tab)[0].ends_with("from Wed, Jan 6, 14:53 to Thu, Jan 7, 06:45.")
-  save_times(tab, "21:20", "21:30")
-  expect problem(tab) == ["14.6 miles take at least 11m."]
+  save_times(tab, from: "2027-01-06T22:00", to: "2027-01-06T21:00")
+  expect refusal(tab) == "Give both times, with the start first."
+  save_times(tab, from: "2027-01-06T14:00", to: "2027-01-06T15:00")
+  expect refusal(tab).ends_with("from Wed, Jan 6, 14:53 to Thu, Jan 7, 06:45.")
+  save_times(tab, from: "2027-01-06T21:20", to: "2027-01-06T21:30")
+  expect refusal(tab) == "14.6 miles take at least 11m."
 
   // Priya was off from 15:08 until 06:30.
-  save_times(tab, "21:20", "21:50")
+  save_times(tab, from: "2027-01-06T21:20", to: "2027-01-06T21:50")
   expect candidates(tab)[..2] == ["Tess Lindqvist", "Priya Nair"]
   tab.click("Priya Nair")
   expect tab.texts(css(".rest"))[0].starts_with("Rest falls from 15h 22m to 8h 40m.")
@@ -133,7 +127,7 @@ test "whatever file another tab has opened, a form either adds to the story or s
   if other.is_visible("Drop and open") { other.click("Drop and open") }
   told = steps_that_count(tab)
   tab.click("Save the {form.name}")
-  is_refused = not problem(tab).is_empty()
+  is_refused = not refusal(tab).is_empty()
   tab.reload()
   expect steps_that_count(tab) == if is_refused { told } else { told + 1 }
   if revision is :other_person | :the_yard { expect not is_refused }

@@ -4,7 +4,7 @@ import test_tabs { BrowserTab, css, open_tab }
 import ../rules/example_files { bare_file }
 import ./helpers {
   add_rows, ask_to_rename, downloaded, go_to, open_file, open_two_anns, propose, question, queue,
-  texts_on, two_anns,
+  refusal, texts_on, two_anns,
 }
 
 with test_tabs
@@ -85,6 +85,5 @@ test "a second question is still refused while the first is open" {
   tab.click("Ask for an explanation")
   ask(open_tab("/"), "Bo")
   tab.click("Save the question")
-  expect tab.texts(css("dialog .alert"))
-    == ["This gap has changed since, so that no longer applies."]
+  expect refusal(tab) == "This gap has changed since, so that no longer applies."
 }

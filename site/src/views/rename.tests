@@ -1,13 +1,12 @@
 // Renaming a person, from the Records screen.
 import csv
-import json
 import test_tabs { BrowserTab, css, open_tab }
-import ../desk { Upload }
 import ../rules/example_files { bare_file }
 import ../rules/spans { write_minute }
 import ./helpers {
-  add_rows, ask_to_rename, downloaded, files, go_to, open_file, open_two_anns, propose, question,
-  queue, saved_work, scores, shifts, standings, texts_on, two_anns, verdicts,
+  add_rows, alert, ask_to_rename, downloaded, files, go_to, look_again, open_file, open_two_anns,
+  propose, question, queue, refusal, saved_work, scores, shifts, standings, store_file, store_work,
+  texts_on, two_anns, unreadable_records, verdicts,
 }
 
 with test_tabs
@@ -17,14 +16,10 @@ fn join(tab: BrowserTab, person: Str, typed: Str) {
   tab.click("Make them one")
 }
 
-fn refusal(tab: BrowserTab) -> Text { tab.texts(css("dialog .alert")).join("") }
-
 fn ranking(tab: BrowserTab) -> List<Text> {
   go_to(tab, "queue")
   scores(tab)
 }
-
-fn lines(tab: BrowserTab) -> List<Text> { texts_on(tab, "records", ".look-again a") }
 
 fn confirm(tab: BrowserTab) {
   go_to(tab, "corrections")
@@ -59,7 +54,7 @@ test "a gap's history follows the person, but not the words that were typed" {
   propose(tab, "Ann")
   confirm(tab)
   ask_to_rename(tab, "Ann", "Annie")
-  expect lines(tab) == []
+  expect look_again(tab) == []
   expect queue(tab) == ["Truck A 90.0 mi Sun, Jan 10, 09:00 Confirmed by Annie"]
 
   history: List<Text> = [
@@ -105,12 +100,12 @@ test "a correction that a join spoils is to be looked at again, whichever name s
   confirm(tab)
   before = saved_work(tab)
   join(tab, from, to)
-  expect lines(tab) == [line_for(to)]
+  expect look_again(tab) == [line_for(to)]
   expect queue(tab) == ["Truck A 90.0 mi Sun, Jan 10, 09:00 Confirmed by {to}"]
   expect shifts(tab) == ["{to} Sun, Jan 10, 06:00 – 6h 14h 2h 13h Over a limit"]
 
   tab.click("Undo")
-  expect saved_work(tab) == before and lines(tab) == []
+  expect saved_work(tab) == before and look_again(tab) == []
   expect ranking(tab) == ["Ann Lee 60", "Ann 40", "Bo 0", "Ed 0"]
   expect queue(tab) == ["Truck A 90.0 mi Sun, Jan 10, 09:00 Confirmed by Ann"]
 }
@@ -121,7 +116,7 @@ test "a line follows its person, and the downloaded records open to the same rep
   confirm(tab)
   join(tab, "Ann", "Ann Lee")
   ask_to_rename(tab, "Ann Lee", "Lee, Ann")
-  expect lines(tab) == [line_for("Lee, Ann")]
+  expect look_again(tab) == [line_for("Lee, Ann")]
 
   report = downloaded(tab, "Download the report")
   open_file(tab, "again.csv", downloaded(tab, "Download the records"))
@@ -188,23 +183,22 @@ test "a file with one name in two spacings is refused, opened or added" {
   tab = open_two_anns()
   before = saved_work(tab)
   add_rows(tab, "more.csv", ["driver,Ann  Lee,,,,,,,,,"])
-  expect tab.texts(css("main .alert"))
-    == [`more.csv wasn't added. Line 2: "Ann Lee" and "Ann Lee" differ only in spacing.`]
+  expect alert(tab)
+    == `more.csv wasn't added. Line 2: "Ann Lee" and "Ann Lee" differ only in spacing.`
   open_file(tab, "people.csv", bare_file(two_anns).replace(",Ann,", ",Ann  Lee,"))
-  expect tab.texts(css("main .alert"))
-    == [`people.csv wasn't opened. Line 5: "Ann Lee" and "Ann Lee" differ only in spacing.`]
+  expect alert(tab)
+    == `people.csv wasn't opened. Line 5: "Ann Lee" and "Ann Lee" differ only in spacing.`
   trucks = bare_file(two_anns).replace("Ann,A,", "Ann,Unit 7,").replace(",A,", ",Unit  7,")
   open_file(tab, "trucks.csv", trucks)
-  expect tab.texts(css("main .alert"))
-    == [`trucks.csv wasn't opened. Line 11: trucks "Unit 7" and "Unit 7" differ only in spacing.`]
+  expect alert(tab)
+    == `trucks.csv wasn't opened. Line 11: trucks "Unit 7" and "Unit 7" differ only in spacing.`
   expect saved_work(tab) == before
 }
 
 test "saved work with one name in two spacings opens as two people, whom a rename makes one" {
   text = bare_file(two_anns).replace(",Ann,", ",Ann  Lee,")
   tab = open_tab("/")
-  upload = json.encode(Upload { name: "old.csv", text })
-  tab.store(:unsent, "who-drove-these-miles", "\{\"upload\":{upload}}")
+  store_file(tab, "old.csv", text)
   expect shifts(tab).map(row => row.ends_with("Within limits")) == [true, true]
   join(tab, "Ann  Lee", "Ann Lee")
   expect shifts(tab) == [one_shift]
@@ -215,7 +209,7 @@ test "nobody can be renamed in the sample, or in work that can't be read" {
   expect not tab.is_visible("Rename a person")
   open_file(tab, "week.csv", bare_file(two_anns))
   expect tab.is_visible("Rename a person")
-  tab.store(:unsent, "who-drove-these-miles", `{"upload":{"name":"x.csv","text":"nonsense"}}`)
+  store_work(tab, unreadable_records)
   expect not tab.is_visible("Rename a person")
 }
 
@@ -223,8 +217,7 @@ test "a later file is read as it's written" {
   tab = open_two_anns()
   join(tab, "Ann", "ann lee")
   add_rows(tab, "old.csv", ["seen,Ann,,2027-01-10 20:10,,Mill,,,,,"])
-  expect tab.texts(css("main .alert"))
-    == ["old.csv wasn't added. Line 2: Ann isn't listed as a driver or a mechanic."]
+  expect alert(tab) == "old.csv wasn't added. Line 2: Ann isn't listed as a driver or a mechanic."
   add_rows(tab, "new.csv", ["seen,Ann Lee,,2027-01-10 20:10,,Mill,,,,,"])
   listed: List<Text> = ["week.csv Sun, Jan 10, 06:00–20:00", "new.csv Sun, Jan 10, 20:10"]
   expect files(tab) == listed
@@ -248,7 +241,7 @@ test "the one question lists the decisions that a join would drop" {
 
   ask_to_rename(tab, "Ann", "Ann Lee")
   tab.click("Drop and rename")
-  expect tab.is_visible("Renamed Ann to Ann Lee.") and lines(tab) == []
+  expect tab.is_visible("Renamed Ann to Ann Lee.") and look_again(tab) == []
   expect queue(tab) == ["Truck A 90.0 mi Sun, Jan 10, 09:00 No evidence"]
   expect tab.count(css(".story li")) == 0
   tab.click("Undo")
@@ -308,7 +301,7 @@ test "nobody is renamed if another tab starts over while the question is open" {
 test "a saved step that counts for nothing outlasts a rename, and displaces nothing unasked" {
   tab = open_two_anns()
   propose(tab, "Ann")
-  tab.store(:unsent, "who-drove-these-miles", saved_work(tab).replace(`"Ann"`, `"Zed"`))
+  store_work(tab, saved_work(tab).replace(`"Ann"`, `"Zed"`))
   propose(tab, "Ann Lee")
   ask_to_rename(tab, "Ann Lee", "Lee")
   expect texts_on(tab, "queue", ".story li span")
@@ -320,10 +313,8 @@ test "a saved step that counts for nothing outlasts a rename, and displaces noth
 }
 
 test "saved work with one name in two cases is mended by a rename, and its records then open" {
-  upload =
-    json.encode(Upload { name: "old.csv", text: bare_file(two_anns + ["driver,BO,,,,,,,,,"]) })
   tab = open_tab("/")
-  tab.store(:unsent, "who-drove-these-miles", "\{\"upload\":{upload}}")
+  store_file(tab, "old.csv", bare_file(two_anns + ["driver,BO,,,,,,,,,"]))
   join(tab, "BO", "Bo")
   open_file(tab, "mended.csv", downloaded(tab, "Download the records"))
   expect tab.is_visible("Opened mended.csv, which has 1 gap.")
