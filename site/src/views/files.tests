@@ -1,12 +1,10 @@
 import csv
-import json
-import test_tabs { BrowserTab, css, open_tab }
-import ../desk { Upload }
+import test_tabs { css, open_tab }
 import ../rules/example_files { farm_file, mill_file }
 import ../rules/legs { Miles }
 import ./helpers {
-  alert, enter_times, go_to, open_file, open_gap, open_rows, progress, question, saved_work,
-  standings, store_work, unreadable_records,
+  alert, current_file, enter_times, go_to, open_file, open_gap, open_rows, progress, question,
+  saved_work, standings, store_work, unreadable_records,
 }
 
 with test_tabs
@@ -108,8 +106,6 @@ const first_week: List<Text> = [
 
 const second_week = "move,Ann,A,2027-01-11 06:00,2027-01-11 08:00,Yard,Mill,400,490,,"
 
-fn current_file(tab: BrowserTab) -> Text { tab.texts(css(".current h2")).join("") }
-
 test "a file that would leave miles behind asks first, and cancelling changes nothing" {
   tab = open_rows(first_week)
   expect progress(tab) == "90.0 miles unexplained, in 1 gap"
@@ -171,46 +167,6 @@ test "miles that another tab brings in while the question is open are asked abou
   expect question(tab).contains("Truck A: 215.0 miles")
   tab.click("Cancel")
   expect current_file(tab) == "longer.csv"
-}
-
-// Truck A's second move is written as truck "a"'s, so its miles are in A's jump as well.
-const truck_twice = mill_file([
-  "move,Ann,A,2027-01-05 06:00,2027-01-05 08:00,Mill,Yard,10,100,,",
-  "move,Ann,a,2027-01-05 08:10,2027-01-05 10:00,Yard,Mill,100,190,,",
-  "move,Ann,A,2027-01-05 10:10,2027-01-05 12:00,Mill,Yard,190,280,,",
-])
-
-const person_twice = mill_file([
-  "move,,A,2027-01-05 10:00,2027-01-05 10:30,Yard,Shop,100,143,,",
-  "mechanic,ANN,,,,,,,,,",
-])
-
-test "a file that has one name in two cases is refused, with both spellings" {
-  tab = open_rows(first_week)
-  open_file(tab, "trucks.csv", truck_twice)
-  expect alert(tab)
-    == `trucks.csv wasn't opened. Line 9: trucks "A" and "a" differ only in upper and lower case.`
-  open_file(tab, "people.csv", person_twice)
-  expect alert(tab)
-    == `people.csv wasn't opened. Line 9: "Ann" and "ANN" differ only in upper and lower case.`
-  expect current_file(tab) == "week.csv" and question(tab).is_empty()
-}
-
-test "a file that was saved with one name in two cases still opens, with its decisions" {
-  (text, gap) = each(
-    (truck_twice, "A 29985600-29985730 100.0-190.0 Yard-Mill"),
-    (person_twice, "A 29985720-29985750 100.0-143.0 Yard-Shop"),
-  )
-
-  upload = json.encode(Upload { name: "old.csv", text })
-  entry = `{"gap":"GAP","step":{"ask":{"person":"Bo","text":"Who?"}},"at":"2027-01-06T09:00:00Z"}`
-  tab = open_tab("/")
-  store_work(tab, "\{\"upload\":{upload},\"entries\":[{entry.replace("GAP", gap)}]}")
-  tab.reload()
-  expect standings(tab) == ["Asked Bo"]
-  tab.click("Drop the question")
-  tab.click("Undo")
-  expect standings(tab) == ["Asked Bo"]
 }
 
 test "decisions outlast saved records that can't be read" {

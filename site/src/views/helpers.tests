@@ -33,6 +33,8 @@ pub fn queue(tab: BrowserTab) -> List<Text> { texts_on(tab, "queue", ".gaps li")
 
 pub fn files(tab: BrowserTab) -> List<Text> { texts_on(tab, "records", ".sources li") }
 
+pub fn current_file(tab: BrowserTab) -> Text { tab.texts(css(".current h2")).join("") }
+
 pub fn look_again(tab: BrowserTab) -> List<Text> { texts_on(tab, "records", ".look-again a") }
 
 pub fn downloaded(tab: BrowserTab, button: Str) -> Text {
@@ -169,6 +171,11 @@ pub fn ask_to_rename(tab: BrowserTab, person: Str, typed: Str) {
   tab.type("Person", person)
   tab.type("New name", typed)
   tab.click("Rename")
+}
+
+pub fn join(tab: BrowserTab, person: Str, typed: Str) {
+  ask_to_rename(tab, person, typed)
+  tab.click("Make them one")
 }
 
 pub fn propose(tab: BrowserTab, person: Str, gap: Int = 1) {

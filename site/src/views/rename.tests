@@ -4,17 +4,12 @@ import test_tabs { BrowserTab, css, open_tab }
 import ../rules/example_files { bare_file }
 import ../rules/spans { write_minute }
 import ./helpers {
-  add_rows, alert, ask_to_rename, downloaded, files, go_to, look_again, open_file, open_two_anns,
-  propose, question, queue, refusal, saved_work, scores, shifts, standings, store_file, store_work,
-  texts_on, two_anns, unreadable_records, verdicts,
+  add_rows, alert, ask_to_rename, downloaded, files, go_to, join, look_again, open_file,
+  open_two_anns, propose, question, queue, refusal, saved_work, scores, shifts, standings,
+  store_work, texts_on, two_anns, unreadable_records, verdicts,
 }
 
 with test_tabs
-
-fn join(tab: BrowserTab, person: Str, typed: Str) {
-  ask_to_rename(tab, person, typed)
-  tab.click("Make them one")
-}
 
 fn ranking(tab: BrowserTab) -> List<Text> {
   go_to(tab, "queue")
@@ -162,48 +157,6 @@ test "another case needs no question, and a join takes the other person's role" 
     == ["Ann Lee", "driver", "Ann", "driver", "Ed", "mechanic"]
 }
 
-const one_shift = "Ann Lee Sun, Jan 10, 06:00 – 4h 14h 2h 11h Over a limit"
-
-test "a name that differs from someone's only in its spacing is theirs" {
-  tab = open_two_anns()
-  ask_to_rename(tab, "Ann", each("Ann  Lee", "Ann\u{a0}Lee"))
-  expect question(tab).starts_with("Make Ann and Ann Lee one person?")
-  tab.click("Make them one")
-  expect shifts(tab) == [one_shift]
-}
-
-test "another spacing of their own name needs no question" {
-  tab = open_two_anns()
-  ask_to_rename(tab, "Ann Lee", "Ann  Lee")
-  expect question(tab).is_empty()
-  expect downloaded(tab, "Download the records").contains("\ndriver,Ann  Lee,")
-}
-
-test "a file with one name in two spacings is refused, opened or added" {
-  tab = open_two_anns()
-  before = saved_work(tab)
-  add_rows(tab, "more.csv", ["driver,Ann  Lee,,,,,,,,,"])
-  expect alert(tab)
-    == `more.csv wasn't added. Line 2: "Ann Lee" and "Ann Lee" differ only in spacing.`
-  open_file(tab, "people.csv", bare_file(two_anns).replace(",Ann,", ",Ann  Lee,"))
-  expect alert(tab)
-    == `people.csv wasn't opened. Line 5: "Ann Lee" and "Ann Lee" differ only in spacing.`
-  trucks = bare_file(two_anns).replace("Ann,A,", "Ann,Unit 7,").replace(",A,", ",Unit  7,")
-  open_file(tab, "trucks.csv", trucks)
-  expect alert(tab)
-    == `trucks.csv wasn't opened. Line 11: trucks "Unit 7" and "Unit 7" differ only in spacing.`
-  expect saved_work(tab) == before
-}
-
-test "saved work with one name in two spacings opens as two people, whom a rename makes one" {
-  text = bare_file(two_anns).replace(",Ann,", ",Ann  Lee,")
-  tab = open_tab("/")
-  store_file(tab, "old.csv", text)
-  expect shifts(tab).map(row => row.ends_with("Within limits")) == [true, true]
-  join(tab, "Ann  Lee", "Ann Lee")
-  expect shifts(tab) == [one_shift]
-}
-
 test "nobody can be renamed in the sample, or in work that can't be read" {
   tab = open_tab("/?screen=records")
   expect not tab.is_visible("Rename a person")
@@ -310,14 +263,6 @@ test "a saved step that counts for nothing outlasts a rename, and displaces noth
   ask_to_rename(tab, "Bo", "Zed")
   expect question(tab).starts_with("Drop the decisions on 1 gap?")
   expect question(tab).contains("Proposed as Lee's driving.")
-}
-
-test "saved work with one name in two cases is mended by a rename, and its records then open" {
-  tab = open_tab("/")
-  store_file(tab, "old.csv", bare_file(two_anns + ["driver,BO,,,,,,,,,"]))
-  join(tab, "BO", "Bo")
-  open_file(tab, "mended.csv", downloaded(tab, "Download the records"))
-  expect tab.is_visible("Opened mended.csv, which has 1 gap.")
 }
 
 test "whichever screen is open follows a rename that's made or undone" {
