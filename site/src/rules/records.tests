@@ -249,6 +249,12 @@ test "an added file brings no new spelling, but may use either of two that were 
   expect complaint_on_adding(["driver,ann,,,,,,,,,"], on_record: on_record).starts_with("2: ")
 }
 
+test "an added file's own two spellings are reported before one that differs from the records'" {
+  expect complaint_on_adding([
+    morning.replace(",A,", ",a,"), "driver,Cy,,,,,,,,,", "driver,CY,,,,,,,,,",
+  ]) == `4: "Cy" and "CY" differ only in upper and lower case`
+}
+
 test "no row makes the reader of added files panic" (cells: List<Text>) {
   _ = complaint_on_adding([cells.join(",")])
 }

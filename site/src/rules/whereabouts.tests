@@ -68,6 +68,21 @@ test "someone who has another truck's jump of no minutes is free from the minute
   expect (alibi(company.diaries()[0], jump) is none) == (jump.span.minutes() == 31)
 }
 
+test "in a jump's one minute, what ends goes before what begins only among records at one place" {
+  (duty_place, before) = each(("Farm", Event.clocked_out), ("Silo", Event.started("B")))
+  company = records.read(farm_file([
+    "place,Silo,,,,,,,,41,-77",
+    "move,,A,1970-01-01 00:30,1970-01-01 01:00,Yard,Yard,90,100,,",
+    "move,,A,1970-01-01 01:00,1970-01-01 02:00,Yard,Yard,102,110,,",
+    "move,Ann,B,1970-01-01 01:00,1970-01-01 02:00,Farm,Farm,0,1,,",
+    "duty,Ann,,1970-01-01 00:00,1970-01-01 01:00,{duty_place},,,,,",
+  ]))
+
+  jump = company.ledger.legs[1]
+  near = trail(company.diaries()[0], jump.movement, jump.span)
+  expect near.before?.event == before and near.after?.event == :started("B")
+}
+
 test "someone who was seen halfway through a jump isn't ruled out for driving under 80 mph" {
   expect ["02:03", "02:04", "02:26", "02:27"].map(alibi_if_seen_at_the_farm)
     == [some(:never_free), none, none, some(:never_free)]

@@ -174,6 +174,19 @@ test "a failed export is refused for having no header, and isn't called nothing 
   expect progress(tab) == "180.0 miles unexplained, in 2 gaps"
 }
 
+test "an added file may have semicolons, capitals and fewer columns" {
+  tab = open_two_anns()
+  text = """
+    Record;NAME;truck;start;end;place;end_place;odometer;end_odometer
+    MOVE;;A;2027-01-11 09:00;2027-01-11 11:00;Yard;Mill;280;370
+    """
+
+  add_file(tab, "more.csv", text)
+  expect tab.is_visible("Added 1 record, and skipped 0 repeats.")
+  go_to(tab, "queue")
+  expect progress(tab) == "180.0 miles unexplained, in 2 gaps"
+}
+
 test "a truck that skips a file is remembered, until a file is opened" {
   tab = open_week1()
   add_rows(tab, "b.csv", ["move,Bo,B,2027-01-12 06:00,2027-01-12 08:00,Yard,Mill,500,590,,"])

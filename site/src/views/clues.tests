@@ -50,6 +50,34 @@ test "for a jump of no minutes, she stopped just before it and set off just afte
   ]
 }
 
+test "someone's only record in the minute of a jump of no minutes counts on both sides" {
+  tab = open_two_anns()
+  add_rows(tab, "b.csv", ["move,Bo,B,2027-01-10 20:00,2027-01-10 22:00,Mill,Yard,592,682,,"])
+  tab.visit("/?gap=2")
+  enter_times(tab)
+  expect scores(tab) == ["Ann Lee 70", "Bo 70", "Ann 10", "Ed 0"]
+  for (name, record) in [("Ann Lee", "Stopped in truck B at"), ("Bo", "Set off in truck B from")] {
+    tab.click(name)
+    expect tab.texts(css(".clues li"))[..2]
+      == ["{record} Mill, just before +30", "{record} Mill, just after +30"]
+  }
+}
+
+test "a record that's too far off in the minute of a jump of no minutes is just before it" {
+  tab = open_rows([
+    "move,Bo,B,2027-01-10 19:00,2027-01-10 20:00,Mill,Mill,0,9,,",
+    "move,Bo,B,2027-01-10 20:00,2027-01-10 21:00,Yard,Yard,11,20,,",
+    "seen,Ann,,2027-01-10 20:00,,Mill,,,,,",
+  ])
+
+  enter_times(tab)
+  tab.click("Show 1 ruled out")
+  expect tab.texts(css(".alibi")) == ["Too far away: Mill, just before"]
+  tab.click("Bo")
+  expect tab.texts(css(".clues li")).last()
+    == "Stopped in truck B at Mill, just before Out of reach"
+}
+
 // Ann's records that end at the mill at 20:00, or begin there then.
 table Meeting | row: Str                                | line: Str {
   stopped     | "move,Ann,B,2027-01-10 19:00,2027-01-10 20:00,Mill,Mill,0,9,," | "Stopped in truck B at"

@@ -183,3 +183,9 @@ pub fn propose(tab: BrowserTab, person: Str, gap: Int = 1) {
   tab.click(person)
   tab.click("Propose {person}")
 }
+
+// Confirms whoever is proposed for the gap in `two_anns`.
+pub fn confirm_morning(tab: BrowserTab) {
+  go_to(tab, "corrections")
+  tab.click("Confirm truck A on Sun, Jan 10, 09:00")
+}

@@ -2,7 +2,8 @@ import test_tabs { BrowserTab, css, open_tab }
 import ../rules/example_files { farm_file }
 import ../rules/spans { write_minute }
 import ./helpers {
-  candidates, enter_times, go_to, open_file, open_gap, open_rows, scores, shifts, verdicts,
+  add_rows, candidates, confirm_morning, enter_times, go_to, open_file, open_gap, open_rows,
+  open_two_anns, propose, scores, shifts, verdicts,
 }
 
 with test_tabs
@@ -172,6 +173,22 @@ test "totals say where the records begin, if that's less than a week before the 
   expect begin_notes(tab) == due
   go_to(tab, "hours")
   expect begin_notes(tab) == [note]
+}
+
+test "work that's over eight days off still bounds the rest, and moves where the records begin" {
+  tab = open_two_anns()
+  propose(tab, "Ann Lee")
+  expect begin_notes(tab).size == 1
+  confirm_morning(tab)
+  add_rows(tab, "far.csv", [
+    "duty,Ann Lee,,2027-01-01 06:00,2027-01-01 08:00,Yard,,,,,",
+    "duty,Ann Lee,,2027-01-30 06:00,2027-01-30 08:00,Yard,,,,,",
+  ])
+
+  tab.visit("/?gap=1")
+  expect tab.texts(css(".rest")) == ["Rest falls from 219h to 217h, which is still a full rest."]
+  expect tab.texts(css(".totals > div"))[3] == "On duty in 7 days 9h → 11h of 60h"
+  expect begin_notes(tab) == []
 }
 
 // A row for each kind of record, which can be the first in a file.

@@ -1,8 +1,9 @@
 import test_tabs { BrowserTab, css, in_row, open_tab }
-import ../rules/example_files { mill_file }
+import ../rules/example_files { bare_file, mill_file }
 import ./helpers {
-  add_rows, confirm_ann, go_to, look_again, open_both_weeks, open_file, open_week1,
-  propose_bo_for_jump, question, standings, week1, week2,
+  add_rows, confirm_ann, confirm_morning, go_to, look_again, open_both_weeks, open_file,
+  open_two_anns, open_week1, propose, propose_bo_for_jump, question, shifts, standings, two_anns,
+  week1, week2,
 }
 
 with test_tabs
@@ -97,6 +98,22 @@ test "opening a file clears the lines, though it keeps the decisions" {
   expect look_again(tab) == [] and first_standing(tab) == "Confirmed by Ann"
   tab.click("Undo")
   expect tab.is_visible("Undone: Replaced the records.") and look_again(tab) == [ann_over]
+}
+
+test "a record that spoils a correction gives a line if it's added, but not if it's opened" {
+  early = "duty,Ann Lee,,2027-01-10 03:00,2027-01-10 08:00,Mill,,,,,"
+  tab = open_two_anns()
+  propose(tab, "Ann Lee")
+  confirm_morning(tab)
+  open_file(tab, "again.csv", bare_file(two_anns + [early]))
+  expect question(tab).is_empty() and look_again(tab) == []
+  expect first_standing(tab) == "Confirmed by Ann Lee"
+  expect shifts(tab)[0] == "Ann Lee Sun, Jan 10, 03:00 – 4h 17h 2h 16h Over a limit"
+
+  tab.click("Undo")
+  add_rows(tab, "early.csv", [early])
+  expect look_again(tab)
+    == ["Truck A, Sun, Jan 10, 09:00: Ann Lee, from Within limits to Over a limit"]
 }
 
 test "lines are in the queue's order, follow their gaps' numbers, and are done one at a time" {

@@ -79,6 +79,21 @@ test "the latest question that's left is the one that's open" {
   expect slips(tab) == [asked]
 }
 
+test "a question that a proposal ended stays so, though that's taken back and then dropped" {
+  tab = open_two_anns()
+  ask(tab, "Bo")
+  propose(tab, "Ann")
+  tab.click("Take back")
+  expect slips(tab).is_empty()
+
+  add_rows(tab, "c.csv", [ann_elsewhere])
+  expect question(tab).contains("c.csv: Truck A, Sun, Jan 10, 09:00: Proposed as Ann's driving. To")
+  tab.click("Drop and add")
+  expect queue(tab) == ["Truck A 90.0 mi Sun, Jan 10, 09:00 Likeliest: Ann Lee"]
+  expect tab.texts(css(".story li span")) == ["Asked Bo: “Who?”", "Put back in the queue."]
+  expect slips(tab).is_empty()
+}
+
 test "a second question is still refused while the first is open" {
   tab = open_two_anns()
   go_to(tab, "queue")

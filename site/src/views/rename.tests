@@ -4,9 +4,9 @@ import test_tabs { BrowserTab, css, open_tab }
 import ../rules/example_files { bare_file }
 import ../rules/spans { write_minute }
 import ./helpers {
-  add_rows, alert, ask_to_rename, downloaded, files, go_to, join, look_again, open_file,
-  open_two_anns, propose, question, queue, refusal, saved_work, scores, shifts, standings,
-  store_work, texts_on, two_anns, unreadable_records, verdicts,
+  add_rows, alert, ask_to_rename, confirm_morning, downloaded, files, go_to, join, look_again,
+  open_file, open_two_anns, propose, question, queue, refusal, saved_work, scores, shifts,
+  standings, store_work, texts_on, two_anns, unreadable_records, verdicts,
 }
 
 with test_tabs
@@ -14,11 +14,6 @@ with test_tabs
 fn ranking(tab: BrowserTab) -> List<Text> {
   go_to(tab, "queue")
   scores(tab)
-}
-
-fn confirm(tab: BrowserTab) {
-  go_to(tab, "corrections")
-  tab.click("Confirm truck A on Sun, Jan 10, 09:00")
 }
 
 test "a new name needs no question, and outlasts a reload, unless it's undone" {
@@ -47,7 +42,7 @@ test "a gap's history follows the person, but not the words that were typed" {
   tab.type("Reason", "Ann was at lunch")
   tab.click("Save the dispute")
   propose(tab, "Ann")
-  confirm(tab)
+  confirm_morning(tab)
   ask_to_rename(tab, "Ann", "Annie")
   expect look_again(tab) == []
   expect queue(tab) == ["Truck A 90.0 mi Sun, Jan 10, 09:00 Confirmed by Annie"]
@@ -92,7 +87,7 @@ test "a correction that a join spoils is to be looked at again, whichever name s
   (from, to) = each(("Ann", "Ann Lee"), ("Ann Lee", "Ann"))
   tab = open_two_anns()
   propose(tab, "Ann")
-  confirm(tab)
+  confirm_morning(tab)
   before = saved_work(tab)
   join(tab, from, to)
   expect look_again(tab) == [line_for(to)]
@@ -108,7 +103,7 @@ test "a correction that a join spoils is to be looked at again, whichever name s
 test "a line follows its person, and the downloaded records open to the same report" {
   tab = open_two_anns()
   propose(tab, "Ann")
-  confirm(tab)
+  confirm_morning(tab)
   join(tab, "Ann", "Ann Lee")
   ask_to_rename(tab, "Ann Lee", "Lee, Ann")
   expect look_again(tab) == [line_for("Lee, Ann")]
@@ -184,7 +179,7 @@ const ann_lee_elsewhere = "move,Ann Lee,C,2027-01-10 10:00,2027-01-10 10:30,Yard
 test "the one question lists the decisions that a join would drop" {
   tab = open_two_anns(more: [ann_lee_elsewhere])
   propose(tab, "Ann")
-  confirm(tab)
+  confirm_morning(tab)
   before = saved_work(tab)
   ask_to_rename(tab, "Ann", "Ann Lee")
   expect question(tab)
@@ -261,8 +256,8 @@ test "a saved step that counts for nothing outlasts a rename, and displaces noth
     == ["No longer fits the records: Proposed as Zed's driving.", "Proposed as Lee's driving."]
 
   ask_to_rename(tab, "Bo", "Zed")
-  expect question(tab).starts_with("Drop the decisions on 1 gap?")
-  expect question(tab).contains("Proposed as Lee's driving.")
+  expect question(tab).starts_with("Drop the decisions on 1 gap? These decisions would no longer")
+  expect question(tab).contains("Proposed as Lee's driving.") and tab.is_visible("Drop and rename")
 }
 
 test "whichever screen is open follows a rename that's made or undone" {

@@ -1,11 +1,11 @@
 // Names that differ only in case or spacing, in a file, in saved work and in a rename.
 import json
-import test_tabs { open_tab }
+import test_tabs { css, open_tab }
 import ../desk { Upload }
 import ../rules/example_files { bare_file, mill_file }
 import ./helpers {
-  add_rows, alert, ask_to_rename, current_file, downloaded, join, open_file, open_two_anns,
-  question, saved_work, shifts, standings, store_file, store_work, two_anns,
+  add_rows, alert, ask_to_rename, candidates, current_file, downloaded, go_to, join, open_file,
+  open_two_anns, question, saved_work, scores, shifts, standings, store_file, store_work, two_anns,
 }
 
 with test_tabs
@@ -47,6 +47,39 @@ test "a file with one name in two spacings is refused, opened or added" {
   expect alert(tab)
     == `trucks.csv wasn't opened. Line 11: trucks "Unit 7" and "Unit 7" differ only in spacing.`
   expect saved_work(tab) == before
+}
+
+test "a truck's second spelling is reported before a person's, and either before other mistakes" {
+  rows: List<Text> = [
+    "seen,Bo,,soon,,Mill,,,,,",
+    "driver,ANN,,,,,,,,,",
+    "move,,a,2027-01-11 09:00,2027-01-11 11:00,Yard,Mill,280,370,,",
+  ]
+
+  tab = open_two_anns()
+  for (count, reason) in [
+    (3, `Line 4: trucks "A" and "a" differ only in upper and lower case.`),
+    (2, `Line 3: "Ann" and "ANN" differ only in upper and lower case.`),
+    (1, "Line 2: start isn't a time such as 2027-01-05 14:30."),
+  ] {
+    add_rows(tab, "{count}.csv", rows[..count])
+    expect alert(tab) == "{count}.csv wasn't added. {reason}"
+  }
+}
+
+test "places whose names differ only in case are two" {
+  duty = "duty,Ed,,2027-01-10 08:00,2027-01-10 09:30,Mill,,,,,"
+  tab = open_two_anns()
+  add_rows(tab, "caps.csv", ["place,MILL,,,,,,,,40.49,-78.40", duty.replace("Mill", "MILL")])
+  go_to(tab, "queue")
+  tab.click("Show 1 ruled out")
+  expect not candidates(tab).has("Ed")
+  expect tab.texts(css(".alibi")) == ["On duty at MILL at the time"]
+
+  tab.click("Undo")
+  add_rows(tab, "duty.csv", [duty])
+  go_to(tab, "queue")
+  expect scores(tab)[1] == "Ed 50"
 }
 
 test "a file that was saved with one name in two cases still opens, with its decisions" {
