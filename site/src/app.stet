@@ -7,10 +7,10 @@ import widgets/tooltips
 import ./desk
 import ./turns
 import ./views/corrections { Corrections }
-import ./views/files { Damaged, Records }
+import ./views/records { Damaged, Records }
 import ./views/odometers { Odometers }
 import ./views/queue { Queue }
-import ./views/rota { Hours }
+import ./views/hours { Hours }
 import ./views/undoing { UndoButtons }
 
 // No screen drops decisions or miles, or makes two people one, until the clerk has said yes.
