@@ -29,7 +29,7 @@
   .undo { display: none }
 }
 
-/* Notices stay clear of the bar of buttons along the bottom. */
+/* Toasts stay clear of the bar of buttons along the bottom. */
 .toasts { --toasts-inset: auto 1rem 5rem auto }
 
 /* The question before a file is opened has a line for each truck. Its title stays in view. */

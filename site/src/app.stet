@@ -14,8 +14,8 @@ import ./views/hours { Hours }
 import ./views/undoing { UndoButtons }
 
 // No screen drops decisions or miles, or makes two people one, until the clerk has said yes.
-claim before desk.use_upload(_, agreed) { agreed.is_empty() or dialog.confirm returned true }
-claim before desk.add_upload(_, agreed) { agreed.is_empty() or dialog.confirm returned true }
+claim before desk.open_file(_, agreed) { agreed.is_empty() or dialog.confirm returned true }
+claim before desk.add_file(_, agreed) { agreed.is_empty() or dialog.confirm returned true }
 claim before desk.rename(_, _, agreed) { agreed.is_empty() or dialog.confirm returned true }
 claim before desk.start_over() { dialog.confirm returned true }
 

@@ -135,7 +135,7 @@ pub fn set_limit(setting: Setting, minutes: Limit) {
 
 // If this file would drop entries or miles that aren't among those agreed, nothing changes, and
 // this returns all that it would drop. It fails if the file can't be read.
-pub fn use_upload(file: Upload, agreed: Loss) -> Loss? {
+pub fn open_file(file: Upload, agreed: Loss) -> Loss? {
   loop {
     @store.read_again()
 
@@ -162,7 +162,7 @@ pub type Addition =
 
 // Nothing changes unless this returns :added. It fails if the file has a mistake, or contradicts
 // the records.
-pub fn add_upload(file: Upload, agreed: Loss) -> Addition {
+pub fn add_file(file: Upload, agreed: Loss) -> Addition {
   loop {
     @store.read_again()
     if not @can_add { return :nothing_to_add_to }
@@ -208,7 +208,7 @@ pub fn rename(person: Str, typed: Str, agreed: Consent) -> RenameOutcome {
     }
 
     (renamed, text) = change.rewrite(older, most_bytes)
-    kept = match change.carry_over(renamed, @store.value.entries, @replayed.dropped, agreed) {
+    kept = match change.carry_over(renamed, @store.value.entries, @replayed.misfits, agreed) {
       :needs(consent) => return :needs(consent)
       :kept(kept) => kept
     }
@@ -277,7 +277,7 @@ pub fn entries_for(gap: Leg) -> List<Entry> {
 // Saved entries that the rules refuse, as they may if an older version of the page made them.
 pub fn misfits_for(gap: Leg) -> List<Entry> {
   id = gap.movement.id()
-  @replayed.dropped.filter(entry => entry.gap == id)
+  @replayed.misfits.filter(entry => entry.gap == id)
 }
 
 // These return what was undone or redone, since it may not be on the screen.

@@ -2,9 +2,9 @@
 //
 // Each tab reads its own copy of the browser's storage. That falls behind for as long as the tab is
 // busy, and a large save takes a tenth of a second to reach it. So a tab catches up before it
-// saves, and sends a small notice ahead, which reaches the others in a millisecond or two.
+// saves, and sends a small signal ahead, which reaches the others in a millisecond or two.
 
-pub const notice_key = "who-drove-these-miles-saving"
+pub const signal_key = "who-drove-these-miles-saving"
 
 const wait_time = 10ms
 const most_waits = 300
@@ -14,17 +14,17 @@ const short_time = 5ms
 // quick.
 pub fn take_turn<R: Owned>(work: fn() -> R) -> R {
   await wait_for_others()
-  _ = Storage.set(:local, notice_key, "")
+  _ = Storage.set(:local, signal_key, "")
   done = work()
-  _ = Storage.set(:local, notice_key, none)
+  _ = Storage.set(:local, signal_key, none)
   done
 }
 
-// A notice that outlasts these waits was left by a tab that crashed.
+// A signal that outlasts these waits was left by a tab that crashed.
 fn wait_for_others() {
   for _ in 0..most_waits {
     await catch_up()
-    if Storage.get(:local, notice_key) is none { return }
+    if Storage.get(:local, signal_key) is none { return }
     await sleep(wait_time)
   }
 }

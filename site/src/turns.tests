@@ -55,33 +55,33 @@ test "any change waits for another tab's save, and is then as if it had come aft
   make(in_order, change)
   expect saved_work(in_order).contains("Who?") and saved_work(in_order) != with_question(before)
 
-  tab.store(:local, notice_key, "")
+  tab.store(:local, signal_key, "")
   make(tab, change)
   wait(100ms)
   expect saved_work(tab) == before
   tab.store(:unsent, work_key, with_question(before), is_heard: false)
-  tab.store(:local, notice_key, none)
+  tab.store(:local, signal_key, none)
   wait(100ms)
   expect without_times(saved_work(tab)) == without_times(saved_work(in_order))
 }
 
 test "a decision that comes in during an add, and doesn't fit it, is asked about" {
   tab = open_both_weeks()
-  tab.store(:local, notice_key, "")
+  tab.store(:local, signal_key, "")
   add_rows(tab, "ed.csv", ["move,Ed,A,2027-01-11 01:00,2027-01-11 01:20,Yard,Yard,285,295,,"])
   expect question(tab).is_empty()
   store_work(tab, with_question(saved_work(tab)))
-  tab.store(:local, notice_key, none)
+  tab.store(:local, signal_key, none)
   wait(100ms)
   expect question(tab).contains("Asked Bo: “Who?”")
 }
 
 test "a step that another tab's save overtakes, and rules out, says that it wasn't taken" {
   tab = open_both_weeks()
-  tab.store(:local, notice_key, "")
+  tab.store(:local, signal_key, "")
   make(tab, :step)
   store_work(tab, saved_work(tab).replace("move,,A", "move,Bo,A"))
-  tab.store(:local, notice_key, none)
+  tab.store(:local, signal_key, none)
   wait(100ms)
   expect tab.is_visible("This gap is no longer in the records.")
 }
@@ -89,10 +89,10 @@ test "a step that another tab's save overtakes, and rules out, says that it wasn
 test "Undo doesn't erase a save that's on its way, and says that it did nothing" {
   tab = open_both_weeks()
   newer = with_question(saved_work(tab))
-  tab.store(:local, notice_key, "")
+  tab.store(:local, signal_key, "")
   tab.click("Undo")
   store_work(tab, newer)
-  tab.store(:local, notice_key, none)
+  tab.store(:local, signal_key, none)
   wait(100ms)
   expect saved_work(tab) == newer and tab.is_disabled("Undo")
   expect tab.is_visible("Nothing was undone, since another tab has just saved.")
@@ -100,12 +100,12 @@ test "Undo doesn't erase a save that's on its way, and says that it did nothing"
 
 test "a tab that crashed while saving holds up one change, for three seconds" {
   tab = open_both_weeks()
-  tab.store(:local, notice_key, "")
+  tab.store(:local, signal_key, "")
   make(tab, :step)
   wait(2.9s)
   expect standings(tab)[0] == "Confirmed by Ann"
   wait(200ms)
-  expect standings(tab)[0] == "Likeliest: Ann" and tab.stored(:local, notice_key) is none
+  expect standings(tab)[0] == "Likeliest: Ann" and tab.stored(:local, signal_key) is none
 }
 
 test "a tab whose save failed doesn't go on to erase what another has decided" {

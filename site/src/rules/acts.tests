@@ -1,7 +1,7 @@
 // Generated journals, made of what a clerk might do about a fleet's gaps.
 import ./fleet { Fleet }
 import ./journal { Entry }
-import ./legs { Assignment, Question, Use }
+import ./legs { Assignment, Message, Use }
 import ./spans { Span }
 import ./steps { Dispute, Step }
 import ./worlds { Worker }
@@ -15,8 +15,8 @@ pub fn step_for(deed: Deed, made: Assignment, times: Span) -> Step {
     :propose => :propose(made)
     :confirm => :confirm(made)
     :dispute => :dispute(Dispute { person, reason: "{person} was at lunch" })
-    :ask => :ask(Question { person, text: "Was it {person}?" })
-    :answer => :answer(Question { person, text: "Not {person}" })
+    :ask => :ask(Message { person, text: "Was it {person}?" })
+    :answer => :answer(Message { person, text: "Not {person}" })
     :enter_times => :enter_times(times)
     :reopen => :reopen
   }

@@ -1,7 +1,7 @@
 import ./example_files { farm_file, three_stops }
 import ./helpers { span, trip }
 import ./ledger { Ledger, Refusal }
-import ./legs { Assignment, Question, Use }
+import ./legs { Assignment, Message, Use }
 import ./pencil
 import ./records
 import ./worlds { Decisions, World }
@@ -277,7 +277,7 @@ fn fleet_after(outings: [Outing]) -> Fleet {
 fn settle(edit book: Ledger, index: Size, fate: Fate) {
   match fate {
     :unexplained => {}
-    :asked(who) => book.apply(index, :ask(Question { person: who.name, text: "Who?" }))
+    :asked(who) => book.apply(index, :ask(Message { person: who.name, text: "Who?" }))
     :proposed(who, use) | :confirmed(who, use) => {
       when = book.legs[index].span
       if book.clash(who.name, book.legs[index].movement.truck, when) is not none { return }

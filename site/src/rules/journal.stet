@@ -11,9 +11,10 @@ import ./tally { TruckMiles, leaves_a_mile }
 pub data Entry { gap: Text, step: Step, at: Moment }
 pub Entry is Json
 
-pub data Replay { company: Fleet, accepted: List<Entry>, dropped: List<Entry> }
+// A misfit is an entry that doesn't fit the records, as when its gap has since been filled in. It
+// counts for nothing, but stays in the journal until the clerk agrees to drop it.
+pub data Replay { company: Fleet, accepted: List<Entry>, misfits: List<Entry> }
 
-// An entry that doesn't fit these records is dropped, as when its gap has since been filled in.
 pub fn replay(take company: Fleet, entries: [Entry]) -> Replay {
   claim identical(result.company.ledger.odometers, old company.ledger.odometers)
   claim identical(result.company.ledger.tracked(), (old company).ledger.tracked())
@@ -21,21 +22,21 @@ pub fn replay(take company: Fleet, entries: [Entry]) -> Replay {
     and result.company.people == old company.people
   claim if (old company).lists_every_driver() { result.company.lists_every_driver() }
 
-  claim is_permutation(result.accepted + result.dropped, entries)
-  claim every entry in result.dropped { not is_exchange_on_record(entry, old company) }
+  claim is_permutation(result.accepted + result.misfits, entries)
+  claim every entry in result.misfits { not is_exchange_on_record(entry, old company) }
 
   positions = positions_by_id(company.ledger)
-  var accepted = List<Entry>(), dropped = List<Entry>()
+  var accepted = List<Entry>(), misfits = List<Entry>()
   for at, entry in entries {
     follow(edit company, positions, entries[..at], entry) catch _ {
-      dropped.push(entry)
+      misfits.push(entry)
       continue
     }
 
     accepted.push(entry)
   }
 
-  Replay { company, accepted, dropped }
+  Replay { company, accepted, misfits }
 }
 
 // Whether this is a question or an answer, and both its gap and its person are in the records.
@@ -56,7 +57,8 @@ pub fn check_next(take company: Fleet, earlier: [Entry], entry: Entry) {
   company.ledger.apply(index, entry.step)
 }
 
-pub type Misfit = gap_gone | stranger(Text) | other_times
+// Why an entry isn't about these records.
+pub type Mismatch = gap_gone | stranger(Text) | other_times
 
 fn follow(edit company: Fleet, positions: Map<Text, Size>, earlier: [Entry], entry: Entry) {
   proved require are_gaps(positions, company.ledger)
@@ -79,12 +81,12 @@ fn follow(edit company: Fleet, positions: Map<Text, Size>, earlier: [Entry], ent
 
 // Where an entry's gap is in the ledger. This fails if the entry isn't about these records.
 fn find_gap(company: Fleet, positions: Map<Text, Size>, earlier: [Entry], entry: Entry) -> Size {
-  index = positions.get(entry.gap) else fail Misfit.gap_gone
+  index = positions.get(entry.gap) else fail Mismatch.gap_gone
   if named_in(entry.step) is some(name) and not company.people.any(it => it.name == name) {
-    fail Misfit.stranger(name)
+    fail Mismatch.stranger(name)
   }
 
-  if not fits_times(entry, earlier, company.ledger.legs[index]) { fail Misfit.other_times }
+  if not fits_times(entry, earlier, company.ledger.legs[index]) { fail Mismatch.other_times }
   index
 }
 
@@ -131,7 +133,7 @@ fn named_in(step: Step) -> Text? {
   match step {
     :propose(assignment) | :confirm(assignment) => assignment.person
     :dispute(dispute) => dispute.person
-    :ask(question) | :answer(question) => question.person
+    :ask(message) | :answer(message) => message.person
     :enter_times(_) | :reopen => none
   }
 }
@@ -181,11 +183,11 @@ pub fn carry_over(older: Ledger, take newer: Fleet, entries: [Entry], agreed: Lo
 
   miles = tally.left_behind(older, newer.ledger)
   found = replay(newer, entries)
-  if found.dropped.all(entry => agreed.entries.has(entry))
+  if found.misfits.all(entry => agreed.entries.has(entry))
       and miles.all(it => agreed.miles.has(it)) {
     :kept(found.accepted)
   } else {
-    :would_drop(Loss { entries: found.dropped, miles })
+    :would_drop(Loss { entries: found.misfits, miles })
   }
 }
 

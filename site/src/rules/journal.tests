@@ -1,7 +1,7 @@
 import ./acts { Acts, Deed, journal_of, step_for }
 import ./example_files { bare_file, farm_file }
 import ./helpers { span }
-import ./legs { Assignment, Miles, Question, Use }
+import ./legs { Assignment, Miles, Message, Use }
 import ./pencil
 import ./records
 import ./spans { Span, write_minute }
@@ -63,7 +63,7 @@ test "a correction for a jump's whole interval still fits the move that fills it
 
 test "an answer counts as something to lose, though its gap is still unexplained" {
   company = records.read(farm_file([first_gap]))
-  question = Question { person: "Ann", text: "Who?" }
+  question = Message { person: "Ann", text: "Who?" }
   entries = [entry(company, 0, :ask(question)), entry(company, 0, :answer(question))]
   expect gaps_losing_entries(records.read(farm_file([second_gap])), entries) == 1
 }
@@ -122,7 +122,7 @@ test "however often a jump's times change, the journal takes every step that the
   }
 
   replayed = replay(fresh, entries)
-  expect replayed.dropped.is_empty() and replayed.company.ledger.legs == company.ledger.legs
+  expect replayed.misfits.is_empty() and replayed.company.ledger.legs == company.ledger.legs
 }
 
 type Turns = List<Turn> where it.size <= 60
@@ -139,8 +139,8 @@ test "when Ann turns up in another truck, every question and answer stays, and t
 
   newer = records.read(farm_file([first_gap, second_gap.replace("move,,", "move,Ann,")]))
   found = replay(newer, entries)
-  expect not found.dropped.any(it => it.step is :ask(_) | :answer(_))
-  expect not found.dropped.any(it => named_in(it.step) == "Bo")
+  expect not found.misfits.any(it => it.step is :ask(_) | :answer(_))
+  expect not found.misfits.any(it => named_in(it.step) == "Bo")
   expect replay(newer, found.accepted).company.ledger.legs == found.company.ledger.legs
   match found.accepted.last()?.step {
     some(:ask(question)) => expect found.company.ledger.legs[0].status == :asked(question)

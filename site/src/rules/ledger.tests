@@ -1,5 +1,5 @@
 import ./helpers { farm, span, trip, yard }
-import ./legs { Assignment, Question }
+import ./legs { Assignment, Message }
 import ./steps { Dispute, Objection }
 
 test "an odometer that jumps between two movements leaves a gap with no times" {
@@ -59,13 +59,10 @@ test "only the person who was named can confirm, dispute or answer, and only onc
   ledger.apply(0, :confirm(ann_driving))
   expect ledger.apply(0, :confirm(ann_driving)) fails Objection.out_of_turn
 
-  ledger.apply(1, :ask(Question { person: "Bo", text: "Who?" }))
-  expect ledger.apply(1, :answer(Question {
-    person: "Ann",
-    text: "Me",
-  })) fails Objection.out_of_turn
+  ledger.apply(1, :ask(Message { person: "Bo", text: "Who?" }))
+  expect ledger.apply(1, :answer(Message { person: "Ann", text: "Me" })) fails Objection.out_of_turn
 
-  ledger.apply(1, :answer(Question { person: "Bo", text: "Me" }))
+  ledger.apply(1, :answer(Message { person: "Bo", text: "Me" }))
   expect ledger.legs.map(leg => leg.status) == [:confirmed(ann_driving), :open]
 }
 

@@ -60,13 +60,14 @@ pub type Use = driving | yard_move
 pub data Assignment { person: Text, use: Use }
 pub Assignment is Json
 
-pub data Question { person: Text, text: Text }
-pub Question is Json
+// A question that was put to a person, or the answer that they gave.
+pub data Message { person: Text, text: Text }
+pub Message is Json
 
 pub type Status =
   | signed_in(Text)
   | open
-  | asked(Question)
+  | asked(Message)
   | proposed(Assignment)
   | confirmed(Assignment)
 

@@ -1,4 +1,4 @@
-// Reads a fleet from a CSV file, in which the first column says what kind of record each row is.
+// Reads a fleet from a CSV file, whose column "record" says what kind of record each row is.
 import csv
 import unicode
 import ./fleet { Fleet, Person, Role, Stay, StayKind }

@@ -2,7 +2,7 @@
 import unicode
 import ./fleet { Fleet, Person, Stay }
 import ./journal { Entry, is_exchange_on_record }
-import ./legs { Assignment, Question }
+import ./legs { Assignment, Message }
 import ./merging { has_stay }
 import ./names
 import ./records
@@ -117,8 +117,8 @@ pub fn Renaming.entry(self, entry: Entry) -> Entry {
     :propose(it) => :propose(Assignment { ..it, person: @name(it.person) })
     :confirm(it) => :confirm(Assignment { ..it, person: @name(it.person) })
     :dispute(it) => :dispute(Dispute { ..it, person: @name(it.person) })
-    :ask(it) => :ask(Question { ..it, person: @name(it.person) })
-    :answer(it) => :answer(Question { ..it, person: @name(it.person) })
+    :ask(it) => :ask(Message { ..it, person: @name(it.person) })
+    :answer(it) => :answer(Message { ..it, person: @name(it.person) })
     :enter_times(_) | :reopen => entry.step
   }
 
@@ -168,9 +168,9 @@ pub fn Renaming.carry_over(
 fn refit(company: Fleet, entries: [Entry], misfits: [Entry]) -> (List<Entry>, List<Entry>) {
   claim is_permutation(result.0 + result.1, entries)
 
-  if journal.replay(company, entries).dropped == misfits { return (entries, []) }
+  if journal.replay(company, entries).misfits == misfits { return (entries, []) }
   found = journal.replay(company, standing_last(entries))
-  (found.accepted, found.dropped)
+  (found.accepted, found.misfits)
 }
 
 // Two people who are now one may have been proposed for two trucks at once, until one proposal was

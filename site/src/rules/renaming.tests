@@ -158,8 +158,8 @@ fn each_step(person: Str) -> List<Entry> {
     :propose(made),
     :confirm(made),
     :dispute(Dispute { person, reason: "Ann" }),
-    :ask(Question { person, text: "Ann" }),
-    :answer(Question { person, text: "Ann" }),
+    :ask(Message { person, text: "Ann" }),
+    :answer(Message { person, text: "Ann" }),
     :reopen,
   ]
 
@@ -174,15 +174,11 @@ test "a step changes only in its person's name, and someone else's not at all" {
 
 test "a step that already counts for nothing is kept, and follows its person" {
   older = records.read(mill_file([signed]))
-  misfit = Entry {
-    gap: "gone",
-    step: :ask(Question { person: "Bo", text: "Bo?" }),
-    at: Clock.now(),
-  }
+  misfit = Entry { gap: "gone", step: :ask(Message { person: "Bo", text: "Bo?" }), at: Clock.now() }
 
   change = plan(older.people, "Bo", "Zed")
   expect change.carry_over(change.fleet(older), [misfit], [misfit], Consent {})
-    == :kept([Entry { ..misfit, step: :ask(Question { person: "Zed", text: "Bo?" }) }])
+    == :kept([Entry { ..misfit, step: :ask(Message { person: "Zed", text: "Bo?" }) }])
 }
 
 test "every gap keeps its history and its driver, but for steps that she's told of" (
@@ -197,7 +193,7 @@ test "every gap keeps its history and its driver, but for steps that she's told 
   newer = change.fleet(older) catch _ { return }
   (kept, lost) = agree_to(change, older, entries)
   (before, after) = (journal.replay(older, entries).company, journal.replay(newer, kept))
-  expect after.dropped.is_empty() and (change.joins or lost.is_empty())
+  expect after.misfits.is_empty() and (change.joins or lost.is_empty())
   for i, leg in before.ledger.legs {
     id = leg.movement.id()
     expect kept.filter(it => it.gap == id)

@@ -1,6 +1,6 @@
 // What can be done about a gap, and in what order.
 import json { Json }
-import ./legs { Assignment, Leg, Miles, Movement, Question, Status }
+import ./legs { Assignment, Leg, Miles, Movement, Message, Status }
 import ./spans { Span }
 
 // Times that the clerk enters can't squeeze miles into fewer minutes than this speed allows.
@@ -17,8 +17,8 @@ pub type Step =
   | propose(Assignment)
   | confirm(Assignment)
   | dispute(Dispute)
-  | ask(Question)
-  | answer(Question)
+  | ask(Message)
+  | answer(Message)
   | enter_times(Span)
   | reopen
 

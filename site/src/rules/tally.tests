@@ -1,5 +1,5 @@
 import ./helpers { span, trip }
-import ./legs { Assignment, Question }
+import ./legs { Assignment, Message }
 
 test "each leg's miles go to its own truck and share" {
   var book = Ledger()
@@ -13,7 +13,7 @@ test "each leg's miles go to its own truck and share" {
   book.apply(1, :propose(bo))
   book.apply(1, :confirm(bo))
   book.apply(2, :propose(bo))
-  book.apply(4, :ask(Question { person: "Bo", text: "Who?" }))
+  book.apply(4, :ask(Message { person: "Bo", text: "Who?" }))
 
   expect for_truck(book, "A") == Tally { signed_in: 1, confirmed: 2, proposed: 4, unexplained: 24 }
   expect for_fleet(book) == Tally { signed_in: 1, confirmed: 2, proposed: 4, unexplained: 56 }

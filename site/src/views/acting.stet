@@ -1,7 +1,7 @@
 // Taking a step from the page, and saying why if it's refused.
 import widgets/toasts
 import ../desk
-import ../rules/journal { Misfit }
+import ../rules/journal { Mismatch }
 import ../rules/ledger { Refusal }
 import ../rules/legs { Leg }
 import ../rules/steps { Objection, Step }
@@ -13,9 +13,9 @@ pub fn attempt(gap: Leg, step: Step) -> Text? {
     return match reason {
       Objection(objection) => explain(objection, gap)
       Refusal(_) => "They're in another truck at that time."
-      Misfit(:stranger(name)) => "{name} is no longer in the records."
-      Misfit(:gap_gone) => "This gap is no longer in the records."
-      Misfit(:other_times) => "This gap no longer has the times that were entered."
+      Mismatch(:stranger(name)) => "{name} is no longer in the records."
+      Mismatch(:gap_gone) => "This gap is no longer in the records."
+      Mismatch(:other_times) => "This gap no longer has the times that were entered."
     }
   }
 

@@ -82,7 +82,7 @@ const bo_signed_in = "move,Bo,A,2027-01-10 20:00,2027-01-10 22:00,Mill,Yard,190,
 test "a name for a decided gap asks first, and then stands" {
   tab = open_both_weeks()
 
-  // This clears the last add's notice, which would show inside the question.
+  // This clears the last add's toast, which would show inside the question.
   tab.reload()
   before = saved_work(tab)
   add_rows(tab, "bo.csv", [bo_signed_in])

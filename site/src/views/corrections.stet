@@ -3,7 +3,7 @@ import avatar { Avatar }
 import icons { Icon }
 import ../desk
 import ../rules/fleet { Person }
-import ../rules/legs { Assignment, Leg, Question }
+import ../rules/legs { Assignment, Leg, Message }
 import ../words
 import ./acting { act }
 import ./impact { Impact, SpeedWarning }
@@ -111,7 +111,7 @@ view Correction(gap: Leg, assignment: Assignment) {
   </article>
 }
 
-view QuestionItem(gap: Leg, question: Question) {
+view QuestionItem(gap: Leg, question: Message) {
   var is_answering = false
 
   <article class="item">

@@ -3,14 +3,14 @@ import icons { Icon }
 import router
 import ../desk
 import ../rules/evidence { Suspect }
-import ../rules/legs { Assignment, Leg, Question, Use }
+import ../rules/legs { Assignment, Leg, Message, Use }
 import ../rules/steps { Step }
 import ../rules/tally { share_of }
 import ../sentences
 import ./acting { act }
 import ./prompts { AnswerDialog, AskDialog, TimesDialog }
 
-type Prompt = ask | answer(Question) | times
+type Prompt = ask | answer(Message) | times
 
 pub view DecisionBar(gap: Leg, suspect: Suspect?, edit use: Use) {
   var prompt: Prompt? = none

@@ -1,7 +1,7 @@
 // The dialogs in which the clerk writes something down about a gap.
 import widgets/dialog
 import ../desk
-import ../rules/legs { Leg, Question }
+import ../rules/legs { Leg, Message }
 import ../rules/spans { Minute, Span, clock, date_of, read_minute }
 import ../rules/steps { Dispute, Step }
 import ../words
@@ -45,7 +45,7 @@ pub view AskDialog(gap: Leg, suggested: Text?, on.close) {
   live step: Step? = if @person.is_empty() or @text.is_blank() {
     none
   } else {
-    :ask(Question { person: @person, text: @text.trim() })
+    :ask(Message { person: @person, text: @text.trim() })
   }
 
   <StepDialog
@@ -73,13 +73,13 @@ fn usual_question(gap: Leg) -> Text {
   "Truck {movement.truck} went {words.miles(movement.miles())} miles with nobody signed in. Do you know who moved it, and why?"
 }
 
-pub view AnswerDialog(gap: Leg, question: Question, on.close) {
+pub view AnswerDialog(gap: Leg, question: Message, on.close) {
   var text = ""
 
   live step: Step? = if @text.is_blank() {
     none
   } else {
-    :answer(Question { ..question, text: @text.trim() })
+    :answer(Message { ..question, text: @text.trim() })
   }
 
   <StepDialog

@@ -17,7 +17,7 @@ import ./rename { RenameButton }
 const damage = "The work that was saved in this browser couldn't be read."
 const make_room = "Download the report, and open a file that starts later."
 
-type Purpose = replace | add
+type Purpose = open | add
 
 pub view Records() {
   var problem: Text? = none
@@ -37,7 +37,7 @@ pub view Records() {
     </header>
     <div class="columns">
       if desk.is_damaged { <DamagedFile/> } else { <CurrentFile on.add={use(value, :add)}/> }
-      <uploads.DropZone class="empty" on.files={use(value, :replace)}>
+      <uploads.DropZone class="empty" on.files={use(value, :open)}>
         <p>
           "Drop a CSV file here to replace the records. Decisions are kept for the gaps that it still has."
         </p>
@@ -45,7 +45,7 @@ pub view Records() {
           class={if desk.can_add { "" } else { "primary" }}
           accept=".csv,text/csv"
           multiple={false}
-          on.files={use(value, :replace)}
+          on.files={use(value, :open)}
         >
           <Icon name={icons.upload}/>
           "Open a file"
@@ -65,7 +65,7 @@ fn load(files: List<File>, purpose: Purpose) -> Text? {
   name = Files.name(file)
   if Files.size(file) > most_bytes {
     return match purpose {
-      :replace => "{name} is over 2 MB. Split it into shorter periods."
+      :open => "{name} is over 2 MB. Split it into shorter periods."
       :add => "{name} wasn't added. It's over 2 MB. {make_room}"
     }
   }
@@ -87,7 +87,7 @@ fn load(files: List<File>, purpose: Purpose) -> Text? {
 // Another tab may decide more while the question is open, and then it's asked again.
 fn replace_records(file: Upload) {
   var agreed = Loss {}
-  while await desk.use_upload(file, agreed) is some(lost) {
+  while await desk.open_file(file, agreed) is some(lost) {
     is_sure = await dialog.confirm(
       loss_title(lost),
       detail: loss_detail(lost, file.name),
@@ -106,7 +106,7 @@ fn replace_records(file: Upload) {
 fn add_records(file: Upload) -> Text? {
   var agreed = Loss {}
   loop {
-    match await desk.add_upload(file, agreed) {
+    match await desk.add_file(file, agreed) {
       :added(count, repeats) => {
         toasts.show(
           "Added {count.with_noun("record", "records")}, and skipped {repeats.with_noun("repeat", "repeats")}."
