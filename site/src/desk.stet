@@ -3,10 +3,11 @@ import json { Json }
 import page
 import storage
 import extra/undo
+import ./rules/consent { Consent, Outcome }
 import ./rules/effects { Effect }
 import ./rules/fleet { Diary, Fleet }
 import ./rules/hours { timesheet_of }
-import ./rules/journal { Entry, Loss }
+import ./rules/journal { Entry }
 import ./rules/ledger { Ledger }
 import ./rules/legs { Assignment, Leg }
 import ./rules/limits { Limit, Limits, Setting }
@@ -14,7 +15,7 @@ import ./rules/logbooks { Logbook }
 import ./rules/merging
 import ./rules/notices { Notice }
 import ./rules/records
-import ./rules/renaming { Consent, Obstacle, Renaming }
+import ./rules/renaming { Obstacle, Renaming }
 import ./rules/spans { Span }
 import ./rules/steps { Step }
 import ./rules/writing
@@ -133,9 +134,9 @@ pub fn set_limit(setting: Setting, minutes: Limit) {
   })
 }
 
-// If this file would drop entries or miles that aren't among those agreed, nothing changes, and
-// this returns all that it would drop. It fails if the file can't be read.
-pub fn open_file(file: Upload, agreed: Loss) -> Loss? {
+// An open, an add and a rename each change nothing if they need more than the clerk has `agreed`
+// to. This one fails if the file can't be read, and gives the number of gaps that it has.
+pub fn open_file(file: Upload, agreed: Consent) -> Outcome<Size> {
   loop {
     @store.read_again()
 
@@ -143,39 +144,37 @@ pub fn open_file(file: Upload, agreed: Loss) -> Loss? {
     own = if @upload is none { Ledger() } else { @company.ledger }
 
     // This takes every saved entry, since none is accepted while the saved records can't be read.
-    match journal.carry_over(own, records.read(file.text), @store.value.entries, agreed) {
-      :would_drop(lost) => return lost
-      :kept(kept) => {
+    match consent.to_open(own, records.read(file.text), @store.value.entries, agreed) {
+      :needs(needed) => return :needs(needed)
+      :done(kept) => {
         saved = Saved { upload: file, entries: kept, limits: @company_limits }
-        if await save_unless_overtaken(:records, saved) { return none }
+        if await save_unless_overtaken(:records, saved) { return :done(@gaps.size) }
       }
     }
   }
 }
 
-pub type Addition =
-  | added(records: Int, repeats: Int)
-  | would_drop(Loss)
-  | nothing_new
-  | too_large
-  | nothing_to_add_to
+pub type Addition = added(records: Int, repeats: Int) | nothing_new
 
-// Nothing changes unless this returns :added. It fails if the file has a mistake, or contradicts
-// the records.
-pub fn add_file(file: Upload, agreed: Loss) -> Addition {
+// The clerk's own records are no longer open, as when another tab has started over.
+pub data NoRecords {}
+
+pub data TooLarge {}
+
+// This fails if the file has a mistake, contradicts the records, or would make them too large.
+pub fn add_file(file: Upload, agreed: Consent) -> Outcome<Addition> {
   loop {
     @store.read_again()
-    if not @can_add { return :nothing_to_add_to }
+    if not @can_add { fail NoRecords {} }
     batch = records.read_added(file.text, @company)
     merged = merging.merge(@company, batch)
-    if not merged.has_news { return :nothing_new }
+    if not merged.has_news { return :done(:nothing_new) }
     all = Upload { name: "all-records.csv", text: writing.text_of(merged.company) }
-    if all.text.size > most_bytes { return :too_large }
+    if all.text.size > most_bytes { fail TooLarge {} }
 
-    // An add leaves no miles behind, so there are none to compare.
-    kept = match journal.carry_over(Ledger(), merged.company, @store.value.entries, agreed) {
-      :would_drop(lost) => return :would_drop(lost)
-      :kept(kept) => kept
+    kept = match consent.to_add(merged.company, @store.value.entries, agreed) {
+      :needs(needed) => return :needs(needed)
+      :done(kept) => kept
     }
 
     newer = journal.replay(merged.company, kept).company
@@ -188,18 +187,16 @@ pub fn add_file(file: Upload, agreed: Loss) -> Addition {
     }
 
     if await save_unless_overtaken(:addition(file.name), saved) {
-      return :added(merged.added, merged.repeats)
+      return :done(:added(merged.added, merged.repeats))
     }
   }
 }
 
-pub type RenameOutcome = renamed(Renaming) | needs(Consent) | nobody_to_rename
-
-// Nothing changes unless this returns :renamed. It fails with the reason, if it's refused.
-pub fn rename(person: Str, typed: Str, agreed: Consent) -> RenameOutcome {
+// This fails with the reason, if it's refused.
+pub fn rename(person: Str, typed: Str, agreed: Consent) -> Outcome<Renaming> {
   loop {
     @store.read_again()
-    (some(file), some(older)) = (@upload, @on_file) else return :nobody_to_rename
+    (some(file), some(older)) = (@upload, @on_file) else fail NoRecords {}
     change = renaming.plan(older.people, person, typed)
 
     // Another tab may have taken away the one whom she agreed to join them with.
@@ -208,9 +205,11 @@ pub fn rename(person: Str, typed: Str, agreed: Consent) -> RenameOutcome {
     }
 
     (renamed, text) = change.rewrite(older, most_bytes)
-    kept = match change.carry_over(renamed, @store.value.entries, @replayed.misfits, agreed) {
-      :needs(consent) => return :needs(consent)
-      :kept(kept) => kept
+    kept = match consent.to_rename(
+      change, renamed, @store.value.entries, @replayed.misfits, agreed,
+    ) {
+      :needs(needed) => return :needs(needed)
+      :done(kept) => kept
     }
 
     newer = journal.replay(renamed, kept).company
@@ -221,7 +220,7 @@ pub fn rename(person: Str, typed: Str, agreed: Consent) -> RenameOutcome {
       notices: notices.after_rename(@store.value.notices, change, @company, newer, @company_limits),
     }
 
-    if await save_unless_overtaken(:rename(change), saved) { return :renamed(change) }
+    if await save_unless_overtaken(:rename(change), saved) { return :done(change) }
   }
 }
 

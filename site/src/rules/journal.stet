@@ -5,7 +5,6 @@ import ./fleet { Fleet }
 import ./ledger { Ledger }
 import ./legs { Leg }
 import ./steps { Step }
-import ./tally { TruckMiles, leaves_a_mile }
 
 // `gap` is the id of the movement that the step was taken on.
 pub data Entry { gap: Text, step: Step, at: Moment }
@@ -135,59 +134,6 @@ fn named_in(step: Step) -> Text? {
     :dispute(dispute) => dispute.person
     :ask(message) | :answer(message) => message.person
     :enter_times(_) | :reopen => none
-  }
-}
-
-// What the clerk stands to lose by opening a file.
-pub data Loss { entries: List<Entry> = [], miles: List<TruckMiles> = [] }
-
-pub fn Loss.is_empty(self) -> Bool { @entries.is_empty() and @miles.is_empty() }
-
-pub type Carried = kept(List<Entry>) | would_drop(Loss)
-
-// The entries to keep with newer records, if the clerk has agreed to lose all those that don't fit,
-// and any miles of `older` that would be left behind.
-pub fn carry_over(older: Ledger, take newer: Fleet, entries: [Entry], agreed: Loss) -> Carried {
-  claim if result is :kept(kept) {
-    entries.all(entry => kept.has(entry) or agreed.entries.has(entry))
-      and kept.all(entry => entries.has(entry))
-  }
-
-  // No mile goes without a word about its truck, and she's told of no other truck.
-  claim every truck, _ in older.odometers {
-    is_short = leaves_a_mile(older, (old newer).ledger, truck)
-    match result {
-      :kept(_) => not is_short or agreed.miles.any(it => it.truck == truck)
-      :would_drop(lost) => is_short == lost.miles.any(it => it.truck == truck)
-    }
-  }
-
-  // What she agrees to is each truck's whole sum.
-  spec sums = tally.left_behind(older, (old newer).ledger)
-  claim match result {
-    :kept(_) => sums.all(it => agreed.miles.has(it))
-    :would_drop(lost) => lost.miles == sums
-  }
-
-  // She's only asked about entries that she has, and only if some of the loss is new to her.
-  claim if result is :would_drop(lost) {
-    lost.entries.all(entry => entries.has(entry))
-      and (lost.entries.any(entry => not agreed.entries.has(entry))
-        or lost.miles.any(it => not agreed.miles.has(it)))
-  }
-
-  // She's never asked to drop a question or an answer while its gap and its person are on record.
-  claim if result is :would_drop(lost) {
-    every entry in lost.entries { not is_exchange_on_record(entry, old newer) }
-  }
-
-  miles = tally.left_behind(older, newer.ledger)
-  found = replay(newer, entries)
-  if found.misfits.all(entry => agreed.entries.has(entry))
-      and miles.all(it => agreed.miles.has(it)) {
-    :kept(found.accepted)
-  } else {
-    :would_drop(Loss { entries: found.misfits, miles })
   }
 }
 

@@ -1,4 +1,5 @@
 import ./acts { Acts, Deed, journal_of, step_for }
+import ./consent { Consent }
 import ./example_files { bare_file, farm_file }
 import ./helpers { span }
 import ./legs { Assignment, Miles, Message, Use }
@@ -6,7 +7,7 @@ import ./pencil
 import ./records
 import ./spans { Span, write_minute }
 import ./steps { Dispute }
-import ./tally
+import ./tally { TruckMiles }
 import ./worlds { Decisions, Truck, Visits, Worker, World, shuffled }
 
 const first_gap = "move,,A,1970-01-01 01:00,1970-01-01 02:00,Yard,Yard,100,102,,"
@@ -18,13 +19,15 @@ fn entry(company: Fleet, index: Int, step: Step) -> Entry {
 }
 
 // What the clerk would be asked about.
-fn loss_of(older: Ledger, take newer: Fleet, entries: [Entry]) -> Loss {
-  if carry_over(older, newer, entries, Loss {}) is :would_drop(lost) { lost } else { Loss {} }
+fn loss_of(older: Ledger, take newer: Fleet, entries: [Entry]) -> Consent {
+  if consent.to_open(older, newer, entries, Consent {}) is :needs(lost) { lost } else { Consent {} }
 }
 
-// How many gaps the clerk would be asked about.
-fn gaps_losing_entries(take company: Fleet, entries: [Entry]) -> Int {
-  count_gaps(loss_of(Ledger(), company, entries).entries)
+// How many gaps the clerk would be asked about, which is the same for an add and an open.
+fn gaps_losing_entries(company: Fleet, entries: [Entry]) -> Int {
+  outcome = consent.to_add(company, entries, Consent {})
+  expect outcome == consent.to_open(Ledger(), company, entries, Consent {})
+  if outcome is :needs(lost) { count_gaps(lost.entries) } else { 0 }
 }
 
 test "decisions follow their gaps into a newer file" {
@@ -158,7 +161,7 @@ test "a newer file with the same moves keeps every entry without asking" (
   entries = journal_of(world.fleet([]), acts)
   newer = records.read(bare_file(shuffled(World { ..world, visits }.rows(), seed)))
   older = replay(world.fleet([]), entries).company.ledger
-  expect carry_over(older, newer, entries, Loss {}) == :kept(entries)
+  expect consent.to_open(older, newer, entries, Consent {}) == :done(entries)
 }
 
 test "a gap that isn't asked about stands in a newer file just as it did" (
@@ -178,7 +181,7 @@ test "a gap that isn't asked about stands in a newer file just as it did" (
   newer = changed.fleet([])
   older = replay(company, entries).company.ledger
   lost = loss_of(older, newer, entries)
-  :kept(kept) = carry_over(older, newer, entries, lost) else panic("she was asked twice")
+  :done(kept) = consent.to_open(older, newer, entries, lost) else panic("she was asked twice")
   reloaded = replay(newer, kept)
   expect reloaded.accepted == kept and kept.size + lost.entries.size == entries.size
   for gap in older.legs {
@@ -230,9 +233,13 @@ test "whatever a newer file changes, each correction in it is one that was made,
   // A file with no moves, or with someone in two trucks, is refused.
   newer = records.read(bare_file(rows)) catch _ { return }
   older = replay(company, tried)
-  agreed = Loss { ..loss_of(older.company.ledger, newer, older.accepted), entries: older.accepted }
-  :kept(kept) =
-    carry_over(older.company.ledger, newer, older.accepted, agreed) else panic("she agreed to all")
+  agreed = Consent {
+    ..loss_of(older.company.ledger, newer, older.accepted),
+    entries: older.accepted,
+  }
+
+  :done(kept) = consent.to_open(older.company.ledger, newer, older.accepted, agreed)
+    else panic("she agreed to all")
   for gap in replay(newer, kept).company.ledger.legs {
     if gap.is_gap() and not gap.is_unexplained() {
       expect older.company.ledger.legs.any(
@@ -270,9 +277,9 @@ test "the miles that she's asked about are those that would go, counting them a 
     .sorted_by(it => it.truck[..])
 
   expect loss_of(older, newer, []).miles == due
-  expect carry_over(older, newer, [], Loss { miles: due }) == :kept([])
+  expect consent.to_open(older, newer, [], Consent { miles: due }) == :done([])
 
   // A yes to fewer miles isn't a yes to these.
   fewer = due.map(it => TruckMiles { ..it, miles: it.miles - 0.1 })
-  expect due.is_empty() or carry_over(older, newer, [], Loss { miles: fewer }) is :would_drop(_)
+  expect due.is_empty() or consent.to_open(older, newer, [], Consent { miles: fewer }) is :needs(_)
 }

@@ -1,7 +1,7 @@
 // Gives a person another name, or makes them one with the person who has it.
 import unicode
 import ./fleet { Fleet, Person, Stay }
-import ./journal { Entry, is_exchange_on_record }
+import ./journal { Entry }
 import ./legs { Assignment, Message }
 import ./merging { has_stay }
 import ./names
@@ -125,47 +125,8 @@ pub fn Renaming.entry(self, entry: Entry) -> Entry {
   Entry { ..entry, step }
 }
 
-// What a rename needs a yes to: whom the person becomes one with, and the entries that go. Those
-// have the names that they had before it.
-pub data Consent { partner: Text? = none, entries: List<Entry> = [] }
-
-pub fn Consent.is_empty(self) -> Bool { @partner is none and @entries.is_empty() }
-
-pub type Followed = kept(List<Entry>) | needs(Consent)
-
-// The entries to keep with the renamed records, if the clerk has agreed to all that it takes.
-// `misfits` are those of the entries that already count for nothing.
-pub fn Renaming.carry_over(
-  self,
-  newer: Fleet,
-  entries: [Entry],
-  misfits: [Entry],
-  agreed: Consent,
-) -> Followed {
-  // No entry goes, and no two people become one, unless she has agreed to that very thing.
-  claim if result is :kept(kept) {
-    entries.all(entry => kept.has(@entry(entry)) or agreed.entries.has(entry))
-      and kept.all(it => entries.any(entry => @entry(entry) == it))
-      and (not @joins or agreed.partner == @to)
-  }
-
-  // She's never asked to drop a question or an answer while its gap and its person are on record.
-  claim if result is :needs(consent) {
-    every entry in consent.entries { not is_exchange_on_record(@entry(entry), newer) }
-  }
-
-  (kept, dropped) = refit(newer, entries.map(it => @entry(it)), misfits.map(it => @entry(it)))
-  lost = entries.filter(it => dropped.has(@entry(it)))
-  partner: Text? = if @joins { @to } else { none }
-  if partner == agreed.partner and lost.all(it => agreed.entries.has(it)) {
-    :kept(kept)
-  } else {
-    :needs(Consent { partner, entries: lost })
-  }
-}
-
 // The entries that stay, and those that go. If the same ones count as before, they all stay.
-fn refit(company: Fleet, entries: [Entry], misfits: [Entry]) -> (List<Entry>, List<Entry>) {
+pub fn refit(company: Fleet, entries: [Entry], misfits: [Entry]) -> (List<Entry>, List<Entry>) {
   claim is_permutation(result.0 + result.1, entries)
 
   if journal.replay(company, entries).misfits == misfits { return (entries, []) }

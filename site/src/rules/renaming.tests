@@ -1,4 +1,5 @@
 import ./acts { Act, Acts, Deed, journal_of }
+import ./consent { Consent }
 import ./example_files { bare_file, mill_file }
 import ./helpers { is_same_fleet }
 import ./ledger { TwoTrucks }
@@ -122,13 +123,14 @@ fn joined_after(acts: [(u8, Deed, Worker)]) -> Text {
 // The entries that are kept once she has said yes, and those that she was told would go.
 fn agree_to(change: Renaming, older: Fleet, entries: [Entry]) -> (List<Entry>, List<Entry>) {
   newer = change.fleet(older)
-  asked = match change.carry_over(newer, entries, [], Consent {}) {
-    :kept(_) => Consent {}
-    :needs(consent) => consent
+  asked = match consent.to_rename(change, newer, entries, [], Consent {}) {
+    :done(_) => Consent {}
+    :needs(needed) => needed
   }
 
   expect (asked.partner == change.to) == change.joins
-  :kept(kept) = change.carry_over(newer, entries, [], asked) else panic("she was asked twice")
+  :done(kept) =
+    consent.to_rename(change, newer, entries, [], asked) else panic("she was asked twice")
   (kept, asked.entries)
 }
 
@@ -177,8 +179,8 @@ test "a step that already counts for nothing is kept, and follows its person" {
   misfit = Entry { gap: "gone", step: :ask(Message { person: "Bo", text: "Bo?" }), at: Clock.now() }
 
   change = plan(older.people, "Bo", "Zed")
-  expect change.carry_over(change.fleet(older), [misfit], [misfit], Consent {})
-    == :kept([Entry { ..misfit, step: :ask(Message { person: "Zed", text: "Bo?" }) }])
+  expect consent.to_rename(change, change.fleet(older), [misfit], [misfit], Consent {})
+    == :done([Entry { ..misfit, step: :ask(Message { person: "Zed", text: "Bo?" }) }])
 }
 
 test "every gap keeps its history and its driver, but for steps that she's told of" (

@@ -4,14 +4,14 @@ import icons { Icon }
 import uploads
 import widgets/dialog
 import widgets/toasts
-import ../desk { Upload, most_bytes }
+import ../desk { NoRecords, TooLarge, Upload, most_bytes }
 import ../report
-import ../rules/journal { Loss }
+import ../rules/records { BadRecord }
 import ../rules/spans { Span }
 import ../words
+import ./asking { with_consent }
 import ./file_guide { FileGuide }
 import ./look_again { LookAgain }
-import ./losses { keep_a_copy, loss_detail, loss_title, steps_by_gap }
 import ./rename { RenameButton }
 
 const damage = "The work that was saved in this browser couldn't be read."
@@ -71,70 +71,50 @@ fn load(files: List<File>, purpose: Purpose) -> Text? {
   }
 
   text = await Files.read_text(file) else return "{name} isn't UTF-8 text. Save it as CSV UTF-8."
-  if purpose == :add {
-    return await add_records(Upload { name, text }) catch bad {
-      "{name} wasn't added. Line {bad.line}: {bad.message}."
-    }
+  match purpose {
+    :open => await open_records(Upload { name, text })
+    :add => await add_records(Upload { name, text })
+  }
+}
+
+fn open_records(file: Upload) -> Text? {
+  opened = await with_consent(
+    :open(file.name),
+    agreed => await desk.open_file(file, agreed),
+  ) catch bad {
+    return "{file.name} wasn't opened. {mistake(bad)}"
   }
 
-  await replace_records(Upload { name, text }) catch bad {
-    return "{name} wasn't opened. Line {bad.line}: {bad.message}."
+  if opened is some(gaps) {
+    toasts.show("Opened {file.name}, which has {gaps.with_noun("gap", "gaps")}.")
   }
 
   none
 }
 
-// Another tab may decide more while the question is open, and then it's asked again.
-fn replace_records(file: Upload) {
-  var agreed = Loss {}
-  while await desk.open_file(file, agreed) is some(lost) {
-    is_sure = await dialog.confirm(
-      loss_title(lost),
-      detail: loss_detail(lost, file.name),
-      accept: "Drop and open",
-      is_destructive: true,
-    )
-
-    if not is_sure { return }
-    agreed = lost
-  }
-
-  toasts.show("Opened {file.name}, which has {desk.gaps.size.with_noun("gap", "gaps")}.")
-}
-
-// Returns why the file wasn't added, if it's refused though it has no mistake.
 fn add_records(file: Upload) -> Text? {
-  var agreed = Loss {}
-  loop {
-    match await desk.add_file(file, agreed) {
-      :added(count, repeats) => {
-        toasts.show(
-          "Added {count.with_noun("record", "records")}, and skipped {repeats.with_noun("repeat", "repeats")}."
-        )
-        return none
-      }
-      :nothing_new => {
-        toasts.show("Nothing new in {file.name}.")
-        return none
-      }
-      :too_large =>
-        return "{file.name} wasn't added. It would take the records over 2 MB. {make_room}"
-      :nothing_to_add_to =>
-        return "{file.name} wasn't added. The records that it was for are no longer open."
-      :would_drop(lost) => {
-        is_sure = await dialog.confirm(
-          loss_title(lost),
-          detail: "These don't fit {file.name}:\n\n{steps_by_gap(lost.entries).join("\n")}\n\n{keep_a_copy}",
-          accept: "Drop and add",
-          is_destructive: true,
-        )
-
-        if not is_sure { return none }
-        agreed = lost
-      }
+  added = await with_consent(:add(file.name), agreed => await desk.add_file(file, agreed)) catch e {
+    reason = match e {
+      BadRecord(bad) => mistake(bad)
+      TooLarge(_) => "It would take the records over 2 MB. {make_room}"
+      NoRecords(_) => "The records that it was for are no longer open."
     }
+
+    return "{file.name} wasn't added. {reason}"
   }
+
+  match added {
+    some(:added(count, repeats)) => toasts.show(
+      "Added {count.with_noun("record", "records")}, and skipped {repeats.with_noun("repeat", "repeats")}."
+    )
+    some(:nothing_new) => toasts.show("Nothing new in {file.name}.")
+    none => {}
+  }
+
+  none
 }
+
+fn mistake(bad: BadRecord) -> Text { "Line {bad.line}: {bad.message}." }
 
 action start_over() {
   skip if running

@@ -2,13 +2,12 @@
 import icons { Icon }
 import widgets/dialog
 import widgets/toasts
-import ../desk
-import ../rules/journal { Loss }
+import ../desk { NoRecords }
 import ../rules/ledger { TwoTrucks }
-import ../rules/renaming { Consent, Obstacle }
+import ../rules/renaming { Obstacle }
 import ../sentences
 import ../words
-import ./losses { keep_a_copy, loss_title, steps_by_gap }
+import ./asking { with_consent }
 
 pub view RenameButton() {
   var is_open = false
@@ -61,58 +60,22 @@ pub view RenameButton() {
   }
 }
 
-// Returns why it was refused, if it was. Another tab may decide more while the question is open,
-// and then it's asked again.
+// Returns why it was refused, if it was.
 fn rename(person: Text, typed: Text) -> Text? {
   if person.is_empty() { return "Choose a person." }
-  var agreed = Consent {}
-  loop {
-    outcome = await desk.rename(person, typed, agreed) catch reason {
-      return match reason {
-        Obstacle(obstacle) => explain(obstacle, person)
-        TwoTrucks(clash) => explain_clash(clash, person)
-      }
-    }
-
-    match outcome {
-      :renamed(change) => {
-        toasts.show(sentences.rename(change))
-        return none
-      }
-      :nobody_to_rename => return "The records that this was for are no longer open."
-      :needs(consent) => {
-        is_sure = await dialog.confirm(
-          title(consent, person),
-          detail: detail(consent),
-          accept: if consent.entries.is_empty() { "Make them one" } else { "Drop and rename" },
-          is_destructive: not consent.entries.is_empty(),
-        )
-
-        if not is_sure { return none }
-        agreed = consent
-      }
+  made = await with_consent(
+    :rename(person),
+    agreed => await desk.rename(person, typed, agreed),
+  ) catch e {
+    return match e {
+      Obstacle(obstacle) => explain(obstacle, person)
+      TwoTrucks(clash) => explain_clash(clash, person)
+      NoRecords(_) => "The records that this was for are no longer open."
     }
   }
-}
 
-fn title(consent: Consent, person: Str) -> Text {
-  partner = consent.partner else return loss_title(Loss { entries: consent.entries })
-  "Make {person} and {partner} one person?"
-}
-
-fn detail(consent: Consent) -> Text {
-  var parts = List<Text>()
-  if consent.partner is some(partner) {
-    parts.push("Their records and hours are put together, under {partner}'s name and role.")
-  }
-
-  if not consent.entries.is_empty() {
-    parts.push("These decisions would no longer fit, and would be dropped:")
-    parts.push(steps_by_gap(consent.entries).join("\n"))
-    parts.push(keep_a_copy)
-  }
-
-  parts.join("\n\n")
+  if made is some(change) { toasts.show(sentences.rename(change)) }
+  none
 }
 
 fn explain(obstacle: Obstacle, person: Str) -> Text {
