@@ -5,13 +5,13 @@ import widgets/shortcuts
 import widgets/toasts
 import widgets/tooltips
 import ./desk
-import ./turns
 import ./views/corrections { Corrections }
-import ./views/records { Damaged, Records }
+import ./views/hours { Hours }
 import ./views/odometers { Odometers }
 import ./views/queue { Queue }
-import ./views/hours { Hours }
+import ./views/records { Damaged, Records }
 import ./views/undoing { UndoButtons }
+import ./work/turns
 
 // No screen drops decisions or miles, or makes two people one, until the clerk has said yes.
 claim before desk.open_file(_, agreed) { agreed.is_empty() or dialog.confirm returned true }

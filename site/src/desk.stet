@@ -1,6 +1,4 @@
 // The clerk's work, which is saved in the browser, and everything that follows from it.
-import json { Json }
-import page
 import storage
 import extra/undo
 import ./rules/consent { Consent, Outcome }
@@ -16,36 +14,13 @@ import ./rules/merging
 import ./rules/notices { Notice }
 import ./rules/records
 import ./rules/renaming { Obstacle, Renaming }
-import ./rules/spans { Span }
 import ./rules/steps { Step }
 import ./rules/writing
-import ./turns
+import ./work/area { storage_key }
+import ./work/saved { Saved, Source, Upload, most_bytes }
+import ./work/turns
 
 pub const sample: Str = embed "sample.csv"
-
-const storage_key = "who-drove-these-miles"
-
-// A browser keeps about five megabytes for a site, and the journal needs some of that.
-pub const most_bytes = 2_000_000
-
-// An add or a rename puts one file with all the records in place of the one that was opened.
-pub data Upload { name: Text, text: Text }
-Upload is Json
-
-// A file that was taken, with the times of its first and last records.
-pub data Source { name: Text, period: Span? }
-Source is Json
-
-// With no upload, the page shows the sample fleet. There are no sources until a file is added.
-data Saved {
-  upload: Upload? = none,
-  sources: List<Source> = [],
-  entries: List<Entry> = [],
-  notices: List<Notice> = [],
-  limits: Limits = Limits {},
-}
-
-Saved is Json
 
 pub type Edit = step(Step) | limits | records | addition(name: Text) | rename(Renaming) | dismissal
 
@@ -54,10 +29,11 @@ data Version { saved: Saved, made_by: Edit? }
 
 var history = undo.History<Version>.new(100)
 var latest_edit: Edit? = none
-var area = settle_area()
+var area_in_use = area.settle()
 
 // Undo would erase another tab's work, so its steps are forgotten when that tab saves.
-live store = storage.slot(storage_key, Saved {}, area: @area, on.outside_change: @history.clear())
+live store =
+  storage.slot(storage_key, Saved {}, area: @area_in_use, on.outside_change: @history.clear())
 
 pub live can_undo = @history.can_undo()
 pub live can_redo = @history.can_redo()
@@ -228,7 +204,7 @@ pub fn start_over() {
   await in_turn(() => {
     // A slot that can't be read already shows the default, and so wouldn't save that over it.
     if @store.is_unreadable {
-      _ = Storage.set(@area, storage_key, none)
+      _ = Storage.set(@area_in_use, storage_key, none)
     } else {
       save(:records, Saved { limits: @company_limits })
     }
@@ -297,16 +273,6 @@ pub fn redo_last() -> Edit? {
     set_version(newer)
     newer.made_by
   })
-}
-
-// A crash loses the latest work in :local, where earlier versions saved. So that's moved to
-// :unsent, or left in use if it can't be.
-fn settle_area() -> page.StorageArea {
-  older = Storage.get(:local, storage_key) else return :unsent
-  if Storage.get(:unsent, storage_key) is not none { return :unsent }
-  if not Storage.set(:unsent, storage_key, older) { return :local }
-  _ = Storage.set(:local, storage_key, none)
-  :unsent
 }
 
 fn read_saved(file: Upload?) -> Fleet? {

@@ -1,8 +1,8 @@
 // Adding a file to the records, from the Records screen.
 import json
 import test_tabs { BrowserTab, css, open_tab }
-import ../desk { Upload }
 import ../rules/example_files { mill_file }
+import ../work/saved { Upload }
 import ./helpers {
   add_file, add_rows, alert, confirm_ann, downloaded, files, go_to, open_both_weeks, open_file,
   open_two_anns, open_week1, progress, propose_bo_for_jump, question, queue, saved_work, scores,

@@ -1,8 +1,8 @@
 // Steps that the page's tests share.
 import json
 import test_tabs { BrowserTab, css, open_tab }
-import ../desk { Upload }
 import ../rules/example_files { bare_file, mill_file }
+import ../work/saved { Upload }
 
 pub fn open_gap(number: Int) -> BrowserTab { open_tab("/?gap={number}") }
 

@@ -4,11 +4,12 @@ import icons { Icon }
 import uploads
 import widgets/dialog
 import widgets/toasts
-import ../desk { NoRecords, TooLarge, Upload, most_bytes }
+import ../desk { NoRecords, TooLarge }
 import ../report
 import ../rules/records { BadRecord }
 import ../rules/spans { Span }
 import ../words
+import ../work/saved { Upload, most_bytes }
 import ./asking { with_consent }
 import ./file_guide { FileGuide }
 import ./look_again { LookAgain }

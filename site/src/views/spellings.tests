@@ -1,8 +1,8 @@
 // Names that differ only in case or spacing, in a file, in saved work and in a rename.
 import json
 import test_tabs { css, open_tab }
-import ../desk { Upload }
 import ../rules/example_files { bare_file, mill_file }
+import ../work/saved { Upload }
 import ./helpers {
   add_rows, alert, ask_to_rename, candidates, current_file, downloaded, go_to, join, open_file,
   open_two_anns, question, saved_work, scores, shifts, standings, store_file, store_work, two_anns,

@@ -1,7 +1,7 @@
 // A test plays the other tab, whose save is on its way while this one makes a change.
 import test_tabs { BrowserTab, css, open_tab, wait }
-import ./rules/example_files { mill_file }
-import ./views/helpers {
+import ../rules/example_files { mill_file }
+import ../views/helpers {
   add_rows, candidates, go_to, open_both_weeks, open_file, question, saved_work, standings,
   store_work, week1, week2, work_key,
 }
