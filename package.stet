@@ -5,6 +5,9 @@ limits site
   may connect to self
 
   // The ranking can't call anything that works out hours or limits.
-  only site/src/desk, site/src/views/, site/src/rules/effects, site/src/rules/hours, site/src/rules/logbooks, site/src/rules/notices may use site/src/rules/effects.stet, site/src/rules/hours.stet, site/src/rules/limits.stet, site/src/rules/logbooks.stet
+  only site/src/desk, site/src/views/, site/src/work/changes, site/src/rules/effects, site/src/rules/hours, site/src/rules/logbooks, site/src/rules/notices may use site/src/rules/effects.stet, site/src/rules/hours.stet, site/src/rules/limits.stet, site/src/rules/logbooks.stet
+
+  // Nothing can be saved except through the store, which waits for other tabs.
+  only site/src/work/area, site/src/work/store, site/src/work/turns may use Storage
 
 ui site/

@@ -11,16 +11,18 @@ import ./views/odometers { Odometers }
 import ./views/queue { Queue }
 import ./views/records { Damaged, Records }
 import ./views/undoing { UndoButtons }
+import ./work/changes
+import ./work/store
 import ./work/turns
 
 // No screen drops decisions or miles, or makes two people one, until the clerk has said yes.
-claim before desk.open_file(_, agreed) { agreed.is_empty() or dialog.confirm returned true }
-claim before desk.add_file(_, agreed) { agreed.is_empty() or dialog.confirm returned true }
-claim before desk.rename(_, _, agreed) { agreed.is_empty() or dialog.confirm returned true }
-claim before desk.start_over() { dialog.confirm returned true }
+claim before changes.open_file(_, agreed) { agreed.is_empty() or dialog.confirm returned true }
+claim before changes.add_file(_, agreed) { agreed.is_empty() or dialog.confirm returned true }
+claim before changes.rename(_, _, agreed) { agreed.is_empty() or dialog.confirm returned true }
+claim before changes.start_over() { dialog.confirm returned true }
 
 // Nothing is saved until this tab has waited to hear of the others' saves.
-claim before desk.set_version(_) { turns.wait_for_others returned _ }
+claim before store.set_version(_) { turns.wait_for_others returned _ }
 
 table Screen  | label: Str {
   queue       | "Queue"

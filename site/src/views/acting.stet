@@ -1,15 +1,15 @@
 // Taking a step from the page, and saying why if it's refused.
 import widgets/toasts
-import ../desk
 import ../rules/journal { Mismatch }
 import ../rules/ledger { Refusal }
 import ../rules/legs { Leg }
 import ../rules/steps { Objection, Step }
 import ../words
+import ../work/changes
 
 // Returns why the step was refused, or none if it was taken.
 pub fn attempt(gap: Leg, step: Step) -> Text? {
-  await desk.take_step(gap, step) catch reason {
+  await changes.take_step(gap, step) catch reason {
     return match reason {
       Objection(objection) => explain(objection, gap)
       Refusal(_) => "They're in another truck at that time."

@@ -7,6 +7,7 @@ import ../rules/limits { Limit, Setting }
 import ../rules/spans { Minute, Span, day }
 import ../sentences
 import ../words
+import ../work/changes
 import ./shifts { ShiftTable }
 import ./strip { Block, KeyItem, Ruler, Strip, StripKey }
 
@@ -35,7 +36,7 @@ view LimitsCard() {
           <select
             value={Int(desk.company_limits.get(setting))}
             on.change={
-              if Limit.of(value) is some(minutes) { await desk.set_limit(setting, minutes) }
+              if Limit.of(value) is some(minutes) { await changes.set_limit(setting, minutes) }
             }
           >
             for minutes in setting.choices() {

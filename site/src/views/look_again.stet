@@ -3,6 +3,7 @@ import ../desk
 import ../rules/legs { Leg }
 import ../rules/notices { Notice }
 import ../words
+import ../work/changes
 
 // `number` is the gap's in the queue.
 data Line { key number: Int, gap: Leg, notice: Notice }
@@ -32,7 +33,7 @@ pub view LookAgain() {
             <a id="line-{line.number}" href="/?gap={line.number}">
               "{words.gap(line.gap)}: {notice.person}, from {notice.was.label()} to {notice.now.label()}"
             </a>
-            <button aria-describedby="line-{line.number}" on.click={await desk.dismiss(notice)}>
+            <button aria-describedby="line-{line.number}" on.click={await changes.dismiss(notice)}>
               "Done"
             </button>
           </li>

@@ -4,11 +4,12 @@ import icons { Icon }
 import uploads
 import widgets/dialog
 import widgets/toasts
-import ../desk { NoRecords, TooLarge }
+import ../desk
 import ../report
 import ../rules/records { BadRecord }
 import ../rules/spans { Span }
 import ../words
+import ../work/changes { NoRecords, TooLarge }
 import ../work/saved { Upload, most_bytes }
 import ./asking { with_consent }
 import ./file_guide { FileGuide }
@@ -81,20 +82,23 @@ fn load(files: List<File>, purpose: Purpose) -> Text? {
 fn open_records(file: Upload) -> Text? {
   opened = await with_consent(
     :open(file.name),
-    agreed => await desk.open_file(file, agreed),
+    agreed => await changes.open_file(file, agreed),
   ) catch bad {
     return "{file.name} wasn't opened. {mistake(bad)}"
   }
 
-  if opened is some(gaps) {
-    toasts.show("Opened {file.name}, which has {gaps.with_noun("gap", "gaps")}.")
+  if opened is not none {
+    toasts.show("Opened {file.name}, which has {desk.gaps.size.with_noun("gap", "gaps")}.")
   }
 
   none
 }
 
 fn add_records(file: Upload) -> Text? {
-  added = await with_consent(:add(file.name), agreed => await desk.add_file(file, agreed)) catch e {
+  added = await with_consent(
+    :add(file.name),
+    agreed => await changes.add_file(file, agreed),
+  ) catch e {
     reason = match e {
       BadRecord(bad) => mistake(bad)
       TooLarge(_) => "It would take the records over 2 MB. {make_room}"
@@ -127,7 +131,7 @@ action start_over() {
     is_destructive: true,
   )
 
-  if is_sure { await desk.start_over() }
+  if is_sure { await changes.start_over() }
 }
 
 fn download(name: Str, text: Str) { Files.download(File([text], name)) }

@@ -2,11 +2,12 @@
 import icons { Icon }
 import widgets/dialog
 import widgets/toasts
-import ../desk { NoRecords }
+import ../desk
 import ../rules/ledger { TwoTrucks }
 import ../rules/renaming { Obstacle }
 import ../sentences
 import ../words
+import ../work/changes { NoRecords }
 import ./asking { with_consent }
 
 pub view RenameButton() {
@@ -65,7 +66,7 @@ fn rename(person: Text, typed: Text) -> Text? {
   if person.is_empty() { return "Choose a person." }
   made = await with_consent(
     :rename(person),
-    agreed => await desk.rename(person, typed, agreed),
+    agreed => await changes.rename(person, typed, agreed),
   ) catch e {
     return match e {
       Obstacle(obstacle) => explain(obstacle, person)

@@ -2,8 +2,8 @@
 import icons { Icon }
 import widgets/shortcuts { Command }
 import widgets/toasts
-import ../desk { Edit }
 import ../sentences
+import ../work/store { Edit }
 
 pub type Way = back | forward
 
@@ -16,11 +16,11 @@ pub action travel(way: Way) {
   queue if running
 
   (was_offered, done) = match way {
-    :back => (desk.can_undo, "Undone")
-    :forward => (desk.can_redo, "Redone")
+    :back => (store.can_undo, "Undone")
+    :forward => (store.can_redo, "Redone")
   }
 
-  made = if way == :back { await desk.undo_last() } else { await desk.redo_last() }
+  made = if way == :back { await store.undo_last() } else { await store.redo_last() }
   if made is some(change) {
     toasts.show("{done}: {describe(change)}")
   } else if was_offered {
@@ -32,7 +32,7 @@ fn describe(change: Edit) -> Text {
   match change {
     :step(step) => sentences.step(step)
     :limits => "Changed a limit."
-    :records => "Replaced the records."
+    :opening | :starting_over => "Replaced the records."
     :addition(name) => "Added {name}."
     :rename(it) => sentences.rename(it)
     :dismissal => "Took a line off “Look again”."
@@ -45,7 +45,7 @@ pub view UndoButtons() {
       class="ghost icon"
       aria-label="Undo"
       data-tip="Undo"
-      disabled={not desk.can_undo}
+      disabled={not store.can_undo}
       on.click={travel(:back)}
     >
       <Icon name={icons.undo_2}/>
@@ -54,7 +54,7 @@ pub view UndoButtons() {
       class="ghost icon"
       aria-label="Redo"
       data-tip="Redo"
-      disabled={not desk.can_redo}
+      disabled={not store.can_redo}
       on.click={travel(:forward)}
     >
       <Icon name={icons.redo_2}/>
