@@ -14,6 +14,21 @@ pub data Stay { person: Text, kind: StayKind, place: Place, span: Span }
 // Two rows are of one stay just if they agree in all of this.
 pub fn Stay.key(self) -> (Text, StayKind, Text, Span) { (@person, @kind, @place.name, @span) }
 
+pub spec fn has_stay(stays: [Stay], stay: Stay) -> Bool { stays.any(it => it.key() == stay.key()) }
+
+pub fn each_stay_once(stays: [Stay]) -> List<Stay> {
+  claim every stay in stays { has_stay(result, stay) }
+  claim every stay in result { has_stay(stays, stay) }
+  claim result.all_distinct(stay => stay.key())
+
+  Map.of(stays, stay => (stay.key(), stay)).values()
+}
+
+// This order doesn't depend on that of the rows, or of the files.
+pub fn in_order(stays: [Stay]) -> List<Stay> {
+  stays.sorted_by(it => (it.span.from, it.span.to, it.person[..], it.place.name[..]))
+}
+
 pub data Fleet { people: List<Person>, places: List<Place>, stays: List<Stay>, ledger: Ledger }
 
 pub spec fn Fleet.lists_every_driver(self) -> Bool {

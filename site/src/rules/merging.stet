@@ -1,8 +1,18 @@
 // Joins an added file to the records, as if one file had held them all.
-import ./fleet { Fleet, Stay }
+import ./fleet { Fleet, Person, Stay, each_stay_once, has_stay, in_order }
 import ./ledger { Ledger }
 import ./legs { MoveKey, Movement }
-import ./records { Batch, Move }
+import ./moves { Move, ledger_of, moves_of }
+import ./places { Place }
+import ./spans { Span }
+
+// What a file that's being added says, including what's on record already.
+pub data Batch { people: List<Person>, places: List<Place>, stays: List<Stay>, moves: List<Move> }
+  where moves.all(move => move.line is not none)
+
+pub fn Batch.period(self) -> Span? {
+  spans.extent(@moves.map(move => move.movement.span) + @stays.map(stay => stay.span))
+}
 
 // `added` and `repeats` count the file's moves, duty and sightings. A person or a place is news
 // too.
@@ -51,19 +61,14 @@ pub fn merge(older: Fleet, batch: Batch) -> Merged {
       and batch.stays.all(stay => has_stay(older.stays, stay))
   }
 
-  moves = each_move_once(records.moves_of(older.ledger) + batch.moves)
+  moves = each_move_once(moves_of(older.ledger) + batch.moves)
   stays = each_stay_once(older.stays + batch.stays)
   people = Map.of(older.people + batch.people, person => (person.name, person)).values()
   places = Map.of(older.places + batch.places, place => (place.name, place)).values()
 
   added = moves.count(move => move.line is not none) + count_new(stays, older.stays)
   Merged {
-    company: Fleet {
-      people,
-      places,
-      stays: records.in_order(stays),
-      ledger: records.ledger_of(moves),
-    },
+    company: Fleet { people, places, stays: in_order(stays), ledger: ledger_of(moves) },
     added,
     repeats: batch.moves.size + batch.stays.size - added,
     has_news: added > 0 or people.size > older.people.size or places.size > older.places.size,
@@ -110,8 +115,6 @@ spec fn has_move(book: Ledger, movement: Movement, driver: Text?) -> Bool {
     .any(((it, name)) => it.key() == movement.key() and (driver is none or name == driver))
 }
 
-pub spec fn has_stay(stays: [Stay], stay: Stay) -> Bool { stays.any(it => it.key() == stay.key()) }
-
 // The first row of each move stands, unless a later one brings its missing name.
 fn each_move_once(moves: [Move]) -> List<Move> {
   claim if succeeds {
@@ -156,12 +159,4 @@ fn count_new(stays: [Stay], on_record: [Stay]) -> Size {
 
   known = Set.of(on_record.map(stay => stay.key()))
   stays.count(stay => not known.has(stay.key()))
-}
-
-pub fn each_stay_once(stays: [Stay]) -> List<Stay> {
-  claim every stay in stays { has_stay(result, stay) }
-  claim every stay in result { has_stay(stays, stay) }
-  claim result.all_distinct(stay => stay.key())
-
-  Map.of(stays, stay => (stay.key(), stay)).values()
 }

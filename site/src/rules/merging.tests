@@ -1,6 +1,7 @@
 import ./example_files { bare_file, mill_file }
 import ./helpers { is_same_fleet }
-import ./records { BadRecord }
+import ./records
+import ./rows { BadRecord }
 import ./tally
 import ./worlds { World, shuffled }
 import ./writing

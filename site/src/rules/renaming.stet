@@ -1,11 +1,9 @@
 // Gives a person another name, or makes them one with the person who has it.
 import unicode
-import ./fleet { Fleet, Person, Stay }
+import ./fleet { Fleet, Person, Stay, each_stay_once, has_stay, in_order }
 import ./journal { Entry }
 import ./legs { Assignment, Message }
-import ./merging { has_stay }
 import ./names
-import ./records
 import ./steps { Dispute, Step }
 import ./writing
 
@@ -86,12 +84,7 @@ pub fn Renaming.fleet(self, older: Fleet) -> Fleet {
   stays = older.stays.map(stay => Stay { ..stay, person: @name(stay.person) })
   var book = older.ledger
   book.rename(@from, @to)
-  Fleet {
-    people,
-    places: older.places,
-    stays: records.in_order(merging.each_stay_once(stays)),
-    ledger: book,
-  }
+  Fleet { people, places: older.places, stays: in_order(each_stay_once(stays)), ledger: book }
 }
 
 // The renamed records, and the file that holds them.

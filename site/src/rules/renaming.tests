@@ -3,7 +3,8 @@ import ./consent { Consent }
 import ./example_files { bare_file, mill_file }
 import ./helpers { is_same_fleet }
 import ./ledger { TwoTrucks }
-import ./records { BadRecord }
+import ./records
+import ./rows { BadRecord }
 import ./spans
 import ./worlds { Worker, World }
 

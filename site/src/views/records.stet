@@ -6,7 +6,7 @@ import widgets/dialog
 import widgets/toasts
 import ../desk
 import ../report
-import ../rules/records { BadRecord }
+import ../rules/rows { BadRecord }
 import ../rules/spans { Span }
 import ../words
 import ../work/changes { NoRecords, TooLarge }
