@@ -5,7 +5,7 @@ import ./rules/legs { Assignment, Leg }
 import ./rules/renaming { Renaming }
 import ./rules/spans { Minute, clock }
 import ./rules/steps { Step }
-import ./rules/whereabouts { Alibi, Fix }
+import ./rules/whereabouts { Alibi, Fix, Side }
 import ./words
 
 pub table strength(points: Int) -> Str {
@@ -15,7 +15,7 @@ pub table strength(points: Int) -> Str {
   else    => "Strong"
 }
 
-pub fn fix(found: Fix) -> Text {
+pub fn fix(found: Fix, side: Side, gap: Leg) -> Text {
   event = match found.event {
     :started(truck) => "Set off in truck {truck} from"
     :stopped(truck) => "Stopped in truck {truck} at"
@@ -24,29 +24,29 @@ pub fn fix(found: Fix) -> Text {
     :seen => "Seen at"
   }
 
-  "{event} {found.place.name}"
+  "{event} {found.place.name}, {offset(found, side, gap)}"
 }
 
 // How long before or after the gap a fix was.
-pub fn offset(found: Fix, gap: Leg) -> Text {
-  if found.at == gap.span.from { return "just before" }
-  if found.at == gap.span.to { return "just after" }
-  if found.at < gap.span.from { return "{words.length(gap.span.from - found.at)} before" }
-  if found.at > gap.span.to { return "{words.length(found.at - gap.span.to)} after" }
-  "at {clock(found.at)}"
+fn offset(found: Fix, side: Side, gap: Leg) -> Text {
+  match side {
+    :before => "{how_long(gap.span.from - found.at)} before"
+    :during => "at {clock(found.at)}"
+    :after => "{how_long(found.at - gap.span.to)} after"
+  }
 }
 
-// The same for the next fix after the gap, which may be in the minute that the gap starts too.
-pub fn offset_after(found: Fix, gap: Leg) -> Text {
-  if found.at == gap.span.to { "just after" } else { offset(found, gap) }
+fn how_long(minutes: Int) -> Text {
+  if minutes == 0 { "just" } else { words.length(minutes) }
 }
 
 pub fn clue(found: Clue, gap: Leg) -> Text {
   match found {
     :on_duty_there(place) | :on_duty_at_one_end(place) => "On duty at {place.name} at the time"
     :on_duty_meanwhile(place) => "On duty at {place.name} for part of that time"
-    :seen_on_the_way(it) | :there_before(it, _) => "{fix(it)}, {offset(it, gap)}"
-    :there_after(it, _) => "{fix(it)}, {offset_after(it, gap)}"
+    :there_before(it, _) => fix(it, :before, gap)
+    :seen_on_the_way(it) => fix(it, :during, gap)
+    :there_after(it, _) => fix(it, :after, gap)
     :drove_it_before => "Was the last to drive truck {gap.movement.truck}"
     :drove_it_next => "Was the next to drive truck {gap.movement.truck}"
   }
@@ -59,7 +59,7 @@ pub fn alibi(found: Alibi, gap: Leg) -> Text {
       "{how} truck {leg.movement.truck}, {clock(leg.span.from)}–{clock(leg.span.to)}"
     }
     :on_duty_elsewhere(place) => "On duty at {place.name} at the time"
-    :too_far(it) => "Too far away: {it.place.name}, {offset(it, gap)}"
+    :too_far(it) => "Too far away: {it.place.name}, {offset(it, it.side_of(gap.span), gap)}"
     :never_free => "Never free and near enough for long enough"
   }
 }

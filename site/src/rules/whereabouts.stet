@@ -13,11 +13,19 @@ pub type Event = started(truck: Text) | stopped(truck: Text) | clocked_in | cloc
 // A minute at which someone is known to have been at a place.
 pub data Fix { at: Minute, place: Place, event: Event }
 
+pub type Side = before | during | after
+
+// Going by its time alone. That makes it :before in the minute of a jump of no minutes, though a
+// trail may have it on either side.
+pub fn Fix.side_of(self, span: Span) -> Side {
+  if @at <= span.from { :before } else if @at < span.to { :during } else { :after }
+}
+
 // The fixes that bear on a span: the last one before it, any during it, and the first one after.
 pub data Trail { before: Fix?, during: List<Fix>, after: Fix? }
 
-// Records in the same minute may disagree. The one nearest the truck then counts, so that nobody is
-// ruled out by the order of a file's rows.
+// Records in the same minute may disagree. The one at the truck's place then counts, or else the
+// nearest, so that nobody is ruled out by the order of a file's rows.
 pub fn trail(diary: Diary, movement: Movement, span: Span) -> Trail {
   claim is_trail(result, fixes_of(diary), movement, span)
 
@@ -28,25 +36,35 @@ pub fn trail(diary: Diary, movement: Movement, span: Span) -> Trail {
     invariant is_trail(near, all[..at], movement, span)
 
     if span.from < fix.at < span.to { near.during.push(fix) }
-    if fix.at <= span.from and is_better_start(fix, near.before, origin) { near.before = fix }
-    if fix.at >= span.to and is_better_end(fix, near.after, end) { near.after = fix }
-
-    // A jump of no minutes comes after what ends in its minute, and before what begins.
-    if span.from == fix.at and fix.at == span.to {
-      if near.before is some(best) and leads_to(fix, best, origin, end) { near.before = fix }
-      if near.after is some(best) and leads_to(best, fix, origin, end) { near.after = fix }
-    }
+    if fix.at <= span.from and is_better_start(fix, near.before, origin, span) { near.before = fix }
+    if fix.at >= span.to and is_better_end(fix, near.after, end, span) { near.after = fix }
   }
 
   near
 }
 
-// Whether two fixes are alike, but that the first is the sooner within their minute.
-fn leads_to(first: Fix, second: Fix, origin: Place, end: Place) -> Bool {
-  first.at == second.at
+fn is_better_start(fix: Fix, so_far: Fix?, origin: Place, span: Span) -> Bool {
+  best = so_far else return true
+  if fix.at != best.at { return fix.at > best.at }
+  way = (fix.place.name != origin.name, fix.place.minutes_to(origin))
+  best_way = (best.place.name != origin.name, best.place.minutes_to(origin))
+  if way != best_way { way < best_way } else { is_sooner_in_jump(fix, best, span) }
+}
+
+fn is_better_end(fix: Fix, so_far: Fix?, end: Place, span: Span) -> Bool {
+  best = so_far else return true
+  if fix.at != best.at { return fix.at < best.at }
+  way = (fix.place.name != end.name, end.minutes_to(fix.place))
+  best_way = (best.place.name != end.name, end.minutes_to(best.place))
+  if way != best_way { way < best_way } else { is_sooner_in_jump(best, fix, span) }
+}
+
+// A jump of no minutes comes after what ends in its minute, and before what begins. So of two fixes
+// at one place in that minute, the sooner is the one before it, and the later the one after.
+fn is_sooner_in_jump(first: Fix, second: Fix, span: Span) -> Bool {
+  span.from == first.at
+    and first.at == span.to
     and first.place.name == second.place.name
-    and first.place.minutes_to(origin) == second.place.minutes_to(origin)
-    and end.minutes_to(first.place) == end.minutes_to(second.place)
     and order_in_minute(first.event) < order_in_minute(second.event)
 }
 
@@ -54,21 +72,6 @@ table order_in_minute(event: Event) -> Int {
   :stopped(_) or :clocked_out => 0
   :seen                       => 1
   :started(_) or :clocked_in  => 2
-}
-
-fn is_better_start(fix: Fix, so_far: Fix?, origin: Place) -> Bool {
-  best = so_far else return true
-  if fix.at != best.at { return fix.at > best.at }
-  best.place.name != origin.name
-    and (fix.place.name == origin.name
-      or fix.place.minutes_to(origin) < best.place.minutes_to(origin))
-}
-
-fn is_better_end(fix: Fix, so_far: Fix?, end: Place) -> Bool {
-  best = so_far else return true
-  if fix.at != best.at { return fix.at < best.at }
-  best.place.name != end.name
-    and (fix.place.name == end.name or end.minutes_to(fix.place) < end.minutes_to(best.place))
 }
 
 fn fixes(diary: Diary) -> List<Fix> {
