@@ -54,7 +54,7 @@ pub fn change<R: Owned, E>(work_out: fn(Saved) -> Draft<R> fails E) -> R fails E
 }
 
 // The same for a change that takes no time and needs nothing but the saved work. It's made within
-// the turn, so it's never put behind a later one. If `job` gives none, nothing is saved.
+// the turn, so it never has to wait for a second one. If `job` gives none, nothing is saved.
 pub fn change_at_once(made_by: Edit, job: pure fn(Saved) -> Saved?) {
   await in_turn(() => if job(@work) is some(newer) { save(made_by, newer) })
 }
